@@ -1,0 +1,14 @@
+# Notes
+
+## Open questions
+SPEC.md is silent on these, so each has the answer that the package gives today.
+- **What's beyond the chunks that the user has supplied?** A background cell of the user's choice. It hides and shades its neighbors like any other, but it's only drawn inside a stored chunk.
+- **Which chunks does an edit "affect"?** One that it adds or removes, and each stored chunk that holds or touches a cell whose value changed, even at a corner. So a named chunk may turn out to have the same rectangles, as when one buried block replaces another.
+- **How dark is a corner?** From 0 to 3, by the four cells that meet at it in front of the face. It's 3 if two diagonally opposite ones cast shade, and otherwise the number that do.
+
+## Rules that must always hold
+1. There are no holes and no overlaps: every exposed face is covered by exactly one rectangle.
+2. Nothing buried is drawn: no hidden face is covered.
+3. Merging never changes the picture: a rectangle has the look and the shading of every face that it covers.
+4. Nothing goes stale: rebuilding just the chunks that an edit names gives the same rectangles as rebuilding everything.
+5. An edit changes the cells that I asked for and no others, and doesn't make me rebuild a chunk that it didn't touch.
