@@ -1,0 +1,93 @@
+// Points, directions and boxes on the grid. No axis is assumed to be "up".
+
+// The position of a cell or of a corner. The cell at (x, y, z) is the unit cube that reaches from
+// that corner to (x + 1, y + 1, z + 1).
+pub data Point { x: Int, y: Int, z: Int }
+
+pub fn Point.new(x: Int, y: Int, z: Int) -> Point { Point { x, y, z } }
+
+// The next point in the direction that a side faces.
+pub fn Point.step(self, side: Side) -> Point { Point(@x + side.dx, @y + side.dy, @z + side.dz) }
+
+// A side of a cell, with its outward normal.
+pub table Side | dx: Int | dy: Int | dz: Int {
+  minus_x      | -1      | 0       | 0
+  plus_x       | 1       | 0       | 0
+  minus_y      | 0       | -1      | 0
+  plus_y       | 0       | 1       | 0
+  minus_z      | 0       | 0       | -1
+  plus_z       | 0       | 0       | 1
+}
+
+// The two directions along a face, in the order that makes the second a counterclockwise turn from
+// the first for a viewer outside the cell, with right-handed axes.
+pub fn Side.tangents(self) -> (Side, Side) {
+  match self {
+    :minus_x => (:plus_z, :plus_y)
+    :plus_x => (:plus_y, :plus_z)
+    :minus_y => (:plus_x, :plus_z)
+    :plus_y => (:plus_z, :plus_x)
+    :minus_z => (:plus_y, :plus_x)
+    :plus_z => (:plus_x, :plus_y)
+  }
+}
+
+// A box of cells that includes both low and high. It's empty if low is past high on any axis.
+pub data Region { low: Point, high: Point }
+
+// The box with these two cells at opposite corners, in either order.
+pub fn Region.between(a: Point, b: Point) -> Region {
+  Region {
+    low: Point(min(a.x, b.x), min(a.y, b.y), min(a.z, b.z)),
+    high: Point(max(a.x, b.x), max(a.y, b.y), max(a.z, b.z)),
+  }
+}
+
+pub fn Region.has(self, cell: Point) -> Bool {
+  @low.x <= cell.x <= @high.x and @low.y <= cell.y <= @high.y and @low.z <= cell.z <= @high.z
+}
+
+pub fn Region.is_empty(self) -> Bool { @low.x > @high.x or @low.y > @high.y or @low.z > @high.z }
+
+// The cells that are in both regions.
+pub fn Region.overlap(self, other: Region) -> Region {
+  claim every cell: Point { result.has(cell) == (@has(cell) and other.has(cell)) }
+
+  Region {
+    low: Point(max(@low.x, other.low.x), max(@low.y, other.low.y), max(@low.z, other.low.z)),
+    high: Point(min(@high.x, other.high.x), min(@high.y, other.high.y), min(@high.z, other.high.z)),
+  }
+}
+
+// This region and the layer of cells around it, which is all that its faces depend on.
+pub fn Region.with_border(self) -> Region {
+  Region {
+    low: Point(@low.x - 1, @low.y - 1, @low.z - 1),
+    high: Point(@high.x + 1, @high.y + 1, @high.z + 1),
+  }
+}
+
+// Whether any of the cells passes a test.
+pub fn Region.any(self, passes: fn(Point) -> Bool) -> Bool {
+  for z in @low.z..=@high.z {
+    for y in @low.y..=@high.y {
+      for x in @low.x..=@high.x {
+        if passes(Point(x, y, z)) { return true }
+      }
+    }
+  }
+
+  false
+}
+
+// Lists the cells in the order that a chunk holds them: x changes fastest, then y, then z.
+pub fn Region.points(self) -> List<Point> {
+  var points = List<Point>()
+  for z in @low.z..=@high.z {
+    for y in @low.y..=@high.y {
+      for x in @low.x..=@high.x { points.push(Point(x, y, z)) }
+    }
+  }
+
+  points
+}
