@@ -2,8 +2,14 @@
 
 pub module
 
+import ./src/rectangle
+import ./src/shading
 import ./src/space
 
 pub type Point = space.Point
 pub type Region = space.Region
 pub type Side = space.Side
+
+pub type Rectangle<Look: Owned> = rectangle.Rectangle<Look>
+pub type Shade = shading.Shade
+pub type Shading = shading.Shading

@@ -6,8 +6,10 @@ pub data Point { x: Int, y: Int, z: Int }
 
 pub fn Point.new(x: Int, y: Int, z: Int) -> Point { Point { x, y, z } }
 
-// The next point in the direction that a side faces.
-pub fn Point.step(self, side: Side) -> Point { Point(@x + side.dx, @y + side.dy, @z + side.dz) }
+// Moves in the direction that a side faces.
+pub fn Point.step(self, side: Side, count: Int = 1) -> Point {
+  Point(@x + count * side.dx, @y + count * side.dy, @z + count * side.dz)
+}
 
 // A side of a cell, with its outward normal.
 pub table Side | dx: Int | dy: Int | dz: Int {
