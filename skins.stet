@@ -2,9 +2,12 @@
 
 pub module
 
+import ./src/mesher
 import ./src/rectangle
 import ./src/shading
 import ./src/space
+
+pub type Rules<Cell: Owned + Copy + Equal, Look: Owned + Copy + Equal> = mesher.Rules<Cell, Look>
 
 pub type Point = space.Point
 pub type Region = space.Region

@@ -10,7 +10,7 @@ pub data Face<Look: Owned> { look: Look, shading: Shading }
 
 // Covers the faces that are pending on one side, and adds the rectangles to `skin`. `starts` lists
 // the cells that have a face. Nothing is left pending, so the volume is ready for the next side.
-pub fn merge<Look: Owned + Copy + Equal>(
+pub fn merge_side<Look: Owned + Copy + Equal>(
   edit pending: Volume<Face<Look>?>,
   starts: [Point],
   side: Side,

@@ -4,7 +4,7 @@ fn numbered(rows: [Str]) -> List<Text> {
   region = Region.between(Point(0, 0, 0), Point(rows[0].size - 1, rows.size - 1, 0))
   var pending = Volume.new(region, region.points().map(cell => face_for(rows[cell.y][cell.x])))
   var skin = List<Rectangle<u8>>()
-  merge(edit pending, region.points(), :plus_z, edit skin)
+  merge_side(edit pending, region.points(), :plus_z, edit skin)
   expect pending.items.all(face => face is none)
 
   var picture = List.filled(rows.size, Text())

@@ -82,14 +82,17 @@ pub fn Region.any(self, passes: fn(Point) -> Bool) -> Bool {
   false
 }
 
-// Lists the cells in the order that a chunk holds them: x changes fastest, then y, then z.
-pub fn Region.points(self) -> List<Point> {
-  var points = List<Point>()
+// Makes an item for each cell, in the order that a chunk holds them: x changes fastest, then y,
+// then z.
+pub fn Region.map<Item>(self, item_at: fn(Point) -> Item) -> List<Item> {
+  var items = List<Item>()
   for z in @low.z..=@high.z {
     for y in @low.y..=@high.y {
-      for x in @low.x..=@high.x { points.push(Point(x, y, z)) }
+      for x in @low.x..=@high.x { items.push(item_at(Point(x, y, z))) }
     }
   }
 
-  points
+  items
 }
+
+pub fn Region.points(self) -> List<Point> { @map(cell => cell) }
