@@ -2,12 +2,17 @@
 
 pub module
 
+import ./src/chunks
 import ./src/mesher
 import ./src/rectangle
 import ./src/shading
 import ./src/space
 
 pub type Rules<Cell: Owned + Copy + Equal, Look: Owned + Copy + Equal> = mesher.Rules<Cell, Look>
+
+pub type ChunkId = chunks.ChunkId
+pub type ChunkSize = chunks.ChunkSize
+pub type Edge = chunks.Edge
 
 pub type Point = space.Point
 pub type Region = space.Region
