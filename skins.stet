@@ -7,7 +7,10 @@ import ./src/mesher
 import ./src/rectangle
 import ./src/shading
 import ./src/space
+import ./src/world
 
+pub type World<Cell: Owned + Copy + Equal> = world.World<Cell>
+pub type EditError = world.EditError
 pub type Rules<Cell: Owned + Copy + Equal, Look: Owned + Copy + Equal> = mesher.Rules<Cell, Look>
 
 pub type ChunkId = chunks.ChunkId
