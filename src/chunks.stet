@@ -47,3 +47,10 @@ pub fn ChunkSize.chunks_in(self, region: Region) -> List<ChunkId> {
 pub fn ChunkSize.chunks_near(self, region: Region) -> List<ChunkId> {
   if region.is_empty() { [] } else { @chunks_in(region.with_border()) }
 }
+
+// The size of chunks_in(region), which can be too large for an integer.
+internal fn ChunkSize.rough_chunk_count(self, region: Region) -> F64 {
+  first = @chunk_of(region.low)
+  last = @chunk_of(region.high)
+  F64(last.x - first.x + 1) * F64(last.y - first.y + 1) * F64(last.z - first.z + 1)
+}

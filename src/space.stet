@@ -71,6 +71,7 @@ pub fn Region.with_border(self) -> Region {
 
 // Whether any of the cells passes a test.
 pub fn Region.any(self, passes: fn(Point) -> Bool) -> Bool {
+  if @is_empty() { return false }
   for z in @low.z..=@high.z {
     for y in @low.y..=@high.y {
       for x in @low.x..=@high.x {

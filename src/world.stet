@@ -94,9 +94,38 @@ pub fn World.remove_chunk(edit self, id: ChunkId) -> List<ChunkId> {
   @chunks_affected(chunk.region, point => chunk.at(point) != @background) + [id]
 }
 
+// Changes one cell, as fill does.
+pub fn World.set(edit self, point: Point, cell: Cell) -> List<ChunkId> fails EditError {
+  @fill(Region { low: point, high: point }, cell)
+}
+
+// Changes all of a region's cells, and adds any chunks that are needed to hold them. Filling with
+// the background needs none.
+pub fn World.fill(edit self, region: Region, cell: Cell) -> List<ChunkId> fails EditError {
+  if region.is_empty() { return [] }
+  check_range(@chunk_size.chunk_of(region.low))
+  check_range(@chunk_size.chunk_of(region.high))
+
+  if cell != @background { @add_missing_chunks(region) }
+  stale = @chunks_affected(region, point => @get(point) != cell)
+  for id in stale { @chunks[id].fill(region, cell) }
+  stale
+}
+
+fn World.add_missing_chunks(edit self, region: Region) {
+  for id in @chunk_size.chunks_in(region) {
+    if not @has_chunk(id) {
+      @chunks[id] = Volume.filled(@chunk_size.region_of(id), @background)
+    }
+  }
+}
+
 // Lists the stored chunks that hold or touch a changed cell, given a region that has all of those.
 fn World.chunks_affected(self, region: Region, is_changed: fn(Point) -> Bool) -> List<ChunkId> {
-  @chunk_size.chunks_near(region).filter(
+  // A region that's being cleared may be vastly larger than all that's stored.
+  is_vast = @chunk_size.rough_chunk_count(region) > F64(@chunks.size)
+  candidates = if is_vast { @chunk_ids() } else { @chunk_size.chunks_near(region) }
+  candidates.filter(
     id => @has_chunk(id) and @chunk_size.region_of(id).with_border().overlap(region).any(is_changed)
   )
 }

@@ -59,3 +59,51 @@ test "chunks work as far out as the limit, and are refused beyond it" {
   expect world.remove_chunk(beyond) == [] and world.skin(beyond, block_rules()) == []
   expect world.get(Point(far, far, far)) == :air
 }
+
+// Eight chunks of stone that meet at the origin.
+fn quarry() -> World<Block> {
+  var world = empty_world()
+  expect world.fill(Region.between(Point(-4, -4, -4), Point(3, 3, 3)), :stone).size == 8
+  world
+}
+
+test "an edit names its own chunk, and the neighbors across a wall, an edge or a corner" {
+  var world = quarry()
+  expect world.set(Point(1, 1, 1), :air) == [home]
+  expect world.set(Point(0, 1, 1), :air) == [ChunkId(-1, 0, 0), home]
+  expect world.set(Point(0, 0, 1), :air).size == 4
+  expect world.set(Point(0, 0, 0), :air).size == 8
+  expect world.set(Point(3, 3, 3), :air) == [home]  // Nothing is stored beyond this corner.
+}
+
+test "a block's shadow falls in the chunk that's diagonally below it" {
+  var world = empty_world()
+  below = ChunkId(-1, -1, -1)
+  _ = world.put_chunk(below, solid(:stone))
+  before = world.skin(below, block_rules())
+  expect world.set(Point(0, 0, 0), :stone) == [below, home]
+  expect world.skin(below, block_rules()) != before
+}
+
+test "an edit that changes no cell names no chunk, and adds none" {
+  var world = quarry()
+  expect world.set(Point(0, 0, 0), :stone) == []
+  expect world.set(Point(4, 0, 0), :air) == []
+  expect world.fill(Region { low: Point(1, 1, 1), high: Point(0, 9, 9) }, :dirt) == []
+  expect world.chunk_ids().size == 8
+}
+
+test "clearing a vast region only visits what's stored" {
+  var world = quarry()
+  far = 1 << 47
+  expect world.fill(Region.between(Point(-far, 1, -far), Point(far, far, far)), :air).size == 4
+  expect world.get(Point(2, 1, 2)) == :air and world.get(Point(2, 0, 2)) == :stone
+}
+
+test "an edit that reaches too far changes nothing" {
+  var world = quarry()
+  far = Point(0, 0, each(Int.max_value(), Int.min_value()))
+  expect world.set(far, :dirt) fails :too_far(_)
+  expect world.fill(Region.between(Point(0, 0, 0), far), :dirt) fails :too_far(_)
+  expect world.get(Point(0, 0, 0)) == :stone and world.chunk_ids().size == 8
+}
