@@ -4,7 +4,7 @@ import ./merge { Face, merge_side }
 import ./rectangle { Rectangle }
 import ./shading { shading_of }
 import ./space { Point, Region, Side }
-import ./volume { Volume }
+import ./volume { Volume, index_of, stride }
 
 // What the user's cells mean. Each function has to treat equal cells alike, since one call may
 // stand for many cells.
@@ -35,10 +35,14 @@ pub fn skin_of<Cell: Owned + Copy + Equal, Look: Owned + Copy + Equal>(
 ) -> List<Rectangle<Look>> {
   require not region.is_empty(), cells.region == region.with_border()
 
+  runs = run_lengths(cells.items)
+  exposed_by_side = Side.all.map(side => exposed_cells(rules, region, cells, runs, side))
+  if exposed_by_side.all(exposed => exposed.is_empty()) { return [] }
+
   var skin = List<Rectangle<Look>>()
   var pending = Volume<Face<Look>?>.filled(region, none)
   for side in Side.all {
-    exposed = exposed_cells(rules, region, cells, side)
+    exposed = exposed_by_side[Int(side)]
     for cell in exposed {
       shading = shading_of(cells, cell, side, rules.casts_shade)
       pending.set(cell, rules.look(cells.at(cell), side).map(look => Face { look, shading }))
@@ -50,14 +54,48 @@ pub fn skin_of<Cell: Owned + Copy + Equal, Look: Owned + Copy + Equal>(
   skin
 }
 
-// Lists the cells whose face on a side is exposed.
+// Lists the cells whose face on a side is exposed. Most of a world is long runs of equal cells, so
+// this asks the rules once for each stretch of a row where neither the cell nor its neighbor
+// changes.
 fn exposed_cells<Cell: Owned + Copy + Equal, Look: Owned + Copy + Equal>(
   rules: Rules<Cell, Look>,
   region: Region,
   cells: Volume<Cell>,
+  runs: [RunLength],
   side: Side,
 ) -> List<Point> {
-  region.points().filter(cell => rules.is_exposed(cells.at(cell), cells.at(cell.step(side)), side))
+  var exposed = List<Point>()
+  to_neighbor = stride(cells.region, side)
+  for z in region.low.z..region.high.z + 1 {
+    for y in region.low.y..region.high.y + 1 {
+      var x = region.low.x, at = index_of(cells.region, Point(region.low.x, y, z))
+      while x <= region.high.x {
+        length = min(Int(min(runs[at], runs[at + to_neighbor])), region.high.x + 1 - x)
+        if rules.is_exposed(cells.items[at], cells.items[at + to_neighbor], side) {
+          for column in x..x + length { exposed.push(Point(column, y, z)) }
+        }
+
+        x += length
+        at += length
+      }
+    }
+  }
+
+  exposed
+}
+
+// A longer run is just crossed in several hops, so one byte is enough.
+type RunLength = u8 where it >= 1
+
+// For each cell, counts the equal cells in a row that start with it.
+fn run_lengths<Cell: Equal>(cells: [Cell]) -> List<RunLength> {
+  var runs = List.filled(cells.size, RunLength(1)), length: RunLength = 1
+  for at in reverse 1..cells.size {
+    length = if cells[at - 1] == cells[at] { RunLength(min(Int(length) + 1, 255)) } else { 1 }
+    runs[at - 1] = length
+  }
+
+  runs
 }
 
 fn Rules.is_exposed(self, cell: Cell, neighbor: Cell, side: Side) -> Bool {
