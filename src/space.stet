@@ -11,6 +11,11 @@ pub fn Point.step(self, side: Side, count: Int = 1) -> Point {
   Point(@x + count * side.dx, @y + count * side.dy, @z + count * side.dz)
 }
 
+// Whether a loop over z, y and then x visits this point before the given one.
+pub spec fn Point.is_before(self, x: Int, y: Int, z: Int) -> Bool {
+  @z < z or (@z == z and (@y < y or (@y == y and @x < x)))
+}
+
 // A side of a cell, with its outward normal.
 pub table Side | dx: Int | dy: Int | dz: Int {
   minus_x      | -1      | 0       | 0
@@ -71,10 +76,24 @@ pub fn Region.with_border(self) -> Region {
 
 // Whether any of the cells passes a test.
 pub fn Region.any(self, passes: fn(Point) -> Bool) -> Bool {
+  claim result == any cell: Point { @has(cell) and passes(cell) }
+
   if @is_empty() { return false }
   for z in @low.z..=@high.z {
+    invariant every cell: Point {
+      if @has(cell) and cell.z < z { not passes(cell) }
+    }
+
     for y in @low.y..=@high.y {
+      invariant every cell: Point {
+        if @has(cell) and cell.z == z and cell.y < y { not passes(cell) }
+      }
+
       for x in @low.x..=@high.x {
+        invariant every cell: Point {
+          if @has(cell) and cell.z == z and cell.y == y and cell.x < x { not passes(cell) }
+        }
+
         if passes(Point(x, y, z)) { return true }
       }
     }

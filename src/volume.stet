@@ -4,6 +4,16 @@ import ./space { Point, Region, Side }
 
 // An item for each cell of a region, in the order of Region.points.
 pub type Volume<Item: Owned + Copy> { pub readonly region: Region, pub readonly items: List<Item> }
+  claim not @region.is_empty() and @items.size == exact_count(@region)
+
+// What `at` returns, for claims.
+pub spec fn Volume.item(self, cell: Point) -> Item {
+  require @region.has(cell)
+
+  proof index_is_in_range(@region, cell)
+
+  @items[exact_index(@region, cell)]
+}
 
 pub fn Volume.new(region: Region, take items: List<Item>) -> Volume<Item> {
   require not region.is_empty(), items.size == cell_count(region)
@@ -12,63 +22,181 @@ pub fn Volume.new(region: Region, take items: List<Item>) -> Volume<Item> {
 }
 
 pub fn Volume.filled(region: Region, item: Item) -> Volume<Item> {
+  claim result.region == region
+  claim every cell: Point {
+    if region.has(cell) { identical(result.item(cell), item) }
+  }
+
   Volume.new(region, List.filled(cell_count(region), item))
 }
 
 pub fn Volume.at(self, cell: Point) -> read Item {
   require @region.has(cell)
+  claim identical(result, @item(cell))
 
   @items[index_of(@region, cell)]
 }
 
 pub fn Volume.set(edit self, cell: Point, take item: Item) {
   require @region.has(cell)
+  claim @region == old @region
+  claim every other: Point {
+    if @region.has(other) {
+      identical(@item(other), if other == cell { old item } else { (old self).item(other) })
+    }
+  }
 
   @items[index_of(@region, cell)] = item
 }
 
 // Sets the cells that this volume shares with a region.
 pub fn Volume.fill(edit self, region: Region, item: Item) {
+  claim @region == old @region
+  claim every cell: Point {
+    if @region.has(cell) {
+      identical(@item(cell), if region.has(cell) { item } else { (old self).item(cell) })
+    }
+  }
+
   Region { low, high } = @region.overlap(region)
   for z in low.z..high.z + 1 {
+    invariant every cell: Point {
+      if @region.has(cell) {
+        identical(
+          @item(cell),
+          if region.has(cell) and cell.is_before(low.x, low.y, z) {
+            item
+          } else {
+            (old self).item(cell)
+          },
+        )
+      }
+    }
+
     for y in low.y..high.y + 1 {
-      for x in low.x..high.x + 1 { @set(Point(x, y, z), item) }
+      invariant every cell: Point {
+        if @region.has(cell) {
+          identical(
+            @item(cell),
+            if region.has(cell) and cell.is_before(low.x, y, z) {
+              item
+            } else {
+              (old self).item(cell)
+            },
+          )
+        }
+      }
+
+      for x in low.x..high.x + 1 {
+        invariant every cell: Point {
+          if @region.has(cell) {
+            identical(
+              @item(cell),
+              if region.has(cell) and cell.is_before(x, y, z) {
+                item
+              } else {
+                (old self).item(cell)
+              },
+            )
+          }
+        }
+
+        @set(Point(x, y, z), item)
+      }
     }
   }
 }
 
 // Copies in the cells that this volume shares with another, a row at a time.
 pub fn Volume.paste(edit self, source: Volume<Item>) {
+  claim @region == old @region
+  claim every cell: Point {
+    if @region.has(cell) {
+      identical(
+        @item(cell),
+        if source.region.has(cell) { source.item(cell) } else { (old self).item(cell) },
+      )
+    }
+  }
+
   common = @region.overlap(source.region)
   if common.is_empty() { return }
 
-  length = row_length(common)
   for z in common.low.z..common.high.z + 1 {
+    invariant every cell: Point {
+      if @region.has(cell) {
+        identical(
+          @item(cell),
+          if common.has(cell) and cell.is_before(common.low.x, common.low.y, z) {
+            source.item(cell)
+          } else {
+            (old self).item(cell)
+          },
+        )
+      }
+    }
+
     for y in common.low.y..common.high.y + 1 {
-      start = Point(common.low.x, y, z)
-      from = index_of(source.region, start)
-      to = index_of(@region, start)
-      copy_row(edit @items[to..to + length], source.items[from..from + length])
+      invariant every cell: Point {
+        if @region.has(cell) {
+          identical(
+            @item(cell),
+            if common.has(cell) and cell.is_before(common.low.x, y, z) {
+              source.item(cell)
+            } else {
+              (old self).item(cell)
+            },
+          )
+        }
+      }
+
+      @paste_row(source, Point(common.low.x, y, z), Point(common.high.x, y, z))
     }
   }
 }
 
+fn Volume.paste_row(edit self, source: Volume<Item>, first: Point, last: Point) {
+  spec row = Region { low: first, high: last }
+
+  proved require first.x <= last.x and first.y == last.y and first.z == last.z
+  proved require @region.has(first) and @region.has(last)
+  proved require source.region.has(first) and source.region.has(last)
+  claim @region == old @region
+  claim every cell: Point {
+    if @region.has(cell) {
+      identical(@item(cell), if row.has(cell) { source.item(cell) } else { (old self).item(cell) })
+    }
+  }
+
+  length = last.x - first.x + 1
+  from = index_of(source.region, first)
+  to = index_of(@region, first)
+  prove exact_index(@region, last) == to + length - 1
+  copy_row(edit @items[to..to + length], source.items[from..from + length])
+  prove every at in to..to + length { identical(@items[at], source.items[at - to + from]) }
+}
+
 fn copy_row<Item: Owned + Copy>(edit target: [Item], source: [Item]) {
   require target.size == source.size
+  claim identical(target, source)
 
   for at, item in source { target[at] = item }
 }
 
-pub fn row_length(region: Region) -> Int { region.high.x - region.low.x + 1 }
+fn row_length(region: Region) -> Int { region.high.x - region.low.x + 1 }
 
 fn rows_per_layer(region: Region) -> Int { region.high.y - region.low.y + 1 }
 
 pub fn cell_count(region: Region) -> Int {
+  claim result == exact_count(region)
+
   (region.high.z - region.low.z + 1) * rows_per_layer(region) * row_length(region)
 }
 
 // Where a cell's item is in a volume of this region.
 pub fn index_of(region: Region, cell: Point) -> Int {
+  claim result == exact_index(region, cell)
+
   row = (cell.z - region.low.z) * rows_per_layer(region) + (cell.y - region.low.y)
   row * row_length(region) + (cell.x - region.low.x)
 }
@@ -76,4 +204,32 @@ pub fn index_of(region: Region, cell: Point) -> Int {
 // How much a cell's index grows with a step toward a side.
 pub fn stride(region: Region, side: Side) -> Int {
   (side.dz * rows_per_layer(region) + side.dy) * row_length(region) + side.dx
+}
+
+spec fn exact_count(region: Region) -> Int {
+  Region { low, high } = region
+  (high.z - low.z + 1) * (high.y - low.y + 1) * (high.x - low.x + 1)
+}
+
+pub spec fn exact_index(region: Region, cell: Point) -> Int {
+  opaque
+  Region { low, high } = region
+  ((cell.z - low.z) * (high.y - low.y + 1) + (cell.y - low.y)) * (high.x - low.x + 1)
+    + (cell.x - low.x)
+}
+
+proof fn index_is_in_range(region: Region, cell: Point) {
+  about exact_index(region, cell)
+  claim if region.has(cell) { 0 <= exact_index(region, cell) < exact_count(region) }
+}
+
+proof fn indexes_are_in_order(region: Region, a: Point, b: Point) {
+  about exact_index(region, a), exact_index(region, b)
+  claim if region.has(a) and region.has(b) and a.is_before(b.x, b.y, b.z) {
+    exact_index(region, a) < exact_index(region, b)
+  }
+
+  claim if a.y == b.y and a.z == b.z {
+    exact_index(region, a) - a.x == exact_index(region, b) - b.x
+  }
 }
