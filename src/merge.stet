@@ -8,22 +8,82 @@ import ./volume { Volume }
 // What two faces have to agree on in order to merge.
 pub data Face<Look: Owned> { look: Look, shading: Shading }
 
-// Covers the faces that are pending on one side, and adds the rectangles to `skin`. `starts` lists
-// the cells that have a face. Nothing is left pending, so the volume is ready for the next side.
+// Whether each of the cells has this face.
+pub spec fn all_have<Look: Owned + Copy + Equal>(
+  faces: Volume<Face<Look>?>,
+  cells: Region,
+  face: Face<Look>,
+) -> Bool {
+  every cell: Point {
+    if cells.has(cell) { faces.region.has(cell) and faces.item(cell) == face }
+  }
+}
+
+// Covers the faces that are pending on one side. `starts` lists the cells that have one. Nothing is
+// left pending, so the volume is ready for the next side.
 pub fn merge_side<Look: Owned + Copy + Equal>(
   edit pending: Volume<Face<Look>?>,
   starts: [Point],
   side: Side,
-  edit skin: List<Rectangle<Look>>,
-) {
+) -> List<Rectangle<Look>> {
+  spec faces = old pending
+
+  proved require every cell: Point {
+    if pending.region.has(cell) and pending.item(cell) is not none { starts.has(cell) }
+  }
+
+  claim pending.region == faces.region
+  claim every cell: Point {
+    if pending.region.has(cell) { pending.item(cell) is none }
+  }
+
+  claim every cell: Point {
+    result.count(rectangle => rectangle.cells.has(cell))
+      == Int(faces.region.has(cell) and faces.item(cell) is not none)
+  }
+
+  claim every rectangle in result {
+    rectangle.side == side
+      and rectangle.cells.is_one_thick(side)
+      and all_have(faces, rectangle.cells, Face {
+        look: rectangle.look,
+        shading: rectangle.shading,
+      })
+  }
+
   (along, across) = growth_directions(side)
-  for start in starts {
+  var rectangles = List<Rectangle<Look>>()
+  for at, start in starts {
+    invariant pending.region == faces.region
+    invariant every cell: Point {
+      if faces.region.has(cell) and pending.item(cell) is not none {
+        identical(pending.item(cell), faces.item(cell)) and not starts[..at].has(cell)
+      }
+    }
+
+    invariant every cell: Point {
+      rectangles.count(rectangle => rectangle.cells.has(cell)) == Int(
+        faces.region.has(cell) and faces.item(cell) is not none and pending.item(cell) is none
+      )
+    }
+
+    invariant every rectangle in rectangles {
+      rectangle.side == side
+        and rectangle.cells.is_one_thick(side)
+        and all_have(faces, rectangle.cells, Face {
+          look: rectangle.look,
+          shading: rectangle.shading,
+        })
+    }
+
     face = pending.at(start) else continue
     row = grow(pending, Region { low: start, high: start }, along, face)
     cells = grow(pending, row, across, face)
-    skin.push(Rectangle { side, cells, look: face.look, shading: face.shading })
+    rectangles.push(Rectangle { side, cells, look: face.look, shading: face.shading })
     pending.fill(cells, none)
   }
+
+  rectangles
 }
 
 // A rectangle grows first along the axis whose cells are closer together in memory.
@@ -41,8 +101,18 @@ fn grow<Look: Owned + Copy + Equal>(
   direction: Side,
   face: Face<Look>,
 ) -> Region {
+  proved require direction is :plus_x | :plus_y | :plus_z
+  proved require start.is_one_thick(direction) and all_have(pending, start, face)
+  claim all_have(pending, result, face)
+  claim result.low == start.low and is_ahead(result.high, start.high, direction)
+
   var strip = start
   loop {
+    invariant is_ahead(strip.low, start.low, direction)
+      and is_ahead(strip.high, start.high, direction)
+    invariant strip.is_one_thick(direction) and pending.region.has(start.low)
+    invariant all_have(pending, Region { low: start.low, high: strip.high }, face)
+
     next = Region { low: strip.low.step(direction), high: strip.high.step(direction) }
     if not pending.region.has(next.high) or next.any(cell => pending.at(cell) != face) {
       return Region { low: start.low, high: strip.high }
@@ -50,4 +120,11 @@ fn grow<Look: Owned + Copy + Equal>(
 
     strip = next
   }
+}
+
+// Whether some steps in a positive direction, or none, lead from the origin to the point.
+spec fn is_ahead(point: Point, origin: Point, direction: Side) -> Bool {
+  (if direction == :plus_x { point.x >= origin.x } else { point.x == origin.x })
+    and (if direction == :plus_y { point.y >= origin.y } else { point.y == origin.y })
+    and (if direction == :plus_z { point.z >= origin.z } else { point.z == origin.z })
 }

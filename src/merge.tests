@@ -3,8 +3,7 @@
 fn numbered(rows: [Str]) -> List<Text> {
   region = Region.between(Point(0, 0, 0), Point(rows[0].size - 1, rows.size - 1, 0))
   var pending = Volume.new(region, region.points().map(cell => face_for(rows[cell.y][cell.x])))
-  var skin = List<Rectangle<u8>>()
-  merge_side(edit pending, region.points(), :plus_z, edit skin)
+  skin = merge_side(edit pending, region.points(), :plus_z)
   expect pending.items.all(face => face is none)
 
   var picture = List.filled(rows.size, Text())

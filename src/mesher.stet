@@ -4,7 +4,7 @@ import ./merge { Face, merge_side }
 import ./rectangle { Rectangle }
 import ./shading { shading_of }
 import ./space { Point, Region, Side }
-import ./volume { Volume, index_of, stride }
+import ./volume { Volume, a_step_adds_the_stride, exact_index, index_of, stride }
 
 // What the user's cells mean. Each function has to treat equal cells alike, since one call may
 // stand for many cells.
@@ -28,6 +28,14 @@ pub fn Rules.skin(self, region: Region, cell_at: fn(Point) -> Cell) -> List<Rect
   skin_of(self, region, Volume.new(around, around.map(cell_at)))
 }
 
+// Whether a face has a look, and isn't hidden by its neighbor. The outer layer of `cells` is only a
+// border, which has no faces of its own.
+spec fn Rules.exposes(self, cells: Volume<Cell>, cell: Point, side: Side) -> Bool {
+  cells.region.surrounds(cell)
+    and @look(cells.item(cell), side) is not none
+    and not @hides(cells.item(cell.step(side)), cells.item(cell), side)
+}
+
 pub fn skin_of<Cell: Owned + Copy + Equal, Look: Owned + Copy + Equal>(
   rules: Rules<Cell, Look>,
   region: Region,
@@ -48,7 +56,7 @@ pub fn skin_of<Cell: Owned + Copy + Equal, Look: Owned + Copy + Equal>(
       pending.set(cell, rules.look(cells.at(cell), side).map(look => Face { look, shading }))
     }
 
-    merge_side(edit pending, exposed, side, edit skin)
+    skin.append(merge_side(edit pending, exposed, side))
   }
 
   skin
@@ -64,15 +72,50 @@ fn exposed_cells<Cell: Owned + Copy + Equal, Look: Owned + Copy + Equal>(
   runs: [RunLength],
   side: Side,
 ) -> List<Point> {
+  proved require cells.region == region.with_border() and are_runs(runs, cells.items)
+  claim every cell: Point { result.has(cell) == rules.exposes(cells, cell, side) }
+
   var exposed = List<Point>()
   to_neighbor = stride(cells.region, side)
   for z in region.low.z..region.high.z + 1 {
+    invariant every cell: Point {
+      exposed.has(cell)
+        == (cell.is_before(region.low.x, region.low.y, z) and rules.exposes(cells, cell, side))
+    }
+
     for y in region.low.y..region.high.y + 1 {
+      invariant every cell: Point {
+        exposed.has(cell)
+          == (cell.is_before(region.low.x, y, z) and rules.exposes(cells, cell, side))
+      }
+
       var x = region.low.x, at = index_of(cells.region, Point(region.low.x, y, z))
       while x <= region.high.x {
+        invariant x >= region.low.x
+        invariant at == exact_index(cells.region, Point(region.low.x, y, z)) + x - region.low.x
+        invariant every cell: Point {
+          exposed.has(cell) == (cell.is_before(x, y, z) and rules.exposes(cells, cell, side))
+        }
+
         length = min(Int(min(runs[at], runs[at + to_neighbor])), region.high.x + 1 - x)
+        prove every cell: Point {
+          if cell.z == z and cell.y == y and x <= cell.x < x + length {
+            cells.item(cell) == cells.items[at]
+              and cells.item(cell.step(side)) == cells.items[at + to_neighbor]
+          }
+        } by {
+          a_step_adds_the_stride(cells.region, cell, cell.step(side), side)
+        }
+
         if rules.is_exposed(cells.items[at], cells.items[at + to_neighbor], side) {
-          for column in x..x + length { exposed.push(Point(column, y, z)) }
+          for column in x..x + length {
+            invariant every cell: Point {
+              exposed.has(cell)
+                == (cell.is_before(column, y, z) and rules.exposes(cells, cell, side))
+            }
+
+            exposed.push(Point(column, y, z))
+          }
         }
 
         x += length
@@ -89,13 +132,24 @@ type RunLength = u8 where it >= 1
 
 // For each cell, counts the equal cells in a row that start with it.
 fn run_lengths<Cell: Equal>(cells: [Cell]) -> List<RunLength> {
+  claim are_runs(result, cells)
+
   var runs = List.filled(cells.size, RunLength(1)), length: RunLength = 1
   for at in reverse 1..cells.size {
+    invariant runs.size == cells.size and (cells.is_empty() or length == runs[at - 1])
+    invariant are_runs(runs, cells)
+
     length = if cells[at - 1] == cells[at] { RunLength(min(Int(length) + 1, 255)) } else { 1 }
     runs[at - 1] = length
   }
 
   runs
+}
+
+spec fn are_runs<Cell: Equal>(runs: [RunLength], cells: [Cell]) -> Bool {
+  runs.size == cells.size and every at in 0..runs.size {
+    at + runs[at] <= cells.size and every other in at..at + runs[at] { cells[other] == cells[at] }
+  }
 }
 
 fn Rules.is_exposed(self, cell: Cell, neighbor: Cell, side: Side) -> Bool {

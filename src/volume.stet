@@ -203,6 +203,8 @@ pub fn index_of(region: Region, cell: Point) -> Int {
 
 // How much a cell's index grows with a step toward a side.
 pub fn stride(region: Region, side: Side) -> Int {
+  claim result == exact_stride(region, side)
+
   (side.dz * rows_per_layer(region) + side.dy) * row_length(region) + side.dx
 }
 
@@ -216,6 +218,17 @@ pub spec fn exact_index(region: Region, cell: Point) -> Int {
   Region { low, high } = region
   ((cell.z - low.z) * (high.y - low.y + 1) + (cell.y - low.y)) * (high.x - low.x + 1)
     + (cell.x - low.x)
+}
+
+pub spec fn exact_stride(region: Region, side: Side) -> Int {
+  opaque
+  Region { low, high } = region
+  (side.dz * (high.y - low.y + 1) + side.dy) * (high.x - low.x + 1) + side.dx
+}
+
+pub proof fn a_step_adds_the_stride(region: Region, from: Point, to: Point, side: Side) {
+  require to.x == from.x + side.dx, to.y == from.y + side.dy, to.z == from.z + side.dz
+  claim exact_index(region, to) == exact_index(region, from) + exact_stride(region, side)
 }
 
 proof fn index_is_in_range(region: Region, cell: Point) {
