@@ -8,6 +8,14 @@ import ./volume { Volume }
 // What two faces have to agree on in order to merge.
 pub data Face<Look: Owned> { look: Look, shading: Shading }
 
+pub spec fn has_face<Look: Owned + Copy>(faces: Volume<Face<Look>?>, cell: Point) -> Bool {
+  faces.region.has(cell) and faces.item(cell) is not none
+}
+
+pub spec fn is_clear<Look: Owned + Copy>(faces: Volume<Face<Look>?>) -> Bool {
+  every cell: Point { not has_face(faces, cell) }
+}
+
 // Whether each of the cells has this face.
 pub spec fn all_have<Look: Owned + Copy + Equal>(
   faces: Volume<Face<Look>?>,
@@ -29,17 +37,13 @@ pub fn merge_side<Look: Owned + Copy + Equal>(
   spec faces = old pending
 
   proved require every cell: Point {
-    if pending.region.has(cell) and pending.item(cell) is not none { starts.has(cell) }
+    if has_face(pending, cell) { starts.has(cell) }
   }
 
   claim pending.region == faces.region
+  claim is_clear(pending)
   claim every cell: Point {
-    if pending.region.has(cell) { pending.item(cell) is none }
-  }
-
-  claim every cell: Point {
-    result.count(rectangle => rectangle.cells.has(cell))
-      == Int(faces.region.has(cell) and faces.item(cell) is not none)
+    result.count(rectangle => rectangle.cells.has(cell)) == Int(has_face(faces, cell))
   }
 
   claim every rectangle in result {
@@ -62,9 +66,8 @@ pub fn merge_side<Look: Owned + Copy + Equal>(
     }
 
     invariant every cell: Point {
-      rectangles.count(rectangle => rectangle.cells.has(cell)) == Int(
-        faces.region.has(cell) and faces.item(cell) is not none and pending.item(cell) is none
-      )
+      rectangles.count(rectangle => rectangle.cells.has(cell))
+        == Int(has_face(faces, cell) and pending.item(cell) is none)
     }
 
     invariant every rectangle in rectangles {

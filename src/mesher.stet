@@ -1,10 +1,10 @@
 // Finds the exposed faces of a region by the user's rules, and has them shaded and merged.
 
-import ./merge { Face, merge_side }
+import ./merge { Face, has_face, is_clear, merge_side }
 import ./rectangle { Rectangle }
-import ./shading { shading_of }
+import ./shading { Shading, plain_shading, shading_of }
 import ./space { Point, Region, Side }
-import ./volume { Volume, a_step_adds_the_stride, exact_index, index_of, stride }
+import ./volume { Volume, steps_add_the_stride, exact_index, index_of, stride }
 
 // What the user's cells mean. Each function has to treat equal cells alike, since one call may
 // stand for many cells.
@@ -36,12 +36,50 @@ spec fn Rules.exposes(self, cells: Volume<Cell>, cell: Point, side: Side) -> Boo
     and not @hides(cells.item(cell.step(side)), cells.item(cell), side)
 }
 
+// Whether a face has this look and this shading.
+spec fn Rules.gives(
+  self,
+  cells: Volume<Cell>,
+  cell: Point,
+  side: Side,
+  look: Look,
+  shading: Shading,
+) -> Bool {
+  cells.region.surrounds(cell)
+    and @look(cells.item(cell), side) == look
+    and plain_shading(cells, cell, side, @casts_shade) == shading
+}
+
+// Whether a rectangle is flat, and has the look and the shading of every face that it covers.
+spec fn Rules.fits(self, cells: Volume<Cell>, rectangle: Rectangle<Look>) -> Bool {
+  rectangle.cells.is_one_thick(rectangle.side) and every cell: Point {
+    if rectangle.cells.has(cell) {
+      @gives(cells, cell, rectangle.side, rectangle.look, rectangle.shading)
+    }
+  }
+}
+
+// Whether some rectangles that all fit cover each exposed face once, and no other face.
+pub spec fn is_skin<Cell: Owned + Copy + Equal, Look: Owned + Copy + Equal>(
+  rectangles: [Rectangle<Look>],
+  rules: Rules<Cell, Look>,
+  cells: Volume<Cell>,
+) -> Bool {
+  (every rectangle in rectangles { rules.fits(cells, rectangle) }) and every cell: Point {
+    every side: Side {
+      rectangles.count(rectangle => rectangle.covers(cell, side))
+        == Int(rules.exposes(cells, cell, side))
+    }
+  }
+}
+
 pub fn skin_of<Cell: Owned + Copy + Equal, Look: Owned + Copy + Equal>(
   rules: Rules<Cell, Look>,
   region: Region,
   cells: Volume<Cell>,
 ) -> List<Rectangle<Look>> {
   require not region.is_empty(), cells.region == region.with_border()
+  claim is_skin(result, rules, cells)
 
   runs = run_lengths(cells.items)
   exposed_by_side = Side.all.map(side => exposed_cells(rules, region, cells, runs, side))
@@ -49,17 +87,55 @@ pub fn skin_of<Cell: Owned + Copy + Equal, Look: Owned + Copy + Equal>(
 
   var skin = List<Rectangle<Look>>()
   var pending = Volume<Face<Look>?>.filled(region, none)
-  for side in Side.all {
-    exposed = exposed_by_side[Int(side)]
-    for cell in exposed {
-      shading = shading_of(cells, cell, side, rules.casts_shade)
-      pending.set(cell, rules.look(cells.at(cell), side).map(look => Face { look, shading }))
+  for at, side in Side.all {
+    invariant pending.region == region and is_clear(pending)
+    invariant every rectangle in skin { rules.fits(cells, rectangle) }
+    invariant every cell: Point {
+      every other: Side {
+        skin.count(rectangle => rectangle.covers(cell, other))
+          == Int(Int(other) < at and rules.exposes(cells, cell, other))
+      }
     }
 
-    skin.append(merge_side(edit pending, exposed, side))
+    skin.append(skin_side(rules, cells, side, exposed_by_side[at], edit pending))
   }
 
   skin
+}
+
+// Shades and merges the exposed faces on one side. `pending` is scratch space.
+fn skin_side<Cell: Owned + Copy + Equal, Look: Owned + Copy + Equal>(
+  rules: Rules<Cell, Look>,
+  cells: Volume<Cell>,
+  side: Side,
+  exposed: [Point],
+  edit pending: Volume<Face<Look>?>,
+) -> List<Rectangle<Look>> {
+  proved require every cell: Point { exposed.has(cell) == rules.exposes(cells, cell, side) }
+  proved require is_clear(pending)
+  claim pending.region == old pending.region and is_clear(pending)
+  claim every rectangle in result { rules.fits(cells, rectangle) }
+  claim every cell: Point {
+    every other: Side {
+      result.count(rectangle => rectangle.covers(cell, other))
+        == Int(other == side and rules.exposes(cells, cell, side))
+    }
+  }
+
+  for at, cell in exposed {
+    invariant pending.region == old pending.region
+    invariant every other: Point { has_face(pending, other) == exposed[..at].has(other) }
+    invariant every other: Point {
+      if pending.region.has(other) and pending.item(other) is some(face) {
+        rules.gives(cells, other, side, face.look, face.shading)
+      }
+    }
+
+    shading = shading_of(cells, cell, side, rules.casts_shade)
+    pending.set(cell, rules.look(cells.at(cell), side).map(look => Face { look, shading }))
+  }
+
+  merge_side(edit pending, exposed, side)
 }
 
 // Lists the cells whose face on a side is exposed. Most of a world is long runs of equal cells, so
@@ -104,7 +180,7 @@ fn exposed_cells<Cell: Owned + Copy + Equal, Look: Owned + Copy + Equal>(
               and cells.item(cell.step(side)) == cells.items[at + to_neighbor]
           }
         } by {
-          a_step_adds_the_stride(cells.region, cell, cell.step(side), side)
+          steps_add_the_stride(cells.region, cell, side)
         }
 
         if rules.is_exposed(cells.items[at], cells.items[at + to_neighbor], side) {

@@ -226,9 +226,11 @@ pub spec fn exact_stride(region: Region, side: Side) -> Int {
   (side.dz * (high.y - low.y + 1) + side.dy) * (high.x - low.x + 1) + side.dx
 }
 
-pub proof fn a_step_adds_the_stride(region: Region, from: Point, to: Point, side: Side) {
-  require to.x == from.x + side.dx, to.y == from.y + side.dy, to.z == from.z + side.dz
-  claim exact_index(region, to) == exact_index(region, from) + exact_stride(region, side)
+pub proof fn steps_add_the_stride(region: Region, cell: Point, side: Side) {
+  claim exact_index(region, cell.step(side, 1))
+    == exact_index(region, cell) + exact_stride(region, side)
+  claim exact_index(region, cell.step(side, -1))
+    == exact_index(region, cell) - exact_stride(region, side)
 }
 
 proof fn index_is_in_range(region: Region, cell: Point) {
