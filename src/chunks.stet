@@ -15,27 +15,91 @@ pub fn ChunkSize.new(x: Edge, y: Edge, z: Edge) -> ChunkSize { ChunkSize { x, y,
 
 pub fn ChunkId.new(x: Int, y: Int, z: Int) -> ChunkId { ChunkId { x, y, z } }
 
+pub spec fn ChunkId.is_between(self, first: ChunkId, last: ChunkId) -> Bool {
+  first.x <= @x <= last.x and first.y <= @y <= last.y and first.z <= @z <= last.z
+}
+
 pub fn ChunkSize.chunk_of(self, cell: Point) -> ChunkId {
   ChunkId(cell.x.floor_div(@x), cell.y.floor_div(@y), cell.z.floor_div(@z))
 }
 
 pub fn ChunkSize.region_of(self, id: ChunkId) -> Region {
-  claim every cell: Point { result.has(cell) == (@chunk_of(cell) == id) }
+  claim @is_region_of(id, result)
 
   low = Point(id.x * @x, id.y * @y, id.z * @z)
   Region { low, high: Point(low.x + (@x - 1), low.y + (@y - 1), low.z + (@z - 1)) }
 }
 
+pub spec fn ChunkSize.is_region_of(self, id: ChunkId, region: Region) -> Bool {
+  opaque
+
+  claim if result {
+    every cell: Point { region.has(cell) == (@chunk_of(cell) == id) }
+  }
+
+  claim if result {
+    every cell: Point { region.touches(cell) == @touches(id, cell) }
+  }
+
+  claim if result { not region.is_empty() }
+
+  (region.low.x, region.high.x + 1) == (id.x * @x, id.x * @x + @x)
+    and (region.low.y, region.high.y + 1) == (id.y * @y, id.y * @y + @y)
+    and (region.low.z, region.high.z + 1) == (id.z * @z, id.z * @z + @z)
+}
+
+// Whether a cell is in a chunk or next to it, even diagonally.
+pub spec fn ChunkSize.touches(self, id: ChunkId, cell: Point) -> Bool {
+  opaque
+
+  claim if @chunk_of(cell) == id { result }
+
+  -1 <= cell.x - id.x * @x <= @x
+    and -1 <= cell.y - id.y * @y <= @y
+    and -1 <= cell.z - id.z * @z <= @z
+}
+
 // Lists the chunks that hold any of a region's cells.
 pub fn ChunkSize.chunks_in(self, region: Region) -> List<ChunkId> {
+  claim every id: ChunkId {
+    result.has(id)
+      == (not region.is_empty() and id.is_between(@chunk_of(region.low), @chunk_of(region.high)))
+  }
+
+  claim every cell: Point {
+    if region.has(cell) { result.has(@chunk_of(cell)) }
+  }
+
+  claim every id in result {
+    any cell: Point { region.has(cell) and @chunk_of(cell) == id }
+  } by {
+    shares_a_cell(self, region, id)
+  }
+
   if region.is_empty() { return [] }
 
   first = @chunk_of(region.low)
   last = @chunk_of(region.high)
   var ids = List<ChunkId>()
   for z in first.z..last.z + 1 {
+    invariant every id: ChunkId {
+      ids.has(id)
+        == (id.is_between(first, last) and Point(id.x, id.y, id.z).is_before(first.x, first.y, z))
+    }
+
     for y in first.y..last.y + 1 {
-      for x in first.x..last.x + 1 { ids.push(ChunkId(x, y, z)) }
+      invariant every id: ChunkId {
+        ids.has(id)
+          == (id.is_between(first, last) and Point(id.x, id.y, id.z).is_before(first.x, y, z))
+      }
+
+      for x in first.x..last.x + 1 {
+        invariant every id: ChunkId {
+          ids.has(id) == (id.is_between(first, last) and Point(id.x, id.y, id.z).is_before(x, y, z))
+        }
+
+        ids.push(ChunkId(x, y, z))
+      }
     }
   }
 
@@ -45,7 +109,24 @@ pub fn ChunkSize.chunks_in(self, region: Region) -> List<ChunkId> {
 // Lists the chunks whose skins may depend on a region's cells. A cell shades the faces that it
 // meets at a corner, so these include diagonal neighbors.
 pub fn ChunkSize.chunks_near(self, region: Region) -> List<ChunkId> {
-  if region.is_empty() { [] } else { @chunks_in(region.with_border()) }
+  claim every id: ChunkId {
+    every cell: Point {
+      if region.has(cell) and @touches(id, cell) { result.has(id) }
+    }
+  }
+
+  if region.is_empty() { return [] }
+
+  around = region.with_border()
+  prove every id: ChunkId {
+    every cell: Point {
+      if region.has(cell) and @touches(id, cell) {
+        id.is_between(@chunk_of(around.low), @chunk_of(around.high))
+      }
+    }
+  }
+
+  @chunks_in(around)
 }
 
 // The size of chunks_in(region), which can be too large for an integer.
@@ -53,4 +134,14 @@ internal fn ChunkSize.rough_chunk_count(self, region: Region) -> F64 {
   first = @chunk_of(region.low)
   last = @chunk_of(region.high)
   F64(last.x - first.x + 1) * F64(last.y - first.y + 1) * F64(last.z - first.z + 1)
+}
+
+proof fn shares_a_cell(size: ChunkSize, region: Region, id: ChunkId) {
+  require not region.is_empty()
+    and id.is_between(size.chunk_of(region.low), size.chunk_of(region.high))
+  claim any cell: Point { region.has(cell) and size.chunk_of(cell) == id }
+
+  low = region.low
+  lowest = Point(max(low.x, id.x * size.x), max(low.y, id.y * size.y), max(low.z, id.z * size.z))
+  prove region.has(lowest) and size.chunk_of(lowest) == id
 }

@@ -148,7 +148,8 @@ fn exposed_cells<Cell: Owned + Copy + Equal, Look: Owned + Copy + Equal>(
   runs: [RunLength],
   side: Side,
 ) -> List<Point> {
-  proved require cells.region == region.with_border() and are_runs(runs, cells.items)
+  proved require not region.is_empty() and cells.region == region.with_border()
+  proved require are_runs(runs, cells.items)
   claim every cell: Point { result.has(cell) == rules.exposes(cells, cell, side) }
 
   var exposed = List<Point>()

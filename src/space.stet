@@ -70,6 +70,13 @@ pub spec fn Region.surrounds(self, cell: Point) -> Bool {
   @low.x < cell.x < @high.x and @low.y < cell.y < @high.y and @low.z < cell.z < @high.z
 }
 
+// Whether it has a cell or any of that cell's 26 neighbors.
+pub spec fn Region.touches(self, cell: Point) -> Bool {
+  @low.x - 1 <= cell.x <= @high.x + 1
+    and @low.y - 1 <= cell.y <= @high.y + 1
+    and @low.z - 1 <= cell.z <= @high.z + 1
+}
+
 // The cells that are in both regions.
 pub fn Region.overlap(self, other: Region) -> Region {
   claim every cell: Point { result.has(cell) == (@has(cell) and other.has(cell)) }

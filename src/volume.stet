@@ -33,6 +33,7 @@ pub fn Volume.filled(region: Region, item: Item) -> Volume<Item> {
 pub fn Volume.at(self, cell: Point) -> read Item {
   require @region.has(cell)
   claim identical(result, @item(cell))
+  claim never panics
 
   @items[index_of(@region, cell)]
 }
@@ -195,9 +196,13 @@ pub fn cell_count(region: Region) -> Int {
 
 // Where a cell's item is in a volume of this region.
 pub fn index_of(region: Region, cell: Point) -> Int {
+  proved require region.has(cell) and exact_count(region) <= Int.max_value()
   claim result == exact_index(region, cell)
+  claim never panics
 
+  proof index_is_in_range(region, cell)
   row = (cell.z - region.low.z) * rows_per_layer(region) + (cell.y - region.low.y)
+  prove row >= 0 and row * row_length(region) + (cell.x - region.low.x) == exact_index(region, cell)
   row * row_length(region) + (cell.x - region.low.x)
 }
 

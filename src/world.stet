@@ -1,7 +1,7 @@
 // Stores chunks, and says which of them an edit has made stale.
 
 import ./chunks { ChunkId, ChunkSize }
-import ./mesher { Rules, skin_of }
+import ./mesher { Rules, is_skin, skin_of }
 import ./rectangle { Rectangle }
 import ./space { Point, Region }
 import ./volume { Volume, cell_count }
@@ -18,6 +18,9 @@ pub type World<Cell: Owned + Copy + Equal> {
   pub readonly background: Cell,
   chunks: Map<ChunkId, Volume<Cell>>,
 }
+  claim every id, chunk in @chunks {
+    is_in_range(id) and @chunk_size.is_region_of(id, chunk.region)
+  }
 
 pub type EditError = wrong_cell_count(expected: Int, given: Int) | too_far(ChunkId)
 
@@ -36,8 +39,20 @@ pub fn World.new(chunk_size: ChunkSize, take background: Cell) -> World<Cell> {
 }
 
 pub fn World.get(self, point: Point) -> read Cell {
+  claim identical(result, @cell_at(point))
+  claim never panics
+
   if @chunks.get(@chunk_size.chunk_of(point)) is some(chunk) {
     chunk.at(point)
+  } else {
+    @background
+  }
+}
+
+// What `get` returns, for claims.
+pub spec fn World.cell_at(self, point: Point) -> Cell {
+  if @chunks.get(@chunk_size.chunk_of(point)) is some(chunk) and chunk.region.has(point) {
+    chunk.item(point)
   } else {
     @background
   }
@@ -56,64 +71,213 @@ pub fn World.skin<Cell: Owned + Copy + Equal, Look: Owned + Copy + Equal>(
   id: ChunkId,
   rules: Rules<Cell, Look>,
 ) -> List<Rectangle<Look>> {
+  claim if @has_chunk(id) {
+    is_skin(result, rules, @copy_of(@chunk_size.region_of(id).with_border()))
+  } else {
+    result.is_empty()
+  }
+
   if not @has_chunk(id) { return [] }
   region = @chunk_size.region_of(id)
   skin_of(rules, region, @copy_of(region.with_border()))
 }
 
 fn World.copy_of(self, region: Region) -> Volume<Cell> {
+  claim result.region == region
+  claim every point: Point {
+    if region.has(point) { result.item(point) == @cell_at(point) }
+  }
+
+  ids = @chunk_size.chunks_in(region)
   var cells = Volume.filled(region, @background)
-  for id in @chunk_size.chunks_in(region) {
+  for at, id in ids {
+    invariant cells.region == region
+    invariant every point: Point {
+      if region.has(point) {
+        cells.item(point)
+          == if ids[..at].has(@chunk_size.chunk_of(point)) { @cell_at(point) } else { @background }
+      }
+    }
+
     if @chunks.get(id) is some(chunk) { cells.paste(chunk) }
   }
 
   cells
 }
 
+// Whether a chunk has come or gone since an earlier state of the world, or is stored and holds or
+// touches a cell that changed.
+pub spec fn World.is_stale(self, before: World<Cell>, id: ChunkId) -> Bool {
+  @has_chunk(id) != before.has_chunk(id)
+    or (@has_chunk(id) and any point: Point {
+      @chunk_size.touches(id, point) and @cell_at(point) != before.cell_at(point)
+    })
+}
+
 // Adds or replaces a chunk. Its cells are in the order of Region.map, with x changing fastest.
 pub fn World.put_chunk(edit self, id: ChunkId, take cells: List<Cell>) -> List<ChunkId>
     fails EditError {
+  claim succeeds
+    == (is_in_range(id) and (old cells).size == @chunk_size.x * @chunk_size.y * @chunk_size.z)
+  claim if fails { identical(self, old self) }
+  claim if succeeds { @cells_of(id) == old cells }
+  claim every point: Point {
+    @chunk_size.chunk_of(point) == id or @cell_at(point) == (old self).cell_at(point)
+  }
+
+  claim if succeeds {
+    every other: ChunkId { result.has(other) == @is_stale(old self, other) }
+  }
+
   check_range(id)
   region = @chunk_size.region_of(id)
   if cells.size != cell_count(region) { fail :wrong_cell_count(cell_count(region), cells.size) }
 
   chunk = Volume.new(region, cells)
   stale = if @chunks.get(id) is some(previous) {
+    prove every point: Point {
+      if region.has(point) {
+        previous.region.has(point) and previous.at(point) == @cell_at(point)
+      }
+    }
+
     @chunks_affected(region, point => chunk.at(point) != previous.at(point))
   } else {
     @chunks_affected(region, point => chunk.at(point) != @background) + [id]
   }
 
+  spec added = chunk
+  prove every other: ChunkId {
+    stale.has(other)
+      == if @has_chunk(other) {
+        any point: Point {
+          @chunk_size.touches(other, point)
+            and region.has(point)
+            and added.item(point) != @cell_at(point)
+        }
+      } else {
+        other == id
+      }
+  }
+
   @chunks[id] = chunk
+  prove every point: Point {
+    @cell_at(point) == if region.has(point) { added.item(point) } else { (old self).cell_at(point) }
+  }
+
   stale
 }
 
 // Turns a chunk back into background. It's named too, so that its skin is rebuilt as an empty one.
 pub fn World.remove_chunk(edit self, id: ChunkId) -> List<ChunkId> {
+  claim not @has_chunk(id)
+  claim every point: Point {
+    @chunk_size.chunk_of(point) == id or @cell_at(point) == (old self).cell_at(point)
+  }
+
+  claim every other: ChunkId { result.has(other) == @is_stale(old self, other) }
+
   chunk = @chunks.swap_remove(id) else return []
+  prove every point: Point {
+    (@cell_at(point) != (old self).cell_at(point))
+      == (chunk.region.has(point) and chunk.at(point) != @background)
+  }
+
   @chunks_affected(chunk.region, point => chunk.at(point) != @background) + [id]
 }
 
 // Changes one cell, as fill does.
 pub fn World.set(edit self, point: Point, cell: Cell) -> List<ChunkId> fails EditError {
+  claim succeeds == is_in_range(@chunk_size.chunk_of(point))
+  claim every other: Point {
+    @cell_at(other) == if succeeds and other == point { cell } else { (old self).cell_at(other) }
+  }
+
+  claim if succeeds {
+    every id: ChunkId { result.has(id) == @is_stale(old self, id) }
+  }
+
   @fill(Region { low: point, high: point }, cell)
 }
 
 // Changes all of a region's cells, and adds any chunks that are needed to hold them. Filling with
 // the background needs none.
 pub fn World.fill(edit self, region: Region, cell: Cell) -> List<ChunkId> fails EditError {
+  claim succeeds
+    == (region.is_empty()
+      or (is_in_range(@chunk_size.chunk_of(region.low))
+        and is_in_range(@chunk_size.chunk_of(region.high))))
+  claim if fails { identical(self, old self) }
+  claim every point: Point {
+    @cell_at(point) == if succeeds and region.has(point) { cell } else { (old self).cell_at(point) }
+  }
+
+  claim if succeeds {
+    every id: ChunkId { result.has(id) == @is_stale(old self, id) }
+  }
+
   if region.is_empty() { return [] }
   check_range(@chunk_size.chunk_of(region.low))
   check_range(@chunk_size.chunk_of(region.high))
 
-  if cell != @background { @add_missing_chunks(region) }
+  if cell != @background { @add_missing_chunks(@chunk_size.chunks_in(region)) }
   stale = @chunks_affected(region, point => @get(point) != cell)
-  for id in stale { @chunks[id].fill(region, cell) }
+  @fill_chunks(stale, region, cell)
+  prove every point: Point {
+    @cell_at(point) == if region.has(point) { cell } else { (old self).cell_at(point) }
+  }
+
+  prove every id: ChunkId {
+    stale.has(id)
+      == (@has_chunk(id) and any point: Point {
+        @chunk_size.touches(id, point) and region.has(point) and (old self).cell_at(point) != cell
+      })
+  }
+
+  prove every id: ChunkId {
+    if @has_chunk(id) != (old self).has_chunk(id) { stale.has(id) }
+  }
+
   stale
 }
 
-fn World.add_missing_chunks(edit self, region: Region) {
-  for id in @chunk_size.chunks_in(region) {
+fn World.fill_chunks(edit self, ids: [ChunkId], region: Region, cell: Cell) {
+  claim every id: ChunkId { @has_chunk(id) == (old self).has_chunk(id) }
+  claim every point: Point {
+    @cell_at(point)
+      == if region.has(point) and ids.has(@chunk_size.chunk_of(point)) {
+        cell
+      } else {
+        (old self).cell_at(point)
+      }
+  }
+
+  for at, id in ids {
+    invariant every other: ChunkId { @has_chunk(other) == (old self).has_chunk(other) }
+    invariant every point: Point {
+      @cell_at(point)
+        == if region.has(point) and ids[..at].has(@chunk_size.chunk_of(point)) {
+          cell
+        } else {
+          (old self).cell_at(point)
+        }
+    }
+
+    @chunks[id].fill(region, cell)
+  }
+}
+
+fn World.add_missing_chunks(edit self, ids: [ChunkId]) {
+  proved require every id in ids { is_in_range(id) }
+  claim every point: Point { @cell_at(point) == (old self).cell_at(point) }
+  claim every id: ChunkId { @has_chunk(id) == ((old self).has_chunk(id) or ids.has(id)) }
+
+  for at, id in ids {
+    invariant every point: Point { @cell_at(point) == (old self).cell_at(point) }
+    invariant every other: ChunkId {
+      @has_chunk(other) == ((old self).has_chunk(other) or ids[..at].has(other))
+    }
+
     if not @has_chunk(id) {
       @chunks[id] = Volume.filled(@chunk_size.region_of(id), @background)
     }
@@ -122,6 +286,13 @@ fn World.add_missing_chunks(edit self, region: Region) {
 
 // Lists the stored chunks that hold or touch a changed cell, given a region that has all of those.
 fn World.chunks_affected(self, region: Region, is_changed: fn(Point) -> Bool) -> List<ChunkId> {
+  claim every id: ChunkId {
+    result.has(id)
+      == (@has_chunk(id) and any point: Point {
+        @chunk_size.touches(id, point) and region.has(point) and is_changed(point)
+      })
+  }
+
   // A region that's being cleared may be vastly larger than all that's stored.
   is_vast = @chunk_size.rough_chunk_count(region) > F64(@chunks.size)
   candidates = if is_vast { @chunk_ids() } else { @chunk_size.chunks_near(region) }
@@ -131,7 +302,9 @@ fn World.chunks_affected(self, region: Region, is_changed: fn(Point) -> Bool) ->
 }
 
 fn check_range(id: ChunkId) fails EditError {
-  if min(id.x, min(id.y, id.z)) < -farthest_chunk or max(id.x, max(id.y, id.z)) > farthest_chunk {
-    fail :too_far(id)
-  }
+  if not is_in_range(id) { fail :too_far(id) }
+}
+
+fn is_in_range(id: ChunkId) -> Bool {
+  -farthest_chunk <= min(id.x, min(id.y, id.z)) and max(id.x, max(id.y, id.z)) <= farthest_chunk
 }
