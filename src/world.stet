@@ -4,7 +4,7 @@ import ./chunks { ChunkId, ChunkSize }
 import ./mesher { Rules, is_skin, skin_of }
 import ./rectangle { Rectangle }
 import ./space { Point, Region }
-import ./volume { Volume, cell_count }
+import ./volume { Volume, cell_count, same_cells_are_one_volume }
 
 // This far from the origin, the corners of the largest chunks still fit in an Int.
 const farthest_chunk = 1 << 46
@@ -72,25 +72,35 @@ pub fn World.skin<Cell: Owned + Copy + Equal, Look: Owned + Copy + Equal>(
   rules: Rules<Cell, Look>,
 ) -> List<Rectangle<Look>> {
   claim if @has_chunk(id) {
-    is_skin(result, rules, @copy_of(@chunk_size.region_of(id).with_border()))
+    @surroundings(id) returns _ and is_skin(result, rules, @surroundings(id))
   } else {
     result.is_empty()
   }
 
-  if not @has_chunk(id) { return [] }
-  region = @chunk_size.region_of(id)
-  skin_of(rules, region, @copy_of(region.with_border()))
-}
-
-fn World.copy_of(self, region: Region) -> Volume<Cell> {
-  claim result.region == region
-  claim every point: Point {
-    if region.has(point) { result.item(point) == @cell_at(point) }
+  // Nothing else in the world affects it.
+  claim if @has_chunk(id) {
+    result == skin_of(rules, @chunk_size.region_of(id), @surroundings(id))
   }
 
+  if not @has_chunk(id) { return [] }
+  skin_of(rules, @chunk_size.region_of(id), @surroundings(id))
+}
+
+// Copies a chunk's cells and their border.
+fn World.surroundings(self, id: ChunkId) -> Volume<Cell> {
+  claim every point: Point { result.region.has(point) == @chunk_size.touches(id, point) }
+  claim every point: Point {
+    result.region.surrounds(point) == (@chunk_size.chunk_of(point) == id)
+  }
+
+  claim every point: Point {
+    if result.region.has(point) { result.item(point) == @cell_at(point) }
+  }
+
+  region = @chunk_size.region_of(id).with_border()
   ids = @chunk_size.chunks_in(region)
   var cells = Volume.filled(region, @background)
-  for at, id in ids {
+  for at, nearby in ids {
     invariant cells.region == region
     invariant every point: Point {
       if region.has(point) {
@@ -99,7 +109,7 @@ fn World.copy_of(self, region: Region) -> Volume<Cell> {
       }
     }
 
-    if @chunks.get(id) is some(chunk) { cells.paste(chunk) }
+    if @chunks.get(nearby) is some(chunk) { cells.paste(chunk) }
   }
 
   cells
@@ -112,6 +122,25 @@ pub spec fn World.is_stale(self, before: World<Cell>, id: ChunkId) -> Bool {
     or (@has_chunk(id) and any point: Point {
       @chunk_size.touches(id, point) and @cell_at(point) != before.cell_at(point)
     })
+}
+
+pub proof fn only_stale_skins_change<Cell: Owned + Copy + Equal, Look: Owned + Copy + Equal>(
+  before: World<Cell>,
+  after: World<Cell>,
+  id: ChunkId,
+  rules: Rules<Cell, Look>,
+) {
+  require after.chunk_size == before.chunk_size
+  require before.skin(id, rules) returns _, after.skin(id, rules) returns _
+  claim after.is_stale(before, id) or after.skin(id, rules) == before.skin(id, rules)
+
+  if after.is_stale(before, id) or not after.has_chunk(id) { return }
+  (a, b) = (before.surroundings(id), after.surroundings(id))
+  prove a.region.has(b.region.low) and a.region.has(b.region.high)
+  prove b.region.has(a.region.low) and b.region.has(a.region.high)
+  same_cells_are_one_volume(a, b)
+  region = after.chunk_size.region_of(id)
+  prove skin_of(rules, region, a) == skin_of(rules, region, b)
 }
 
 // Adds or replaces a chunk. Its cells are in the order of Region.map, with x changing fastest.
