@@ -4,7 +4,7 @@ import ./merge { Face, has_face, is_clear, merge_side }
 import ./rectangle { Rectangle }
 import ./shading { Shading, plain_shading, shading_of }
 import ./space { Point, Region, Side }
-import ./volume { Volume, steps_add_the_stride, exact_index, index_of, stride }
+import ./volume { Volume, exact_index, index_of, steps_add_the_stride, stride }
 
 // What the user's cells mean. Each function has to treat equal cells alike, since one call may
 // stand for many cells.

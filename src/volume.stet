@@ -1,5 +1,7 @@
 // Dense storage for a box of cells.
 
+part volume_lemmas
+
 import ./space { Point, Region, Side }
 
 // An item for each cell of a region, in the order of Region.points.
@@ -61,46 +63,13 @@ pub fn Volume.fill(edit self, region: Region, item: Item) {
 
   Region { low, high } = @region.overlap(region)
   for z in low.z..high.z + 1 {
-    invariant every cell: Point {
-      if @region.has(cell) {
-        identical(
-          @item(cell),
-          if region.has(cell) and cell.is_before(low.x, low.y, z) {
-            item
-          } else {
-            (old self).item(cell)
-          },
-        )
-      }
-    }
+    invariant @is_filled_to(low.x, low.y, z, old self, region, item)
 
     for y in low.y..high.y + 1 {
-      invariant every cell: Point {
-        if @region.has(cell) {
-          identical(
-            @item(cell),
-            if region.has(cell) and cell.is_before(low.x, y, z) {
-              item
-            } else {
-              (old self).item(cell)
-            },
-          )
-        }
-      }
+      invariant @is_filled_to(low.x, y, z, old self, region, item)
 
       for x in low.x..high.x + 1 {
-        invariant every cell: Point {
-          if @region.has(cell) {
-            identical(
-              @item(cell),
-              if region.has(cell) and cell.is_before(x, y, z) {
-                item
-              } else {
-                (old self).item(cell)
-              },
-            )
-          }
-        }
+        invariant @is_filled_to(x, y, z, old self, region, item)
 
         @set(Point(x, y, z), item)
       }
@@ -124,32 +93,10 @@ pub fn Volume.paste(edit self, source: Volume<Item>) {
   if common.is_empty() { return }
 
   for z in common.low.z..common.high.z + 1 {
-    invariant every cell: Point {
-      if @region.has(cell) {
-        identical(
-          @item(cell),
-          if common.has(cell) and cell.is_before(common.low.x, common.low.y, z) {
-            source.item(cell)
-          } else {
-            (old self).item(cell)
-          },
-        )
-      }
-    }
+    invariant @is_pasted_to(common.low.x, common.low.y, z, old self, source)
 
     for y in common.low.y..common.high.y + 1 {
-      invariant every cell: Point {
-        if @region.has(cell) {
-          identical(
-            @item(cell),
-            if common.has(cell) and cell.is_before(common.low.x, y, z) {
-              source.item(cell)
-            } else {
-              (old self).item(cell)
-            },
-          )
-        }
-      }
+      invariant @is_pasted_to(common.low.x, y, z, old self, source)
 
       @paste_row(source, Point(common.low.x, y, z), Point(common.high.x, y, z))
     }
@@ -229,59 +176,4 @@ pub spec fn exact_stride(region: Region, side: Side) -> Int {
   opaque
   Region { low, high } = region
   (side.dz * (high.y - low.y + 1) + side.dy) * (high.x - low.x + 1) + side.dx
-}
-
-pub proof fn steps_add_the_stride(region: Region, cell: Point, side: Side) {
-  claim exact_index(region, cell.step(side, 1))
-    == exact_index(region, cell) + exact_stride(region, side)
-  claim exact_index(region, cell.step(side, -1))
-    == exact_index(region, cell) - exact_stride(region, side)
-}
-
-proof fn index_is_in_range(region: Region, cell: Point) {
-  about exact_index(region, cell)
-  claim if region.has(cell) { 0 <= exact_index(region, cell) < exact_count(region) }
-}
-
-proof fn indexes_are_in_order(region: Region, a: Point, b: Point) {
-  about exact_index(region, a), exact_index(region, b)
-  claim if region.has(a) and region.has(b) and a.is_before(b.x, b.y, b.z) {
-    exact_index(region, a) < exact_index(region, b)
-  }
-
-  claim if a.y == b.y and a.z == b.z {
-    exact_index(region, a) - a.x == exact_index(region, b) - b.x
-  }
-}
-
-pub proof fn same_cells_are_one_volume<Item: Owned + Copy>(a: Volume<Item>, b: Volume<Item>) {
-  require a.region == b.region
-  require every cell: Point {
-    if a.region.has(cell) { identical(a.item(cell), b.item(cell)) }
-  }
-
-  claim identical(a, b)
-
-  prove every at in 0..a.items.size { identical(a.items[at], b.items[at]) } by {
-    index_has_a_cell(a.region, at)
-  }
-}
-
-proof fn index_has_a_cell(region: Region, index: Int) {
-  require not region.is_empty() and 0 <= index < exact_count(region)
-  claim any cell: Point { region.has(cell) and exact_index(region, cell) == index }
-
-  Region { low, high } = region
-  (width, height) = (high.x - low.x + 1, high.y - low.y + 1)
-  row = index / width
-  depth = high.z - low.z + 1
-  quotient_is_below(index, width, depth * height)
-  quotient_is_below(row, height, depth)
-  found = Point { x: low.x + index % width, y: low.y + row % height, z: low.z + row / height }
-  prove region.has(found) and exact_index(region, found) == index
-}
-
-proof fn quotient_is_below(number: Int, divisor: Int, limit: Int) {
-  require divisor > 0 and 0 <= number < limit * divisor
-  claim 0 <= number / divisor < limit
 }
