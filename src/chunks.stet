@@ -82,17 +82,7 @@ pub fn ChunkSize.chunks_in(self, region: Region) -> List<ChunkId> {
   last = @chunk_of(region.high)
   var ids = List<ChunkId>()
   for z in first.z..last.z + 1 {
-    invariant every id: ChunkId {
-      ids.has(id)
-        == (id.is_between(first, last) and Point(id.x, id.y, id.z).is_before(first.x, first.y, z))
-    }
-
     for y in first.y..last.y + 1 {
-      invariant every id: ChunkId {
-        ids.has(id)
-          == (id.is_between(first, last) and Point(id.x, id.y, id.z).is_before(first.x, y, z))
-      }
-
       for x in first.x..last.x + 1 {
         invariant every id: ChunkId {
           ids.has(id) == (id.is_between(first, last) and Point(id.x, id.y, id.z).is_before(x, y, z))

@@ -58,7 +58,6 @@ pub fn merge_side<Look: Owned + Copy + Equal>(
   (along, across) = growth_directions(side)
   var rectangles = List<Rectangle<Look>>()
   for at, start in starts {
-    invariant pending.region == faces.region
     invariant every cell: Point {
       if faces.region.has(cell) and pending.item(cell) is not none {
         identical(pending.item(cell), faces.item(cell)) and not starts[..at].has(cell)
@@ -68,15 +67,6 @@ pub fn merge_side<Look: Owned + Copy + Equal>(
     invariant every cell: Point {
       rectangles.count(rectangle => rectangle.cells.has(cell))
         == Int(has_face(faces, cell) and pending.item(cell) is none)
-    }
-
-    invariant every rectangle in rectangles {
-      rectangle.side == side
-        and rectangle.cells.is_one_thick(side)
-        and all_have(faces, rectangle.cells, Face {
-          look: rectangle.look,
-          shading: rectangle.shading,
-        })
     }
 
     face = pending.at(start) else continue
@@ -114,7 +104,6 @@ fn grow<Look: Owned + Copy + Equal>(
     invariant is_ahead(strip.low, start.low, direction)
       and is_ahead(strip.high, start.high, direction)
     invariant strip.is_one_thick(direction) and pending.region.has(start.low)
-    invariant all_have(pending, Region { low: start.low, high: strip.high }, face)
 
     next = Region { low: strip.low.step(direction), high: strip.high.step(direction) }
     if not pending.region.has(next.high) or next.any(cell => pending.at(cell) != face) {

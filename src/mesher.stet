@@ -88,8 +88,6 @@ pub fn skin_of<Cell: Owned + Copy + Equal, Look: Owned + Copy + Equal>(
   var skin = List<Rectangle<Look>>()
   var pending = Volume<Face<Look>?>.filled(region, none)
   for at, side in Side.all {
-    invariant pending.region == region and is_clear(pending)
-    invariant every rectangle in skin { rules.fits(cells, rectangle) }
     invariant every cell: Point {
       every other: Side {
         skin.count(rectangle => rectangle.covers(cell, other))
@@ -155,20 +153,9 @@ fn exposed_cells<Cell: Owned + Copy + Equal, Look: Owned + Copy + Equal>(
   var exposed = List<Point>()
   to_neighbor = stride(cells.region, side)
   for z in region.low.z..region.high.z + 1 {
-    invariant every cell: Point {
-      exposed.has(cell)
-        == (cell.is_before(region.low.x, region.low.y, z) and rules.exposes(cells, cell, side))
-    }
-
     for y in region.low.y..region.high.y + 1 {
-      invariant every cell: Point {
-        exposed.has(cell)
-          == (cell.is_before(region.low.x, y, z) and rules.exposes(cells, cell, side))
-      }
-
       var x = region.low.x, at = index_of(cells.region, Point(region.low.x, y, z))
       while x <= region.high.x {
-        invariant x >= region.low.x
         invariant at == exact_index(cells.region, Point(region.low.x, y, z)) + x - region.low.x
         invariant every cell: Point {
           exposed.has(cell) == (cell.is_before(x, y, z) and rules.exposes(cells, cell, side))
@@ -214,7 +201,6 @@ fn run_lengths<Cell: Equal>(cells: [Cell]) -> List<RunLength> {
   var runs = List.filled(cells.size, RunLength(1)), length: RunLength = 1
   for at in reverse 1..cells.size {
     invariant runs.size == cells.size and (cells.is_empty() or length == runs[at - 1])
-    invariant are_runs(runs, cells)
 
     length = if cells[at - 1] == cells[at] { RunLength(min(Int(length) + 1, 255)) } else { 1 }
     runs[at - 1] = length

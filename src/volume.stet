@@ -63,8 +63,6 @@ pub fn Volume.fill(edit self, region: Region, item: Item) {
 
   Region { low, high } = @region.overlap(region)
   for z in low.z..high.z + 1 {
-    invariant @is_filled_to(low.x, low.y, z, old self, region, item)
-
     for y in low.y..high.y + 1 {
       invariant @is_filled_to(low.x, y, z, old self, region, item)
 
@@ -93,8 +91,6 @@ pub fn Volume.paste(edit self, source: Volume<Item>) {
   if common.is_empty() { return }
 
   for z in common.low.z..common.high.z + 1 {
-    invariant @is_pasted_to(common.low.x, common.low.y, z, old self, source)
-
     for y in common.low.y..common.high.y + 1 {
       invariant @is_pasted_to(common.low.x, y, z, old self, source)
 
@@ -121,7 +117,6 @@ fn Volume.paste_row(edit self, source: Volume<Item>, first: Point, last: Point) 
   to = index_of(@region, first)
   prove exact_index(@region, last) == to + length - 1
   copy_row(edit @items[to..to + length], source.items[from..from + length])
-  prove every at in to..to + length { identical(@items[at], source.items[at - to + from]) }
 }
 
 fn copy_row<Item: Owned + Copy>(edit target: [Item], source: [Item]) {

@@ -101,7 +101,6 @@ fn World.surroundings(self, id: ChunkId) -> Volume<Cell> {
   ids = @chunk_size.chunks_in(region)
   var cells = Volume.filled(region, @background)
   for at, nearby in ids {
-    invariant cells.region == region
     invariant every point: Point {
       if region.has(point) {
         cells.item(point)
@@ -136,11 +135,7 @@ pub proof fn only_stale_skins_change<Cell: Owned + Copy + Equal, Look: Owned + C
 
   if after.is_stale(before, id) or not after.has_chunk(id) { return }
   (a, b) = (before.surroundings(id), after.surroundings(id))
-  prove a.region.has(b.region.low) and a.region.has(b.region.high)
-  prove b.region.has(a.region.low) and b.region.has(a.region.high)
   same_cells_are_one_volume(a, b)
-  region = after.chunk_size.region_of(id)
-  prove skin_of(rules, region, a) == skin_of(rules, region, b)
 }
 
 // Adds or replaces a chunk. Its cells are in the order of Region.map, with x changing fastest.
@@ -176,18 +171,6 @@ pub fn World.put_chunk(edit self, id: ChunkId, take cells: List<Cell>) -> List<C
   }
 
   spec added = chunk
-  prove every other: ChunkId {
-    stale.has(other)
-      == if @has_chunk(other) {
-        any point: Point {
-          @chunk_size.touches(other, point)
-            and region.has(point)
-            and added.item(point) != @cell_at(point)
-        }
-      } else {
-        other == id
-      }
-  }
 
   @chunks[id] = chunk
   prove every point: Point {
@@ -252,9 +235,6 @@ pub fn World.fill(edit self, region: Region, cell: Cell) -> List<ChunkId> fails 
   if cell != @background { @add_missing_chunks(@chunk_size.chunks_in(region)) }
   stale = @chunks_affected(region, point => @get(point) != cell)
   @fill_chunks(stale, region, cell)
-  prove every point: Point {
-    @cell_at(point) == if region.has(point) { cell } else { (old self).cell_at(point) }
-  }
 
   prove every id: ChunkId {
     stale.has(id)
