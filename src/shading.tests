@@ -1,4 +1,3 @@
-import arrays
 import ./space { Region }
 
 const origin = Point(0, 0, 0)
@@ -32,11 +31,9 @@ test "a block in front of a face shades all of it" {
 test "neighboring faces agree on the corners that they share" (is_block: [Bool; 125], side: Side) {
   cells = Volume.new(scene, is_block.list())
   (right, up) = side.tangents()
-  [here, beside, above] = arrays.map(
-    [origin, origin.step(right), origin.step(up)],
-    cell => shading_of(cells, cell, side, casts_shade => casts_shade),
-  )
-
+  here = shading_of(cells, origin, side, casts_shade => casts_shade)
+  beside = shading_of(cells, origin.step(right), side, casts_shade => casts_shade)
+  above = shading_of(cells, origin.step(up), side, casts_shade => casts_shade)
   expect here[1] == beside[0] and here[2] == beside[3]
   expect here[3] == above[0] and here[2] == above[1]
 }

@@ -1,4 +1,4 @@
-import skins { ChunkId, ChunkSize, Point, Region, World }
+import skins { ChunkId, ChunkSize, Point, Region, Rules, Side, World }
 import ./model { Block, block_rules }
 
 const home = ChunkId(0, 0, 0)
@@ -106,4 +106,30 @@ test "an edit that reaches too far changes nothing" {
   expect world.set(far, :dirt) fails :too_far(_)
   expect world.fill(Region.between(Point(0, 0, 0), far), :dirt) fails :too_far(_)
   expect world.get(Point(0, 0, 0)) == :stone and world.chunk_ids().size == 8
+}
+
+fn density(value: F32, _side: Side) -> F32? {
+  if is_dense(value) { value } else { none }
+}
+
+fn is_dense(value: F32) -> Bool { not (value < 0.5) }
+
+fn density_hides(neighbor: F32, _value: F32, _side: Side) -> Bool { is_dense(neighbor) }
+
+test "cells that aren't equal to themselves don't merge, but are each covered once" {
+  var scan = World(ChunkSize(4, 4, 4), F32(0))
+  rules = Rules { look: density, hides: density_hides, casts_shade: is_dense }
+  expect scan.fill(Region.between(Point(0, 0, 0), Point(1, 1, 1)), F32(0) / F32(0)) == [home]
+  skin = scan.skin(home, rules)
+  expect skin.size == 24 and skin.all(rectangle => rectangle.cells.low == rectangle.cells.high)
+}
+
+test "a chunk can be as long as an edge allows, at the farthest position" {
+  set_time_limit(120s)
+  size = ChunkSize(65_534, 1, 1)
+  id = ChunkId(each(1 << 46, -(1 << 46)), 0, 0)
+  var world = World(size, Block.air)
+  expect world.fill(size.region_of(id), :stone) == [id]
+  skin = world.skin(id, block_rules())
+  expect skin.size == 6 and Set.of(skin.flat_map(rectangle => rectangle.corners().list())).size == 8
 }
