@@ -1,6 +1,9 @@
 // The package's claims are proved for the types and rules that it's given here. Each cell and each
 // look is a number, and the rules are arbitrary tables, so they stand for any that a user could
 // write.
+//
+// The package has no `proved require`, since each program that imports it would have to prove that
+// again for its own types, and a float's `==` breaks such proofs.
 
 import ./skins { ChunkId, ChunkSize, Point, Rectangle, Region, Rules, Side, World }
 import ./src/world { only_stale_skins_change }

@@ -35,15 +35,15 @@ pub fn merge_side<Look: Owned + Copy + Equal>(
   side: Side,
 ) -> List<Rectangle<Look>> {
   spec faces = old pending
-
-  proved require every cell: Point {
-    if has_face(pending, cell) { starts.has(cell) }
+  spec all_are_listed = every cell: Point {
+    if has_face(faces, cell) { starts.has(cell) }
   }
 
   claim pending.region == faces.region
-  claim is_clear(pending)
+  claim if all_are_listed { is_clear(pending) }
   claim every cell: Point {
-    result.count(rectangle => rectangle.cells.has(cell)) == Int(has_face(faces, cell))
+    result.count(rectangle => rectangle.cells.has(cell))
+      == Int(has_face(faces, cell) and not has_face(pending, cell))
   }
 
   claim every rectangle in result {
@@ -94,16 +94,20 @@ fn grow<Look: Owned + Copy + Equal>(
   direction: Side,
   face: Face<Look>,
 ) -> Region {
-  proved require direction is :plus_x | :plus_y | :plus_z
-  proved require start.is_one_thick(direction) and all_have(pending, start, face)
-  claim all_have(pending, result, face)
+  require direction is :plus_x | :plus_y | :plus_z
+  require start.is_one_thick(direction)
+  claim if all_have(pending, start, face) { all_have(pending, result, face) }
   claim result.low == start.low and is_ahead(result.high, start.high, direction)
 
   var strip = start
   loop {
     invariant is_ahead(strip.low, start.low, direction)
       and is_ahead(strip.high, start.high, direction)
-    invariant strip.is_one_thick(direction) and pending.region.has(start.low)
+    invariant strip.is_one_thick(direction)
+    invariant if all_have(pending, start, face) {
+      pending.region.has(start.low)
+        and all_have(pending, Region { low: start.low, high: strip.high }, face)
+    }
 
     next = Region { low: strip.low.step(direction), high: strip.high.step(direction) }
     if not pending.region.has(next.high) or next.any(cell => pending.at(cell) != face) {

@@ -88,6 +88,7 @@ pub fn skin_of<Cell: Owned + Copy + Equal, Look: Owned + Copy + Equal>(
   var skin = List<Rectangle<Look>>()
   var pending = Volume<Face<Look>?>.filled(region, none)
   for at, side in Side.all {
+    invariant is_clear(pending)
     invariant every cell: Point {
       every other: Side {
         skin.count(rectangle => rectangle.covers(cell, other))
@@ -109,22 +110,31 @@ fn skin_side<Cell: Owned + Copy + Equal, Look: Owned + Copy + Equal>(
   exposed: [Point],
   edit pending: Volume<Face<Look>?>,
 ) -> List<Rectangle<Look>> {
-  proved require every cell: Point { exposed.has(cell) == rules.exposes(cells, cell, side) }
-  proved require is_clear(pending)
-  claim pending.region == old pending.region and is_clear(pending)
-  claim every rectangle in result { rules.fits(cells, rectangle) }
-  claim every cell: Point {
-    every other: Side {
-      result.count(rectangle => rectangle.covers(cell, other))
-        == Int(other == side and rules.exposes(cells, cell, side))
+  spec is_ready = is_clear(old pending)
+    and every cell: Point { exposed.has(cell) == rules.exposes(cells, cell, side) }
+
+  claim pending.region == old pending.region
+  claim if is_ready {
+    is_clear(pending) and every rectangle in result { rules.fits(cells, rectangle) }
+  }
+
+  claim if is_ready {
+    every cell: Point {
+      every other: Side {
+        result.count(rectangle => rectangle.covers(cell, other))
+          == Int(other == side and exposed.has(cell))
+      }
     }
   }
 
   for at, cell in exposed {
     invariant pending.region == old pending.region
-    invariant every other: Point { has_face(pending, other) == exposed[..at].has(other) }
+    invariant if is_ready {
+      every other: Point { has_face(pending, other) == exposed[..at].has(other) }
+    }
+
     invariant every other: Point {
-      if pending.region.has(other) and pending.item(other) is some(face) {
+      if is_ready and pending.region.has(other) and pending.item(other) is some(face) {
         rules.gives(cells, other, side, face.look, face.shading)
       }
     }
@@ -146,24 +156,33 @@ fn exposed_cells<Cell: Owned + Copy + Equal, Look: Owned + Copy + Equal>(
   runs: [RunLength],
   side: Side,
 ) -> List<Point> {
-  proved require not region.is_empty() and cells.region == region.with_border()
-  proved require are_runs(runs, cells.items)
-  claim every cell: Point { result.has(cell) == rules.exposes(cells, cell, side) }
+  spec runs_are_right = are_runs(runs, cells.items)
+
+  require not region.is_empty(), cells.region == region.with_border()
+  claim if runs_are_right {
+    every cell: Point { result.has(cell) == rules.exposes(cells, cell, side) }
+  }
 
   var exposed = List<Point>()
   to_neighbor = stride(cells.region, side)
   for z in region.low.z..region.high.z + 1 {
+    invariant if runs_are_right {
+      rules.is_scanned_to(region.low.x, region.low.y, z, cells, side, exposed)
+    }
+
     for y in region.low.y..region.high.y + 1 {
+      invariant if runs_are_right {
+        rules.is_scanned_to(region.low.x, y, z, cells, side, exposed)
+      }
+
       var x = region.low.x, at = index_of(cells.region, Point(region.low.x, y, z))
       while x <= region.high.x {
         invariant at == exact_index(cells.region, Point(region.low.x, y, z)) + x - region.low.x
-        invariant every cell: Point {
-          exposed.has(cell) == (cell.is_before(x, y, z) and rules.exposes(cells, cell, side))
-        }
+        invariant if runs_are_right { rules.is_scanned_to(x, y, z, cells, side, exposed) }
 
         length = min(Int(min(runs[at], runs[at + to_neighbor])), region.high.x + 1 - x)
         prove every cell: Point {
-          if cell.z == z and cell.y == y and x <= cell.x < x + length {
+          if runs_are_right and cell.z == z and cell.y == y and x <= cell.x < x + length {
             cells.item(cell) == cells.items[at]
               and cells.item(cell.step(side)) == cells.items[at + to_neighbor]
           }
@@ -173,10 +192,7 @@ fn exposed_cells<Cell: Owned + Copy + Equal, Look: Owned + Copy + Equal>(
 
         if rules.is_exposed(cells.items[at], cells.items[at + to_neighbor], side) {
           for column in x..x + length {
-            invariant every cell: Point {
-              exposed.has(cell)
-                == (cell.is_before(column, y, z) and rules.exposes(cells, cell, side))
-            }
+            invariant if runs_are_right { rules.is_scanned_to(column, y, z, cells, side, exposed) }
 
             exposed.push(Point(column, y, z))
           }
@@ -189,6 +205,20 @@ fn exposed_cells<Cell: Owned + Copy + Equal, Look: Owned + Copy + Equal>(
   }
 
   exposed
+}
+
+spec fn Rules.is_scanned_to(
+  self,
+  x: Int,
+  y: Int,
+  z: Int,
+  cells: Volume<Cell>,
+  side: Side,
+  found: [Point],
+) -> Bool {
+  every cell: Point {
+    found.has(cell) == (cell.is_before(x, y, z) and @exposes(cells, cell, side))
+  }
 }
 
 // A longer run is just crossed in several hops, so one byte is enough.

@@ -56,7 +56,7 @@ pub fn shading_of<Cell: Owned + Copy>(
   side: Side,
   casts_shade: fn(Cell) -> Bool,
 ) -> Shading {
-  proved require cells.region.surrounds(cell)
+  require cells.region.surrounds(cell)
   claim result == plain_shading(cells, cell, side, casts_shade)
 
   (first, second) = side.tangents()

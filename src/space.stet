@@ -57,7 +57,7 @@ pub fn Region.has(self, cell: Point) -> Bool {
 pub fn Region.is_empty(self) -> Bool { @low.x > @high.x or @low.y > @high.y or @low.z > @high.z }
 
 // Whether it's a single layer of cells, so that their faces on this side are in one plane.
-pub spec fn Region.is_one_thick(self, side: Side) -> Bool {
+pub fn Region.is_one_thick(self, side: Side) -> Bool {
   not @is_empty() and match side {
     :minus_x | :plus_x => @low.x == @high.x
     :minus_y | :plus_y => @low.y == @high.y
@@ -66,7 +66,7 @@ pub spec fn Region.is_one_thick(self, side: Side) -> Bool {
 }
 
 // Whether it has a cell and all 26 of that cell's neighbors.
-pub spec fn Region.surrounds(self, cell: Point) -> Bool {
+pub fn Region.surrounds(self, cell: Point) -> Bool {
   @low.x < cell.x < @high.x and @low.y < cell.y < @high.y and @low.z < cell.z < @high.z
 }
 

@@ -171,6 +171,18 @@ pub fn World.put_chunk(edit self, id: ChunkId, take cells: List<Cell>) -> List<C
   }
 
   spec added = chunk
+  prove every other: ChunkId {
+    stale.has(other)
+      == if @has_chunk(other) {
+        any point: Point {
+          @chunk_size.touches(other, point)
+            and region.has(point)
+            and added.item(point) != @cell_at(point)
+        }
+      } else {
+        other == id
+      }
+  }
 
   @chunks[id] = chunk
   prove every point: Point {
@@ -277,7 +289,7 @@ fn World.fill_chunks(edit self, ids: [ChunkId], region: Region, cell: Cell) {
 }
 
 fn World.add_missing_chunks(edit self, ids: [ChunkId]) {
-  proved require every id in ids { is_in_range(id) }
+  require ids.all(is_in_range)
   claim every point: Point { @cell_at(point) == (old self).cell_at(point) }
   claim every id: ChunkId { @has_chunk(id) == ((old self).has_chunk(id) or ids.has(id)) }
 
