@@ -12,3 +12,9 @@ SPEC.md is silent on these, so each has the answer that the package gives today.
 3. Merging never changes the picture: a rectangle has the look and the shading of every face that it covers.
 4. Nothing goes stale: rebuilding just the chunks that an edit names gives the same rectangles as rebuilding everything.
 5. An edit changes the cells that I asked for and no others, and doesn't make me rebuild a chunk that it didn't touch.
+
+## Other rules
+- A rectangle never crosses a chunk's border.
+- An edit that changes no cell and adds or removes no chunk names nothing. Filling with the background adds no chunk, and removes none, even if it leaves one empty.
+- A region includes both of its corners. One whose low corner is past its high one is empty, and filling it does nothing.
+- A look that isn't equal to itself, such as NaN, merges with nothing, but its face is still covered.

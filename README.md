@@ -1,2 +1,85 @@
 # skins
-Turns a three-dimensional grid of your own blocks into a few large rectangles. It hides buried faces, shades corners, and names the chunks to rebuild after an edit.
+Turns a three-dimensional grid of your own blocks into a few large rectangles. It hides buried faces, shades corners, merges matching faces greedily, and names the chunks to rebuild after an edit.
+
+Add it to your program with `stet add PATH/TO/skins blocks/skins`.
+
+```stet
+import blocks/skins { ChunkId, ChunkSize, Point, Rectangle, Region, Rules, Side, World }
+
+type Block = air | stone | glass
+
+fn look(block: Block, _side: Side) -> Block? {
+  if block == :air { none } else { block }
+}
+
+fn hides(neighbor: Block, block: Block, _side: Side) -> Bool {
+  neighbor == :stone or neighbor == block
+}
+
+fn casts_shade(block: Block) -> Bool { block == :stone }
+
+fn main() {
+  rules = Rules { look, hides, casts_shade }
+  var world = World(ChunkSize(16, 16, 16), Block.air)
+  var meshes = Map<ChunkId, List<Rectangle<Block>>>()
+
+  // Each edit returns the chunks to rebuild. This floor lies in two.
+  floor = Region.between(Point(0, 0, 0), Point(31, 3, 15))
+  for id in world.fill(floor, :stone) { meshes[id] = world.skin(id, rules) }
+  Console.print("{meshes[ChunkId(0, 0, 0)].size} rectangles")  // 5 rectangles
+
+  // This block's shadow falls across the border, so both are named again.
+  stale = world.set(Point(15, 4, 8), :stone)
+  for id in stale { meshes[id] = world.skin(id, rules) }
+  Console.print("{stale.size} chunks rebuilt")  // 2 chunks rebuilt
+}
+```
+
+demo/main.stet goes on to vertices and triangles. It builds an island, and prints a model that Blender can open:
+
+    stet build demo/main.stet -o tmp/island && tmp/island > tmp/island.obj
+
+## Using it
+Cells and looks can be of any types that own their data and can be copied and compared. Three functions say what they mean, and have to treat equal cells alike. To give one a palette or a threshold, bind it, as in `look: color(_, _, palette)`.
+
+| Rule | What it says |
+|-|-|
+| `look(cell, side)` | How a face looks, or none if there's nothing to draw. Faces with equal looks can merge. |
+| `hides(neighbor, cell, side)` | Whether the neighbor on that side of the cell hides its face. |
+| `casts_shade(cell)` | Whether the cell darkens nearby corners. |
+
+A `World` stores chunks. Everything outside them is its background cell, which isn't drawn. Choose a solid one to hide the walls where the stored chunks end.
+
+| Call | What it does |
+|-|-|
+| `put_chunk(id, cells)` | Adds or replaces a chunk. x changes fastest, then y, then z, as in `size.region_of(id).map(block_at)`. |
+| `remove_chunk(id)` | Removes a chunk. It's named too, and its skin is then empty. |
+| `set(point, cell)`, `fill(region, cell)` | Change cells, and add the chunks that are needed to hold them. |
+| `skin(id, rules)` | Returns a chunk's rectangles. Pass other rules for another pass, such as the water. |
+| `get`, `cells_of`, `has_chunk`, `chunk_ids` | Read the world. |
+
+An edit fails, and changes nothing, if it's given the wrong number of cells or reaches over 2^46 chunks from the origin.
+
+A `Rectangle` has a `look` and a `side`, whose `dx`, `dy` and `dz` are its normal. Its `corners()` are in world coordinates, counterclockwise from outside with right-handed axes, and `shading` gives each a darkness from 0 to 3. `triangles()` returns six indexes into them. `width()` and `height()` are the distances from corner 0 to corners 1 and 3.
+
+If you store the cells yourself, skip `World`. `rules.skin(region, point => …)` skins any box, and `size.chunks_near(region)` lists the chunks that an edit there could affect.
+
+## Speed
+On one core, bench/main.stet skins a 32 × 32 × 32 chunk of hills in about 0.3 ms, one of air in 0.1 ms, and a checkerboard, where nothing is hidden or merged, in under 10 ms. A single 256 × 256 × 256 chunk of hills takes 0.4 s, and a `set` takes 0.4 µs.
+
+## What's proved
+These hold for every world, chunk size and edit, in each call that returns. The proofs are checked for cells and looks that are integers, under rules that are arbitrary tables (proved.stet).
+- Each exposed face in a stored chunk is covered by exactly one rectangle, which is in that chunk's skin. No other face is covered.
+- A rectangle is flat, and has the look and the four corner shades of every face that it covers.
+- A chunk that an edit doesn't name has the same rectangles as before, in the same order.
+- An edit names just the chunks that it adds or removes, and the stored chunks that hold or touch a cell that changed.
+- `set` and `fill` change the cells asked for and no others. `put_chunk` and `remove_chunk` change none outside their chunk. An edit is refused only for the two reasons above.
+
+## What's only tested
+Most of these are compared with a plain model that handles one face at a time (tests/model.tests).
+- `corners`, `triangles`, `width` and `height`, and that each shade belongs to the corner with its index.
+- That blending a rectangle's shades gives what its faces would have shown alone.
+- That matching faces do merge. The merging is greedy, so it doesn't always find the fewest rectangles.
+- The order of `Region.map`, and so how `rules.skin` reads your cells.
+- That no chunk is named twice.
+- That nothing panics. Indexes and arithmetic are checked at run time, so a call outside a `World` with coordinates near Int's limits panics, and doesn't wrap.
