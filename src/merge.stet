@@ -64,6 +64,7 @@ pub fn merge_side<Look: Owned + Copy + Equal>(
       }
     }
 
+    // A face is covered once when it stops being pending, and never again.
     invariant every cell: Point {
       rectangles.count(rectangle => rectangle.cells.has(cell))
         == Int(has_face(faces, cell) and pending.item(cell) is none)
@@ -104,10 +105,6 @@ fn grow<Look: Owned + Copy + Equal>(
     invariant is_ahead(strip.low, start.low, direction)
       and is_ahead(strip.high, start.high, direction)
     invariant strip.is_one_thick(direction)
-    invariant if all_have(pending, start, face) {
-      pending.region.has(start.low)
-        and all_have(pending, Region { low: start.low, high: strip.high }, face)
-    }
 
     next = Region { low: strip.low.step(direction), high: strip.high.step(direction) }
     if not pending.region.has(next.high) or next.any(cell => pending.at(cell) != face) {

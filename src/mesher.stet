@@ -88,7 +88,6 @@ pub fn skin_of<Cell: Owned + Copy + Equal, Look: Owned + Copy + Equal>(
   var skin = List<Rectangle<Look>>()
   var pending = Volume<Face<Look>?>.filled(region, none)
   for at, side in Side.all {
-    invariant is_clear(pending)
     invariant every cell: Point {
       every other: Side {
         skin.count(rectangle => rectangle.covers(cell, other))
@@ -166,10 +165,6 @@ fn exposed_cells<Cell: Owned + Copy + Equal, Look: Owned + Copy + Equal>(
   var exposed = List<Point>()
   to_neighbor = stride(cells.region, side)
   for z in region.low.z..region.high.z + 1 {
-    invariant if runs_are_right {
-      rules.is_scanned_to(region.low.x, region.low.y, z, cells, side, exposed)
-    }
-
     for y in region.low.y..region.high.y + 1 {
       invariant if runs_are_right {
         rules.is_scanned_to(region.low.x, y, z, cells, side, exposed)

@@ -64,8 +64,6 @@ pub fn Volume.fill(edit self, region: Region, item: Item) {
   Region { low, high } = @region.overlap(region)
   for z in low.z..high.z + 1 {
     for y in low.y..high.y + 1 {
-      invariant @is_filled_to(low.x, y, z, old self, region, item)
-
       for x in low.x..high.x + 1 {
         invariant @is_filled_to(x, y, z, old self, region, item)
 

@@ -170,6 +170,7 @@ pub fn World.put_chunk(edit self, id: ChunkId, take cells: List<Cell>) -> List<C
     @chunks_affected(region, point => chunk.at(point) != @background) + [id]
   }
 
+  // In both cases, a stored chunk is named if it touches a cell that's about to change.
   spec added = chunk
   prove every other: ChunkId {
     stale.has(other)
