@@ -3,15 +3,15 @@
 pub module
 
 import ./src/chunks
-import ./src/mesher
 import ./src/rectangle
+import ./src/rules
 import ./src/shading
 import ./src/space
 import ./src/world
 
 pub type World<Cell: Owned + Copy + Equal> = world.World<Cell>
 pub type EditError = world.EditError
-pub type Rules<Cell: Owned + Copy + Equal, Look: Owned + Copy + Equal> = mesher.Rules<Cell, Look>
+pub type Rules<Cell: Owned + Copy + Equal, Look: Owned + Copy + Equal> = rules.Rules<Cell, Look>
 
 pub type ChunkId = chunks.ChunkId
 pub type ChunkSize = chunks.ChunkSize

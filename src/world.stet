@@ -1,8 +1,9 @@
 // Stores chunks, and says which of them an edit has made stale.
 
 import ./chunks { ChunkId, ChunkSize }
-import ./mesher { Rules, is_skin, skin_of }
+import ./plain/mesher { is_skin, plain_skin_of }
 import ./rectangle { Rectangle }
+import ./rules { Rules }
 import ./space { Point, Region }
 import ./volume { Volume, cell_count, same_cells_are_one_volume }
 
@@ -79,11 +80,11 @@ pub fn World.skin<Cell: Owned + Copy + Equal, Look: Owned + Copy + Equal>(
 
   // Nothing else in the world affects it.
   claim if @has_chunk(id) {
-    result == skin_of(rules, @chunk_size.region_of(id), @surroundings(id))
+    result == plain_skin_of(rules, @chunk_size.region_of(id), @surroundings(id))
   }
 
   if not @has_chunk(id) { return [] }
-  skin_of(rules, @chunk_size.region_of(id), @surroundings(id))
+  plain_skin_of(rules, @chunk_size.region_of(id), @surroundings(id))
 }
 
 // Copies a chunk's cells and their border.

@@ -1,44 +1,32 @@
 // Finds the exposed faces of a region by the user's rules, and has them shaded and merged.
+//
+// This folder has the plain mesher, which is proved. It defines the rectangles of a skin, and their
+// order.
 
+import ../rectangle { Rectangle }
+import ../rules { Rules }
+import ../shading { Shading }
+import ../space { Point, Region, Side }
+import ../volume { Volume, exact_index, index_of, steps_add_the_stride, stride }
+import ./corners { plain_shading, shading_of }
 import ./merge { Face, has_face, is_clear, merge_side }
-import ./rectangle { Rectangle }
-import ./shading { Shading, plain_shading, shading_of }
-import ./space { Point, Region, Side }
-import ./volume { Volume, exact_index, index_of, steps_add_the_stride, stride }
-
-// What the user's cells mean. Each function has to treat equal cells alike, since one call may
-// stand for many cells.
-pub data Rules<Cell: Owned + Copy + Equal, Look: Owned + Copy + Equal> {
-  // How one side of a cell looks, or none if there's nothing to draw, as for air. Two faces look
-  // alike if their looks are equal.
-  look: fn(cell: Cell, side: Side) -> Look?,
-
-  // Whether a cell's face on a side is hidden by the neighbor on that side.
-  hides: fn(neighbor: Cell, cell: Cell, side: Side) -> Bool,
-
-  // Whether a cell darkens the corners of the faces around it.
-  casts_shade: fn(cell: Cell) -> Bool,
-}
-
-// Covers the exposed faces of a region's cells, for a program that stores the cells itself.
-// `cell_at` is asked once about each cell of `region.with_border()`.
-pub fn Rules.skin(self, region: Region, cell_at: fn(Point) -> Cell) -> List<Rectangle<Look>> {
-  if region.is_empty() { return [] }
-  around = region.with_border()
-  skin_of(self, region, Volume.new(around, around.map(cell_at)))
-}
 
 // Whether a face has a look, and isn't hidden by its neighbor. The outer layer of `cells` is only a
 // border, which has no faces of its own.
-spec fn Rules.exposes(self, cells: Volume<Cell>, cell: Point, side: Side) -> Bool {
+spec fn exposes<Cell: Owned + Copy + Equal, Look: Owned + Copy + Equal>(
+  rules: Rules<Cell, Look>,
+  cells: Volume<Cell>,
+  cell: Point,
+  side: Side,
+) -> Bool {
   cells.region.surrounds(cell)
-    and @look(cells.item(cell), side) is not none
-    and not @hides(cells.item(cell.step(side)), cells.item(cell), side)
+    and rules.look(cells.item(cell), side) is not none
+    and not rules.hides(cells.item(cell.step(side)), cells.item(cell), side)
 }
 
 // Whether a face has this look and this shading.
-spec fn Rules.gives(
-  self,
+spec fn gives<Cell: Owned + Copy + Equal, Look: Owned + Copy + Equal>(
+  rules: Rules<Cell, Look>,
   cells: Volume<Cell>,
   cell: Point,
   side: Side,
@@ -46,15 +34,19 @@ spec fn Rules.gives(
   shading: Shading,
 ) -> Bool {
   cells.region.surrounds(cell)
-    and @look(cells.item(cell), side) == look
-    and plain_shading(cells, cell, side, @casts_shade) == shading
+    and rules.look(cells.item(cell), side) == look
+    and plain_shading(cells, cell, side, rules.casts_shade) == shading
 }
 
 // Whether a rectangle is flat, and has the look and the shading of every face that it covers.
-spec fn Rules.fits(self, cells: Volume<Cell>, rectangle: Rectangle<Look>) -> Bool {
+spec fn fits<Cell: Owned + Copy + Equal, Look: Owned + Copy + Equal>(
+  rules: Rules<Cell, Look>,
+  cells: Volume<Cell>,
+  rectangle: Rectangle<Look>,
+) -> Bool {
   rectangle.cells.is_one_thick(rectangle.side) and every cell: Point {
     if rectangle.cells.has(cell) {
-      @gives(cells, cell, rectangle.side, rectangle.look, rectangle.shading)
+      gives(rules, cells, cell, rectangle.side, rectangle.look, rectangle.shading)
     }
   }
 }
@@ -65,15 +57,15 @@ pub spec fn is_skin<Cell: Owned + Copy + Equal, Look: Owned + Copy + Equal>(
   rules: Rules<Cell, Look>,
   cells: Volume<Cell>,
 ) -> Bool {
-  (every rectangle in rectangles { rules.fits(cells, rectangle) }) and every cell: Point {
+  (every rectangle in rectangles { fits(rules, cells, rectangle) }) and every cell: Point {
     every side: Side {
       rectangles.count(rectangle => rectangle.covers(cell, side))
-        == Int(rules.exposes(cells, cell, side))
+        == Int(exposes(rules, cells, cell, side))
     }
   }
 }
 
-pub fn skin_of<Cell: Owned + Copy + Equal, Look: Owned + Copy + Equal>(
+pub fn plain_skin_of<Cell: Owned + Copy + Equal, Look: Owned + Copy + Equal>(
   rules: Rules<Cell, Look>,
   region: Region,
   cells: Volume<Cell>,
@@ -91,7 +83,7 @@ pub fn skin_of<Cell: Owned + Copy + Equal, Look: Owned + Copy + Equal>(
     invariant every cell: Point {
       every other: Side {
         skin.count(rectangle => rectangle.covers(cell, other))
-          == Int(Int(other) < at and rules.exposes(cells, cell, other))
+          == Int(Int(other) < at and exposes(rules, cells, cell, other))
       }
     }
 
@@ -110,11 +102,11 @@ fn skin_side<Cell: Owned + Copy + Equal, Look: Owned + Copy + Equal>(
   edit pending: Volume<Face<Look>?>,
 ) -> List<Rectangle<Look>> {
   spec is_ready = is_clear(old pending)
-    and every cell: Point { exposed.has(cell) == rules.exposes(cells, cell, side) }
+    and every cell: Point { exposed.has(cell) == exposes(rules, cells, cell, side) }
 
   claim pending.region == old pending.region
   claim if is_ready {
-    is_clear(pending) and every rectangle in result { rules.fits(cells, rectangle) }
+    is_clear(pending) and every rectangle in result { fits(rules, cells, rectangle) }
   }
 
   claim if is_ready {
@@ -134,7 +126,7 @@ fn skin_side<Cell: Owned + Copy + Equal, Look: Owned + Copy + Equal>(
 
     invariant every other: Point {
       if is_ready and pending.region.has(other) and pending.item(other) is some(face) {
-        rules.gives(cells, other, side, face.look, face.shading)
+        gives(rules, cells, other, side, face.look, face.shading)
       }
     }
 
@@ -159,7 +151,7 @@ fn exposed_cells<Cell: Owned + Copy + Equal, Look: Owned + Copy + Equal>(
 
   require not region.is_empty(), cells.region == region.with_border()
   claim if runs_are_right {
-    every cell: Point { result.has(cell) == rules.exposes(cells, cell, side) }
+    every cell: Point { result.has(cell) == exposes(rules, cells, cell, side) }
   }
 
   var exposed = List<Point>()
@@ -167,13 +159,13 @@ fn exposed_cells<Cell: Owned + Copy + Equal, Look: Owned + Copy + Equal>(
   for z in region.low.z..region.high.z + 1 {
     for y in region.low.y..region.high.y + 1 {
       invariant if runs_are_right {
-        rules.is_scanned_to(region.low.x, y, z, cells, side, exposed)
+        is_scanned_to(rules, region.low.x, y, z, cells, side, exposed)
       }
 
       var x = region.low.x, at = index_of(cells.region, Point(region.low.x, y, z))
       while x <= region.high.x {
         invariant at == exact_index(cells.region, Point(region.low.x, y, z)) + x - region.low.x
-        invariant if runs_are_right { rules.is_scanned_to(x, y, z, cells, side, exposed) }
+        invariant if runs_are_right { is_scanned_to(rules, x, y, z, cells, side, exposed) }
 
         length = min(Int(min(runs[at], runs[at + to_neighbor])), region.high.x + 1 - x)
         prove every cell: Point {
@@ -185,9 +177,9 @@ fn exposed_cells<Cell: Owned + Copy + Equal, Look: Owned + Copy + Equal>(
           steps_add_the_stride(cells.region, cell, side)
         }
 
-        if rules.is_exposed(cells.items[at], cells.items[at + to_neighbor], side) {
+        if is_exposed(rules, cells.items[at], cells.items[at + to_neighbor], side) {
           for column in x..x + length {
-            invariant if runs_are_right { rules.is_scanned_to(column, y, z, cells, side, exposed) }
+            invariant if runs_are_right { is_scanned_to(rules, column, y, z, cells, side, exposed) }
 
             exposed.push(Point(column, y, z))
           }
@@ -202,8 +194,8 @@ fn exposed_cells<Cell: Owned + Copy + Equal, Look: Owned + Copy + Equal>(
   exposed
 }
 
-spec fn Rules.is_scanned_to(
-  self,
+spec fn is_scanned_to<Cell: Owned + Copy + Equal, Look: Owned + Copy + Equal>(
+  rules: Rules<Cell, Look>,
   x: Int,
   y: Int,
   z: Int,
@@ -212,7 +204,7 @@ spec fn Rules.is_scanned_to(
   found: [Point],
 ) -> Bool {
   every cell: Point {
-    found.has(cell) == (cell.is_before(x, y, z) and @exposes(cells, cell, side))
+    found.has(cell) == (cell.is_before(x, y, z) and exposes(rules, cells, cell, side))
   }
 }
 
@@ -240,6 +232,11 @@ spec fn are_runs<Cell: Equal>(runs: [RunLength], cells: [Cell]) -> Bool {
   }
 }
 
-fn Rules.is_exposed(self, cell: Cell, neighbor: Cell, side: Side) -> Bool {
-  @look(cell, side) is not none and not @hides(neighbor, cell, side)
+fn is_exposed<Cell: Owned + Copy + Equal, Look: Owned + Copy + Equal>(
+  rules: Rules<Cell, Look>,
+  cell: Cell,
+  neighbor: Cell,
+  side: Side,
+) -> Bool {
+  rules.look(cell, side) is not none and not rules.hides(neighbor, cell, side)
 }

@@ -1,9 +1,9 @@
 // Greedy merging of equal faces into rectangles.
 
-import ./rectangle { Rectangle }
-import ./shading { Shading }
-import ./space { Point, Region, Side }
-import ./volume { Volume }
+import ../rectangle { Rectangle }
+import ../shading { Shading }
+import ../space { Point, Region, Side }
+import ../volume { Volume }
 
 // What two faces have to agree on in order to merge.
 pub data Face<Look: Owned> { look: Look, shading: Shading }

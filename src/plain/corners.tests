@@ -1,4 +1,4 @@
-import ./space { Region }
+import ../space { Region }
 
 const origin = Point(0, 0, 0)
 const scene = Region.between(Point(-2, -2, -2), Point(2, 2, 2))

@@ -1,0 +1,28 @@
+// The functions by which a user says what their cells mean.
+
+import ./plain/mesher { plain_skin_of }
+import ./rectangle { Rectangle }
+import ./space { Point, Region, Side }
+import ./volume { Volume }
+
+// What the user's cells mean. Each function has to treat equal cells alike, since one call may
+// stand for many cells.
+pub data Rules<Cell: Owned + Copy + Equal, Look: Owned + Copy + Equal> {
+  // How one side of a cell looks, or none if there's nothing to draw, as for air. Two faces look
+  // alike if their looks are equal.
+  look: fn(cell: Cell, side: Side) -> Look?,
+
+  // Whether a cell's face on a side is hidden by the neighbor on that side.
+  hides: fn(neighbor: Cell, cell: Cell, side: Side) -> Bool,
+
+  // Whether a cell darkens the corners of the faces around it.
+  casts_shade: fn(cell: Cell) -> Bool,
+}
+
+// Covers the exposed faces of a region's cells, for a program that stores the cells itself.
+// `cell_at` is asked once about each cell of `region.with_border()`.
+pub fn Rules.skin(self, region: Region, cell_at: fn(Point) -> Cell) -> List<Rectangle<Look>> {
+  if region.is_empty() { return [] }
+  around = region.with_border()
+  plain_skin_of(self, region, Volume.new(around, around.map(cell_at)))
+}
