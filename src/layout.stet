@@ -1,0 +1,39 @@
+// Where a region's cells are among words of 32 bits, so that one instruction can handle many.
+
+import ./space { Point, Region, Side }
+
+pub const word_bits = 32
+
+// Loops over words take this many at a time, so lists of them are padded.
+pub const batch_words = 64
+
+pub type Bit = Int where 0 <= it < word_bits
+
+// Each row of cells along x takes `y_step` words, whose lowest bits come first. Word 0 starts at
+// the region's low corner. After the rows of each layer there's room for two rows of the border, so
+// the same step leads from any word to its neighbor.
+pub data Layout { region: Region, y_step: Size, z_step: Size, word_count: Size }
+
+pub fn Layout.new(region: Region) -> Layout {
+  require not region.is_empty()
+
+  Region { low, high } = region
+  y_step = (high.x - low.x + 1).ceil_div(word_bits)
+  z_step = (high.y - low.y + 3) * y_step
+  used = (high.z - low.z + 1) * z_step - 2 * y_step
+  Layout { region, y_step, z_step, word_count: used.round_up(batch_words) }
+}
+
+// How far it is from a word to the one with its cells' neighbors. Along x, it's the same word.
+pub fn Layout.step(self, side: Side) -> Int { side.dz * @z_step + side.dy * @y_step }
+
+// The first word of a row, which is negative for some rows of the border.
+pub fn Layout.row_start(self, y: Int, z: Int) -> Int {
+  (z - @region.low.z) * @z_step + (y - @region.low.y) * @y_step
+}
+
+pub inline fn Layout.cell_at(self, word: Size, bit: Bit) -> Point {
+  (z, rest) = (word / @z_step, word % @z_step)
+  (y, column) = if @y_step == 1 { (rest, 0) } else { (rest / @y_step, rest % @y_step) }
+  Point(@region.low.x + (column * word_bits + bit), @region.low.y + y, @region.low.z + z)
+}
