@@ -39,6 +39,15 @@ pub fn Side.tangents(self) -> (Side, Side) {
   }
 }
 
+// The directions in which a face is merged with its neighbors: first along, and then across.
+internal fn Side.growth_directions(self) -> (Side, Side) {
+  match self {
+    :minus_x | :plus_x => (:plus_y, :plus_z)
+    :minus_y | :plus_y => (:plus_x, :plus_z)
+    :minus_z | :plus_z => (:plus_x, :plus_y)
+  }
+}
+
 // A box of cells that includes both low and high. It's empty if low is past high on any axis.
 pub data Region { low: Point, high: Point }
 
