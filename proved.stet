@@ -2,11 +2,14 @@
 // look is a number, and the rules are arbitrary tables, so they stand for any that a user could
 // write.
 //
+// The claims about skins are proved of `plain_skin`. That `World.skin` agrees with it is only
+// tested.
+//
 // The package has no `proved require`, since each program that imports it would have to prove that
 // again for its own types, and a float's `==` breaks such proofs.
 
 import ./skins { ChunkId, ChunkSize, Point, Rectangle, Region, Rules, Side, World }
-import ./src/world { only_stale_skins_change }
+import ./src/world { only_stale_skins_change, plain_skin }
 
 pub data Tables { looks: Map<(Int, Side), Int>, hidden: Set<(Int, Int, Side)>, shady: Set<Int> }
 
@@ -40,7 +43,7 @@ pub fn times_covered(
   // There are no holes and no overlaps, even between chunks, and nothing buried is drawn.
   claim result == Int(is_exposed and grid.has_chunk(id) and grid.chunk_size.chunk_of(cell) == id)
 
-  grid.skin(id, tables.rules()).count(rectangle => rectangle.covers(cell, side))
+  plain_skin(grid, id, tables.rules()).count(rectangle => rectangle.covers(cell, side))
 }
 
 pub fn skin(grid: World<Int>, tables: Tables, id: ChunkId) -> List<Rectangle<Int>> {
@@ -53,7 +56,7 @@ pub fn skin(grid: World<Int>, tables: Tables, id: ChunkId) -> List<Rectangle<Int
     }
   }
 
-  grid.skin(id, tables.rules())
+  plain_skin(grid, id, tables.rules())
 }
 
 pub type Edit =
@@ -73,9 +76,9 @@ pub fn rebuilding_the_named_is_enough(
   claim result
 
   rules = tables.rules()
-  kept = grid.skin(id, rules)
+  kept = plain_skin(grid, id, rules)
   named = apply(edit grid, change) catch _ { List<ChunkId>() }
-  rebuilt = grid.skin(id, rules)
+  rebuilt = plain_skin(grid, id, rules)
   proof only_stale_skins_change(old grid, grid, id, rules)
   named.has(id) or kept == rebuilt
 }

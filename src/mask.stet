@@ -2,7 +2,7 @@
 
 import masks
 import ./layout { Bit, Layout, word_bits }
-import ./space { Point, Region }
+import ./space { Point, Region, Side }
 
 // `words` has the layout's words, with a margin at each end for the border. The cells just before
 // and after each word along x have their bits in `before` and `after`, one for each word.
@@ -20,15 +20,24 @@ pub fn Mask.new(layout: Layout) -> Mask {
   }
 }
 
-// The words with each cell's bit replaced by that of its neighbor at x - 1.
-pub simd fn Mask.from_before(self) -> List<u32> {
-  shifted(@words, @before, (word, end) => (word <<% 1) | end)
+// A mask that's ready to be read at each cell's neighbors. It has a list for x - 1, x and x + 1.
+pub type Views { layout: Layout, by_x: [List<u32>; 3] }
+
+pub simd fn Views.new(layout: Layout, take mask: Mask) -> Views {
+  before = shifted(mask.words, mask.before, (word, end) => (word <<% 1) | end)
+  after = shifted(mask.words, mask.after, (word, end) => (word >> 1) | (end <<% 31))
+  Views { layout, by_x: [before, take mask.words, after] }
 }
 
-// The words with each cell's bit replaced by that of its neighbor at x + 1.
-pub simd fn Mask.from_after(self) -> List<u32> {
-  shifted(@words, @after, (word, end) => (word >> 1) | (end <<% 31))
+// The layout's words, in which each cell has the bit of its neighbor at this offset.
+pub fn Views.at(self, dx: Int, dy: Int, dz: Int) -> [u32] {
+  start = margin(@layout) + dz * @layout.z_step + dy * @layout.y_step
+  @by_x[dx + 1][start..start + @layout.word_count]
 }
+
+pub fn Views.own(self) -> [u32] { @at(0, 0, 0) }
+
+pub fn Views.toward(self, side: Side) -> [u32] { @at(side.dx, side.dy, side.dz) }
 
 inline fn shifted(words: [u32], ends: [u32], shift: fn(u32, u32) -> u32) -> List<u32> {
   var moved = copy words

@@ -14,14 +14,14 @@ test "a painted cell's bit is at its own place, and is seen from both sides" (se
     mask.paint(layout, box, (cell, count) => word_of(count, k => painted[cell.step(:plus_x, k)]))
   }
 
-  views = [mask.from_before(), mask.words, mask.from_after()]
+  views = Views(layout, mask)
   for cell in region.points() {
     x = cell.x - region.low.x
     (word, bit) = (layout.row_start(cell.y, cell.z) + x / 32, x % 32)
     expect layout.cell_at(word, bit) == cell
 
     (dx, dy, dz) = (rng.between(-1, 1), rng.between(-1, 1), rng.between(-1, 1))
-    seen = views[dx + 1][margin(layout) + word + dy * layout.y_step + dz * layout.z_step]
+    seen = views.at(dx, dy, dz)[word]
     is_painted = painted.get(Point(cell.x + dx, cell.y + dy, cell.z + dz)) else false
     expect ((seen >> bit) & 1 == 1) == is_painted
   }

@@ -1,7 +1,7 @@
 // The functions by which a user says what their cells mean.
 
-import ./plain/mesher { plain_skin_of }
 import ./rectangle { Rectangle }
+import ./scan { skin_of }
 import ./space { Point, Region, Side }
 import ./volume { Volume }
 
@@ -24,5 +24,5 @@ pub data Rules<Cell: Owned + Copy + Equal, Look: Owned + Copy + Equal> {
 pub fn Rules.skin(self, region: Region, cell_at: fn(Point) -> Cell) -> List<Rectangle<Look>> {
   if region.is_empty() { return [] }
   around = region.with_border()
-  plain_skin_of(self, region, Volume.new(around, around.map(cell_at)))
+  skin_of(self, region, Volume.new(around, around.map(cell_at)))
 }

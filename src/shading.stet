@@ -1,7 +1,7 @@
 // Corner shading, which is also called ambient occlusion.
 
-import ./layout { Bit, Layout }
-import ./mask { Mask, margin }
+import ./layout { Bit }
+import ./mask { Views }
 import ./space { Point, Side }
 
 // How dark a corner is, from 0 in the open to 3 in a nook.
@@ -10,40 +10,19 @@ pub type Shade = u8 where it <= 3
 // The shades of a face's corners, counterclockwise from its lowest corner, as seen from outside.
 pub type Shading = [Shade; 4]
 
-// The cells that cast shade, as seen from x + 1, x and x - 1.
-pub type Shadows { layout: Layout, views: [List<u32>; 3] }
-
-pub fn Shadows.new(layout: Layout, take casters: Mask) -> Shadows {
-  (from_before, from_after) = (casters.from_before(), casters.from_after())
-  Shadows { layout, views: [from_before, take casters.words, from_after] }
-}
-
 // Whether each of the nine cells in front of a face casts shade, at the face's own word and bit.
 // They're in three rows, in the order of the side's growth directions.
 pub type Fronts { side: Side, cells: [[u32]; 9] }
 
-pub fn Shadows.in_front(self, side: Side) -> Fronts {
-  Fronts {
-    side,
-    cells: [
-      @view(side, -1, -1),
-      @view(side, 0, -1),
-      @view(side, 1, -1),
-      @view(side, -1, 0),
-      @view(side, 0, 0),
-      @view(side, 1, 0),
-      @view(side, -1, 1),
-      @view(side, 0, 1),
-      @view(side, 1, 1),
-    ],
-  }
-}
-
-fn Shadows.view(self, side: Side, steps_along: Int, steps_across: Int) -> [u32] {
+pub fn Fronts.new(casters: Views, side: Side) -> Fronts {
   (along, across) = side.growth_directions()
-  to = Point(0, 0, 0).step(side).step(along, steps_along).step(across, steps_across)
-  start = margin(@layout) + to.z * @layout.z_step + to.y * @layout.y_step
-  @views[to.x + 1][start..start + @layout.word_count]
+  var cells = [casters.own(); 9]
+  for at in 0..9 {
+    to = Point(0, 0, 0).step(side).step(along, at % 3 - 1).step(across, at / 3 - 1)
+    cells[at] = casters.at(to.x, to.y, to.z)
+  }
+
+  Fronts { side, cells }
 }
 
 pub inline fn Fronts.shading(self, word: Size, bit: Bit) -> Shading {

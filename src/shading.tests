@@ -1,5 +1,6 @@
 import random
-import ./mask { word_of }
+import ./layout { Layout }
+import ./mask { Mask, word_of }
 import ./plain/corners { shading_of }
 import ./space { Region }
 import ./volume { Volume }
@@ -16,8 +17,8 @@ test "a word's faces are shaded as they are one at a time" (seed: u32, side: Sid
     (cell, count) => word_of(count, k => cells.at(cell.step(:plus_x, k))),
   )
 
-  shadows = Shadows(layout, casters)
-  fronts = shadows.in_front(side)
+  shadows = Views(layout, casters)
+  fronts = Fronts(shadows, side)
   (along, across) = fronts.evenly_shaded(0)
   (right, up) = if side.growth_directions() == side.tangents() {
     (along, across)

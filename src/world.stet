@@ -4,6 +4,7 @@ import ./chunks { ChunkId, ChunkSize }
 import ./plain/mesher { is_skin, plain_skin_of }
 import ./rectangle { Rectangle }
 import ./rules { Rules }
+import ./scan { skin_of }
 import ./space { Point, Region }
 import ./volume { Volume, cell_count, same_cells_are_one_volume }
 
@@ -72,19 +73,31 @@ pub fn World.skin<Cell: Owned + Copy + Equal, Look: Owned + Copy + Equal>(
   id: ChunkId,
   rules: Rules<Cell, Look>,
 ) -> List<Rectangle<Look>> {
-  claim if @has_chunk(id) {
-    @surroundings(id) returns _ and is_skin(result, rules, @surroundings(id))
+  tested claim identical(result, plain_skin(self, id, rules))
+
+  if not @has_chunk(id) { return [] }
+  skin_of(rules, @chunk_size.region_of(id), @surroundings(id))
+}
+
+// What `skin` returns, from the plain mesher.
+pub fn plain_skin<Cell: Owned + Copy + Equal, Look: Owned + Copy + Equal>(
+  world: World<Cell>,
+  id: ChunkId,
+  rules: Rules<Cell, Look>,
+) -> List<Rectangle<Look>> {
+  claim if world.has_chunk(id) {
+    world.surroundings(id) returns _ and is_skin(result, rules, world.surroundings(id))
   } else {
     result.is_empty()
   }
 
   // Nothing else in the world affects it.
-  claim if @has_chunk(id) {
-    result == plain_skin_of(rules, @chunk_size.region_of(id), @surroundings(id))
+  claim if world.has_chunk(id) {
+    result == plain_skin_of(rules, world.chunk_size.region_of(id), world.surroundings(id))
   }
 
-  if not @has_chunk(id) { return [] }
-  plain_skin_of(rules, @chunk_size.region_of(id), @surroundings(id))
+  if not world.has_chunk(id) { return [] }
+  plain_skin_of(rules, world.chunk_size.region_of(id), world.surroundings(id))
 }
 
 // Copies a chunk's cells and their border.
@@ -131,8 +144,8 @@ pub proof fn only_stale_skins_change<Cell: Owned + Copy + Equal, Look: Owned + C
   rules: Rules<Cell, Look>,
 ) {
   require after.chunk_size == before.chunk_size
-  require before.skin(id, rules) returns _, after.skin(id, rules) returns _
-  claim after.is_stale(before, id) or after.skin(id, rules) == before.skin(id, rules)
+  require plain_skin(before, id, rules) returns _, plain_skin(after, id, rules) returns _
+  claim after.is_stale(before, id) or plain_skin(after, id, rules) == plain_skin(before, id, rules)
 
   if after.is_stale(before, id) or not after.has_chunk(id) { return }
   (a, b) = (before.surroundings(id), after.surroundings(id))

@@ -1,0 +1,110 @@
+// Greedy merging of faces, which are given as bits.
+
+import ./layout { Bit, Layout, word_bits }
+
+// The faces on one side that no piece covers yet, and which of them match the next face in each of
+// the side's growth directions. Each has a bit for each cell, as the layout says.
+pub data Faces { pending: List<u32>, joins_along: List<u32>, joins_across: List<u32> }
+
+// A rectangle's first cell, and how many more it has in each growth direction.
+pub data Piece { word: Size, bit: Bit, more_along: Size, more_across: Size }
+
+// Covers faces that merge along x, and then across by `step` words. `words` lists the words that
+// have any, in order.
+pub simd fn Faces.merge_rows(edit self, words: [Size], step: Size, edit pieces: List<Piece>) {
+  for word in words {
+    var left = @pending[word]
+    joins = @joins_along[word]
+    while left != 0 {
+      bit = left.trailing_zeros()
+
+      // The carry of this sum runs through the joined faces, and stops at the last.
+      links = joins & (left >> 1)
+      run = (links +% (u32(1) << bit)) ^ links
+      left ^= run
+      if (run & joins) >> 31 != 0 {
+        pieces.push(@take_wide_piece(word, bit, step))
+        break
+      }
+
+      var at = word, more_across = 0
+      while @joins_across[at] & run == run {
+        at += step
+        more_across += 1
+        @pending[at] ^= run
+      }
+
+      pieces.push(Piece { word, bit, more_along: run.count_ones() - 1, more_across })
+    }
+  }
+}
+
+// Grows a piece whose first row reaches the end of its word, and may go on into the next ones.
+fn Faces.take_wide_piece(edit self, word: Size, bit: Bit, step: Size) -> Piece {
+  var runs: List<u32> = [u32.max_value() <<% bit], last = word
+  while (runs[last - word] & @joins_along[last]) >> 31 != 0 and @pending[last + 1] & 1 != 0 {
+    last += 1
+    links = @joins_along[last] & (@pending[last] >> 1)
+    run = (links +% 1) ^ links
+    @pending[last] ^= run
+    runs.push(run)
+  }
+
+  var at = word, more_across = 0
+  while has_all(@joins_across[at..], runs) {
+    at += step
+    more_across += 1
+    for offset, run in runs { @pending[at + offset] ^= run }
+  }
+
+  Piece { word, bit, more_along: runs.sum(run => run.count_ones()) - 1, more_across }
+}
+
+fn has_all(words: [u32], runs: [u32]) -> Bool {
+  for at, run in runs {
+    if words[at] & run != run { return false }
+  }
+
+  true
+}
+
+// Covers faces that merge along y and then across z, so that each stays at one bit of its words.
+pub simd fn Faces.merge_columns(
+  edit self,
+  words: [Size],
+  layout: Layout,
+  edit pieces: List<Piece>,
+) {
+  for word in words {
+    var left = @pending[word]
+    while left != 0 {
+      bit = left.trailing_zeros()
+      face = u32(1) << bit
+      left ^= face
+
+      var last = word, more_along = 0, goes_on = face & @joins_across[word]
+      while @joins_along[last] & @pending[last + layout.y_step] & face != 0 {
+        last += layout.y_step
+        more_along += 1
+        @pending[last] ^= face
+        goes_on &= @joins_across[last]
+      }
+
+      var first = word, more_across = 0
+      while goes_on != 0 {
+        first += layout.z_step
+        last += layout.z_step
+        more_across += 1
+        var at = first
+        loop {
+          @pending[at] ^= face
+          goes_on &= @joins_across[at]
+          if at == last { break }
+          at += layout.y_step
+        }
+      }
+
+      pieces.push(Piece { word, bit, more_along, more_across })
+    }
+  }
+}

@@ -1,0 +1,141 @@
+// Skins cells by asking the rules about each of them.
+
+import ./layout { Layout, word_bits }
+import ./mask { Mask, Views, low_bits, word_of }
+import ./mesher { mesh }
+import ./plain/mesher as plain { plain_skin_of }
+import ./rectangle { Rectangle }
+import ./rules { Rules }
+import ./space { Point, Region, Side }
+import ./volume { Volume, index_of, stride }
+
+pub fn skin_of<Cell: Owned + Copy + Equal, Look: Owned + Copy + Equal>(
+  rules: Rules<Cell, Look>,
+  region: Region,
+  cells: Volume<Cell>,
+) -> List<Rectangle<Look>> {
+  require not region.is_empty(), cells.region == region.with_border()
+  tested claim same as plain_skin_of
+
+  layout = Layout(region)
+  changes = Views(layout, run_starts(layout, cells))
+  mesh(
+    layout,
+    (side, edit exposed) => expose(rules, layout, cells, changes, side, edit exposed),
+    () => casters(rules, layout, cells),
+    (side, direction, words, edit joins) => keep_alike(
+      rules,
+      layout,
+      cells,
+      side,
+      direction,
+      words,
+      edit joins,
+    ),
+    (side, _, _, cell) => rules.look(cells.at(cell), side) else panic("an exposed face has a look"),
+  )
+}
+
+// Marks the cells that differ from their neighbors at x - 1.
+simd fn run_starts<Cell: Owned + Copy + Equal>(layout: Layout, cells: Volume<Cell>) -> Mask {
+  var mask = Mask(layout)
+  mask.paint(
+    layout,
+    Region { ..cells.region, low: cells.region.low.step(:plus_x) },
+    (first, count) => {
+      at = index_of(cells.region, first)
+      (row, before) = (cells.items[at..][..count], cells.items[at - 1..][..count])
+      word_of(count, k => row[k] != before[k])
+    },
+  )
+
+  mask
+}
+
+// With more runs than this in a word, it's quicker to ask the rules about all of its cells at once.
+const few_runs = 8
+
+simd fn expose<Cell: Owned + Copy + Equal, Look: Owned + Copy + Equal>(
+  rules: Rules<Cell, Look>,
+  layout: Layout,
+  cells: Volume<Cell>,
+  changes: Views,
+  side: Side,
+  edit exposed: [u32],
+) -> Bool {
+  Region { low, high } = layout.region
+  (to_neighbor, to_next_row) = (stride(cells.region, side), stride(cells.region, :plus_y))
+  (own_changes, next_changes) = (changes.own(), changes.toward(side))
+  for column in 0..layout.y_step {
+    x = low.x + column * word_bits
+    count = min(high.x - x + 1, word_bits)
+    for z in low.z..=high.z {
+      var at = index_of(cells.region, Point(x, low.y, z))
+      var word = layout.row_start(low.y, z) + column
+      for _ in low.y..=high.y {
+        (own, next) = (cells.items[at..][..count], cells.items[at + to_neighbor..][..count])
+        exposed[word] = word_by_runs(
+          count,
+          own_changes[word] | next_changes[word],
+          k => rules.look(own[k], side) is not none and not rules.hides(next[k], own[k], side),
+        )
+        at += to_next_row
+        word += layout.y_step
+      }
+    }
+  }
+
+  true
+}
+
+// Like word_of, given that a bit can only differ from the one below it where `starts` has one.
+inline fn word_by_runs(count: Int, starts: u32, is_set: fn(Int) -> Bool) -> u32 {
+  var left = (starts | 1) & low_bits(count), word: u32 = 0
+  if left.count_ones() > few_runs { return word_of(count, bit => is_set(bit)) }
+  while left != 0 {
+    bit = left.trailing_zeros()
+    rest = u32.max_value() <<% bit
+    word = if is_set(bit) { word | rest } else { word & ~rest }
+    left &= left - 1
+  }
+
+  word & low_bits(count)
+}
+
+simd fn casters<Cell: Owned + Copy + Equal, Look: Owned + Copy + Equal>(
+  rules: Rules<Cell, Look>,
+  layout: Layout,
+  cells: Volume<Cell>,
+) -> Mask {
+  var mask = Mask(layout)
+  mask.paint(layout, cells.region, (first, count) => {
+    row = cells.items[index_of(cells.region, first)..][..count]
+    word_of(count, k => rules.casts_shade(row[k]))
+  })
+
+  mask
+}
+
+simd fn keep_alike<Cell: Owned + Copy + Equal, Look: Owned + Copy + Equal>(
+  rules: Rules<Cell, Look>,
+  layout: Layout,
+  cells: Volume<Cell>,
+  side: Side,
+  direction: Side,
+  words: [Size],
+  edit joins: [u32],
+) {
+  to_neighbor = stride(cells.region, direction)
+  for word in words {
+    var left = joins[word]
+    if left == 0 { continue }
+    first = index_of(cells.region, layout.cell_at(word, 0))
+    while left != 0 {
+      bit = left.trailing_zeros()
+      left &= left - 1
+      differs = rules.look(cells.items[first + bit], side)
+        != rules.look(cells.items[first + bit + to_neighbor], side)
+      joins[word] ^= u32(Int(differs)) << bit
+    }
+  }
+}
