@@ -37,3 +37,17 @@ pub inline fn Layout.cell_at(self, word: Size, bit: Bit) -> Point {
   (y, column) = if @y_step == 1 { (rest, 0) } else { (rest / @y_step, rest % @y_step) }
   Point(@region.low.x + (column * word_bits + bit), @region.low.y + y, @region.low.z + z)
 }
+
+// The bits that stand for the region's own cells, and not for its border or for padding.
+pub fn Layout.interior(self) -> List<u32> {
+  var words = List.filled(@word_count, u32(0))
+  last_word = u32.max_value() >> (@y_step * word_bits - (@region.high.x - @region.low.x + 1))
+  for z in 0..=@region.high.z - @region.low.z {
+    edit layer = words[z * @z_step..(z + 1) * @z_step - 2 * @y_step]
+    layer.fill(last_word)
+    if @y_step == 1 { continue }
+    for row in 0..layer.size by @y_step { layer[row..row + @y_step - 1].fill(u32.max_value()) }
+  }
+
+  words
+}

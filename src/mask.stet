@@ -11,13 +11,26 @@ pub data Mask { words: List<u32>, before: List<u32>, after: List<u32> }
 // Where a mask has the layout's word 0.
 pub fn margin(layout: Layout) -> Size { layout.z_step + layout.y_step }
 
-pub fn Mask.new(layout: Layout) -> Mask {
+pub fn Mask.new(layout: Layout, is_full: Bool = false) -> Mask {
   count = (layout.word_count + 2 * margin(layout)).ceil_div(word_bits)
+  word = if is_full { u32.max_value() } else { 0 }
   Mask {
-    words: List.filled(count * word_bits, 0),
-    before: List.filled(count, 0),
-    after: List.filled(count, 0),
+    words: List.filled(count * word_bits, word),
+    before: List.filled(count, word),
+    after: List.filled(count, word),
   }
+}
+
+pub inline fn Mask.combine(edit self, other: Mask, mix: fn(u32, u32) -> u32) {
+  combine_words(edit @words, other.words, mix)
+  combine_words(edit @before, other.before, mix)
+  combine_words(edit @after, other.after, mix)
+}
+
+inline fn combine_words(edit words: [u32], others: [u32], mix: fn(u32, u32) -> u32) {
+  require words.size == others.size
+
+  for at in 0..words.size { words[at] = mix(words[at], others[at]) }
 }
 
 // A mask that's ready to be read at each cell's neighbors. It has a list for x - 1, x and x + 1.
@@ -49,52 +62,69 @@ inline fn shifted(words: [u32], ends: [u32], shift: fn(u32, u32) -> u32) -> List
   moved
 }
 
-// Sets the bits of a box of cells. `bits_from(cell, count)` gives those of up to 32 cells in a row.
-pub inline fn Mask.paint(edit self, layout: Layout, box: Region, bits_from: fn(Point, Int) -> u32) {
+// Sets the bits of a box of cells. `bits_from(at, count)` gives those of up to 32 cells in a row,
+// where `at` is the first one's position in the order of `box.points()`.
+pub inline fn Mask.paint(edit self, layout: Layout, box: Region, bits_from: fn(Size, Int) -> u32) {
   for column in 0..layout.y_step {
     start = layout.region.low.x + column * word_bits
     (first, last) = (box.low.x - start, box.high.x - start)
     if first <= -1 <= last {
-      each_row(layout, box, column, (at, y, z) => {
-        set_bits(
-          edit @before[at / word_bits],
-          at % word_bits,
-          1,
-          bits_from(Point(start - 1, y, z), 1),
-        )
-      })
+      each_row(
+        layout,
+        box,
+        column,
+        -1 - first,
+        (word, at) => set_bit(edit @before, word, bits_from(at, 1)),
+      )
     }
 
     if first < word_bits and last >= 0 {
       from = max(first, 0)
       count = min(last + 1, word_bits) - from
-      each_row(layout, box, column, (at, y, z) => {
-        set_bits(edit @words[at], from, count, bits_from(Point(start + from, y, z), count))
-      })
+      if count == word_bits {
+        each_row(layout, box, column, -first, (word, at) => {
+          @words[word] = bits_from(at, word_bits)
+        })
+      } else {
+        each_row(
+          layout,
+          box,
+          column,
+          from - first,
+          (word, at) => set_bits(edit @words[word], from, count, bits_from(at, count)),
+        )
+      }
     }
 
     if first <= word_bits <= last {
-      each_row(layout, box, column, (at, y, z) => {
-        set_bits(
-          edit @after[at / word_bits],
-          at % word_bits,
-          1,
-          bits_from(Point(start + word_bits, y, z), 1),
-        )
-      })
+      each_row(
+        layout,
+        box,
+        column,
+        word_bits - first,
+        (word, at) => set_bit(edit @after, word, bits_from(at, 1)),
+      )
     }
   }
 }
 
-// Visits one word of each of a box's rows, with its index in a mask, its y and its z.
-inline fn each_row(layout: Layout, box: Region, column: Int, visit: fn(Size, Int, Int)) {
+// Visits each of a box's rows, with the index in a mask of its word in this column, and the
+// position in the box of the cell that's `offset` along it.
+inline fn each_row(layout: Layout, box: Region, column: Int, offset: Int, visit: fn(Size, Size)) {
+  width: Size = box.high.x - box.low.x + 1
+  var at: Size = offset
   for z in box.low.z..=box.high.z {
-    var at: Size = margin(layout) + layout.row_start(box.low.y, z) + column
-    for y in box.low.y..=box.high.y {
-      visit(at, y, z)
-      at += layout.y_step
+    var word: Size = margin(layout) + layout.row_start(box.low.y, z) + column
+    for _ in box.low.y..=box.high.y {
+      visit(word, at)
+      word += layout.y_step
+      at += width
     }
   }
+}
+
+inline fn set_bit(edit words: [u32], at: Size, bit: u32) {
+  set_bits(edit words[at / word_bits], at % word_bits, 1, bit)
 }
 
 inline fn set_bits(edit word: u32, from: Bit, count: Int, bits: u32) {

@@ -10,8 +10,9 @@ test "a painted cell's bit is at its own place, and is seen from both sides" (se
   var mask = Mask(layout), painted = Map<Point, Bool>()
   for _ in 0..4 {
     box = Region.between(around[rng.below(around.size)], around[rng.below(2) * (around.size - 1)])
-    for cell in box.points() { painted[cell] = rng.chance(0.5) }
-    mask.paint(layout, box, (cell, count) => word_of(count, k => painted[cell.step(:plus_x, k)]))
+    cells = box.points()
+    for cell in cells { painted[cell] = rng.chance(0.5) }
+    mask.paint(layout, box, (at, count) => word_of(count, k => painted[cells[at + k]]))
   }
 
   views = Views(layout, mask)

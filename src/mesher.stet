@@ -3,41 +3,38 @@
 import masks
 import ./greedy { Faces, Piece }
 import ./layout { Bit, Layout, batch_words, word_bits }
-import ./mask { Mask, Views }
+import ./mask { Views }
 import ./rectangle { Rectangle }
 import ./shading { Fronts, block_words }
 import ./space { Point, Region, Side }
 
-// - `expose` writes the bits of a side's exposed faces. It may return false if there are none.
-// - `casters` gives the cells that cast shade, and is only called if some face is exposed.
+// - `casters` has the cells that cast shade.
+// - `expose` writes the bits of a side's exposed faces.
 // - `keep_alike` is given the joins between faces and their neighbors in a direction, and the words
 //   that may have some. It clears those whose looks aren't equal.
 pub fn mesh<Look: Owned>(
   layout: Layout,
-  expose: fn(Side, edit [u32]) -> Bool,
-  casters: fn() -> Mask,
+  casters: Views,
+  expose: fn(Side, edit [u32]),
   keep_alike: fn(side: Side, direction: Side, words: [Size], edit joins: [u32]),
   look_at: fn(Side, word: Size, Bit, Point) -> Look,
 ) -> List<Rectangle<Look>> {
   size = layout.word_count + layout.z_step
-  var faces = Faces { pending: List.filled(size, 0), joins_along: [], joins_across: [] }
-  var found_shadows: Views? = none
+  var faces = Faces {
+    pending: List.filled(size, 0),
+    joins_along: List.filled(size, 0),
+    joins_across: List.filled(size, 0),
+  }
+
   var pieces = List<Piece>(), ends = [0; 7], words = List<Size>(), blocks = List<Size>()
   for at, side in Side.all {
     ends[at + 1] = pieces.size
-    if not expose(side, edit faces.pending[..layout.word_count]) { continue }
+    expose(side, edit faces.pending[..layout.word_count])
     find_occupied(faces.pending[..layout.word_count], edit words, edit blocks)
     if words.is_empty() { continue }
 
-    if found_shadows is none {
-      found_shadows = Views(layout, casters())
-      faces.joins_along.grow_to(size, 0)
-      faces.joins_across.grow_to(size, 0)
-    }
-
-    shadows = found_shadows else panic("the shadows were just found")
     (along, across) = side.growth_directions()
-    join_by_shading(edit faces, layout, Fronts(shadows, side), side, blocks)
+    join_by_shading(edit faces, layout, Fronts(casters, side), side, blocks)
     keep_alike(side, along, words, edit faces.joins_along)
     keep_alike(side, across, words, edit faces.joins_across)
     if along == :plus_x {
@@ -49,7 +46,6 @@ pub fn mesh<Look: Owned>(
     ends[at + 1] = pieces.size
   }
 
-  shadows = found_shadows else return []
   var skin = List<Rectangle<Look>>()
   skin.reserve_exact(pieces.size)
   for at, side in Side.all {
@@ -57,7 +53,7 @@ pub fn mesh<Look: Owned>(
       edit skin,
       pieces[ends[at]..ends[at + 1]],
       layout,
-      Fronts(shadows, side),
+      Fronts(casters, side),
       side,
       look_at,
     )

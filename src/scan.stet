@@ -21,8 +21,8 @@ pub fn skin_of<Cell: Owned + Copy + Equal, Look: Owned + Copy + Equal>(
   changes = Views(layout, run_starts(layout, cells))
   mesh(
     layout,
+    Views(layout, casters(rules, layout, cells)),
     (side, edit exposed) => expose(rules, layout, cells, changes, side, edit exposed),
-    () => casters(rules, layout, cells),
     (side, direction, words, edit joins) => keep_alike(
       rules,
       layout,
@@ -36,18 +36,14 @@ pub fn skin_of<Cell: Owned + Copy + Equal, Look: Owned + Copy + Equal>(
   )
 }
 
-// Marks the cells that differ from their neighbors at x - 1.
+// Marks the cells that differ from the one before them, which is their neighbor at x - 1.
 simd fn run_starts<Cell: Owned + Copy + Equal>(layout: Layout, cells: Volume<Cell>) -> Mask {
   var mask = Mask(layout)
-  mask.paint(
-    layout,
-    Region { ..cells.region, low: cells.region.low.step(:plus_x) },
-    (first, count) => {
-      at = index_of(cells.region, first)
-      (row, before) = (cells.items[at..][..count], cells.items[at - 1..][..count])
-      word_of(count, k => row[k] != before[k])
-    },
-  )
+  mask.paint(layout, cells.region, (at, count) => {
+    if at == 0 { return 1 }
+    (row, before) = (cells.items[at..][..count], cells.items[at - 1..][..count])
+    word_of(count, k => row[k] != before[k])
+  })
 
   mask
 }
@@ -62,7 +58,7 @@ simd fn expose<Cell: Owned + Copy + Equal, Look: Owned + Copy + Equal>(
   changes: Views,
   side: Side,
   edit exposed: [u32],
-) -> Bool {
+) {
   Region { low, high } = layout.region
   (to_neighbor, to_next_row) = (stride(cells.region, side), stride(cells.region, :plus_y))
   (own_changes, next_changes) = (changes.own(), changes.toward(side))
@@ -84,8 +80,6 @@ simd fn expose<Cell: Owned + Copy + Equal, Look: Owned + Copy + Equal>(
       }
     }
   }
-
-  true
 }
 
 // Like word_of, given that a bit can only differ from the one below it where `starts` has one.
@@ -108,8 +102,8 @@ simd fn casters<Cell: Owned + Copy + Equal, Look: Owned + Copy + Equal>(
   cells: Volume<Cell>,
 ) -> Mask {
   var mask = Mask(layout)
-  mask.paint(layout, cells.region, (first, count) => {
-    row = cells.items[index_of(cells.region, first)..][..count]
+  mask.paint(layout, cells.region, (at, count) => {
+    row = cells.items[at..][..count]
     word_of(count, k => rules.casts_shade(row[k]))
   })
 

@@ -11,11 +11,7 @@ test "a word's faces are shaded as they are one at a time" (seed: u32, side: Sid
   (layout, around, density) = (Layout(row), row.with_border(), rng.float())
   cells = Volume.new(around, around.map(_ => rng.chance(density)))
   var casters = Mask(layout)
-  casters.paint(
-    layout,
-    around,
-    (cell, count) => word_of(count, k => cells.at(cell.step(:plus_x, k))),
-  )
+  casters.paint(layout, around, (at, count) => word_of(count, k => cells.items[at + k]))
 
   shadows = Views(layout, casters)
   fronts = Fronts(shadows, side)

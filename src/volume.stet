@@ -73,6 +73,25 @@ pub fn Volume.fill(edit self, region: Region, item: Item) {
   }
 }
 
+// Copies a box of this volume's cells.
+pub fn Volume.part(self, box: Region) -> Volume<Item> {
+  require not box.is_empty(), @region.has(box.low), @region.has(box.high)
+
+  var items = List<Item>()
+  items.reserve_exact(cell_count(box))
+  (length, step) = (row_length(box), row_length(@region))
+  for z in box.low.z..=box.high.z {
+    layer = @items[index_of(@region, Point { ..box.low, z })..]
+    if length == 1 {
+      for y in 0..rows_per_layer(box) { items.push(layer[y * step]) }
+    } else {
+      for y in 0..rows_per_layer(box) { items.extend(layer[y * step..][..length]) }
+    }
+  }
+
+  Volume.new(box, items)
+}
+
 // Copies in the cells that this volume shares with another, a row at a time.
 pub fn Volume.paste(edit self, source: Volume<Item>) {
   claim @region == old @region

@@ -1,6 +1,8 @@
 // Stores chunks, and says which of them an edit has made stale.
 
 import ./chunks { ChunkId, ChunkSize }
+import ./palette { Palette }
+import ./palette_skin { palette_skin }
 import ./plain/mesher { is_skin, plain_skin_of }
 import ./rectangle { Rectangle }
 import ./rules { Rules }
@@ -19,6 +21,9 @@ pub type World<Cell: Owned + Copy + Equal> {
   pub readonly chunk_size: ChunkSize,
   pub readonly background: Cell,
   chunks: Map<ChunkId, Volume<Cell>>,
+
+  // Each edit keeps these up to date. A chunk that has had too many kinds of cell has none.
+  palettes: Map<ChunkId, Palette<Cell>>,
 }
   claim every id, chunk in @chunks {
     is_in_range(id) and @chunk_size.is_region_of(id, chunk.region)
@@ -37,7 +42,7 @@ EditError is Shown {
 }
 
 pub fn World.new(chunk_size: ChunkSize, take background: Cell) -> World<Cell> {
-  World { chunk_size, background, chunks: Map() }
+  World { chunk_size, background, chunks: Map(), palettes: Map() }
 }
 
 pub fn World.get(self, point: Point) -> read Cell {
@@ -75,6 +80,7 @@ pub fn World.skin<Cell: Owned + Copy + Equal, Look: Owned + Copy + Equal>(
 ) -> List<Rectangle<Look>> {
   tested claim identical(result, plain_skin(self, id, rules))
 
+  if @palettes.get(id) is some(palette) { return palette_skin(rules, palette) }
   if not @has_chunk(id) { return [] }
   skin_of(rules, @chunk_size.region_of(id), @surroundings(id))
 }
@@ -204,6 +210,8 @@ pub fn World.put_chunk(edit self, id: ChunkId, take cells: List<Cell>) -> List<C
     @cell_at(point) == if region.has(point) { added.item(point) } else { (old self).cell_at(point) }
   }
 
+  @repaint(stale.filter(other => other != id), region)
+  @start_palette(id)
   stale
 }
 
@@ -222,7 +230,10 @@ pub fn World.remove_chunk(edit self, id: ChunkId) -> List<ChunkId> {
       == (chunk.region.has(point) and chunk.at(point) != @background)
   }
 
-  @chunks_affected(chunk.region, point => chunk.at(point) != @background) + [id]
+  neighbors = @chunks_affected(chunk.region, point => chunk.at(point) != @background)
+  @palettes.swap_remove(id)
+  @repaint(neighbors, chunk.region)
+  neighbors + [id]
 }
 
 // Changes one cell, as fill does.
@@ -262,6 +273,7 @@ pub fn World.fill(edit self, region: Region, cell: Cell) -> List<ChunkId> fails 
   if cell != @background { @add_missing_chunks(@chunk_size.chunks_in(region)) }
   stale = @chunks_affected(region, point => @get(point) != cell)
   @fill_chunks(stale, region, cell)
+  @repaint(stale, region)
 
   prove every id: ChunkId {
     stale.has(id)
@@ -316,7 +328,29 @@ fn World.add_missing_chunks(edit self, ids: [ChunkId]) {
 
     if not @has_chunk(id) {
       @chunks[id] = Volume.filled(@chunk_size.region_of(id), @background)
+      @start_palette(id)
     }
+  }
+}
+
+fn World.start_palette(edit self, id: ChunkId) {
+  region = @chunk_size.region_of(id)
+  @palettes[id] = Palette(region, @background)
+  @repaint([id], region.with_border())
+}
+
+// Brings some chunks' palettes up to date with a region's cells.
+fn World.repaint(edit self, ids: [ChunkId], region: Region) {
+  for id in ids {
+    edit palette = @palettes.get(id) else continue
+    box = palette.layout.region.with_border().overlap(region)
+    fits = @chunk_size.chunks_in(box).all(source => {
+      part = @chunk_size.region_of(source).overlap(box)
+      chunk = @chunks.get(source) else return palette.paint(Volume.filled(part, @background))
+      if part == chunk.region { palette.paint(chunk) } else { palette.paint(chunk.part(part)) }
+    })
+
+    if not fits { @palettes.swap_remove(id) }
   }
 }
 
