@@ -7,11 +7,13 @@ import ./layout { Bit, Layout, word_bits }
 pub data Faces { pending: List<u32>, joins_along: List<u32>, joins_across: List<u32> }
 
 // A rectangle's first cell, and how many more it has in each growth direction.
-pub data Piece { word: Size, bit: Bit, more_along: Size, more_across: Size }
+pub data Piece { word: Size, bit: Bit, more_along: Int, more_across: Int }
 
 // Covers faces that merge along x, and then across by `step` words. `words` lists the words that
 // have any, in order.
 pub simd fn Faces.merge_rows(edit self, words: [Size], step: Size, edit pieces: List<Piece>) {
+  require @joins_along.size == @pending.size, @joins_across.size == @pending.size
+
   for word in words {
     var left = @pending[word]
     joins = @joins_along[word]
@@ -27,8 +29,8 @@ pub simd fn Faces.merge_rows(edit self, words: [Size], step: Size, edit pieces: 
         break
       }
 
-      var at = word, more_across = 0
-      while @joins_across[at] & run == run {
+      var at: Int = word, more_across = 0
+      while run & ~@joins_across[at] == 0 {
         at += step
         more_across += 1
         @pending[at] ^= run
@@ -50,7 +52,7 @@ fn Faces.take_wide_piece(edit self, word: Size, bit: Bit, step: Size) -> Piece {
     runs.push(run)
   }
 
-  var at = word, more_across = 0
+  var at: Int = word, more_across = 0
   while has_all(@joins_across[at..], runs) {
     at += step
     more_across += 1
@@ -75,6 +77,8 @@ pub simd fn Faces.merge_columns(
   layout: Layout,
   edit pieces: List<Piece>,
 ) {
+  require @joins_along.size == @pending.size, @joins_across.size == @pending.size
+
   for word in words {
     var left = @pending[word]
     while left != 0 {
@@ -82,7 +86,7 @@ pub simd fn Faces.merge_columns(
       face = u32(1) << bit
       left ^= face
 
-      var last = word, more_along = 0, goes_on = face & @joins_across[word]
+      var last: Int = word, more_along = 0, goes_on = face & @joins_across[word]
       while @joins_along[last] & @pending[last + layout.y_step] & face != 0 {
         last += layout.y_step
         more_along += 1
@@ -90,7 +94,7 @@ pub simd fn Faces.merge_columns(
         goes_on &= @joins_across[last]
       }
 
-      var first = word, more_across = 0
+      var first: Int = word, more_across = 0
       while goes_on != 0 {
         first += layout.z_step
         last += layout.z_step

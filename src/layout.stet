@@ -4,9 +4,10 @@ import ./space { Point, Region, Side }
 
 pub const word_bits = 32
 
-// Loops over words take this many at a time, so lists of them are padded.
-pub const batch_words = 64
+// Vector loops take a block of words at a time, so lists of them are padded.
+pub const block_words = 16
 
+pub type Block = [u32; block_words]
 pub type Bit = Int where 0 <= it < word_bits
 
 // Each row of cells along x takes `y_step` words, whose lowest bits come first. Word 0 starts at
@@ -21,11 +22,19 @@ pub fn Layout.new(region: Region) -> Layout {
   y_step = (high.x - low.x + 1).ceil_div(word_bits)
   z_step = (high.y - low.y + 3) * y_step
   used = (high.z - low.z + 1) * z_step - 2 * y_step
-  Layout { region, y_step, z_step, word_count: used.round_up(batch_words) }
+  Layout { region, y_step, z_step, word_count: used.round_up(block_words) }
 }
 
 // How far it is from a word to the one with its cells' neighbors. Along x, it's the same word.
-pub fn Layout.step(self, side: Side) -> Int { side.dz * @z_step + side.dy * @y_step }
+pub inline fn Layout.step(self, side: Side) -> Int {
+  match side {
+    :minus_x | :plus_x => 0
+    :minus_y => -@y_step
+    :plus_y => @y_step
+    :minus_z => -@z_step
+    :plus_z => @z_step
+  }
+}
 
 // The first word of a row, which is negative for some rows of the border.
 pub fn Layout.row_start(self, y: Int, z: Int) -> Int {
@@ -50,4 +59,23 @@ pub fn Layout.interior(self) -> List<u32> {
   }
 
   words
+}
+
+pub inline fn block_at(words: [u32], start: Int) -> Block {
+  require 0 <= start <= words.size - block_words
+
+  var block = [u32(0); block_words]
+  for k in 0..block_words { block[k] = words[start + k] }
+  block
+}
+
+// Visits the bits that are set, from the lowest.
+pub inline fn each_bit(word: u32, visit: fn(Bit)) {
+  var left = word
+  while left != 0 {
+    decreases left
+
+    visit(left.trailing_zeros())
+    left &= left - 1
+  }
 }

@@ -9,7 +9,7 @@ import ./space { Point, Region, Side }
 pub data Mask { words: List<u32>, before: List<u32>, after: List<u32> }
 
 // Where a mask has the layout's word 0.
-pub fn margin(layout: Layout) -> Size { layout.z_step + layout.y_step }
+pub inline fn margin(layout: Layout) -> Int { layout.z_step + layout.y_step }
 
 pub fn Mask.new(layout: Layout, is_full: Bool = false) -> Mask {
   count = (layout.word_count + 2 * margin(layout)).ceil_div(word_bits)
@@ -33,33 +33,47 @@ inline fn combine_words(edit words: [u32], others: [u32], mix: fn(u32, u32) -> u
   for at in 0..words.size { words[at] = mix(words[at], others[at]) }
 }
 
-// A mask that's ready to be read at each cell's neighbors. It has a list for x - 1, x and x + 1.
-pub type Views { layout: Layout, by_x: [List<u32>; 3] }
-
-pub simd fn Views.new(layout: Layout, take mask: Mask) -> Views {
-  before = shifted(mask.words, mask.before, (word, end) => (word <<% 1) | end)
-  after = shifted(mask.words, mask.after, (word, end) => (word >> 1) | (end <<% 31))
-  Views { layout, by_x: [before, take mask.words, after] }
+// A mask that's ready to be read at each cell's neighbors. It has three copies of the mask's words,
+// whose bits are those at x - 1, at x and at x + 1. The middle one has the layout's word 0 at
+// `origin`.
+pub type Views {
+  layout: Layout,
+  x_step: Size,
+  pub readonly origin: Size,
+  pub readonly words: List<u32>,
 }
 
-// The layout's words, in which each cell has the bit of its neighbor at this offset.
-pub fn Views.at(self, dx: Int, dy: Int, dz: Int) -> [u32] {
-  start = margin(@layout) + dz * @layout.z_step + dy * @layout.y_step
-  @by_x[dx + 1][start..start + @layout.word_count]
-}
-
-pub fn Views.own(self) -> [u32] { @at(0, 0, 0) }
-
-pub fn Views.toward(self, side: Side) -> [u32] { @at(side.dx, side.dy, side.dz) }
-
-inline fn shifted(words: [u32], ends: [u32], shift: fn(u32, u32) -> u32) -> List<u32> {
-  var moved = copy words
-  for at, bits in ends {
-    edit part = moved.chunk(at, word_bits)
-    for k in 0..word_bits { part[k] = shift(part[k], (bits >> k) & 1) }
+pub simd fn Views.new(layout: Layout, mask: Mask) -> Views {
+  size = mask.words.size
+  var words = List.filled(3 * size, u32(0))
+  for at, before in mask.before {
+    (own, after) = (mask.words.chunk(at, word_bits), mask.after[at])
+    edit low = words[at * word_bits..][..word_bits]
+    for k in 0..word_bits { low[k] = (own[k] <<% 1) | ((before >> k) & 1) }
+    edit middle = words[size + at * word_bits..][..word_bits]
+    for k in 0..word_bits { middle[k] = own[k] }
+    edit high = words[2 * size + at * word_bits..][..word_bits]
+    for k in 0..word_bits { high[k] = (own[k] >> 1) | ((after >> k) <<% 31) }
   }
 
-  moved
+  Views { layout, x_step: size, origin: size + margin(layout), words }
+}
+
+// How far it is from a word to the one that has its cells' neighbors at the same bits.
+pub inline fn Views.step(self, side: Side) -> Int { side.dx * @x_step + @layout.step(side) }
+
+// The layout's words.
+pub fn Views.own(self) -> [u32] { @words[@origin..][..@layout.word_count] }
+
+// The layout's words, in which each cell has the bit of its neighbor on a side.
+pub fn Views.toward(self, side: Side) -> [u32] {
+  @words[@origin + @step(side)..][..@layout.word_count]
+}
+
+// Each of the mask's words as 34 bits, from the cell before it to the cell after it.
+pub simd fn Views.wide_words(self) -> List<u64> {
+  (low, high) = (@words[..@x_step], @words[2 * @x_step..][..@x_step])
+  List.filled_by(@x_step, at => u64(low[at]) | (u64(high[at]) << 2))
 }
 
 // Sets the bits of a box of cells. `bits_from(at, count)` gives those of up to 32 cells in a row,

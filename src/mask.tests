@@ -22,7 +22,13 @@ test "a painted cell's bit is at its own place, and is seen from both sides" (se
     expect layout.cell_at(word, bit) == cell
 
     (dx, dy, dz) = (rng.between(-1, 1), rng.between(-1, 1), rng.between(-1, 1))
-    seen = views.at(dx, dy, dz)[word]
+    seen = views.words[
+      views.origin
+        + word
+        + dx * views.step(:plus_x)
+        + dy * views.step(:plus_y)
+        + dz * views.step(:plus_z)
+    ]
     is_painted = painted.get(Point(cell.x + dx, cell.y + dy, cell.z + dz)) else false
     expect ((seen >> bit) & 1 == 1) == is_painted
   }

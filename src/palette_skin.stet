@@ -1,10 +1,14 @@
 // Skins a chunk from its palette, by asking the rules about each kind of cell.
 
-import ./mask { Mask, Views, margin }
+import masks
+import ./greedy { Faces }
+import ./layout { Bit, Layout, block_at, block_words, each_bit }
+import ./mask { Mask, Views }
 import ./mesher { mesh }
-import ./palette { Kinds, Palette }
+import ./palette { Codes, Kinds, Palette }
 import ./rectangle { Rectangle }
 import ./rules { Rules }
+import ./shading { Shadows }
 import ./space { Side }
 
 // Some kinds that have a look on a side, and are hidden there by the same kinds.
@@ -33,44 +37,58 @@ pub fn palette_skin<Cell: Owned + Copy + Equal, Look: Owned + Copy + Equal>(
   if groups.is_empty() { return [] }
 
   casters = palette.kinds_where(rules.casts_shade)
-  var sets: List<Kinds> = [casters]
-  for group in groups {
-    sets.push_unique(group.members)
-    sets.push_unique(group.hidden_by)
-  }
-
   layout = palette.layout
-  views = sets.map(kinds => Views(layout, palette.select(kinds)))
+  shadows = Shadows(layout, palette.select(casters))
   interior = layout.interior()
-  seams = [
-    seams_toward(palette, :plus_x),
-    seams_toward(palette, :plus_y),
-    seams_toward(palette, :plus_z),
-  ]
-  is_odd = looks.any(look => look != look)
+  blank: List<Mask> = if palette.planes.is_empty() { [Mask(layout)] } else { [] }
+  codes = Codes(layout, if blank.is_empty() { palette.planes } else { blank })
+  var selected = List<(Kinds, Views)>()
   mesh(
     layout,
-    views[0],
+    shadows,
     (side, edit exposed) => {
-      exposed.fill(0)
+      var is_first = true
       for group in groups {
         if group.side != side { continue }
-        members = views[sets.find(group.members) else panic("it was listed")].own()
-        hiders = views[sets.find(group.hidden_by) else panic("it was listed")].toward(side)
-        add_exposed(edit exposed, interior, members, hiders)
+        if selected.size > 8 { selected.clear() }
+        members = if group.members == casters & palette.inside { casters } else { group.members }
+        for kinds in [members, group.hidden_by] {
+          if kinds != casters and not selected.any(entry => entry.0 == kinds) {
+            selected.push((kinds, Views(layout, palette.select(kinds))))
+          }
+        }
+
+        add_exposed(
+          edit exposed,
+          is_first,
+          interior,
+          views_of(members, selected, shadows).own(),
+          views_of(group.hidden_by, selected, shadows).toward(side),
+        )
+        is_first = false
       }
+
+      if is_first { exposed.fill(0) }
     },
-    (side, direction, words, edit joins) => keep_alike(
-      palette,
+    (side, blocks, edit faces) => keep_alike(
+      edit faces,
+      layout,
+      codes,
       looks[Int(side) * count..][..count],
-      if is_odd { interior } else { seams[Int(direction) / 2] },
-      direction,
-      words,
-      edit joins,
+      side,
+      blocks,
     ),
-    (side, word, bit, _) => looks[Int(side) * count + palette.code_at(word, bit)]
+    (side, word, bit, _) => looks[Int(side) * count + codes.at(word, bit)]
       else panic("an exposed face has a look"),
   )
+}
+
+fn views_of(kinds: Kinds, selected: [(Kinds, Views)], shadows: Shadows) -> read Views {
+  if selected.first_where(entry => entry.0 == kinds) is some(entry) {
+    entry.1
+  } else {
+    shadows.casters
+  }
 }
 
 fn join(edit groups: List<Group>, added: Group) {
@@ -83,49 +101,61 @@ fn join(edit groups: List<Group>, added: Group) {
   }
 }
 
-simd fn add_exposed(edit exposed: [u32], interior: [u32], members: [u32], hiders: [u32]) {
+simd fn add_exposed(
+  edit exposed: [u32],
+  is_first: Bool,
+  interior: [u32],
+  members: [u32],
+  hiders: [u32],
+) {
   require interior.size == exposed.size, members.size == exposed.size, hiders.size == exposed.size
 
-  for at in 0..exposed.size { exposed[at] |= interior[at] & members[at] & ~hiders[at] }
-}
-
-// Marks the cells whose neighbor in a direction may be of another kind.
-simd fn seams_toward<Cell: Owned + Copy + Equal>(
-  palette: Palette<Cell>,
-  direction: Side,
-) -> List<u32> {
-  layout = palette.layout
-  var seams = List.filled(layout.word_count, u32(direction.dx) << 31)
-  for plane in palette.planes {
-    own = plane.words[margin(layout)..][..seams.size]
-    next = plane.words[margin(layout) + layout.step(direction)..][..seams.size]
-    if direction == :plus_x {
-      for at in 0..seams.size { seams[at] |= own[at] ^ (own[at] >> 1) }
-    } else {
-      for at in 0..seams.size { seams[at] |= own[at] ^ next[at] }
-    }
+  kept = if is_first { 0 } else { u32.max_value() }
+  for number in 0..exposed.size / block_words {
+    at = number * block_words
+    (a, b, c, d) =
+      (block_at(exposed, at), block_at(interior, at), block_at(members, at), block_at(hiders, at))
+    for k in 0..block_words { exposed[at + k] = (a[k] & kept) | (b[k] & c[k] & ~d[k]) }
   }
-
-  seams
 }
 
-simd fn keep_alike<Cell: Owned + Copy + Equal, Look: Owned + Copy + Equal>(
-  palette: Palette<Cell>,
+simd fn keep_alike<Look: Owned + Equal>(
+  edit faces: Faces,
+  layout: Layout,
+  codes: Codes,
   looks: [Look?],
-  seams: [u32],
-  direction: Side,
-  words: [Size],
-  edit joins: [u32],
+  side: Side,
+  blocks: [Size],
 ) {
-  step = 32 * palette.layout.step(direction) + direction.dx
-  for word in words {
-    var left = joins[word] & seams[word]
-    while left != 0 {
-      bit = left.trailing_zeros()
-      left &= left - 1
-      next = 32 * word + bit + step
-      differs = looks[palette.code_at(word, bit)] != looks[palette.code_at(next / 32, next % 32)]
-      joins[word] ^= u32(Int(differs)) << bit
+  // A look such as NaN doesn't even match itself.
+  always = if looks.any(look => look != look) { u32.max_value() } else { 0 }
+  (along, across) = side.growth_directions()
+  step: Size = layout.step(across)
+  for start in blocks {
+    keep_in_block(edit faces.joins_across, codes, looks, always, start, step, 0)
+    if along == :plus_x {
+      keep_in_block(edit faces.joins_along, codes, looks, always | (1 << 31), start, 0, 1)
+    } else {
+      keep_in_block(edit faces.joins_along, codes, looks, always, start, layout.y_step, 0)
     }
   }
+}
+
+inline fn keep_in_block<Look: Owned + Equal>(
+  edit joins: [u32],
+  codes: Codes,
+  looks: [Look?],
+  always: u32,
+  start: Size,
+  step: Size,
+  shift: Bit,
+) {
+  var unsure = codes.differences(start, step, shift)
+  joined = block_at(joins, start)
+  for k in 0..block_words { unsure[k] = (unsure[k] | always) & joined[k] }
+  each_bit(masks.bitmask_x16(k => unsure[k] != 0), k => each_bit(unsure[k], bit => {
+    word = start + k
+    next = codes.at(word + step + (bit + shift) / 32, (bit + shift) % 32)
+    joins[word] ^= u32(Int(looks[codes.at(word, bit)] != looks[next])) << bit
+  }))
 }

@@ -1,11 +1,13 @@
 // Skins cells by asking the rules about each of them.
 
-import ./layout { Layout, word_bits }
+import masks
+import ./layout { Layout, block_at, word_bits }
 import ./mask { Mask, Views, low_bits, word_of }
 import ./mesher { mesh }
 import ./plain/mesher as plain { plain_skin_of }
 import ./rectangle { Rectangle }
 import ./rules { Rules }
+import ./shading { Shadows }
 import ./space { Point, Region, Side }
 import ./volume { Volume, index_of, stride }
 
@@ -21,17 +23,13 @@ pub fn skin_of<Cell: Owned + Copy + Equal, Look: Owned + Copy + Equal>(
   changes = Views(layout, run_starts(layout, cells))
   mesh(
     layout,
-    Views(layout, casters(rules, layout, cells)),
+    Shadows(layout, casters(rules, layout, cells)),
     (side, edit exposed) => expose(rules, layout, cells, changes, side, edit exposed),
-    (side, direction, words, edit joins) => keep_alike(
-      rules,
-      layout,
-      cells,
-      side,
-      direction,
-      words,
-      edit joins,
-    ),
+    (side, blocks, edit faces) => {
+      (along, across) = side.growth_directions()
+      keep_alike(rules, layout, cells, side, along, blocks, edit faces.joins_along)
+      keep_alike(rules, layout, cells, side, across, blocks, edit faces.joins_across)
+    },
     (side, _, _, cell) => rules.look(cells.at(cell), side) else panic("an exposed face has a look"),
   )
 }
@@ -116,20 +114,25 @@ simd fn keep_alike<Cell: Owned + Copy + Equal, Look: Owned + Copy + Equal>(
   cells: Volume<Cell>,
   side: Side,
   direction: Side,
-  words: [Size],
+  blocks: [Size],
   edit joins: [u32],
 ) {
   to_neighbor = stride(cells.region, direction)
-  for word in words {
-    var left = joins[word]
-    if left == 0 { continue }
-    first = index_of(cells.region, layout.cell_at(word, 0))
-    while left != 0 {
-      bit = left.trailing_zeros()
-      left &= left - 1
-      differs = rules.look(cells.items[first + bit], side)
-        != rules.look(cells.items[first + bit + to_neighbor], side)
-      joins[word] ^= u32(Int(differs)) << bit
+  for start in blocks {
+    joined = block_at(joins, start)
+    var words = masks.bitmask_x16(k => joined[k] != 0)
+    while words != 0 {
+      word = start + words.trailing_zeros()
+      words &= words - 1
+      var left = joins[word]
+      first = index_of(cells.region, layout.cell_at(word, 0))
+      while left != 0 {
+        bit = left.trailing_zeros()
+        left &= left - 1
+        differs = rules.look(cells.items[first + bit], side)
+          != rules.look(cells.items[first + bit + to_neighbor], side)
+        joins[word] ^= u32(Int(differs)) << bit
+      }
     }
   }
 }

@@ -1,8 +1,8 @@
 // Corner shading, which is also called ambient occlusion.
 
-import ./layout { Bit }
-import ./mask { Views }
-import ./space { Point, Side }
+import ./layout { Bit, Block, Layout, block_at, block_words }
+import ./mask { Mask, Views, margin }
+import ./space { Side }
 
 // How dark a corner is, from 0 in the open to 3 in a nook.
 pub type Shade = u8 where it <= 3
@@ -10,39 +10,71 @@ pub type Shade = u8 where it <= 3
 // The shades of a face's corners, counterclockwise from its lowest corner, as seen from outside.
 pub type Shading = [Shade; 4]
 
-// Whether each of the nine cells in front of a face casts shade, at the face's own word and bit.
-// They're in three rows, in the order of the side's growth directions.
-pub type Fronts { side: Side, cells: [[u32]; 9] }
+// The cells that cast shade. `wide` has each of their words with one more cell at both ends.
+pub type Shadows { layout: Layout, pub readonly casters: Views, wide: List<u64> }
 
-pub fn Fronts.new(casters: Views, side: Side) -> Fronts {
+pub fn Shadows.new(layout: Layout, take mask: Mask) -> Shadows {
+  casters = Views(layout, mask)
+  wide = casters.wide_words()
+  Shadows { layout, casters, wide }
+}
+
+// Shades a face by the nine cells in front of it, which are taken as three rows in the order of the
+// side's growth directions.
+pub inline fn Shadows.shading(self, side: Side, word: Size, bit: Bit) -> Shading {
   (along, across) = side.growth_directions()
-  var cells = [casters.own(); 9]
-  for at in 0..9 {
-    to = Point(0, 0, 0).step(side).step(along, at % 3 - 1).step(across, at / 3 - 1)
-    cells[at] = casters.at(to.x, to.y, to.z)
+  long: Size = @layout.step(across)
+  pattern = if along == :plus_x {
+    middle = margin(@layout) + @layout.step(side) + word
+    three_rows(middle, long, at => (@wide[at] >> bit) & 7)
+  } else if @layout.y_step == 1 {
+    @pattern_beside(side, word, bit, 1)
+  } else {
+    @pattern_beside(side, word, bit, @layout.y_step)
   }
 
-  Fronts { side, cells }
+  shadings[Int(side)][Int(pattern)]
 }
 
-pub inline fn Fronts.shading(self, word: Size, bit: Bit) -> Shading {
-  var pattern: u64 = 0
-  for at in reverse 0..9 { pattern = 2 * pattern + (@cells[at][word] & (u32(1) << bit)) }
-  shadings[Int(@side)][Int(pattern >> bit)]
+// The cells in front of a face toward x are all at one bit, of nine different words.
+inline fn Shadows.pattern_beside(self, side: Side, word: Size, bit: Bit, y_step: Size) -> u64 {
+  face = u32(1) << bit
+  middle = @casters.origin + @casters.step(side) - y_step + word
+  three_rows(middle, @layout.z_step, at => {
+    row = @casters.words[at..=at + 2 * y_step]
+    u64(row[0] & face) + 2 * u64(row[y_step] & face) + 4 * u64(row[2 * y_step] & face)
+  }) >> bit
 }
 
-pub const block_words = 16
-pub type Block = [u32; block_words]
+inline fn three_rows(middle: Int, step: Size, row_at: fn(Int) -> u64) -> u64 {
+  row_at(middle - step) + 8 * (row_at(middle) + 8 * row_at(middle + step))
+}
+
+// Where `casters` has the nine cells in front of the layout's first word.
+pub fn Shadows.fronts(self, side: Side) -> [Size; 9] {
+  (along, across) = side.growth_directions()
+  (short, long) = (@casters.step(along), @casters.step(across))
+  at = @casters.origin + @casters.step(side)
+  (below, above) = (at - long, at + long)
+  [
+    below - short,
+    below,
+    below + short,
+    at - short,
+    at,
+    at + short,
+    above - short,
+    above,
+    above + short,
+  ]
+}
 
 // Finds the faces of a block of words whose shading doesn't change along the side's first growth
 // direction, and those where it doesn't along the second. Neighboring faces agree on the corners
 // that they share, so two have the same shading just if it's even in that direction on both.
-pub inline fn Fronts.evenly_shaded(self, start: Size) -> (Block, Block) {
+pub inline fn Shadows.evenly_shaded(self, fronts: [Size; 9], start: Size) -> (Block, Block) {
   var cells = [[u32(0); block_words]; 9]
-  for at in 0..9 {
-    words = @cells[at][start..start + block_words]
-    for k in 0..block_words { cells[at][k] = words[k] }
-  }
+  for at in 0..9 { cells[at] = block_at(@casters.words, fronts[at] + start) }
 
   var along = [u32(0); block_words], across = [u32(0); block_words]
   for k in 0..block_words {

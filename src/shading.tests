@@ -1,8 +1,7 @@
 import random
-import ./layout { Layout }
-import ./mask { Mask, word_of }
+import ./mask { word_of }
 import ./plain/corners { shading_of }
-import ./space { Region }
+import ./space { Point, Region }
 import ./volume { Volume }
 
 test "a word's faces are shaded as they are one at a time" (seed: u32, side: Side) {
@@ -13,9 +12,8 @@ test "a word's faces are shaded as they are one at a time" (seed: u32, side: Sid
   var casters = Mask(layout)
   casters.paint(layout, around, (at, count) => word_of(count, k => cells.items[at + k]))
 
-  shadows = Views(layout, casters)
-  fronts = Fronts(shadows, side)
-  (along, across) = fronts.evenly_shaded(0)
+  shadows = Shadows(layout, casters)
+  (along, across) = shadows.evenly_shaded(shadows.fronts(side), 0)
   (right, up) = if side.growth_directions() == side.tangents() {
     (along, across)
   } else {
@@ -25,7 +23,7 @@ test "a word's faces are shaded as they are one at a time" (seed: u32, side: Sid
   for cell in row.points() {
     (word, bit) = (cell.x / 32, cell.x % 32)
     [a, b, c, d] = shading_of(cells, cell, side, casts_shade => casts_shade)
-    expect fronts.shading(word, bit) == [a, b, c, d]
+    expect shadows.shading(side, word, bit) == [a, b, c, d]
     expect ((right[word] >> bit) & 1 == 1) == (a == b and d == c)
     expect ((up[word] >> bit) & 1 == 1) == (a == d and b == c)
   }
