@@ -76,49 +76,86 @@ pub simd fn Views.wide_words(self) -> List<u64> {
   List.filled_by(@x_step, at => u64(low[at]) | (u64(high[at]) << 2))
 }
 
-// Sets the bits of a box of cells. `bits_from(at, count)` gives those of up to 32 cells in a row,
-// where `at` is the first one's position in the order of `box.points()`.
-pub inline fn Mask.paint(edit self, layout: Layout, box: Region, bits_from: fn(Size, Int) -> u32) {
-  for column in 0..layout.y_step {
-    start = layout.region.low.x + column * word_bits
-    (first, last) = (box.low.x - start, box.high.x - start)
-    if first <= -1 <= last {
-      each_row(
-        layout,
-        box,
-        column,
-        -1 - first,
-        (word, at) => set_bit(edit @before, word, bits_from(at, 1)),
-      )
+// Sets the bit of a cell in the region or its border, wherever the mask has it.
+pub fn Mask.set(edit self, layout: Layout, cell: Point, is_set: Bool) {
+  (x, value) = (cell.x - layout.region.low.x, u32(Int(is_set)))
+  (column, bit) = (x.floor_div(word_bits), x.floor_mod(word_bits))
+  word = margin(layout) + layout.row_start(cell.y, cell.z) + column
+  if 0 <= column < layout.y_step { set_bits(edit @words[word], bit, 1, value) }
+  if bit == 0 and column > 0 { set_ends(edit @after, word - 1, 1, value) }
+  if bit == word_bits - 1 and column + 1 < layout.y_step {
+    set_ends(edit @before, word + 1, 1, value)
+  }
+}
+
+// Sets the bits of a box's cells to whether their items pass a test. `items` has one for each cell,
+// in the order of `box.points()`.
+pub simd fn Mask.paint<Item>(
+  edit self,
+  layout: Layout,
+  box: Region,
+  items: [Item],
+  passes: fn(Item) -> Bool,
+) {
+  (low, high) = (box.low.x - layout.region.low.x, box.high.x - layout.region.low.x)
+  for column in max(low - 1, 0) / word_bits..min((high + 1) / word_bits + 1, layout.y_step) {
+    (first, last) = (low - column * word_bits, high - column * word_bits)
+    if first < 0 {
+      paint_ends(edit @before, layout, box, column, items[-1 - first..], passes)
     }
 
-    if first < word_bits and last >= 0 {
-      from = max(first, 0)
-      count = min(last + 1, word_bits) - from
-      if count == word_bits {
-        each_row(layout, box, column, -first, (word, at) => {
-          @words[word] = bits_from(at, word_bits)
-        })
+    if last >= word_bits {
+      paint_ends(edit @after, layout, box, column, items[word_bits - first..], passes)
+    }
+
+    from = max(first, 0)
+    count = min(last + 1, word_bits) - from
+    if count == word_bits {
+      each_row(layout, box, column, -first, (word, at) => {
+        @words[word] = bits_of(items[at..at + word_bits], passes)
+      })
+    } else if count > 0 {
+      each_row(layout, box, column, from - first, (word, at) => {
+        set_bits(edit @words[word], from, count, bits_of(items[at..at + count], passes))
+      })
+    }
+  }
+}
+
+// Sets one bit of `ends` for each of a box's rows, by the first item of that row.
+inline fn paint_ends<Item>(
+  edit ends: [u32],
+  layout: Layout,
+  box: Region,
+  column: Int,
+  items: [Item],
+  passes: fn(Item) -> Bool,
+) {
+  (width, height) = (box.high.x - box.low.x + 1, box.high.y - box.low.y + 1)
+
+  // If a row is just one word, then the rows of a layer have their bits side by side.
+  group = if layout.y_step == 1 { word_bits } else { 1 }
+  for z in box.low.z..=box.high.z {
+    for y in 0..height by group {
+      count = min(height - y, group)
+      rows = items[((z - box.low.z) * height + y) * width..]
+      bits = if width == 1 {
+        bits_of(rows[..count], passes)
       } else {
-        each_row(
-          layout,
-          box,
-          column,
-          from - first,
-          (word, at) => set_bits(edit @words[word], from, count, bits_from(at, count)),
-        )
+        word_of(count, k => passes(rows[k * width]))
       }
-    }
 
-    if first <= word_bits <= last {
-      each_row(
-        layout,
-        box,
-        column,
-        word_bits - first,
-        (word, at) => set_bit(edit @after, word, bits_from(at, 1)),
-      )
+      set_ends(edit ends, margin(layout) + layout.row_start(box.low.y + y, z) + column, count, bits)
     }
+  }
+}
+
+// Sets the bits that `ends` has for `count` words in a row.
+inline fn set_ends(edit ends: [u32], word: Size, count: Int, bits: u32) {
+  room = word_bits - word % word_bits
+  set_bits(edit ends[word / word_bits], word % word_bits, count, bits)
+  if count > room {
+    set_bits(edit ends[word / word_bits + 1], 0, count - room, bits >> room)
   }
 }
 
@@ -137,10 +174,11 @@ inline fn each_row(layout: Layout, box: Region, column: Int, offset: Int, visit:
   }
 }
 
-inline fn set_bit(edit words: [u32], at: Size, bit: u32) {
-  set_bits(edit words[at / word_bits], at % word_bits, 1, bit)
+inline fn bits_of<Item>(items: [Item], passes: fn(Item) -> Bool) -> u32 {
+  word_of(items.size, k => passes(items[k]))
 }
 
+// Replaces `count` bits, or as many of them as the word has room for.
 inline fn set_bits(edit word: u32, from: Bit, count: Int, bits: u32) {
   word = (word & ~(low_bits(count) <<% from)) | (bits <<% from)
 }

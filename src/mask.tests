@@ -3,7 +3,10 @@ import random
 test "a painted cell's bit is at its own place, and is seen from both sides" (seed: u32) {
   var rng = random.new(seed)
   width = [1, 5, 31, 32, 33, 64, 70][rng.below(7)]
-  region = Region.between(Point(-3, 4, -1), Point(width - 4, 6, 0))
+  region = Region.between(
+    Point(-3, 4, -1),
+    Point(width - 4, if width <= 32 { rng.between(4, 44) } else { 6 }, 0),
+  )
   layout = Layout(region)
   around = region.with_border().points()
 
@@ -12,7 +15,12 @@ test "a painted cell's bit is at its own place, and is seen from both sides" (se
     box = Region.between(around[rng.below(around.size)], around[rng.below(2) * (around.size - 1)])
     cells = box.points()
     for cell in cells { painted[cell] = rng.chance(0.5) }
-    mask.paint(layout, box, (at, count) => word_of(count, k => painted[cells[at + k]]))
+    mask.paint(layout, box, cells, cell => painted[cell])
+
+    for cell in rng.sample(around, 9) {
+      painted[cell] = rng.chance(0.5)
+      mask.set(layout, cell, painted[cell])
+    }
   }
 
   views = Views(layout, mask)

@@ -187,6 +187,7 @@ inline fn add_side<Look: Owned>(
       :minus_z | :plus_z => Point(low.x + more_along, low.y + more_across, low.z)
     }
 
+    skin.prefetch(skin.size + 40)  // A new list is seldom in the cache.
     skin.push(Rectangle {
       side,
       cells: Region { low, high },

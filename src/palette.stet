@@ -4,7 +4,7 @@
 import hint
 import ./layout { Bit, Block, Layout, block_at, block_words }
 import ./mask { Mask, low_bits, margin, word_of }
-import ./space { Region }
+import ./space { Point, Region }
 import ./volume { Volume }
 
 // The rules are asked about every pair of kinds, so many more would cost what they save.
@@ -29,29 +29,28 @@ pub fn Palette.new(region: Region, background: Cell) -> Palette<Cell> {
   Palette { layout: Layout(region), kinds: [background], inside: 0, planes: [] }
 }
 
-// Records the cells of a box, which is all inside the region or all in its border. Returns false if
-// that makes too many kinds, and the palette is then out of date.
+// Records a box of cells. Returns false if that makes too many kinds, and the palette is then out
+// of date.
 pub simd fn Palette.paint(edit self, cells: Volume<Cell>) -> Bool {
-  var codes = List<u8>()
-  found = @encode(cells.items, edit codes) else return false
-  if @layout.region.has(cells.region.low) { @inside |= found }
-  while (1 << @planes.size) < @kinds.size {
-    @planes.reserve_exact(1)
-    @planes.push(Mask(@layout))
-  }
+  if cells.items is [cell] { return @set(cells.region.low, cell) }
 
+  var codes = List<u8>()
+  codes.reserve_exact(cells.items.size)
+  found = @encode(cells.items, edit codes) else return false
+  if not @layout.region.overlap(cells.region).is_empty() { @inside |= found }
   for place, edit plane in @planes {
-    paint_plane(edit plane, @layout, cells.region, codes, u8(1 << place))
+    value = u8(1 << place)
+    plane.paint(@layout, cells.region, codes, code => code & value != 0)
   }
 
   true
 }
 
-simd fn paint_plane(edit plane: Mask, layout: Layout, box: Region, codes: [u8], value: u8) {
-  plane.paint(layout, box, (at, count) => {
-    row = codes[at..][..count]
-    word_of(count, k => row[k] & value != 0)
-  })
+fn Palette.set(edit self, point: Point, cell: Cell) -> Bool {
+  code = @code_for(cell) else return false
+  if @layout.region.has(point) { @inside |= u32(1) << code }
+  for place, edit plane in @planes { plane.set(@layout, point, (code >> place) & 1 == 1) }
+  true
 }
 
 const unknown: u8 = 255
@@ -84,6 +83,7 @@ fn Palette.code_for(edit self, cell: Cell) -> Code? {
   if @kinds.find(cell) is some(code) { return code }
   if @kinds.size == max_kinds { return none }
   @kinds.push(cell)
+  if @kinds.size > 1 << @planes.size { @planes.push(Mask(@layout)) }
   @kinds.size - 1
 }
 
@@ -141,6 +141,13 @@ pub inline fn Codes.differences(self, start: Size, step: Size, shift: Bit) -> Bl
 inline fn add_differences(edit found: Block, plane: [u32], start: Size, step: Size, shift: Bit) {
   (own, next) = (block_at(plane, start), block_at(plane, start + step))
   for k in 0..block_words { found[k] |= own[k] ^ (next[k] >> shift) }
+}
+
+// Starts to fetch the planes from memory, or the first 5 KB of each if they're larger.
+pub fn Palette.prefetch(self) {
+  for plane in @planes {
+    for at in 0..min(plane.words.size, 1280) by block_words { plane.words.prefetch(at) }
+  }
 }
 
 pub fn Palette.all(self) -> Kinds { u32((1 << @kinds.size) - 1) }

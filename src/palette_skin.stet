@@ -18,6 +18,7 @@ pub fn palette_skin<Cell: Owned + Copy + Equal, Look: Owned + Copy + Equal>(
   rules: Rules<Cell, Look>,
   palette: Palette<Cell>,
 ) -> List<Rectangle<Look>> {
+  palette.prefetch()
   count = palette.kinds.size
   var looks = List<Look?>(), groups = List<Group>()
   for side in Side.all {

@@ -36,13 +36,13 @@ pub fn skin_of<Cell: Owned + Copy + Equal, Look: Owned + Copy + Equal>(
 
 // Marks the cells that differ from the one before them, which is their neighbor at x - 1.
 simd fn run_starts<Cell: Owned + Copy + Equal>(layout: Layout, cells: Volume<Cell>) -> Mask {
-  var mask = Mask(layout)
-  mask.paint(layout, cells.region, (at, count) => {
-    if at == 0 { return 1 }
-    (row, before) = (cells.items[at..][..count], cells.items[at - 1..][..count])
-    word_of(count, k => row[k] != before[k])
-  })
+  var differs = List.filled(cells.items.size, u8(1))
+  for at in 1..differs.size {
+    differs[at] = u8(Int(cells.items[at] != cells.items[at - 1]))
+  }
 
+  var mask = Mask(layout)
+  mask.paint(layout, cells.region, differs, flag => flag != 0)
   mask
 }
 
@@ -100,11 +100,7 @@ simd fn casters<Cell: Owned + Copy + Equal, Look: Owned + Copy + Equal>(
   cells: Volume<Cell>,
 ) -> Mask {
   var mask = Mask(layout)
-  mask.paint(layout, cells.region, (at, count) => {
-    row = cells.items[at..][..count]
-    word_of(count, k => rules.casts_shade(row[k]))
-  })
-
+  mask.paint(layout, cells.region, cells.items, cell => rules.casts_shade(cell))
   mask
 }
 

@@ -1,5 +1,4 @@
 import random
-import ./mask { word_of }
 import ./plain/corners { shading_of }
 import ./space { Point, Region }
 import ./volume { Volume }
@@ -10,7 +9,7 @@ test "a word's faces are shaded as they are one at a time" (seed: u32, side: Sid
   (layout, around, density) = (Layout(row), row.with_border(), rng.float())
   cells = Volume.new(around, around.map(_ => rng.chance(density)))
   var casters = Mask(layout)
-  casters.paint(layout, around, (at, count) => word_of(count, k => cells.items[at + k]))
+  casters.paint(layout, around, cells.items, casts_shade => casts_shade)
 
   shadows = Shadows(layout, casters)
   (along, across) = shadows.evenly_shaded(shadows.fronts(side), 0)

@@ -135,7 +135,10 @@ pub fn Region.any(self, passes: fn(Point) -> Bool) -> Bool {
 // Makes an item for each cell, in the order that a chunk holds them: x changes fastest, then y,
 // then z.
 pub fn Region.map<Item>(self, item_at: fn(Point) -> Item) -> List<Item> {
+  if @is_empty() { return [] }
+
   var items = List<Item>()
+  items.reserve_exact((@high.x - @low.x + 1) * (@high.y - @low.y + 1) * (@high.z - @low.z + 1))
   for z in @low.z..=@high.z {
     for y in @low.y..=@high.y {
       for x in @low.x..=@high.x { items.push(item_at(Point(x, y, z))) }

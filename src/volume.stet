@@ -77,15 +77,17 @@ pub fn Volume.fill(edit self, region: Region, item: Item) {
 pub fn Volume.part(self, box: Region) -> Volume<Item> {
   require not box.is_empty(), @region.has(box.low), @region.has(box.high)
 
-  var items = List<Item>()
-  items.reserve_exact(cell_count(box))
-  (length, step) = (row_length(box), row_length(@region))
+  var items = List.filled(cell_count(box), @at(box.low))
+  (length, rows, step) = (row_length(box), rows_per_layer(box), row_length(@region))
   for z in box.low.z..=box.high.z {
-    layer = @items[index_of(@region, Point { ..box.low, z })..]
+    source = @items[index_of(@region, Point { ..box.low, z })..]
+    edit layer = items.chunk(z - box.low.z, rows * length)
     if length == 1 {
-      for y in 0..rows_per_layer(box) { items.push(layer[y * step]) }
+      for y, edit item in layer { item = source[y * step] }
     } else {
-      for y in 0..rows_per_layer(box) { items.extend(layer[y * step..][..length]) }
+      for y in 0..rows {
+        copy_row(edit layer.chunk(y, length), source[y * step..][..length])
+      }
     }
   }
 

@@ -24,3 +24,8 @@ test "fill and paste change only the shared cells" (a: [Near; 3], b: [Near; 3]) 
   pasted.paste(Volume.new(other, other.points()))
   expect pasted.items == box.points().map(cell => if other.has(cell) { cell } else { blank })
 }
+
+test "a part has the items of its own cells" {
+  inner = Region.between(each(box.points()), each(box.low, box.high))
+  expect Volume.new(box, box.points()).part(inner).items == inner.points()
+}

@@ -205,12 +205,13 @@ pub fn World.put_chunk(edit self, id: ChunkId, take cells: List<Cell>) -> List<C
       }
   }
 
+  @palettes.swap_remove(id)
+  repaint(edit @palettes, stale, region, box => chunk.part(box))
   @chunks[id] = chunk
   prove every point: Point {
     @cell_at(point) == if region.has(point) { added.item(point) } else { (old self).cell_at(point) }
   }
 
-  @repaint(stale.filter(other => other != id), region)
   @start_palette(id)
   stale
 }
@@ -232,7 +233,7 @@ pub fn World.remove_chunk(edit self, id: ChunkId) -> List<ChunkId> {
 
   neighbors = @chunks_affected(chunk.region, point => chunk.at(point) != @background)
   @palettes.swap_remove(id)
-  @repaint(neighbors, chunk.region)
+  repaint(edit @palettes, neighbors, chunk.region, box => Volume.filled(box, @background))
   neighbors + [id]
 }
 
@@ -273,7 +274,7 @@ pub fn World.fill(edit self, region: Region, cell: Cell) -> List<ChunkId> fails 
   if cell != @background { @add_missing_chunks(@chunk_size.chunks_in(region)) }
   stale = @chunks_affected(region, point => @get(point) != cell)
   @fill_chunks(stale, region, cell)
-  @repaint(stale, region)
+  repaint(edit @palettes, stale, region, box => Volume.filled(box, cell))
 
   prove every id: ChunkId {
     stale.has(id)
@@ -334,23 +335,31 @@ fn World.add_missing_chunks(edit self, ids: [ChunkId]) {
 }
 
 fn World.start_palette(edit self, id: ChunkId) {
-  region = @chunk_size.region_of(id)
-  @palettes[id] = Palette(region, @background)
-  @repaint([id], region.with_border())
+  chunk = @chunks[id]
+  var palette = Palette(chunk.region, @background)
+  if not palette.paint(chunk) { return }
+
+  around = chunk.region.with_border()
+  for other in @chunk_size.chunks_in(around) {
+    neighbor = @chunks.get(other) else continue
+    if other != id and not palette.paint(neighbor.part(neighbor.region.overlap(around))) { return }
+  }
+
+  @palettes[id] = palette
 }
 
-// Brings some chunks' palettes up to date with a region's cells.
-fn World.repaint(edit self, ids: [ChunkId], region: Region) {
+// Tells the palettes of some chunks about an edit in a region. `cells_in` copies part of that
+// region.
+fn repaint<Cell: Owned + Copy + Equal>(
+  edit palettes: Map<ChunkId, Palette<Cell>>,
+  ids: [ChunkId],
+  region: Region,
+  cells_in: fn(Region) -> Volume<Cell>,
+) {
   for id in ids {
-    edit palette = @palettes.get(id) else continue
+    edit palette = palettes.get(id) else continue
     box = palette.layout.region.with_border().overlap(region)
-    fits = @chunk_size.chunks_in(box).all(source => {
-      part = @chunk_size.region_of(source).overlap(box)
-      chunk = @chunks.get(source) else return palette.paint(Volume.filled(part, @background))
-      if part == chunk.region { palette.paint(chunk) } else { palette.paint(chunk.part(part)) }
-    })
-
-    if not fits { @palettes.swap_remove(id) }
+    if not palette.paint(cells_in(box)) { palettes.swap_remove(id) }
   }
 }
 
