@@ -34,6 +34,11 @@ pub fn Palette.new(region: Region, background: Cell) -> Palette<Cell> {
 pub simd fn Palette.paint(edit self, cells: Volume<Cell>) -> Bool {
   if cells.items is [cell] { return @set(cells.region.low, cell) }
 
+  // Noise runs out of codes here, before any real work is done.
+  for cell in cells.items.first_items(2 * max_kinds) {
+    if @code_for(cell) is none { return false }
+  }
+
   var codes = List<u8>()
   codes.reserve_exact(cells.items.size)
   found = @encode(cells.items, edit codes) else return false
@@ -55,7 +60,7 @@ fn Palette.set(edit self, point: Point, cell: Cell) -> Bool {
 
 const unknown: u8 = 255
 
-// Cells are encoded this many at a time, so that noise is given up on early.
+// Cells are encoded this many at a time, so that a kind only costs a pass where it occurs.
 const stretch = 2048
 
 // Writes each cell's code, and returns the kinds that it found. It makes a pass for each kind,

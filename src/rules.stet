@@ -26,3 +26,19 @@ pub fn Rules.skin(self, region: Region, cell_at: fn(Point) -> Cell) -> List<Rect
   around = region.with_border()
   skin_of(self, region, Volume.new(around, around.map(cell_at)))
 }
+
+internal inline fn Rules.exposes(self, cell: Cell, neighbor: Cell, side: Side) -> Bool {
+  @has_look(cell, side) and not @hides(neighbor, cell, side)
+}
+
+// This is written out so that it becomes one test, if `look` ignores the side.
+internal inline fn Rules.has_any_look(self, cell: Cell) -> Bool {
+  @has_look(cell, :minus_x)
+    | @has_look(cell, :plus_x)
+    | @has_look(cell, :minus_y)
+    | @has_look(cell, :plus_y)
+    | @has_look(cell, :minus_z)
+    | @has_look(cell, :plus_z)
+}
+
+inline fn Rules.has_look(self, cell: Cell, side: Side) -> Bool { @look(cell, side) is not none }

@@ -1,7 +1,7 @@
 // Skins cells by asking the rules about each of them.
 
 import masks
-import ./layout { Layout, block_at, word_bits }
+import ./layout { Layout, block_at, each_bit, word_bits }
 import ./mask { Mask, Views, low_bits, word_of }
 import ./mesher { mesh }
 import ./plain/mesher as plain { plain_skin_of }
@@ -20,11 +20,11 @@ pub fn skin_of<Cell: Owned + Copy + Equal, Look: Owned + Copy + Equal>(
   tested claim same as plain_skin_of
 
   layout = Layout(region)
-  changes = Views(layout, run_starts(layout, cells))
+  runs: Views? = if is_noisy(cells.items) { none } else { Views(layout, run_starts(layout, cells)) }
   mesh(
     layout,
     Shadows(layout, casters(rules, layout, cells)),
-    (side, edit exposed) => expose(rules, layout, cells, changes, side, edit exposed),
+    (side, edit exposed) => expose(rules, layout, cells, runs, side, edit exposed),
     (side, blocks, edit faces) => {
       (along, across) = side.growth_directions()
       keep_alike(rules, layout, cells, side, along, blocks, edit faces.joins_along)
@@ -32,6 +32,54 @@ pub fn skin_of<Cell: Owned + Copy + Equal, Look: Owned + Copy + Equal>(
     },
     (side, _, _, cell) => rules.look(cells.at(cell), side) else panic("an exposed face has a look"),
   )
+}
+
+// Guesses from a sample whether runs of equal cells are too short to be worth finding. A wrong
+// guess only costs time.
+fn is_noisy<Cell: Equal>(cells: [Cell]) -> Bool {
+  var pairs = 0, unequal = 0
+  for at in 1..cells.size by (cells.size / 24) | 1 {
+    pairs += 1
+    unequal += Int(cells[at] != cells[at - 1])
+  }
+
+  unequal * word_bits > pairs * few_runs
+}
+
+// A box of whole rows that has every cell with a look. Only noise is trimmed, since it's quicker to
+// pass over long runs as they're scanned.
+pub fn drawn_part<Cell: Owned + Copy + Equal, Look: Owned + Copy + Equal>(
+  rules: Rules<Cell, Look>,
+  cells: Volume<Cell>,
+) -> Region {
+  var low = cells.region.low, high = cells.region.high
+  if not is_noisy(cells.items) { return cells.region }
+
+  while not any_has_look(rules, cells, low, Point { ..high, z: low.z }) {
+    low.z += 1
+    if low.z > high.z { return Region { low, high } }
+  }
+
+  while not any_has_look(rules, cells, Point { ..low, z: high.z }, high) { high.z -= 1 }
+  while not any_has_look(rules, cells, low, Point { ..high, y: low.y }) { low.y += 1 }
+  while not any_has_look(rules, cells, Point { ..low, y: high.y }, high) { high.y -= 1 }
+  Region { low, high }
+}
+
+// Whether there's anything to draw in the whole rows from one cell to another.
+simd fn any_has_look<Cell: Owned + Copy + Equal, Look: Owned + Copy + Equal>(
+  rules: Rules<Cell, Look>,
+  cells: Volume<Cell>,
+  low: Point,
+  high: Point,
+) -> Bool {
+  for z in low.z..=high.z {
+    (first, last) =
+      (index_of(cells.region, Point { ..low, z }), index_of(cells.region, Point { ..high, z }))
+    if cells.items[first..=last].any(cell => rules.has_any_look(cell)) { return true }
+  }
+
+  false
 }
 
 // Marks the cells that differ from the one before them, which is their neighbor at x - 1.
@@ -53,27 +101,44 @@ simd fn expose<Cell: Owned + Copy + Equal, Look: Owned + Copy + Equal>(
   rules: Rules<Cell, Look>,
   layout: Layout,
   cells: Volume<Cell>,
-  changes: Views,
+  runs: Views?,
   side: Side,
   edit exposed: [u32],
 ) {
+  if runs is some(starts) {
+    (own_starts, next_starts) = (starts.own(), starts.toward(side))
+    each_word(layout, cells, side, (word, own, next) => {
+      exposed[word] = word_by_runs(
+        own.size,
+        own_starts[word] | next_starts[word],
+        k => rules.exposes(own[k], next[k], side),
+      )
+    })
+  } else {
+    each_word(layout, cells, side, (word, own, next) => {
+      exposed[word] = word_of(own.size, k => rules.exposes(own[k], next[k], side))
+    })
+  }
+}
+
+// Visits each word of a layout, with its cells and their neighbors on a side.
+inline fn each_word<Cell: Owned + Copy>(
+  layout: Layout,
+  cells: Volume<Cell>,
+  side: Side,
+  visit: fn(Int, [Cell], [Cell]),
+) {
   Region { low, high } = layout.region
   (to_neighbor, to_next_row) = (stride(cells.region, side), stride(cells.region, :plus_y))
-  (own_changes, next_changes) = (changes.own(), changes.toward(side))
   for column in 0..layout.y_step {
     x = low.x + column * word_bits
     count = min(high.x - x + 1, word_bits)
     for z in low.z..=high.z {
-      var at = index_of(cells.region, Point(x, low.y, z))
+      first = index_of(cells.region, Point(x, low.y, z))
+      (own, next) = (cells.items[first..], cells.items[first + to_neighbor..])
       var word = layout.row_start(low.y, z) + column
-      for _ in low.y..=high.y {
-        (own, next) = (cells.items[at..][..count], cells.items[at + to_neighbor..][..count])
-        exposed[word] = word_by_runs(
-          count,
-          own_changes[word] | next_changes[word],
-          k => rules.look(own[k], side) is not none and not rules.hides(next[k], own[k], side),
-        )
-        at += to_next_row
+      for at in 0..(high.y - low.y + 1) * to_next_row by to_next_row {
+        visit(word, own[at..at + count], next[at..at + count])
         word += layout.y_step
       }
     }
@@ -116,19 +181,15 @@ simd fn keep_alike<Cell: Owned + Copy + Equal, Look: Owned + Copy + Equal>(
   to_neighbor = stride(cells.region, direction)
   for start in blocks {
     joined = block_at(joins, start)
-    var words = masks.bitmask_x16(k => joined[k] != 0)
-    while words != 0 {
-      word = start + words.trailing_zeros()
-      words &= words - 1
-      var left = joins[word]
-      first = index_of(cells.region, layout.cell_at(word, 0))
-      while left != 0 {
-        bit = left.trailing_zeros()
-        left &= left - 1
-        differs = rules.look(cells.items[first + bit], side)
-          != rules.look(cells.items[first + bit + to_neighbor], side)
-        joins[word] ^= u32(Int(differs)) << bit
-      }
-    }
+    each_bit(masks.bitmask_x16(k => joined[k] != 0), k => {
+      first = index_of(cells.region, layout.cell_at(start + k, 0))
+      (own, next) = (cells.items[first..], cells.items[first + to_neighbor..])
+      var kept: u32 = 0
+      each_bit(joined[k], bit => {
+        kept |= u32(Int(rules.look(own[bit], side) == rules.look(next[bit], side))) << bit
+      })
+
+      joins[start + k] = kept
+    })
   }
 }

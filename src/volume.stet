@@ -77,21 +77,33 @@ pub fn Volume.fill(edit self, region: Region, item: Item) {
 pub fn Volume.part(self, box: Region) -> Volume<Item> {
   require not box.is_empty(), @region.has(box.low), @region.has(box.high)
 
-  var items = List.filled(cell_count(box), @at(box.low))
-  (length, rows, step) = (row_length(box), rows_per_layer(box), row_length(@region))
-  for z in box.low.z..=box.high.z {
-    source = @items[index_of(@region, Point { ..box.low, z })..]
-    edit layer = items.chunk(z - box.low.z, rows * length)
-    if length == 1 {
-      for y, edit item in layer { item = source[y * step] }
-    } else {
-      for y in 0..rows {
-        copy_row(edit layer.chunk(y, length), source[y * step..][..length])
+  var part = Volume.filled(box, @at(box.low))
+  part.paste_quickly(self)
+  part
+}
+
+// Does what `paste` does, but only works out an index for each layer and not for each row.
+pub simd fn Volume.paste_quickly(edit self, source: Volume<Item>) {
+  common = @region.overlap(source.region)
+  if common.is_empty() { return }
+
+  (length, rows) = (row_length(common), rows_per_layer(common))
+  (to_step, from_step) = (row_length(@region), row_length(source.region))
+  for z in common.low.z..=common.high.z {
+    corner = Point { ..common.low, z }
+    var to = index_of(@region, corner), from = index_of(source.region, corner)
+    for _ in 0..rows {
+      // A wall's rows are single cells, and the usual chunk's take a few vector instructions.
+      match length {
+        1 => @items[to] = source.items[from]
+        32 => copy_row(edit @items[to..to + 32], source.items[from..from + 32])
+        else => copy_row(edit @items[to..to + length], source.items[from..from + length])
       }
+
+      to += to_step
+      from += from_step
     }
   }
-
-  Volume.new(box, items)
 }
 
 // Copies in the cells that this volume shares with another, a row at a time.

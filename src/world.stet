@@ -6,7 +6,7 @@ import ./palette_skin { palette_skin }
 import ./plain/mesher { is_skin, plain_skin_of }
 import ./rectangle { Rectangle }
 import ./rules { Rules }
-import ./scan { skin_of }
+import ./scan { drawn_part, skin_of }
 import ./space { Point, Region }
 import ./volume { Volume, cell_count, same_cells_are_one_volume }
 
@@ -81,8 +81,16 @@ pub fn World.skin<Cell: Owned + Copy + Equal, Look: Owned + Copy + Equal>(
   tested claim identical(result, plain_skin(self, id, rules))
 
   if @palettes.get(id) is some(palette) { return palette_skin(rules, palette) }
-  if not @has_chunk(id) { return [] }
-  skin_of(rules, @chunk_size.region_of(id), @surroundings(id))
+
+  region = drawn_part(rules, @chunks.get(id) else return [])
+  if region.is_empty() { return [] }
+
+  var cells = Volume.filled(region.with_border(), @background)
+  for nearby in @chunk_size.chunks_in(cells.region) {
+    if @chunks.get(nearby) is some(chunk) { cells.paste_quickly(chunk) }
+  }
+
+  skin_of(rules, region, cells)
 }
 
 // What `skin` returns, from the plain mesher.
