@@ -1,6 +1,7 @@
 // Where a region's cells are among words of 32 bits, so that one instruction can handle many.
 
 import ./space { Point, Region, Side }
+import ./volume { cell_count }
 
 pub const word_bits = 32
 
@@ -14,6 +15,9 @@ pub type Bit = Int where 0 <= it < word_bits
 // the region's low corner. After the rows of each layer there's room for two rows of the border, so
 // the same step leads from any word to its neighbor.
 pub data Layout { region: Region, y_step: Size, z_step: Size, word_count: Size }
+
+// Whether a region has so few cells that turning them into bits would cost more than it saves.
+pub fn is_tiny(region: Region) -> Bool { cell_count(region) < 64 }
 
 pub fn Layout.new(region: Region) -> Layout {
   require not region.is_empty()

@@ -189,11 +189,12 @@ pub inline fn low_bits(count: Int) -> u32 {
   u32((1 << count) - 1)
 }
 
-// Makes a word of `count` bits. A whole word is written so that it can become vector instructions.
+// Makes a word of `count` bits. The usual widths of a chunk can become vector instructions.
 pub inline fn word_of(count: Int, is_set: fn(Bit) -> Bool) -> u32 {
   require 0 <= count <= word_bits
 
   if count == word_bits { return masks.bitmask_x32(bit => is_set(bit)) }
+  if count == 16 { return masks.bitmask_x16(bit => is_set(bit)) }
   var word: u32 = 0
   for bit in 0..count { word |= u32(Int(is_set(bit))) <<% bit }
   word

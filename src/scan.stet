@@ -1,7 +1,7 @@
 // Skins cells by asking the rules about each of them.
 
 import masks
-import ./layout { Layout, block_at, each_bit, word_bits }
+import ./layout { Layout, block_at, each_bit, is_tiny, word_bits }
 import ./mask { Mask, Views, low_bits, word_of }
 import ./mesher { mesh }
 import ./plain/mesher as plain { plain_skin_of }
@@ -19,6 +19,13 @@ pub fn skin_of<Cell: Owned + Copy + Equal, Look: Owned + Copy + Equal>(
   require not region.is_empty(), cells.region == region.with_border()
   tested claim same as plain_skin_of
 
+  if is_tiny(region) { return plain_skin_of(rules, region, cells) }
+
+  first = cells.items[0]
+  if is_all(cells.items, first) and not Side.all.any(side => rules.exposes(first, first, side)) {
+    return []
+  }
+
   layout = Layout(region)
   runs: Views? = if is_noisy(cells.items) { none } else { Views(layout, run_starts(layout, cells)) }
   mesh(
@@ -33,6 +40,8 @@ pub fn skin_of<Cell: Owned + Copy + Equal, Look: Owned + Copy + Equal>(
     (side, _, _, cell) => rules.look(cells.at(cell), side) else panic("an exposed face has a look"),
   )
 }
+
+simd fn is_all<Cell: Equal>(cells: [Cell], kind: Cell) -> Bool { cells.all(cell => cell == kind) }
 
 // Guesses from a sample whether runs of equal cells are too short to be worth finding. A wrong
 // guess only costs time.

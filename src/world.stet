@@ -1,6 +1,7 @@
 // Stores chunks, and says which of them an edit has made stale.
 
 import ./chunks { ChunkId, ChunkSize }
+import ./layout { is_tiny }
 import ./palette { Palette }
 import ./palette_skin { palette_skin }
 import ./plain/mesher { is_skin, plain_skin_of }
@@ -344,6 +345,8 @@ fn World.add_missing_chunks(edit self, ids: [ChunkId]) {
 
 fn World.start_palette(edit self, id: ChunkId) {
   chunk = @chunks[id]
+  if is_tiny(chunk.region) { return }
+
   var palette = Palette(chunk.region, @background)
   if not palette.paint(chunk) { return }
 

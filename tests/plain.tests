@@ -48,7 +48,8 @@ test "edited worlds have the plain mesher's skins" (seed: u32, is_orderly: Bool)
   var rng = random.new(seed)
   rules = rules_in(Style { seed, is_orderly })
   kinds = [2, 3, 5, 9, 20, 40, 200][rng.below(7)]
-  size = ChunkSize(widths[rng.below(widths.size)], rng.between(1, 5), rng.between(1, 4))
+  width = widths[rng.below(widths.size)]
+  size = ChunkSize(width, rng.between(1, if width <= 2 { 70 } else { 5 }), rng.between(1, 4))
   home = ChunkId(rng.between(-1, 1), rng.between(-1, 1), rng.between(-1, 1))
   around = size.region_of(home).with_border()
 
