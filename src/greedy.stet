@@ -1,6 +1,7 @@
 // Greedy merging of faces, which are given as bits.
 
-import ./layout { Bit, Layout, word_bits }
+import ./layout { Bit, Layout }
+import ./space { Side }
 
 // The faces on one side that no piece covers yet, and which of them match the next face in each of
 // the side's growth directions. Each has a bit for each cell, as the layout says.
@@ -9,9 +10,32 @@ pub data Faces { pending: List<u32>, joins_along: List<u32>, joins_across: List<
 // A rectangle's first cell, and how many more it has in each growth direction.
 pub data Piece { word: Size, bit: Bit, more_along: Int, more_across: Int }
 
-// Covers faces that merge along x, and then across by `step` words. `words` lists the words that
-// have any, in order.
-pub simd fn Faces.merge_rows(edit self, words: [Size], step: Size, edit pieces: List<Piece>) {
+// Each list has a spare layer of words, so that every face has a neighbor to look at.
+pub fn Faces.new(layout: Layout) -> Faces {
+  size = layout.word_count + layout.z_step
+  Faces {
+    pending: List.filled(size, 0),
+    joins_along: List.filled(size, 0),
+    joins_across: List.filled(size, 0),
+  }
+}
+
+// Covers a side's faces. `words` lists the words that have any, in order.
+//
+// A piece that grows across needn't ask whether the next strip is pending, since an earlier piece
+// could only have reached that through this one's faces.
+pub fn Faces.merge(edit self, layout: Layout, side: Side, words: [Size], edit pieces: List<Piece>) {
+  (along, across) = side.growth_directions()
+  if along == :plus_x {
+    @merge_rows(words, layout.step(across), edit pieces)
+  } else {
+    @merge_columns(words, layout, edit pieces)
+  }
+}
+
+// Covers faces that merge along x, and then across by `step` words. There are no vectors here, but
+// `simd` also allows the newer instructions for bits.
+simd fn Faces.merge_rows(edit self, words: [Size], step: Size, edit pieces: List<Piece>) {
   require @joins_along.size == @pending.size, @joins_across.size == @pending.size
 
   for word in words {
@@ -71,12 +95,7 @@ fn has_all(words: [u32], runs: [u32]) -> Bool {
 }
 
 // Covers faces that merge along y and then across z, so that each stays at one bit of its words.
-pub simd fn Faces.merge_columns(
-  edit self,
-  words: [Size],
-  layout: Layout,
-  edit pieces: List<Piece>,
-) {
+simd fn Faces.merge_columns(edit self, words: [Size], layout: Layout, edit pieces: List<Piece>) {
   require @joins_along.size == @pending.size, @joins_across.size == @pending.size
 
   for word in words {

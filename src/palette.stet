@@ -1,9 +1,8 @@
 // An index of a chunk that has only a few kinds of cell. With it, a skin can ask the rules about
 // each kind and not each cell, and needs nothing from the chunk's neighbors.
 
-import hint
-import ./layout { Bit, Block, Layout, block_at, block_words }
-import ./mask { Mask, low_bits, margin, word_of }
+import ./layout { Layout, block_words }
+import ./mask { Mask, low_bits }
 import ./space { Point, Region }
 import ./volume { Volume }
 
@@ -98,54 +97,6 @@ simd fn label<Cell: Equal>(edit codes: [u8], cells: [Cell], kind: Cell, code: u8
   for at in 0..codes.size {
     codes[at] = if cells[at] == kind { code } else { codes[at] }
   }
-}
-
-// Reads single cells' codes. Most palettes have up to three planes, which are read without a loop.
-pub type Codes { first: [u32], second: [u32], third: [u32], more: [Mask], margin: Size, used: u32 }
-  where second.size == first.size, third.size == first.size
-
-pub fn Codes.new(layout: Layout, planes: [Mask]) -> Codes {
-  (start, last) = (margin(layout), planes.size - 1)
-  Codes {
-    first: planes[0].words[start..],
-    second: planes[min(1, last)].words[start..],
-    third: planes[min(2, last)].words[start..],
-    more: planes[min(3, planes.size)..],
-    margin: start,
-    used: low_bits(planes.size),
-  }
-}
-
-pub inline fn Codes.at(self, word: Size, bit: Bit) -> u32 {
-  var code = (
-    ((@first[word] >> bit) & 1) + 2 * ((@second[word] >> bit) & 1) + 4 * ((@third[word] >> bit) & 1)
-  ) & @used
-  if @more.is_empty() { return code }
-  hint.cold_path()
-  for place, plane in @more {
-    code |= ((plane.words[@margin + word] >> bit) & 1) << (place + 3)
-  }
-
-  code
-}
-
-// Marks the cells of a block whose codes differ from those of the cells that are `step` words and
-// `shift` bits further on.
-pub inline fn Codes.differences(self, start: Size, step: Size, shift: Bit) -> Block {
-  var found = [u32(0); block_words]
-  add_differences(edit found, @first, start, step, shift)
-  add_differences(edit found, @second, start, step, shift)
-  add_differences(edit found, @third, start, step, shift)
-  for plane in @more {
-    add_differences(edit found, plane.words[@margin..], start, step, shift)
-  }
-
-  found
-}
-
-inline fn add_differences(edit found: Block, plane: [u32], start: Size, step: Size, shift: Bit) {
-  (own, next) = (block_at(plane, start), block_at(plane, start + step))
-  for k in 0..block_words { found[k] |= own[k] ^ (next[k] >> shift) }
 }
 
 // Starts to fetch the planes from memory, or the first 5 KB of each if they're larger.

@@ -1,4 +1,4 @@
-import ./mask { Views }
+import ./mask { Views, word_of }
 import ./space { Point }
 
 const row = Region.between(Point(0, 0, 0), Point(31, 0, 0))

@@ -1,11 +1,12 @@
 // Skins a chunk from its palette, by asking the rules about each kind of cell.
 
 import masks
+import ./codes { Codes }
 import ./greedy { Faces }
 import ./layout { Bit, Layout, block_at, block_words, each_bit }
 import ./mask { Mask, Views }
 import ./mesher { mesh }
-import ./palette { Codes, Kinds, Palette }
+import ./palette { Kinds, Palette }
 import ./rectangle { Rectangle }
 import ./rules { Rules }
 import ./shading { Shadows }
@@ -20,88 +21,120 @@ pub fn palette_skin<Cell: Owned + Copy + Equal, Look: Owned + Copy + Equal>(
 ) -> List<Rectangle<Look>> {
   palette.prefetch()
   count = palette.kinds.size
-  var looks = List<Look?>(), groups = List<Group>()
-  for side in Side.all {
-    for code, kind in palette.kinds {
-      look = if (palette.inside >> code) & 1 == 1 { rules.look(kind, side) } else { none }
-      if look is not none {
-        hidden_by = palette.kinds_where(neighbor => rules.hides(neighbor, kind, side))
-        if hidden_by != palette.all() {
-          join(edit groups, Group { side, members: u32(1) << code, hidden_by })
-        }
-      }
-
-      looks.push(look)
-    }
-  }
-
+  looks = looks_of(rules, palette)
+  groups = groups_of(rules, palette, looks)
   if groups.is_empty() { return [] }
 
-  casters = palette.kinds_where(rules.casts_shade)
   layout = palette.layout
+  casters = palette.kinds_where(rules.casts_shade)
   shadows = Shadows(layout, palette.select(casters))
-  interior = layout.interior()
+  var exposer = Exposer { interior: layout.interior(), casters, caster_views: shadows.casters }
+
+  // A palette of one kind has no planes, and its code is 0.
   blank: List<Mask> = if palette.planes.is_empty() { [Mask(layout)] } else { [] }
   codes = Codes(layout, if blank.is_empty() { palette.planes } else { blank })
-  var selected = List<(Kinds, Views)>()
   mesh(
     layout,
     shadows,
-    (side, edit exposed) => {
-      var is_first = true
-      for group in groups {
-        if group.side != side { continue }
-        if selected.size > 8 { selected.clear() }
-        members = if group.members == casters & palette.inside { casters } else { group.members }
-        for kinds in [members, group.hidden_by] {
-          if kinds != casters and not selected.any(entry => entry.0 == kinds) {
-            selected.push((kinds, Views(layout, palette.select(kinds))))
-          }
-        }
-
-        add_exposed(
-          edit exposed,
-          is_first,
-          interior,
-          views_of(members, selected, shadows).own(),
-          views_of(group.hidden_by, selected, shadows).toward(side),
-        )
-        is_first = false
-      }
-
-      if is_first { exposed.fill(0) }
+    (side, edit exposed) => exposer.expose(palette, groups, side, edit exposed),
+    (side, blocks, edit faces) => {
+      keep_alike(edit faces, layout, codes, looks.chunk(Int(side), count), side, blocks)
     },
-    (side, blocks, edit faces) => keep_alike(
-      edit faces,
-      layout,
-      codes,
-      looks[Int(side) * count..][..count],
-      side,
-      blocks,
-    ),
     (side, word, bit, _) => looks[Int(side) * count + codes.at(word, bit)]
       else panic("an exposed face has a look"),
   )
 }
 
-fn views_of(kinds: Kinds, selected: [(Kinds, Views)], shadows: Shadows) -> read Views {
-  if selected.first_where(entry => entry.0 == kinds) is some(entry) {
-    entry.1
-  } else {
-    shadows.casters
+// For each side in turn, each kind's look. The rules aren't asked about a kind that has only been
+// in the border, since a background may have no look to give.
+fn looks_of<Cell: Owned + Copy + Equal, Look: Owned + Copy + Equal>(
+  rules: Rules<Cell, Look>,
+  palette: Palette<Cell>,
+) -> List<Look?> {
+  var looks = List<Look?>()
+  looks.reserve_exact(Side.all.size * palette.kinds.size)
+  for side in Side.all {
+    for code, kind in palette.kinds {
+      looks.push(if (palette.inside >> code) & 1 == 1 { rules.look(kind, side) } else { none })
+    }
   }
+
+  looks
 }
 
-fn join(edit groups: List<Group>, added: Group) {
-  if edit groups.last_where(
-    group => group.side == added.side and group.hidden_by == added.hidden_by
-  ) is some(group) {
-    group.members |= added.members
-  } else {
-    groups.push(added)
+// Leaves out the kinds that every neighbor hides.
+fn groups_of<Cell: Owned + Copy + Equal, Look: Owned + Copy + Equal>(
+  rules: Rules<Cell, Look>,
+  palette: Palette<Cell>,
+  looks: [Look?],
+) -> List<Group> {
+  var groups = List<Group>()
+  for side in Side.all {
+    first = groups.size
+    for code, kind in palette.kinds {
+      if looks[Int(side) * palette.kinds.size + code] is none { continue }
+
+      hidden_by = palette.kinds_where(neighbor => rules.hides(neighbor, kind, side))
+      if edit groups[first..].first_where(other => other.hidden_by == hidden_by) is some(group) {
+        group.members |= u32(1) << code
+      } else if hidden_by != palette.all() {
+        groups.push(Group { side, members: u32(1) << code, hidden_by })
+      }
+    }
   }
+
+  groups
 }
 
+// Finds the groups' exposed faces. They mostly ask for the same few sets of kinds, so it keeps
+// those that it has selected. In many games, the kinds that cast shade are the only set that's
+// needed.
+type Exposer {
+  interior: List<u32>,
+  casters: Kinds,
+  caster_views: read Views,
+  selected: List<Kinds> = [],
+  views: List<Views> = [],
+}
+
+// Arbitrary rules can ask for hundreds of sets, so they're forgotten once there are more than this.
+const most_selected = 8
+
+fn Exposer.expose<Cell: Owned + Copy + Equal>(
+  edit self,
+  palette: Palette<Cell>,
+  groups: [Group],
+  side: Side,
+  edit exposed: [u32],
+) {
+  var is_first = true
+  for group in groups {
+    if group.side != side { continue }
+    if @selected.size > most_selected { (@selected, @views) = ([], []) }
+
+    members = if group.members == @casters & palette.inside { @casters } else { group.members }
+    @select(palette, members)
+    @select(palette, group.hidden_by)
+    hiders = @views_of(group.hidden_by).toward(side)
+    add_exposed(edit exposed, is_first, @interior, @views_of(members).own(), hiders)
+    is_first = false
+  }
+
+  if is_first { exposed.fill(0) }
+}
+
+fn Exposer.select<Cell: Owned + Copy + Equal>(edit self, palette: Palette<Cell>, kinds: Kinds) {
+  if kinds == @casters or @selected.has(kinds) { return }
+  @selected.push(kinds)
+  @views.push(Views(palette.layout, palette.select(kinds)))
+}
+
+fn Exposer.views_of(self, kinds: Kinds) -> read Views {
+  if kinds == @casters { return @caster_views }
+  @views[@selected.find(kinds) else panic("these kinds were selected")]
+}
+
+// The first group of a side overwrites what `exposed` had.
 simd fn add_exposed(
   edit exposed: [u32],
   is_first: Bool,
@@ -114,12 +147,16 @@ simd fn add_exposed(
   kept = if is_first { 0 } else { u32.max_value() }
   for number in 0..exposed.size / block_words {
     at = number * block_words
-    (a, b, c, d) =
-      (block_at(exposed, at), block_at(interior, at), block_at(members, at), block_at(hiders, at))
-    for k in 0..block_words { exposed[at + k] = (a[k] & kept) | (b[k] & c[k] & ~d[k]) }
+    (earlier, inside) = (block_at(exposed, at), block_at(interior, at))
+    (drawn, hidden) = (block_at(members, at), block_at(hiders, at))
+    for k in 0..block_words {
+      exposed[at + k] = (earlier[k] & kept) | (inside[k] & drawn[k] & ~hidden[k])
+    }
   }
 }
 
+// Cells of one kind look alike, so this only compares looks where the kind changes. It also does at
+// the end of a word, which `differences` can't see past.
 simd fn keep_alike<Look: Owned + Equal>(
   edit faces: Faces,
   layout: Layout,

@@ -1,4 +1,5 @@
-// Skins cells by asking the rules about each of them.
+// Skins cells by asking the rules about each of them, or each run of equal ones. This is for cells
+// that have no palette.
 
 import masks
 import ./layout { Layout, block_at, each_bit, is_tiny, word_bits }
@@ -178,6 +179,7 @@ simd fn casters<Cell: Owned + Copy + Equal, Look: Owned + Copy + Equal>(
   mask
 }
 
+// Clears the joins toward a direction where the two faces' looks aren't equal.
 simd fn keep_alike<Cell: Owned + Copy + Equal, Look: Owned + Copy + Equal>(
   rules: Rules<Cell, Look>,
   layout: Layout,

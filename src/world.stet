@@ -23,7 +23,8 @@ pub type World<Cell: Owned + Copy + Equal> {
   pub readonly background: Cell,
   chunks: Map<ChunkId, Volume<Cell>>,
 
-  // Each edit keeps these up to date. A chunk that has had too many kinds of cell has none.
+  // Each edit keeps these up to date. A chunk has none if it's tiny, or has had too many kinds of
+  // cell since it was put in.
   palettes: Map<ChunkId, Palette<Cell>>,
 }
   claim every id, chunk in @chunks {
@@ -343,6 +344,7 @@ fn World.add_missing_chunks(edit self, ids: [ChunkId]) {
   }
 }
 
+// Gives a chunk that has no palette a new one, if its cells allow that.
 fn World.start_palette(edit self, id: ChunkId) {
   chunk = @chunks[id]
   if is_tiny(chunk.region) { return }
