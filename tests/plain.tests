@@ -76,3 +76,69 @@ test "edited worlds have the plain mesher's skins" (seed: u32, is_orderly: Bool)
     expect rules.skin(size.region_of(home), cell => world.get(cell)) == expected
   }
 }
+
+// A ball of one kind or of noise, in a chunk that's otherwise empty or has noise with no look.
+test "whole chunks and their neighbors have the plain mesher's skins" {
+  set_time_limit(120s)
+  noise = each(1, 5, 100)
+  rules = Rules { look: dense_look, hides: dense_hides, casts_shade: is_dense }
+  size = ChunkSize(32, 32, 32)
+  var world = World(size, u8(0)), rng = random.new(1)
+  for id in [ChunkId(0, 0, 0), ChunkId(-1, 0, 0)] {
+    _ = world.put_chunk(id, size.region_of(id).map(Point { x, y, z } => {
+      is_in_ball = (x - 5).pow(2) + (y - 14).pow(2) + (z - 17).pow(2) < 130
+      u8(128 * Int(is_in_ball) + rng.below(noise))
+    }))
+  }
+
+  for id in world.chunk_ids() {
+    skin = world.skin(id, rules)
+    expect skin.size > 100 and skin == plain_skin(world, id, rules)
+  }
+}
+
+fn is_dense(cell: u8) -> Bool { cell >= 128 }
+
+fn dense_look(cell: u8, _side: Side) -> Int? {
+  if is_dense(cell) { cell / 64 } else { none }
+}
+
+fn dense_hides(neighbor: u8, _cell: u8, _side: Side) -> Bool { is_dense(neighbor) }
+
+fn look_on(cell: u8, side: Side, only: Side) -> Int? {
+  if side == only { dense_look(cell, side) } else { none }
+}
+
+test "a cell in noise is found even if just one of its sides has a look" {
+  side = each(Side.all)
+  rules = Rules { look: look_on(_, _, side), hides: dense_hides, casts_shade: is_dense }
+  var world = World(ChunkSize(5, 5, 5), u8(0))
+  _ = world.put_chunk(ChunkId(0, 0, 0), List.filled_by(125, at => u8(at)))
+  _ = world.set(Point(1, 2, 3), 200)
+  skin = world.skin(ChunkId(0, 0, 0), rules)
+  expect skin.size == 1 and skin[0].covers(Point(1, 2, 3), side)
+}
+
+test "a chunk's skin stays right as it gains more kinds than a palette holds" {
+  rules = rules_in(Style { seed: 1, is_orderly: each(true, false) })
+  var world = World(ChunkSize(8, 3, 3), u8(0))
+  for kind in 1..40 {
+    for id in world.set(Point(kind % 9, kind / 9 % 3, kind / 27), u8(kind)) {
+      expect world.skin(id, rules) == plain_skin(world, id, rules)
+    }
+  }
+}
+
+fn never_hides(_neighbor: u8, _cell: u8, _side: Side) -> Bool { false }
+
+test "a beam is cut where its look changes, even between two words" {
+  cut = each(31, 32, 33, 64)
+  rules = Rules { look: dense_look, hides: never_hides, casts_shade: is_dense }
+  var world = World(ChunkSize(70, 1, 1), u8(each(0, 128, 255)))
+  _ = world.put_chunk(
+    ChunkId(0, 0, 0),
+    List.filled_by(70, x => u8(if x < cut { 128 } else { 255 })),
+  )
+  tops = world.skin(ChunkId(0, 0, 0), rules).filter(rectangle => rectangle.side == :plus_y)
+  expect tops.map(rectangle => rectangle.cells.low.x) == [0, cut]
+}

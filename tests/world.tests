@@ -133,3 +133,49 @@ test "a chunk can be as long as an edge allows, at the farthest position" {
   skin = world.skin(id, block_rules())
   expect skin.size == 6 and Set.of(skin.flat_map(rectangle => rectangle.corners().list())).size == 8
 }
+
+fn no_number(value: F32, _side: Side) -> F32? {
+  if is_dense(value) { F32(0) / F32(0) } else { none }
+}
+
+test "equal cells don't merge if their look isn't equal to itself" {
+  var scan = World(ChunkSize(4, 4, 4), F32(0))
+  _ = scan.fill(Region.between(Point(0, 0, 0), Point(1, 1, 1)), 1.0)
+  expect scan.skin(home, Rules {
+    look: no_number,
+    hides: density_hides,
+    casts_shade: is_dense,
+  }).size == 24
+}
+
+test "a chunk keeps its very cells, even those that are equal to others" {
+  var scan = World(ChunkSize(4, 4, 4), 0.0), cells = List.filled(64, 0.0)
+  cells[1] = -0.0
+  _ = scan.put_chunk(home, cells)
+  expect scan.get(Point(1, 0, 0)).bits() == 1 << 63
+}
+
+fn name_look(name: Text, _side: Side) -> Text? {
+  if name == "void" { panic("the void has no look") }
+  if name == "air" { none } else { name.lower_ascii() }
+}
+
+fn name_hides(neighbor: Text, name: Text, _side: Side) -> Bool {
+  if name == "air" { panic("air has no faces to hide") }
+  is_block(neighbor)
+}
+
+fn is_block(name: Text) -> Bool { name != "air" and name != "void" }
+
+test "the rules aren't asked for the background's look, or what hides a cell that has no look" {
+  var world = World<Text>(ChunkSize(4, 4, 4), "void"), cells = List<Text>.filled(64, "air")
+  (cells[0], cells[1]) = ("red", "RED")
+  _ = world.put_chunk(home, cells)
+  skin = world.skin(home, Rules<Text, Text> {
+    look: name_look,
+    hides: name_hides,
+    casts_shade: is_block,
+  })
+
+  expect skin.size == 6 and skin.all(rectangle => rectangle.look == "red")
+}

@@ -1,0 +1,16 @@
+#!/bin/sh
+# Runs the game and the viewer at full size, as optimized builds. The checksums are those of the plain
+# mesher's rectangles, from before there was a fast one.
+set -eu
+folder=$(mktemp -d)
+trap 'rm -rf "$folder"' EXIT
+
+check() {
+  stet build "bench/$1.stet" -o "$folder/$1"
+  "$folder/$1" > "$folder/output"
+  found=$(sed -n 's/.*checksum //p' "$folder/output" | paste -s -d ' ' -)
+  [ "$found" = "$2" ] || { echo "$1 gave $found, and not $2"; exit 1; }
+}
+
+check game "77e2cc33a089a786"
+check viewer "0adef252639416c3 2726243e6da862a2 813681385da70594 a8f7c7dc4686da8b"
