@@ -5,6 +5,7 @@ SPEC.md is silent on these, so each has the answer that the package gives today.
 - **What's beyond the chunks that the user has supplied?** A background cell of the user's choice. It hides and shades its neighbors like any other, but it's only drawn inside a stored chunk.
 - **Which chunks does an edit "affect"?** One that it adds or removes, and each stored chunk that holds or touches a cell whose value changed, even at a corner. So a named chunk may turn out to have the same rectangles, as when one buried block replaces another.
 - **How dark is a corner?** From 0 to 3, by the four cells that meet at it in front of the face. It's 3 if two diagonally opposite ones cast shade, and otherwise the number that do.
+- **May a cell be stored as another that's equal to it?** No, so `put_chunk` keeps a -0.0 among zeros. If it could be, chunks of one kind could share their cells, which would save the game in bench/ about a fifth of its memory.
 
 ## Rules that must always hold
 1. There are no holes and no overlaps: every exposed face is covered by exactly one rectangle.
@@ -18,3 +19,5 @@ SPEC.md is silent on these, so each has the answer that the package gives today.
 - An edit that changes no cell and adds or removes no chunk names nothing. Filling with the background adds no chunk, and removes none, even if it leaves one empty.
 - A region includes both of its corners. One whose low corner is past its high one is empty, and filling it does nothing.
 - A look that isn't equal to itself, such as NaN, merges with nothing, but its face is still covered.
+- The rules may be asked about any cell that is or was in or next to a chunk, including the background, and `hides` about pairs that aren't neighbors. But `look` is only asked about a cell that has been inside the chunk, and `hides` only about a face that has a look.
+- A type's own `==` has to be transitive, since each face is compared with its neighbor and not with its whole rectangle.

@@ -40,7 +40,7 @@ demo/main.stet goes on to vertices and triangles. It builds an island, and print
     stet build demo/main.stet -o tmp/island && tmp/island > tmp/island.obj
 
 ## Using it
-Cells and looks can be of any types that own their data and can be copied and compared. Three functions say what they mean, and have to treat equal cells alike. To give one a palette or a threshold, bind it, as in `look: color(_, _, palette)`.
+Cells and looks can be of any types that own their data and can be copied and compared. Three functions say what they mean, and have to treat equal cells alike. They may be asked about any cell that is or was in or next to a chunk, and about pairs that aren't neighbors. To give one a palette or a threshold, bind it, as in `look: color(_, _, palette)`.
 
 | Rule | What it says |
 |-|-|
@@ -65,21 +65,36 @@ A `Rectangle` has a `look` and a `side`, whose `dx`, `dy` and `dz` are its norma
 If you store the cells yourself, skip `World`. `rules.skin(region, point => …)` skins any box, and `size.chunks_near(region)` lists the chunks that an edit there could affect.
 
 ## Speed
-On one core, bench/main.stet skins a 32 × 32 × 32 chunk of hills in about 0.3 ms, one of air in 0.1 ms, and a checkerboard, where nothing is hidden or merged, in under 10 ms. A single 256 × 256 × 256 chunk of hills takes 0.4 s, and a `set` takes 0.4 µs.
+These are rough times on one core, for the calls into the package. Peak memory is the whole program's, and is mostly its cells and the rectangles that it keeps.
+
+| Program | Load | Time | Memory |
+|-|-|-|-|
+| bench/game.stet | Puts in 2,048 chunks of 32 × 32 × 32 and makes 10,200 edits, which take 26,481 skins | 0.75 s | 140 MB |
+| bench/viewer.stet | Skins a noisy scan of 256 × 256 × 256 at four thresholds | 0.08 s | 58 MB |
+
+bench/main.stet skins a 32 × 32 × 32 chunk of hills in about 25 µs, one of air in under 1 µs, and a checkerboard, where nothing is hidden or merged, in 1 ms. A single 256 × 256 × 256 chunk of hills takes 30 ms, and a `set` takes 0.5 µs. bench/unusual.stet has tiny chunks and slow rules.
+
+Faces are found, shaded and merged as bits, 32 to a word, so chunks that are 32 cells along x are the fastest. A chunk that has had at most 32 kinds of cell in and around it keeps a palette, of up to five bits a cell, and the rules are then asked about each kind and not each cell. Other chunks are scanned, with vector instructions if your rules are simple enough. `skin` only reads the world, so you can use more cores with `parallel.map(ids, id => world.skin(id, rules))`.
 
 ## What's proved
 These hold for every world, chunk size and edit, in each call that returns. The proofs are checked for cells and looks that are integers, under rules that are arbitrary tables (proved.stet).
+
+The rules about rectangles are proved of a slower, plain mesher (src/plain). **That `skin` gives the same rectangles is only tested.**
 - Each exposed face in a stored chunk is covered by exactly one rectangle, which is in that chunk's skin. No other face is covered.
 - A rectangle is flat, and has the look and the four corner shades of every face that it covers.
 - A chunk that an edit doesn't name has the same rectangles as before, in the same order.
+
+The rules about edits are proved of the code that you call.
 - An edit names just the chunks that it adds or removes, and the stored chunks that hold or touch a cell that changed.
 - `set` and `fill` change the cells asked for and no others. `put_chunk` and `remove_chunk` change none outside their chunk. An edit is refused only for the two reasons above.
 
 ## What's only tested
-Most of these are compared with a plain model that handles one face at a time (tests/model.tests).
+Tests check that `world.skin` and `rules.skin` give the plain mesher's rectangles, in its order, and so that edits keep the palettes up to date. tests/plain.tests compares them on generated worlds and rules, and test/loads.sh checks the two loads above.
+
+Most of the rest are compared with a model that handles one face at a time (tests/model.tests).
 - `corners`, `triangles`, `width` and `height`, and that each shade belongs to the corner with its index.
 - That blending a rectangle's shades gives what its faces would have shown alone.
 - That matching faces do merge. The merging is greedy, so it doesn't always find the fewest rectangles.
 - The order of `Region.map`, and so how `rules.skin` reads your cells.
 - That no chunk is named twice.
-- That nothing panics. Indexes and arithmetic are checked at run time, so a call outside a `World` with coordinates near Int's limits panics, and doesn't wrap.
+- That every call ends, and that nothing panics. Indexes and arithmetic are checked at run time, so a call outside a `World` with coordinates near Int's limits panics, and doesn't wrap.
