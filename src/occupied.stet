@@ -33,6 +33,7 @@ simd fn find_occupied(bits: [u32], edit words: [Size], edit blocks: [Size]) -> (
 
   var word_count: Size = 0, block_count: Size = 0
   for number in 0..blocks.size {
+    // So there is room for what is written beyond the counts.
     invariant word_count <= number * block_words, block_count <= number
 
     start = number * block_words

@@ -331,11 +331,8 @@ fn World.add_missing_chunks(edit self, ids: [ChunkId]) {
   claim every point: Point { @cell_at(point) == (old self).cell_at(point) }
   claim every id: ChunkId { @has_chunk(id) == ((old self).has_chunk(id) or ids.has(id)) }
 
-  for at, id in ids {
+  for id in ids {
     invariant every point: Point { @cell_at(point) == (old self).cell_at(point) }
-    invariant every other: ChunkId {
-      @has_chunk(other) == ((old self).has_chunk(other) or ids[..at].has(other))
-    }
 
     if not @has_chunk(id) {
       @chunks[id] = Volume.filled(@chunk_size.region_of(id), @background)
