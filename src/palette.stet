@@ -41,7 +41,9 @@ pub simd fn Palette.paint(edit self, cells: Volume<Cell>) -> Bool {
   var codes = List<u8>()
   codes.reserve_exact(cells.items.size)
   found = @encode(cells.items, edit codes) else return false
-  if not @layout.region.overlap(cells.region).is_empty() { @inside |= found }
+  inner = @layout.region.overlap(cells.region)
+  if inner == @layout.region { @inside = 0 }
+  if not inner.is_empty() { @inside |= found }
   for place, edit plane in @planes {
     value = u8(1 << place)
     plane.paint(@layout, cells.region, codes, code => code & value != 0)

@@ -170,7 +170,13 @@ fn is_block(name: Text) -> Bool { name != "air" and name != "void" }
 test "the rules aren't asked for the background's look, or what hides a cell that has no look" {
   var world = World<Text>(ChunkSize(4, 4, 4), "void"), cells = List<Text>.filled(64, "air")
   (cells[0], cells[1]) = ("red", "RED")
-  _ = world.put_chunk(home, cells)
+  if each(true, false) {
+    _ = world.put_chunk(home, cells)
+  } else {
+    _ = world.fill(world.chunk_size.region_of(home), "air")
+    for x in 0..2 { _ = world.set(Point(x, 0, 0), cells[x]) }
+  }
+
   skin = world.skin(home, Rules<Text, Text> {
     look: name_look,
     hides: name_hides,
