@@ -1,6 +1,5 @@
 // Reads cells' codes from a palette's planes.
 
-import hint
 import ./layout { Bit, Block, Layout, block_at, block_words }
 import ./mask { Mask, low_bits, margin }
 
@@ -27,7 +26,6 @@ pub inline fn Codes.at(self, word: Size, bit: Bit) -> u32 {
   (ones, twos, fours) = (@first[word] >> bit, @second[word] >> bit, @third[word] >> bit)
   var code = ((ones & 1) + 2 * (twos & 1) + 4 * (fours & 1)) & @used
   if @more.is_empty() { return code }
-  hint.cold_path()
   for place, plane in @more {
     code |= ((plane.words[@margin + word] >> bit) & 1) << (place + 3)
   }

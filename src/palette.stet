@@ -121,6 +121,8 @@ pub fn Palette.select(self, kinds: Kinds) -> Mask { @select_by(@planes, kinds, @
 
 // Splits the codes in `among` by the highest of the planes, until each part is all in or all out.
 simd fn Palette.select_by(self, planes: [Mask], kinds: Kinds, among: Kinds) -> Mask {
+  decreases planes.size
+
   if kinds == 0 or kinds == among { return Mask(@layout, is_full: kinds != 0) }
 
   lower = planes[..planes.size - 1]
