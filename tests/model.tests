@@ -75,8 +75,20 @@ fn blended_shade(rectangle: Rectangle<Block>, point: Point) -> Int {
   total
 }
 
-// Checks that a skin covers each exposed face of a region once, and nothing else, and that it shows
-// what drawing each face alone would.
+// Whether two rectangles that don't overlap are alike, and would make one rectangle together.
+fn could_be_one(a: Rectangle<Block>, b: Rectangle<Block>) -> Bool {
+  if (a.side, a.look, a.shading) != (b.side, b.look, b.shading) { return false }
+  both = Rectangle { ..a, cells: Region { low: a.cells.low, high: b.cells.high } }
+  both.cells.is_one_thick(a.side)
+    and both.cells.has(a.cells.high)
+    and both.cells.has(b.cells.low)
+    and area(both) == area(a) + area(b)
+}
+
+fn area(rectangle: Rectangle<Block>) -> Int { rectangle.width() * rectangle.height() }
+
+// Checks that a skin covers each exposed face of a region once, and nothing else, that it shows
+// what drawing each face alone would, and that it leaves no two rectangles that could be one.
 pub fn expect_skin(skin: [Rectangle<Block>], region: Region, block_at: fn(Point) -> Block) {
   var uncovered = Set<(Point, Side)>()
   for cell in cells_of(region) {
@@ -91,7 +103,8 @@ pub fn expect_skin(skin: [Rectangle<Block>], region: Region, block_at: fn(Point)
   for rectangle in skin {
     side = rectangle.side
     cells = cells_of(rectangle.cells)
-    expect cells.size > 0 and cells.size == rectangle.width() * rectangle.height()
+    expect cells.size > 0 and cells.size == area(rectangle)
+    expect not skin.any(other => could_be_one(rectangle, other))
     for cell in cells {
       expect uncovered.has((cell, side))
       uncovered.swap_remove((cell, side))
@@ -106,4 +119,21 @@ pub fn expect_skin(skin: [Rectangle<Block>], region: Region, block_at: fn(Point)
   }
 
   expect uncovered.is_empty()
+}
+
+test "the model sees two rectangles that share a whole edge" {
+  top = Rectangle<Block> {
+    side: :plus_y,
+    cells: Region.between(Point(0, 0, 0), Point(1, 0, 1)),
+    look: :stone,
+    shading: [0; 4],
+  }
+
+  beside = Region.between(Point(2, 0, 0), Point(4, 0, 1))
+  expect could_be_one(top, Rectangle { ..top, cells: beside })
+  expect not could_be_one(top, Rectangle { ..top, cells: beside, look: :dirt })
+  expect not could_be_one(top, Rectangle {
+    ..top,
+    cells: Region { ..beside, high: Point(4, 0, 2) },
+  })
 }

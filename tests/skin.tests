@@ -88,6 +88,23 @@ test "overlapping boxes match the model" (seed: u32) {
   _ = checked_skin(any_box(edit rng).with_border(), cell => blocks.get(cell) else :air)
 }
 
+// These cross the words of 32 cells in which faces are merged.
+test "long boxes match the model" (seed: u32) {
+  var rng = random.new(seed), blocks = Map<Point, Block>()
+  for _ in 0..rng.between(1, 8) {
+    block = Block.all[rng.below(Block.all.size)]
+    for cell in cells_of(Region.between(any_long_point(edit rng), any_long_point(edit rng))) {
+      blocks[cell] = block
+    }
+  }
+
+  _ = checked_skin(Region.between(origin, Point(69, 1, 1)), cell => blocks.get(cell) else :air)
+}
+
+fn any_long_point(edit rng: random.Rng) -> Point {
+  Point(rng.between(-1, 70), rng.between(-1, 2), rng.between(-1, 2))
+}
+
 fn any_box(edit rng: random.Rng) -> Region {
   Region.between(any_point(edit rng), any_point(edit rng))
 }
