@@ -1,0 +1,57 @@
+#!/bin/sh
+# Adds the package to a separate program, whose cells and looks are floats and texts, and checks
+# that the program builds, proves and runs. NaN isn't equal to itself, so this fails if the package
+# asks its importers to prove something about `==`.
+set -eu
+package=$PWD
+folder=$(mktemp -d)
+trap 'rm -rf "$folder"' EXIT
+
+stet new "$folder/app" tool empty > /dev/null
+cd "$folder/app"
+rm -f src/*.tests
+stet add "$package" blocks/skins
+
+cat > src/main.stet <<'END'
+import blocks/skins { ChunkId, ChunkSize, Point, Region, Rules, Side, World }
+
+fn is_dense(value: F64) -> Bool { value > 0.5 }
+
+fn gray(value: F64, _side: Side) -> F64? {
+  if is_dense(value) { value } else { none }
+}
+
+fn density_hides(neighbor: F64, _value: F64, _side: Side) -> Bool { is_dense(neighbor) }
+
+fn is_named(name: Text) -> Bool { name != "" }
+
+fn paint(name: Text, _side: Side) -> Text? {
+  if is_named(name) { name.lower_ascii() } else { none }
+}
+
+fn name_hides(neighbor: Text, _name: Text, _side: Side) -> Bool { is_named(neighbor) }
+
+// Makes each kind of edit, and prints the rectangles of a box from both ways of skinning it.
+fn show<Cell: Owned + Copy + Equal>(rules: Rules<Cell, Cell>, empty: Cell, solid: Cell) {
+  (size, home, east) = (ChunkSize(8, 8, 8), ChunkId(0, 0, 0), ChunkId(1, 0, 0))
+  var world = World(size, empty)
+  _ = world.put_chunk(east, size.region_of(east).map(_ => solid))
+  _ = world.fill(Region.between(Point(1, 0, 0), Point(7, 0, 0)), solid)
+  _ = world.set(Point(0, 0, 0), solid)
+  _ = world.remove_chunk(east)
+
+  skin = world.skin(home, rules)
+  own = rules.skin(size.region_of(home), cell => world.get(cell))
+  Console.print("{skin.size} {own.size}")
+}
+
+fn main() {
+  show(Rules<F64, F64> { look: gray, hides: density_hides, casts_shade: is_dense }, 0.0, 0.75)
+  show(Rules<Text, Text> { look: paint, hides: name_hides, casts_shade: is_named }, "", "RED")
+}
+END
+
+stet prove
+stet build -o tmp/app
+found=$(tmp/app | paste -s -d ' ' -)
+[ "$found" = "6 6 6 6" ] || { echo "the program printed $found"; exit 1; }
