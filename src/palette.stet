@@ -1,10 +1,10 @@
 // An index of a chunk that has only a few kinds of cell. With it, a skin can ask the rules about
 // each kind and not each cell, and needs nothing from the chunk's neighbors.
 
-import ./layout { Layout, block_words }
-import ./mask { Mask, low_bits }
+import ./layout { Bit, Layout, block_words }
+import ./mask { Mask, is_near, low_bits }
 import ./space { Point, Region }
-import ./volume { Volume }
+import ./volume { Volume, exact_index }
 
 // The rules are asked about every pair of kinds, so many more would cost what they save.
 const max_kinds = 32
@@ -23,40 +23,219 @@ pub type Palette<Cell: Owned + Copy + Equal> {
   pub readonly inside: Kinds,  // Leaves out those that have only been in the border.
   pub readonly planes: List<Mask>,
 }
+  claim @planes.size <= 5 and 1 <= @kinds.size <= 1 << @planes.size
+  claim every plane in @planes { plane.fits(@layout) }
 
+// The code that some planes have for a bit of a word.
+pub spec fn code_in(planes: [Mask], layout: Layout, word: Int, bit: Int) -> Int {
+  opaque
+
+  claim 0 <= result < max_kinds
+
+  digit(planes, 0, layout, word, bit)
+    + 2 * digit(planes, 1, layout, word, bit)
+    + 4 * digit(planes, 2, layout, word, bit)
+    + 8 * digit(planes, 3, layout, word, bit)
+    + 16 * digit(planes, 4, layout, word, bit)
+}
+
+pub spec fn digit(planes: [Mask], place: Int, layout: Layout, word: Int, bit: Int) -> Int {
+  Int(0 <= place < planes.size and planes[place].has(layout, word, bit))
+}
+
+pub spec fn Palette.code_at(self, word: Int, bit: Int) -> Int {
+  code_in(@planes, @layout, word, bit)
+}
+
+// Whether a bit of a word has the code of a cell's kind.
+pub spec fn Palette.holds(self, word: Int, bit: Int, cell: Cell) -> Bool {
+  code = @code_at(word, bit)
+  code < @kinds.size
+    and @kinds[code] == cell
+    and (has_bit32(@inside, code) or not @layout.has(word, bit))
+}
+
+// Whether all the bits that stand for a point say that it has this cell.
+pub spec fn Palette.shows(self, point: Point, cell: Cell) -> Bool {
+  opaque
+  every word: Int, bit: Int {
+    if @layout.touches(word, bit) and @layout.cell(word, bit) == point { @holds(word, bit, cell) }
+  }
+}
+
+// Whether it differs from an earlier state only by having more kinds.
+spec fn Palette.extends(self, before: Palette<Cell>) -> Bool {
+  @layout == before.layout
+    and @inside == before.inside
+    and before.kinds.is_prefix_of(@kinds)
+    and every word: Int, bit: Int {
+      if @layout.touches(word, bit) { @code_at(word, bit) == before.code_at(word, bit) }
+    }
+}
+
+// Its border is all background, and the region itself has yet to be painted.
 pub fn Palette.new(region: Region, background: Cell) -> Palette<Cell> {
+  claim result.layout.region == region
+  claim every point: Point { region.has(point) or result.shows(point, background) }
+
   Palette { layout: Layout(region), kinds: [background], inside: 0, planes: [] }
 }
 
 // Records a box of cells. Returns false if that makes too many kinds, and the palette is then out
 // of date.
 pub simd fn Palette.paint(edit self, cells: Volume<Cell>) -> Bool {
-  if cells.items is [cell] { return @set(cells.region.low, cell) }
+  require is_near(cells.region, @layout)
+  claim @layout == old @layout
+  claim every point: Point {
+    if result and cells.region.has(point) { @shows(point, cells.item(point)) }
+  }
+
+  claim every point: Point, cell: Cell {
+    if result and not cells.region.has(point) and (old self).shows(point, cell) {
+      @shows(point, cell)
+    }
+  }
+
+  if cells.items is [cell] {
+    prove every point: Point {
+      if cells.region.has(point) {
+        exact_index(cells.region, point) == exact_index(cells.region, cells.region.low)
+      }
+    }
+
+    return @set(cells.region.low, cell)
+  }
 
   // Noise runs out of codes here, before any real work is done.
   for cell in cells.items.first_items(2 * max_kinds) {
+    invariant @extends(old self)
+
     if @code_for(cell) is none { return false }
   }
 
   var codes = List<u8>()
   codes.reserve_exact(cells.items.size)
   found = @encode(cells.items, edit codes) else return false
+  spec encoded = self
   inner = @layout.region.overlap(cells.region)
   if inner == @layout.region { @inside = 0 }
   if not inner.is_empty() { @inside |= found }
-  for place, edit plane in @planes {
-    value = u8(1 << place)
-    plane.paint(@layout, cells.region, codes, code => code & value != 0)
+  paint_planes(edit @planes, @layout, cells.region, codes)
+  prove every word: Int, bit: Int {
+    if @layout.touches(word, bit) and cells.region.has(@layout.cell(word, bit)) {
+      @holds(word, bit, cells.item(@layout.cell(word, bit)))
+    }
+  }
+
+  prove every word: Int, bit: Int, cell: Cell {
+    if @layout.touches(word, bit)
+        and not cells.region.has(@layout.cell(word, bit))
+        and (old self).holds(word, bit, cell) {
+      @holds(word, bit, cell)
+    }
   }
 
   true
 }
 
+inline fn paint_planes(edit planes: [Mask], layout: Layout, box: Region, codes: [u8]) {
+  require planes.size <= 5
+  claim every place in 0..planes.size { planes[place].words.size == (old planes)[place].words.size }
+  claim every word: Int, bit: Int {
+    cell = layout.cell(word, bit)
+    if layout.touches(word, bit) {
+      if not box.has(cell) {
+        code_in(planes, layout, word, bit) == code_in(old planes, layout, word, bit)
+      } else if codes.get(exact_index(box, cell)) is some(code) and code < 1 << planes.size {
+        code_in(planes, layout, word, bit) == code
+      } else {
+        true
+      }
+    }
+  }
+
+  for place in 0..planes.size {
+    invariant every other in 0..planes.size {
+      planes[other].words.size == (old planes)[other].words.size
+    }
+
+    invariant every other in 0..planes.size {
+      every word: Int, bit: Int {
+        cell = layout.cell(word, bit)
+        if layout.touches(word, bit) {
+          planes[other].has(layout, word, bit)
+            == if other < place and box.has(cell) {
+              codes.get(exact_index(box, cell)) is some(code) and has_bit32(code, other)
+            } else {
+              (old planes)[other].has(layout, word, bit)
+            }
+        }
+      }
+    }
+
+    value = u8(1 << place)
+    planes[place].paint(layout, box, codes, code => code & value != 0)
+  }
+}
+
 fn Palette.set(edit self, point: Point, cell: Cell) -> Bool {
+  require @layout.region.with_border().has(point)
+  claim @layout == old @layout
+  claim if result { @shows(point, cell) }
+  claim every other: Point, kept: Cell {
+    if result and other != point and (old self).shows(other, kept) { @shows(other, kept) }
+  }
+
   code = @code_for(cell) else return false
   if @layout.region.has(point) { @inside |= u32(1) << code }
-  for place, edit plane in @planes { plane.set(@layout, point, (code >> place) & 1 == 1) }
+  set_planes(edit @planes, @layout, point, code)
+  prove every word: Int, bit: Int, kept: Cell {
+    if @layout.touches(word, bit)
+        and @layout.cell(word, bit) != point
+        and (old self).holds(word, bit, kept) {
+      @holds(word, bit, kept)
+    }
+  }
+
   true
+}
+
+inline fn set_planes(edit planes: [Mask], layout: Layout, point: Point, code: Code) {
+  spec is_ready = planes.size <= 5 and code < 1 << planes.size and layout.region.touches(point)
+
+  require planes.size <= 5
+  claim every place in 0..planes.size { planes[place].words.size == (old planes)[place].words.size }
+  claim every word: Int, bit: Int {
+    if is_ready and layout.touches(word, bit) {
+      code_in(planes, layout, word, bit)
+        == if layout.cell(word, bit) == point {
+          code
+        } else {
+          code_in(old planes, layout, word, bit)
+        }
+    }
+  }
+
+  for place in 0..planes.size {
+    invariant every other in 0..planes.size {
+      planes[other].words.size == (old planes)[other].words.size
+    }
+
+    invariant every other in 0..planes.size {
+      every word: Int, bit: Int {
+        if is_ready and layout.touches(word, bit) {
+          planes[other].has(layout, word, bit)
+            == if other < place and layout.cell(word, bit) == point {
+              (code >> other) & 1 == 1
+            } else {
+              (old planes)[other].has(layout, word, bit)
+            }
+        }
+      }
+    }
+
+    planes[place].set(layout, point, (code >> place) & 1 == 1)
+  }
 }
 
 const unknown: u8 = 255
@@ -67,24 +246,39 @@ const stretch = 2048
 // Writes each cell's code, and returns the kinds that it found. It makes a pass for each kind,
 // since that loop can be vectorized and a search for each cell can't.
 simd fn Palette.encode(edit self, cells: [Cell], edit codes: List<u8>) -> Kinds? {
-  var found: Kinds = 0
-  for start in 0..cells.size by stretch {
-    end = min(start + stretch, cells.size)
-    codes.grow_to(end, unknown)
-    var at = start
-    while at < end {
-      code = try @code_for(cells[at])
-      found |= u32(1) << code
-      label(edit codes[at..end], cells[at..end], cells[at], u8(code))
-      at += codes[at..end].find_or_end(unknown)
+  require codes.is_empty()
+  claim @extends(old self)
+  claim if result is some(found) {
+    codes.size == cells.size and every at in 0..cells.size { @is_code(codes[at], cells[at], found) }
+  }
+
+  var found: Kinds = 0, at = 0
+  while at < cells.size {
+    invariant @extends(old self) and 0 <= at <= codes.size <= cells.size
+    invariant every other in 0..codes.size {
+      @is_code(codes[other], cells[other], found) or (other >= at and codes[other] == unknown)
     }
+
+    if at == codes.size { codes.grow_to(min(at + stretch, cells.size), unknown) }
+    end = codes.size
+    code = try @code_for(cells[at])
+    found |= u32(1) << code
+    label(edit codes[at..end], cells[at..end], cells[at], u8(code))
+    at += 1 + codes[at + 1..end].find_or_end(unknown)
   }
 
   found
 }
 
+spec fn Palette.is_code(self, code: u8, cell: Cell, found: Kinds) -> Bool {
+  code < @kinds.size and @kinds[code] == cell and has_bit32(found, code)
+}
+
 // Adds the kind if it's new. A cell that isn't equal to itself, such as NaN, has no kind.
 fn Palette.code_for(edit self, cell: Cell) -> Code? {
+  claim @extends(old self)
+  claim if result is some(code) { code < @kinds.size and @kinds[code] == cell }
+
   if cell != cell { return none }
   if @kinds.find(cell) is some(code) { return code }
   if @kinds.size == max_kinds { return none }
@@ -95,6 +289,9 @@ fn Palette.code_for(edit self, cell: Cell) -> Code? {
 
 simd fn label<Cell: Equal>(edit codes: [u8], cells: [Cell], kind: Cell, code: u8) {
   require codes.size == cells.size
+  claim every at in 0..codes.size {
+    codes[at] == if cells[at] == kind { code } else { (old codes)[at] }
+  }
 
   for at in 0..codes.size {
     codes[at] = if cells[at] == kind { code } else { codes[at] }
@@ -108,37 +305,85 @@ pub fn Palette.prefetch(self) {
   }
 }
 
-pub fn Palette.all(self) -> Kinds { u32((1 << @kinds.size) - 1) }
+pub fn Palette.all(self) -> Kinds {
+  claim every code: Code { has_bit32(result, code) == (code < @kinds.size) }
+
+  low_bits(@kinds.size)
+}
 
 pub fn Palette.kinds_where(self, passes: fn(Cell) -> Bool) -> Kinds {
+  claim every code: Code {
+    has_bit32(result, code) == (code < @kinds.size and passes(@kinds[code]))
+  }
+
   var kinds: Kinds = 0
-  for code, kind in @kinds { kinds |= u32(Int(passes(kind))) << code }
+  for code, kind in @kinds {
+    invariant every other: Code {
+      has_bit32(kinds, other) == (other < code and passes(@kinds[other]))
+    }
+
+    kinds |= u32(Int(passes(kind))) << code
+  }
+
   kinds
 }
 
+// Whether a mask has just the cells of some kinds.
+pub spec fn Palette.selects(self, mask: Mask, kinds: Kinds) -> Bool {
+  every word: Int, bit: Int {
+    if @layout.touches(word, bit) and @code_at(word, bit) < @kinds.size {
+      mask.has(@layout, word, bit) == has_bit32(kinds, @code_at(word, bit))
+    }
+  }
+}
+
 // Marks the cells of some kinds.
-pub fn Palette.select(self, kinds: Kinds) -> Mask { @select_by(@planes, kinds, @all()) }
+pub fn Palette.select(self, kinds: Kinds) -> Mask {
+  claim result.fits(@layout) and @selects(result, kinds)
 
-// Splits the codes in `among` by the highest of the planes, until each part is all in or all out.
-simd fn Palette.select_by(self, planes: [Mask], kinds: Kinds, among: Kinds) -> Mask {
+  select_by(@layout, @planes, kinds, @kinds.size)
+}
+
+// Splits the first `count` codes by the highest of the planes, until each part is all in or all
+// out.
+simd fn select_by(layout: Layout, planes: [Mask], kinds: Kinds, count: Size) -> Mask {
+  require planes.size <= 5, count <= max_kinds
   decreases planes.size
+  claim result.fits(layout)
+  claim every word: Int, bit: Int {
+    code = code_in(planes, layout, word, bit)
+    if layout.touches(word, bit) and code < count {
+      result.has(layout, word, bit) == has_bit32(kinds, code)
+    }
+  }
 
-  if kinds == 0 or kinds == among { return Mask(@layout, is_full: kinds != 0) }
+  if kinds == 0 or kinds == low_bits(count) { return Mask(layout, is_full: kinds != 0) }
 
-  lower = planes[..planes.size - 1]
+  (lower, top) = (planes[..planes.size - 1], planes[planes.size - 1])
   half = 1 << lower.size
-  (low, all_low) = (kinds & low_bits(half), among & low_bits(half))
-  (high, all_high) = (kinds >> half, among >> half)
-  var mask = @select_by(lower, low, all_low)
-  if high == low & all_high { return mask }
+  (low, high, high_count) = (kinds & low_bits(half), kinds >> half, max(count - half, 0))
+  prove every word: Int, bit: Int {
+    code_in(lower, layout, word, bit) < half
+      and code_in(planes, layout, word, bit)
+        == code_in(lower, layout, word, bit) + if top.has(layout, word, bit) { half } else { 0 }
+  } by {
+    cases lower.size
+  }
 
-  top = planes[lower.size]
+  prove every code in 0..half {
+    has_bit32(low, code) == has_bit32(kinds, code)
+      and has_bit32(high, code) == has_bit32(kinds, code + half)
+  }
+
+  var mask = select_by(layout, lower, low, min(count, half))
+  if high == low & low_bits(high_count) { return mask }
+
   if high == 0 {
     mask.combine(top, (own, is_high) => own & ~is_high)
-  } else if high == all_high {
+  } else if high == low_bits(high_count) {
     mask.combine(top, (own, is_high) => own | is_high)
   } else {
-    var upper = @select_by(lower, high, all_high)
+    var upper = select_by(layout, lower, high, high_count)
     upper.combine(top, (own, is_high) => own & is_high)
     mask.combine(top, (own, is_high) => own & ~is_high)
     mask.combine(upper, (own, other) => own | other)

@@ -32,6 +32,27 @@ pub fn Volume.filled(region: Region, item: Item) -> Volume<Item> {
   Volume.new(region, List.filled(cell_count(region), item))
 }
 
+// A volume that only a proof builds.
+pub spec fn volume_of<Item: Owned + Copy>(
+  region: Region,
+  item_at: fn(Point) -> Item,
+) -> Volume<Item> {
+  opaque
+
+  require not region.is_empty(), exact_count(region) <= 1 << 48
+  claim result.region == region
+  claim every cell: Point {
+    if region.has(cell) { identical(result.item(cell), item_at(cell)) }
+  } by {
+    index_leads_back(region, cell)
+  }
+
+  Volume {
+    region,
+    items: range_list(0, exact_count(region)).map(at => item_at(cell_with_index(region, at))),
+  }
+}
+
 pub fn Volume.at(self, cell: Point) -> read Item {
   require @region.has(cell)
   claim identical(result, @item(cell))
@@ -76,6 +97,10 @@ pub fn Volume.fill(edit self, region: Region, item: Item) {
 // Copies a box of this volume's cells.
 pub fn Volume.part(self, box: Region) -> Volume<Item> {
   require not box.is_empty(), @region.has(box.low), @region.has(box.high)
+  claim result.region == box
+  claim every cell: Point {
+    if box.has(cell) { identical(result.item(cell), @item(cell)) }
+  }
 
   var part = Volume.filled(box, @at(box.low))
   part.paste_quickly(self)
@@ -84,25 +109,59 @@ pub fn Volume.part(self, box: Region) -> Volume<Item> {
 
 // Does what `paste` does, but only works out an index for each layer and not for each row.
 pub simd fn Volume.paste_quickly(edit self, source: Volume<Item>) {
+  claim @region == old @region
+  claim every cell: Point {
+    if @region.has(cell) {
+      identical(
+        @item(cell),
+        if source.region.has(cell) { source.item(cell) } else { (old self).item(cell) },
+      )
+    }
+  }
+
   common = @region.overlap(source.region)
   if common.is_empty() { return }
 
-  (length, rows) = (row_length(common), rows_per_layer(common))
-  (to_step, from_step) = (row_length(@region), row_length(source.region))
-  for z in common.low.z..=common.high.z {
+  (length, to_step, from_step) =
+    (row_length(common), row_length(@region), row_length(source.region))
+  for z in common.low.z..common.high.z + 1 {
     corner = Point { ..common.low, z }
     var to = index_of(@region, corner), from = index_of(source.region, corner)
-    for _ in 0..rows {
-      // A wall's rows are single cells, and the usual chunk's take a few vector instructions.
-      match length {
-        1 => @items[to] = source.items[from]
-        32 => copy_row(edit @items[to..to + 32], source.items[from..from + 32])
-        else => copy_row(edit @items[to..to + length], source.items[from..from + length])
-      }
+    for y in common.low.y..common.high.y + 1 {
+      invariant @is_pasted_to(common.low.x, y, z, old self, source)
+      invariant to == exact_index(@region, Point { ..corner, y })
+      invariant from == exact_index(source.region, Point { ..corner, y })
 
+      spec before = self
+      copy_span(edit @items, to, source.items, from, length)
+      proof row_is_pasted(before, self, source, Point { ..corner, y }, length)
+      proof steps_add_the_stride(@region, Point { ..corner, y }, :plus_y)
+      proof steps_add_the_stride(source.region, Point { ..corner, y }, :plus_y)
       to += to_step
       from += from_step
     }
+  }
+}
+
+// A wall's rows are single cells, and the usual chunk's take a few vector instructions.
+inline fn copy_span<Item: Owned + Copy>(
+  edit target: [Item],
+  to: Int,
+  source: [Item],
+  from: Int,
+  length: Int,
+) {
+  claim every at in 0..target.size {
+    identical(
+      target[at],
+      if to <= at < to + length { source[from + at - to] } else { (old target)[at] },
+    )
+  }
+
+  match length {
+    1 => target[to] = source[from]
+    32 => copy_row(edit target[to..to + 32], source[from..from + 32])
+    else => copy_row(edit target[to..to + length], source[from..from + length])
   }
 }
 
@@ -185,7 +244,7 @@ pub fn stride(region: Region, side: Side) -> Int {
   (side.dz * rows_per_layer(region) + side.dy) * row_length(region) + side.dx
 }
 
-spec fn exact_count(region: Region) -> Int {
+pub spec fn exact_count(region: Region) -> Int {
   Region { low, high } = region
   (high.z - low.z + 1) * (high.y - low.y + 1) * (high.x - low.x + 1)
 }
@@ -195,6 +254,13 @@ pub spec fn exact_index(region: Region, cell: Point) -> Int {
   Region { low, high } = region
   ((cell.z - low.z) * (high.y - low.y + 1) + (cell.y - low.y)) * (high.x - low.x + 1)
     + (cell.x - low.x)
+}
+
+// The index of the first cell of a row.
+pub spec fn row_index(region: Region, y: Int, z: Int) -> Int {
+  opaque
+  Region { low, high } = region
+  ((z - low.z) * (high.y - low.y + 1) + (y - low.y)) * (high.x - low.x + 1)
 }
 
 pub spec fn exact_stride(region: Region, side: Side) -> Int {

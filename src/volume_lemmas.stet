@@ -9,6 +9,18 @@ pub proof fn steps_add_the_stride(region: Region, cell: Point, side: Side) {
     == exact_index(region, cell) - exact_stride(region, side)
 }
 
+pub proof fn cells_follow_their_rows(region: Region) {
+  claim every cell: Point {
+    exact_index(region, cell) == row_index(region, cell.y, cell.z) + cell.x - region.low.x
+  }
+}
+
+pub proof fn rows_follow_each_other(region: Region, y: Int, z: Int) {
+  claim row_index(region, region.low.y, region.low.z) == 0
+  claim row_index(region, y + 1, z) == row_index(region, y, z) + region.high.x - region.low.x + 1
+  claim row_index(region, region.low.y, z + 1) == row_index(region, region.high.y + 1, z)
+}
+
 proof fn index_is_in_range(region: Region, cell: Point) {
   about exact_index(region, cell)
   claim if region.has(cell) { 0 <= exact_index(region, cell) < exact_count(region) }
@@ -34,22 +46,60 @@ pub proof fn same_cells_are_one_volume<Item: Owned + Copy>(a: Volume<Item>, b: V
   claim identical(a, b)
 
   prove every at in 0..a.items.size { identical(a.items[at], b.items[at]) } by {
-    index_has_a_cell(a.region, at)
+    prove exact_index(a.region, cell_with_index(a.region, at)) == at
   }
 }
 
-proof fn index_has_a_cell(region: Region, index: Int) {
-  require not region.is_empty() and 0 <= index < exact_count(region)
-  claim any cell: Point { region.has(cell) and exact_index(region, cell) == index }
+spec fn cell_with_index(region: Region, index: Int) -> Point {
+  opaque
 
+  claim if not region.is_empty() and 0 <= index < exact_count(region) {
+    region.has(result) and exact_index(region, result) == index
+  }
+
+  if region.is_empty() or not (0 <= index < exact_count(region)) { return region.low }
   Region { low, high } = region
   (width, height) = (high.x - low.x + 1, high.y - low.y + 1)
   row = index / width
   depth = high.z - low.z + 1
-  quotient_is_below(index, width, depth * height)
-  quotient_is_below(row, height, depth)
-  found = Point { x: low.x + index % width, y: low.y + row % height, z: low.z + row / height }
-  prove region.has(found) and exact_index(region, found) == index
+  proof quotient_is_below(index, width, depth * height)
+  proof quotient_is_below(row, height, depth)
+  Point { x: low.x + index % width, y: low.y + row % height, z: low.z + row / height }
+}
+
+proof fn index_leads_back(region: Region, cell: Point) {
+  claim if region.has(cell) { cell_with_index(region, exact_index(region, cell)) == cell }
+}
+
+proof fn row_is_pasted<Item: Owned + Copy>(
+  before: Volume<Item>,
+  after: Volume<Item>,
+  source: Volume<Item>,
+  first: Point,
+  length: Int,
+) {
+  spec to = exact_index(before.region, first)
+  spec from = exact_index(source.region, first)
+
+  require after.region == before.region and length > 0
+  require before.region.has(first) and first.x + length - 1 <= before.region.high.x
+  require source.region.has(first) and first.x + length - 1 <= source.region.high.x
+  require every at in 0..after.items.size {
+    if to <= at < to + length {
+      source.items.get(from + at - to) is some(item) and identical(after.items[at], item)
+    } else {
+      identical(after.items[at], before.items[at])
+    }
+  }
+
+  claim every cell: Point {
+    if after.region.has(cell) {
+      is_in_row = cell.y == first.y and cell.z == first.z and first.x <= cell.x < first.x + length
+      identical(after.item(cell), if is_in_row { source.item(cell) } else { before.item(cell) })
+    }
+  }
+
+  prove exact_index(before.region, Point { ..first, x: first.x + length - 1 }) == to + length - 1
 }
 
 proof fn quotient_is_below(number: Int, divisor: Int, limit: Int) {

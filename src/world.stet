@@ -30,6 +30,14 @@ pub type World<Cell: Owned + Copy + Equal> {
   claim every id, chunk in @chunks {
     is_in_range(id) and @chunk_size.is_region_of(id, chunk.region)
   }
+  // Each palette agrees with the cells in and around its chunk.
+  claim every id, palette in @palettes { @has_chunk(id) and @agrees_with(id, palette) }
+
+spec fn World.agrees_with(self, id: ChunkId, palette: Palette<Cell>) -> Bool {
+  @chunk_size.is_region_of(id, palette.layout.region) and every point: Point {
+    if @chunk_size.touches(id, point) { palette.shows(point, @cell_at(point)) }
+  }
+}
 
 pub type EditError = wrong_cell_count(expected: Int, given: Int) | too_far(ChunkId)
 
@@ -216,7 +224,7 @@ pub fn World.put_chunk(edit self, id: ChunkId, take cells: List<Cell>) -> List<C
   }
 
   @palettes.swap_remove(id)
-  repaint(edit @palettes, stale, region, box => chunk.part(box))
+  repaint(edit @palettes, stale, region, :cells(chunk))
   @chunks[id] = chunk
   prove every point: Point {
     @cell_at(point) == if region.has(point) { added.item(point) } else { (old self).cell_at(point) }
@@ -236,14 +244,16 @@ pub fn World.remove_chunk(edit self, id: ChunkId) -> List<ChunkId> {
   claim every other: ChunkId { result.has(other) == @is_stale(old self, other) }
 
   chunk = @chunks.swap_remove(id) else return []
+  var palettes = replace(edit @palettes, Map())  // They're set aside while they're out of date.
   prove every point: Point {
     (@cell_at(point) != (old self).cell_at(point))
       == (chunk.region.has(point) and chunk.at(point) != @background)
   }
 
   neighbors = @chunks_affected(chunk.region, point => chunk.at(point) != @background)
-  @palettes.swap_remove(id)
-  repaint(edit @palettes, neighbors, chunk.region, box => Volume.filled(box, @background))
+  palettes.swap_remove(id)
+  repaint(edit palettes, neighbors, chunk.region, :all(@background))
+  @palettes = palettes
   neighbors + [id]
 }
 
@@ -283,8 +293,10 @@ pub fn World.fill(edit self, region: Region, cell: Cell) -> List<ChunkId> fails 
 
   if cell != @background { @add_missing_chunks(@chunk_size.chunks_in(region)) }
   stale = @chunks_affected(region, point => @get(point) != cell)
+  var palettes = replace(edit @palettes, Map())  // They're set aside while they're out of date.
   @fill_chunks(stale, region, cell)
-  repaint(edit @palettes, stale, region, box => Volume.filled(box, cell))
+  repaint(edit palettes, stale, region, :all(cell))
+  @palettes = palettes
 
   prove every id: ChunkId {
     stale.has(id)
@@ -301,6 +313,7 @@ pub fn World.fill(edit self, region: Region, cell: Cell) -> List<ChunkId> fails 
 }
 
 fn World.fill_chunks(edit self, ids: [ChunkId], region: Region, cell: Cell) {
+  require @palettes.is_empty()
   claim every id: ChunkId { @has_chunk(id) == (old self).has_chunk(id) }
   claim every point: Point {
     @cell_at(point)
@@ -343,33 +356,107 @@ fn World.add_missing_chunks(edit self, ids: [ChunkId]) {
 
 // Gives a chunk that has no palette a new one, if its cells allow that.
 fn World.start_palette(edit self, id: ChunkId) {
-  chunk = @chunks[id]
-  if is_tiny(chunk.region) { return }
-
-  var palette = Palette(chunk.region, @background)
-  if not palette.paint(chunk) { return }
-
-  around = chunk.region.with_border()
-  for other in @chunk_size.chunks_in(around) {
-    neighbor = @chunks.get(other) else continue
-    if other != id and not palette.paint(neighbor.part(neighbor.region.overlap(around))) { return }
-  }
-
-  @palettes[id] = palette
+  if @palette_for(id) is some(palette) { @palettes[id] = palette }
 }
 
-// Tells the palettes of some chunks about an edit in a region. `cells_in` copies part of that
-// region.
+fn World.palette_for(self, id: ChunkId) -> Palette<Cell>? {
+  claim if result is some(palette) { @has_chunk(id) and @agrees_with(id, palette) }
+
+  chunk = @chunks[id]
+  if is_tiny(chunk.region) { return none }
+
+  var palette = Palette(chunk.region, @background)
+  if not palette.paint(chunk) { return none }
+
+  around = chunk.region.with_border()
+  ids = @chunk_size.chunks_in(around)
+  for at, other in ids {
+    invariant palette.layout.region == chunk.region
+    invariant every point: Point {
+      home = @chunk_size.chunk_of(point)
+      if around.has(point) {
+        palette.shows(
+          point,
+          if home == id or ids[..at].has(home) { @cell_at(point) } else { @background },
+        )
+      }
+    }
+
+    neighbor = @chunks.get(other) else continue
+    if other != id and not palette.paint(neighbor.part(neighbor.region.overlap(around))) {
+      return none
+    }
+  }
+
+  palette
+}
+
+// What an edit puts in its region.
+type Paint<Cell: Owned + Copy> = cells(read Volume<Cell>) | all(read Cell)
+
+fn Paint.part(self, box: Region) -> Volume<Cell> {
+  claim result.region == box
+  claim every point: Point {
+    if box.has(point) { @puts(point, result.item(point)) }
+  }
+
+  match self {
+    :cells(cells) => cells.part(box)
+    :all(cell) => Volume.filled(box, cell)
+  }
+}
+
+spec fn Paint.puts(self, point: Point, cell: Cell) -> Bool {
+  match self {
+    :cells(cells) => cells.region.has(point) and identical(cell, cells.item(point))
+    :all(only) => identical(cell, only)
+  }
+}
+
+// Whether a palette shows the paint in a region, and elsewhere what it showed before.
+spec fn is_repainted<Cell: Owned + Copy + Equal>(
+  palette: Palette<Cell>,
+  before: Palette<Cell>,
+  region: Region,
+  paint: Paint<Cell>,
+) -> Bool {
+  palette.layout == before.layout and every point: Point, cell: Cell {
+    if palette.layout.region.touches(point)
+        and if region.has(point) { paint.puts(point, cell) } else { before.shows(point, cell) } {
+      palette.shows(point, cell)
+    }
+  }
+}
+
+// Tells the palettes of some chunks about an edit in a region, and drops any that run out of codes.
 fn repaint<Cell: Owned + Copy + Equal>(
   edit palettes: Map<ChunkId, Palette<Cell>>,
   ids: [ChunkId],
   region: Region,
-  cells_in: fn(Region) -> Volume<Cell>,
+  paint: Paint<Cell>,
 ) {
-  for id in ids {
+  claim every id, palette in palettes {
+    (old palettes).get(id) is some(before)
+      and if ids.has(id) {
+        is_repainted(palette, before, region, paint)
+      } else {
+        identical(palette, before)
+      }
+  }
+
+  for at, id in ids {
+    invariant every other, palette in palettes {
+      (old palettes).get(other) is some(before)
+        and if ids[..at].has(other) {
+          is_repainted(palette, before, region, paint)
+        } else {
+          identical(palette, before)
+        }
+    }
+
     edit palette = palettes.get(id) else continue
     box = palette.layout.region.with_border().overlap(region)
-    if not palette.paint(cells_in(box)) { palettes.swap_remove(id) }
+    if not palette.paint(paint.part(box)) { palettes.swap_remove(id) }
   }
 }
 
