@@ -9,6 +9,8 @@
 // again for its own types, and a float's `==` breaks such proofs.
 
 import ./skins { ChunkId, ChunkSize, Point, Rectangle, Region, Rules, Side, World }
+import ./src/meaning { is_skin, there_is_one_skin }
+import ./src/volume { Volume }
 import ./src/world { only_stale_skins_change, plain_skin }
 
 pub data Tables { looks: Map<(Int, Side), Int>, hidden: Set<(Int, Int, Side)>, shady: Set<Int> }
@@ -90,4 +92,15 @@ fn apply(edit grid: World<Int>, change: Edit) -> List<ChunkId> {
     :put_chunk(id, cells) => grid.put_chunk(id, cells)
     :remove_chunk(id) => grid.remove_chunk(id)
   }
+}
+
+pub proof fn a_skin_is_unique(
+  a: List<Rectangle<Int>>,
+  b: List<Rectangle<Int>>,
+  rules: Rules<Int, Int>,
+  cells: Volume<Int>,
+) {
+  claim if is_skin(a, rules, cells) and is_skin(b, rules, cells) { a == b }
+
+  there_is_one_skin(a, b, rules, cells)
 }

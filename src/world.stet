@@ -2,9 +2,10 @@
 
 import ./chunks { ChunkId, ChunkSize }
 import ./layout { is_tiny }
+import ./meaning { is_skin }
 import ./palette { Palette }
 import ./palette_skin { palette_skin }
-import ./plain/mesher { is_skin, plain_skin_of }
+import ./plain/mesher { plain_skin_of }
 import ./rectangle { Rectangle }
 import ./rules { Rules }
 import ./scan { drawn_part, skin_of }

@@ -1,5 +1,6 @@
 // Greedy merging of equal faces into rectangles.
 
+import ../meaning { are_in_order, is_after_first_row, is_in_next_row, precedes, spot_of }
 import ../rectangle { Rectangle }
 import ../shading { Shading }
 import ../space { Point, Region, Side }
@@ -27,6 +28,63 @@ pub spec fn all_have<Look: Owned + Copy + Equal>(
   }
 }
 
+pub spec fn are_sorted(cells: [Point]) -> Bool {
+  every later in 0..cells.size {
+    every earlier in 0..later {
+      cells[earlier].is_before(cells[later].x, cells[later].y, cells[later].z)
+    }
+  }
+}
+
+pub spec fn matches<Look: Owned + Copy + Equal>(
+  faces: Volume<Face<Look>?>,
+  cell: Point,
+  rectangle: Rectangle<Look>,
+) -> Bool {
+  faces.region.has(cell)
+    and faces.item(cell) == Face { look: rectangle.look, shading: rectangle.shading }
+}
+
+// Whether the next row across has a face that doesn't match.
+pub spec fn is_blocked<Look: Owned + Copy + Equal>(
+  faces: Volume<Face<Look>?>,
+  rectangle: Rectangle<Look>,
+) -> Bool {
+  any cell: Point {
+    is_in_next_row(cell, rectangle.cells, rectangle.side) and not matches(faces, cell, rectangle)
+  }
+}
+
+// Whether the face that's next across from a pending one has never been taken. A rectangle could
+// only have reached it through the pending one.
+spec fn is_open_across<Look: Owned + Copy + Equal>(
+  pending: Volume<Face<Look>?>,
+  faces: Volume<Face<Look>?>,
+  side: Side,
+) -> Bool {
+  every cell: Point, next: Point {
+    if has_face(pending, cell)
+        and is_in_next_row(next, Region { low: cell, high: cell }, side)
+        and has_face(faces, next) {
+      has_face(pending, next)
+    }
+  }
+}
+
+// Whether a rectangle that starts at any pending face could come after this one.
+spec fn is_behind<Look: Owned + Copy + Equal>(
+  rectangle: Rectangle<Look>,
+  pending: Volume<Face<Look>?>,
+) -> Bool {
+  every cell: Point {
+    if has_face(pending, cell) {
+      rectangle.cells.low.is_before(cell.x, cell.y, cell.z)
+        and not (is_after_first_row(cell, rectangle.cells, rectangle.side)
+          and matches(pending, cell, rectangle))
+    }
+  }
+}
+
 // Covers the faces that are pending on one side. `starts` lists the cells that have one. Nothing is
 // left pending, so the volume is ready for the next side.
 pub fn merge_side<Look: Owned + Copy + Equal>(
@@ -39,8 +97,14 @@ pub fn merge_side<Look: Owned + Copy + Equal>(
     if has_face(faces, cell) { starts.has(cell) }
   }
 
+  spec is_greedy = all_are_listed and are_sorted(starts)
+
   claim pending.region == faces.region
   claim if all_are_listed { is_clear(pending) }
+  claim if is_greedy {
+    are_in_order(result) and every rectangle in result { is_blocked(faces, rectangle) }
+  }
+
   claim every cell: Point {
     result.count(rectangle => rectangle.cells.has(cell))
       == Int(has_face(faces, cell) and not has_face(pending, cell))
@@ -55,7 +119,6 @@ pub fn merge_side<Look: Owned + Copy + Equal>(
       })
   }
 
-  (along, across) = growth_directions(side)
   var rectangles = List<Rectangle<Look>>()
   for at, start in starts {
     invariant every cell: Point {
@@ -70,14 +133,132 @@ pub fn merge_side<Look: Owned + Copy + Equal>(
         == Int(has_face(faces, cell) and pending.item(cell) is none)
     }
 
-    face = pending.at(start) else continue
-    row = grow(pending, Region { low: start, high: start }, along, face)
-    cells = grow(pending, row, across, face)
-    rectangles.push(Rectangle { side, cells, look: face.look, shading: face.shading })
-    pending.fill(cells, none)
+    invariant every rectangle in rectangles { rectangle.side == side }
+    invariant if is_greedy { is_open_across(pending, faces, side) }
+    invariant if is_greedy { are_in_order(rectangles) }
+    invariant if is_greedy {
+      every rectangle in rectangles {
+        is_blocked(faces, rectangle) and is_behind(rectangle, pending)
+      }
+    }
+
+    if pending.at(start) is none { continue }
+    prove every cell: Point {
+      if is_greedy and has_face(pending, cell) { not cell.is_before(start.x, start.y, start.z) }
+    }
+
+    spec before = pending
+    taken = take_rectangle(edit pending, start, side)
+    prove if is_greedy { is_blocked(faces, taken) } by { blocked_at_first(before, faces, taken) }
+    prove if is_greedy {
+      every rectangle in rectangles { precedes(rectangle, taken) }
+    }
+
+    prove if is_greedy { is_open_across(pending, faces, side) } by {
+      stays_open(before, pending, faces, taken)
+    }
+
+    rectangles.push(taken)
   }
 
   rectangles
+}
+
+// Grows a rectangle from a pending face, and clears its faces.
+fn take_rectangle<Look: Owned + Copy + Equal>(
+  edit pending: Volume<Face<Look>?>,
+  start: Point,
+  side: Side,
+) -> Rectangle<Look> {
+  claim result.side == side and result.cells.low == start and result.cells.is_one_thick(side)
+  claim all_have(old pending, result.cells, Face { look: result.look, shading: result.shading })
+  claim is_cleared(pending, old pending, result.cells) and is_blocked(old pending, result)
+  claim every cell: Point {
+    not (is_after_first_row(cell, result.cells, side) and matches(old pending, cell, result))
+  }
+
+  face = pending.at(start) else panic("a rectangle starts at a face")
+  (along, across) = growth_directions(side)
+  row = grow(pending, Region { low: start, high: start }, along, face)
+  cells = grow(pending, row, across, face)
+  pending.fill(cells, none)
+  Rectangle { side, cells, look: face.look, shading: face.shading }
+}
+
+spec fn is_cleared<Look: Owned + Copy>(
+  after: Volume<Face<Look>?>,
+  before: Volume<Face<Look>?>,
+  cells: Region,
+) -> Bool {
+  after.region == before.region and every cell: Point {
+    if before.region.has(cell) {
+      if cells.has(cell) {
+        after.item(cell) is none
+      } else {
+        identical(after.item(cell), before.item(cell))
+      }
+    }
+  }
+}
+
+spec fn is_part_of<Look: Owned + Copy>(
+  pending: Volume<Face<Look>?>,
+  faces: Volume<Face<Look>?>,
+) -> Bool {
+  pending.region == faces.region and every cell: Point {
+    if has_face(pending, cell) { identical(pending.item(cell), faces.item(cell)) }
+  }
+}
+
+// The cell one row back from another, or that cell itself at the end of Int's range.
+spec fn row_before(cell: Point, side: Side) -> Point {
+  if side is :minus_z | :plus_z {
+    Point { ..cell, y: max(cell.y - 1, Int.min_value()) }
+  } else {
+    Point { ..cell, z: max(cell.z - 1, Int.min_value()) }
+  }
+}
+
+proof fn blocked_at_first<Look: Owned + Copy + Equal>(
+  pending: Volume<Face<Look>?>,
+  faces: Volume<Face<Look>?>,
+  rectangle: Rectangle<Look>,
+) {
+  require is_part_of(pending, faces),
+    is_open_across(pending, faces, rectangle.side),
+    is_blocked(pending, rectangle)
+  require rectangle.cells.is_one_thick(rectangle.side)
+  require every cell: Point {
+    if rectangle.cells.has(cell) { has_face(pending, cell) }
+  }
+
+  claim is_blocked(faces, rectangle)
+
+  prove every cell: Point {
+    if is_in_next_row(cell, rectangle.cells, rectangle.side) and matches(faces, cell, rectangle) {
+      matches(pending, cell, rectangle)
+    }
+  } by {
+    prove has_face(pending, row_before(cell, rectangle.side))
+  }
+}
+
+proof fn stays_open<Look: Owned + Copy + Equal>(
+  before: Volume<Face<Look>?>,
+  after: Volume<Face<Look>?>,
+  faces: Volume<Face<Look>?>,
+  taken: Rectangle<Look>,
+) {
+  spec start = taken.cells.low
+
+  require is_open_across(before, faces, taken.side),
+    is_cleared(after, before, taken.cells),
+    taken.cells.is_one_thick(taken.side)
+  require every cell: Point {
+    if has_face(before, cell) { not cell.is_before(start.x, start.y, start.z) }
+  }
+
+  claim is_open_across(after, faces, taken.side)
 }
 
 // A rectangle grows first along the axis whose cells are closer together in memory.
@@ -99,6 +280,10 @@ fn grow<Look: Owned + Copy + Equal>(
   require start.is_one_thick(direction)
   claim if all_have(pending, start, face) { all_have(pending, result, face) }
   claim result.low == start.low and is_ahead(result.high, start.high, direction)
+  claim any cell: Point {
+    is_just_beyond(cell, result, direction)
+      and not (pending.region.has(cell) and pending.item(cell) == face)
+  }
 
   var strip = start
   loop {
@@ -120,4 +305,19 @@ spec fn is_ahead(point: Point, origin: Point, direction: Side) -> Bool {
   (if direction == :plus_x { point.x >= origin.x } else { point.x == origin.x })
     and (if direction == :plus_y { point.y >= origin.y } else { point.y == origin.y })
     and (if direction == :plus_z { point.z >= origin.z } else { point.z == origin.z })
+}
+
+// Whether a cell is next to a box's far end, in a positive direction.
+spec fn is_just_beyond(cell: Point, box: Region, direction: Side) -> Bool {
+  (if direction == :plus_x { cell.x == box.high.x + 1 } else { box.low.x <= cell.x <= box.high.x })
+    and (if direction == :plus_y {
+      cell.y == box.high.y + 1
+    } else {
+      box.low.y <= cell.y <= box.high.y
+    })
+    and (if direction == :plus_z {
+      cell.z == box.high.z + 1
+    } else {
+      box.low.z <= cell.z <= box.high.z
+    })
 }

@@ -3,67 +3,13 @@
 // This folder has the plain mesher, which is proved. It defines the rectangles of a skin, and their
 // order.
 
+import ../meaning { could_grow, exposes, fits, gives, is_skin, sides_add_up, skins_sides }
 import ../rectangle { Rectangle }
 import ../rules { Rules }
-import ../shading { Shading }
 import ../space { Point, Region, Side }
 import ../volume { Volume, exact_index, index_of, steps_add_the_stride, stride }
-import ./corners { plain_shading, shading_of }
-import ./merge { Face, has_face, is_clear, merge_side }
-
-// Whether a face has a look, and isn't hidden by its neighbor. The outer layer of `cells` is only a
-// border, which has no faces of its own.
-spec fn exposes<Cell: Owned + Copy + Equal, Look: Owned + Copy + Equal>(
-  rules: Rules<Cell, Look>,
-  cells: Volume<Cell>,
-  cell: Point,
-  side: Side,
-) -> Bool {
-  cells.region.surrounds(cell)
-    and rules.look(cells.item(cell), side) is not none
-    and not rules.hides(cells.item(cell.step(side)), cells.item(cell), side)
-}
-
-// Whether a face has this look and this shading.
-spec fn gives<Cell: Owned + Copy + Equal, Look: Owned + Copy + Equal>(
-  rules: Rules<Cell, Look>,
-  cells: Volume<Cell>,
-  cell: Point,
-  side: Side,
-  look: Look,
-  shading: Shading,
-) -> Bool {
-  cells.region.surrounds(cell)
-    and rules.look(cells.item(cell), side) == look
-    and plain_shading(cells, cell, side, rules.casts_shade) == shading
-}
-
-// Whether a rectangle is flat, and has the look and the shading of every face that it covers.
-spec fn fits<Cell: Owned + Copy + Equal, Look: Owned + Copy + Equal>(
-  rules: Rules<Cell, Look>,
-  cells: Volume<Cell>,
-  rectangle: Rectangle<Look>,
-) -> Bool {
-  rectangle.cells.is_one_thick(rectangle.side) and every cell: Point {
-    if rectangle.cells.has(cell) {
-      gives(rules, cells, cell, rectangle.side, rectangle.look, rectangle.shading)
-    }
-  }
-}
-
-// Whether some rectangles that all fit cover each exposed face once, and no other face.
-pub spec fn is_skin<Cell: Owned + Copy + Equal, Look: Owned + Copy + Equal>(
-  rectangles: [Rectangle<Look>],
-  rules: Rules<Cell, Look>,
-  cells: Volume<Cell>,
-) -> Bool {
-  (every rectangle in rectangles { fits(rules, cells, rectangle) }) and every cell: Point {
-    every side: Side {
-      rectangles.count(rectangle => rectangle.covers(cell, side))
-        == Int(exposes(rules, cells, cell, side))
-    }
-  }
-}
+import ./corners { shading_of }
+import ./merge { Face, are_sorted, has_face, is_clear, merge_side }
 
 pub fn plain_skin_of<Cell: Owned + Copy + Equal, Look: Owned + Copy + Equal>(
   rules: Rules<Cell, Look>,
@@ -80,14 +26,11 @@ pub fn plain_skin_of<Cell: Owned + Copy + Equal, Look: Owned + Copy + Equal>(
   var skin = List<Rectangle<Look>>()
   var pending = Volume<Face<Look>?>.filled(region, none)
   for at, side in Side.all {
-    invariant every cell: Point {
-      every other: Side {
-        skin.count(rectangle => rectangle.covers(cell, other))
-          == Int(Int(other) < at and exposes(rules, cells, cell, other))
-      }
-    }
+    invariant skins_sides(skin, rules, cells, 0, at)
 
-    skin.append(skin_side(rules, cells, side, exposed_by_side[at], edit pending))
+    added = skin_side(rules, cells, side, exposed_by_side[at], edit pending)
+    proof sides_add_up(skin, added, rules, cells, side)
+    skin.append(added)
   }
 
   skin
@@ -102,20 +45,12 @@ fn skin_side<Cell: Owned + Copy + Equal, Look: Owned + Copy + Equal>(
   edit pending: Volume<Face<Look>?>,
 ) -> List<Rectangle<Look>> {
   spec is_ready = is_clear(old pending)
+    and are_sorted(exposed)
     and every cell: Point { exposed.has(cell) == exposes(rules, cells, cell, side) }
 
   claim pending.region == old pending.region
   claim if is_ready {
-    is_clear(pending) and every rectangle in result { fits(rules, cells, rectangle) }
-  }
-
-  claim if is_ready {
-    every cell: Point {
-      every other: Side {
-        result.count(rectangle => rectangle.covers(cell, other))
-          == Int(other == side and exposed.has(cell))
-      }
-    }
+    is_clear(pending) and skins_sides(result, rules, cells, Int(side), Int(side) + 1)
   }
 
   for at, cell in exposed {
@@ -134,7 +69,23 @@ fn skin_side<Cell: Owned + Copy + Equal, Look: Owned + Copy + Equal>(
     pending.set(cell, rules.look(cells.at(cell), side).map(look => Face { look, shading }))
   }
 
-  merge_side(edit pending, exposed, side)
+  rectangles = merge_side(edit pending, exposed, side)
+  prove if is_ready {
+    every rectangle in rectangles { fits(rules, cells, rectangle) }
+  }
+
+  prove if is_ready {
+    every rectangle in rectangles { not could_grow(rules, cells, rectangle) }
+  }
+
+  prove every cell: Point, other: Side {
+    if is_ready {
+      rectangles.count(rectangle => rectangle.covers(cell, other))
+        == Int(other == side and exposed.has(cell))
+    }
+  }
+
+  rectangles
 }
 
 // Lists the cells whose face on a side is exposed. Most of a world is long runs of equal cells, so
@@ -151,7 +102,8 @@ fn exposed_cells<Cell: Owned + Copy + Equal, Look: Owned + Copy + Equal>(
 
   require not region.is_empty(), cells.region == region.with_border()
   claim if runs_are_right {
-    every cell: Point { result.has(cell) == exposes(rules, cells, cell, side) }
+    are_sorted(result)
+      and every cell: Point { result.has(cell) == exposes(rules, cells, cell, side) }
   }
 
   var exposed = List<Point>()
@@ -203,7 +155,7 @@ spec fn is_scanned_to<Cell: Owned + Copy + Equal, Look: Owned + Copy + Equal>(
   side: Side,
   found: [Point],
 ) -> Bool {
-  every cell: Point {
+  are_sorted(found) and every cell: Point {
     found.has(cell) == (cell.is_before(x, y, z) and exposes(rules, cells, cell, side))
   }
 }
