@@ -1,6 +1,10 @@
 // Greedy merging of faces, which are given as bits.
 
-import ./layout { Bit, Layout }
+part greedy_lemmas
+
+import ./layout { Bit, Layout, Place, each_place_has_a_word, is_set, step_back }
+import ./meaning { Spot, spot_at, spot_of }
+import ./occupied { lists_words }
 import ./space { Side }
 
 // The faces on one side that no piece covers yet, and which of them match the next face in each of
@@ -9,6 +13,12 @@ pub data Faces { pending: List<u32>, joins_along: List<u32>, joins_across: List<
 
 // A rectangle's first cell, and how many more it has in each growth direction.
 pub data Piece { word: Size, bit: Bit, more_along: Int, more_across: Int }
+
+pub spec fn Faces.has_none_past(self, end: Int) -> Bool {
+  every word: Int, bit: Bit {
+    if is_set(@pending, word, bit) { word < end }
+  }
+}
 
 // Each list has a spare layer of words, so that every face has a neighbor to look at.
 pub fn Faces.new(layout: Layout) -> Faces {
@@ -22,112 +32,471 @@ pub fn Faces.new(layout: Layout) -> Faces {
 
 // Covers a side's faces. `words` lists the words that have any, in order.
 //
-// A piece that grows across needn't ask whether the next strip is pending, since an earlier piece
-// could only have reached that through this one's faces.
-pub fn Faces.merge(edit self, layout: Layout, side: Side, words: [Size], edit pieces: List<Piece>) {
-  (along, across) = side.growth_directions()
-  if along == :plus_x {
-    @merge_rows(words, layout.step(across), edit pieces)
-  } else {
-    @merge_columns(words, layout, edit pieces)
-  }
-}
+// There are no vectors here, but `simd` also allows the newer instructions for bits.
+pub simd fn Faces.merge(
+  edit self,
+  layout: Layout,
+  side: Side,
+  words: [Size],
+  edit pieces: List<Piece>,
+) {
+  spec job = Job { layout, side, faces: old self }
+  spec is_ready = job.is_sound()
+    and lists_words(words, old @pending)
+    and every word in words { word < layout.word_count }
 
-// Covers faces that merge along x, and then across by `step` words. There are no vectors here, but
-// `simd` also allows the newer instructions for bits.
-simd fn Faces.merge_rows(edit self, words: [Size], step: Size, edit pieces: List<Piece>) {
   require @joins_along.size == @pending.size, @joins_across.size == @pending.size
+  claim @pending.size == old @pending.size and (old pieces).is_prefix_of(pieces)
+  claim if is_ready {
+    job.is_done(pieces[old pieces.size..]) and @has_none_past(layout.word_count)
+  }
 
-  for word in words {
-    var left = @pending[word]
-    joins = @joins_along[word]
-    while left != 0 {
-      bit = left.trailing_zeros()
-
-      // The carry of this sum runs through the joined faces, and stops at the last.
-      links = joins & (left >> 1)
-      run = (links +% (u32(1) << bit)) ^ links
-      left ^= run
-      if (run & joins) >> 31 != 0 {
-        pieces.push(@take_wide_piece(word, bit, step))
-        break
-      }
-
-      var at: Int = word, more_across = 0
-      while run & ~@joins_across[at] == 0 {
-        at += step
-        more_across += 1
-        @pending[at] ^= run
-      }
-
-      pieces.push(Piece { word, bit, more_along: run.count_ones() - 1, more_across })
+  spec var added: [Piece] = []
+  spec var done_to = -1
+  proof nothing_is_done(job)
+  for number, word in words {
+    invariant pieces == old pieces + added and @pending.size == old @pending.size
+    invariant done_to == if number == 0 { -1 } else { words[number - 1] }
+    invariant if is_ready {
+      job.is_done_but(added, Rest { pending: @pending, word: done_to, left: 0 })
     }
+
+    var left = @pending[word]
+    prove if is_ready { job.has_none_in(done_to + 1, word) }
+
+    proof words_are_skipped(job, added, Rest { pending: @pending, word: done_to, left: 0 }, word)
+    while left != 0 {
+      invariant pieces == old pieces + added and @pending.size == old @pending.size
+      invariant if is_ready {
+        job.is_done_but(added, Rest { pending: @pending, word, left })
+      }
+
+      decreases left
+
+      spec before = Rest { pending: @pending, word, left }
+      piece = match side {
+        :minus_x | :plus_x => @take_columns(layout, word, edit left, proof_only(job))
+        :minus_y | :plus_y => @take_rows(layout.z_step, word, edit left, proof_only(job))
+        :minus_z | :plus_z => @take_rows(layout.y_step, word, edit left, proof_only(job))
+      }
+
+      proof piece_is_added(job, added, piece, before, Rest { pending: @pending, word, left })
+      pieces.push(piece)
+      spec added += [piece]
+    }
+
+    spec done_to = word
+  }
+
+  proof all_is_done(job, added, Rest { pending: @pending, word: done_to, left: 0 })
+}
+
+// Takes the piece that starts at the lowest of the faces that are `left` in a word. It merges along
+// x, and then across by `step` words.
+//
+// A piece that grows across needn't ask whether the next row is pending, since an earlier piece
+// could only have reached that through this one's faces.
+inline fn Faces.take_rows(
+  edit self,
+  step: Size,
+  word: Size,
+  edit left: u32,
+  job: ProofOnly<Job>,
+) -> Piece {
+  spec before = Rest { pending: old @pending, word, left: old left }
+  spec is_ready =
+    job.has_joins_of(old self) and job.is_along_x() and job.step() == step and job.is_open(before)
+
+  require left != 0
+  claim left < old left and @pending.size == old @pending.size
+  claim if is_ready {
+    job.is_next(result, before, Rest { pending: @pending, word, left })
+  }
+
+  bit: Bit = left.trailing_zeros()
+  joins = @joins_along[word]
+  run = run_from(bit, joins & (left >> 1))
+  prove every other: Bit {
+    if has_bit32(run, other) { has_bit32(left, other) }
+  }
+
+  prove (left ^ run) < left by bits
+  left ^= run
+
+  piece = Piece { word, bit, more_along: run.count_ones() - 1, more_across: 0 }
+  proof takes_a_run(job, piece, before, run)
+  if (run & joins) >> 31 != 0 {
+    return @take_wide_rows(piece, run, step, job, proof_only(before), proof_only(left))
+  }
+
+  proof row_ends(job, piece, before, word, piece.bit + piece.more_along)
+  Piece {
+    ..piece,
+    more_across: @take_runs_across(piece, [run], step, job, proof_only(before), proof_only(left)),
   }
 }
 
-// Grows a piece whose first row reaches the end of its word, and may go on into the next ones.
-fn Faces.take_wide_piece(edit self, word: Size, bit: Bit, step: Size) -> Piece {
-  var runs: List<u32> = [u32.max_value() <<% bit], last = word
-  while (runs[last - word] & @joins_along[last]) >> 31 != 0 and @pending[last + 1] & 1 != 0 {
+// The faces from a bit on that are linked, each to the next. The carry of this sum runs through
+// them, and stops at the last.
+inline fn run_from(bit: Bit, links: u32) -> u32 {
+  spec end = bit + result.count_ones()
+
+  require links >> 31 == 0
+  claim bit < end <= 32 and not has_bit32(links, end - 1)
+  claim every other: Bit { has_bit32(result, other) == (bit <= other < end) }
+  claim every other in bit..end - 1 { has_bit32(links, other) }
+
+  run = (links +% (u32(1) << bit)) ^ links
+  spec stop = bit + (~(links >> bit)).trailing_zeros() + 1
+  prove bit < stop <= 32 and not has_bit32(links, stop - 1) by { cases bit }
+  prove every other in 0..32 {
+    if bit <= other < stop - 1 { has_bit32(links, other) }
+  } by {
+    cases bit
+  }
+
+  prove every other in 0..32 { has_bit32(run, other) == (bit <= other < stop) } by { cases bit }
+  prove bit + run.count_ones() == stop by { cases bit }
+  run
+}
+
+// Goes on with a piece whose first row reaches the end of its word, and may run into the next ones.
+fn Faces.take_wide_rows(
+  edit self,
+  start: Piece,
+  first_run: u32,
+  step: Size,
+  job: ProofOnly<Job>,
+  before: ProofOnly<Rest>,
+  left: ProofOnly<u32>,
+) -> Piece {
+  spec is_ready = job.has_joins_of(old self)
+    and job.is_along_x()
+    and job.step() == step
+    and job.has_taken(start, before, Rest { pending: old @pending, word: start.word, left })
+    and job.has_runs(start, start.word, [first_run])
+    and start.more_across == 0
+    and start.bit + start.more_along == 31
+
+  claim @pending.size == old @pending.size
+  claim if is_ready {
+    job.is_next(result, before, Rest { pending: @pending, word: start.word, left })
+  }
+
+  var piece = start, runs: List<u32> = [first_run], last = start.word, last_bit = 31
+  while last_bit == 31 and @joins_along[last] >> 31 != 0 and @pending[last + 1] & 1 != 0 {
+    invariant @pending.size == old @pending.size
+      and last == start.word + runs.size - 1
+      and runs.size > 0
+      and 0 <= last_bit < 32
+    invariant piece.word == start.word
+    invariant if is_ready {
+      job.has_taken(piece, before, Rest { pending: @pending, word: start.word, left })
+    }
+
+    invariant if is_ready {
+      job.has_runs(piece, start.word, runs) and job.ends_at(piece, last, last_bit)
+    }
+
+    invariant if is_ready and last_bit < 31 { job.is_long(piece, before) }
+    decreases @pending.size - last
+
+    spec now = Rest { pending: @pending, word: start.word, left }
+    spec shorter = piece
     last += 1
-    links = @joins_along[last] & (@pending[last] >> 1)
-    run = (links +% 1) ^ links
+    run = run_from(0, @joins_along[last] & (@pending[last] >> 1))
     @pending[last] ^= run
+    last_bit = run.count_ones() - 1
+    piece.more_along += last_bit + 1
+    proof takes_another_run(job, shorter, piece, before, now, runs, run)
+    proof row_ends(job, piece, before, last, last_bit)
     runs.push(run)
   }
 
-  var at: Int = word, more_across = 0
-  while has_all(@joins_across[at..], runs) {
-    at += step
-    more_across += 1
-    for offset, run in runs { @pending[at + offset] ^= run }
-  }
-
-  Piece { word, bit, more_along: runs.sum(run => run.count_ones()) - 1, more_across }
+  proof row_ends(job, piece, before, last, last_bit)
+  Piece { ..piece, more_across: @take_runs_across(piece, runs, step, job, before, left) }
 }
 
-fn has_all(words: [u32], runs: [u32]) -> Bool {
-  for at, run in runs {
-    if words[at] & run != run { return false }
+// Grows a piece of one row, whose faces are `runs`. Returns how many more rows it has.
+inline fn Faces.take_runs_across(
+  edit self,
+  piece: Piece,
+  runs: [u32],
+  step: Size,
+  job: ProofOnly<Job>,
+  before: ProofOnly<Rest>,
+  left: ProofOnly<u32>,
+) -> Int {
+  spec is_ready = job.has_joins_of(old self)
+    and job.step() == step
+    and job.has_taken(piece, before, Rest { pending: old @pending, word: piece.word, left })
+    and job.has_runs(piece, piece.word, runs)
+    and piece.more_across == 0
+
+  claim @pending.size == old @pending.size
+  claim if is_ready {
+    job.has_taken(Piece { ..piece, more_across: result }, before, Rest {
+      pending: @pending,
+      word: piece.word,
+      left,
+    }) and job.is_blocked(Piece { ..piece, more_across: result })
+  }
+
+  var at: Int = piece.word, more_across = 0
+  while has_all(@joins_across, at, runs) {
+    invariant @pending.size == old @pending.size and at >= piece.word
+    invariant if is_ready {
+      job.has_taken(Piece { ..piece, more_across }, before, Rest {
+        pending: @pending,
+        word: piece.word,
+        left,
+      })
+    }
+
+    invariant if is_ready { job.has_runs(Piece { ..piece, more_across }, at, runs) }
+
+    spec now = Rest { pending: @pending, word: piece.word, left }
+    spec shorter = Piece { ..piece, more_across }
+    at += step
+    more_across += 1
+    flip_all(edit @pending, at, runs)
+    proof grows_across(job, shorter, Piece { ..piece, more_across }, before, now, Rest {
+      ..now,
+      pending: @pending,
+    })
+  }
+
+  more_across
+}
+
+inline fn has_all(words: [u32], at: Int, runs: [u32]) -> Bool {
+  claim result == every word: Int, bit: Bit {
+    if is_set(runs, word - at, bit) { is_set(words, word, bit) }
+  }
+
+  for offset, run in runs {
+    invariant every word in at..at + offset {
+      every bit: Bit {
+        if is_set(runs, word - at, bit) { is_set(words, word, bit) }
+      }
+    }
+
+    missing = run & ~words[at + offset]
+    if missing != 0 {
+      prove is_set(runs, offset, missing.trailing_zeros())
+        and not is_set(words, at + offset, missing.trailing_zeros())
+      return false
+    }
   }
 
   true
 }
 
-// Covers faces that merge along y and then across z, so that each stays at one bit of its words.
-simd fn Faces.merge_columns(edit self, words: [Size], layout: Layout, edit pieces: List<Piece>) {
-  require @joins_along.size == @pending.size, @joins_across.size == @pending.size
+inline fn flip_all(edit words: [u32], at: Int, runs: [u32]) {
+  claim every word: Int, bit: Bit {
+    is_set(words, word, bit) == (is_set(old words, word, bit) != is_set(runs, word - at, bit))
+  }
 
-  for word in words {
-    var left = @pending[word]
-    while left != 0 {
-      bit = left.trailing_zeros()
-      face = u32(1) << bit
-      left ^= face
+  for offset, run in runs {
+    invariant every word: Int, bit: Bit {
+      is_set(words, word, bit)
+        == (is_set(old words, word, bit) != (word < at + offset and is_set(runs, word - at, bit)))
+    }
 
-      var last: Int = word, more_along = 0, goes_on = face & @joins_across[word]
-      while @joins_along[last] & @pending[last + layout.y_step] & face != 0 {
-        last += layout.y_step
-        more_along += 1
-        @pending[last] ^= face
-        goes_on &= @joins_across[last]
+    words[at + offset] ^= run
+  }
+}
+
+// Like take_rows, for faces that merge along y and then across z. The piece stays at one bit of its
+// words.
+inline fn Faces.take_columns(
+  edit self,
+  layout: Layout,
+  word: Size,
+  edit left: u32,
+  job: ProofOnly<Job>,
+) -> Piece {
+  spec before = Rest { pending: old @pending, word, left: old left }
+  spec is_ready = job.has_joins_of(old self)
+    and not job.is_along_x()
+    and job.layout == layout
+    and job.is_open(before)
+
+  require left != 0
+  claim left < old left and @pending.size == old @pending.size
+  claim if is_ready {
+    job.is_next(result, before, Rest { pending: @pending, word, left })
+  }
+
+  bit: Bit = left.trailing_zeros()
+  face = u32(1) << bit
+  left ^= face
+
+  var piece = Piece { word, bit, more_along: 0, more_across: 0 }
+  var last: Int = word, goes_on = @joins_across[word] & face != 0
+  proof takes_a_run(job, piece, before, face)
+  prove if is_ready { job.is_in_last_row(piece, word, bit) }
+  while @joins_along[last] & @pending[last + layout.y_step] & face != 0 {
+    invariant @pending.size == old @pending.size
+      and (piece.word, piece.bit) == (word, bit)
+      and last >= word
+    invariant if is_ready {
+      job.has_taken(piece, before, Rest { pending: @pending, word, left })
+    }
+
+    invariant if is_ready {
+      job.ends_at(piece, last, bit) and goes_on == job.goes_on(piece)
+    }
+
+    decreases @pending.size - last
+
+    spec now = Rest { pending: @pending, word, left }
+    spec shorter = piece
+    prove has_bit32(@joins_along[last], bit) and has_bit32(@pending[last + layout.y_step], bit)
+    last += layout.y_step
+    piece.more_along += 1
+    @pending[last] ^= face
+    goes_on &= @joins_across[last] & face != 0
+    prove every other: Int, k: Bit {
+      (Rest { ..now, pending: @pending }).has(other, k)
+        == (now.has(other, k) and (other, k) != (last, bit))
+    }
+
+    proof takes_a_face(job, shorter, piece, before, now, Rest { ..now, pending: @pending }, last)
+  }
+
+  prove not (has_bit32(@joins_along[last], bit) and has_bit32(@pending[last + layout.y_step], bit))
+  proof row_ends(job, piece, before, last, bit)
+  prove if is_ready { job.is_long(piece, before) }
+  proof row_is_a_column(job, piece, last)
+  if not goes_on { return piece }
+  Piece {
+    ..piece,
+    more_across: @take_columns_across(
+      piece,
+      layout,
+      last,
+      job,
+      proof_only(before),
+      proof_only(left),
+    ),
+  }
+}
+
+// Grows a piece of one row that ends at `end`, and is known to join the next row. Returns how many
+// more rows it has.
+inline fn Faces.take_columns_across(
+  edit self,
+  piece: Piece,
+  layout: Layout,
+  end: Int,
+  job: ProofOnly<Job>,
+  before: ProofOnly<Rest>,
+  left: ProofOnly<u32>,
+) -> Int {
+  spec is_ready = job.has_joins_of(old self)
+    and job.layout == layout
+    and not job.is_along_x()
+    and job.has_taken(piece, before, Rest { pending: old @pending, word: piece.word, left })
+    and job.has_column(piece, piece.word, end)
+    and piece.more_across == 0
+    and job.goes_on(piece)
+
+  claim @pending.size == old @pending.size
+  claim if is_ready {
+    job.has_taken(Piece { ..piece, more_across: result }, before, Rest {
+      pending: @pending,
+      word: piece.word,
+      left,
+    }) and job.is_blocked(Piece { ..piece, more_across: result })
+  }
+
+  var first: Int = piece.word, last = end, more_across = 0, goes_on = true
+  while goes_on {
+    invariant @pending.size == old @pending.size and first >= piece.word
+    invariant if is_ready {
+      job.has_taken(Piece { ..piece, more_across }, before, Rest {
+        pending: @pending,
+        word: piece.word,
+        left,
+      })
+    }
+
+    invariant if is_ready { job.has_column(Piece { ..piece, more_across }, first, last) }
+    invariant if is_ready { goes_on == job.goes_on(Piece { ..piece, more_across }) }
+
+    spec now = Rest { pending: @pending, word: piece.word, left }
+    spec shorter = Piece { ..piece, more_across }
+    proof column_moves_on(layout, first, last)
+    first += layout.z_step
+    last += layout.z_step
+    more_across += 1
+    prove if is_ready { is_in_column(layout, first, last, last) }
+    goes_on = @flip_column(layout, first, last, piece.bit)
+    prove every word: Int, bit: Bit {
+      if is_ready {
+        job.is_in_last_row(shorter, word - job.step(), bit)
+          == (bit == piece.bit and is_in_column(layout, first, last, word))
       }
+    }
 
-      var first: Int = word, more_across = 0
-      while goes_on != 0 {
-        first += layout.z_step
-        last += layout.z_step
-        more_across += 1
-        var at = first
-        loop {
-          @pending[at] ^= face
-          goes_on &= @joins_across[at]
-          if at == last { break }
-          at += layout.y_step
+    proof grows_across(job, shorter, Piece { ..piece, more_across }, before, now, Rest {
+      ..now,
+      pending: @pending,
+    })
+
+    prove if is_ready { job.has_column(Piece { ..piece, more_across }, first, last) }
+    proof column_goes_on(job, Piece { ..piece, more_across }, first, last)
+  }
+
+  more_across
+}
+
+// Flips one bit in each word of a column. Returns whether all of those faces join across.
+inline fn Faces.flip_column(edit self, layout: Layout, first: Int, last: Int, bit: Bit) -> Bool {
+  spec is_ready = is_in_column(layout, first, last, last)
+
+  claim @pending.size == old @pending.size
+  claim every word: Int, other: Bit {
+    if is_ready {
+      is_set(@pending, word, other)
+        == (is_set(old @pending, word, other)
+          != (other == bit and is_in_column(layout, first, last, word)))
+    }
+  }
+
+  claim if is_ready {
+    result == every word: Int {
+      if is_in_column(layout, first, last, word) { is_set(@joins_across, word, bit) }
+    }
+  }
+
+  face = u32(1) << bit
+  var at = first, goes_on = face
+  loop {
+    invariant @pending.size == old @pending.size and goes_on & ~face == 0
+    invariant if is_ready { is_in_column(layout, first, last, at) }
+    invariant every word: Int, other: Bit {
+      if is_ready {
+        is_set(@pending, word, other)
+          == (is_set(old @pending, word, other)
+            != (other == bit and word < at and is_in_column(layout, first, last, word)))
+      }
+    }
+
+    invariant if is_ready {
+      (goes_on != 0) == every word: Int {
+        if word < at and is_in_column(layout, first, last, word) {
+          is_set(@joins_across, word, bit)
         }
       }
-
-      pieces.push(Piece { word, bit, more_along, more_across })
     }
+
+    decreases @pending.size - at
+
+    @pending[at] ^= face
+    goes_on &= @joins_across[at]
+    if at == last { return goes_on != 0 }
+    at += layout.y_step
   }
 }

@@ -129,6 +129,22 @@ pub proof fn places_are_in_order(layout: Layout, first: Int, second: Int) {
   each_place_has_a_word(layout, a.column, a.y, a.z + 1)
 }
 
+pub proof fn step_back(layout: Layout, word: Int) {
+  spec place = layout.place(word)
+
+  claim layout.place(word - layout.z_step) == Place { ..place, z: place.z - 1 }
+  claim if place.y >= layout.region.low.y {
+    layout.place(word - layout.y_step) == Place { ..place, y: place.y - 1 }
+  }
+
+  claim if place.column > 0 {
+    layout.place(word - 1) == Place { ..place, column: place.column - 1 }
+  }
+
+  each_place_has_a_word(layout, place.column, place.y, place.z - 1)
+  each_place_has_a_word(layout, place.column, place.y - 1, place.z)
+}
+
 // The region's rows are among the layout's words, and its border's are within a margin of those.
 pub proof fn rows_are_in_range(layout: Layout, word: Int) {
   about layout.place(word)

@@ -1,7 +1,7 @@
 // Finds the words that have any faces, so that the later steps can skip the rest.
 
 import masks
-import ./layout { Layout, block_at, block_words }
+import ./layout { Bit, Layout, block_at, block_words, is_set }
 
 pub type Occupied {
   word_room: List<Size>,
@@ -15,6 +15,16 @@ pub fn Occupied.new(layout: Layout) -> Occupied {
     word_room: List.filled(layout.word_count, 0),
     block_room: List.filled(layout.word_count / block_words, 0),
   }
+}
+
+// Whether a list has, in order, all the words that aren't zero.
+pub spec fn lists_words(words: [Size], bits: [u32]) -> Bool {
+  (every later in 0..words.size {
+    every earlier in 0..later { words[earlier] < words[later] }
+  })
+    and every word: Int, bit: Bit {
+      if is_set(bits, word, bit) { words.has(word) }
+    }
 }
 
 pub fn Occupied.find(edit self, bits: [u32]) {
