@@ -10,26 +10,9 @@
 
 import ./skins { ChunkId, ChunkSize, Point, Rectangle, Region, Rules, Side, World }
 import ./src/meaning { is_skin, there_is_one_skin }
+import ./src/tables { Tables }
 import ./src/volume { Volume }
 import ./src/world { only_stale_skins_change, plain_skin }
-
-pub data Tables { looks: Map<(Int, Side), Int>, hidden: Set<(Int, Int, Side)>, shady: Set<Int> }
-
-pub fn Tables.rules(self) -> Rules<Int, Int> {
-  Rules {
-    look: look(_, _, @looks),
-    hides: hides(_, _, _, @hidden),
-    casts_shade: casts_shade(_, @shady),
-  }
-}
-
-fn look(cell: Int, side: Side, looks: Map<(Int, Side), Int>) -> Int? { looks.get((cell, side)) }
-
-fn hides(neighbor: Int, cell: Int, side: Side, hidden: Set<(Int, Int, Side)>) -> Bool {
-  hidden.has((neighbor, cell, side))
-}
-
-fn casts_shade(cell: Int, shady: Set<Int>) -> Bool { shady.has(cell) }
 
 // Counts the rectangles over one face, in the skin of any chunk.
 pub fn times_covered(

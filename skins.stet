@@ -7,6 +7,7 @@ import ./src/rectangle
 import ./src/rules
 import ./src/shading
 import ./src/space
+import ./src/tables
 import ./src/world
 
 pub type World<Cell: Owned + Copy + Equal> = world.World<Cell>
@@ -24,3 +25,5 @@ pub type Side = space.Side
 pub type Rectangle<Look: Owned> = rectangle.Rectangle<Look>
 pub type Shade = shading.Shade
 pub type Shading = shading.Shading
+
+type Tables = tables.Tables

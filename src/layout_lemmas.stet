@@ -36,6 +36,13 @@ pub spec fn Layout.place(self, word: Int) -> Place {
   }
 }
 
+// The word that's up to one step away along y and z.
+pub spec fn Layout.word_toward(self, word: Int, dy: Int, dz: Int) -> Int {
+  word
+    + (if dy < 0 { -@y_step } else if dy > 0 { @y_step } else { 0 })
+    + (if dz < 0 { -@z_step } else if dz > 0 { @z_step } else { 0 })
+}
+
 // A word's bit -1 is the cell just before it, and its bit 32 is the cell just after.
 pub spec fn Layout.x_at(self, word: Int, bit: Int) -> Int {
   @region.low.x + word_bits * @place(word).column + bit
@@ -143,6 +150,17 @@ pub proof fn step_back(layout: Layout, word: Int) {
 
   each_place_has_a_word(layout, place.column, place.y, place.z - 1)
   each_place_has_a_word(layout, place.column, place.y - 1, place.z)
+}
+
+pub proof fn rows_end_regularly(layout: Layout, word: Int) {
+  claim layout.place(-1).column == layout.y_step - 1
+  claim layout.place(word + layout.y_step).column == layout.place(word).column
+
+  Region { low, high } = layout.region
+  place = layout.place(word)
+  each_place_has_a_word(layout, layout.y_step - 1, low.y - 1, low.z)
+  each_place_has_a_word(layout, place.column, place.y + 1, place.z)
+  each_place_has_a_word(layout, place.column, low.y - 1, place.z + 1)
 }
 
 // The region's rows are among the layout's words, and its border's are within a margin of those.

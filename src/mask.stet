@@ -161,14 +161,17 @@ pub fn Views.toward(self, side: Side) -> [u32] {
   @words[@origin + @step(side)..][..@layout.word_count]
 }
 
-// Each of the mask's words as 34 bits, from the cell before it to the cell after it.
-pub simd fn Views.wide_words(self) -> List<u64> {
-  claim result.size == @x_step
-  claim every word in -margin(@layout)..@x_step - margin(@layout) {
+pub spec fn Views.are_wide(self, wide: [u64]) -> Bool {
+  wide.size == @x_step and every word in -margin(@layout)..@x_step - margin(@layout) {
     every bit in 0..word_bits + 2 {
-      has_bit(result[margin(@layout) + word], bit) == @mask.has(@layout, word, bit - 1)
+      has_bit(wide[margin(@layout) + word], bit) == @mask.has(@layout, word, bit - 1)
     }
   }
+}
+
+// Each of the mask's words as 34 bits, from the cell before it to the cell after it.
+pub simd fn Views.wide_words(self) -> List<u64> {
+  claim @are_wide(result)
 
   (low, high) = (@words[..@x_step], @words[2 * @x_step..][..@x_step])
   List.filled_by(@x_step, at => u64(low[at]) | (u64(high[at]) << 2))

@@ -26,7 +26,7 @@ pub fn mesh<Look: Owned>(
     if not occupied.words().is_empty() {
       // Terrain has about two pieces for each word, on each of the six sides.
       if pieces.is_empty() { pieces.reserve(12 * occupied.words().size) }
-      join_by_shading(edit faces, layout, shadows, side, occupied.blocks())
+      join_by_shading(edit faces, shadows, side, occupied.blocks())
       keep_alike(side, occupied.blocks(), edit faces)
       faces.merge(layout, side, occupied.words(), edit pieces)
     }

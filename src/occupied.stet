@@ -27,7 +27,27 @@ pub spec fn lists_words(words: [Size], bits: [u32]) -> Bool {
     }
 }
 
+// The same for the first words of blocks.
+pub spec fn lists_blocks(blocks: [Size], bits: [u32]) -> Bool {
+  are_apart(blocks) and every word: Int, bit: Bit {
+    if is_set(bits, word, bit) { is_in_blocks(word, blocks) }
+  }
+}
+
+pub spec fn are_apart(blocks: [Size]) -> Bool {
+  every later in 0..blocks.size {
+    every earlier in 0..later { blocks[earlier] + block_words <= blocks[later] }
+  }
+}
+
+pub spec fn is_in_blocks(word: Int, blocks: [Size]) -> Bool {
+  any start in blocks { start <= word < start + block_words }
+}
+
 pub fn Occupied.find(edit self, bits: [u32]) {
+  claim lists_words(@words(), bits) and lists_blocks(@blocks(), bits)
+  claim every word in @words() { word < bits.size }
+
   (@word_count, @block_count) = find_occupied(bits, edit @word_room, edit @block_room)
 }
 
@@ -40,26 +60,93 @@ pub fn Occupied.blocks(self) -> [Size] { @block_room[..@block_count] }
 // Writes more than it counts, and then overwrites that, so that it needs no branch.
 simd fn find_occupied(bits: [u32], edit words: [Size], edit blocks: [Size]) -> (Size, Size) {
   require bits.size == words.size, bits.size == blocks.size * block_words
+  claim result.0 <= words.size and has_words_to(words[..result.0], bits, bits.size)
+  claim result.1 <= blocks.size and lists_blocks(blocks[..result.1], bits)
 
   var word_count: Size = 0, block_count: Size = 0
   for number in 0..blocks.size {
     // So there is room for what is written beyond the counts.
     invariant word_count <= number * block_words, block_count <= number
+    invariant has_words_to(words[..word_count], bits, number * block_words)
+    invariant are_apart(blocks[..block_count])
+      and every start in blocks[..block_count] { start + block_words <= number * block_words }
+    invariant every word in 0..number * block_words {
+      bits[word] == 0 or is_in_blocks(word, blocks[..block_count])
+    }
 
     start = number * block_words
     block = block_at(bits, start)
     occupied = masks.bitmask_x16(k => block[k] != 0)
+    prove every k in 0..16 { has_bit32(occupied, k) == (bits[start + k] != 0) }
+    spec earlier = blocks[..block_count]
     blocks[block_count] = start
     block_count += Int(occupied != 0)
+    prove blocks[..block_count] == if occupied != 0 { earlier + [start] } else { earlier }
     (low, high) = (u8(occupied & 255), u8(occupied >> 8))
-    for k in 0..8 { words[word_count + k] = start + set_bits[low][k] }
-    word_count += low.count_ones()
-    for k in 0..8 { words[word_count + k] = start + 8 + set_bits[high][k] }
-    word_count += high.count_ones()
+    prove every k in 0..8 {
+      has_bit32(low, k) == (bits[start + k] != 0)
+        and has_bit32(high, k) == (bits[start + 8 + k] != 0)
+    }
+
+    word_count = add_words(edit words, word_count, start, low, proof_only(bits))
+    word_count = add_words(edit words, word_count, start + 8, high, proof_only(bits))
   }
 
   (word_count, block_count)
 }
+
+// Whether a list has, in order, the words before `end` that aren't zero.
+spec fn has_words_to(words: [Size], bits: [u32], end: Int) -> Bool {
+  (every later in 0..words.size {
+    every earlier in 0..later { words[earlier] < words[later] }
+  })
+    and (every word in words { word < end })
+    and every word in 0..min(end, bits.size) { bits[word] == 0 or words.has(word) }
+}
+
+// Adds those of the eight words from `start` that `occupied` has, and returns the new count.
+inline fn add_words(
+  edit words: [Size],
+  count: Size,
+  start: Size,
+  occupied: u8,
+  bits: ProofOnly<List<u32>>,
+) -> Size {
+  spec is_ready = count <= words.size
+    and has_words_to((old words)[..count], bits, start)
+    and start + 8 <= bits.size
+    and every k in 0..8 { has_bit32(occupied, k) == (bits[start + k] != 0) }
+
+  claim result <= count + 8 and result <= words.size
+  claim if is_ready { has_words_to(words[..result], bits, start + 8) }
+
+  for k in 0..8 { words[count + k] = start + set_bits[occupied][k] }
+  proof set_bits_are_listed(occupied)
+  prove words[..count] == (old words)[..count]
+  prove every at in count..count + 8 { words[at] == start + set_bits[occupied][at - count] }
+  prove every word in start..start + 8 {
+    if has_bit32(occupied, word - start) { words[..count + occupied.count_ones()].has(word) }
+  } by {
+    prove words[count + rank(occupied, word - start)] == word
+  }
+
+  count + occupied.count_ones()
+}
+
+// How many of a byte's bits below this one are set.
+fn rank(byte: u8, bit: Int) -> Int { (Int(byte) & ((1 << bit) - 1)).count_ones() }
+
+fn lists_bits(places: [Place; 8], byte: u8) -> Bool {
+  (every bit in 0..8 {
+    (byte >> bit) & 1 == 0
+      or (rank(byte, bit) < byte.count_ones() and places[rank(byte, bit)] == bit)
+  })
+    and every later in 0..byte.count_ones() {
+      every earlier in 0..later { places[earlier] < places[later] }
+    }
+}
+
+proof fn set_bits_are_listed(byte: u8) { claim lists_bits(set_bits[byte], byte) }
 
 type Place = u8 where it < 8
 

@@ -175,7 +175,7 @@ simd fn casters<Cell: Owned + Copy + Equal, Look: Owned + Copy + Equal>(
   cells: Volume<Cell>,
 ) -> Mask {
   var mask = Mask(layout)
-  mask.paint(layout, cells.region, cells.items, cell => rules.casts_shade(cell))
+  mask.paint(layout, cells.region, cells.items, rules.casts_shade)
   mask
 }
 

@@ -226,6 +226,17 @@ pub fn World.put_chunk(edit self, id: ChunkId, take cells: List<Cell>) -> List<C
 
   @palettes.swap_remove(id)
   repaint(edit @palettes, stale, region, :cells(chunk))
+  prove every other, palette in @palettes {
+    every point: Point {
+      if @chunk_size.touches(other, point) {
+        palette.shows(
+          point,
+          if region.has(point) { added.item(point) } else { (old self).cell_at(point) },
+        )
+      }
+    }
+  }
+
   @chunks[id] = chunk
   prove every point: Point {
     @cell_at(point) == if region.has(point) { added.item(point) } else { (old self).cell_at(point) }
