@@ -2,16 +2,10 @@
 // look is a number, and the rules are arbitrary tables, so they stand for any that a user could
 // write.
 //
-// The claims about skins are proved of `plain_skin`. That `World.skin` agrees with it is only
-// tested.
-//
 // The package has no `proved require`, since each program that imports it would have to prove that
 // again for its own types, and a float's `==` breaks such proofs.
 
-import ./skins { ChunkId, ChunkSize, Point, Rectangle, Region, Rules, Side, World }
-import ./src/meaning { is_skin, there_is_one_skin }
-import ./src/tables { Tables }
-import ./src/volume { Volume }
+import ./skins { ChunkId, ChunkSize, Point, Rectangle, Region, Side, Tables, World }
 import ./src/world { only_stale_skins_change, plain_skin }
 
 // Counts the rectangles over one face, in the skin of any chunk.
@@ -28,7 +22,7 @@ pub fn times_covered(
   // There are no holes and no overlaps, even between chunks, and nothing buried is drawn.
   claim result == Int(is_exposed and grid.has_chunk(id) and grid.chunk_size.chunk_of(cell) == id)
 
-  plain_skin(grid, id, tables.rules()).count(rectangle => rectangle.covers(cell, side))
+  grid.skin(id, tables.rules()).count(rectangle => rectangle.covers(cell, side))
 }
 
 pub fn skin(grid: World<Int>, tables: Tables, id: ChunkId) -> List<Rectangle<Int>> {
@@ -41,7 +35,17 @@ pub fn skin(grid: World<Int>, tables: Tables, id: ChunkId) -> List<Rectangle<Int
     }
   }
 
-  plain_skin(grid, id, tables.rules())
+  grid.skin(id, tables.rules())
+}
+
+// The tuning changed no rectangle, and nor did it change their order.
+pub fn agrees_with_the_plain_mesher(grid: World<Int>, tables: Tables, id: ChunkId) -> Bool {
+  claim result
+
+  rules = tables.rules()
+  (fast, plain) = (grid.skin(id, rules), plain_skin(grid, id, rules))
+  proof only_stale_skins_change(grid, fast, grid, plain, id, rules)
+  fast == plain
 }
 
 pub type Edit =
@@ -61,10 +65,10 @@ pub fn rebuilding_the_named_is_enough(
   claim result
 
   rules = tables.rules()
-  kept = plain_skin(grid, id, rules)
+  kept = grid.skin(id, rules)
   named = apply(edit grid, change) catch _ { List<ChunkId>() }
-  rebuilt = plain_skin(grid, id, rules)
-  proof only_stale_skins_change(old grid, grid, id, rules)
+  rebuilt = grid.skin(id, rules)
+  proof only_stale_skins_change(old grid, kept, grid, rebuilt, id, rules)
   named.has(id) or kept == rebuilt
 }
 
@@ -75,15 +79,4 @@ fn apply(edit grid: World<Int>, change: Edit) -> List<ChunkId> {
     :put_chunk(id, cells) => grid.put_chunk(id, cells)
     :remove_chunk(id) => grid.remove_chunk(id)
   }
-}
-
-pub proof fn a_skin_is_unique(
-  a: List<Rectangle<Int>>,
-  b: List<Rectangle<Int>>,
-  rules: Rules<Int, Int>,
-  cells: Volume<Int>,
-) {
-  claim if is_skin(a, rules, cells) and is_skin(b, rules, cells) { a == b }
-
-  there_is_one_skin(a, b, rules, cells)
 }

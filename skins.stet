@@ -26,4 +26,6 @@ pub type Rectangle<Look: Owned> = rectangle.Rectangle<Look>
 pub type Shade = shading.Shade
 pub type Shading = shading.Shading
 
-type Tables = tables.Tables
+// The claims of a function that a program never calls are proved for integers, which takes some
+// rules of that type.
+internal type Tables = tables.Tables

@@ -22,6 +22,8 @@ pub spec fn Faces.has_none_past(self, end: Int) -> Bool {
 
 // Each list has a spare layer of words, so that every face has a neighbor to look at.
 pub fn Faces.new(layout: Layout) -> Faces {
+  claim result.has_none_past(0)
+
   size = layout.word_count + layout.z_step
   Faces {
     pending: List.filled(size, 0),

@@ -2,6 +2,7 @@
 
 part layout_lemmas
 
+import masks
 import ./space { Point, Region, Side }
 import ./volume { cell_count }
 
@@ -127,13 +128,24 @@ pub inline fn block_at(words: [u32], start: Int) -> Block {
   block
 }
 
-// Visits the bits that are set, from the lowest.
-pub inline fn each_bit(word: u32, visit: fn(Bit)) {
-  var left = word
-  while left != 0 {
-    decreases left
-
-    visit(left.trailing_zeros())
-    left &= left - 1
+// Clears the lowest of the bits that are set, and returns it.
+pub inline fn take_lowest(edit word: u32) -> Bit {
+  require word != 0
+  claim word < old word and has_bit32(old word, result)
+  claim every bit: Bit {
+    has_bit32(word, bit) == (has_bit32(old word, bit) and bit != result)
   }
+
+  claim every bit in 0..result { not has_bit32(old word, bit) }
+
+  lowest = word.trailing_zeros()
+  word &= word - 1
+  lowest
+}
+
+// Has a bit for each of a block's words that isn't zero.
+pub inline fn occupied_words(block: Block) -> u32 {
+  claim every k: Bit { has_bit32(result, k) == (k < block_words and block[k] != 0) }
+
+  masks.bitmask_x16(k => block[k] != 0)
 }

@@ -15,6 +15,59 @@ pub proof fn sides_add_up<Cell: Owned + Copy + Equal, Look: Owned + Copy + Equal
   }
 }
 
+// Cells that have no look can be left out, if they aren't next to those that are kept.
+pub proof fn part_has_the_skin<Cell: Owned + Copy + Equal, Look: Owned + Copy + Equal>(
+  skin: [Rectangle<Look>],
+  rules: Rules<Cell, Look>,
+  part: Volume<Cell>,
+  whole: Volume<Cell>,
+) {
+  spec is_ready = is_skin(skin, rules, part)
+    and is_part(part, whole)
+    and every cell: Point, side: Side {
+      if exposes(rules, whole, cell, side) { part.region.surrounds(cell) }
+    }
+
+  claim if is_ready { is_skin(skin, rules, whole) }
+
+  if not is_ready { return }
+  prove every cell: Point, side: Side {
+    exposes(rules, part, cell, side) == exposes(rules, whole, cell, side)
+  }
+
+  prove every cell: Point, side: Side {
+    if part.region.surrounds(cell) {
+      plain_shading(part, cell, side, rules.casts_shade)
+        == plain_shading(whole, cell, side, rules.casts_shade)
+    }
+  } by {
+    part_has_the_shading(rules, part, whole, cell, side)
+  }
+
+  prove every rectangle in skin { fits(rules, whole, rectangle) }
+  prove every rectangle in skin { not could_grow(rules, whole, rectangle) }
+}
+
+pub spec fn is_part<Cell: Owned + Copy + Equal>(part: Volume<Cell>, whole: Volume<Cell>) -> Bool {
+  whole.region.has(part.region.low) and whole.region.has(part.region.high) and every cell: Point {
+    if part.region.has(cell) { part.item(cell) == whole.item(cell) }
+  }
+}
+
+proof fn part_has_the_shading<Cell: Owned + Copy + Equal, Look: Owned + Copy + Equal>(
+  rules: Rules<Cell, Look>,
+  part: Volume<Cell>,
+  whole: Volume<Cell>,
+  cell: Point,
+  side: Side,
+) {
+  require is_part(part, whole), part.region.surrounds(cell)
+  claim plain_shading(part, cell, side, rules.casts_shade)
+      == plain_shading(whole, cell, side, rules.casts_shade) by {
+    cases side
+  }
+}
+
 pub proof fn there_is_one_skin<Cell: Owned + Copy + Equal, Look: Owned + Copy + Equal>(
   a: [Rectangle<Look>],
   b: [Rectangle<Look>],

@@ -44,9 +44,17 @@ pub spec fn is_in_blocks(word: Int, blocks: [Size]) -> Bool {
   any start in blocks { start <= word < start + block_words }
 }
 
+// Whether it has what's set in some words, which is all before `end`.
+pub spec fn Occupied.lists(self, bits: [u32], end: Int) -> Bool {
+  @word_count <= @word_room.size
+    and @block_count <= @block_room.size
+    and lists_words(@words(), bits)
+    and lists_blocks(@blocks(), bits)
+    and every word in @words() { word < end }
+}
+
 pub fn Occupied.find(edit self, bits: [u32]) {
-  claim lists_words(@words(), bits) and lists_blocks(@blocks(), bits)
-  claim every word in @words() { word < bits.size }
+  claim @lists(bits, bits.size)
 
   (@word_count, @block_count) = find_occupied(bits, edit @word_room, edit @block_room)
 }

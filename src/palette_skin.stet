@@ -1,48 +1,79 @@
 // Skins a chunk from its palette, by asking the rules about each kind of cell.
 
-import masks
 import ./codes { Codes }
-import ./greedy { Faces }
-import ./layout { Bit, Layout, block_at, block_words, each_bit }
-import ./mask { Mask, Views }
-import ./mesher { mesh }
-import ./palette { Kinds, Palette }
+import ./exposer { Exposer, face_has_a_group, groups_of, has_looks, has_side_looks, is_of }
+import ./greedy { Faces, Job }
+import ./layout { Bit, Layout, block_at, block_words, is_set, occupied_words, take_lowest }
+import ./mask { Mask }
+import ./meaning { is_skin }
+import ./mesher { Pieces, are_looks, join_exposed }
+import ./occupied { Occupied, is_in_blocks, lists_blocks }
+import ./palette { Palette }
 import ./rectangle { Rectangle }
 import ./rules { Rules }
+import ./scene { Scene, no_faces_need_no_rectangles }
 import ./shading { Shadows }
-import ./space { Side }
+import ./space { Point, Side }
+import ./volume { Volume }
 
-// Some kinds that have a look on a side, and are hidden there by the same kinds.
-data Group { side: Side, members: Kinds, hidden_by: Kinds }
-
+// `cells` are those that the palette stands for.
 pub fn palette_skin<Cell: Owned + Copy + Equal, Look: Owned + Copy + Equal>(
   rules: Rules<Cell, Look>,
   palette: Palette<Cell>,
+  cells: ProofOnly<Volume<Cell>>,
 ) -> List<Rectangle<Look>> {
+  spec scene = Scene { rules, cells, layout: palette.layout }
+  spec is_ready = scene.is_valid() and every point: Point {
+    if cells.region.has(point) { palette.shows(point, cells.item(point)) }
+  }
+
+  claim if is_ready { is_skin(result, rules, cells) }
+
+  prove if is_ready { is_of(palette, scene) }
   palette.prefetch()
-  count = palette.kinds.size
   looks = looks_of(rules, palette)
   groups = groups_of(rules, palette, looks)
-  if groups.is_empty() { return [] }
+  if groups.is_empty() {
+    prove every side: Side, word: Int, bit: Bit {
+      not (is_ready and scene.exposes(side, word, bit))
+    } by {
+      face_has_a_group(scene, palette, groups, side, word, bit)
+    }
+
+    proof no_faces_need_no_rectangles(scene)
+    return []
+  }
 
   layout = palette.layout
   casters = palette.kinds_where(rules.casts_shade)
   shadows = Shadows(layout, palette.select(casters))
-  var exposer = Exposer { interior: layout.interior(), casters, caster_views: shadows.casters }
+  prove if is_ready { scene.has_shadows(shadows) }
+  var exposer = Exposer(palette, casters, shadows.casters)
 
   // A palette of one kind has no planes, and its code is 0.
   blank: List<Mask> = if palette.planes.is_empty() { [Mask(layout)] } else { [] }
   codes = Codes(layout, if blank.is_empty() { palette.planes } else { blank })
-  mesh(
-    layout,
-    shadows,
-    (side, edit exposed) => exposer.expose(palette, groups, side, edit exposed),
-    (side, blocks, edit faces) => {
-      keep_alike(edit faces, layout, codes, looks.chunk(Int(side), count), side, blocks)
-    },
-    (side, word, bit, _) => looks[Int(side) * count + codes.at(word, bit)]
-      else panic("an exposed face has a look"),
-  )
+  prove every word: Int, bit: Int {
+    if layout.touches(word, bit) { codes.code(word, bit) == palette.code_at(word, bit) }
+  }
+
+  count = palette.kinds.size
+  proof looks_are_found(scene, palette, looks, codes)
+
+  goal: ProofOnly<Scene<Cell, Look>> = proof_only(scene)
+  var faces = Faces(layout), occupied = Occupied(layout), pieces = Pieces.new(goal)
+  for at, side in Side.all {
+    invariant if is_ready {
+      exposer.is_for(palette) and faces.has_none_past(layout.word_count) and pieces.cover(scene, at)
+    }
+
+    exposer.expose(palette, groups, side, edit faces.pending, goal)
+    join_exposed(edit faces, edit occupied, shadows, side, goal)
+    keep_alike(edit faces, layout, codes, looks, count, side, occupied.blocks(), goal)
+    pieces.add(edit faces, occupied, layout, side, goal)
+  }
+
+  pieces.rectangles(shadows, :by_kind(looks, count, codes), goal)
 }
 
 // For each side in turn, each kind's look. The rules aren't asked about a kind that has only been
@@ -51,10 +82,21 @@ fn looks_of<Cell: Owned + Copy + Equal, Look: Owned + Copy + Equal>(
   rules: Rules<Cell, Look>,
   palette: Palette<Cell>,
 ) -> List<Look?> {
+  claim has_looks(result, rules, palette)
+
   var looks = List<Look?>()
   looks.reserve_exact(Side.all.size * palette.kinds.size)
-  for side in Side.all {
+  for at, side in Side.all {
+    invariant looks.size == at * palette.kinds.size
+    invariant every done: Side {
+      Int(done) >= at or has_side_looks(looks, rules, palette, done, palette.kinds.size)
+    }
+
+    spec earlier = looks
     for code, kind in palette.kinds {
+      invariant looks.size == earlier.size + code and earlier.is_prefix_of(looks)
+      invariant has_side_looks(looks, rules, palette, side, code)
+
       looks.push(if (palette.inside >> code) & 1 == 1 { rules.look(kind, side) } else { none })
     }
   }
@@ -62,124 +104,139 @@ fn looks_of<Cell: Owned + Copy + Equal, Look: Owned + Copy + Equal>(
   looks
 }
 
-// Leaves out the kinds that every neighbor hides.
-fn groups_of<Cell: Owned + Copy + Equal, Look: Owned + Copy + Equal>(
-  rules: Rules<Cell, Look>,
+proof fn looks_are_found<Cell: Owned + Copy + Equal, Look: Owned + Copy + Equal>(
+  scene: Scene<Cell, Look>,
   palette: Palette<Cell>,
   looks: [Look?],
-) -> List<Group> {
-  var groups = List<Group>()
-  for side in Side.all {
-    first = groups.size
-    for code, kind in palette.kinds {
-      if looks[Int(side) * palette.kinds.size + code] is none { continue }
-
-      hidden_by = palette.kinds_where(neighbor => rules.hides(neighbor, kind, side))
-      if edit groups[first..].first_where(other => other.hidden_by == hidden_by) is some(group) {
-        group.members |= u32(1) << code
-      } else if hidden_by != palette.all() {
-        groups.push(Group { side, members: u32(1) << code, hidden_by })
-      }
-    }
-  }
-
-  groups
-}
-
-// Finds the groups' exposed faces. They mostly ask for the same few sets of kinds, so it keeps
-// those that it has selected. In many games, the kinds that cast shade are the only set that's
-// needed.
-type Exposer {
-  interior: List<u32>,
-  casters: Kinds,
-  caster_views: read Views,
-  selected: List<Kinds> = [],
-  views: List<Views> = [],
-}
-
-// Arbitrary rules can ask for hundreds of sets, so they're forgotten once there are more than this.
-const most_selected = 8
-
-fn Exposer.expose<Cell: Owned + Copy + Equal>(
-  edit self,
-  palette: Palette<Cell>,
-  groups: [Group],
-  side: Side,
-  edit exposed: [u32],
+  codes: Codes,
 ) {
-  var is_first = true
-  for group in groups {
-    if group.side != side { continue }
-    if @selected.size > most_selected { (@selected, @views) = ([], []) }
-
-    members = if group.members == @casters & palette.inside { @casters } else { group.members }
-    @select(palette, members)
-    @select(palette, group.hidden_by)
-    hiders = @views_of(group.hidden_by).toward(side)
-    add_exposed(edit exposed, is_first, @interior, @views_of(members).own(), hiders)
-    is_first = false
-  }
-
-  if is_first { exposed.fill(0) }
-}
-
-fn Exposer.select<Cell: Owned + Copy + Equal>(edit self, palette: Palette<Cell>, kinds: Kinds) {
-  if kinds == @casters or @selected.has(kinds) { return }
-  @selected.push(kinds)
-  @views.push(Views(palette.layout, palette.select(kinds)))
-}
-
-fn Exposer.views_of(self, kinds: Kinds) -> read Views {
-  if kinds == @casters { return @caster_views }
-  @views[@selected.find(kinds) else panic("these kinds were selected")]
-}
-
-// The first group of a side overwrites what `exposed` had.
-simd fn add_exposed(
-  edit exposed: [u32],
-  is_first: Bool,
-  interior: [u32],
-  members: [u32],
-  hiders: [u32],
-) {
-  require interior.size == exposed.size, members.size == exposed.size, hiders.size == exposed.size
-
-  kept = if is_first { 0 } else { u32.max_value() }
-  for number in 0..exposed.size / block_words {
-    at = number * block_words
-    (earlier, inside) = (block_at(exposed, at), block_at(interior, at))
-    (drawn, hidden) = (block_at(members, at), block_at(hiders, at))
-    for k in 0..block_words {
-      exposed[at + k] = (earlier[k] & kept) | (inside[k] & drawn[k] & ~hidden[k])
-    }
+  claim if is_of(palette, scene)
+      and has_looks(looks, scene.rules, palette)
+      and codes.layout == palette.layout
+      and every word: Int, bit: Int {
+        if palette.layout.touches(word, bit) { codes.code(word, bit) == palette.code_at(word, bit) }
+      } {
+    are_looks(looks, palette.kinds.size, codes, scene)
   }
 }
 
 // Cells of one kind look alike, so this only compares looks where the kind changes. It also does at
 // the end of a word, which `differences` can't see past.
-simd fn keep_alike<Look: Owned + Equal>(
+simd fn keep_alike<Cell: Owned + Copy + Equal, Look: Owned + Copy + Equal>(
   edit faces: Faces,
   layout: Layout,
   codes: Codes,
-  looks: [Look?],
+  all_looks: [Look?],
+  count: Size,
   side: Side,
   blocks: [Size],
+  scene: ProofOnly<Scene<Cell, Look>>,
 ) {
+  spec job = Job { layout, side, faces: old faces }
+  spec is_ready = scene.has_job(job, false)
+    and lists_blocks(blocks, (old faces).pending)
+    and are_looks(all_looks, count, codes, scene)
+
+  claim faces.pending == old faces.pending
+  claim if is_ready { scene.keeps_alike(job, faces) }
+
+  looks = all_looks[Int(side) * count..][..count]
+  prove every word: Int, bit: Bit {
+    if is_ready and job.has(word, bit) {
+      look_by_code(looks, codes, word, bit) == scene.look(side, word, bit)
+        and is_in_blocks(word, blocks)
+    }
+  }
+
   // A look such as NaN doesn't even match itself.
   always = if looks.any(look => look != look) { u32.max_value() } else { 0 }
   (along, across) = side.growth_directions()
-  step: Size = layout.step(across)
-  for start in blocks {
-    keep_in_block(edit faces.joins_across, codes, looks, always, start, step, 0)
-    if along == :plus_x {
-      keep_in_block(edit faces.joins_along, codes, looks, always | (1 << 31), start, 0, 1)
-    } else {
-      keep_in_block(edit faces.joins_along, codes, looks, always, start, layout.y_step, 0)
+  keep_in_blocks(edit faces.joins_across, codes, looks, always, blocks, layout.step(across), 0)
+  prove every word: Int, bit: Bit {
+    if is_ready and job.has(word, bit) {
+      is_set(faces.joins_across, word, bit)
+        == (job.joins_across(word, bit)
+          and scene.look(side, word, bit) == scene.look(side, word + job.step(), bit))
+    }
+  }
+
+  if along == :plus_x {
+    keep_in_blocks(edit faces.joins_along, codes, looks, always | (1 << 31), blocks, 0, 1)
+  } else {
+    keep_in_blocks(edit faces.joins_along, codes, looks, always, blocks, layout.y_step, 0)
+  }
+
+  prove every word: Int, bit: Bit {
+    if is_ready and job.has(word, bit) {
+      is_set(faces.joins_along, word, bit)
+        == (job.joins_along(word, bit)
+          and scene.look(side, word, bit)
+            == scene.look(side, job.next_word(word, bit), job.next_bit(bit)))
     }
   }
 }
 
-inline fn keep_in_block<Look: Owned + Equal>(
+spec fn look_by_code<Look: Owned + Copy + Equal>(
+  looks: [Look?],
+  codes: Codes,
+  word: Int,
+  bit: Int,
+) -> Look? {
+  if codes.code(word, bit) < looks.size { looks[codes.code(word, bit)] } else { none }
+}
+
+// Whether a cell has the look of the one that's `step` words and `shift` bits further on.
+spec fn is_alike<Look: Owned + Copy + Equal>(
+  looks: [Look?],
+  codes: Codes,
+  word: Int,
+  bit: Int,
+  step: Int,
+  shift: Int,
+) -> Bool {
+  (next_word, next_bit) = if bit + shift < 32 {
+    (word + step, bit + shift)
+  } else {
+    (word + step + 1, bit + shift - 32)
+  }
+
+  look_by_code(looks, codes, word, bit) == look_by_code(looks, codes, next_word, next_bit)
+}
+
+inline fn keep_in_blocks<Look: Owned + Copy + Equal>(
+  edit joins: [u32],
+  codes: Codes,
+  looks: [Look?],
+  always: u32,
+  blocks: [Size],
+  step: Size,
+  shift: Bit,
+) {
+  spec is_ready = shift == 0 or (shift == 1 and has_bit32(always, 31))
+
+  claim every word: Int, bit: Bit {
+    if is_ready {
+      is_set(joins, word, bit)
+        == (is_set(old joins, word, bit)
+          and (not is_in_blocks(word, blocks) or is_alike(looks, codes, word, bit, step, shift)))
+    }
+  }
+
+  for at, start in blocks {
+    invariant every word: Int, bit: Bit {
+      if is_ready {
+        is_set(joins, word, bit)
+          == (is_set(old joins, word, bit)
+            and (not is_in_blocks(word, blocks[..at])
+              or is_alike(looks, codes, word, bit, step, shift)))
+      }
+    }
+
+    keep_in_block(edit joins, codes, looks, always, start, step, shift)
+  }
+}
+
+inline fn keep_in_block<Look: Owned + Copy + Equal>(
   edit joins: [u32],
   codes: Codes,
   looks: [Look?],
@@ -188,12 +245,93 @@ inline fn keep_in_block<Look: Owned + Equal>(
   step: Size,
   shift: Bit,
 ) {
-  var unsure = codes.differences(start, step, shift)
-  joined = block_at(joins, start)
-  for k in 0..block_words { unsure[k] = (unsure[k] | always) & joined[k] }
-  each_bit(masks.bitmask_x16(k => unsure[k] != 0), k => each_bit(unsure[k], bit => {
-    word = start + k
+  spec is_ready = shift == 0 or (shift == 1 and has_bit32(always, 31))
+
+  claim every word: Int, bit: Bit {
+    if is_ready {
+      is_set(joins, word, bit)
+        == (is_set(old joins, word, bit)
+          and (not (start <= word < start + block_words)
+            or is_alike(looks, codes, word, bit, step, shift)))
+    }
+  }
+
+  differences = codes.differences(start, step, shift)
+  var unsure = block_at(joins, start)
+  for k in 0..block_words {
+    invariant every at in 0..block_words {
+      unsure[at]
+        == if at < k { joins[start + at] & (differences[at] | always) } else { joins[start + at] }
+    }
+
+    unsure[k] &= differences[k] | always
+  }
+
+  prove every word in start..start + block_words {
+    every bit: Bit {
+      if is_ready and is_set(joins, word, bit) {
+        has_bit32(unsure[word - start], bit) or is_alike(looks, codes, word, bit, step, shift)
+      }
+    }
+  }
+
+  var left = occupied_words(unsure)
+  while left != 0 {
+    invariant every k: Bit {
+      if has_bit32(left, k) { k < block_words }
+    }
+
+    invariant every word: Int, bit: Bit {
+      if is_ready {
+        is_set(joins, word, bit)
+          == (is_set(old joins, word, bit)
+            and (not (start <= word < start + block_words)
+              or has_bit32(left, word - start)
+              or is_alike(looks, codes, word, bit, step, shift)))
+      }
+    }
+
+    decreases left
+
+    k = take_lowest(edit left)
+    joins[start + k] &= ~unlike_bits(unsure[k], codes, looks, start + k, step, shift)
+  }
+}
+
+inline fn unlike_bits<Look: Owned + Copy + Equal>(
+  bits: u32,
+  codes: Codes,
+  looks: [Look?],
+  word: Size,
+  step: Size,
+  shift: Bit,
+) -> u32 {
+  claim every bit: Bit {
+    has_bit32(result, bit)
+      == (has_bit32(bits, bit) and not is_alike(looks, codes, word, bit, step, shift))
+  }
+
+  var left = bits, unlike: u32 = 0
+  while left != 0 {
+    invariant every bit: Bit {
+      if has_bit32(left, bit) { has_bit32(bits, bit) }
+    }
+
+    invariant every bit: Bit {
+      has_bit32(unlike, bit)
+        == (has_bit32(bits, bit)
+          and not has_bit32(left, bit)
+          and not is_alike(looks, codes, word, bit, step, shift))
+    }
+
+    decreases left
+
+    bit = take_lowest(edit left)
     next = codes.at(word + step + (bit + shift) / 32, (bit + shift) % 32)
-    joins[word] ^= u32(Int(looks[codes.at(word, bit)] != looks[next])) << bit
-  }))
+    is_unlike = looks[codes.at(word, bit)] != looks[next]
+    prove is_unlike != is_alike(looks, codes, word, bit, step, shift)
+    unlike |= u32(Int(is_unlike)) << bit
+  }
+
+  unlike
 }

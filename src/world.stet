@@ -2,15 +2,15 @@
 
 import ./chunks { ChunkId, ChunkSize }
 import ./layout { is_tiny }
-import ./meaning { is_skin }
+import ./meaning { exposes, is_part, is_skin, part_has_the_skin, there_is_one_skin }
 import ./palette { Palette }
 import ./palette_skin { palette_skin }
 import ./plain/mesher { plain_skin_of }
 import ./rectangle { Rectangle }
 import ./rules { Rules }
 import ./scan { drawn_part, skin_of }
-import ./space { Point, Region }
-import ./volume { Volume, cell_count, same_cells_are_one_volume }
+import ./space { Point, Region, Side }
+import ./volume { Volume, cell_count, exact_count, same_cells_are_one_volume, volume_of }
 
 // This far from the origin, the corners of the largest chunks still fit in an Int.
 const farthest_chunk = 1 << 46
@@ -89,19 +89,90 @@ pub fn World.skin<Cell: Owned + Copy + Equal, Look: Owned + Copy + Equal>(
   id: ChunkId,
   rules: Rules<Cell, Look>,
 ) -> List<Rectangle<Look>> {
-  tested claim identical(result, plain_skin(self, id, rules))
+  claim is_skin_of(result, self, id, rules)
 
-  if @palettes.get(id) is some(palette) { return palette_skin(rules, palette) }
+  if @palettes.get(id) is some(palette) {
+    return palette_skin(rules, palette, proof_only(@cells_around(id)))
+  }
 
   region = drawn_part(rules, @chunks.get(id) else return [])
+  prove every point: Point, side: Side {
+    if exposes(rules, @cells_around(id), point, side) { region.has(point) }
+  }
+
   if region.is_empty() { return [] }
 
-  var cells = Volume.filled(region.with_border(), @background)
-  for nearby in @chunk_size.chunks_in(cells.region) {
+  cells = @cells_in(region.with_border())
+  prove is_part(cells, @cells_around(id))
+  rectangles = skin_of(rules, region, cells)
+  proof part_has_the_skin(rectangles, rules, cells, @cells_around(id))
+  rectangles
+}
+
+pub spec fn is_skin_of<Cell: Owned + Copy + Equal, Look: Owned + Copy + Equal>(
+  rectangles: [Rectangle<Look>],
+  world: World<Cell>,
+  id: ChunkId,
+  rules: Rules<Cell, Look>,
+) -> Bool {
+  if world.has_chunk(id) {
+    is_skin(rectangles, rules, world.cells_around(id))
+  } else {
+    rectangles.is_empty()
+  }
+}
+
+// A stored chunk's cells and their border, for claims.
+internal spec fn World.cells_around(self, id: ChunkId) -> Volume<Cell> {
+  opaque
+
+  require @has_chunk(id)
+  claim result.region == @chunks[id].region.with_border()
+  claim every point: Point { result.region.has(point) == @chunk_size.touches(id, point) }
+  claim every point: Point {
+    result.region.surrounds(point) == (@chunk_size.chunk_of(point) == id)
+  }
+
+  claim every point: Point {
+    if result.region.has(point) { result.item(point) == @cell_at(point) }
+  }
+
+  proof chunk_has_room(@chunk_size, id, @chunks[id].region)
+
+  volume_of(@chunks[id].region.with_border(), point => @cell_at(point))
+}
+
+proof fn chunk_has_room(size: ChunkSize, id: ChunkId, region: Region) {
+  require is_in_range(id), size.is_region_of(id, region)
+  claim min(region.low.x, min(region.low.y, region.low.z)) > Int.min_value()
+    and max(region.high.x, max(region.high.y, region.high.z)) < Int.max_value()
+  claim exact_count(region.with_border()) <= 1 << 48
+
+  prove (size.z + 2) * (size.y + 2) <= 1 << 32
+  prove (size.z + 2) * (size.y + 2) * (size.x + 2) <= 1 << 48
+}
+
+// Copies any box of cells.
+fn World.cells_in(self, region: Region) -> Volume<Cell> {
+  claim result.region == region
+  claim every point: Point {
+    if region.has(point) { result.item(point) == @cell_at(point) }
+  }
+
+  ids = @chunk_size.chunks_in(region)
+  var cells = Volume.filled(region, @background)
+  for at, nearby in ids {
+    invariant every point: Point {
+      if region.has(point) {
+        cells.item(point)
+          == if ids[..at].has(@chunk_size.chunk_of(point)) { @cell_at(point) } else { @background }
+      }
+    }
+
     if @chunks.get(nearby) is some(chunk) { cells.paste_quickly(chunk) }
   }
 
-  skin_of(rules, region, cells)
+  cells
 }
 
 // What `skin` returns, from the plain mesher.
@@ -110,28 +181,17 @@ pub fn plain_skin<Cell: Owned + Copy + Equal, Look: Owned + Copy + Equal>(
   id: ChunkId,
   rules: Rules<Cell, Look>,
 ) -> List<Rectangle<Look>> {
-  claim if world.has_chunk(id) {
-    world.surroundings(id) returns _ and is_skin(result, rules, world.surroundings(id))
-  } else {
-    result.is_empty()
-  }
-
-  // Nothing else in the world affects it.
-  claim if world.has_chunk(id) {
-    result == plain_skin_of(rules, world.chunk_size.region_of(id), world.surroundings(id))
-  }
+  claim is_skin_of(result, world, id, rules)
 
   if not world.has_chunk(id) { return [] }
-  plain_skin_of(rules, world.chunk_size.region_of(id), world.surroundings(id))
+  cells = world.surroundings(id)
+  proof same_cells_are_one_volume(cells, world.cells_around(id))
+  plain_skin_of(rules, world.chunk_size.region_of(id), cells)
 }
 
 // Copies a chunk's cells and their border.
 fn World.surroundings(self, id: ChunkId) -> Volume<Cell> {
-  claim every point: Point { result.region.has(point) == @chunk_size.touches(id, point) }
-  claim every point: Point {
-    result.region.surrounds(point) == (@chunk_size.chunk_of(point) == id)
-  }
-
+  claim result.region == @chunk_size.region_of(id).with_border()
   claim every point: Point {
     if result.region.has(point) { result.item(point) == @cell_at(point) }
   }
@@ -162,19 +222,22 @@ pub spec fn World.is_stale(self, before: World<Cell>, id: ChunkId) -> Bool {
     })
 }
 
+// A skin depends only on the cells in and around its chunk, and not on how the world came by them.
 pub proof fn only_stale_skins_change<Cell: Owned + Copy + Equal, Look: Owned + Copy + Equal>(
   before: World<Cell>,
+  kept: [Rectangle<Look>],
   after: World<Cell>,
+  rebuilt: [Rectangle<Look>],
   id: ChunkId,
   rules: Rules<Cell, Look>,
 ) {
   require after.chunk_size == before.chunk_size
-  require plain_skin(before, id, rules) returns _, plain_skin(after, id, rules) returns _
-  claim after.is_stale(before, id) or plain_skin(after, id, rules) == plain_skin(before, id, rules)
+  require is_skin_of(kept, before, id, rules), is_skin_of(rebuilt, after, id, rules)
+  claim after.is_stale(before, id) or kept == rebuilt
 
   if after.is_stale(before, id) or not after.has_chunk(id) { return }
-  (a, b) = (before.surroundings(id), after.surroundings(id))
-  same_cells_are_one_volume(a, b)
+  same_cells_are_one_volume(before.cells_around(id), after.cells_around(id))
+  there_is_one_skin(kept, rebuilt, rules, after.cells_around(id))
 }
 
 // Adds or replaces a chunk. Its cells are in the order of Region.map, with x changing fastest.

@@ -1,6 +1,7 @@
 // Plays generated edits on a World and on a plain map of cells, and rebuilds skins as a game would.
 
 import skins { ChunkId, ChunkSize, Point, Rectangle, Region, World }
+import ../src/world { plain_skin }
 import ./model { Block, block_rules, cells_of, expect_skin }
 
 // These ranges are small, so that edits often overlap and cross borders.
@@ -96,7 +97,11 @@ test "rebuilding the named chunks is the same as rebuilding all" (
     expect Set.of(named) == touched_chunks(before, plain) and Set.of(named).size == named.size
     expect Set.of(world.chunk_ids()) == plain.chunk_ids()
 
-    for id in named { skins[id] = world.skin(id, block_rules()) }
+    for id in named {
+      skins[id] = world.skin(id, block_rules())
+      expect skins[id] == plain_skin(world, id, block_rules())
+    }
+
     for id, skin in skins { expect skin == world.skin(id, block_rules()) }
   }
 

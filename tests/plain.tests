@@ -1,7 +1,7 @@
 // Compares the package's skins with the plain mesher's, rectangle for rectangle.
 
 import random
-import skins { ChunkId, ChunkSize, Point, Region, Rules, Side, World }
+import skins { ChunkId, ChunkSize, Point, Rectangle, Region, Rules, Side, World }
 import ../src/world { plain_skin }
 
 // The answer to some question, from 0 up to `choices`, which is always the same for one seed.
@@ -141,4 +141,43 @@ test "a beam is cut where its look changes, even between two words" {
   )
   tops = world.skin(ChunkId(0, 0, 0), rules).filter(rectangle => rectangle.side == :plus_y)
   expect tops.map(rectangle => rectangle.cells.low.x) == [0, cut]
+}
+
+fn float_look(value: F64, _side: Side) -> F64? {
+  if value == 0.0 { none } else if value == 3.0 { 0.0 / 0.0 } else { value }
+}
+
+fn float_hides(neighbor: F64, _value: F64, _side: Side) -> Bool { is_heavy(neighbor) }
+
+fn is_heavy(value: F64) -> Bool { not (value < 2.0) }
+
+// The proofs don't cover cells or looks that aren't equal to themselves. Nor can `==` compare the
+// rectangles that have such looks.
+test "worlds with NaN cells and looks have the plain mesher's skins" (seed: u32) {
+  var rng = random.new(seed)
+  rules = Rules { look: float_look, hides: float_hides, casts_shade: is_heavy }
+  values = [0.0, -0.0, 1.0, 2.0, 3.0, 0.0 / 0.0]
+  size = ChunkSize([4, 33][seed % 2], 4, 4)
+  around = size.region_of(ChunkId(0, 0, 0)).with_border()
+  var world = World(size, values[rng.below(6)])
+  for _ in 0..6 {
+    _ = world.fill(
+      Region.between(any_cell_of(around, edit rng), any_cell_of(around, edit rng)),
+      values[rng.below(6)],
+    )
+    id = rng.choice(world.chunk_ids()) else continue
+    expected = plain_skin(world, id, rules).map(with_look_as_bits)
+    expect world.skin(id, rules).map(with_look_as_bits) == expected
+    expect rules.skin(size.region_of(id), cell => world.get(cell)).map(with_look_as_bits)
+      == expected
+  }
+}
+
+fn with_look_as_bits(rectangle: Rectangle<F64>) -> Rectangle<u64> {
+  Rectangle {
+    side: rectangle.side,
+    cells: rectangle.cells,
+    look: rectangle.look.bits(),
+    shading: rectangle.shading,
+  }
 }

@@ -1,0 +1,463 @@
+// Finds a palette's exposed faces, for whole groups of kinds at once.
+
+import ./layout { Bit, block_at, block_words, is_set, step_back }
+import ./mask { Views }
+import ./palette { Code, Kinds, Palette }
+import ./rules { Rules }
+import ./scene { Scene }
+import ./space { Side }
+
+// Some kinds that have a look on a side, and are hidden there by the same kinds.
+pub data Group { side: Side, members: Kinds, hidden_by: Kinds }
+
+pub spec fn is_of<Cell: Owned + Copy + Equal, Look: Owned + Copy + Equal>(
+  palette: Palette<Cell>,
+  scene: Scene<Cell, Look>,
+) -> Bool {
+  opaque
+
+  claim if result { scene.is_valid() and scene.layout == palette.layout }
+
+  scene.is_valid() and scene.layout == palette.layout and every word: Int, bit: Int {
+    if palette.layout.touches(word, bit) { palette.holds(word, bit, scene.cell(word, bit)) }
+  }
+}
+
+// A kind's look, if it has been inside the chunk.
+spec fn look_of<Cell: Owned + Copy + Equal, Look: Owned + Copy + Equal>(
+  rules: Rules<Cell, Look>,
+  palette: Palette<Cell>,
+  code: Int,
+  side: Side,
+) -> Look? {
+  if 0 <= code < palette.kinds.size and has_bit32(palette.inside, code) {
+    rules.look(palette.kinds[code], side)
+  } else {
+    none
+  }
+}
+
+// Whether a list has, for each side in turn, each kind's look.
+pub spec fn has_looks<Cell: Owned + Copy + Equal, Look: Owned + Copy + Equal>(
+  looks: [Look?],
+  rules: Rules<Cell, Look>,
+  palette: Palette<Cell>,
+) -> Bool {
+  every side: Side {
+    has_side_looks(looks, rules, palette, side, palette.kinds.size)
+  }
+}
+
+pub spec fn has_side_looks<Cell: Owned + Copy + Equal, Look: Owned + Copy + Equal>(
+  looks: [Look?],
+  rules: Rules<Cell, Look>,
+  palette: Palette<Cell>,
+  side: Side,
+  count: Int,
+) -> Bool {
+  first = Int(side) * palette.kinds.size
+  0 <= first
+    and first + count <= looks.size
+    and every code in 0..count { looks[first + code] == look_of(rules, palette, code, side) }
+}
+
+spec fn is_hidden<Cell: Owned + Copy + Equal, Look: Owned + Copy + Equal>(
+  rules: Rules<Cell, Look>,
+  palette: Palette<Cell>,
+  neighbor: Int,
+  code: Int,
+  side: Side,
+) -> Bool {
+  0 <= neighbor < palette.kinds.size
+    and 0 <= code < palette.kinds.size
+    and rules.hides(palette.kinds[neighbor], palette.kinds[code], side)
+}
+
+spec fn is_group<Cell: Owned + Copy + Equal, Look: Owned + Copy + Equal>(
+  group: Group,
+  rules: Rules<Cell, Look>,
+  palette: Palette<Cell>,
+) -> Bool {
+  opaque
+  every code: Code {
+    if has_bit32(group.members, code) {
+      look_of(rules, palette, code, group.side) is not none and every neighbor: Code {
+        has_bit32(group.hidden_by, neighbor)
+          == is_hidden(rules, palette, neighbor, code, group.side)
+      }
+    }
+  }
+}
+
+spec fn has_member(groups: [Group], code: Int, side: Side) -> Bool {
+  any group in groups { group.side == side and has_bit32(group.members, code) }
+}
+
+spec fn is_never_seen<Cell: Owned + Copy + Equal, Look: Owned + Copy + Equal>(
+  rules: Rules<Cell, Look>,
+  palette: Palette<Cell>,
+  code: Int,
+  side: Side,
+) -> Bool {
+  opaque
+  look_of(rules, palette, code, side) is none
+    or every neighbor in 0..palette.kinds.size { is_hidden(rules, palette, neighbor, code, side) }
+}
+
+// Whether some groups have each kind that could be seen, up to a side's number and a code.
+spec fn are_groups_to<Cell: Owned + Copy + Equal, Look: Owned + Copy + Equal>(
+  groups: [Group],
+  rules: Rules<Cell, Look>,
+  palette: Palette<Cell>,
+  sides: Int,
+  codes: Int,
+) -> Bool {
+  (every group in groups { is_group(group, rules, palette) }) and every side: Side, code: Code {
+    if code < palette.kinds.size and (Int(side) < sides or (Int(side) == sides and code < codes)) {
+      is_never_seen(rules, palette, code, side) or has_member(groups, code, side)
+    }
+  }
+}
+
+pub spec fn are_groups<Cell: Owned + Copy + Equal, Look: Owned + Copy + Equal>(
+  groups: [Group],
+  rules: Rules<Cell, Look>,
+  palette: Palette<Cell>,
+) -> Bool {
+  opaque
+  are_groups_to(groups, rules, palette, 6, 0)
+}
+
+// Leaves out the kinds that every neighbor hides.
+pub fn groups_of<Cell: Owned + Copy + Equal, Look: Owned + Copy + Equal>(
+  rules: Rules<Cell, Look>,
+  palette: Palette<Cell>,
+  looks: [Look?],
+) -> List<Group> {
+  spec is_ready = has_looks(looks, rules, palette)
+
+  claim if is_ready { are_groups(result, rules, palette) }
+
+  var groups = List<Group>()
+  for at, side in Side.all {
+    invariant if is_ready { are_groups_to(groups, rules, palette, at, 0) }
+
+    first = groups.size
+    for code, kind in palette.kinds {
+      invariant if is_ready { are_groups_to(groups, rules, palette, at, code) }
+
+      prove if is_ready {
+        looks[at * palette.kinds.size + code] == look_of(rules, palette, code, side)
+      }
+
+      if looks[at * palette.kinds.size + code] is none { continue }
+
+      hidden_by = palette.kinds_where(neighbor => rules.hides(neighbor, kind, side))
+      prove every neighbor: Code {
+        has_bit32(hidden_by, neighbor) == is_hidden(rules, palette, neighbor, code, side)
+      }
+
+      if hidden_by == palette.all() {
+        prove is_never_seen(rules, palette, code, side)
+        continue
+      }
+
+      alone = Group { side, members: u32(1) << code, hidden_by }
+      prove has_bit32(alone.members, code) and if is_ready { is_group(alone, rules, palette) }
+      add_group(edit groups, first, alone, rules, palette)
+    }
+  }
+
+  groups
+}
+
+// Adds its members to a group from `first` on that's hidden alike, if there is one.
+inline fn add_group<Cell: Owned + Copy + Equal, Look: Owned + Copy + Equal>(
+  edit groups: List<Group>,
+  first: Size,
+  added: Group,
+  rules: Rules<Cell, Look>,
+  palette: Palette<Cell>,
+) {
+  claim if is_group(added, rules, palette)
+      and every group in old groups { is_group(group, rules, palette) } {
+    every group in groups { is_group(group, rules, palette) }
+  }
+
+  claim every side: Side, code: Code {
+    if has_member(old groups, code, side)
+        or (side == added.side and has_bit32(added.members, code)) {
+      has_member(groups, code, side)
+    }
+  }
+
+  found = groups[first..].find_where(
+    other => other.side == added.side and other.hidden_by == added.hidden_by
+  )
+  if found is some(at) { groups[first + at].members |= added.members } else { groups.push(added) }
+  spec place = if found is some(at) { first + at } else { groups.size - 1 }
+  prove every code: Code {
+    if has_bit32(added.members, code) {
+      groups[place].side == added.side and has_bit32(groups[place].members, code)
+    }
+  }
+
+  prove every at in 0..old groups.size {
+    groups[at].side == (old groups)[at].side and every code: Code {
+      if has_bit32((old groups)[at].members, code) { has_bit32(groups[at].members, code) }
+    }
+  }
+}
+
+pub proof fn face_has_a_group<Cell: Owned + Copy + Equal, Look: Owned + Copy + Equal>(
+  scene: Scene<Cell, Look>,
+  palette: Palette<Cell>,
+  groups: [Group],
+  side: Side,
+  word: Int,
+  bit: Int,
+) {
+  claim if is_of(palette, scene)
+      and are_groups(groups, scene.rules, palette)
+      and scene.exposes(side, word, bit) {
+    has_member(groups, palette.code_at(word, bit), side)
+  }
+
+  if not (is_of(palette, scene) and scene.exposes(side, word, bit)) { return }
+  codes_decide(scene, palette, side, word, bit)
+  prove not is_never_seen(scene.rules, palette, palette.code_at(word, bit), side)
+}
+
+proof fn codes_decide<Cell: Owned + Copy + Equal, Look: Owned + Copy + Equal>(
+  scene: Scene<Cell, Look>,
+  palette: Palette<Cell>,
+  side: Side,
+  word: Int,
+  bit: Int,
+) {
+  spec (next_word, next_bit) = (word + palette.layout.step(side), bit + side.dx)
+  spec (code, neighbor) = (palette.code_at(word, bit), palette.code_at(next_word, next_bit))
+
+  require is_of(palette, scene), palette.layout.has(word, bit)
+
+  claim palette.layout.touches(next_word, next_bit)
+    and max(code, neighbor) < palette.kinds.size
+    and has_bit32(palette.inside, code)
+  claim scene.exposes(side, word, bit)
+    == (look_of(scene.rules, palette, code, side) is not none
+      and not is_hidden(scene.rules, palette, neighbor, code, side))
+
+  step_back(palette.layout, word)
+  prove palette.layout.touches(next_word, next_bit) by { cases side }
+  prove palette.holds(word, bit, scene.cell(word, bit))
+    and palette.holds(next_word, next_bit, scene.cell(next_word, next_bit))
+}
+
+// Finds the groups' exposed faces. They mostly ask for the same few sets of kinds, so it keeps
+// those that it has selected. In many games, the kinds that cast shade are the only set that's
+// needed.
+pub type Exposer {
+  interior: List<u32>,
+  casters: Kinds,
+  caster_views: read Views,
+  selected: List<Kinds> = [],
+  views: List<Views> = [],
+}
+
+// Arbitrary rules can ask for hundreds of sets, so they're forgotten once there are more than this.
+const most_selected = 8
+
+spec fn are_views_of<Cell: Owned + Copy + Equal>(
+  views: Views,
+  palette: Palette<Cell>,
+  kinds: Kinds,
+) -> Bool {
+  opaque
+  views.layout == palette.layout and palette.selects(views.mask, kinds)
+}
+
+pub spec fn Exposer.is_for<Cell: Owned + Copy + Equal>(self, palette: Palette<Cell>) -> Bool {
+  opaque
+  (every word: Int, bit: Bit {
+    is_set(@interior, word, bit) == palette.layout.has(word, bit)
+  })
+    and are_views_of(@caster_views, palette, @casters)
+    and @selected.size == @views.size
+    and every at in 0..@views.size { are_views_of(@views[at], palette, @selected[at]) }
+}
+
+pub fn Exposer.new<Cell: Owned + Copy + Equal>(
+  palette: Palette<Cell>,
+  casters: Kinds,
+  caster_views: Views,
+) -> Exposer {
+  claim if caster_views.layout == palette.layout and palette.selects(caster_views.mask, casters) {
+    result.is_for(palette)
+  }
+
+  Exposer { interior: palette.layout.interior(), casters, caster_views }
+}
+
+// Writes the bits of a side's exposed faces, over those of the last side.
+pub fn Exposer.expose<Cell: Owned + Copy + Equal, Look: Owned + Copy + Equal>(
+  edit self,
+  palette: Palette<Cell>,
+  groups: [Group],
+  side: Side,
+  edit pending: [u32],
+  scene: ProofOnly<Scene<Cell, Look>>,
+) {
+  spec is_ready = (old self).is_for(palette)
+    and is_of(palette, scene)
+    and are_groups(groups, scene.rules, palette)
+    and every word: Int, bit: Bit {
+      if is_set(old pending, word, bit) { word < palette.layout.word_count }
+    }
+
+  claim if is_ready { @is_for(palette) and scene.has_faces(pending, side) }
+
+  count = palette.layout.word_count
+  var is_first = true
+  for at, group in groups {
+    invariant if is_ready { @is_for(palette) }
+    invariant every word in count..pending.size { pending[word] == (old pending)[word] }
+    invariant is_first == every done in groups[..at] { done.side != side }
+    invariant every word in 0..count {
+      every bit: Bit {
+        if is_ready and not is_first {
+          is_set(pending, word, bit)
+            == (scene.exposes(side, word, bit)
+              and has_member(groups[..at], palette.code_at(word, bit), side))
+        }
+      }
+    }
+
+    if group.side != side { continue }
+    spec before = pending
+    @expose_group(palette, group, is_first, edit pending[..count], scene)
+    prove every word in 0..count {
+      every bit: Bit {
+        if is_ready {
+          is_set(pending, word, bit)
+            == ((not is_first and is_set(before, word, bit))
+              or (scene.exposes(side, word, bit)
+                and has_bit32(group.members, palette.code_at(word, bit))))
+        }
+      }
+    }
+
+    is_first = false
+  }
+
+  if is_first { pending[..count].fill(0) }
+  prove every word: Int, bit: Bit {
+    if is_ready and scene.exposes(side, word, bit) {
+      has_member(groups, palette.code_at(word, bit), side)
+    }
+  } by {
+    face_has_a_group(scene, palette, groups, side, word, bit)
+  }
+}
+
+inline fn Exposer.expose_group<Cell: Owned + Copy + Equal, Look: Owned + Copy + Equal>(
+  edit self,
+  palette: Palette<Cell>,
+  group: Group,
+  is_first: Bool,
+  edit exposed: [u32],
+  scene: ProofOnly<Scene<Cell, Look>>,
+) {
+  spec is_ready =
+    (old self).is_for(palette) and is_of(palette, scene) and is_group(group, scene.rules, palette)
+
+  claim if is_ready { @is_for(palette) }
+  claim every word: Int, bit: Bit {
+    if is_ready {
+      is_set(exposed, word, bit)
+        == ((not is_first and is_set(old exposed, word, bit))
+          or (scene.exposes(group.side, word, bit)
+            and has_bit32(group.members, palette.code_at(word, bit))))
+    }
+  }
+
+  if @selected.size > most_selected { (@selected, @views) = ([], []) }
+  members = if group.members == @casters & palette.inside { @casters } else { group.members }
+  prove if is_ready { @is_for(palette) }
+  @select(palette, members)
+  @select(palette, group.hidden_by)
+  (own_views, hider_views) = (@views_of(members, palette), @views_of(group.hidden_by, palette))
+  (own, hiders) = (own_views.own(), hider_views.toward(group.side))
+  prove every word: Int, bit: Bit {
+    if is_ready and palette.layout.has(word, bit) {
+      (is_set(own, word, bit) and not is_set(hiders, word, bit))
+        == (scene.exposes(group.side, word, bit)
+          and has_bit32(group.members, palette.code_at(word, bit)))
+    }
+  } by {
+    codes_decide(scene, palette, group.side, word, bit)
+    prove is_set(own, word, bit) == has_bit32(group.members, palette.code_at(word, bit))
+    prove is_set(hiders, word, bit) == has_bit32(
+      group.hidden_by,
+      palette.code_at(word + palette.layout.step(group.side), bit + group.side.dx),
+    )
+  }
+
+  add_exposed(edit exposed, is_first, @interior, own, hiders)
+}
+
+fn Exposer.select<Cell: Owned + Copy + Equal>(edit self, palette: Palette<Cell>, kinds: Kinds) {
+  claim if (old self).is_for(palette) { @is_for(palette) }
+
+  if kinds == @casters or @selected.has(kinds) { return }
+  @selected.push(kinds)
+  @views.push(Views(palette.layout, palette.select(kinds)))
+}
+
+fn Exposer.views_of<Cell: Owned + Copy + Equal>(
+  self,
+  kinds: Kinds,
+  palette: Palette<Cell>,
+) -> read Views {
+  claim if @is_for(palette) { are_views_of(result, palette, kinds) }
+
+  if kinds == @casters { return @caster_views }
+  @views[@selected.find(kinds) else panic("these kinds were selected")]
+}
+
+// The first group of a side overwrites what `exposed` had.
+simd fn add_exposed(
+  edit exposed: [u32],
+  is_first: Bool,
+  interior: [u32],
+  members: [u32],
+  hiders: [u32],
+) {
+  require interior.size == exposed.size, members.size == exposed.size, hiders.size == exposed.size
+  require exposed.size % block_words == 0
+  claim every word: Int, bit: Bit {
+    is_set(exposed, word, bit)
+      == ((not is_first and is_set(old exposed, word, bit))
+        or (is_set(interior, word, bit)
+          and is_set(members, word, bit)
+          and not is_set(hiders, word, bit)))
+  }
+
+  kept = if is_first { 0 } else { u32.max_value() }
+  for number in 0..exposed.size / block_words {
+    at = number * block_words
+    (earlier, inside) = (block_at(exposed, at), block_at(interior, at))
+    (drawn, hidden) = (block_at(members, at), block_at(hiders, at))
+    for k in 0..block_words {
+      invariant every word in 0..exposed.size {
+        exposed[word]
+          == if word < at + k {
+            ((old exposed)[word] & kept) | (interior[word] & members[word] & ~hiders[word])
+          } else {
+            (old exposed)[word]
+          }
+      }
+
+      exposed[at + k] = (earlier[k] & kept) | (inside[k] & drawn[k] & ~hidden[k])
+    }
+  }
+}
