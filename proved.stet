@@ -6,6 +6,8 @@
 // again for its own types, and a float's `==` breaks such proofs.
 
 import ./skins { ChunkId, ChunkSize, Point, Rectangle, Region, Side, Tables, World }
+import ./src/meaning { is_skin, there_is_one_skin }
+import ./src/volume { Volume, same_cells_are_one_volume }
 import ./src/world { only_stale_skins_change, plain_skin }
 
 // Counts the rectangles over one face, in the skin of any chunk.
@@ -79,4 +81,96 @@ fn apply(edit grid: World<Int>, change: Edit) -> List<ChunkId> {
     :put_chunk(id, cells) => grid.put_chunk(id, cells)
     :remove_chunk(id) => grid.remove_chunk(id)
   }
+}
+
+// The cells of a program that has no World. Any that aren't listed are `background`.
+pub data OwnCells { listed: Map<Point, Int>, background: Int }
+
+fn OwnCells.get(self, point: Point) -> Int { @listed.get(point) else @background }
+
+spec fn OwnCells.are_in(self, cells: Volume<Int>, region: Region) -> Bool {
+  (every point: Point {
+    cells.region.has(point) == region.touches(point)
+      and cells.region.surrounds(point) == region.has(point)
+  })
+    and every point: Point {
+      if cells.region.has(point) { cells.item(point) == @get(point) }
+    }
+}
+
+pub fn own_skin(own: OwnCells, tables: Tables, region: Region) -> List<Rectangle<Int>> {
+  claim if region.is_empty() {
+    result.is_empty()
+  } else {
+    any cells: Volume<Int> {
+      own.are_in(cells, region) and is_skin(result, tables.rules(), cells)
+    }
+  }
+
+  // No face is drawn with another's look.
+  claim every rectangle in result {
+    every cell: Point {
+      if rectangle.cells.has(cell) {
+        tables.looks.get((own.get(cell), rectangle.side)) == rectangle.look
+      }
+    }
+  }
+
+  tables.rules().skin(region, point => own.get(point))
+}
+
+pub fn times_covered_in(
+  own: OwnCells,
+  tables: Tables,
+  region: Region,
+  cell: Point,
+  side: Side,
+) -> Int {
+  spec is_exposed = tables.looks.has((own.get(cell), side))
+    and not tables.hidden.has((own.get(cell.step(side)), own.get(cell), side))
+
+  // There are no holes and no overlaps, and nothing buried is drawn.
+  claim result == Int(region.has(cell) and is_exposed)
+
+  own_skin(own, tables, region).count(rectangle => rectangle.covers(cell, side))
+}
+
+// However the cells in a region change, a chunk that isn't near it keeps its rectangles.
+pub fn rebuilding_the_near_is_enough(
+  before: OwnCells,
+  after: OwnCells,
+  edited: Region,
+  size: ChunkSize,
+  tables: Tables,
+  id: ChunkId,
+) -> Bool {
+  spec is_only_there = every point: Point {
+    edited.has(point) or before.get(point) == after.get(point)
+  }
+
+  claim if is_only_there { result }
+
+  region = size.region_of(id)
+  (kept, rebuilt) = (own_skin(before, tables, region), own_skin(after, tables, region))
+  if size.chunks_near(edited).has(id) { return true }
+
+  spec rules = tables.rules()
+  prove every a: Volume<Int>, b: Volume<Int> {
+    if is_only_there
+        and before.are_in(a, region)
+        and after.are_in(b, region)
+        and is_skin(kept, rules, a)
+        and is_skin(rebuilt, rules, b) {
+      kept == rebuilt
+    }
+  } by {
+    prove a.region.has(b.region.low)
+      and a.region.has(b.region.high)
+      and b.region.has(a.region.low)
+      and b.region.has(a.region.high)
+    same_cells_are_one_volume(a, b)
+    there_is_one_skin(kept, rebuilt, rules, a)
+  }
+
+  kept == rebuilt
 }

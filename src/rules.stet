@@ -1,5 +1,6 @@
 // The functions by which a user says what their cells mean.
 
+import ./meaning { is_skin }
 import ./rectangle { Rectangle }
 import ./scan { skin_of }
 import ./space { Point, Region, Side }
@@ -22,6 +23,18 @@ pub data Rules<Cell: Owned + Copy + Equal, Look: Owned + Copy + Equal> {
 // Covers the exposed faces of a region's cells, for a program that stores the cells itself.
 // `cell_at` is asked once about each cell of `region.with_border()`.
 pub fn Rules.skin(self, region: Region, cell_at: fn(Point) -> Cell) -> List<Rectangle<Look>> {
+  claim if region.is_empty() {
+    result.is_empty()
+  } else {
+    any cells: Volume<Cell> {
+      cells.region == region.with_border()
+        and (every point: Point {
+          if cells.region.has(point) { identical(cells.item(point), cell_at(point)) }
+        })
+        and is_skin(result, self, cells)
+    }
+  }
+
   if region.is_empty() { return [] }
   around = region.with_border()
   skin_of(self, region, Volume.new(around, around.map(cell_at)))

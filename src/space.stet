@@ -1,4 +1,7 @@
 // Points, directions and boxes on the grid. No axis is assumed to be "up".
+import ./volume {
+  cells_follow_their_rows, exact_count, exact_index, row_index, rows_follow_each_other,
+}
 
 // The position of a cell or of a corner. The cell at (x, y, z) is the unit cube that reaches from
 // that corner to (x + 1, y + 1, z + 1).
@@ -135,13 +138,48 @@ pub fn Region.any(self, passes: fn(Point) -> Bool) -> Bool {
 // Makes an item for each cell, in the order that a chunk holds them: x changes fastest, then y,
 // then z.
 pub fn Region.map<Item>(self, item_at: fn(Point) -> Item) -> List<Item> {
+  claim result.size == if @is_empty() { 0 } else { exact_count(self) }
+  claim every cell: Point {
+    if @has(cell) { identical(result[exact_index(self, cell)], item_at(cell)) }
+  }
+
   if @is_empty() { return [] }
 
   var items = List<Item>()
   items.reserve_exact((@high.x - @low.x + 1) * (@high.y - @low.y + 1) * (@high.z - @low.z + 1))
+  proof cells_follow_their_rows(self)
+  proof rows_follow_each_other(self, 0, 0)
   for z in @low.z..=@high.z {
+    invariant items.size == row_index(self, @low.y, z)
+    invariant every cell: Point {
+      if @has(cell) and cell.is_before(@low.x, @low.y, z) {
+        exact_index(self, cell) < items.size
+          and identical(items[exact_index(self, cell)], item_at(cell))
+      }
+    }
+
+    proof rows_follow_each_other(self, @high.y, z)
     for y in @low.y..=@high.y {
-      for x in @low.x..=@high.x { items.push(item_at(Point(x, y, z))) }
+      invariant items.size == row_index(self, y, z)
+      invariant every cell: Point {
+        if @has(cell) and cell.is_before(@low.x, y, z) {
+          exact_index(self, cell) < items.size
+            and identical(items[exact_index(self, cell)], item_at(cell))
+        }
+      }
+
+      proof rows_follow_each_other(self, y, z)
+      for x in @low.x..=@high.x {
+        invariant items.size == row_index(self, y, z) + x - @low.x
+        invariant every cell: Point {
+          if @has(cell) and cell.is_before(x, y, z) {
+            exact_index(self, cell) < items.size
+              and identical(items[exact_index(self, cell)], item_at(cell))
+          }
+        }
+
+        items.push(item_at(Point(x, y, z)))
+      }
     }
   }
 

@@ -17,6 +17,7 @@ pub proof fn cells_follow_their_rows(region: Region) {
 
 pub proof fn rows_follow_each_other(region: Region, y: Int, z: Int) {
   claim row_index(region, region.low.y, region.low.z) == 0
+  claim row_index(region, region.low.y, region.high.z + 1) == exact_count(region)
   claim row_index(region, y + 1, z) == row_index(region, y, z) + region.high.x - region.low.x + 1
   claim row_index(region, region.low.y, z + 1) == row_index(region, region.high.y + 1, z)
 }

@@ -139,7 +139,13 @@ internal spec fn World.cells_around(self, id: ChunkId) -> Volume<Cell> {
 
   proof chunk_has_room(@chunk_size, id, @chunks[id].region)
 
-  volume_of(@chunks[id].region.with_border(), point => @cell_at(point))
+  Region { low, high } = @chunks[id].region
+  around = Region {
+    low: Point { x: low.x - 1, y: low.y - 1, z: low.z - 1 },
+    high: Point { x: high.x + 1, y: high.y + 1, z: high.z + 1 },
+  }
+
+  volume_of(around, point => @cell_at(point))
 }
 
 proof fn chunk_has_room(size: ChunkSize, id: ChunkId, region: Region) {
