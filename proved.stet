@@ -6,9 +6,9 @@
 // again for its own types, and a float's `==` breaks such proofs.
 
 import ./skins { ChunkId, ChunkSize, Point, Rectangle, Region, Side, Tables, World }
-import ./src/meaning { is_skin, there_is_one_skin }
+import ./src/meaning { could_be_one, is_skin, there_is_one_skin }
 import ./src/volume { Volume, same_cells_are_one_volume }
-import ./src/world { only_stale_skins_change, plain_skin }
+import ./src/world { only_stale_skins_change, plain_skin, skin_is_merged }
 
 // Counts the rectangles over one face, in the skin of any chunk.
 pub fn times_covered(
@@ -35,6 +35,13 @@ pub fn skin(grid: World<Int>, tables: Tables, id: ChunkId) -> List<Rectangle<Int
         tables.looks.get((grid.get(cell), rectangle.side)) == rectangle.look
       }
     }
+  }
+
+  // Faces do merge: no two rectangles that are alike share a whole edge.
+  claim every a in 0..result.size {
+    every b in 0..result.size { not could_be_one(result[a], result[b]) }
+  } by {
+    skin_is_merged(result, grid, id, tables.rules())
   }
 
   grid.skin(id, tables.rules())

@@ -122,6 +122,23 @@ pub spec fn precedes<Look: Owned + Copy + Equal>(a: Rectangle<Look>, b: Rectangl
       and a.shading == b.shading)
 }
 
+// Whether two rectangles are alike, and the second goes on from a whole edge of the first.
+pub spec fn could_be_one<Look: Owned + Copy + Equal>(
+  a: Rectangle<Look>,
+  b: Rectangle<Look>,
+) -> Bool {
+  (p, q) = (a.cells, b.cells)
+  same_x = (p.low.x, p.high.x) == (q.low.x, q.high.x)
+  same_y = (p.low.y, p.high.y) == (q.low.y, q.high.y)
+  same_z = (p.low.z, p.high.z) == (q.low.z, q.high.z)
+  a.side == b.side
+    and a.look == b.look
+    and a.shading == b.shading
+    and ((a.side.dx == 0 and q.low.x == p.high.x + 1 and same_y and same_z)
+      or (a.side.dy == 0 and q.low.y == p.high.y + 1 and same_x and same_z)
+      or (a.side.dz == 0 and q.low.z == p.high.z + 1 and same_x and same_y))
+}
+
 // A position in terms of a side's growth directions, and of its normal.
 pub spec data Spot { along: Int, across: Int, depth: Int }
 

@@ -68,6 +68,32 @@ proof fn part_has_the_shading<Cell: Owned + Copy + Equal, Look: Owned + Copy + E
   }
 }
 
+pub proof fn no_two_could_be_one<Cell: Owned + Copy + Equal, Look: Owned + Copy + Equal>(
+  skin: [Rectangle<Look>],
+  rules: Rules<Cell, Look>,
+  cells: Volume<Cell>,
+  a: Int,
+  b: Int,
+) {
+  require is_skin(skin, rules, cells), 0 <= a < skin.size, 0 <= b < skin.size
+  claim not could_be_one(skin[a], skin[b])
+
+  if not could_be_one(skin[a], skin[b]) { return }
+  faces_match(skin, rules, cells, a, skin[a].cells.low)
+  faces_match(skin, rules, cells, b, skin[b].cells.low)
+  prove precedes(skin[min(a, b)], skin[max(a, b)])
+  prove every cell: Point {
+    if is_in_next_row(cell, skin[a].cells, skin[a].side) {
+      exposes(rules, cells, cell, skin[a].side)
+        and gives(rules, cells, cell, skin[a].side, skin[a].look, skin[a].shading)
+    }
+  } by {
+    faces_match(skin, rules, cells, b, cell)
+  }
+
+  prove could_grow(rules, cells, skin[a])
+}
+
 pub proof fn there_is_one_skin<Cell: Owned + Copy + Equal, Look: Owned + Copy + Equal>(
   a: [Rectangle<Look>],
   b: [Rectangle<Look>],

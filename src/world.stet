@@ -2,7 +2,10 @@
 
 import ./chunks { ChunkId, ChunkSize }
 import ./layout { is_tiny }
-import ./meaning { exposes, is_part, is_skin, part_has_the_skin, there_is_one_skin }
+import ./meaning {
+  could_be_one, exposes, is_part, is_skin, no_two_could_be_one, part_has_the_skin,
+  there_is_one_skin,
+}
 import ./palette { Palette }
 import ./palette_skin { palette_skin }
 import ./plain/mesher { plain_skin_of }
@@ -119,6 +122,20 @@ pub spec fn is_skin_of<Cell: Owned + Copy + Equal, Look: Owned + Copy + Equal>(
     is_skin(rectangles, rules, world.cells_around(id))
   } else {
     rectangles.is_empty()
+  }
+}
+
+pub proof fn skin_is_merged<Cell: Owned + Copy + Equal, Look: Owned + Copy + Equal>(
+  skin: [Rectangle<Look>],
+  world: World<Cell>,
+  id: ChunkId,
+  rules: Rules<Cell, Look>,
+) {
+  require is_skin_of(skin, world, id, rules)
+  claim every a in 0..skin.size {
+    every b in 0..skin.size { not could_be_one(skin[a], skin[b]) }
+  } by {
+    no_two_could_be_one(skin, rules, world.cells_around(id), a, b)
   }
 }
 
