@@ -181,3 +181,18 @@ pub fn rebuilding_the_near_is_enough(
 
   kept == rebuilt
 }
+
+// Each call comes to an end, whatever the world and the rules.
+pub fn every_call_ends(
+  edit grid: World<Int>,
+  change: Edit,
+  tables: Tables,
+  id: ChunkId,
+  region: Region,
+) -> Bool {
+  claim terminates
+
+  _ = apply(edit grid, change) catch _ { List<ChunkId>() }
+  _ = grid.chunk_size.chunks_near(region)
+  grid.skin(id, tables.rules()) == tables.rules().skin(region, point => grid.get(point))
+}

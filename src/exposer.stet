@@ -383,9 +383,14 @@ inline fn Exposer.expose_group<Cell: Owned + Copy + Equal, Look: Owned + Copy + 
   if @selected.size > most_selected { (@selected, @views) = ([], []) }
   members = if group.members == @casters & palette.inside { @casters } else { group.members }
   prove if is_ready { @is_for(palette) }
-  @select(palette, members)
-  @select(palette, group.hidden_by)
-  (own_views, hider_views) = (@views_of(members, palette), @views_of(group.hidden_by, palette))
+  own_at = @select(palette, members)
+  hiders_at = @select(palette, group.hidden_by)
+  (own_views, hider_views) = (@views_at(own_at), @views_at(hiders_at))
+  prove if is_ready {
+    are_views_of(own_views, palette, members)
+      and are_views_of(hider_views, palette, group.hidden_by)
+  }
+
   (own, hiders) = (own_views.own(), hider_views.toward(group.side))
   prove every word: Int, bit: Bit {
     if is_ready and palette.layout.has(word, bit) {
@@ -405,23 +410,25 @@ inline fn Exposer.expose_group<Cell: Owned + Copy + Equal, Look: Owned + Copy + 
   add_exposed(edit exposed, is_first, @interior, own, hiders)
 }
 
-fn Exposer.select<Cell: Owned + Copy + Equal>(edit self, palette: Palette<Cell>, kinds: Kinds) {
+// Returns where `views` has these kinds, or none if they're the casters.
+fn Exposer.select<Cell: Owned + Copy + Equal>(
+  edit self,
+  palette: Palette<Cell>,
+  kinds: Kinds,
+) -> Size? {
   claim if (old self).is_for(palette) { @is_for(palette) }
+  claim (old @selected).is_prefix_of(@selected)
+  claim if result is some(at) { @selected.get(at) == kinds } else { kinds == @casters }
 
-  if kinds == @casters or @selected.has(kinds) { return }
+  if kinds == @casters { return none }
+  if @selected.find(kinds) is some(at) { return at }
   @selected.push(kinds)
   @views.push(Views(palette.layout, palette.select(kinds)))
+  @selected.size - 1
 }
 
-fn Exposer.views_of<Cell: Owned + Copy + Equal>(
-  self,
-  kinds: Kinds,
-  palette: Palette<Cell>,
-) -> read Views {
-  claim if @is_for(palette) { are_views_of(result, palette, kinds) }
-
-  if kinds == @casters { return @caster_views }
-  @views[@selected.find(kinds) else panic("these kinds were selected")]
+fn Exposer.views_at(self, position: Size?) -> read Views {
+  if position is some(at) { @views[at] } else { @caster_views }
 }
 
 // The first group of a side overwrites what `exposed` had.

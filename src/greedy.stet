@@ -110,7 +110,8 @@ inline fn Faces.take_rows(
     job.has_joins_of(old self) and job.is_along_x() and job.step() == step and job.is_open(before)
 
   require left != 0
-  claim left < old left and @pending.size == old @pending.size
+  claim left < old left
+  claim @pending.size == old @pending.size
   claim if is_ready {
     job.is_next(result, before, Rest { pending: @pending, word, left })
   }
@@ -122,8 +123,7 @@ inline fn Faces.take_rows(
     if has_bit32(run, other) { has_bit32(left, other) }
   }
 
-  prove (left ^ run) < left by bits
-  left ^= run
+  left = without_run(left, run)
 
   piece = Piece { word, bit, more_along: run.count_ones() - 1, more_across: 0 }
   proof takes_a_run(job, piece, before, run)
@@ -136,6 +136,20 @@ inline fn Faces.take_rows(
     ..piece,
     more_across: @take_runs_across(piece, [run], step, job, proof_only(before), proof_only(left)),
   }
+}
+
+// Takes out a run that starts at the lowest bit. Clearing that bit too shows any check that the
+// word gets smaller.
+inline fn without_run(word: u32, run: u32) -> u32 {
+  require word != 0
+  claim result < word
+  claim if has_bit32(run, word.trailing_zeros()) and every bit: Bit {
+    if has_bit32(run, bit) { has_bit32(word, bit) }
+  } {
+    result == word ^ run
+  }
+
+  word & (word - 1) & ~run
 }
 
 // The faces from a bit on that are linked, each to the next. The carry of this sum runs through
@@ -235,6 +249,7 @@ inline fn Faces.take_runs_across(
     and job.has_runs(piece, piece.word, runs)
     and piece.more_across == 0
 
+  require step > 0, not runs.is_empty()
   claim @pending.size == old @pending.size
   claim if is_ready {
     job.has_taken(Piece { ..piece, more_across: result }, before, Rest {
@@ -246,6 +261,7 @@ inline fn Faces.take_runs_across(
 
   var at: Int = piece.word, more_across = 0
   while has_all(@joins_across, at, runs) {
+    decreases @pending.size - at
     invariant @pending.size == old @pending.size and at >= piece.word
     invariant if is_ready {
       job.has_taken(Piece { ..piece, more_across }, before, Rest {
@@ -295,6 +311,7 @@ inline fn has_all(words: [u32], at: Int, runs: [u32]) -> Bool {
 }
 
 inline fn flip_all(edit words: [u32], at: Int, runs: [u32]) {
+  require 0 <= at <= words.size - runs.size
   claim every word: Int, bit: Bit {
     is_set(words, word, bit) == (is_set(old words, word, bit) != is_set(runs, word - at, bit))
   }
@@ -325,14 +342,15 @@ inline fn Faces.take_columns(
     and job.is_open(before)
 
   require left != 0
-  claim left < old left and @pending.size == old @pending.size
+  claim left < old left
+  claim @pending.size == old @pending.size
   claim if is_ready {
     job.is_next(result, before, Rest { pending: @pending, word, left })
   }
 
   bit: Bit = left.trailing_zeros()
   face = u32(1) << bit
-  left ^= face
+  left = without_run(left, face)
 
   var piece = Piece { word, bit, more_along: 0, more_across: 0 }
   var last: Int = word, goes_on = @joins_across[word] & face != 0
@@ -415,6 +433,7 @@ inline fn Faces.take_columns_across(
 
   var first: Int = piece.word, last = end, more_across = 0, goes_on = true
   while goes_on {
+    decreases @pending.size - first
     invariant @pending.size == old @pending.size and first >= piece.word
     invariant if is_ready {
       job.has_taken(Piece { ..piece, more_across }, before, Rest {
@@ -458,6 +477,7 @@ inline fn Faces.take_columns_across(
 inline fn Faces.flip_column(edit self, layout: Layout, first: Int, last: Int, bit: Bit) -> Bool {
   spec is_ready = is_in_column(layout, first, last, last)
 
+  require 0 <= first <= last < @pending.size
   claim @pending.size == old @pending.size
   claim every word: Int, other: Bit {
     if is_ready {

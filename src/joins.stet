@@ -216,7 +216,8 @@ inline fn cut_at_row_ends(edit joins: [u32], layout: Layout) {
   var row_end = layout.y_step - 1
   proof rows_end_regularly(layout, -1)
   while row_end < layout.word_count {
-    invariant row_end >= 0 and layout.place(row_end).column == layout.y_step - 1
+    invariant row_end >= 0
+    invariant layout.place(row_end).column == layout.y_step - 1
     invariant every word in 0..layout.word_count {
       every bit: Bit {
         is_set(joins, word, bit)

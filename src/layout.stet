@@ -22,10 +22,9 @@ pub type Layout {
   pub readonly y_step: Size,
   pub readonly z_step: Size,
   pub readonly word_count: Size,
-}
+} where 1 <= y_step, 3 * y_step <= z_step, word_count % block_words == 0
   claim not @region.is_empty() and has_room_for_a_border(@region)
   claim 0 <= @y_step * word_bits - (@region.high.x - @region.low.x + 1) < word_bits
-  claim @z_step >= 3 * @y_step and @word_count % block_words == 0
   claim has_room_for_its_rows(@region, @y_step, @z_step, @word_count)
 
 // Whether a region has so few cells that turning them into bits would cost more than it saves.

@@ -8,7 +8,7 @@ import ./volume { cells_follow_their_rows, exact_index, row_index, rows_follow_e
 // `words` has the layout's words, with a margin at each end for the border. The cells just before
 // and after each word along x have their bits in `before` and `after`, one for each word.
 pub type Mask { pub readonly words: List<u32>, before: List<u32>, after: List<u32> }
-  claim @words.size == word_bits * @before.size and @after.size == @before.size
+  where words.size == word_bits * before.size, after.size == before.size
 
 // Whether it's long enough for a layout.
 pub fn Mask.fits(self, layout: Layout) -> Bool {
@@ -93,8 +93,9 @@ pub type Views {
   pub readonly words: List<u32>,
   pub readonly mask: ProofOnly<Mask>,
 }
-  claim @x_step >= @layout.word_count + 2 * margin(@layout) and @words.size == 3 * @x_step
-  claim @origin == @x_step + margin(@layout)
+  where x_step >= layout.word_count + 2 * margin(layout),
+    words.size == 3 * x_step,
+    origin == x_step + margin(layout)
   claim are_views(@words, @x_step, @layout, @mask, @x_step)
 
 // Whether the three copies have the first `count` of a mask's words.

@@ -142,9 +142,13 @@ inline fn add_words(
 }
 
 // How many of a byte's bits below this one are set.
-fn rank(byte: u8, bit: Int) -> Int { (Int(byte) & ((1 << bit) - 1)).count_ones() }
+spec fn rank(byte: u8, bit: Int) -> Int {
+  require 0 <= bit < 8
 
-fn lists_bits(places: [Place; 8], byte: u8) -> Bool {
+  (byte & u8((1 << bit) - 1)).count_ones()
+}
+
+spec fn lists_bits(places: [Place; 8], byte: u8) -> Bool {
   (every bit in 0..8 {
     (byte >> bit) & 1 == 0
       or (rank(byte, bit) < byte.count_ones() and places[rank(byte, bit)] == bit)

@@ -22,8 +22,8 @@ pub type Palette<Cell: Owned + Copy + Equal> {
   pub readonly kinds: List<Cell>,
   pub readonly inside: Kinds,  // Leaves out those that have only been in the border.
   pub readonly planes: List<Mask>,
-}
-  claim @planes.size <= 5 and 1 <= @kinds.size <= 1 << @planes.size
+} where planes.size <= 5, 1 <= kinds.size <= max_kinds
+  claim @kinds.size <= 1 << @planes.size
   claim every plane in @planes { plane.fits(@layout) }
 
 // The code that some planes have for a bit of a word.

@@ -142,13 +142,13 @@ pub fn merge_side<Look: Owned + Copy + Equal>(
       }
     }
 
-    if pending.at(start) is none { continue }
+    face = pending.at(start) else continue
     prove every cell: Point {
       if is_greedy and has_face(pending, cell) { not cell.is_before(start.x, start.y, start.z) }
     }
 
     spec before = pending
-    taken = take_rectangle(edit pending, start, side)
+    taken = take_rectangle(edit pending, start, face, side)
     prove if is_greedy { is_blocked(faces, taken) } by { blocked_at_first(before, faces, taken) }
     prove if is_greedy {
       every rectangle in rectangles { precedes(rectangle, taken) }
@@ -168,16 +168,17 @@ pub fn merge_side<Look: Owned + Copy + Equal>(
 fn take_rectangle<Look: Owned + Copy + Equal>(
   edit pending: Volume<Face<Look>?>,
   start: Point,
+  take face: Face<Look>,
   side: Side,
 ) -> Rectangle<Look> {
   claim result.side == side and result.cells.low == start and result.cells.is_one_thick(side)
-  claim all_have(old pending, result.cells, Face { look: result.look, shading: result.shading })
+  claim result.look == old face.look and result.shading == old face.shading
+  claim if matches(old pending, start, result) { all_have(old pending, result.cells, old face) }
   claim is_cleared(pending, old pending, result.cells) and is_blocked(old pending, result)
   claim every cell: Point {
     not (is_after_first_row(cell, result.cells, side) and matches(old pending, cell, result))
   }
 
-  face = pending.at(start) else panic("a rectangle starts at a face")
   (along, across) = growth_directions(side)
   row = grow(pending, Region { low: start, high: start }, along, face)
   cells = grow(pending, row, across, face)
@@ -290,6 +291,12 @@ fn grow<Look: Owned + Copy + Equal>(
     invariant is_ahead(strip.low, start.low, direction)
       and is_ahead(strip.high, start.high, direction)
     invariant strip.is_one_thick(direction)
+    decreases pending.region.high.x
+      - strip.high.x
+      + pending.region.high.y
+      - strip.high.y
+      + pending.region.high.z
+      - strip.high.z
 
     next = Region { low: strip.low.step(direction), high: strip.high.step(direction) }
     if not pending.region.has(next.high) or next.any(cell => pending.at(cell) != face) {
