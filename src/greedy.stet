@@ -33,17 +33,47 @@ pub fn Faces.new(layout: Layout) -> Faces {
 }
 
 // Covers a side's faces. `words` lists the words that have any, in order.
-//
-// There are no vectors here, but `simd` also allows the newer instructions for bits.
-pub simd fn Faces.merge(
+pub fn Faces.merge(edit self, layout: Layout, side: Side, words: [Size], edit pieces: List<Piece>) {
+  if side is :minus_x | :plus_x {
+    @merge_columns(layout, side, words, edit pieces)
+  } else {
+    @merge_rows(layout, side, words, edit pieces)
+  }
+}
+
+// Each of these has its own copy of the loop. There are no vectors here, but `simd` also allows the
+// newer instructions for bits.
+simd fn Faces.merge_rows(
   edit self,
   layout: Layout,
   side: Side,
   words: [Size],
   edit pieces: List<Piece>,
 ) {
+  @cover(layout, side, true, words, edit pieces)
+}
+
+simd fn Faces.merge_columns(
+  edit self,
+  layout: Layout,
+  side: Side,
+  words: [Size],
+  edit pieces: List<Piece>,
+) {
+  @cover(layout, side, false, words, edit pieces)
+}
+
+inline fn Faces.cover(
+  edit self,
+  layout: Layout,
+  side: Side,
+  is_along_x: Bool,
+  words: [Size],
+  edit pieces: List<Piece>,
+) {
   spec job = Job { layout, side, faces: old self }
   spec is_ready = job.is_sound()
+    and is_along_x == job.is_along_x()
     and lists_words(words, old @pending)
     and every word in words { word < layout.word_count }
 
@@ -53,6 +83,7 @@ pub simd fn Faces.merge(
     job.is_done(pieces[old pieces.size..]) and @has_none_past(layout.word_count)
   }
 
+  step = if side is :minus_z | :plus_z { layout.y_step } else { layout.z_step }
   spec var added: [Piece] = []
   spec var done_to = -1
   proof nothing_is_done(job)
@@ -76,10 +107,10 @@ pub simd fn Faces.merge(
       decreases left
 
       spec before = Rest { pending: @pending, word, left }
-      piece = match side {
-        :minus_x | :plus_x => @take_columns(layout, word, edit left, proof_only(job))
-        :minus_y | :plus_y => @take_rows(layout.z_step, word, edit left, proof_only(job))
-        :minus_z | :plus_z => @take_rows(layout.y_step, word, edit left, proof_only(job))
+      piece = if is_along_x {
+        @take_rows(step, word, edit left, proof_only(job))
+      } else {
+        @take_columns(layout, word, edit left, proof_only(job))
       }
 
       proof piece_is_added(job, added, piece, before, Rest { pending: @pending, word, left })

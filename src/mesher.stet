@@ -199,8 +199,31 @@ pub fn Pieces.rectangles<Cell: Owned + Copy + Equal, Look: Owned + Copy + Equal>
   skin
 }
 
-// Each side gets its own copy of the loop, in which its directions are constants.
+// Each way of finding looks gets its own copy of the loops.
 simd fn add_rectangles<Cell: Owned + Copy + Equal, Look: Owned + Copy + Equal>(
+  edit skin: List<Rectangle<Look>>,
+  pieces: [Piece],
+  shadows: Shadows,
+  side: Side,
+  looks: Looks<Cell, Look>,
+  scene: ProofOnly<Scene<Cell, Look>>,
+) {
+  match looks {
+    :by_kind(list, count, codes) => add_by_side(
+      edit skin,
+      pieces,
+      shadows,
+      side,
+      Looks<Cell, Look>.by_kind(list, count, codes),
+      scene,
+    )
+    :by_cell(rules, cells) =>
+      add_by_side(edit skin, pieces, shadows, side, Looks<Cell, Look>.by_cell(rules, cells), scene)
+  }
+}
+
+// So does each side, in which its directions are constants.
+inline fn add_by_side<Cell: Owned + Copy + Equal, Look: Owned + Copy + Equal>(
   edit skin: List<Rectangle<Look>>,
   pieces: [Piece],
   shadows: Shadows,

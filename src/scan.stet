@@ -269,15 +269,21 @@ simd fn expose<Cell: Owned + Copy + Equal, Look: Owned + Copy + Equal>(
   for column in 0..layout.y_step {
     invariant if are_runs(runs, scene) { is_exposed_to(exposed, scene, side, column, low.y, low.z) }
 
+    count = min(high.x - low.x + 1 - column * word_bits, word_bits)
     for z in low.z..high.z + 1 {
       invariant if are_runs(runs, scene) { is_exposed_to(exposed, scene, side, column, low.y, z) }
 
-      expose_layer(rules, layout, cells, runs, side, column, z, edit exposed)
+      // Whole words of noise get their own copy of the loop.
+      if runs is none and count == word_bits {
+        expose_layer(rules, layout, cells, none, side, column, word_bits, z, edit exposed)
+      } else {
+        expose_layer(rules, layout, cells, runs, side, column, count, z, edit exposed)
+      }
     }
   }
 }
 
-// Writes one column's words in a layer.
+// Writes one column's words in a layer. Each has `count` cells.
 inline fn expose_layer<Cell: Owned + Copy + Equal, Look: Owned + Copy + Equal>(
   rules: Rules<Cell, Look>,
   layout: Layout,
@@ -285,12 +291,14 @@ inline fn expose_layer<Cell: Owned + Copy + Equal, Look: Owned + Copy + Equal>(
   runs: Views?,
   side: Side,
   column: Size,
+  count: Int,
   z: Int,
   edit exposed: [u32],
 ) {
   spec scene = Scene { rules, cells, layout }
   spec is_ready = are_runs(runs, scene)
     and column < layout.y_step
+    and count == min(layout.region.high.x - layout.region.low.x + 1 - column * word_bits, word_bits)
     and layout.region.low.z <= z <= layout.region.high.z
     and is_exposed_to(old exposed, scene, side, column, layout.region.low.y, z)
 
@@ -301,11 +309,14 @@ inline fn expose_layer<Cell: Owned + Copy + Equal, Look: Owned + Copy + Equal>(
   Region { low, high } = layout.region
   goal: ProofOnly<Scene<Cell, Look>> = proof_only(scene)
   x = low.x + column * word_bits
-  count = min(high.x - x + 1, word_bits)
-  (to_neighbor, to_next_row) = (stride(cells.region, side), stride(cells.region, :plus_y))
-  var at = index_of(cells.region, Point(x, low.y, z)), word = layout.row_start(low.y, z) + column
-  for y in low.y..high.y + 1 {
-    invariant at == exact_index(cells.region, Point { x, y, z })
+  first = index_of(cells.region, Point(x, low.y, z))
+  to_next_row = stride(cells.region, :plus_y)
+  (own_rows, next_rows) = (cells.items[first..], cells.items[first + stride(cells.region, side)..])
+  var word = layout.row_start(low.y, z) + column
+  spec var y = low.y
+  for at in 0..(high.y - low.y + 1) * to_next_row by to_next_row {
+    invariant low.y <= y <= high.y and at == (y - low.y) * to_next_row
+    invariant first + at == exact_index(cells.region, Point { x, y, z })
       and word == layout.word_at(0, y, z) + column
     invariant if is_ready { is_exposed_to(exposed, scene, side, column, y, z) }
 
@@ -315,8 +326,7 @@ inline fn expose_layer<Cell: Owned + Copy + Equal, Look: Owned + Copy + Equal>(
       layout.has(word, 0) and layout.cell(word, 0) == Point { x, y, z }
     }
 
-    own = cells.items[at..at + count]
-    next = cells.items[at + to_neighbor..at + to_neighbor + count]
+    (own, next) = (own_rows[at..at + count], next_rows[at..at + count])
     prove every bit in 0..count {
       if is_ready {
         own[bit] == scene.cell(word, bit)
@@ -326,14 +336,19 @@ inline fn expose_layer<Cell: Owned + Copy + Equal, Look: Owned + Copy + Equal>(
       cells_are_in_a_row(scene, side, word, bit)
     }
 
-    bits = exposed_word(rules, own, next, starts_in(runs, side, word, goal), side)
+    bits = if runs is none {
+      word_of(count, bit => rules.exposes(own[bit], next[bit], side))
+    } else {
+      exposed_word(rules, own, next, starts_in(runs, side, word, goal), side)
+    }
+
     prove every bit: Bit {
       if is_ready { has_bit32(bits, bit) == scene.exposes(side, word, bit) }
     }
 
     exposed[word] = bits
     word += layout.y_step
-    at += to_next_row
+    spec y += 1
   }
 }
 

@@ -71,9 +71,10 @@ inline fn Shadows.pattern_beside(self, side: Side, word: Size, bit: Bit, y_step:
   }
 
   middle = @casters.origin + @casters.step(side) - y_step + word
-  below = @casters.words[middle - @layout.z_step..][..=2 * y_step]
-  level = @casters.words[middle..][..=2 * y_step]
-  above = @casters.words[middle + @layout.z_step..][..=2 * y_step]
+  (start, end) = (middle - @layout.z_step, middle + @layout.z_step)
+  below = @casters.words[start..=start + 2 * y_step]
+  level = @casters.words[middle..=middle + 2 * y_step]
+  above = @casters.words[end..=end + 2 * y_step]
   nine_bits(
     [
       below[0],
@@ -95,9 +96,10 @@ inline fn nine_bits(words: [u32; 9], bit: Bit) -> Pattern {
   claim front_of(result) == front_in(words, bit) by { cases bit }
 
   face = u32(1) << bit
-  var sum: u64 = 0
-  for at in 0..9 { sum |= u64(words[at] & face) << at }
-  Int(sum >> bit)
+  below = u64(words[0] & face) + 2 * u64(words[1] & face) + 4 * u64(words[2] & face)
+  level = u64(words[3] & face) + 2 * u64(words[4] & face) + 4 * u64(words[5] & face)
+  above = u64(words[6] & face) + 2 * u64(words[7] & face) + 4 * u64(words[8] & face)
+  Int((below + 8 * (level + 8 * above)) >> bit)
 }
 
 inline fn three_rows(first: Row, second: Row, third: Row) -> Pattern {
