@@ -1,5 +1,7 @@
 // Decides which neighboring faces have the same shading.
 
+part lemmas/joins
+
 import ./greedy { Faces, Job }
 import ./layout { Bit, Layout, block_at, block_words, is_set, rows_end_regularly }
 import ./occupied { are_apart, is_in_blocks, lists_blocks }
@@ -90,13 +92,6 @@ inline fn mark_even_faces(
   }
 }
 
-spec fn is_marked(along: [u32], across: [u32], shadows: Shadows, side: Side, word: Int) -> Bool {
-  every bit: Bit {
-    is_set(along, word, bit) == is_even_along(shadows.front(side, word, bit))
-      and is_set(across, word, bit) == is_even_across(shadows.front(side, word, bit))
-  }
-}
-
 // Turns the bits of evenly shaded faces into joins. If `shift` is 0, a face's neighbor is at the
 // same bit, `step` words further on. Otherwise it's the next bit, and the last bit's is only in
 // that later word if `carry` is 1. Outside the blocks `joins` has bits from an earlier side, but
@@ -178,29 +173,6 @@ inline fn join_block(
     joins[start + k] = own
       & if shift == 0 { next } else if carry == 0 { own >> 1 } else { (own >> 1) | (next <<% 31) }
   }
-}
-
-spec fn are_both_even(
-  even: [u32],
-  exposed: [u32],
-  word: Int,
-  bit: Int,
-  step: Int,
-  shift: Int,
-  carry: Int,
-) -> Bool {
-  (next_word, next_bit) = if shift == 0 {
-    (word + step, bit)
-  } else if bit == 31 and carry != 0 {
-    (word + step, 0)
-  } else {
-    (word, bit + 1)
-  }
-
-  is_set(even, word, bit)
-    and is_set(exposed, word, bit)
-    and is_set(even, next_word, next_bit)
-    and is_set(exposed, next_word, next_bit)
 }
 
 // The word after a row's last belongs to another row.

@@ -1,6 +1,6 @@
 // Where a region's cells are among words of 32 bits, so that one instruction can handle many.
 
-part layout_lemmas
+part lemmas/layout
 
 import masks
 import ./space { Point, Region, Side }

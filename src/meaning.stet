@@ -1,6 +1,6 @@
 // What a skin is. Both meshers are proved to return one, and some cells have only one.
 
-part meaning_lemmas
+part lemmas/meaning
 
 import ./plain/corners { plain_shading }
 import ./rectangle { Rectangle }

@@ -1,6 +1,8 @@
 // An index of a chunk that has only a few kinds of cell. With it, a skin can ask the rules about
 // each kind and not each cell, and needs nothing from the chunk's neighbors.
 
+part lemmas/palette
+
 import ./layout { Bit, Layout, block_words }
 import ./mask { Mask, is_near, low_bits }
 import ./space { Point, Region }
@@ -61,16 +63,6 @@ pub spec fn Palette.shows(self, point: Point, cell: Cell) -> Bool {
   every word: Int, bit: Int {
     if @layout.touches(word, bit) and @layout.cell(word, bit) == point { @holds(word, bit, cell) }
   }
-}
-
-// Whether it differs from an earlier state only by having more kinds.
-spec fn Palette.extends(self, before: Palette<Cell>) -> Bool {
-  @layout == before.layout
-    and @inside == before.inside
-    and before.kinds.is_prefix_of(@kinds)
-    and every word: Int, bit: Int {
-      if @layout.touches(word, bit) { @code_at(word, bit) == before.code_at(word, bit) }
-    }
 }
 
 // Its border is all background, and the region itself has yet to be painted.
@@ -268,10 +260,6 @@ simd fn Palette.encode(edit self, cells: [Cell], edit codes: List<u8>) -> Kinds?
   }
 
   found
-}
-
-spec fn Palette.is_code(self, code: u8, cell: Cell, found: Kinds) -> Bool {
-  code < @kinds.size and @kinds[code] == cell and has_bit32(found, code)
 }
 
 // Adds the kind if it's new. A cell that isn't equal to itself, such as NaN, has no kind.

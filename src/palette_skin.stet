@@ -1,5 +1,7 @@
 // Skins a chunk from its palette, by asking the rules about each kind of cell.
 
+part lemmas/palette_skin
+
 import ./codes { Codes }
 import ./exposer { Exposer, face_has_a_group, groups_of, has_looks, has_side_looks, is_of }
 import ./greedy { Faces, Job }
@@ -104,22 +106,6 @@ fn looks_of<Cell: Owned + Copy + Equal, Look: Owned + Copy + Equal>(
   looks
 }
 
-proof fn looks_are_found<Cell: Owned + Copy + Equal, Look: Owned + Copy + Equal>(
-  scene: Scene<Cell, Look>,
-  palette: Palette<Cell>,
-  looks: [Look?],
-  codes: Codes,
-) {
-  claim if is_of(palette, scene)
-      and has_looks(looks, scene.rules, palette)
-      and codes.layout == palette.layout
-      and every word: Int, bit: Int {
-        if palette.layout.touches(word, bit) { codes.code(word, bit) == palette.code_at(word, bit) }
-      } {
-    are_looks(looks, palette.kinds.size, codes, scene)
-  }
-}
-
 // Cells of one kind look alike, so this only compares looks where the kind changes. It also does at
 // the end of a word, which `differences` can't see past.
 simd fn keep_alike<Cell: Owned + Copy + Equal, Look: Owned + Copy + Equal>(
@@ -174,33 +160,6 @@ simd fn keep_alike<Cell: Owned + Copy + Equal, Look: Owned + Copy + Equal>(
             == scene.look(side, job.next_word(word, bit), job.next_bit(bit)))
     }
   }
-}
-
-spec fn look_by_code<Look: Owned + Copy + Equal>(
-  looks: [Look?],
-  codes: Codes,
-  word: Int,
-  bit: Int,
-) -> Look? {
-  if codes.code(word, bit) < looks.size { looks[codes.code(word, bit)] } else { none }
-}
-
-// Whether a cell has the look of the one that's `step` words and `shift` bits further on.
-spec fn is_alike<Look: Owned + Copy + Equal>(
-  looks: [Look?],
-  codes: Codes,
-  word: Int,
-  bit: Int,
-  step: Int,
-  shift: Int,
-) -> Bool {
-  (next_word, next_bit) = if bit + shift < 32 {
-    (word + step, bit + shift)
-  } else {
-    (word + step + 1, bit + shift - 32)
-  }
-
-  look_by_code(looks, codes, word, bit) == look_by_code(looks, codes, next_word, next_bit)
 }
 
 inline fn keep_in_blocks<Look: Owned + Copy + Equal>(

@@ -1,6 +1,6 @@
 // What the fast mesher's bits should be for some cells and rules. This is only for proofs.
 
-part scene_shading, scene_pieces
+part lemmas/scene_shading, lemmas/scene_pieces
 
 import ./greedy { Faces, Job, Piece }
 import ./joins { is_joined_by_shading }

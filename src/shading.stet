@@ -1,6 +1,6 @@
 // Corner shading, which is also called ambient occlusion.
 
-part shading_lemmas
+part lemmas/shading
 
 import ./layout { Bit, Block, Layout, block_at, block_words, is_set }
 import ./mask { Mask, Views, margin }

@@ -1,6 +1,6 @@
 // Dense storage for a box of cells.
 
-part volume_lemmas
+part lemmas/volume
 
 import ./space { Point, Region, Side }
 
