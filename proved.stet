@@ -171,10 +171,6 @@ pub fn rebuilding_the_near_is_enough(
       kept == rebuilt
     }
   } by {
-    prove a.region.has(b.region.low)
-      and a.region.has(b.region.high)
-      and b.region.has(a.region.low)
-      and b.region.has(a.region.high)
     same_cells_are_one_volume(a, b)
     there_is_one_skin(kept, rebuilt, rules, a)
   }

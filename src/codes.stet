@@ -55,11 +55,9 @@ pub inline fn Codes.at(self, word: Size, bit: Bit) -> u32 {
     and fours == Int(is_set(@third, word, bit))
   var code = (ones + 2 * twos + 4 * fours) & @used
   prove code
-      == ones
-        + (if @planes.size > 1 { 2 * twos } else { 0 })
-        + if @planes.size > 2 { 4 * fours } else { 0 } by {
-    cases @planes.size
-  }
+    == ones
+      + (if @planes.size > 1 { 2 * twos } else { 0 })
+      + if @planes.size > 2 { 4 * fours } else { 0 }
 
   if @more.is_empty() { return code }
   code += 8 * ((@more[0].words[@margin + word] >> bit) & 1)

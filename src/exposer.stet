@@ -76,16 +76,9 @@ pub fn groups_of<Cell: Owned + Copy + Equal, Look: Owned + Copy + Equal>(
     for code, kind in palette.kinds {
       invariant if is_ready { are_groups_to(groups, rules, palette, at, code) }
 
-      prove if is_ready {
-        looks[at * palette.kinds.size + code] == look_of(rules, palette, code, side)
-      }
-
       if looks[at * palette.kinds.size + code] is none { continue }
 
       hidden_by = palette.kinds_where(neighbor => rules.hides(neighbor, kind, side))
-      prove every neighbor: Code {
-        has_bit32(hidden_by, neighbor) == is_hidden(rules, palette, neighbor, code, side)
-      }
 
       if hidden_by == palette.all() {
         prove is_never_seen(rules, palette, code, side)
@@ -93,7 +86,6 @@ pub fn groups_of<Cell: Owned + Copy + Equal, Look: Owned + Copy + Equal>(
       }
 
       alone = Group { side, members: u32(1) << code, hidden_by }
-      prove has_bit32(alone.members, code) and if is_ready { is_group(alone, rules, palette) }
       add_group(edit groups, first, alone, rules, palette)
     }
   }
@@ -125,18 +117,6 @@ inline fn add_group<Cell: Owned + Copy + Equal, Look: Owned + Copy + Equal>(
     other => other.side == added.side and other.hidden_by == added.hidden_by
   )
   if found is some(at) { groups[first + at].members |= added.members } else { groups.push(added) }
-  spec place = if found is some(at) { first + at } else { groups.size - 1 }
-  prove every code: Code {
-    if has_bit32(added.members, code) {
-      groups[place].side == added.side and has_bit32(groups[place].members, code)
-    }
-  }
-
-  prove every at in 0..old groups.size {
-    groups[at].side == (old groups)[at].side and every code: Code {
-      if has_bit32((old groups)[at].members, code) { has_bit32(groups[at].members, code) }
-    }
-  }
 }
 
 // Finds the groups' exposed faces. They mostly ask for the same few sets of kinds, so it keeps
@@ -210,18 +190,7 @@ pub fn Exposer.expose<Cell: Owned + Copy + Equal, Look: Owned + Copy + Equal>(
     }
 
     if group.side != side { continue }
-    spec before = pending
     @expose_group(palette, group, is_first, edit pending[..count], scene)
-    prove every word in 0..count {
-      every bit: Bit {
-        if is_ready {
-          is_set(pending, word, bit)
-            == ((not is_first and is_set(before, word, bit))
-              or (scene.exposes(side, word, bit)
-                and has_bit32(group.members, palette.code_at(word, bit))))
-        }
-      }
-    }
 
     is_first = false
   }
@@ -259,7 +228,6 @@ inline fn Exposer.expose_group<Cell: Owned + Copy + Equal, Look: Owned + Copy + 
 
   if @selected.size > most_selected { (@selected, @views) = ([], []) }
   members = if group.members == @casters & palette.inside { @casters } else { group.members }
-  prove if is_ready { @is_for(palette) }
   own_at = @select(palette, members)
   hiders_at = @select(palette, group.hidden_by)
   (own_views, hider_views) = (@views_at(own_at), @views_at(hiders_at))
@@ -277,11 +245,6 @@ inline fn Exposer.expose_group<Cell: Owned + Copy + Equal, Look: Owned + Copy + 
     }
   } by {
     codes_decide(scene, palette, group.side, word, bit)
-    prove is_set(own, word, bit) == has_bit32(group.members, palette.code_at(word, bit))
-    prove is_set(hiders, word, bit) == has_bit32(
-      group.hidden_by,
-      palette.code_at(word + palette.layout.step(group.side), bit + group.side.dx),
-    )
   }
 
   add_exposed(edit exposed, is_first, @interior, own, hiders)

@@ -86,7 +86,6 @@ inline fn Faces.cover(
   step = if side is :minus_z | :plus_z { layout.y_step } else { layout.z_step }
   spec var added: [Piece] = []
   spec var done_to = -1
-  proof nothing_is_done(job)
   for number, word in words {
     invariant pieces == old pieces + added and @pending.size == old @pending.size
     invariant done_to == if number == 0 { -1 } else { words[number - 1] }
@@ -95,11 +94,9 @@ inline fn Faces.cover(
     }
 
     var left = @pending[word]
-    prove if is_ready { job.has_none_in(done_to + 1, word) }
 
     proof words_are_skipped(job, added, Rest { pending: @pending, word: done_to, left: 0 }, word)
     while left != 0 {
-      invariant pieces == old pieces + added and @pending.size == old @pending.size
       invariant if is_ready {
         job.is_done_but(added, Rest { pending: @pending, word, left })
       }
@@ -196,14 +193,9 @@ inline fn run_from(bit: Bit, links: u32) -> u32 {
   run = (links +% (u32(1) << bit)) ^ links
   spec stop = bit + (~(links >> bit)).trailing_zeros() + 1
   prove bit < stop <= 32 and not has_bit32(links, stop - 1) by { cases bit }
-  prove every other in 0..32 {
-    if bit <= other < stop - 1 { has_bit32(links, other) }
-  } by {
-    cases bit
-  }
 
-  prove every other in 0..32 { has_bit32(run, other) == (bit <= other < stop) } by { cases bit }
-  prove bit + run.count_ones() == stop by { cases bit }
+  prove every other in 0..32 { has_bit32(run, other) == (bit <= other < stop) }
+  prove bit + run.count_ones() == stop
   run
 }
 
@@ -260,7 +252,6 @@ fn Faces.take_wide_rows(
     runs.push(run)
   }
 
-  proof row_ends(job, piece, before, last, last_bit)
   Piece { ..piece, more_across: @take_runs_across(piece, runs, step, job, before, left) }
 }
 
@@ -293,7 +284,6 @@ inline fn Faces.take_runs_across(
   var at: Int = piece.word, more_across = 0
   while has_all(@joins_across, at, runs) {
     decreases @pending.size - at
-    invariant @pending.size == old @pending.size and at >= piece.word
     invariant if is_ready {
       job.has_taken(Piece { ..piece, more_across }, before, Rest {
         pending: @pending,
@@ -324,18 +314,8 @@ inline fn has_all(words: [u32], at: Int, runs: [u32]) -> Bool {
   }
 
   for offset, run in runs {
-    invariant every word in at..at + offset {
-      every bit: Bit {
-        if is_set(runs, word - at, bit) { is_set(words, word, bit) }
-      }
-    }
-
     missing = run & ~words[at + offset]
-    if missing != 0 {
-      prove is_set(runs, offset, missing.trailing_zeros())
-        and not is_set(words, at + offset, missing.trailing_zeros())
-      return false
-    }
+    if missing != 0 { return false }
   }
 
   true
@@ -347,12 +327,5 @@ inline fn flip_all(edit words: [u32], at: Int, runs: [u32]) {
     is_set(words, word, bit) == (is_set(old words, word, bit) != is_set(runs, word - at, bit))
   }
 
-  for offset, run in runs {
-    invariant every word: Int, bit: Bit {
-      is_set(words, word, bit)
-        == (is_set(old words, word, bit) != (word < at + offset and is_set(runs, word - at, bit)))
-    }
-
-    words[at + offset] ^= run
-  }
+  for offset, run in runs { words[at + offset] ^= run }
 }

@@ -31,7 +31,6 @@ inline fn Faces.take_columns(
   var piece = Piece { word, bit, more_along: 0, more_across: 0 }
   var last: Int = word, goes_on = @joins_across[word] & face != 0
   proof takes_a_run(job, piece, before, face)
-  prove if is_ready { job.is_in_last_row(piece, word, bit) }
   while @joins_along[last] & @pending[last + layout.y_step] & face != 0 {
     invariant @pending.size == old @pending.size
       and (piece.word, piece.bit) == (word, bit)
@@ -48,15 +47,10 @@ inline fn Faces.take_columns(
 
     spec now = Rest { pending: @pending, word, left }
     spec shorter = piece
-    prove has_bit32(@joins_along[last], bit) and has_bit32(@pending[last + layout.y_step], bit)
     last += layout.y_step
     piece.more_along += 1
     @pending[last] ^= face
     goes_on &= @joins_across[last] & face != 0
-    prove every other: Int, k: Bit {
-      (Rest { ..now, pending: @pending }).has(other, k)
-        == (now.has(other, k) and (other, k) != (last, bit))
-    }
 
     proof takes_a_face(job, shorter, piece, before, now, Rest { ..now, pending: @pending }, last)
   }
@@ -110,7 +104,6 @@ inline fn Faces.take_columns_across(
   var first: Int = piece.word, last = end, more_across = 0, goes_on = true
   while goes_on {
     decreases @pending.size - first
-    invariant @pending.size == old @pending.size and first >= piece.word
     invariant if is_ready {
       job.has_taken(Piece { ..piece, more_across }, before, Rest {
         pending: @pending,
@@ -124,7 +117,6 @@ inline fn Faces.take_columns_across(
 
     spec now = Rest { pending: @pending, word: piece.word, left }
     spec shorter = Piece { ..piece, more_across }
-    proof column_moves_on(layout, first, last)
     first += layout.z_step
     last += layout.z_step
     more_across += 1

@@ -82,13 +82,6 @@ inline fn mark_even_faces(
     (even_along, even_across) = shadows.evenly_shaded(fronts, start)
     along[start..start + block_words].copy_from(even_along)
     across[start..start + block_words].copy_from(even_across)
-    prove every word in start..start + block_words {
-      along[word] == even_along[word - start] and across[word] == even_across[word - start]
-    }
-
-    prove every word in start..min(start + block_words, shadows.layout.word_count) {
-      is_marked(along, across, shadows, side, word)
-    }
   }
 }
 
@@ -117,24 +110,11 @@ inline fn join_words(
       }
     }
 
-    invariant every word in 0..joins.size {
-      is_in_blocks(word, blocks[..at]) or joins[word] == (old joins)[word]
-    }
-
     prove every word in start..joins.size {
       if are_apart(blocks) { joins[word] == (old joins)[word] }
     }
 
-    spec before = joins
     join_block(edit joins, exposed, step, start, shift, carry)
-    prove every word in start..start + block_words {
-      every bit: Bit {
-        if are_apart(blocks) {
-          are_both_even(before, exposed, word, bit, step, shift, carry)
-            == are_both_even(old joins, exposed, word, bit, step, shift, carry)
-        }
-      }
-    }
   }
 }
 
@@ -159,10 +139,6 @@ inline fn join_block(
   (even, faces) = (block_at(joins, start), block_at(exposed, start))
   (next_even, next_faces) = (block_at(joins, start + step), block_at(exposed, start + step))
   for k in 0..block_words {
-    invariant every word in 0..joins.size {
-      (start <= word < start + k) or joins[word] == (old joins)[word]
-    }
-
     invariant every word in start..start + k {
       every bit: Bit {
         is_set(joins, word, bit) == are_both_even(old joins, exposed, word, bit, step, shift, carry)
@@ -186,9 +162,7 @@ inline fn cut_at_row_ends(edit joins: [u32], layout: Layout) {
   }
 
   var row_end = layout.y_step - 1
-  proof rows_end_regularly(layout, -1)
   while row_end < layout.word_count {
-    invariant row_end >= 0
     invariant layout.place(row_end).column == layout.y_step - 1
     invariant every word in 0..layout.word_count {
       every bit: Bit {

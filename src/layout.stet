@@ -105,7 +105,6 @@ pub fn Layout.interior(self) -> List<u32> {
       row += @y_step
     }
 
-    prove every word in start..start + size { words[word] == @inner_word(word, last_word) }
     prove every word in 0..words.size {
       (start <= word < start + size) or words[word] == earlier[word]
     }

@@ -49,7 +49,6 @@ pub simd fn Mask.paint<Item>(
   proof cells_follow_their_rows(box)
   (low, high) = (box.low.x - layout.region.low.x, box.high.x - layout.region.low.x)
   for column in max(low - 1, 0) / word_bits..min((high + 1) / word_bits + 1, layout.y_step) {
-    invariant @words.size == old @words.size
     invariant every word: Int, bit: Int {
       if layout.touches(word, bit) {
         @has(layout, word, bit)
@@ -146,18 +145,8 @@ inline fn paint_ends<Item>(
   // If a row is just one word, then the rows of a layer have their bits side by side.
   group = if layout.y_step == 1 { word_bits } else { 1 }
   for z in box.low.z..box.high.z + 1 {
-    invariant every word: Int {
-      has_end(ends, margin(layout) + word)
-        == if is_done(layout, word, column, box, box.low.y, z) {
-          passes_at(items, index_in(box, layout, word) + offset, passes)
-        } else {
-          has_end(old ends, margin(layout) + word)
-        }
-    }
-
     var y = 0
     while y < height {
-      invariant 0 <= y <= height
       invariant every word: Int {
         has_end(ends, margin(layout) + word)
           == if is_done(layout, word, column, box, box.low.y + y, z) {
@@ -227,17 +216,8 @@ inline fn paint_words<Item>(
 
   width: Size = box.high.x - box.low.x + 1
   var at: Size = offset
-  proof rows_follow_each_other(box, 0, 0)
   for z in box.low.z..box.high.z + 1 {
     invariant at == row_index(box, box.low.y, z) + offset
-    invariant every other: Int, bit: Bit {
-      is_set(words, margin(layout) + other, bit)
-        == if is_done(layout, other, column, box, box.low.y, z) and from <= bit < from + count {
-          passes_at(items, index_in(box, layout, other) + offset + bit - from, passes)
-        } else {
-          is_set(old words, margin(layout) + other, bit)
-        }
-    }
 
     var word: Size = margin(layout) + layout.row_start(box.low.y, z) + column
     for y in box.low.y..box.high.y + 1 {
@@ -253,13 +233,10 @@ inline fn paint_words<Item>(
       }
 
       proof each_place_has_a_word(layout, column, y, z)
-      proof rows_follow_each_other(box, y, z)
       set_bits(edit words[word], from, count, bits_of(items[at..at + count], passes))
       word += layout.y_step
       at += width
     }
-
-    proof rows_follow_each_other(box, 0, z)
   }
 }
 
@@ -277,7 +254,6 @@ inline fn bits_apart<Item>(
   }
 
   rows = items[start..=start + (count - 1) * gap]
-  prove every k in 0..count { 0 <= k * gap < rows.size }
   if gap == 1 { bits_of(rows, passes) } else { word_of(count, k => passes(rows[k * gap])) }
 }
 

@@ -39,14 +39,7 @@ pub fn join_exposed<Cell: Owned + Copy + Equal, Look: Owned + Copy + Equal>(
   }
 
   occupied.find(faces.pending[..shadows.layout.word_count])
-  prove every word: Int, bit: Bit {
-    if is_ready {
-      is_set(faces.pending, word, bit)
-        == is_set(faces.pending[..shadows.layout.word_count], word, bit)
-    }
-  }
 
-  prove if is_ready { occupied.lists(faces.pending, scene.layout.word_count) }
   join_by_shading(edit faces, shadows, side, occupied.blocks())
   proof joins_follow_shading(scene, shadows, Job { layout: scene.layout, side, faces })
 }
@@ -100,13 +93,6 @@ pub fn Pieces.add<Cell: Owned + Copy + Equal, Look: Owned + Copy + Equal>(
   faces.merge(layout, side, occupied.words(), edit @list)
   @ends[Int(side) + 1] = @list.size
   @jobs = proof_only(@jobs + [job])
-  prove if is_ready {
-    every at in 0..Int(side) {
-      @list[@ends[at]..@ends[at + 1]] == (old @list)[@ends[at]..@ends[at + 1]]
-    }
-  }
-
-  prove if is_ready { job.is_done(@list[@ends[Int(side)]..@ends[Int(side) + 1]]) }
 }
 
 // Where to find a face's look. `by_kind` has the looks of `count` kinds for each side in turn.
@@ -192,7 +178,7 @@ pub fn Pieces.rectangles<Cell: Owned + Copy + Equal, Look: Owned + Copy + Equal>
       pieces_make_a_skin(scene, @jobs[at], pieces, added)
     }
 
-    prove skin == earlier + added
+    // So the skin has one more side.
     proof sides_add_up(earlier, added, scene.rules, scene.cells, side)
   }
 
@@ -272,12 +258,7 @@ inline fn add_side<Cell: Owned + Copy + Equal, Look: Owned + Copy + Equal>(
   claim (old skin).is_prefix_of(skin)
   claim if is_ready { scene.draws_all(skin[first..], pieces, side) }
 
-  for at, piece in pieces {
-    invariant (old skin).is_prefix_of(skin) and skin.size == first + at
-    invariant if is_ready {
-      every done in 0..at { scene.draws(skin[first + done], pieces[done], side) }
-    }
-
+  for piece in pieces {
     skin.prefetch(skin.size + 40)  // A new list is seldom in the cache.
     skin.push(rectangle_for(piece, shadows, side, looks, scene))
   }

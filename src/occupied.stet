@@ -87,16 +87,9 @@ simd fn find_occupied(bits: [u32], edit words: [Size], edit blocks: [Size]) -> (
     start = number * block_words
     block = block_at(bits, start)
     occupied = masks.bitmask_x16(k => block[k] != 0)
-    prove every k in 0..16 { has_bit32(occupied, k) == (bits[start + k] != 0) }
-    spec earlier = blocks[..block_count]
     blocks[block_count] = start
     block_count += Int(occupied != 0)
-    prove blocks[..block_count] == if occupied != 0 { earlier + [start] } else { earlier }
     (low, high) = (u8(occupied & 255), u8(occupied >> 8))
-    prove every k in 0..8 {
-      has_bit32(low, k) == (bits[start + k] != 0)
-        and has_bit32(high, k) == (bits[start + 8 + k] != 0)
-    }
 
     word_count = add_words(edit words, word_count, start, low, proof_only(bits))
     word_count = add_words(edit words, word_count, start + 8, high, proof_only(bits))
@@ -124,7 +117,6 @@ inline fn add_words(
   for k in 0..8 { words[count + k] = start + set_bits[occupied][k] }
   proof set_bits_are_listed(occupied)
   prove words[..count] == (old words)[..count]
-  prove every at in count..count + 8 { words[at] == start + set_bits[occupied][at - count] }
   prove every word in start..start + 8 {
     if has_bit32(occupied, word - start) { words[..count + occupied.count_ones()].has(word) }
   } by {

@@ -88,15 +88,7 @@ pub simd fn Palette.paint(edit self, cells: Volume<Cell>) -> Bool {
     }
   }
 
-  if cells.items is [cell] {
-    prove every point: Point {
-      if cells.region.has(point) {
-        exact_index(cells.region, point) == exact_index(cells.region, cells.region.low)
-      }
-    }
-
-    return @set(cells.region.low, cell)
-  }
+  if cells.items is [cell] { return @set(cells.region.low, cell) }
 
   // Noise runs out of codes here, before any real work is done.
   for cell in cells.items.first_items(2 * max_kinds) {
@@ -147,10 +139,6 @@ inline fn paint_planes(edit planes: [Mask], layout: Layout, box: Region, codes: 
   }
 
   for place in 0..planes.size {
-    invariant every other in 0..planes.size {
-      planes[other].words.size == (old planes)[other].words.size
-    }
-
     invariant every other in 0..planes.size {
       every word: Int, bit: Int {
         cell = layout.cell(word, bit)
@@ -246,7 +234,6 @@ simd fn Palette.encode(edit self, cells: [Cell], edit codes: List<u8>) -> Kinds?
 
   var found: Kinds = 0, at = 0
   while at < cells.size {
-    invariant @extends(old self) and 0 <= at <= codes.size <= cells.size
     invariant every other in 0..codes.size {
       @is_code(codes[other], cells[other], found) or (other >= at and codes[other] == unknown)
     }
@@ -305,13 +292,7 @@ pub fn Palette.kinds_where(self, passes: fn(Cell) -> Bool) -> Kinds {
   }
 
   var kinds: Kinds = 0
-  for code, kind in @kinds {
-    invariant every other: Code {
-      has_bit32(kinds, other) == (other < code and passes(@kinds[other]))
-    }
-
-    kinds |= u32(Int(passes(kind))) << code
-  }
+  for code, kind in @kinds { kinds |= u32(Int(passes(kind))) << code }
 
   kinds
 }

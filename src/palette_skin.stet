@@ -181,16 +181,7 @@ inline fn keep_in_blocks<Look: Owned + Copy + Equal>(
     }
   }
 
-  for at, start in blocks {
-    invariant every word: Int, bit: Bit {
-      if is_ready {
-        is_set(joins, word, bit)
-          == (is_set(old joins, word, bit)
-            and (not is_in_blocks(word, blocks[..at])
-              or is_alike(looks, codes, word, bit, step, shift)))
-      }
-    }
-
+  for start in blocks {
     keep_in_block(edit joins, codes, looks, always, start, step, shift)
   }
 }
@@ -217,29 +208,10 @@ inline fn keep_in_block<Look: Owned + Copy + Equal>(
 
   differences = codes.differences(start, step, shift)
   var unsure = block_at(joins, start)
-  for k in 0..block_words {
-    invariant every at in 0..block_words {
-      unsure[at]
-        == if at < k { joins[start + at] & (differences[at] | always) } else { joins[start + at] }
-    }
-
-    unsure[k] &= differences[k] | always
-  }
-
-  prove every word in start..start + block_words {
-    every bit: Bit {
-      if is_ready and is_set(joins, word, bit) {
-        has_bit32(unsure[word - start], bit) or is_alike(looks, codes, word, bit, step, shift)
-      }
-    }
-  }
+  for k in 0..block_words { unsure[k] &= differences[k] | always }
 
   var left = occupied_words(unsure)
   while left != 0 {
-    invariant every k: Bit {
-      if has_bit32(left, k) { k < block_words }
-    }
-
     invariant every word: Int, bit: Bit {
       if is_ready {
         is_set(joins, word, bit)
@@ -288,7 +260,6 @@ inline fn unlike_bits<Look: Owned + Copy + Equal>(
     bit = take_lowest(edit left)
     next = codes.at(word + step + (bit + shift) / 32, (bit + shift) % 32)
     is_unlike = looks[codes.at(word, bit)] != looks[next]
-    prove is_unlike != is_alike(looks, codes, word, bit, step, shift)
     unlike |= u32(Int(is_unlike)) << bit
   }
 

@@ -60,6 +60,7 @@ fn scan<Cell: Owned + Copy + Equal, Look: Owned + Copy + Equal>(
   prove scene.has_shadows(shadows)
   var faces = Faces(layout), occupied = Occupied(layout), pieces = Pieces.new(goal)
   for at, side in Side.all {
+    // The pieces so far are those of the earlier sides.
     invariant pieces.cover(scene, at)
 
     expose(rules, layout, cells, runs, side, edit faces.pending)
@@ -127,15 +128,6 @@ fn keep_alike<Cell: Owned + Copy + Equal, Look: Owned + Copy + Equal>(
   }
 
   prove every word: Int, bit: Bit {
-    if is_ready and job.has(word, bit) and job.joins_along(word, bit) {
-      scene.cell(word + layout.step(along), bit + along.dx)
-        == scene.cell(job.next_word(word, bit), job.next_bit(bit))
-    }
-  } by {
-    prove job.has_next(word, bit) and layout.has(job.next_word(word, bit), job.next_bit(bit))
-  }
-
-  prove every word: Int, bit: Bit {
     if is_ready and job.has(word, bit) {
       is_set(faces.joins_along, word, bit)
         == (job.joins_along(word, bit)
@@ -165,16 +157,7 @@ simd fn keep_toward<Cell: Owned + Copy + Equal, Look: Owned + Copy + Equal>(
   }
 
   to_neighbor = stride(cells.region, direction)
-  for at, start in blocks {
-    invariant every word: Int, bit: Bit {
-      if scene.is_valid() and layout.has(word, bit) {
-        is_set(joins, word, bit)
-          == (is_set(old joins, word, bit)
-            and (not is_in_blocks(word, blocks[..at])
-              or is_alike(scene, side, direction, word, bit)))
-      }
-    }
-
+  for start in blocks {
     spec before = joins
     var left = occupied_words(block_at(joins, start))
     while left != 0 {

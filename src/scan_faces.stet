@@ -23,14 +23,6 @@ simd fn run_starts<Cell: Owned + Copy + Equal, Look: Owned + Copy + Equal>(
 
   var mask = Mask(layout)
   mask.paint(layout, cells.region, differs, flag => flag != 0)
-  prove every word: Int, bit: Int {
-    if is_ready and bit >= 0 and layout.touches(word, bit) {
-      mask.has(layout, word, bit) or scene.cell(word, bit) == scene.cell(word, bit - 1)
-    }
-  } by {
-    prove exact_index(cells.region, layout.cell(word, bit - 1))
-      == exact_index(cells.region, layout.cell(word, bit)) - 1
-  }
 
   mask
 }
@@ -107,7 +99,6 @@ inline fn expose_layer<Cell: Owned + Copy + Equal, Look: Owned + Copy + Equal>(
     invariant if is_ready { is_exposed_to(exposed, scene, side, column, y, z) }
 
     proof each_place_has_a_word(layout, column, y, z)
-    proof steps_add_the_stride(cells.region, Point { x, y, z }, :plus_y)
     prove if is_ready {
       layout.has(word, 0) and layout.cell(word, 0) == Point { x, y, z }
     }
@@ -188,7 +179,6 @@ inline fn exposed_word<Cell: Owned + Copy + Equal, Look: Owned + Copy + Equal>(
 
   spec var last = -1
   while left != 0 {
-    invariant -1 <= last < own.size
     invariant every bit: Bit {
       has_bit32(left, bit) == (last < bit < own.size and (bit == 0 or has_bit32(starts, bit)))
     }

@@ -19,7 +19,6 @@ pub fn drawn_part<Cell: Owned + Copy + Equal, Look: Owned + Copy + Equal>(
   if not is_noisy(cells.items) { return cells.region }
 
   while not any_has_look(rules, cells, low, Point { ..high, z: low.z }) {
-    invariant has_all_drawn(Region { low, high }, rules, cells) and low.z <= high.z
     decreases high.z - low.z
 
     low.z += 1
@@ -27,20 +26,14 @@ pub fn drawn_part<Cell: Owned + Copy + Equal, Look: Owned + Copy + Equal>(
   }
 
   while high.z > low.z and not any_has_look(rules, cells, Point { ..low, z: high.z }, high) {
-    invariant has_all_drawn(Region { low, high }, rules, cells)
-
     high.z -= 1
   }
 
   while low.y < high.y and not any_has_look(rules, cells, low, Point { ..high, y: low.y }) {
-    invariant has_all_drawn(Region { low, high }, rules, cells)
-
     low.y += 1
   }
 
   while high.y > low.y and not any_has_look(rules, cells, Point { ..low, y: high.y }, high) {
-    invariant has_all_drawn(Region { low, high }, rules, cells)
-
     high.y -= 1
   }
 

@@ -167,10 +167,5 @@ proof fn faces_agree<Cell: Owned + Copy + Equal, Look: Owned + Copy + Equal>(
     == exposes(scene.rules, scene.cells, scene.layout.cell(word, bit), side)
 
   if not scene.layout.has(word, bit) { return }
-  (next_word, next_bit) = (word + scene.layout.step(side), bit + side.dx)
   step_back(scene.layout, word)
-  prove scene.layout.touches(next_word, next_bit)
-      and scene.layout.cell(next_word, next_bit) == scene.layout.cell(word, bit).step(side) by {
-    cases side
-  }
 }

@@ -43,8 +43,6 @@ pub inline fn Shadows.shading(self, side: Side, word: Size, bit: Bit) -> Shading
 inline fn Shadows.pattern_in_rows(self, side: Side, word: Size, bit: Bit) -> Pattern {
   claim if word < @layout.word_count and side is not (:minus_x | :plus_x) {
     front_of(result) == @front(side, word, bit)
-  } by {
-    cases side
   }
 
   long: Size = @layout.step(side.growth_directions().1)
@@ -274,6 +272,5 @@ fn shade_under(pattern: Pattern, diagonal: Bit, beside: Bit, other_beside: Bit) 
 
   bits = u32(pattern)
   shades = corner(bits >> 4, bits >> diagonal, bits >> beside, bits >> other_beside)
-  prove shades.at(0) == (shades.ones & 1) + 2 * (shades.twos & 1)
   Shade((shades.ones & 1) + 2 * (shades.twos & 1))
 }

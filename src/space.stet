@@ -147,7 +147,6 @@ pub fn Region.map<Item>(self, item_at: fn(Point) -> Item) -> List<Item> {
 
   var items = List<Item>()
   items.reserve_exact((@high.x - @low.x + 1) * (@high.y - @low.y + 1) * (@high.z - @low.z + 1))
-  proof cells_follow_their_rows(self)
   proof rows_follow_each_other(self, 0, 0)
   for z in @low.z..=@high.z {
     invariant items.size == row_index(self, @low.y, z)
@@ -168,7 +167,6 @@ pub fn Region.map<Item>(self, item_at: fn(Point) -> Item) -> List<Item> {
         }
       }
 
-      proof rows_follow_each_other(self, y, z)
       for x in @low.x..=@high.x {
         invariant items.size == row_index(self, y, z) + x - @low.x
         invariant every cell: Point {

@@ -135,8 +135,6 @@ pub simd fn Volume.paste_quickly(edit self, source: Volume<Item>) {
       spec before = self
       copy_span(edit @items, to, source.items, from, length)
       proof row_is_pasted(before, self, source, Point { ..corner, y }, length)
-      proof steps_add_the_stride(@region, Point { ..corner, y }, :plus_y)
-      proof steps_add_the_stride(source.region, Point { ..corner, y }, :plus_y)
       to += to_step
       from += from_step
     }

@@ -113,7 +113,6 @@ proof fn codes_decide<Cell: Owned + Copy + Equal, Look: Owned + Copy + Equal>(
       and not is_hidden(scene.rules, palette, neighbor, code, side))
 
   step_back(palette.layout, word)
-  prove palette.layout.touches(next_word, next_bit) by { cases side }
   prove palette.holds(word, bit, scene.cell(word, bit))
     and palette.holds(next_word, next_bit, scene.cell(next_word, next_bit))
 }

@@ -236,19 +236,12 @@ spec fn Job.goes_on(self, piece: Piece) -> Bool {
   }
 }
 
-proof fn nothing_is_done(job: Job) {
-  claim if job.is_sound() {
-    job.is_done_but([], Rest { pending: job.faces.pending, word: -1, left: 0 })
-  }
-}
-
 proof fn piece_is_added(job: Job, pieces: [Piece], piece: Piece, before: Rest, after: Rest) {
   claim if job.is_done_but(pieces, before) and job.is_next(piece, before, after) {
     job.is_done_but(pieces + [piece], after)
   }
 
   if not (job.is_done_but(pieces, before) and job.is_next(piece, before, after)) { return }
-  prove job.covers(piece, piece.word, piece.bit) and before.has(piece.word, piece.bit)
   rest_stays_open(job, piece, before, after)
   prove every word: Int, bit: Bit {
     if after.has(word, bit) { job.leaves(piece, word, bit) }
@@ -266,8 +259,6 @@ proof fn rest_stays_open(job: Job, piece: Piece, before: Rest, after: Rest) {
     if before.has(word, bit) and job.covers(piece, word + job.step(), bit) {
       job.covers(piece, word, bit)
     }
-  } by {
-    prove job.layout.has(word, bit) and word >= piece.word
   }
 }
 
@@ -283,7 +274,6 @@ proof fn words_are_skipped(job: Job, pieces: [Piece], rest: Rest, word: Int) {
 
   if not is_ready { return }
   prove every other: Int, bit: Bit { rest.has(other, bit) == next.has(other, bit) }
-  prove job.is_open(next)
 }
 
 spec fn Job.has_none_in(self, first: Int, end: Int) -> Bool {

@@ -28,8 +28,6 @@ proof fn grows_across(job: Job, piece: Piece, taller: Piece, before: Rest, now: 
   prove job.has(corner, piece.bit)
     and job.has(corner + job.step(), piece.bit)
     and job.layout.has(corner + job.step(), piece.bit)
-  prove job.spot(piece.word, piece.bit).across + taller.more_across
-    <= spot_of(job.layout.region.high, job.side).across
   rows_follow(job, piece, taller)
   prove every word: Int, bit: Bit {
     job.covers(taller, word, bit)
@@ -40,8 +38,6 @@ proof fn grows_across(job: Job, piece: Piece, taller: Piece, before: Rest, now: 
     if job.is_in_last_row(taller, word, bit) {
       before.has(word, bit) and not job.covers(piece, word, bit)
     }
-  } by {
-    prove job.is_in_last_row(piece, word - job.step(), bit) and before.has(word - job.step(), bit)
   }
 
   prove job.is_whole(taller)
@@ -55,8 +51,6 @@ proof fn rows_follow(job: Job, piece: Piece, taller: Piece) {
     <= spot_of(job.layout.region.high, job.side).across
   claim every word: Int, bit: Bit {
     job.is_in_last_row(taller, word, bit) == job.is_in_last_row(piece, word - job.step(), bit)
-  } by {
-    step_back(job.layout, word)
   }
 }
 
@@ -211,10 +205,6 @@ proof fn takes_a_face(
   }
 
   prove job.is_in_last_row(longer, next, piece.bit)
-  prove every word: Int, bit: Bit {
-    job.is_in_last_row(longer, word, bit)
-      == (job.is_in_last_row(piece, word, bit) or (word == next and bit == piece.bit))
-  }
 
   prove job.is_whole(longer)
 }
@@ -230,19 +220,6 @@ proof fn row_ends(job: Job, piece: Piece, before: Rest, last: Int, last_bit: Int
   }
 
   if not job.ends_at(piece, last, last_bit) { return }
-  prove every word: Int, bit: Bit {
-    if job.runs_into(piece, word, bit) { word == next and bit == next_bit }
-  }
-}
-
-proof fn column_moves_on(layout: Layout, first: Int, last: Int) {
-  claim every word: Int {
-    is_in_column(layout, first + layout.z_step, last + layout.z_step, word)
-      == is_in_column(layout, first, last, word - layout.z_step)
-  } by {
-    step_back(layout, word)
-    step_back(layout, first + layout.z_step)
-  }
 }
 
 proof fn row_is_a_column(job: Job, piece: Piece, last: Int) {
@@ -259,7 +236,4 @@ proof fn column_goes_on(job: Job, piece: Piece, first: Int, last: Int) {
   }
 
   if not job.has_column(piece, first, last) { return }
-  prove every word: Int {
-    job.is_in_last_row(piece, word, piece.bit) == is_in_column(job.layout, first, last, word)
-  }
 }

@@ -75,12 +75,6 @@ pub spec fn Layout.cell(self, word: Int, bit: Int) -> Point {
   Point { x: @x_at(word, bit), y: @place(word).y, z: @place(word).z }
 }
 
-proof fn products_are_apart(a: Int, b: Int, step: Int) {
-  require step > 0
-  claim if a < b { a * step + step <= b * step }
-  claim if b < a { b * step + step <= a * step }
-}
-
 proof fn words_are_in_order(layout: Layout, a: Place, b: Place) {
   require 0 <= a.column < layout.y_step
     and layout.region.low.y - 1 <= a.y <= layout.region.high.y + 1
@@ -89,12 +83,6 @@ proof fn words_are_in_order(layout: Layout, a: Place, b: Place) {
   claim if a.z < b.z or (a.z == b.z and (a.y < b.y or (a.y == b.y and a.column < b.column))) {
     layout.word_at(a.column, a.y, a.z) < layout.word_at(b.column, b.y, b.z)
   }
-
-  Region { low, high } = layout.region
-  products_are_apart(a.z - low.z, b.z - low.z, layout.z_step)
-  products_are_apart(a.y - low.y, b.y - low.y, layout.y_step)
-  products_are_apart(a.y - low.y, high.y - low.y + 2, layout.y_step)
-  products_are_apart(-2, b.y - low.y, layout.y_step)
 }
 
 pub proof fn each_place_has_a_word(layout: Layout, column: Int, y: Int, z: Int) {
@@ -109,7 +97,6 @@ pub proof fn each_place_has_a_word(layout: Layout, column: Int, y: Int, z: Int) 
 
   if 0 <= column < layout.y_step and layout.region.low.y - 1 <= y <= layout.region.high.y + 1 {
     words_are_in_order(layout, place, Place { column, y, z })
-    words_are_in_order(layout, Place { column, y, z }, place)
   }
 }
 
@@ -129,11 +116,7 @@ pub proof fn places_are_in_order(layout: Layout, first: Int, second: Int) {
   claim (b.column == a.column and b.y == a.y and b.z == a.z + 1)
     == (second == first + layout.z_step)
 
-  words_are_in_order(layout, a, b)
-  words_are_in_order(layout, b, a)
-  each_place_has_a_word(layout, a.column + second - first, a.y, a.z)
   each_place_has_a_word(layout, a.column, a.y + 1, a.z)
-  each_place_has_a_word(layout, a.column, a.y, a.z + 1)
 }
 
 pub proof fn step_back(layout: Layout, word: Int) {
@@ -147,9 +130,6 @@ pub proof fn step_back(layout: Layout, word: Int) {
   claim if place.column > 0 {
     layout.place(word - 1) == Place { ..place, column: place.column - 1 }
   }
-
-  each_place_has_a_word(layout, place.column, place.y, place.z - 1)
-  each_place_has_a_word(layout, place.column, place.y - 1, place.z)
 }
 
 pub proof fn rows_end_regularly(layout: Layout, word: Int) {
@@ -158,8 +138,6 @@ pub proof fn rows_end_regularly(layout: Layout, word: Int) {
 
   Region { low, high } = layout.region
   place = layout.place(word)
-  each_place_has_a_word(layout, layout.y_step - 1, low.y - 1, low.z)
-  each_place_has_a_word(layout, place.column, place.y + 1, place.z)
   each_place_has_a_word(layout, place.column, low.y - 1, place.z + 1)
 }
 
@@ -180,14 +158,6 @@ pub proof fn rows_are_in_range(layout: Layout, word: Int) {
   claim if layout.region.low.z - 1 <= place.z <= layout.region.high.z + 1 {
     -margin <= word < layout.word_count + margin
   }
-
-  Region { low, high } = layout.region
-  first = Place { column: 0, y: low.y, z: low.z }
-  words_are_in_order(layout, place, first)
-  words_are_in_order(layout, first, place)
-  words_are_in_order(layout, place, Place { column: 0, y: high.y + 1, z: high.z })
-  words_are_in_order(layout, Place { column: 0, y: low.y - 1, z: low.z - 1 }, place)
-  words_are_in_order(layout, place, Place { column: 0, y: low.y - 1, z: high.z + 2 })
 }
 
 proof fn place_by_division(layout: Layout, word: Size) {
@@ -202,19 +172,6 @@ proof fn place_by_division(layout: Layout, word: Size) {
   Region { low, high } = layout.region
   place = layout.place(word)
   if place.y < low.y { return }
-  products_are_apart(place.y - low.y, high.y - low.y + 2, layout.y_step)
-  division_is_unique(
-    word,
-    layout.z_step,
-    place.z - low.z,
-    (place.y - low.y) * layout.y_step + place.column,
-  )
-  division_is_unique(rest, layout.y_step, place.y - low.y, place.column)
-}
-
-proof fn division_is_unique(number: Int, divisor: Int, quotient: Int, remainder: Int) {
-  require number >= 0 and 0 <= remainder < divisor and number == quotient * divisor + remainder
-  claim number / divisor == quotient and number % divisor == remainder
 }
 
 // What `interior` has for a word in one of the region's layers.
@@ -229,7 +186,4 @@ proof fn layer_is_between(layout: Layout, z: Int) {
 
   claim (first.column, first.y, first.z) == (0, layout.region.low.y, layout.region.low.z + z)
   claim (end.column, end.y, end.z) == (0, layout.region.high.y + 1, layout.region.low.z + z)
-
-  each_place_has_a_word(layout, 0, layout.region.low.y, layout.region.low.z + z)
-  each_place_has_a_word(layout, 0, layout.region.high.y + 1, layout.region.low.z + z)
 }

@@ -31,9 +31,6 @@ pub proof fn part_has_the_skin<Cell: Owned + Copy + Equal, Look: Owned + Copy + 
   claim if is_ready { is_skin(skin, rules, whole) }
 
   if not is_ready { return }
-  prove every cell: Point, side: Side {
-    exposes(rules, part, cell, side) == exposes(rules, whole, cell, side)
-  }
 
   prove every cell: Point, side: Side {
     if part.region.surrounds(cell) {
@@ -43,9 +40,6 @@ pub proof fn part_has_the_skin<Cell: Owned + Copy + Equal, Look: Owned + Copy + 
   } by {
     part_has_the_shading(rules, part, whole, cell, side)
   }
-
-  prove every rectangle in skin { fits(rules, whole, rectangle) }
-  prove every rectangle in skin { not could_grow(rules, whole, rectangle) }
 }
 
 pub spec fn is_part<Cell: Owned + Copy + Equal>(part: Volume<Cell>, whole: Volume<Cell>) -> Bool {
@@ -79,8 +73,6 @@ pub proof fn no_two_could_be_one<Cell: Owned + Copy + Equal, Look: Owned + Copy 
   claim not could_be_one(skin[a], skin[b])
 
   if not could_be_one(skin[a], skin[b]) { return }
-  faces_match(skin, rules, cells, a, skin[a].cells.low)
-  faces_match(skin, rules, cells, b, skin[b].cells.low)
   prove precedes(skin[min(a, b)], skin[max(a, b)])
   prove every cell: Point {
     if is_in_next_row(cell, skin[a].cells, skin[a].side) {
@@ -125,7 +117,6 @@ proof fn skins_start_alike<Cell: Owned + Copy + Equal, Look: Owned + Copy + Equa
   skins_start_alike(a, b, rules, cells, at)
   other_starts_no_later(a, b, rules, cells, at)
   other_starts_no_later(b, a, rules, cells, at)
-  prove a[at].side == b[at].side and a[at].cells.low == b[at].cells.low
   faces_match(a, rules, cells, at, a[at].cells.low)
   faces_match(b, rules, cells, at, a[at].cells.low)
   other_is_no_longer(a, b, rules, cells, at)
@@ -209,8 +200,6 @@ proof fn other_is_no_taller<Cell: Owned + Copy + Equal, Look: Owned + Copy + Equ
     <= spot_of(own[at].cells.high, own[at].side).across
 
   side = own[at].side
-  faces_match(own, rules, cells, at, own[at].cells.low)
-  faces_match(other, rules, cells, at, own[at].cells.low)
   if spot_of(other[at].cells.high, side).across <= spot_of(own[at].cells.high, side).across {
     return
   }
@@ -220,11 +209,7 @@ proof fn other_is_no_taller<Cell: Owned + Copy + Equal, Look: Owned + Copy + Equ
       exposes(rules, cells, cell, side)
         and gives(rules, cells, cell, side, own[at].look, own[at].shading)
     }
-  } by {
-    faces_match(other, rules, cells, at, cell)
   }
-
-  prove could_grow(rules, cells, own[at])
 }
 
 spec fn start_alike<Look: Owned + Copy + Equal>(a: Rectangle<Look>, b: Rectangle<Look>) -> Bool {
@@ -282,8 +267,4 @@ proof fn covers_alone<Cell: Owned + Copy + Equal, Look: Owned + Copy + Equal>(
 ) {
   require is_skin(skin, rules, cells), 0 <= earlier < later < skin.size
   claim not (skin[earlier].covers(cell, side) and skin[later].covers(cell, side))
-
-  prove skin[..later].count(rectangle => rectangle.covers(cell, side))
-      + skin[later..].count(rectangle => rectangle.covers(cell, side))
-    <= 1
 }

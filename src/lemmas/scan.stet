@@ -10,16 +10,6 @@ spec fn is_drawn<Cell: Owned + Copy + Equal, Look: Owned + Copy + Equal>(
   cells.region.has(cell) and any side: Side { rules.look(cells.item(cell), side) is not none }
 }
 
-spec fn has_all_drawn<Cell: Owned + Copy + Equal, Look: Owned + Copy + Equal>(
-  part: Region,
-  rules: Rules<Cell, Look>,
-  cells: Volume<Cell>,
-) -> Bool {
-  cells.region.has(part.low) and cells.region.has(part.high) and every cell: Point {
-    if is_drawn(rules, cells, cell) { part.has(cell) }
-  }
-}
-
 // Whether a mask has each cell that differs from its neighbor at x - 1.
 spec fn has_run_starts<Cell: Owned + Copy + Equal, Look: Owned + Copy + Equal>(
   mask: Mask,

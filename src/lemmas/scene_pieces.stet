@@ -27,7 +27,6 @@ pub proof fn pieces_make_a_skin<Cell: Owned + Copy + Equal, Look: Owned + Copy +
   }
 
   if not is_ready { return }
-  prove every at in 0..pieces.size { scene.has_drawn(job, pieces[at], rectangles[at]) }
   prove every at in 0..pieces.size {
     rectangles[at].side == job.side and fits(scene.rules, scene.cells, rectangles[at])
   } by {
@@ -51,7 +50,6 @@ pub proof fn pieces_make_a_skin<Cell: Owned + Copy + Equal, Look: Owned + Copy +
     )
   }
 
-  prove are_in_order(rectangles)
   prove every cell: Point, side: Side {
     rectangles.count(rectangle => rectangle.covers(cell, side))
       == Int(side == job.side and exposes(scene.rules, scene.cells, cell, side))
@@ -102,9 +100,7 @@ proof fn rectangle_has_its_bits<Cell: Owned + Copy + Equal, Look: Owned + Copy +
 
   claim rectangle.side == job.side and rectangle.cells.is_one_thick(job.side)
   claim rectangle.cells.has(cell)
-      == (job.layout.region.has(cell) and job.covers(piece, found.0, found.1)) by {
-    cases job.side
-  }
+    == (job.layout.region.has(cell) and job.covers(piece, found.0, found.1))
 }
 
 proof fn face_is_covered<Cell: Owned + Copy + Equal, Look: Owned + Copy + Equal>(
@@ -124,8 +120,6 @@ proof fn face_is_covered<Cell: Owned + Copy + Equal, Look: Owned + Copy + Equal>
   is_inside = side == job.side and job.layout.region.has(cell)
   prove every at in 0..pieces.size {
     rectangles[at].covers(cell, side) == (is_inside and job.covers(pieces[at], word, bit))
-  } by {
-    rectangle_has_its_bits(scene, job, pieces[at], rectangles[at], cell)
   }
 
   if not is_inside { return }
@@ -154,8 +148,6 @@ proof fn piece_is_alike<Cell: Owned + Copy + Equal, Look: Owned + Copy + Equal>(
   piece_is_inside(job, piece, word, bit)
   step_back(job.layout, word)
   if spot.across > start.across {
-    prove job.covers(piece, word - job.step(), bit)
-      and job.spot(word - job.step(), bit) == Spot { ..spot, across: spot.across - 1 }
     piece_is_alike(scene, job, piece, word - job.step(), bit)
     prove job.joins_across(word - job.step(), bit)
   } else if spot.along > start.along {
@@ -164,8 +156,6 @@ proof fn piece_is_alike<Cell: Owned + Copy + Equal, Look: Owned + Copy + Equal>(
       and job.spot(last_word, last_bit) == Spot { ..spot, along: spot.along - 1 }
     piece_is_alike(scene, job, piece, last_word, last_bit)
     prove job.joins_along(last_word, last_bit)
-  } else {
-    prove word == piece.word and bit == piece.bit
   }
 }
 
@@ -183,7 +173,6 @@ proof fn rectangle_fits<Cell: Owned + Copy + Equal, Look: Owned + Copy + Equal>(
   require scene.has_drawn(job, piece, rectangle)
   claim rectangle.side == job.side and fits(scene.rules, scene.cells, rectangle)
 
-  rectangle_has_its_bits(scene, job, piece, rectangle, rectangle.cells.low)
   prove every cell: Point {
     if rectangle.cells.has(cell) {
       gives(scene.rules, scene.cells, cell, job.side, rectangle.look, rectangle.shading)

@@ -73,11 +73,8 @@ proof fn even_along_is_alike<Cell: Owned + Copy + Equal, Look: Owned + Copy + Eq
 
   if not (job.has_next(word, bit) and scene.layout.has(next_word, next_bit)) { return }
   shading_agrees(scene, shadows, side, word, bit)
-  shading_agrees(scene, shadows, side, next_word, next_bit)
   fronts_agree(scene, shadows, side, word, bit)
-  fronts_agree(scene, shadows, side, next_word, next_bit)
   fronts_overlap(scene, scene.layout.cell(word, bit), scene.layout.cell(next_word, next_bit), side)
-  prove is_next_along(own, next)
   shared_corners_agree(own, next, side)
 }
 
@@ -100,11 +97,8 @@ proof fn even_across_is_alike<Cell: Owned + Copy + Equal, Look: Owned + Copy + E
 
   if not scene.layout.has(next_word, bit) { return }
   shading_agrees(scene, shadows, side, word, bit)
-  shading_agrees(scene, shadows, side, next_word, bit)
   fronts_agree(scene, shadows, side, word, bit)
-  fronts_agree(scene, shadows, side, next_word, bit)
   fronts_overlap(scene, scene.layout.cell(word, bit), scene.layout.cell(next_word, bit), side)
-  prove is_next_across(own, next)
   shared_corners_agree(own, next, side)
 }
 
@@ -155,14 +149,10 @@ proof fn fronts_overlap<Cell: Owned + Copy + Equal, Look: Owned + Copy + Equal>(
 
   claim if (b.along, b.across, b.depth) == (a.along + 1, a.across, a.depth) {
     is_next_along(scene.front(cell, side), scene.front(next, side))
-  } by {
-    cases side
   }
 
   claim if (b.along, b.across, b.depth) == (a.along, a.across + 1, a.depth) {
     is_next_across(scene.front(cell, side), scene.front(next, side))
-  } by {
-    cases side
   }
 }
 
@@ -173,9 +163,7 @@ proof fn front_gives_shading<Cell: Owned + Copy + Equal, Look: Owned + Copy + Eq
 ) {
   require scene.cells.region.surrounds(cell)
   claim plain_shading(scene.cells, cell, side, scene.rules.casts_shade)
-      == shading_by(scene.front(cell, side), side) by {
-    cases side
-  }
+    == shading_by(scene.front(cell, side), side)
 }
 
 proof fn fronts_agree<Cell: Owned + Copy + Equal, Look: Owned + Copy + Equal>(

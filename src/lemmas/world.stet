@@ -27,9 +27,6 @@ proof fn chunk_has_room(size: ChunkSize, id: ChunkId, region: Region) {
   claim min(region.low.x, min(region.low.y, region.low.z)) > Int.min_value()
     and max(region.high.x, max(region.high.y, region.high.z)) < Int.max_value()
   claim exact_count(region.with_border()) <= 1 << 48
-
-  prove (size.z + 2) * (size.y + 2) <= 1 << 32
-  prove (size.z + 2) * (size.y + 2) * (size.x + 2) <= 1 << 48
 }
 
 // A skin depends only on the cells in and around its chunk, and not on how the world came by them.

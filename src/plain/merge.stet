@@ -107,7 +107,6 @@ pub fn merge_side<Look: Owned + Copy + Equal>(
 
     invariant every rectangle in rectangles { rectangle.side == side }
     invariant if is_greedy { is_open_across(pending, faces, side) }
-    invariant if is_greedy { are_in_order(rectangles) }
     invariant if is_greedy {
       every rectangle in rectangles {
         is_blocked(faces, rectangle) and is_behind(rectangle, pending)
@@ -115,16 +114,10 @@ pub fn merge_side<Look: Owned + Copy + Equal>(
     }
 
     face = pending.at(start) else continue
-    prove every cell: Point {
-      if is_greedy and has_face(pending, cell) { not cell.is_before(start.x, start.y, start.z) }
-    }
 
     spec before = pending
     taken = take_rectangle(edit pending, start, face, side)
     prove if is_greedy { is_blocked(faces, taken) } by { blocked_at_first(before, faces, taken) }
-    prove if is_greedy {
-      every rectangle in rectangles { precedes(rectangle, taken) }
-    }
 
     prove if is_greedy { is_open_across(pending, faces, side) } by {
       stays_open(before, pending, faces, taken)

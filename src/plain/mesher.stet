@@ -29,6 +29,8 @@ pub fn plain_skin_of<Cell: Owned + Copy + Equal, Look: Owned + Copy + Equal>(
     invariant skins_sides(skin, rules, cells, 0, at)
 
     added = skin_side(rules, cells, side, exposed_by_side[at], edit pending)
+
+    // So the skin has one more side.
     proof sides_add_up(skin, added, rules, cells, side)
     skin.append(added)
   }
