@@ -48,6 +48,12 @@ pub spec fn ChunkSize.is_region_of(self, id: ChunkId, region: Region) -> Bool {
     and (region.low.z, region.high.z + 1) == (id.z * @z, id.z * @z + @z)
 }
 
+// Where a cell comes among those of its chunk.
+internal spec fn ChunkSize.position_of(self, cell: Point) -> Int {
+  opaque
+  cell.x.floor_mod(@x) + @x * (cell.y.floor_mod(@y) + @y * cell.z.floor_mod(@z))
+}
+
 // Whether a cell is in a chunk or next to it, even diagonally.
 pub spec fn ChunkSize.touches(self, id: ChunkId, cell: Point) -> Bool {
   opaque

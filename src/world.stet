@@ -15,7 +15,9 @@ import ./rectangle { Rectangle }
 import ./rules { Rules }
 import ./scan { drawn_part, skin_of }
 import ./space { Point, Region, Side }
-import ./volume { Volume, cell_count, exact_count, same_cells_are_one_volume, volume_of }
+import ./volume {
+  Volume, cell_count, exact_count, exact_index, same_cells_are_one_volume, volume_of,
+}
 
 // This far from the origin, the corners of the largest chunks still fit in an Int.
 const farthest_chunk = 1 << 46
@@ -225,6 +227,16 @@ pub fn World.put_chunk(edit self, id: ChunkId, take cells: List<Cell>) -> List<C
   claim if fails { identical(self, old self) }
   claim if succeeds { @cells_of(id) == old cells }
   claim every point: Point {
+    if succeeds and @chunk_size.chunk_of(point) == id {
+      (old cells).get(@chunk_size.position_of(point)) == @cell_at(point)
+    }
+  }
+
+  claim every other: ChunkId {
+    @has_chunk(other) == ((old self).has_chunk(other) or (succeeds and other == id))
+  }
+
+  claim every point: Point {
     @chunk_size.chunk_of(point) == id or @cell_at(point) == (old self).cell_at(point)
   }
 
@@ -282,13 +294,22 @@ pub fn World.put_chunk(edit self, id: ChunkId, take cells: List<Cell>) -> List<C
     @cell_at(point) == if region.has(point) { added.item(point) } else { (old self).cell_at(point) }
   }
 
+  prove every point: Point {
+    if region.has(point) { exact_index(region, point) == @chunk_size.position_of(point) }
+  } by {
+    positions_are_indexes(@chunk_size, id, region, point)
+  }
+
   @start_palette(id)
   stale
 }
 
 // Turns a chunk back into background. It's named too, so that its skin is rebuilt as an empty one.
 pub fn World.remove_chunk(edit self, id: ChunkId) -> List<ChunkId> {
-  claim not @has_chunk(id)
+  claim every other: ChunkId {
+    @has_chunk(other) == ((old self).has_chunk(other) and other != id)
+  }
+
   claim every point: Point {
     @chunk_size.chunk_of(point) == id or @cell_at(point) == (old self).cell_at(point)
   }
@@ -312,6 +333,7 @@ pub fn World.remove_chunk(edit self, id: ChunkId) -> List<ChunkId> {
 // Changes one cell, as fill does.
 pub fn World.set(edit self, point: Point, cell: Cell) -> List<ChunkId> fails EditError {
   claim succeeds == is_in_range(@chunk_size.chunk_of(point))
+  claim if fails { identical(self, old self) }
   claim every other: Point {
     @cell_at(other) == if succeeds and other == point { cell } else { (old self).cell_at(other) }
   }
@@ -333,6 +355,15 @@ pub fn World.fill(edit self, region: Region, cell: Cell) -> List<ChunkId> fails 
   claim if fails { identical(self, old self) }
   claim every point: Point {
     @cell_at(point) == if succeeds and region.has(point) { cell } else { (old self).cell_at(point) }
+  }
+
+  // It removes no chunk, and only adds those that it has to.
+  claim every id: ChunkId {
+    @has_chunk(id)
+      == ((old self).has_chunk(id)
+        or (succeeds
+          and cell != @background
+          and any point: Point { region.has(point) and @chunk_size.chunk_of(point) == id }))
   }
 
   claim if succeeds {

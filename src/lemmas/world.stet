@@ -68,3 +68,12 @@ spec fn is_repainted<Cell: Owned + Copy + Equal>(
     }
   }
 }
+
+proof fn positions_are_indexes(size: ChunkSize, id: ChunkId, region: Region, point: Point) {
+  require size.is_region_of(id, region), region.has(point)
+  claim exact_index(region, point) == size.position_of(point)
+
+  prove point.x.floor_mod(size.x) == point.x - region.low.x
+  prove point.y.floor_mod(size.y) == point.y - region.low.y
+  prove point.z.floor_mod(size.z) == point.z - region.low.z
+}
