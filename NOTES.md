@@ -16,6 +16,7 @@ SPEC.md is silent on these, so each has the answer that the package gives today.
 
 ## Other rules
 - A rectangle never crosses a chunk's border.
+- A skin's rectangles come by side, and then by their lowest cells: z first, then y, then x.
 - An edit that changes no cell and adds or removes no chunk names nothing. Filling with the background adds no chunk, and removes none, even if it leaves one empty.
 - A region includes both of its corners. One whose low corner is past its high one is empty, and filling it does nothing.
 - A look that isn't equal to itself, such as NaN, merges with nothing, but its face is still covered.

@@ -77,24 +77,36 @@ bench/main.stet skins a 32 × 32 × 32 chunk of hills in about 25 µs, one of ai
 Faces are found, shaded and merged as bits, 32 to a word, so chunks that are 32 cells along x are the fastest. A chunk that has had at most 32 kinds of cell in and around it keeps a palette, of up to five bits a cell, and the rules are then asked about each kind and not each cell. Other chunks are scanned, with vector instructions if your rules are simple enough. `skin` only reads the world, so you can use more cores with `parallel.map(ids, id => world.skin(id, rules))`.
 
 ## What's proved
-These hold for every world, chunk size and edit, in each call that returns. The proofs are checked for cells and looks that are integers, under rules that are arbitrary tables (proved.stet).
+These hold of the code that you call, for every world, chunk size and edit, in each call that returns. The proofs are checked for cells and looks that are integers, under rules that are arbitrary tables (proved.stet). They take it that the rules give the same answer each time.
 
-The rules about rectangles are proved of a slower, plain mesher (src/plain). **That `skin` gives the same rectangles is only tested.**
-- Each exposed face in a stored chunk is covered by exactly one rectangle, which is in that chunk's skin. No other face is covered.
+For `world.skin` and `rules.skin`:
+- Each exposed face of the chunk or the region is covered by exactly one rectangle. No other face is covered.
 - A rectangle is flat, and has the look and the four corner shades of every face that it covers.
-- A chunk that an edit doesn't name has the same rectangles as before, in the same order.
+- Faces do merge. No rectangle could take the whole of its next row, and no two that are alike share a whole edge. The merging is greedy, so it doesn't always find the fewest rectangles.
+- The rectangles and their order depend only on the rules, and on the cells in and around the chunk. They're those of a slower, plain mesher (src/plain).
 
-The rules about edits are proved of the code that you call.
+So nothing goes stale:
+- A chunk that an edit doesn't name has the same rectangles as before, in the same order. That rests on a proof that every edit keeps each palette in agreement with the cells.
+- If you store the cells yourself, the same is true of a chunk that `chunks_near` leaves out.
+
+For edits:
 - An edit names just the chunks that it adds or removes, and the stored chunks that hold or touch a cell that changed.
-- `set` and `fill` change the cells asked for and no others. `put_chunk` and `remove_chunk` change none outside their chunk. An edit is refused only for the two reasons above.
+- `set` and `fill` change the cells asked for and no others. `fill` removes no chunk, and adds just those that it needs.
+- `put_chunk` puts its cells in the order given above. It and `remove_chunk` change no cell outside their chunk, and add or remove no other chunk.
+- An edit is refused only for the two reasons above, and then changes nothing.
+
+Every edit, skin and `chunks_near` comes to an end, if your rules do.
+
+src/meaning.stet says what a skin is. src/scene.stet ties the fast mesher's bits to that, and src/lemmas has the reasons.
 
 ## What's only tested
-Tests check that `world.skin` and `rules.skin` give the plain mesher's rectangles, in its order, and so that edits keep the palettes up to date. tests/plain.tests compares them on generated worlds and rules, and test/loads.sh checks the two loads above.
-
-Most of the rest are compared with a model that handles one face at a time (tests/model.tests).
+Most of these are compared with a model that handles one face at a time (tests/model.tests).
 - `corners`, `triangles`, `width` and `height`, and that each shade belongs to the corner with its index.
 - That blending a rectangle's shades gives what its faces would have shown alone.
-- That matching faces do merge. The merging is greedy, so it doesn't always find the fewest rectangles.
-- The order of `Region.map`, and so how `rules.skin` reads your cells.
 - That no chunk is named twice.
-- That every call ends, and that nothing panics. Indexes and arithmetic are checked at run time, so a call outside a `World` with coordinates near Int's limits panics, and doesn't wrap.
+- Which cells the rules are asked about.
+- Cells and looks that aren't equal to themselves, such as NaN, which the proofs don't cover. tests/plain.tests compares them with the plain mesher.
+- That a separate program with float or text cells can add the package, build and prove (test/importer.sh).
+
+## What's checked at run time
+**That nothing panics isn't proved.** About 250 indexes, sums and preconditions are checked as they run, and there's one call of `panic`, for an exposed face with no look. `stet add` reports them. So a call outside a `World` with coordinates near Int's limits panics, and doesn't wrap. The tests try the longest and the farthest chunks, long runs of edits on full-sized ones (tests/long_runs.tests), and both loads above (test/loads.sh).

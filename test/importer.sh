@@ -1,7 +1,8 @@
 #!/bin/sh
 # Adds the package to a separate program, whose cells and looks are floats and texts, and checks
 # that the program builds, proves and runs. NaN isn't equal to itself, so this fails if the package
-# asks its importers to prove something about `==`.
+# asks its importers to prove something about `==`. It also fails if they're told that a loop may
+# not end.
 set -eu
 package=$PWD
 folder=$(mktemp -d)
@@ -10,7 +11,8 @@ trap 'rm -rf "$folder"' EXIT
 stet new "$folder/app" tool empty > /dev/null
 cd "$folder/app"
 rm -f src/*.tests
-stet add "$package" blocks/skins
+stet add "$package" blocks/skins > "$folder/report" 2>&1 || { cat "$folder/report"; exit 1; }
+if grep 'may not terminate' "$folder/report"; then exit 1; fi
 
 cat > src/main.stet <<'END'
 import blocks/skins { ChunkId, ChunkSize, Point, Region, Rules, Side, World }
