@@ -155,6 +155,13 @@ test "a chunk keeps its very cells, even those that are equal to others" {
   expect scan.get(Point(1, 0, 0)).bits() == 1 << 63
 }
 
+test "set stores its very cell, even over one that's equal to it" {
+  var scan = World(ChunkSize(4, 4, 4), 1.0)
+  _ = scan.put_chunk(home, List.filled(64, 0.0))
+  expect scan.set(Point(1, 0, 0), -0.0) == []
+  expect scan.get(Point(1, 0, 0)).bits() == 1 << 63
+}
+
 fn name_look(name: Text, _side: Side) -> Text? {
   if name == "void" { panic("the void has no look") }
   if name == "air" { none } else { name.lower_ascii() }
