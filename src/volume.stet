@@ -82,7 +82,10 @@ pub fn Volume.fill(edit self, region: Region, item: Item) {
     }
   }
 
-  Region { low, high } = @region.overlap(region)
+  common = @region.overlap(region)
+  if common.is_empty() { return }
+
+  Region { low, high } = common
   for z in low.z..high.z + 1 {
     for y in low.y..high.y + 1 {
       for x in low.x..high.x + 1 {

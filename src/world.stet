@@ -377,7 +377,7 @@ pub fn World.fill(edit self, region: Region, cell: Cell) -> List<ChunkId> fails 
   if cell != @background { @add_missing_chunks(@chunk_size.chunks_in(region)) }
   stale = @chunks_affected(region, point => @get(point) != cell)
   var palettes = replace(edit @palettes, Map())  // They're set aside while they're out of date.
-  @fill_chunks(stale, region, cell)
+  @fill_chunks(region, cell)
   repaint(edit palettes, stale, region, :all(cell))
   @palettes = palettes
 
@@ -395,30 +395,33 @@ pub fn World.fill(edit self, region: Region, cell: Cell) -> List<ChunkId> fails 
   stale
 }
 
-fn World.fill_chunks(edit self, ids: [ChunkId], region: Region, cell: Cell) {
+// Writes to every stored chunk, stale or not, since a cell may differ from one that's equal to it.
+fn World.fill_chunks(edit self, region: Region, cell: Cell) {
   require @palettes.is_empty()
   claim every id: ChunkId { @has_chunk(id) == (old self).has_chunk(id) }
   claim every point: Point {
     @cell_at(point)
-      == if region.has(point) and ids.has(@chunk_size.chunk_of(point)) {
+      == if region.has(point) and @has_chunk(@chunk_size.chunk_of(point)) {
         cell
       } else {
         (old self).cell_at(point)
       }
   }
 
+  ids = if @is_vast(region) { @chunk_ids() } else { @chunk_size.chunks_in(region) }
   for at, id in ids {
     invariant every other: ChunkId { @has_chunk(other) == (old self).has_chunk(other) }
     invariant every point: Point {
+      home = @chunk_size.chunk_of(point)
       @cell_at(point)
-        == if region.has(point) and ids[..at].has(@chunk_size.chunk_of(point)) {
+        == if region.has(point) and @has_chunk(home) and ids[..at].has(home) {
           cell
         } else {
           (old self).cell_at(point)
         }
     }
 
-    @chunks[id].fill(region, cell)
+    if edit @chunks.get(id) is some(chunk) { chunk.fill(region, cell) }
   }
 }
 
@@ -530,12 +533,15 @@ fn World.chunks_affected(self, region: Region, is_changed: fn(Point) -> Bool) ->
       })
   }
 
-  // A region that's being cleared may be vastly larger than all that's stored.
-  is_vast = @chunk_size.rough_chunk_count(region) > F64(@chunks.size)
-  candidates = if is_vast { @chunk_ids() } else { @chunk_size.chunks_near(region) }
+  candidates = if @is_vast(region) { @chunk_ids() } else { @chunk_size.chunks_near(region) }
   candidates.filter(
     id => @has_chunk(id) and @chunk_size.region_of(id).with_border().overlap(region).any(is_changed)
   )
+}
+
+// A region that's being cleared may be vastly larger than all that's stored.
+fn World.is_vast(self, region: Region) -> Bool {
+  @chunk_size.rough_chunk_count(region) > F64(@chunks.size)
 }
 
 fn check_range(id: ChunkId) fails EditError {
