@@ -1,6 +1,6 @@
 // The package's claims are proved for the types and rules that it's given here. Each cell and each
-// look is a number, and the rules are arbitrary tables, so they stand for any that a user could
-// write.
+// look is an integer, and the rules are arbitrary tables, so they stand for any that a user could
+// write. The edits are proved for floats as well.
 //
 // The package has no `proved require`, since each program that imports it would have to prove that
 // again for its own types, and a float's `==` breaks such proofs.
@@ -57,17 +57,17 @@ pub fn agrees_with_the_plain_mesher(grid: World<Int>, tables: Tables, id: ChunkI
   fast == plain
 }
 
-pub type Edit =
-  | set(Point, Int)
-  | fill(Region, Int)
-  | put_chunk(ChunkId, List<Int>)
+pub type Edit<Cell: Owned + Copy + Equal> =
+  | set(Point, Cell)
+  | fill(Region, Cell)
+  | put_chunk(ChunkId, List<Cell>)
   | remove_chunk(ChunkId)
 
 // Whatever the edit and whichever the chunk, rebuilding its skin only if it's named gives the same
 // rectangles as rebuilding it regardless. An edit that's refused names nothing.
 pub fn rebuilding_the_named_is_enough(
   edit grid: World<Int>,
-  change: Edit,
+  change: Edit<Int>,
   tables: Tables,
   id: ChunkId,
 ) -> Bool {
@@ -81,7 +81,19 @@ pub fn rebuilding_the_named_is_enough(
   named.has(id) or kept == rebuilt
 }
 
-fn apply(edit grid: World<Int>, change: Edit) -> List<ChunkId> {
+// A program whose own claims involve a World proves the edits' claims again, for its type of cell.
+// So they have to hold for floats too, where NaN isn't equal to itself and 0.0 is equal to -0.0.
+pub fn edit_floats(edit grid: World<F64>, change: Edit<F64>) -> List<ChunkId> {
+  // No cell changes in a chunk that isn't named.
+  claim every point: Point {
+    (before, after) = ((old grid).cell_at(point), grid.cell_at(point))
+    result.has(grid.chunk_size.chunk_of(point)) or after == before or identical(after, before)
+  }
+
+  apply(edit grid, change) catch _ { List<ChunkId>() }
+}
+
+fn apply<Cell: Owned + Copy + Equal>(edit grid: World<Cell>, change: Edit<Cell>) -> List<ChunkId> {
   match change {
     :set(point, cell) => grid.set(point, cell)
     :fill(region, cell) => grid.fill(region, cell)
@@ -181,7 +193,7 @@ pub fn rebuilding_the_near_is_enough(
 // Each call comes to an end, whatever the world and the rules.
 pub fn every_call_ends(
   edit grid: World<Int>,
-  change: Edit,
+  change: Edit<Int>,
   tables: Tables,
   id: ChunkId,
   region: Region,
