@@ -28,6 +28,9 @@ pub type Palette<Cell: Owned + Copy + Equal> {
   claim @kinds.size <= 1 << @planes.size
   claim every plane in @planes { plane.fits(@layout) }
 
+// Like `==`, but it's true of any cell and its copy, even NaN.
+pub spec fn is_same<Cell: Equal>(a: Cell, b: Cell) -> Bool { a == b or identical(a, b) }
+
 // The code that some planes have for a bit of a word.
 pub spec fn code_in(planes: [Mask], layout: Layout, word: Int, bit: Int) -> Int {
   opaque
@@ -53,7 +56,7 @@ pub spec fn Palette.code_at(self, word: Int, bit: Int) -> Int {
 pub spec fn Palette.holds(self, word: Int, bit: Int, cell: Cell) -> Bool {
   code = @code_at(word, bit)
   code < @kinds.size
-    and @kinds[code] == cell
+    and is_same(@kinds[code], cell)
     and (has_bit32(@inside, code) or not @layout.has(word, bit))
 }
 

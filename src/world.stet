@@ -2,13 +2,13 @@
 
 part lemmas/world
 
-import ./chunks { ChunkId, ChunkSize }
+import ./chunks { ChunkId, ChunkSize, Edge }
 import ./layout { is_tiny }
 import ./meaning {
   could_be_one, exposes, is_part, is_skin, no_two_could_be_one, part_has_the_skin,
   there_is_one_skin,
 }
-import ./palette { Palette }
+import ./palette { Palette, equal_cells_show_alike, is_same }
 import ./palette_skin { palette_skin }
 import ./plain/mesher { plain_skin_of }
 import ./rectangle { Rectangle }
@@ -215,8 +215,19 @@ fn World.surroundings(self, id: ChunkId) -> Volume<Cell> {
 pub spec fn World.is_stale(self, before: World<Cell>, id: ChunkId) -> Bool {
   @has_chunk(id) != before.has_chunk(id)
     or (@has_chunk(id) and any point: Point {
-      @chunk_size.touches(id, point) and @cell_at(point) != before.cell_at(point)
+      @chunk_size.touches(id, point) and not is_same(@cell_at(point), before.cell_at(point))
     })
+}
+
+// Whether an edit named just the chunks that it made stale. Code can't tell that a NaN is
+// unchanged, so a chunk that touches one may be named as well.
+pub spec fn World.are_the_stale(self, before: World<Cell>, named: [ChunkId]) -> Bool {
+  every id: ChunkId {
+    named.has(id) == @is_stale(before, id)
+      or (named.has(id) and any point: Point {
+        @chunk_size.touches(id, point) and @cell_at(point) != @cell_at(point)
+      })
+  }
 }
 
 // Adds or replaces a chunk. Its cells are in the order of Region.map, with x changing fastest.
@@ -225,10 +236,14 @@ pub fn World.put_chunk(edit self, id: ChunkId, take cells: List<Cell>) -> List<C
   claim succeeds
     == (is_in_range(id) and (old cells).size == @chunk_size.x * @chunk_size.y * @chunk_size.z)
   claim if fails { identical(self, old self) }
-  claim if succeeds { @cells_of(id) == old cells }
+  claim if succeeds {
+    @cells_of(id) is some(stored) and identical(stored, old cells)
+  }
+
   claim every point: Point {
     if succeeds and @chunk_size.chunk_of(point) == id {
-      (old cells).get(@chunk_size.position_of(point)) == @cell_at(point)
+      (old cells).get(@chunk_size.position_of(point)) is some(given)
+        and identical(@cell_at(point), given)
     }
   }
 
@@ -237,12 +252,10 @@ pub fn World.put_chunk(edit self, id: ChunkId, take cells: List<Cell>) -> List<C
   }
 
   claim every point: Point {
-    @chunk_size.chunk_of(point) == id or @cell_at(point) == (old self).cell_at(point)
+    @chunk_size.chunk_of(point) == id or identical(@cell_at(point), (old self).cell_at(point))
   }
 
-  claim if succeeds {
-    every other: ChunkId { result.has(other) == @is_stale(old self, other) }
-  }
+  claim if succeeds { @are_the_stale(old self, result) }
 
   check_range(id)
   region = @chunk_size.region_of(id)
@@ -252,7 +265,7 @@ pub fn World.put_chunk(edit self, id: ChunkId, take cells: List<Cell>) -> List<C
   stale = if @chunks.get(id) is some(previous) {
     prove every point: Point {
       if region.has(point) {
-        previous.region.has(point) and previous.at(point) == @cell_at(point)
+        previous.region.has(point) and identical(previous.at(point), @cell_at(point))
       }
     }
 
@@ -287,11 +300,18 @@ pub fn World.put_chunk(edit self, id: ChunkId, take cells: List<Cell>) -> List<C
         )
       }
     }
+  } by {
+    if region.has(point) {
+      equal_cells_show_alike(palette, point, (old self).cell_at(point), added.item(point))
+    }
   }
 
   @chunks[id] = chunk
   prove every point: Point {
-    @cell_at(point) == if region.has(point) { added.item(point) } else { (old self).cell_at(point) }
+    identical(
+      @cell_at(point),
+      if region.has(point) { added.item(point) } else { (old self).cell_at(point) },
+    )
   }
 
   prove every point: Point {
@@ -311,23 +331,45 @@ pub fn World.remove_chunk(edit self, id: ChunkId) -> List<ChunkId> {
   }
 
   claim every point: Point {
-    @chunk_size.chunk_of(point) == id or @cell_at(point) == (old self).cell_at(point)
+    @chunk_size.chunk_of(point) == id or identical(@cell_at(point), (old self).cell_at(point))
   }
 
-  claim every other: ChunkId { result.has(other) == @is_stale(old self, other) }
+  claim @are_the_stale(old self, result)
 
   chunk = @chunks.swap_remove(id) else return []
   var palettes = replace(edit @palettes, Map())  // They're set aside while they're out of date.
   prove every point: Point {
-    (@cell_at(point) != (old self).cell_at(point))
-      == (chunk.region.has(point) and chunk.at(point) != @background)
+    if chunk.region.has(point) {
+      identical(@cell_at(point), @background)
+        and identical((old self).cell_at(point), chunk.at(point))
+    } else {
+      identical(@cell_at(point), (old self).cell_at(point))
+    }
   }
 
   neighbors = @chunks_affected(chunk.region, point => chunk.at(point) != @background)
   palettes.swap_remove(id)
   repaint(edit palettes, neighbors, chunk.region, :all(@background))
+  prove every other, palette in palettes {
+    every point: Point {
+      if @chunk_size.touches(other, point) { palette.shows(point, @cell_at(point)) }
+    }
+  } by {
+    equal_cells_show_alike(palette, point, (old self).cell_at(point), @background)
+  }
+
   @palettes = palettes
   neighbors + [id]
+}
+
+// Whether a point has this very cell. Outside the chunks, one that's equal to the background will
+// do.
+pub spec fn World.has_stored(self, point: Point, cell: Cell) -> Bool {
+  if @has_chunk(@chunk_size.chunk_of(point)) {
+    identical(@cell_at(point), cell)
+  } else {
+    @cell_at(point) == cell
+  }
 }
 
 // Changes one cell, as fill does.
@@ -335,12 +377,14 @@ pub fn World.set(edit self, point: Point, cell: Cell) -> List<ChunkId> fails Edi
   claim succeeds == is_in_range(@chunk_size.chunk_of(point))
   claim if fails { identical(self, old self) }
   claim every other: Point {
-    @cell_at(other) == if succeeds and other == point { cell } else { (old self).cell_at(other) }
+    if succeeds and other == point {
+      @has_stored(point, cell)
+    } else {
+      identical(@cell_at(other), (old self).cell_at(other))
+    }
   }
 
-  claim if succeeds {
-    every id: ChunkId { result.has(id) == @is_stale(old self, id) }
-  }
+  claim if succeeds { @are_the_stale(old self, result) }
 
   @fill(Region { low: point, high: point }, cell)
 }
@@ -354,7 +398,11 @@ pub fn World.fill(edit self, region: Region, cell: Cell) -> List<ChunkId> fails 
         and is_in_range(@chunk_size.chunk_of(region.high))))
   claim if fails { identical(self, old self) }
   claim every point: Point {
-    @cell_at(point) == if succeeds and region.has(point) { cell } else { (old self).cell_at(point) }
+    if succeeds and region.has(point) {
+      @has_stored(point, cell)
+    } else {
+      identical(@cell_at(point), (old self).cell_at(point))
+    }
   }
 
   // It removes no chunk, and only adds those that it has to.
@@ -366,9 +414,7 @@ pub fn World.fill(edit self, region: Region, cell: Cell) -> List<ChunkId> fails 
           and any point: Point { region.has(point) and @chunk_size.chunk_of(point) == id }))
   }
 
-  claim if succeeds {
-    every id: ChunkId { result.has(id) == @is_stale(old self, id) }
-  }
+  claim if succeeds { @are_the_stale(old self, result) }
 
   if region.is_empty() { return [] }
   check_range(@chunk_size.chunk_of(region.low))
@@ -379,6 +425,15 @@ pub fn World.fill(edit self, region: Region, cell: Cell) -> List<ChunkId> fails 
   var palettes = replace(edit @palettes, Map())  // They're set aside while they're out of date.
   @fill_chunks(region, cell)
   repaint(edit palettes, stale, region, :all(cell))
+  prove every id, palette in palettes {
+    every point: Point {
+      if @chunk_size.touches(id, point) { palette.shows(point, @cell_at(point)) }
+    }
+  } by {
+    equal_cells_show_alike(palette, point, (old self).cell_at(point), cell)
+    equal_cells_show_alike(palette, point, cell, @background)
+  }
+
   @palettes = palettes
 
   prove every id: ChunkId {
@@ -400,12 +455,8 @@ fn World.fill_chunks(edit self, region: Region, cell: Cell) {
   require @palettes.is_empty()
   claim every id: ChunkId { @has_chunk(id) == (old self).has_chunk(id) }
   claim every point: Point {
-    @cell_at(point)
-      == if region.has(point) and @has_chunk(@chunk_size.chunk_of(point)) {
-        cell
-      } else {
-        (old self).cell_at(point)
-      }
+    is_filled = region.has(point) and @has_chunk(@chunk_size.chunk_of(point))
+    identical(@cell_at(point), if is_filled { cell } else { (old self).cell_at(point) })
   }
 
   ids = if @is_vast(region) { @chunk_ids() } else { @chunk_size.chunks_in(region) }
@@ -413,12 +464,8 @@ fn World.fill_chunks(edit self, region: Region, cell: Cell) {
     invariant every other: ChunkId { @has_chunk(other) == (old self).has_chunk(other) }
     invariant every point: Point {
       home = @chunk_size.chunk_of(point)
-      @cell_at(point)
-        == if region.has(point) and @has_chunk(home) and ids[..at].has(home) {
-          cell
-        } else {
-          (old self).cell_at(point)
-        }
+      is_filled = region.has(point) and @has_chunk(home) and ids[..at].has(home)
+      identical(@cell_at(point), if is_filled { cell } else { (old self).cell_at(point) })
     }
 
     if edit @chunks.get(id) is some(chunk) { chunk.fill(region, cell) }
@@ -427,11 +474,11 @@ fn World.fill_chunks(edit self, region: Region, cell: Cell) {
 
 fn World.add_missing_chunks(edit self, ids: [ChunkId]) {
   require ids.all(is_in_range)
-  claim every point: Point { @cell_at(point) == (old self).cell_at(point) }
+  claim every point: Point { identical(@cell_at(point), (old self).cell_at(point)) }
   claim every id: ChunkId { @has_chunk(id) == ((old self).has_chunk(id) or ids.has(id)) }
 
   for id in ids {
-    invariant every point: Point { @cell_at(point) == (old self).cell_at(point) }
+    invariant every point: Point { identical(@cell_at(point), (old self).cell_at(point)) }
 
     if not @has_chunk(id) {
       @chunks[id] = Volume.filled(@chunk_size.region_of(id), @background)

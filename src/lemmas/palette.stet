@@ -15,3 +15,13 @@ spec fn Palette.extends(self, before: Palette<Cell>) -> Bool {
 spec fn Palette.is_code(self, code: u8, cell: Cell, found: Kinds) -> Bool {
   code < @kinds.size and @kinds[code] == cell and has_bit32(found, code)
 }
+
+// So a palette needn't be told when a cell is replaced by one that's equal to it.
+pub proof fn equal_cells_show_alike<Cell: Owned + Copy + Equal>(
+  palette: Palette<Cell>,
+  point: Point,
+  before: Cell,
+  after: Cell,
+) {
+  claim if palette.shows(point, before) and before == after { palette.shows(point, after) }
+}
