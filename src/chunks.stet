@@ -111,6 +111,13 @@ pub fn ChunkSize.chunks_near(self, region: Region) -> List<ChunkId> {
     }
   }
 
+  // Nothing is rebuilt for an edit that doesn't touch it.
+  claim every id in result {
+    any cell: Point { region.has(cell) and @touches(id, cell) }
+  } by {
+    touches_a_cell(self, region, id)
+  }
+
   if region.is_empty() { return [] }
 
   around = region.with_border()
@@ -140,4 +147,18 @@ proof fn shares_a_cell(size: ChunkSize, region: Region, id: ChunkId) {
   low = region.low
   lowest = Point(max(low.x, id.x * size.x), max(low.y, id.y * size.y), max(low.z, id.z * size.z))
   prove region.has(lowest) and size.chunk_of(lowest) == id
+}
+
+proof fn touches_a_cell(size: ChunkSize, region: Region, id: ChunkId) {
+  require not region.is_empty()
+  require any cell: Point { region.touches(cell) and size.chunk_of(cell) == id }
+  claim any cell: Point { region.has(cell) and size.touches(id, cell) }
+
+  Region { low, high } = region
+  nearest = Point(
+    min(max(low.x, id.x * size.x), high.x),
+    min(max(low.y, id.y * size.y), high.y),
+    min(max(low.z, id.z * size.z), high.z),
+  )
+  prove region.has(nearest) and size.touches(id, nearest)
 }

@@ -19,6 +19,18 @@ pub fn Rectangle.height(self) -> Int { length_along(@cells, @side.tangents().1) 
 // The corners in the same order as their shades: counterclockwise from the lowest, as seen from
 // outside with right-handed axes.
 pub fn Rectangle.corners(self) -> [Point; 4] {
+  // What's drawn is just where the covered faces are.
+  claim if @cells.is_one_thick(@side) {
+    @has_diagonal(result[0], result[2]) and @has_diagonal(result[1], result[3])
+  }
+
+  // It isn't twisted, and it faces outward, so a renderer that culls back faces doesn't drop it.
+  claim if @cells.is_one_thick(@side) {
+    every at in 0..4 {
+      turns_left(result[at], result[(at + 1) % 4], result[(at + 2) % 4], @side)
+    }
+  }
+
   (right, up) = @side.tangents()
   is_far_side = @side is :plus_x | :plus_y | :plus_z
   start = if is_far_side { @cells.low.step(@side) } else { @cells.low }
@@ -34,6 +46,27 @@ pub fn Rectangle.triangles(self) -> [Int; 6] {
   } else {
     [1, 2, 3, 1, 3, 0]
   }
+}
+
+// Whether two points are opposite corners of the faces that it covers.
+spec fn Rectangle.has_diagonal(self, a: Point, b: Point) -> Bool {
+  Region { low, high } = @cells
+  are_ends(a.x, b.x, low.x, high.x + 1, @side.dx)
+    and are_ends(a.y, b.y, low.y, high.y + 1, @side.dy)
+    and are_ends(a.z, b.z, low.z, high.z + 1, @side.dz)
+}
+
+// On one axis, a side of a box is at its start, is at its end, or reaches from one to the other.
+spec fn are_ends(a: Int, b: Int, start: Int, end: Int, normal: Int) -> Bool {
+  min(a, b) == (if normal > 0 { end } else { start })
+    and max(a, b) == if normal < 0 { start } else { end }
+}
+
+// Whether a path through three points turns counterclockwise, as seen from a side.
+spec fn turns_left(a: Point, b: Point, c: Point, side: Side) -> Bool {
+  (ux, uy, uz) = (b.x - a.x, b.y - a.y, b.z - a.z)
+  (vx, vy, vz) = (c.x - b.x, c.y - b.y, c.z - b.z)
+  side.dx * (uy * vz - uz * vy) + side.dy * (uz * vx - ux * vz) + side.dz * (ux * vy - uy * vx) > 0
 }
 
 fn length_along(cells: Region, direction: Side) -> Int {

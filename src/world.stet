@@ -384,6 +384,12 @@ pub fn World.set(edit self, point: Point, cell: Cell) -> List<ChunkId> fails Edi
     }
   }
 
+  claim every id: ChunkId {
+    @has_chunk(id)
+      == ((old self).has_chunk(id)
+        or (succeeds and cell != @background and @chunk_size.chunk_of(point) == id))
+  }
+
   claim if succeeds { @are_the_stale(old self, result) }
 
   @fill(Region { low: point, high: point }, cell)
@@ -596,5 +602,10 @@ fn check_range(id: ChunkId) fails EditError {
 }
 
 fn is_in_range(id: ChunkId) -> Bool {
+  spec limit = 1 << 46
+
+  // The edits' claims say when they fail in terms of this, so here's the limit in the README.
+  claim result == (-limit <= id.x <= limit and -limit <= id.y <= limit and -limit <= id.z <= limit)
+
   -farthest_chunk <= min(id.x, min(id.y, id.z)) and max(id.x, max(id.y, id.z)) <= farthest_chunk
 }
