@@ -5,7 +5,9 @@ SPEC.md is silent on these, so each has the answer that the package gives today.
 - **What's beyond the chunks that the user has supplied?** A background cell of the user's choice. It hides and shades its neighbors like any other, but it's only drawn inside a stored chunk.
 - **Which chunks does an edit "affect"?** One that it adds or removes, and each stored chunk that holds or touches a cell whose value changed, even at a corner. So a named chunk may turn out to have the same rectangles, as when one buried block replaces another.
 - **How dark is a corner?** From 0 to 3, by the four cells that meet at it in front of the face. It's 3 if two diagonally opposite ones cast shade, and otherwise the number that do.
-- **May a cell be stored as another that's equal to it?** No, so `put_chunk` keeps a -0.0 among zeros. If it could be, chunks of one kind could share their cells, which would save the game in bench/ about a fifth of its memory.
+- **May a cell be stored as another that's equal to it?** Not in a chunk, so `put_chunk`, `set` and `fill` keep a -0.0 among zeros. But no chunk is added for a cell that's equal to the background. If it could be, chunks of one kind could share their cells, which would save the game in bench/ about a fifth of its memory.
+- **Can NaN be the background, as in a scan with missing data?** Skins come out right, but `==` is all that generic code has, so a NaN always counts as a change. Writing one over another names chunks, and filling with that background adds them, which for a vast region runs out of memory. Taking any two such cells to be the same would lose the other fields of a record with a NaN. A new call, `clear(region)`, would be safe.
+- **Should an edit be refused if it needs more memory than there is?** It isn't. Filling a vast region with anything but the background, or adding a chunk of 65,534 cells cubed, ends the program. A world could take a limit on its cells, and fail beyond that.
 
 ## Rules that must always hold
 1. There are no holes and no overlaps: every exposed face is covered by exactly one rectangle.
@@ -17,7 +19,7 @@ SPEC.md is silent on these, so each has the answer that the package gives today.
 ## Other rules
 - A rectangle never crosses a chunk's border.
 - A skin's rectangles come by side, and then by their lowest cells: z first, then y, then x.
-- An edit that changes no cell and adds or removes no chunk names nothing. Filling with the background adds no chunk, and removes none, even if it leaves one empty.
+- A cell changes if its new value isn't `==` to its old one. An edit that changes no cell and adds or removes no chunk names nothing. Filling with the background adds no chunk, and removes none, even if it leaves one empty.
 - A region includes both of its corners. One whose low corner is past its high one is empty, and filling it does nothing.
 - A look that isn't equal to itself, such as NaN, merges with nothing, but its face is still covered.
 - The rules may be asked about any cell that is or was in or next to a chunk, including the background, and `hides` about pairs that aren't neighbors. But `look` is only asked about a cell that has been inside the chunk, and `hides` only about a face that has a look.

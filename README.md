@@ -40,7 +40,7 @@ demo/main.stet goes on to vertices and triangles. It builds an island, and print
     stet build demo/main.stet -o tmp/island && tmp/island > tmp/island.obj
 
 ## Using it
-Cells and looks can be of any types that own their data and can be copied and compared. Three functions say what they mean, and have to treat equal cells alike. They may be asked about any cell that is or was in or next to a chunk, and about pairs that aren't neighbors. To give one a palette or a threshold, bind it, as in `look: color(_, _, palette)`.
+Cells and looks can be of any types that own their data and can be copied and compared. Three functions say what they mean, and have to treat equal cells alike. They may be asked about the background, about any cell that is or was in or next to a chunk, and about pairs that aren't neighbors. To give one a palette or a threshold, bind it, as in `look: color(_, _, palette)`.
 
 | Rule | What it says |
 |-|-|
@@ -48,7 +48,7 @@ Cells and looks can be of any types that own their data and can be copied and co
 | `hides(neighbor, cell, side)` | Whether the neighbor on that side of the cell hides its face. |
 | `casts_shade(cell)` | Whether the cell darkens nearby corners. |
 
-A `World` stores chunks. Everything outside them is its background cell, which isn't drawn. Choose a solid one to hide the walls where the stored chunks end.
+A `World` stores chunks. Everything outside them is its background cell, which isn't drawn. Choose a solid one to hide the walls where the stored chunks end. Filling with the background adds no chunks, unless it's NaN, which isn't equal to itself. So for missing data, use optional cells and a background of `none`.
 
 | Call | What it does |
 |-|-|
@@ -58,7 +58,7 @@ A `World` stores chunks. Everything outside them is its background cell, which i
 | `skin(id, rules)` | Returns a chunk's rectangles. Pass other rules for another pass, such as the water. |
 | `get`, `cells_of`, `has_chunk`, `chunk_ids` | Read the world. |
 
-An edit fails, and changes nothing, if it's given the wrong number of cells or reaches over 2^46 chunks from the origin.
+An edit fails, and changes nothing, if it's given the wrong number of cells or reaches over 2^46 chunks from the origin. There's no limit on its size, so one that needs too much memory ends the program.
 
 A `Rectangle` has a `look` and a `side`, whose `dx`, `dy` and `dz` are its normal. Its `corners()` are in world coordinates, counterclockwise from outside with right-handed axes, and `shading` gives each a darkness from 0 to 3. `triangles()` returns six indexes into them. `width()` and `height()` are the distances from corner 0 to corners 1 and 3.
 
@@ -74,24 +74,25 @@ These are rough times on one core, for the calls into the package. Peak memory i
 
 bench/main.stet skins a 32 × 32 × 32 chunk of hills in about 25 µs, one of air in under 1 µs, and a checkerboard, where nothing is hidden or merged, in 1 ms. A single 256 × 256 × 256 chunk of hills takes 30 ms, and a `set` takes 0.5 µs. bench/unusual.stet has tiny chunks and slow rules.
 
-Faces are found, shaded and merged as bits, 32 to a word, so chunks that are 32 cells along x are the fastest. A chunk that has had at most 32 kinds of cell in and around it keeps a palette, of up to five bits a cell, and the rules are then asked about each kind and not each cell. Other chunks are scanned, with vector instructions if your rules are simple enough. `skin` only reads the world, so you can use more cores with `parallel.map(ids, id => world.skin(id, rules))`.
+Faces are found, shaded and merged as bits, 32 to a word, so chunks that are 32 cells along x are the fastest. A chunk that has had at most 32 kinds of cell in and around it keeps a palette, and the rules are then asked about each kind and not each cell. That takes up to about six bits a cell at 32 × 32 × 32, and more in narrower chunks, since each row takes a whole word. Other chunks are scanned, with vector instructions if your rules are simple enough. `skin` only reads the world, so you can use more cores with `parallel.map(ids, id => world.skin(id, rules))`.
 
 ## What's proved
-These hold of the code that you call, for every world, chunk size and edit, in each call that returns. The proofs are checked for cells and looks that are integers, under rules that are arbitrary tables (proved.stet). They take it that the rules give the same answer each time.
+These hold of the code that you call, for every world, chunk size and edit, in each call that returns. The proofs are checked for cells and looks that are integers, under rules that are arbitrary tables (proved.stet), and those under "For edits" for floats too. They take it that the rules give the same answer each time.
 
 For `world.skin` and `rules.skin`:
 - Each exposed face of the chunk or the region is covered by exactly one rectangle. No other face is covered.
 - A rectangle is flat, and has the look and the four corner shades of every face that it covers.
+- Its `corners` are those of the faces that it covers, and go counterclockwise as seen from outside.
 - Faces do merge. No rectangle could take the whole of its next row, and no two that are alike share a whole edge. The merging is greedy, so it doesn't always find the fewest rectangles.
 - The rectangles and their order depend only on the rules, and on the cells in and around the chunk. They're those of a slower, plain mesher (src/plain).
 
 So nothing goes stale:
 - A chunk that an edit doesn't name has the same rectangles as before, in the same order. That rests on a proof that every edit keeps each palette in agreement with the cells.
-- If you store the cells yourself, the same is true of a chunk that `chunks_near` leaves out.
+- If you store the cells yourself, the same is true of a chunk that `chunks_near` leaves out. It lists only those that hold or touch the region.
 
 For edits:
-- An edit names just the chunks that it adds or removes, and the stored chunks that hold or touch a cell that changed.
-- `set` and `fill` change the cells asked for and no others. `fill` removes no chunk, and adds just those that it needs.
+- An edit names just the chunks that it adds or removes, and the stored chunks that hold or touch a cell that changed. It may also name one that holds or touches a NaN.
+- `set` and `fill` change the cells asked for and no others. They remove no chunk, and add just those that they need. A chunk stores the very cell that it's given, even -0.0 over 0.0.
 - `put_chunk` puts its cells in the order given above. It and `remove_chunk` change no cell outside their chunk, and add or remove no other chunk.
 - An edit is refused only for the two reasons above, and then changes nothing.
 
@@ -101,12 +102,12 @@ src/meaning.stet says what a skin is. src/scene.stet ties the fast mesher's bits
 
 ## What's only tested
 Most of these are compared with a model that handles one face at a time (tests/model.tests).
-- `corners`, `triangles`, `width` and `height`, and that each shade belongs to the corner with its index.
+- `triangles`, `width` and `height`, and that each shade belongs to the corner with its index.
 - That blending a rectangle's shades gives what its faces would have shown alone.
 - That no chunk is named twice.
 - Which cells the rules are asked about.
-- Cells and looks that aren't equal to themselves, such as NaN, which the proofs don't cover. tests/plain.tests compares them with the plain mesher.
-- That a separate program with float or text cells can add the package, build and prove (test/importer.sh).
+- Skins of float cells or looks, including NaN. tests/plain.tests compares them with the plain mesher. So a program's own proofs can't rely on the claims about those skins.
+- That a separate program with float or text cells can add the package, build and prove (test/importer.sh), and that one with float cells can prove claims of its own about a `World` (slow/float_claims.sh, which the gate doesn't run).
 
 ## What's checked at run time
 **That nothing panics isn't proved.** About 250 indexes, sums and preconditions are checked as they run, and there's one call of `panic`, for an exposed face with no look. `stet add` reports them. So a call outside a `World` with coordinates near Int's limits panics, and doesn't wrap. The tests try the longest and the farthest chunks, long runs of edits on full-sized ones (tests/long_runs.tests), and both loads above (test/loads.sh).

@@ -124,6 +124,14 @@ test "cells that aren't equal to themselves don't merge, but are each covered on
   expect skin.size == 24 and skin.all(rectangle => rectangle.cells.low == rectangle.cells.high)
 }
 
+test "filling with a background of NaN adds chunks, but one of none doesn't" {
+  region = Region.between(Point(0, 0, 0), Point(7, 0, 0))
+  var floats = World(ChunkSize(4, 4, 4), 0.0 / 0.0)
+  var optionals = World<F64?>(ChunkSize(4, 4, 4), none)
+  expect floats.fill(region, floats.background) == [home, east]
+  expect optionals.fill(region, none) == [] and optionals.chunk_ids() == []
+}
+
 test "a chunk can be as long as an edge allows, at the farthest position" {
   set_time_limit(120s)
   size = ChunkSize(65_534, 1, 1)
