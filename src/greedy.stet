@@ -192,8 +192,9 @@ inline fn run_from(bit: Bit, links: u32) -> u32 {
 
   run = (links +% (u32(1) << bit)) ^ links
   spec stop = bit + (~(links >> bit)).trailing_zeros() + 1
-  prove bit < stop <= 32 and not has_bit32(links, stop - 1) by { cases bit }
+  prove bit < stop <= 32 and not has_bit32(links, stop - 1)
 
+  // The sum flips just the bits from `bit` up to `stop`.
   prove every other in 0..32 { has_bit32(run, other) == (bit <= other < stop) }
   prove bit + run.count_ones() == stop
   run
@@ -228,7 +229,6 @@ fn Faces.take_wide_rows(
       and last == start.word + runs.size - 1
       and runs.size > 0
       and 0 <= last_bit < 32
-    invariant piece.word == start.word
     invariant if is_ready {
       job.has_taken(piece, before, Rest { pending: @pending, word: start.word, left })
     }

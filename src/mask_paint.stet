@@ -161,10 +161,6 @@ inline fn paint_ends<Item>(
       bits = bits_apart(items, start, count, width, passes)
       first = layout.row_start(box.low.y + y, z) + column
       proof rows_are_side_by_side(layout, box, column, box.low.y + y, z, count)
-      prove every word in first..first + count {
-        has_bit32(bits, word - first)
-          == passes_at(items, index_in(box, layout, word) + offset, passes)
-      }
 
       set_ends(edit ends, margin(layout) + first, count, bits)
       y += count

@@ -2,7 +2,7 @@
 
 part lemmas/world
 
-import ./chunks { ChunkId, ChunkSize, Edge }
+import ./chunks { ChunkId, ChunkSize }
 import ./layout { is_tiny }
 import ./meaning {
   could_be_one, exposes, is_part, is_skin, no_two_could_be_one, part_has_the_skin,

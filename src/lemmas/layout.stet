@@ -115,8 +115,6 @@ pub proof fn places_are_in_order(layout: Layout, first: Int, second: Int) {
     == (second == first + layout.y_step and a.y <= layout.region.high.y)
   claim (b.column == a.column and b.y == a.y and b.z == a.z + 1)
     == (second == first + layout.z_step)
-
-  each_place_has_a_word(layout, a.column, a.y + 1, a.z)
 }
 
 pub proof fn step_back(layout: Layout, word: Int) {

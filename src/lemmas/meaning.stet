@@ -83,6 +83,7 @@ pub proof fn no_two_could_be_one<Cell: Owned + Copy + Equal, Look: Owned + Copy 
     faces_match(skin, rules, cells, b, cell)
   }
 
+  // No rectangle of a skin can do this.
   prove could_grow(rules, cells, skin[a])
 }
 

@@ -73,19 +73,11 @@ proof fn positions_are_indexes(size: ChunkSize, id: ChunkId, region: Region, poi
   require size.is_region_of(id, region), region.has(point)
   claim exact_index(region, point) == size.position_of(point)
 
-  remainder_is_offset(point.x, id.x, size.x, region.low.x)
-  remainder_is_offset(point.y, id.y, size.y, region.low.y)
-  remainder_is_offset(point.z, id.z, size.z, region.low.z)
   offsets_give_the_index(size, region, point)
 }
 
-// These two keep division and products apart. Together, they take a longer search than an importer
-// gets, and importers don't have our saved proofs.
-proof fn remainder_is_offset(coordinate: Int, chunk: Int, edge: Edge, low: Int) {
-  require low == chunk * edge, low <= coordinate < low + edge
-  claim coordinate.floor_mod(edge) == coordinate - low
-}
-
+// This keeps the products apart from the divisions. Together, they take a longer search than an
+// importer gets, and importers don't have our saved proofs.
 proof fn offsets_give_the_index(size: ChunkSize, region: Region, point: Point) {
   require region.high.x - region.low.x + 1 == size.x, region.high.y - region.low.y + 1 == size.y
   require point.x.floor_mod(size.x) == point.x - region.low.x
