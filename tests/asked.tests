@@ -37,6 +37,47 @@ fn home_skin(world: World<Int>, lacking: Lacking) -> List<Rectangle<Int>> {
   world.skin(home, rules_with(lacking))
 }
 
+test "the rules aren't asked about a block that set has replaced" {
+  var world = World(size, 0)
+  _ = world.set(Point(1, 1, 1), 2)
+  _ = world.set(Point(1, 1, 1), 1)
+  expect home_skin(world, :every_rule).size == 6
+}
+
+test "the rules aren't asked about a kind that two fills have covered" {
+  var world = World(size, 0)
+  _ = world.fill(size.region_of(home), 2)
+  _ = world.fill(Region.between(Point(0, 0, 0), Point(15, 7, 15)), 1)
+  _ = world.fill(Region.between(Point(0, 8, 0), Point(15, 15, 15)), 0)
+  expect home_skin(world, :every_rule).size == 6
+}
+
+test "the rules aren't asked about a neighbor that was removed or replaced" {
+  is_removed = each(true, false)
+  var world = World(size, 0)
+  _ = world.put_chunk(home, full_of(1))
+  _ = world.put_chunk(east, full_of(2))
+  _ = if is_removed { world.remove_chunk(east) } else { world.put_chunk(east, full_of(1)) }
+  expect home_skin(world, :every_rule).size == if is_removed { 6 } else { 5 }
+}
+
+test "look isn't asked about a kind that's only left in the border" {
+  var world = World(size, 0)
+  _ = world.set(Point(15, 1, 1), 2)
+  _ = world.set(Point(16, 1, 1), 2)
+  _ = world.set(Point(15, 1, 1), 1)
+  expect home_skin(world, :only_look).size == 5
+}
+
+test "a kind is still drawn while one of its blocks is left" {
+  var world = World(size, 0)
+  _ = world.set(Point(1, 1, 1), 2)
+  _ = world.set(Point(5, 5, 5), 2)
+  _ = world.set(Point(1, 1, 1), 1)
+  skin = home_skin(world, :no_rule)
+  expect skin.size == 12 and skin.count(rectangle => rectangle.look == 8) == 6
+}
+
 test "look isn't asked about a cell that's set in the border" {
   var world = World(size, 0)
   _ = world.set(Point(15, 1, 1), 1)
