@@ -1,0 +1,97 @@
+// Plays generated edits, and skins each chunk with rules that know only the cells that are there.
+
+import random
+import skins { ChunkId, ChunkSize, Point, Region, Rules, Side, World }
+import ../src/world { plain_skin }
+import ./model { cells_of }
+
+// Some kinds have no look, and some have one on just one side.
+fn has_look(cell: Int, side: Side) -> Bool { cell % 4 > 1 or (cell % 4 == 1 and side == :plus_y) }
+
+fn look(cell: Int, side: Side, inside: Set<Int>) -> Int? {
+  if not inside.has(cell) { panic("look was asked about a cell that isn't inside") }
+  if has_look(cell, side) { cell % 3 } else { none }
+}
+
+fn hides(neighbor: Int, cell: Int, side: Side, inside: Set<Int>, near: Set<Int>) -> Bool {
+  if not inside.has(cell) { panic("hides was asked about a cell that isn't inside") }
+  if not has_look(cell, side) { panic("hides was asked about a face with no look") }
+  if not near.has(neighbor) { panic("hides was asked about a neighbor that isn't near") }
+  neighbor % 4 == 3 or neighbor == cell
+}
+
+fn casts_shade(cell: Int, near: Set<Int>) -> Bool {
+  if not near.has(cell) { panic("casts_shade was asked about a cell that isn't near") }
+  cell % 4 > 1
+}
+
+fn rules_for(inside: Set<Int>, near: Set<Int>) -> Rules<Int, Int> {
+  Rules {
+    look: look(_, _, inside),
+    hides: hides(_, _, _, inside, near),
+    casts_shade: casts_shade(_, near),
+  }
+}
+
+fn kinds_in(world: World<Int>, region: Region) -> Set<Int> {
+  Set.of(cells_of(region).map(point => world.get(point)))
+}
+
+fn expect_no_other_questions(world: World<Int>, id: ChunkId) {
+  region = world.chunk_size.region_of(id)
+  (inside, near) = (kinds_in(world, region), kinds_in(world, region.with_border()))
+  expected = plain_skin(world, id, rules_for(inside, near))
+  expect rules_for(inside, near).skin(region, point => world.get(point)) == expected
+  expect world.skin(id, rules_for(inside, near.union(Set.of([world.background])))) == expected
+}
+
+// Most are next to a wall, on one side of it or the other.
+fn any_coordinate(edge: Int, edit rng: random.Rng) -> Int {
+  [-2, -1, 0, edge - 1, edge, rng.below(edge)][rng.below(6)]
+}
+
+fn any_point(size: ChunkSize, edit rng: random.Rng) -> Point {
+  x = any_coordinate(size.x, edit rng)
+  y = any_coordinate(size.y, edit rng)
+  Point(x, y, any_coordinate(size.z, edit rng))
+}
+
+// Makes one edit at or near a point, and returns the chunks that it names.
+fn any_edit(
+  edit world: World<Int>,
+  point: Point,
+  kinds: Int,
+  edit rng: random.Rng,
+) -> List<ChunkId> {
+  size = world.chunk_size
+  (id, kind) = (size.chunk_of(point), rng.below(kinds))
+  match rng.below(8) {
+    0 => world.remove_chunk(id)
+    1 => {
+      noise = [0.0, 0.05, 1.0][rng.below(3)]
+      world.put_chunk(id, size.region_of(id)
+        .map(_ => if rng.chance(noise) { rng.below(kinds) } else { kind }))
+    }
+    2 | 3 => world.fill(Region.between(point, any_point(size, edit rng)), kind)
+    else => world.set(point, kind)
+  }
+}
+
+// The narrowest chunks are too small for a palette, and noise of 200 kinds is too much for one.
+test "a skin only asks about the cells that are now in and around its chunk" (seed: u32) {
+  set_time_limit(120s)
+  var rng = random.new(seed)
+  size = ChunkSize([1, 4, 8, 16, 31, 32, 33, 64, 65][rng.below(9)], 3, 3)
+  kinds = [4, 12, 30, 200][rng.below(4)]
+  home = ChunkId(0, 0, 0)
+  var world = World(size, rng.below(4)), point = Point(0, 0, 0)
+  _ = world.fill(size.region_of(home), rng.below(kinds))
+  for _ in 0..16 {
+    // An edit in the same place often takes away the last block of a kind.
+    if rng.chance(0.5) { point = any_point(size, edit rng) }
+    named = any_edit(edit world, point, kinds, edit rng)
+    for id in [home, rng.choice(named) else home] {
+      if world.has_chunk(id) { expect_no_other_questions(world, id) }
+    }
+  }
+}
