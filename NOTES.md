@@ -15,6 +15,7 @@ SPEC.md is silent on these, so each has the answer that the package gives today.
 3. Merging never changes the picture: a rectangle has the look and the shading of every face that it covers.
 4. Nothing goes stale: rebuilding just the chunks that an edit names gives the same rectangles as rebuilding everything.
 5. An edit changes the cells that I asked for and no others, and doesn't make me rebuild a chunk that it didn't touch.
+6. Once a kind of block is gone from a chunk and its border, skinning that chunk never asks my rules about it, unless it's the background.
 
 ## Other rules
 - A rectangle never crosses a chunk's border.
@@ -22,5 +23,5 @@ SPEC.md is silent on these, so each has the answer that the package gives today.
 - A cell changes if its new value isn't `==` to its old one. An edit that changes no cell and adds or removes no chunk names nothing. Filling with the background adds no chunk, and removes none, even if it leaves one empty.
 - A region includes both of its corners. One whose low corner is past its high one is empty, and filling it does nothing.
 - A look that isn't equal to itself, such as NaN, merges with nothing, but its face is still covered.
-- The rules may be asked about any cell that is or was in or next to a chunk, including the background, and `hides` about pairs that aren't neighbors. But `look` is only asked about a cell that has been inside the chunk, and `hides` only about a face that has a look.
+- What README.md says of the cells that the rules are asked about goes for `rules.skin` and its region too, where there's no background.
 - A type's own `==` has to be transitive, since each face is compared with its neighbor and not with its whole rectangle.

@@ -40,13 +40,15 @@ demo/main.stet goes on to vertices and triangles. It builds an island, and print
     stet build demo/main.stet -o tmp/island && tmp/island > tmp/island.obj
 
 ## Using it
-Cells and looks can be of any types that own their data and can be copied and compared. Three functions say what they mean, and have to treat equal cells alike. They may be asked about the background, about any cell that is or was in or next to a chunk, and about pairs that aren't neighbors. To give one a palette or a threshold, bind it, as in `look: color(_, _, palette)`.
+Cells and looks can be of any types that own their data and can be copied and compared. Three functions say what they mean, and have to treat equal cells alike. To give one a palette or a threshold, bind it, as in `look: color(_, _, palette)`.
 
 | Rule | What it says |
 |-|-|
 | `look(cell, side)` | How a face looks, or none if there's nothing to draw. Faces with equal looks can merge. |
 | `hides(neighbor, cell, side)` | Whether the neighbor on that side of the cell hides its face. |
 | `casts_shade(cell)` | Whether the cell darkens nearby corners. |
+
+A skin only asks them about the background, and about cells that are now in the chunk or next to it, even diagonally. So once a kind of block is gone from there, your tables can drop it. `look` is only asked about a cell that's inside the chunk, and `hides` only about a face of such a cell that has a look. One cell may stand for those that are equal to it, and `hides` may be asked about a pair that aren't neighbors.
 
 A `World` stores chunks. Everything outside them is its background cell, which isn't drawn. Choose a solid one to hide the walls where the stored chunks end. Filling with the background adds no chunks, unless it's NaN, which isn't equal to itself. So for missing data, use optional cells and a background of `none`.
 
@@ -105,7 +107,7 @@ Most of these are compared with a model that handles one face at a time (tests/m
 - `triangles`, `width` and `height`, and that each shade belongs to the corner with its index.
 - That blending a rectangle's shades gives what its faces would have shown alone.
 - That no chunk is named twice.
-- Which cells the rules are asked about.
+- Which cells the rules are asked about. tests/asked_after_edits.tests gives them tables of just the cells that are there.
 - Skins of float cells or looks, including NaN. tests/plain.tests compares them with the plain mesher. So a program's own proofs can't rely on the claims about those skins.
 - That a separate program with float or text cells can add the package, build and prove (test/importer.sh), and that one with float cells can prove claims of its own about a `World` (slow/float_claims.sh, which the gate doesn't run).
 

@@ -2,6 +2,7 @@
 
 part lemmas/exposer
 
+import ./census { Census, is_inside, is_near }
 import ./layout { Bit, block_at, block_words, is_set, step_back }
 import ./mask { Views }
 import ./palette { Code, Kinds, Palette }
@@ -62,9 +63,10 @@ pub spec fn are_groups<Cell: Owned + Copy + Equal, Look: Owned + Copy + Equal>(
 pub fn groups_of<Cell: Owned + Copy + Equal, Look: Owned + Copy + Equal>(
   rules: Rules<Cell, Look>,
   palette: Palette<Cell>,
+  census: Census,
   looks: [Look?],
 ) -> List<Group> {
-  spec is_ready = has_looks(looks, rules, palette)
+  spec is_ready = census.is_of(palette) and has_looks(looks, rules, palette)
 
   claim if is_ready { are_groups(result, rules, palette) }
 
@@ -78,10 +80,10 @@ pub fn groups_of<Cell: Owned + Copy + Equal, Look: Owned + Copy + Equal>(
 
       if looks[at * palette.kinds.size + code] is none { continue }
 
-      hidden_by = palette.kinds_where(neighbor => rules.hides(neighbor, kind, side))
+      hidden_by = palette.kinds_where(census.near, neighbor => rules.hides(neighbor, kind, side))
 
-      if hidden_by == palette.all() {
-        prove is_never_seen(rules, palette, code, side)
+      if hidden_by == census.near {
+        prove if is_ready { is_never_seen(rules, palette, code, side) }
         continue
       }
 
@@ -124,6 +126,7 @@ inline fn add_group<Cell: Owned + Copy + Equal, Look: Owned + Copy + Equal>(
 // needed.
 pub type Exposer {
   interior: List<u32>,
+  inside: Kinds,
   casters: Kinds,
   caster_views: read Views,
   selected: List<Kinds> = [],
@@ -138,6 +141,7 @@ pub spec fn Exposer.is_for<Cell: Owned + Copy + Equal>(self, palette: Palette<Ce
   (every word: Int, bit: Bit {
     is_set(@interior, word, bit) == palette.layout.has(word, bit)
   })
+    and (every code: Code { has_bit32(@inside, code) == is_inside(palette, code) })
     and are_views_of(@caster_views, palette, @casters)
     and @selected.size == @views.size
     and every at in 0..@views.size { are_views_of(@views[at], palette, @selected[at]) }
@@ -145,14 +149,17 @@ pub spec fn Exposer.is_for<Cell: Owned + Copy + Equal>(self, palette: Palette<Ce
 
 pub fn Exposer.new<Cell: Owned + Copy + Equal>(
   palette: Palette<Cell>,
+  census: Census,
   casters: Kinds,
   caster_views: Views,
 ) -> Exposer {
-  claim if caster_views.layout == palette.layout and palette.selects(caster_views.mask, casters) {
+  claim if census.is_of(palette)
+      and caster_views.layout == palette.layout
+      and palette.selects(caster_views.mask, casters) {
     result.is_for(palette)
   }
 
-  Exposer { interior: palette.layout.interior(), casters, caster_views }
+  Exposer { interior: palette.layout.interior(), inside: census.inside, casters, caster_views }
 }
 
 // Writes the bits of a side's exposed faces, over those of the last side.
@@ -227,7 +234,7 @@ inline fn Exposer.expose_group<Cell: Owned + Copy + Equal, Look: Owned + Copy + 
   }
 
   if @selected.size > most_selected { (@selected, @views) = ([], []) }
-  members = if group.members == @casters & palette.inside { @casters } else { group.members }
+  members = if group.members == @casters & @inside { @casters } else { group.members }
   own_at = @select(palette, members)
   hiders_at = @select(palette, group.hidden_by)
   (own_views, hider_views) = (@views_at(own_at), @views_at(hiders_at))

@@ -1,9 +1,11 @@
 // A bit for each cell of a region and of its border.
 
-part lemmas/mask, mask_paint
+part lemmas/mask, mask_paint, mask_search
 
 import masks
-import ./layout { Bit, Layout, each_place_has_a_word, is_set, word_bits }
+import ./layout {
+  Bit, Layout, block_at, block_words, each_place_has_a_word, is_set, occupied_words, word_bits,
+}
 import ./space { Point, Region, Side }
 import ./volume { cells_follow_their_rows, exact_index, row_index, rows_follow_each_other }
 

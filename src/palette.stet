@@ -18,11 +18,10 @@ pub type Code = Int where 0 <= it < max_kinds
 pub type Kinds = u32
 
 // Covers a region and its border. Each plane has one bit of every cell's code, from the lowest. A
-// kind keeps its code even if all of its cells are replaced.
+// kind keeps its code even if all of its cells are replaced, so a Census says which are left.
 pub type Palette<Cell: Owned + Copy + Equal> {
   pub readonly layout: Layout,
   pub readonly kinds: List<Cell>,
-  pub readonly inside: Kinds,  // Leaves out those that have only been in the border.
   pub readonly planes: List<Mask>,
 } where planes.size <= 5, 1 <= kinds.size <= max_kinds
   claim @kinds.size <= 1 << @planes.size
@@ -55,9 +54,7 @@ pub spec fn Palette.code_at(self, word: Int, bit: Int) -> Int {
 // Whether a bit of a word has the code of a cell's kind.
 pub spec fn Palette.holds(self, word: Int, bit: Int, cell: Cell) -> Bool {
   code = @code_at(word, bit)
-  code < @kinds.size
-    and is_same(@kinds[code], cell)
-    and (has_bit32(@inside, code) or not @layout.has(word, bit))
+  code < @kinds.size and is_same(@kinds[code], cell)
 }
 
 // Whether all the bits that stand for a point say that it has this cell.
@@ -73,7 +70,7 @@ pub fn Palette.new(region: Region, background: Cell) -> Palette<Cell> {
   claim result.layout.region == region
   claim every point: Point { region.has(point) or result.shows(point, background) }
 
-  Palette { layout: Layout(region), kinds: [background], inside: 0, planes: [] }
+  Palette { layout: Layout(region), kinds: [background], planes: [] }
 }
 
 // Records a box of cells. Returns false if that makes too many kinds, and the palette is then out
@@ -102,11 +99,7 @@ pub simd fn Palette.paint(edit self, cells: Volume<Cell>) -> Bool {
 
   var codes = List<u8>()
   codes.reserve_exact(cells.items.size)
-  found = @encode(cells.items, edit codes) else return false
-  spec encoded = self
-  inner = @layout.region.overlap(cells.region)
-  if inner == @layout.region { @inside = 0 }
-  if not inner.is_empty() { @inside |= found }
+  if not @encode(cells.items, edit codes) { return false }
   paint_planes(edit @planes, @layout, cells.region, codes)
   prove every word: Int, bit: Int {
     if @layout.touches(word, bit) and cells.region.has(@layout.cell(word, bit)) {
@@ -170,7 +163,6 @@ fn Palette.set(edit self, point: Point, cell: Cell) -> Bool {
   }
 
   code = @code_for(cell) else return false
-  if @layout.region.has(point) { @inside |= u32(1) << code }
   set_planes(edit @planes, @layout, point, code)
   prove every word: Int, bit: Int, kept: Cell {
     if @layout.touches(word, bit)
@@ -226,30 +218,29 @@ const unknown: u8 = 255
 // Cells are encoded this many at a time, so that a kind only costs a pass where it occurs.
 const stretch = 2048
 
-// Writes each cell's code, and returns the kinds that it found. It makes a pass for each kind,
-// since that loop can be vectorized and a search for each cell can't.
-simd fn Palette.encode(edit self, cells: [Cell], edit codes: List<u8>) -> Kinds? {
+// Writes each cell's code, or returns false if one has none. It makes a pass for each kind, since
+// that loop can be vectorized and a search for each cell can't.
+simd fn Palette.encode(edit self, cells: [Cell], edit codes: List<u8>) -> Bool {
   require codes.is_empty()
   claim @extends(old self)
-  claim if result is some(found) {
-    codes.size == cells.size and every at in 0..cells.size { @is_code(codes[at], cells[at], found) }
+  claim if result {
+    codes.size == cells.size and every at in 0..cells.size { @is_code(codes[at], cells[at]) }
   }
 
-  var found: Kinds = 0, at = 0
+  var at = 0
   while at < cells.size {
     invariant every other in 0..codes.size {
-      @is_code(codes[other], cells[other], found) or (other >= at and codes[other] == unknown)
+      @is_code(codes[other], cells[other]) or (other >= at and codes[other] == unknown)
     }
 
     if at == codes.size { codes.grow_to(min(at + stretch, cells.size), unknown) }
     end = codes.size
-    code = try @code_for(cells[at])
-    found |= u32(1) << code
+    code = @code_for(cells[at]) else return false
     label(edit codes[at..end], cells[at..end], cells[at], u8(code))
     at += 1 + codes[at + 1..end].find_or_end(unknown)
   }
 
-  found
+  true
 }
 
 // Adds the kind if it's new. A cell that isn't equal to itself, such as NaN, has no kind.
@@ -283,19 +274,17 @@ pub fn Palette.prefetch(self) {
   }
 }
 
-pub fn Palette.all(self) -> Kinds {
-  claim every code: Code { has_bit32(result, code) == (code < @kinds.size) }
-
-  low_bits(@kinds.size)
-}
-
-pub fn Palette.kinds_where(self, passes: fn(Cell) -> Bool) -> Kinds {
+// Those of some kinds that pass a test. It isn't given any others.
+pub fn Palette.kinds_where(self, among: Kinds, passes: fn(Cell) -> Bool) -> Kinds {
   claim every code: Code {
-    has_bit32(result, code) == (code < @kinds.size and passes(@kinds[code]))
+    has_bit32(result, code)
+      == (code < @kinds.size and has_bit32(among, code) and passes(@kinds[code]))
   }
 
   var kinds: Kinds = 0
-  for code, kind in @kinds { kinds |= u32(Int(passes(kind))) << code }
+  for code, kind in @kinds {
+    kinds |= u32(Int((among >> code) & 1 == 1 and passes(kind))) << code
+  }
 
   kinds
 }

@@ -1,4 +1,4 @@
-import ./mask { Views, word_of }
+import ./mask { Views, low_bits, word_of }
 import ./space { Point }
 
 const row = Region.between(Point(0, 0, 0), Point(31, 0, 0))
@@ -8,7 +8,7 @@ test "a selection has just the cells of its kinds" (count: Code, chosen: u32) {
   expect palette.paint(Volume.new(row, row.map(cell => cell.x % (count + 1))))
   expect palette.kinds.size == count + 1
 
-  selected = Views(palette.layout, palette.select(chosen & palette.all())).own()[0]
+  selected = Views(palette.layout, palette.select(chosen & low_bits(count + 1))).own()[0]
   expect selected == word_of(32, x => (chosen >> (x % (count + 1))) & 1 == 1)
 }
 

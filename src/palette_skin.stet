@@ -2,6 +2,7 @@
 
 part lemmas/palette_skin
 
+import ./census { Census, is_near }
 import ./codes { Codes }
 import ./exposer { Exposer, face_has_a_group, groups_of, has_looks, has_side_looks, is_of }
 import ./greedy { Faces, Job }
@@ -33,8 +34,9 @@ pub fn palette_skin<Cell: Owned + Copy + Equal, Look: Owned + Copy + Equal>(
 
   prove if is_ready { is_of(palette, scene) }
   palette.prefetch()
-  looks = looks_of(rules, palette)
-  groups = groups_of(rules, palette, looks)
+  census = Census(palette)
+  looks = looks_of(rules, palette, census)
+  groups = groups_of(rules, palette, census, looks)
   if groups.is_empty() {
     prove every side: Side, word: Int, bit: Bit {
       not (is_ready and scene.exposes(side, word, bit))
@@ -47,10 +49,17 @@ pub fn palette_skin<Cell: Owned + Copy + Equal, Look: Owned + Copy + Equal>(
   }
 
   layout = palette.layout
-  casters = palette.kinds_where(rules.casts_shade)
+  casters = palette.kinds_where(census.near, rules.casts_shade)
   shadows = Shadows(layout, palette.select(casters))
+  prove every word: Int, bit: Int {
+    if is_ready and layout.touches(word, bit) {
+      is_near(palette, palette.code_at(word, bit))
+        and palette.holds(word, bit, scene.cell(word, bit))
+    }
+  }
+
   prove if is_ready { scene.has_shadows(shadows) }
-  var exposer = Exposer(palette, casters, shadows.casters)
+  var exposer = Exposer(palette, census, casters, shadows.casters)
 
   // A palette of one kind has no planes, and its code is 0.
   blank: List<Mask> = if palette.planes.is_empty() { [Mask(layout)] } else { [] }
@@ -78,28 +87,33 @@ pub fn palette_skin<Cell: Owned + Copy + Equal, Look: Owned + Copy + Equal>(
   pieces.rectangles(shadows, :by_kind(looks, count, codes), goal)
 }
 
-// For each side in turn, each kind's look. The rules aren't asked about a kind that has only been
-// in the border, since a background may have no look to give.
+// For each side in turn, each kind's look. The rules are only asked about the kinds that are
+// inside, and the others get none.
 fn looks_of<Cell: Owned + Copy + Equal, Look: Owned + Copy + Equal>(
   rules: Rules<Cell, Look>,
   palette: Palette<Cell>,
+  census: Census,
 ) -> List<Look?> {
-  claim has_looks(result, rules, palette)
+  spec is_ready = census.is_of(palette)
+
+  claim if is_ready { has_looks(result, rules, palette) }
 
   var looks = List<Look?>()
   looks.reserve_exact(Side.all.size * palette.kinds.size)
   for at, side in Side.all {
     invariant looks.size == at * palette.kinds.size
     invariant every done: Side {
-      Int(done) >= at or has_side_looks(looks, rules, palette, done, palette.kinds.size)
+      if is_ready and Int(done) < at {
+        has_side_looks(looks, rules, palette, done, palette.kinds.size)
+      }
     }
 
     spec earlier = looks
     for code, kind in palette.kinds {
       invariant looks.size == earlier.size + code and earlier.is_prefix_of(looks)
-      invariant has_side_looks(looks, rules, palette, side, code)
+      invariant if is_ready { has_side_looks(looks, rules, palette, side, code) }
 
-      looks.push(if (palette.inside >> code) & 1 == 1 { rules.look(kind, side) } else { none })
+      looks.push(if (census.inside >> code) & 1 == 1 { rules.look(kind, side) } else { none })
     }
   }
 

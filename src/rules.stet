@@ -7,13 +7,15 @@ import ./space { Point, Region, Side }
 import ./volume { Volume }
 
 // What the user's cells mean. Each function has to treat equal cells alike, since one call may
-// stand for many cells.
+// stand for many cells. They're only asked about the background, and about cells that are now in or
+// next to the chunk or the region that's being skinned.
 pub data Rules<Cell: Owned + Copy + Equal, Look: Owned + Copy + Equal> {
   // How one side of a cell looks, or none if there's nothing to draw, as for air. Two faces look
-  // alike if their looks are equal.
+  // alike if their looks are equal. It's only asked about a cell that's inside.
   look: fn(cell: Cell, side: Side) -> Look?,
 
-  // Whether a cell's face on a side is hidden by the neighbor on that side.
+  // Whether a cell's face on a side is hidden by the neighbor on that side. It's only asked about a
+  // face that `look` has a look for, but maybe with a neighbor that's somewhere else.
   hides: fn(neighbor: Cell, cell: Cell, side: Side) -> Bool,
 
   // Whether a cell darkens the corners of the faces around it.

@@ -2,14 +2,14 @@
 
 part of exposer
 
-// A kind's look, if it has been inside the chunk.
+// A kind's look, if it's inside the chunk.
 spec fn look_of<Cell: Owned + Copy + Equal, Look: Owned + Copy + Equal>(
   rules: Rules<Cell, Look>,
   palette: Palette<Cell>,
   code: Int,
   side: Side,
 ) -> Look? {
-  if 0 <= code < palette.kinds.size and has_bit32(palette.inside, code) {
+  if 0 <= code < palette.kinds.size and is_inside(palette, code) {
     rules.look(palette.kinds[code], side)
   } else {
     none
@@ -37,8 +37,10 @@ spec fn is_group<Cell: Owned + Copy + Equal, Look: Owned + Copy + Equal>(
   every code: Code {
     if has_bit32(group.members, code) {
       look_of(rules, palette, code, group.side) is not none and every neighbor: Code {
-        has_bit32(group.hidden_by, neighbor)
-          == is_hidden(rules, palette, neighbor, code, group.side)
+        if is_near(palette, neighbor) {
+          has_bit32(group.hidden_by, neighbor)
+            == is_hidden(rules, palette, neighbor, code, group.side)
+        }
       }
     }
   }
@@ -55,8 +57,9 @@ spec fn is_never_seen<Cell: Owned + Copy + Equal, Look: Owned + Copy + Equal>(
   side: Side,
 ) -> Bool {
   opaque
-  look_of(rules, palette, code, side) is none
-    or every neighbor in 0..palette.kinds.size { is_hidden(rules, palette, neighbor, code, side) }
+  look_of(rules, palette, code, side) is none or every neighbor: Code {
+    if is_near(palette, neighbor) { is_hidden(rules, palette, neighbor, code, side) }
+  }
 }
 
 // Whether some groups have each kind that could be seen, up to a side's number and a code.
@@ -107,7 +110,8 @@ proof fn codes_decide<Cell: Owned + Copy + Equal, Look: Owned + Copy + Equal>(
 
   claim palette.layout.touches(next_word, next_bit)
     and max(code, neighbor) < palette.kinds.size
-    and has_bit32(palette.inside, code)
+    and is_inside(palette, code)
+    and is_near(palette, neighbor)
   claim scene.exposes(side, word, bit)
     == (look_of(scene.rules, palette, code, side) is not none
       and not is_hidden(scene.rules, palette, neighbor, code, side))

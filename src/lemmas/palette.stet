@@ -4,16 +4,13 @@ part of palette
 
 // Whether it differs from an earlier state only by having more kinds.
 spec fn Palette.extends(self, before: Palette<Cell>) -> Bool {
-  @layout == before.layout
-    and @inside == before.inside
-    and before.kinds.is_prefix_of(@kinds)
-    and every word: Int, bit: Int {
-      if @layout.touches(word, bit) { @code_at(word, bit) == before.code_at(word, bit) }
-    }
+  @layout == before.layout and before.kinds.is_prefix_of(@kinds) and every word: Int, bit: Int {
+    if @layout.touches(word, bit) { @code_at(word, bit) == before.code_at(word, bit) }
+  }
 }
 
-spec fn Palette.is_code(self, code: u8, cell: Cell, found: Kinds) -> Bool {
-  code < @kinds.size and @kinds[code] == cell and has_bit32(found, code)
+spec fn Palette.is_code(self, code: u8, cell: Cell) -> Bool {
+  code < @kinds.size and @kinds[code] == cell
 }
 
 // So a palette needn't be told when a cell is replaced by one that's equal to it.
