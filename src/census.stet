@@ -2,7 +2,7 @@
 
 import ./layout { Bit, is_set }
 import ./mask { is_anywhere, is_in_interior, spell }
-import ./palette { Code, Kinds, Palette }
+import ./palette { Code, Kinds, Palette, padding_has_code_zero }
 
 // `inside` has the kinds of the region's own cells. `near` has those, the border's and the
 // background.
@@ -25,7 +25,7 @@ pub spec fn is_near<Cell: Owned + Copy + Equal>(palette: Palette<Cell>, code: In
 pub spec fn Census.is_of<Cell: Owned + Copy + Equal>(self, palette: Palette<Cell>) -> Bool {
   every code: Code {
     has_bit32(@inside, code) == is_inside(palette, code)
-      and (has_bit32(@near, code) or not is_near(palette, code))
+      and has_bit32(@near, code) == (code == 0 or is_near(palette, code))
   }
 }
 
@@ -42,7 +42,9 @@ pub fn Census.new<Cell: Owned + Copy + Equal>(palette: Palette<Cell>) -> Census 
       has_bit32(inside, other) == (other < code and is_inside(palette, other))
     }
 
-    invariant every other in 0..code { has_bit32(near, other) or not is_near(palette, other) }
+    invariant every other: Code {
+      has_bit32(near, other) == (other < code and (other == 0 or is_near(palette, other)))
+    }
 
     is_own = find_inside(palette, interior, code)
     inside |= u32(Int(is_own)) << code
@@ -71,9 +73,10 @@ fn find_inside<Cell: Owned + Copy + Equal>(
 // The background has code 0. So does the padding, where a search for it would be misled.
 fn find_near<Cell: Owned + Copy + Equal>(palette: Palette<Cell>, code: Code) -> Bool {
   require code < palette.kinds.size
-  claim if is_near(palette, code) { result }
+  claim result == (code == 0 or is_near(palette, code))
 
   proof planes_spell_the_code(palette, code)
+  proof padding_has_code_zero(palette)
   code == 0 or is_anywhere(palette.planes, proof_only(palette.layout), u32(code))
 }
 

@@ -32,11 +32,20 @@ pub spec fn Mask.has(self, layout: Layout, word: Int, bit: Int) -> Bool {
   }
 }
 
+// Whether it has no bit set but those that stand for cells of the region or its border.
+pub spec fn Mask.has_clear_padding(self, layout: Layout) -> Bool {
+  opaque
+  every word: Int, bit: Int {
+    if @has(layout, word, bit) { layout.touches(word, bit) }
+  }
+}
+
 // Where a mask has the layout's word 0.
 pub inline fn margin(layout: Layout) -> Int { layout.z_step + layout.y_step }
 
 pub fn Mask.new(layout: Layout, is_full: Bool = false) -> Mask {
   claim result.fits(layout)
+  claim is_full or result.has_clear_padding(layout)
   claim every word: Int, bit: Int {
     if layout.touches(word, bit) { result.has(layout, word, bit) == is_full }
   }

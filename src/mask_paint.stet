@@ -5,6 +5,10 @@ part of mask
 // Sets the bit of a cell in the region or its border, wherever the mask has it.
 pub fn Mask.set(edit self, layout: Layout, cell: Point, is_on: Bool) {
   claim @words.size == old @words.size
+  claim if layout.region.touches(cell) and (old self).has_clear_padding(layout) {
+    @has_clear_padding(layout)
+  }
+
   claim every word: Int, bit: Int {
     if layout.region.touches(cell) and layout.touches(word, bit) {
       @has(layout, word, bit)
@@ -34,6 +38,7 @@ pub simd fn Mask.paint<Item>(
 ) {
   require is_near(box, layout)
   claim @words.size == old @words.size
+  claim if (old self).has_clear_padding(layout) { @has_clear_padding(layout) }
   claim every word: Int, bit: Int {
     if layout.touches(word, bit) {
       cell = layout.cell(word, bit)
@@ -49,6 +54,7 @@ pub simd fn Mask.paint<Item>(
   proof cells_follow_their_rows(box)
   (low, high) = (box.low.x - layout.region.low.x, box.high.x - layout.region.low.x)
   for column in max(low - 1, 0) / word_bits..min((high + 1) / word_bits + 1, layout.y_step) {
+    invariant if (old self).has_clear_padding(layout) { @has_clear_padding(layout) }
     invariant every word: Int, bit: Int {
       if layout.touches(word, bit) {
         @has(layout, word, bit)
@@ -88,6 +94,7 @@ inline fn Mask.paint_column<Item>(
 ) {
   require is_near(box, layout), 0 <= column < layout.y_step
   claim @words.size == old @words.size
+  claim if (old self).has_clear_padding(layout) { @has_clear_padding(layout) }
   claim every word: Int, bit: Int {
     if layout.touches(word, bit) {
       x = layout.x_at(word, bit)

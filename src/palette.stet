@@ -26,6 +26,12 @@ pub type Palette<Cell: Owned + Copy + Equal> {
 } where planes.size <= 5, 1 <= kinds.size <= max_kinds
   claim @kinds.size <= 1 << @planes.size
   claim every plane in @planes { plane.fits(@layout) }
+  claim have_clear_padding(@planes, @layout)
+
+// So the code of any kind but the background is only found where one of its cells is.
+spec fn have_clear_padding(planes: [Mask], layout: Layout) -> Bool {
+  every plane in planes { plane.has_clear_padding(layout) }
+}
 
 // Like `==`, but it's true of any cell and its copy, even NaN.
 pub spec fn is_same<Cell: Equal>(a: Cell, b: Cell) -> Bool { a == b or identical(a, b) }
@@ -120,6 +126,7 @@ pub simd fn Palette.paint(edit self, cells: Volume<Cell>) -> Bool {
 
 inline fn paint_planes(edit planes: [Mask], layout: Layout, box: Region, codes: [u8]) {
   require planes.size <= 5
+  claim if have_clear_padding(old planes, layout) { have_clear_padding(planes, layout) }
   claim every place in 0..planes.size { planes[place].words.size == (old planes)[place].words.size }
   claim every word: Int, bit: Int {
     cell = layout.cell(word, bit)
@@ -135,6 +142,7 @@ inline fn paint_planes(edit planes: [Mask], layout: Layout, box: Region, codes: 
   }
 
   for place in 0..planes.size {
+    invariant if have_clear_padding(old planes, layout) { have_clear_padding(planes, layout) }
     invariant every other in 0..planes.size {
       every word: Int, bit: Int {
         cell = layout.cell(word, bit)
@@ -179,6 +187,10 @@ inline fn set_planes(edit planes: [Mask], layout: Layout, point: Point, code: Co
   spec is_ready = planes.size <= 5 and code < 1 << planes.size and layout.region.touches(point)
 
   require planes.size <= 5
+  claim if is_ready and have_clear_padding(old planes, layout) {
+    have_clear_padding(planes, layout)
+  }
+
   claim every place in 0..planes.size { planes[place].words.size == (old planes)[place].words.size }
   claim every word: Int, bit: Int {
     if is_ready and layout.touches(word, bit) {
@@ -192,6 +204,10 @@ inline fn set_planes(edit planes: [Mask], layout: Layout, point: Point, code: Co
   }
 
   for place in 0..planes.size {
+    invariant if is_ready and have_clear_padding(old planes, layout) {
+      have_clear_padding(planes, layout)
+    }
+
     invariant every other in 0..planes.size {
       planes[other].words.size == (old planes)[other].words.size
     }

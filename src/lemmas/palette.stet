@@ -22,3 +22,13 @@ pub proof fn equal_cells_show_alike<Cell: Owned + Copy + Equal>(
 ) {
   claim if palette.shows(point, before) and before == after { palette.shows(point, after) }
 }
+
+pub proof fn padding_has_code_zero<Cell: Owned + Copy + Equal>(palette: Palette<Cell>) {
+  claim every word: Int, bit: Int {
+    palette.layout.touches(word, bit) or palette.code_at(word, bit) == 0
+  } by {
+    prove every plane in palette.planes {
+      if plane.has(palette.layout, word, bit) { palette.layout.touches(word, bit) }
+    }
+  }
+}
