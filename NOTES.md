@@ -1,13 +1,7 @@
 # Notes
 
 ## Open questions
-SPEC.md is silent on these, so each has the answer that the package gives today.
-- **What's beyond the chunks that the user has supplied?** A background cell of the user's choice. It hides and shades its neighbors like any other, but it's only drawn inside a stored chunk.
-- **Which chunks does an edit "affect"?** One that it adds or removes, and each stored chunk that holds or touches a cell whose value changed, even at a corner. So a named chunk may turn out to have the same rectangles, as when one buried block replaces another.
-- **How dark is a corner?** From 0 to 3, by the four cells that meet at it in front of the face. It's 3 if two diagonally opposite ones cast shade, and otherwise the number that do.
-- **May a cell be stored as another that's equal to it?** Not in a chunk, so `put_chunk`, `set` and `fill` keep a -0.0 among zeros. But no chunk is added for a cell that's equal to the background. If it could be, chunks of one kind could share their cells, which would save the game in bench/ about a fifth of its memory.
-- **Can NaN be the background, as in a scan with missing data?** Skins come out right, but `==` is all that generic code has, so a NaN always counts as a change. Writing one over another names chunks, and filling with that background adds them, which for a vast region runs out of memory. Taking any two such cells to be the same would lose the other fields of a record with a NaN. A new call, `clear(region)`, would be safe.
-- **Should an edit be refused if it needs more memory than there is?** It isn't. Filling a vast region with anything but the background, or adding a chunk of 65,534 cells cubed, ends the program. A world could take a limit on its cells, and fail beyond that.
+There are none.
 
 ## Rules that must always hold
 1. There are no holes and no overlaps: every exposed face is covered by exactly one rectangle.
@@ -18,6 +12,13 @@ SPEC.md is silent on these, so each has the answer that the package gives today.
 6. Once a kind of block is gone from a chunk and its border, skinning that chunk never asks my rules about it, unless it's the background.
 
 ## Other rules
+- Beyond the chunks that the user has supplied is a background cell of the user's choice. It hides and shades its neighbors like any other, but it's only drawn inside a stored chunk.
+- An edit "affects" a chunk that it adds or removes, and each stored chunk that holds or touches a cell whose value changed, even at a corner. So a named chunk may turn out to have the same rectangles, as when one buried block replaces another.
+- A corner's darkness is from 0 to 3, by the four cells that meet at it in front of the face. It's 3 if two diagonally opposite ones cast shade, and otherwise the number that do.
+- A chunk never stores a cell as another that's equal to it, so `put_chunk`, `set` and `fill` keep a -0.0 among zeros. But no chunk is added for a cell that's equal to the background.
+- NaN can be the background, and skins come out right, but a NaN always counts as a change. Writing one over another names chunks, and filling with that background adds them. There's no other call to clear a region, and optional cells serve for missing data.
+- An edit that's too large for memory isn't refused, and ends the program. Limiting it is the caller's job.
+- It's enough that "nothing panics" is tested, so long as README.md says so.
 - A rectangle never crosses a chunk's border.
 - A skin's rectangles come by side, and then by their lowest cells: z first, then y, then x.
 - A cell changes if its new value isn't `==` to its old one. An edit that changes no cell and adds or removes no chunk names nothing. Filling with the background adds no chunk, and removes none, even if it leaves one empty.
