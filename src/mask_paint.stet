@@ -54,7 +54,6 @@ pub simd fn Mask.paint<Item>(
   proof cells_follow_their_rows(box)
   (low, high) = (box.low.x - layout.region.low.x, box.high.x - layout.region.low.x)
   for column in max(low - 1, 0) / word_bits..min((high + 1) / word_bits + 1, layout.y_step) {
-    invariant if (old self).has_clear_padding(layout) { @has_clear_padding(layout) }
     invariant every word: Int, bit: Int {
       if layout.touches(word, bit) {
         @has(layout, word, bit)

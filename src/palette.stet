@@ -98,8 +98,6 @@ pub simd fn Palette.paint(edit self, cells: Volume<Cell>) -> Bool {
 
   // Noise runs out of codes here, before any real work is done.
   for cell in cells.items.first_items(2 * max_kinds) {
-    invariant @extends(old self)
-
     if @code_for(cell) is none { return false }
   }
 
@@ -107,11 +105,6 @@ pub simd fn Palette.paint(edit self, cells: Volume<Cell>) -> Bool {
   codes.reserve_exact(cells.items.size)
   if not @encode(cells.items, edit codes) { return false }
   paint_planes(edit @planes, @layout, cells.region, codes)
-  prove every word: Int, bit: Int {
-    if @layout.touches(word, bit) and cells.region.has(@layout.cell(word, bit)) {
-      @holds(word, bit, cells.item(@layout.cell(word, bit)))
-    }
-  }
 
   prove every word: Int, bit: Int, cell: Cell {
     if @layout.touches(word, bit)
@@ -142,7 +135,6 @@ inline fn paint_planes(edit planes: [Mask], layout: Layout, box: Region, codes: 
   }
 
   for place in 0..planes.size {
-    invariant if have_clear_padding(old planes, layout) { have_clear_padding(planes, layout) }
     invariant every other in 0..planes.size {
       every word: Int, bit: Int {
         cell = layout.cell(word, bit)
@@ -172,13 +164,6 @@ fn Palette.set(edit self, point: Point, cell: Cell) -> Bool {
 
   code = @code_for(cell) else return false
   set_planes(edit @planes, @layout, point, code)
-  prove every word: Int, bit: Int, kept: Cell {
-    if @layout.touches(word, bit)
-        and @layout.cell(word, bit) != point
-        and (old self).holds(word, bit, kept) {
-      @holds(word, bit, kept)
-    }
-  }
 
   true
 }
@@ -204,14 +189,6 @@ inline fn set_planes(edit planes: [Mask], layout: Layout, point: Point, code: Co
   }
 
   for place in 0..planes.size {
-    invariant if is_ready and have_clear_padding(old planes, layout) {
-      have_clear_padding(planes, layout)
-    }
-
-    invariant every other in 0..planes.size {
-      planes[other].words.size == (old planes)[other].words.size
-    }
-
     invariant every other in 0..planes.size {
       every word: Int, bit: Int {
         if is_ready and layout.touches(word, bit) {

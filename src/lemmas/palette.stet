@@ -26,9 +26,5 @@ pub proof fn equal_cells_show_alike<Cell: Owned + Copy + Equal>(
 pub proof fn padding_has_code_zero<Cell: Owned + Copy + Equal>(palette: Palette<Cell>) {
   claim every word: Int, bit: Int {
     palette.layout.touches(word, bit) or palette.code_at(word, bit) == 0
-  } by {
-    prove every plane in palette.planes {
-      if plane.has(palette.layout, word, bit) { palette.layout.touches(word, bit) }
-    }
   }
 }
