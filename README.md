@@ -76,7 +76,7 @@ These are rough times on one core, for the calls into the package. Peak memory i
 
 bench/main.stet skins a 32 × 32 × 32 chunk of hills in about 25 µs, one of air in under 1 µs, and a checkerboard, where nothing is hidden or merged, in 1 ms. A single 256 × 256 × 256 chunk of hills takes 30 ms, and a `set` takes 0.5 µs. bench/unusual.stet has tiny chunks and slow rules.
 
-Faces are found, shaded and merged as bits, 32 to a word, so chunks that are 32 cells along x are the fastest. A chunk that has had at most 32 kinds of cell in and around it keeps a palette, and the rules are then asked about each kind and not each cell. That takes up to about six bits a cell at 32 × 32 × 32, and more in narrower chunks, since each row takes a whole word. Other chunks are scanned, with vector instructions if your rules are simple enough. `skin` only reads the world, so you can use more cores with `parallel.map(ids, id => world.skin(id, rules))`.
+Faces are found, shaded and merged as bits, 32 to a word, so chunks that are 32 cells along x are the fastest. A chunk that has had at most 32 kinds of cell in and around it keeps a palette, and the rules are then asked about each kind that's still there, and not each cell. A skin looks for those kinds first, which at 32 × 32 × 32 takes up to about 0.5 µs for each that's gone or only in the border. A palette takes up to about six bits a cell at 32 × 32 × 32, and more in narrower chunks, since each row takes a whole word. Other chunks are scanned, with vector instructions if your rules are simple enough. `skin` only reads the world, so you can use more cores with `parallel.map(ids, id => world.skin(id, rules))`.
 
 ## What's proved
 These hold of the code that you call, for every world, chunk size and edit, in each call that returns. The proofs are checked for cells and looks that are integers, under rules that are arbitrary tables (proved.stet), and those under "For edits" for floats too. They take it that the rules give the same answer each time.

@@ -29,7 +29,7 @@ pub spec fn Census.is_of<Cell: Owned + Copy + Equal>(self, palette: Palette<Cell
   }
 }
 
-// Each search stops at the first cell that it finds.
+// Each search stops at the first cell that it finds, and a kind that's gone only takes one.
 pub fn Census.new<Cell: Owned + Copy + Equal>(palette: Palette<Cell>) -> Census {
   claim result.is_of(palette)
 
@@ -46,9 +46,9 @@ pub fn Census.new<Cell: Owned + Copy + Equal>(palette: Palette<Cell>) -> Census 
       has_bit32(near, other) == (other < code and (other == 0 or is_near(palette, other)))
     }
 
-    is_own = find_inside(palette, interior, code)
-    inside |= u32(Int(is_own)) << code
-    near |= u32(Int(is_own or find_near(palette, code))) << code
+    if not find_near(palette, code) { continue }
+    near |= u32(1) << code
+    if find_inside(palette, interior, code) { inside |= u32(1) << code }
   }
 
   Census { inside, near }

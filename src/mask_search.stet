@@ -101,11 +101,12 @@ pub spec fn is_spelled_in(planes: [Mask], number: u32, layout: Layout, from: Int
   }
 }
 
-// Marks the bits of a word that are the same as one bit of a number.
+// Marks the bits of a word that are the same as one bit of a number. An `if` here would keep the
+// searches from using the widest vectors.
 inline fn matching(word: u32, number: u32, place: Bit) -> u32 {
   claim every bit: Bit {
     has_bit32(result, bit) == (has_bit32(word, bit) == has_bit32(number, place))
   }
 
-  if (number >> place) & 1 == 1 { word } else { ~word }
+  word ^ (((number >> place) & 1) -% 1)
 }
