@@ -107,7 +107,7 @@ Most of these are compared with a model that handles one face at a time (tests/m
 - `triangles`, `width` and `height`, and that each shade belongs to the corner with its index.
 - That blending a rectangle's shades gives what its faces would have shown alone.
 - That no chunk is named twice.
-- Which cells the rules are asked about. tests/asked_after_edits.tests gives them tables of just the cells that are there.
+- Which cells the rules are asked about. A skin is proved to find just the kinds of a palette that are still there. That it asks about no others, with a palette or without, is tested by rules that know only the cells that are there (tests/asked_after_edits.tests).
 - Skins of float cells or looks, including NaN. tests/plain.tests compares them with the plain mesher. So a program's own proofs can't rely on the claims about those skins.
 - That a separate program with float or text cells can add the package, build and prove (test/importer.sh), and that one with float cells can prove claims of its own about a `World` (slow/float_claims.sh, which the gate doesn't run).
 
