@@ -7,9 +7,12 @@ There are none.
 1. There are no holes and no overlaps: every exposed face is covered by exactly one rectangle.
 2. Nothing buried is drawn: no hidden face is covered.
 3. Merging never changes the picture: a rectangle has the look and the shading of every face that it covers.
-4. Nothing goes stale: rebuilding just the chunks that an edit names gives the same rectangles as rebuilding everything.
+4. Nothing goes stale: rebuilding just the chunks that an edit names gives the same rectangles as rebuilding everything, at any steps.
 5. An edit changes the cells that I asked for and no others, and doesn't make me rebuild a chunk that it didn't touch.
-6. Once a kind of block is gone from a chunk and its border, skinning that chunk never asks my rules about it, unless it's the background.
+6. Once a kind of block is gone from a chunk and its border, skinning that chunk never asks my rules about it, unless it's the background. My ranking is asked only about cells that are now inside the chunk or the region.
+7. There are no cracks, whatever step each chunk has. If each block is solid or empty, and solid outranks empty, then a rectangle covers every place where a solid lump meets an empty lump or an empty background.
+
+In a coarse skin, the faces of rules 1 to 3 are those of lumps, and their neighbors are lumps and patches. So a wall's face that its patch doesn't hide is drawn, even if the next chunk's lumps bury it.
 
 ## Other rules
 - Beyond the chunks that the user has supplied is a background cell of the user's choice. It hides and shades its neighbors like any other, but it's only drawn inside a stored chunk.
@@ -26,3 +29,5 @@ There are none.
 - A look that isn't equal to itself, such as NaN, merges with nothing, but its face is still covered.
 - What README.md says of the cells that the rules are asked about goes for `rules.skin` and its region too, where there's no background.
 - A type's own `==` has to be transitive, since each face is compared with its neighbor and not with its whole rectangle.
+- A step below 1 is refused with a failure that the caller can catch, even for a chunk that isn't stored or a region that's empty.
+- A coarse skin depends on no other chunk's step, and the world doesn't remember steps.
