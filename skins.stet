@@ -3,6 +3,7 @@
 pub module
 
 import ./src/chunks
+import ./src/coarse
 import ./src/rectangle
 import ./src/rules
 import ./src/shading
@@ -12,6 +13,7 @@ import ./src/world
 
 pub type World<Cell: Owned + Copy + Equal> = world.World<Cell>
 pub type EditError = world.EditError
+pub type InvalidStep = coarse.InvalidStep
 pub type Rules<Cell: Owned + Copy + Equal, Look: Owned + Copy + Equal> = rules.Rules<Cell, Look>
 
 pub type ChunkId = chunks.ChunkId

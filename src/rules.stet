@@ -1,5 +1,6 @@
 // The functions by which a user says what their cells mean.
 
+import ./coarse { InvalidStep, check_step, coarse_skin_of }
 import ./meaning { is_skin }
 import ./rectangle { Rectangle }
 import ./scan { skin_of }
@@ -40,6 +41,22 @@ pub fn Rules.skin(self, region: Region, cell_at: fn(Point) -> Cell) -> List<Rect
   if region.is_empty() { return [] }
   around = region.with_border()
   skin_of(self, region, Volume.new(around, around.map(cell_at)))
+}
+
+// Skins a region as lumps that are `step` cells long, cut from its low corner. Each counts as
+// filled with its highest-ranked cell. `rank` has to treat equal cells alike, and is only asked
+// about those inside the region. This fails if the step is below 1.
+pub fn Rules.coarse_skin(
+  self,
+  region: Region,
+  cell_at: fn(Point) -> Cell,
+  step: Int,
+  rank: fn(Cell) -> Int,
+) -> List<Rectangle<Look>> fails InvalidStep {
+  length = check_step(step)
+  if length == 1 or region.is_empty() { return @skin(region, cell_at) }
+  around = region.with_border()
+  coarse_skin_of(self, region, Volume.new(around, around.map(cell_at)), length, rank)
 }
 
 internal inline fn Rules.exposes(self, cell: Cell, neighbor: Cell, side: Side) -> Bool {
