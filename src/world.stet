@@ -3,6 +3,7 @@
 part lemmas/world
 
 import ./chunks { ChunkId, ChunkSize }
+import ./coarse { InvalidStep, check_step, coarse_skin_of }
 import ./layout { is_tiny }
 import ./meaning {
   could_be_one, exposes, is_part, is_skin, no_two_could_be_one, part_has_the_skin,
@@ -121,6 +122,22 @@ pub spec fn is_skin_of<Cell: Owned + Copy + Equal, Look: Owned + Copy + Equal>(
   } else {
     rectangles.is_empty()
   }
+}
+
+// Skins a chunk as lumps that are `step` cells long, which leaves no cracks whatever steps its
+// neighbors have. Each lump counts as filled with its highest-ranked cell. `rank` has to treat
+// equal cells alike, and is only asked about those in the chunk. This fails if the step is below 1.
+pub fn World.coarse_skin<Cell: Owned + Copy + Equal, Look: Owned + Copy + Equal>(
+  self,
+  id: ChunkId,
+  rules: Rules<Cell, Look>,
+  step: Int,
+  rank: fn(Cell) -> Int,
+) -> List<Rectangle<Look>> fails InvalidStep {
+  length = check_step(step)
+  if length == 1 or not @has_chunk(id) { return @skin(id, rules) }
+  region = @chunk_size.region_of(id)
+  coarse_skin_of(rules, region, @cells_in(region.with_border()), length, rank)
 }
 
 // A stored chunk's cells and their border, for claims.

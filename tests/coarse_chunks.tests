@@ -1,0 +1,162 @@
+// Worked examples of a chunk's coarse skin.
+
+import skins { ChunkId, ChunkSize, InvalidStep, Point, Rectangle, Region, Rules, Side, World }
+
+table Block | rank: Int {
+  air       | 0
+  stone     | 1
+  grass     | 1
+  gold      | 2
+}
+
+fn is_solid(block: Block) -> Bool { block != :air }
+
+fn look(block: Block, _side: Side) -> Block? {
+  if is_solid(block) { block } else { none }
+}
+
+fn hides(neighbor: Block, _block: Block, _side: Side) -> Bool { is_solid(neighbor) }
+
+fn rules() -> Rules<Block, Block> { Rules { look, hides, casts_shade: is_solid } }
+
+const home = ChunkId(0, 0, 0)
+const east = ChunkId(1, 0, 0)
+const origin = Point(0, 0, 0)
+
+fn empty_world() -> World<Block> { World(ChunkSize(16, 16, 16), Block.air) }
+
+fn box(low: Point, high: Point) -> Region { Region { low, high } }
+
+fn skin_at(world: World<Block>, step: Int, id: ChunkId = home) -> List<Rectangle<Block>> {
+  world.coarse_skin(id, rules(), step, block => block.rank)
+}
+
+fn facing(skin: [Rectangle<Block>], side: Side) -> List<Rectangle<Block>> {
+  skin.filter(rectangle => rectangle.side == side)
+}
+
+// The six unshaded sides of a box.
+fn around(cells: Region, block: Block) -> List<Rectangle<Block>> {
+  skin = rules().skin(cells, cell => if cells.has(cell) { block } else { :air })
+  expect skin.size == 6 and skin.all(rectangle => rectangle.shading == [0; 4])
+  skin
+}
+
+test "one block swells to fill its lump" {
+  var world = empty_world()
+  _ = world.set(Point(-3, 5, 9), :stone)
+  skin = skin_at(world, 4, ChunkId(-1, 0, 0))
+  expect skin == around(box(Point(-4, 4, 8), Point(-1, 7, 11)), :stone)
+  expect skin.all(rectangle => rectangle.width() == 4 and rectangle.height() == 4)
+
+  top = facing(skin, :plus_y)[0]
+  expect top.cells == box(Point(-4, 7, 8), Point(-1, 7, 11))
+  expect top.corners() == [Point(-4, 8, 8), Point(-4, 8, 12), Point(0, 8, 12), Point(0, 8, 8)]
+}
+
+test "grass stays on top, unless something outranks it" {
+  var world = empty_world()
+  _ = world.fill(box(origin, Point(15, 4, 15)), :stone)
+  _ = world.fill(box(Point(0, 5, 0), Point(15, 5, 15)), :grass)
+  skin = skin_at(world, 4)
+  expect skin.size == 10
+  for side in Side.all {
+    bands = facing(skin, side).map(face => (face.look, face.cells.low.y, face.cells.high.y))
+    match side {
+      :plus_y => expect bands == [(:grass, 7, 7)]
+      :minus_y => expect bands == [(:stone, 0, 0)]
+      else => expect bands == [(:stone, 0, 3), (:grass, 4, 7)]
+    }
+  }
+
+  _ = world.set(Point(1, 4, 1), :gold)
+  expect facing(skin_at(world, 4), :plus_y).map(top => (top.look, top.cells)) == [
+    (:gold, box(Point(0, 7, 0), Point(3, 7, 3))),
+    (:grass, box(Point(4, 7, 0), Point(15, 7, 15))),
+    (:grass, box(Point(0, 7, 4), Point(3, 7, 15))),
+  ]
+}
+
+test "a tie at one height goes to the lowest z, and then to the lowest x" {
+  var world = empty_world()
+  _ = world.set(Point(1, 0, 0), :grass)
+  _ = world.set(Point(0, 0, 1), :stone)
+  expect skin_at(world, 2) == around(box(origin, Point(1, 1, 1)), :grass)
+
+  _ = world.set(origin, :stone)
+  expect skin_at(world, 2) == around(box(origin, Point(1, 1, 1)), :stone)
+}
+
+test "a lump is cut short at the chunk's far walls" {
+  var world = empty_world()
+  _ = world.set(Point(31, 0, 7), :stone)
+  expect skin_at(world, 5, east) == around(box(Point(31, 0, 5), Point(31, 4, 9)), :stone)
+  expect skin_at(world, each(1_000_000, Int.max_value()), east)
+    == around(world.chunk_size.region_of(east), :stone)
+}
+
+test "a patch with one hole hides nothing" {
+  var world = empty_world()
+  _ = world.fill(box(origin, Point(31, 15, 15)), :stone)
+  whole = skin_at(world, 4)
+  expect whole.size == 5
+
+  expect world.set(Point(17, 5, 5), :air) == [east]
+  expect skin_at(world, 4) == whole
+
+  expect world.set(Point(16, 5, 5), :air) == [home, east]
+  cells = box(Point(15, 4, 4), Point(15, 7, 7))
+  sixth = Rectangle<Block> { side: :plus_x, cells, look: :stone, shading: [3; 4] }
+  expect skin_at(world, 4) == whole[..1] + [sixth] + whole[1..]
+}
+
+test "a strip along an edge only casts shade if all of it does" {
+  var world = empty_world()
+  floor = box(origin, Point(15, 3, 15))
+  _ = world.fill(floor, :stone)
+  _ = world.fill(box(Point(16, 4, 16), Point(16, 7, 16)), :stone)
+  shaded = facing(skin_at(world, 4), :plus_y).filter(top => top.shading != [0; 4])
+  expect shaded.map(top => top.cells) == [box(Point(12, 3, 12), Point(15, 3, 15))]
+  expect shaded[0].shading == [0, 0, 1, 0] and shaded[0].corners()[2] == Point(16, 4, 16)
+
+  _ = world.set(Point(16, 7, 16), :air)
+  expect skin_at(world, 4) == around(floor, :stone)
+}
+
+test "a coarse chunk's wall closes its seam with a fine one" {
+  var world = empty_world()
+  _ = world.fill(box(origin, Point(31, 5, 15)), :stone)
+  expect skin_at(world, 1) == world.skin(home, rules()) and skin_at(world, 1).size == 5
+
+  skin = skin_at(world, 4, east)
+  wall = facing(skin, :minus_x)
+  expect skin.size == 8
+  expect wall.map(rectangle => rectangle.cells) == [
+    box(Point(16, 4, 0), Point(16, 7, 3)),
+    box(Point(16, 4, 4), Point(16, 7, 11)),
+    box(Point(16, 4, 12), Point(16, 7, 15)),
+  ]
+
+  for at, corner in wall[1].corners() {
+    expect wall[1].shading[at] == if corner.y == 4 { 2 } else { 0 }
+  }
+}
+
+test "a solid background hides a lump's face, and isn't drawn" {
+  var world = World(ChunkSize(16, 16, 16), Block.gold)
+  _ = world.fill(world.chunk_size.region_of(home), :stone)
+  expect skin_at(world, 4) == []
+}
+
+test "a chunk that isn't stored has no coarse skin, however far out it is" {
+  world = World(ChunkSize(16, 16, 16), each(Block.air, :stone))
+  expect skin_at(world, each(1, 4), ChunkId(each(0, Int.max_value(), Int.min_value()), 0, 0)) == []
+}
+
+test "a step below 1 is refused, whether or not the chunk is stored" {
+  var world = empty_world()
+  _ = world.set(origin, :stone)
+  id = each(home, east)
+  expect skin_at(world, 0, id) fails InvalidStep { step: 0 }
+  expect skin_at(world, Int.min_value(), id) fails InvalidStep { .. }
+}
