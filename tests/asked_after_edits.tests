@@ -25,6 +25,11 @@ fn casts_shade(cell: Int, near: Set<Int>) -> Bool {
   cell % 4 > 1
 }
 
+fn rank(cell: Int, inside: Set<Int>) -> Int {
+  if not inside.has(cell) { panic("rank was asked about a cell that isn't inside") }
+  cell % 5
+}
+
 fn rules_for(inside: Set<Int>, near: Set<Int>) -> Rules<Int, Int> {
   Rules {
     look: look(_, _, inside),
@@ -37,12 +42,17 @@ fn kinds_in(world: World<Int>, region: Region) -> Set<Int> {
   Set.of(cells_of(region).map(point => world.get(point)))
 }
 
-fn expect_no_other_questions(world: World<Int>, id: ChunkId) {
+// `step` is for the coarse skins, and is over 1.
+fn expect_no_other_questions(world: World<Int>, id: ChunkId, step: Int) {
   region = world.chunk_size.region_of(id)
   (inside, near) = (kinds_in(world, region), kinds_in(world, region.with_border()))
   expected = plain_skin(world, id, rules_for(inside, near))
   expect rules_for(inside, near).skin(region, point => world.get(point)) == expected
   expect world.skin(id, rules_for(inside, near.union(Set.of([world.background])))) == expected
+
+  rules = rules_for(inside, near)
+  expect world.coarse_skin(id, rules, step, cell => rank(cell, inside))
+    == rules.coarse_skin(region, point => world.get(point), step, cell => rank(cell, inside))
 }
 
 // Most are next to a wall, on one side of it or the other.
@@ -86,12 +96,14 @@ test "a skin only asks about the cells that are now in and around its chunk" (se
   home = ChunkId(0, 0, 0)
   var world = World(size, rng.below(4)), point = Point(0, 0, 0)
   _ = world.fill(size.region_of(home), rng.below(kinds))
-  for _ in 0..16 {
+  for turn in 0..16 {
     // An edit in the same place often takes away the last block of a kind.
     if rng.chance(0.5) { point = any_point(size, edit rng) }
     named = any_edit(edit world, point, kinds, edit rng)
     for id in [home, rng.choice(named) else home] {
-      if world.has_chunk(id) { expect_no_other_questions(world, id) }
+      if world.has_chunk(id) {
+        expect_no_other_questions(world, id, [2, 3, 8, 100][turn % 4])
+      }
     }
   }
 }

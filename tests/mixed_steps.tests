@@ -1,0 +1,107 @@
+// Plays a game that edits its world and changes each chunk's step, and looks at what it has drawn.
+
+import random
+import skins { ChunkId, ChunkSize, Point, Rectangle, Region, Side, World }
+import ./coarse_model { model_skin, rank }
+import ./model { Block, block_rules, cells_of }
+
+// `kinds` are the blocks that it places.
+type Game {
+  world: World<Block>,
+  kinds: List<Block>,
+  rng: random.Rng,
+  steps: Map<ChunkId, Int> = Map(),
+  meshes: Map<ChunkId, List<Rectangle<Block>>> = Map(),
+}
+
+fn Game.new(seed: u32, take kinds: List<Block>) -> Game {
+  var rng = random.new(seed)
+  size = ChunkSize(rng.between(1, 7), rng.between(2, 5), rng.between(2, 5))
+  Game { world: World(size, kinds[rng.below(kinds.size)]), kinds, rng }
+}
+
+fn Game.step_of(self, id: ChunkId) -> Int { @steps.get(id) else 2 }
+
+fn Game.skin(self, id: ChunkId) -> List<Rectangle<Block>> {
+  @world.coarse_skin(id, block_rules(), @step_of(id), rank)
+}
+
+// A cell in one of the eight chunks around the origin.
+fn Game.any_point(edit self) -> Point {
+  ChunkSize { x, y, z } = @world.chunk_size
+  Point(@rng.between(-x, x - 1), @rng.between(-y, y - 1), @rng.between(-z, z - 1))
+}
+
+// Makes an edit and rebuilds the chunks that it names, or changes one chunk's step and rebuilds
+// that.
+fn Game.play(edit self) {
+  (point, other) = (@any_point(), @any_point())
+  (id, block) = (@world.chunk_size.chunk_of(point), @kinds[@rng.below(@kinds.size)])
+  named = match @rng.below(10) {
+    0 => @world.remove_chunk(id)
+    1 => {
+      cells = @world.chunk_size.region_of(id).map(_ => @kinds[@rng.below(@kinds.size)])
+      @world.put_chunk(id, cells)
+    }
+    2 | 3 => @world.fill(Region.between(point, other), block)
+    4 | 5 => @world.set(point, block)
+    else => {
+      @steps[id] = [1, 1, 2, 3, 4, 5, 100][@rng.below(7)]
+      [id]
+    }
+  }
+
+  for stale in named { @meshes[stale] = @skin(stale) }
+}
+
+test "rebuilding the named chunks is the same as rebuilding all, at any steps" (seed: u32) {
+  set_time_limit(120s)
+  var game = Game(seed, copy Block.all)
+  for _ in 0..20 {
+    game.play()
+    for id, mesh in game.meshes { expect mesh == game.skin(id) }
+  }
+
+  for id in game.world.chunk_ids() {
+    region = game.world.chunk_size.region_of(id)
+    expect game.meshes[id] == model_skin(region, game.step_of(id), point => game.world.get(point))
+  }
+}
+
+// The cells that are drawn as solid, since they share a lump with one that is.
+fn Game.swollen_cells(self) -> Set<Point> {
+  var swollen = Set<Point>()
+  for id in @world.chunk_ids() {
+    (region, step) = (@world.chunk_size.region_of(id), @step_of(id))
+    low = region.low
+    lumps = cells_of(region)
+      .group_by(cell => ((cell.x - low.x) / step, (cell.y - low.y) / step, (cell.z - low.z) / step))
+    for _, cells in lumps {
+      if cells.any(cell => @world.get(cell) != :air) { swollen.extend(cells) }
+    }
+  }
+
+  swollen
+}
+
+test "there are no cracks, whatever step each chunk has" (seed: u32) {
+  set_time_limit(120s)
+  var game = Game(seed, [:air, :air, :stone, :grass])
+  for _ in 0..24 { game.play() }
+
+  var covered = Set<(Point, Side)>()
+  for _, mesh in game.meshes {
+    for rectangle in mesh {
+      for cell in cells_of(rectangle.cells) { covered.add((cell, rectangle.side)) }
+    }
+  }
+
+  swollen = game.swollen_cells()
+  for cell in swollen {
+    for side in Side.all {
+      next = cell.step(side)
+      is_open = not swollen.has(next) and game.world.get(next) == :air
+      if is_open { expect covered.has((cell, side)) }
+    }
+  }
+}
