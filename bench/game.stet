@@ -1,4 +1,5 @@
-// Times a block game that loads a world of 512 x 256 x 512 cells, and then digs and builds in it.
+// Times a block game that loads a world of 512 x 256 x 512 cells, skins it at several steps, and
+// then digs and builds in it.
 
 import random
 import skins { ChunkId, ChunkSize, Point, Rectangle, Region, Rules, Side, World }
@@ -22,6 +23,12 @@ fn is_opaque(block: Block) -> Bool { block is not (:air | :water) }
 
 fn hides(neighbor: Block, block: Block, _side: Side) -> Bool {
   is_opaque(neighbor) or neighbor == block
+}
+
+table rank(block: Block) -> Int {
+  :air   => 0
+  :water => 1
+  else   => 2
 }
 
 const size = ChunkSize(32, 32, 32)
@@ -69,6 +76,20 @@ fn squared_distance_from_middle(id: ChunkId) -> Int {
   (x - world_width / 2).pow(2) + (y - world_height / 2).pow(2) + (z - world_width / 2).pow(2)
 }
 
+// Skins every chunk at one step, and keeps none of the rectangles.
+fn Game.survey(self, step: Int) {
+  var time: Duration = 0s, count = 0, sum: u64 = 0
+  for id in @world.chunk_ids() {
+    start = Clock.monotonic()
+    mesh = @world.coarse_skin(id, @rules, step, rank)
+    time += Clock.monotonic() - start
+    count += mesh.size
+    sum = checksum(sum, mesh, look => Int(look))
+  }
+
+  Console.print("step {step}: {time} for {count} rectangles, with checksum {sum.hex(16)}")
+}
+
 // The highest opaque block of some column.
 fn Game.any_surface(self, edit rng: random.Rng) -> Point {
   var cell = Point(rng.below(world_width), world_height - 1, rng.below(world_width))
@@ -80,6 +101,7 @@ fn main() {
   var game = Game {}, rng = random.new(1)
   game.load(Terrain())
   game.report("2,048 chunks")
+  for step in [1, 2, 4, 8] { game.survey(step) }
 
   for turn in 0..10_000 {
     top = game.any_surface(edit rng)

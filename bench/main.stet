@@ -43,6 +43,21 @@ fn time_skins(name: Str, world: World<Block>) {
   Console.print("{name}: {time / ids.size} and {count / ids.size} rectangles a chunk")
 }
 
+fn time_steps(name: Str, world: World<Block>) {
+  rules = Rules { look, hides, casts_shade: is_solid }
+  ids = world.chunk_ids()
+  for step in [2, 3, 8, 1_000_000] {
+    var count = 0
+    start = Clock.monotonic()
+    for id in ids {
+      count += world.coarse_skin(id, rules, step, block => Int(is_solid(block))).size
+    }
+
+    time = Clock.monotonic() - start
+    Console.print("{name} at step {step}: {time / ids.size} and {count / ids.size} rectangles")
+  }
+}
+
 fn time_edits(edit world: World<Block>) {
   var rng = random.new(1), named = 0
   start = Clock.monotonic()
@@ -59,5 +74,8 @@ fn main() {
   time_skins("hills", hilly)
   time_skins("checkers", world_of(32, checkers))
   time_skins("hills in one chunk", world_of(256, hills))
+  time_steps("hills", hilly)
+  time_steps("checkers", world_of(32, checkers))
+  time_steps("hills in one chunk", world_of(256, hills))
   time_edits(edit hilly)
 }
