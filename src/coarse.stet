@@ -5,7 +5,7 @@ import ./rectangle { Rectangle }
 import ./rules { Rules }
 import ./scan { skin_of }
 import ./space { Point, Region, Side }
-import ./volume { Volume }
+import ./volume { Volume, index_of }
 
 pub data InvalidStep { step: Int }
 
@@ -51,11 +51,9 @@ pub fn coarse_skin_of<Cell: Owned + Copy + Equal, Look: Owned + Copy + Equal>(
 
   cuts = Cuts(region, step)
   (inside, around) = (cuts.lumps(), cuts.lumps().with_border())
-  fillings = Volume.new(
-    inside,
-    inside.map(place => copy cells.at(top_of(cells, cuts.cells_at(place), rank))),
-  )
-  lumps = Volume.new(around, around.map(place => lump_at(rules, cells, cuts, fillings, place)))
+  fillings = Volume.new(inside, inside.map(place => top_cell(cells, cuts.cells_at(place), rank)))
+  grid = Grid { rules, cells, cuts, fillings }
+  lumps = Volume.new(around, around.map(place => grid.lump_at(place)))
 
   var skin = skin_of(lump_rules<Look>(), inside, lumps)
   for edit rectangle in skin {
@@ -66,19 +64,20 @@ pub fn coarse_skin_of<Cell: Owned + Copy + Equal, Look: Owned + Copy + Equal>(
 }
 
 // Finds a box's highest-ranked cell. The loops go in the order that settles a tie.
-fn top_of<Cell: Owned + Copy + Equal>(
+inline fn top_cell<Cell: Owned + Copy + Equal>(
   cells: Volume<Cell>,
   box: Region,
   rank: fn(Cell) -> Int,
-) -> Point {
+) -> Cell {
   Region { low, high } = box
-  var top = Point { ..low, y: high.y }
-  var top_rank = rank(cells.at(top))
+  var top = copy cells.at(Point { ..low, y: high.y })
+  var top_rank = rank(top)
   for y in reverse low.y..high.y + 1 {
     for z in low.z..high.z + 1 {
-      for x in low.x..high.x + 1 {
-        own_rank = rank(cells.at(Point(x, y, z)))
-        if own_rank > top_rank { (top, top_rank) = (Point(x, y, z), own_rank) }
+      first = index_of(cells.region, Point { ..low, y, z })
+      for cell in cells.items[first..first + (high.x - low.x + 1)] {
+        // Most cells are equal to the top one, and needn't be ranked.
+        if cell != top and rank(cell) > top_rank { (top, top_rank) = (cell, rank(cell)) }
       }
     }
   }
@@ -86,32 +85,43 @@ fn top_of<Cell: Owned + Copy + Equal>(
   top
 }
 
-// `fillings` has the cell that each lump counts as filled with.
-fn lump_at<Cell: Owned + Copy + Equal, Look: Owned + Copy + Equal>(
-  rules: Rules<Cell, Look>,
-  cells: Volume<Cell>,
+// Some cells that have been cut up. `fillings` has the cell that each lump counts as filled with.
+type Grid<Cell: Owned + Copy + Equal, Look: Owned + Copy + Equal> {
+  rules: read Rules<Cell, Look>,
+  cells: read Volume<Cell>,
   cuts: Cuts,
   fillings: Volume<Cell>,
-  place: Point,
-) -> Lump<Look> {
-  var faces: [Look?; 6] = [none; 6]
-  if not fillings.region.has(place) {
-    has_gap = cuts.cells_at(place).any(point => not rules.casts_shade(cells.at(point)))
-    return Lump { faces, casts_shade: not has_gap }
+}
+
+inline fn Grid.lump_at(self, place: Point) -> Lump<Look> {
+  if not @fillings.region.has(place) {
+    has_gap = @cuts.cells_at(place).any(point => not @rules.casts_shade(@cells.at(point)))
+    return Lump { faces: [none; 6], casts_shade: not has_gap }
   }
 
-  cell = fillings.at(place)
-  for at, side in Side.all {
-    look = rules.look(cell, side) else continue
-    next = place.step(side)
-    is_exposed = if fillings.region.has(next) {
-      not rules.hides(fillings.at(next), cell, side)
-    } else {
-      cuts.cells_at(next).any(point => not rules.hides(cells.at(point), cell, side))
-    }
+  cell = @fillings.at(place)
+  Lump {
+    faces: [
+      @face(place, cell, :minus_x),
+      @face(place, cell, :plus_x),
+      @face(place, cell, :minus_y),
+      @face(place, cell, :plus_y),
+      @face(place, cell, :minus_z),
+      @face(place, cell, :plus_z),
+    ],
+    casts_shade: @rules.casts_shade(cell),
+  }
+}
 
-    if is_exposed { faces[at] = look }
+// The look of one face of a lump that's filled with `cell`, if that face is exposed.
+inline fn Grid.face(self, place: Point, cell: Cell, side: Side) -> Look? {
+  look = try @rules.look(cell, side)
+  next = place.step(side)
+  is_exposed = if @fillings.region.has(next) {
+    not @rules.hides(@fillings.at(next), cell, side)
+  } else {
+    @cuts.cells_at(next).any(point => not @rules.hides(@cells.at(point), cell, side))
   }
 
-  Lump { faces, casts_shade: rules.casts_shade(cell) }
+  if is_exposed { look } else { none }
 }

@@ -41,7 +41,7 @@ pub fn drawn_part<Cell: Owned + Copy + Equal, Look: Owned + Copy + Equal>(
 }
 
 // Whether there's anything to draw in the whole rows from one cell to another.
-simd fn any_has_look<Cell: Owned + Copy + Equal, Look: Owned + Copy + Equal>(
+pub simd fn any_has_look<Cell: Owned + Copy + Equal, Look: Owned + Copy + Equal>(
   rules: Rules<Cell, Look>,
   cells: Volume<Cell>,
   low: Point,

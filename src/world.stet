@@ -14,7 +14,7 @@ import ./palette_skin { palette_skin }
 import ./plain/mesher { plain_skin_of }
 import ./rectangle { Rectangle }
 import ./rules { Rules }
-import ./scan { drawn_part, skin_of }
+import ./scan { any_has_look, drawn_part, skin_of }
 import ./space { Point, Region, Side }
 import ./volume {
   Volume, cell_count, exact_count, exact_index, same_cells_are_one_volume, volume_of,
@@ -136,7 +136,9 @@ pub fn World.coarse_skin<Cell: Owned + Copy + Equal, Look: Owned + Copy + Equal>
 ) -> List<Rectangle<Look>> fails InvalidStep {
   length = check_step(step)
   if length == 1 or not @has_chunk(id) { return @skin(id, rules) }
+
   region = @chunk_size.region_of(id)
+  if not any_has_look(rules, @chunks[id], region.low, region.high) { return [] }
   coarse_skin_of(rules, region, @cells_in(region.with_border()), length, rank)
 }
 
