@@ -1,5 +1,7 @@
 // Builds an island, edits it, and prints it as a Wavefront OBJ model with colored vertices, which
 // Blender and MeshLab can open. A game would put the same vertices in a buffer for each chunk.
+//
+// With --coarse, the chunks that are farther from one corner of the island have longer steps.
 
 import skins { ChunkId, ChunkSize, Point, Rectangle, Region, Rules, Side, World }
 
@@ -27,6 +29,14 @@ fn hides(neighbor: Block, block: Block, _side: Side) -> Bool {
   is_opaque(neighbor) or neighbor == block
 }
 
+// A coarse skin fills each lump with its highest-ranked block.
+table rank(block: Block) -> Int {
+  :air   => 0
+  :water => 1
+  :glass => 2
+  else   => 3
+}
+
 const sea_level = 3
 
 fn island(cell: Point) -> Block {
@@ -48,10 +58,11 @@ fn island(cell: Point) -> Block {
 type Scene {
   world: World<Block>,
   rules: Rules<Block, Color>,
+  camera: ChunkId?,  // Without one, every chunk is drawn in full.
   meshes: Map<ChunkId, List<Rectangle<Color>>> = Map(),
 }
 
-fn Scene.new() -> Scene {
+fn Scene.new(camera: ChunkId?) -> Scene {
   size = ChunkSize(16, 16, 16)
   var world = World(size, Block.air)
   for id in size.chunks_in(Region.between(Point(-32, 0, -32), Point(31, 31, 31))) {
@@ -59,13 +70,26 @@ fn Scene.new() -> Scene {
     _ = world.put_chunk(id, size.region_of(id).map(island))
   }
 
-  var scene = Scene { world, rules: Rules { look: color_of, hides, casts_shade: is_opaque } }
+  var scene = Scene {
+    world,
+    rules: Rules { look: color_of, hides, casts_shade: is_opaque },
+    camera,
+  }
+
   scene.rebuild(scene.world.chunk_ids())
   scene
 }
 
+// The step doubles with each chunk of distance over the ground.
+fn Scene.step_of(self, id: ChunkId) -> Int {
+  camera = @camera else return 1
+  1 << max((id.x - camera.x).abs(), (id.z - camera.z).abs())
+}
+
 fn Scene.rebuild(edit self, ids: [ChunkId]) {
-  for id in ids { @meshes[id] = @world.skin(id, @rules) }
+  for id in ids {
+    @meshes[id] = @world.coarse_skin(id, @rules, @step_of(id), rank)
+  }
 }
 
 fn Scene.fill(edit self, from: Point, to: Point, block: Block) {
@@ -90,7 +114,8 @@ fn print_model(rectangles: [Rectangle<Color>]) {
 }
 
 fn main() {
-  var scene = Scene()
+  is_coarse = Env.args().any(argument => argument == "--coarse")
+  var scene = Scene(if is_coarse { ChunkId(1, 0, 1) } else { none })
   scene.fill(Point(4, 5, -31), Point(7, 8, 31), :air)       // A tunnel.
   scene.fill(Point(-6, 10, -6), Point(-3, 24, -3), :brick)  // A lighthouse.
   scene.fill(Point(-6, 22, -6), Point(-3, 23, -3), :glass)
