@@ -20,11 +20,15 @@ pub fn check_step(step: Int) -> Step fails InvalidStep {
 // What the user's rules say of a lump or a patch: the look of each exposed face, by side, and
 // whether it casts shade. The mesher gets these answers, since rules that asked the user's for it
 // would have to own a copy of all their tables.
-data Lump<Look: Owned + Copy + Equal> { faces: [Look?; 6], casts_shade: Bool }
+pub data Lump<Look: Owned + Copy + Equal> { faces: [Look?; 6], casts_shade: Bool }
 
 fn lump_rules<Look: Owned + Copy + Equal>() -> Rules<Lump<Look>, Look> {
   Rules { look: face_of, hides: hides_nothing, casts_shade: is_shady }
 }
+
+// A program that never calls for a coarse skin has its claims proved for integers, which takes some
+// rules of that type.
+pub fn integer_lump_rules() -> Rules<Lump<Int>, Int> { lump_rules<Int>() }
 
 fn face_of<Look: Owned + Copy + Equal>(lump: Lump<Look>, side: Side) -> Look? {
   lump.faces[Int(side)]
