@@ -1,11 +1,16 @@
 // Skins a region coarsely, by giving the mesher one cell for each lump and each patch.
 
-import ./cuts { Cuts, Step }
+part coarse_meaning, lemmas/coarse
+
+import ./cuts { Cuts, Step, step_one_cuts_nothing }
+import ./meaning { exposes, faces_match, is_skin, same_faces_have_the_skin }
+import ./plain/corners { plain_shading }
 import ./rectangle { Rectangle }
 import ./rules { Rules }
 import ./scan { skin_of }
+import ./shading { Shading }
 import ./space { Point, Region, Side }
-import ./volume { Volume, index_of }
+import ./volume { Volume, exact_count, exact_index, index_of, same_cells_are_one_volume, volume_of }
 
 pub data InvalidStep { step: Int }
 
@@ -22,7 +27,7 @@ pub fn check_step(step: Int) -> Step fails InvalidStep {
 // would have to own a copy of all their tables.
 pub data Lump<Look: Owned + Copy + Equal> { faces: [Look?; 6], casts_shade: Bool }
 
-fn lump_rules<Look: Owned + Copy + Equal>() -> Rules<Lump<Look>, Look> {
+pub fn lump_rules<Look: Owned + Copy + Equal>() -> Rules<Lump<Look>, Look> {
   Rules { look: face_of, hides: hides_nothing, casts_shade: is_shady }
 }
 
@@ -46,25 +51,63 @@ fn is_shady<Look: Owned + Copy + Equal>(lump: Lump<Look>) -> Bool { lump.casts_s
 
 pub fn coarse_skin_of<Cell: Owned + Copy + Equal, Look: Owned + Copy + Equal>(
   rules: Rules<Cell, Look>,
-  region: Region,
   cells: Volume<Cell>,
-  step: Step,
+  cuts: Cuts,
   rank: fn(Cell) -> Int,
 ) -> List<Rectangle<Look>> {
-  require not region.is_empty(), cells.region == region.with_border()
+  require cells.region == cuts.region().with_border()
+  claim grid_of(rules, cells, cuts, rank).has_skin(result)
 
-  cuts = Cuts(region, step)
-  (inside, around) = (cuts.lumps(), cuts.lumps().with_border())
-  fillings = Volume.new(inside, inside.map(place => top_cell(cells, cuts.cells_at(place), rank)))
-  grid = Grid { rules, cells, cuts, fillings }
+  grid = Grid { rules, cells, cuts, fillings: fillings_of(cells, cuts, rank) }
+  proof same_cells_are_one_volume(grid.fillings, grid_of(rules, cells, cuts, rank).fillings)
+
+  around = cuts.lumps().with_border()
   lumps = Volume.new(around, around.map(place => grid.lump_at(place)))
+  prove every place: Point {
+    if around.has(place) { grid.is_lump_at(lumps.item(place), place) }
+  }
 
-  var skin = skin_of(lump_rules<Look>(), inside, lumps)
+  proof same_cells_are_one_volume(lumps, grid.lumps())
+
+  var skin = skin_of(lump_rules<Look>(), cuts.lumps(), lumps)
+  spec small = skin
   for edit rectangle in skin {
     rectangle.cells = cuts.outer_layer(rectangle.cells, rectangle.side)
   }
 
+  prove are_stretched(skin, small, cuts)
   skin
+}
+
+fn fillings_of<Cell: Owned + Copy + Equal>(
+  cells: Volume<Cell>,
+  cuts: Cuts,
+  rank: fn(Cell) -> Int,
+) -> Volume<Cell> {
+  claim result.region == cuts.lumps()
+  claim every place: Point {
+    if result.region.has(place) {
+      result.item(place) == filling(cells, cuts.cells_at(place), rank)
+    }
+  }
+
+  Region { low, high } = cuts.lumps()
+  var fillings = Volume.filled(cuts.lumps(), cells.at(low))
+  for z in low.z..high.z + 1 {
+    for y in low.y..high.y + 1 {
+      for x in low.x..high.x + 1 {
+        invariant fillings.region == cuts.lumps() and every place: Point {
+          if fillings.region.has(place) and place.is_before(x, y, z) {
+            fillings.item(place) == filling(cells, cuts.cells_at(place), rank)
+          }
+        }
+
+        fillings.set(Point(x, y, z), top_cell(cells, cuts.cells_at(Point(x, y, z)), rank))
+      }
+    }
+  }
+
+  fillings
 }
 
 // Finds a box's highest-ranked cell. The loops go in the order that settles a tie.
@@ -73,31 +116,55 @@ inline fn top_cell<Cell: Owned + Copy + Equal>(
   box: Region,
   rank: fn(Cell) -> Int,
 ) -> Cell {
+  require not box.is_empty(), cells.region.surrounds(box.low), cells.region.surrounds(box.high)
+  claim any point: Point {
+    is_top(point, cells, box, rank) and result == cells.item(point)
+  }
+
   Region { low, high } = box
   var top = copy cells.at(Point { ..low, y: high.y })
   var top_rank = rank(top)
+  spec var found = Point { ..low, y: high.y }
   for y in reverse low.y..high.y + 1 {
+    invariant top == cells.item(found) and top_rank == rank(top)
+    invariant leads(found, cells, box, low.x, y - 1, low.z, rank)
+
     for z in low.z..high.z + 1 {
+      invariant top == cells.item(found) and top_rank == rank(top)
+      invariant leads(found, cells, box, low.x, y, z, rank)
+
       first = index_of(cells.region, Point { ..low, y, z })
-      for cell in cells.items[first..first + (high.x - low.x + 1)] {
+      for at, cell in cells.items[first..first + (high.x - low.x + 1)] {
+        invariant top == cells.item(found) and top_rank == rank(top)
+        invariant leads(found, cells, box, low.x + at, y, z, rank)
+
+        prove cell == cells.item(Point(low.x + at, y, z))
+
         // Most cells are equal to the top one, and needn't be ranked.
-        if cell != top and rank(cell) > top_rank { (top, top_rank) = (cell, rank(cell)) }
+        if cell != top and rank(cell) > top_rank {
+          (top, top_rank) = (cell, rank(cell))
+          spec found = Point(low.x + at, y, z)
+        }
       }
     }
   }
 
+  prove is_top(found, cells, box, rank)
   top
 }
 
 // Some cells that have been cut up. `fillings` has the cell that each lump counts as filled with.
-type Grid<Cell: Owned + Copy + Equal, Look: Owned + Copy + Equal> {
+pub type Grid<Cell: Owned + Copy + Equal, Look: Owned + Copy + Equal> {
   rules: read Rules<Cell, Look>,
   cells: read Volume<Cell>,
   cuts: Cuts,
   fillings: Volume<Cell>,
 }
+  claim @cells.region == @cuts.region().with_border() and @fillings.region == @cuts.lumps()
 
 inline fn Grid.lump_at(self, place: Point) -> Lump<Look> {
+  claim @is_lump_at(result, place)
+
   if not @fillings.region.has(place) {
     has_gap = @cuts.cells_at(place).any(point => not @rules.casts_shade(@cells.at(point)))
     return Lump { faces: [none; 6], casts_shade: not has_gap }
@@ -119,6 +186,9 @@ inline fn Grid.lump_at(self, place: Point) -> Lump<Look> {
 
 // The look of one face of a lump that's filled with `cell`, if that face is exposed.
 inline fn Grid.face(self, place: Point, cell: Cell, side: Side) -> Look? {
+  require @fillings.region.has(place)
+  claim if cell == @fillings.item(place) { result == @exposed_look(place, side) }
+
   look = try @rules.look(cell, side)
   next = place.step(side)
   is_exposed = if @fillings.region.has(next) {

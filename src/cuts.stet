@@ -33,7 +33,7 @@ fn has_room(low: Int, high: Int) -> Bool {
   Int.min_value() < low <= high < Int.max_value() and i128(high) - low < Int.max_value()
 }
 
-pub spec fn Cuts.region(self) -> Region {
+pub fn Cuts.region(self) -> Region {
   Region { low: Point(@x.low, @y.low, @z.low), high: Point(@x.high, @y.high, @z.high) }
 }
 
@@ -49,6 +49,11 @@ pub spec fn Cuts.place_of(self, cell: Point) -> Point {
 // Whether a cell is in its lump's outermost layer on a side.
 pub spec fn Cuts.is_outermost(self, cell: Point, side: Side) -> Bool {
   @region().has(cell) and @place_of(cell.step(side)) != @place_of(cell)
+}
+
+// Whether some places are a single layer of lumps.
+pub spec fn Cuts.is_flat(self, places: Region, side: Side) -> Bool {
+  places.is_one_thick(side) and @lumps().has(places.low) and @lumps().has(places.high)
 }
 
 // The places of the lumps. Those of the patches are its border.
@@ -72,12 +77,9 @@ pub fn Cuts.cells_at(self, place: Point) -> Region {
 
 // The outermost layer of cells on one side of a box of lumps.
 pub fn Cuts.outer_layer(self, places: Region, side: Side) -> Region {
-  spec is_flat =
-    places.is_one_thick(side) and @lumps().has(places.low) and @lumps().has(places.high)
-
-  claim if is_flat { result.is_one_thick(side) }
+  claim if @is_flat(places, side) { result.is_one_thick(side) }
   claim every cell: Point {
-    if is_flat {
+    if @is_flat(places, side) {
       result.has(cell) == (@is_outermost(cell, side) and places.has(@place_of(cell)))
     }
   }
@@ -145,4 +147,16 @@ fn Axis.last_cell(self, place: Int) -> Int {
   if place < @low { return @low - 1 }
   if place > @last { return @high + 1 }
   if place == @last { @high } else { @first_cell(place + 1) - 1 }
+}
+
+pub proof fn step_one_cuts_nothing(cuts: Cuts) {
+  require cuts.has_step(1)
+  claim cuts.lumps() == cuts.region()
+  claim every place: Point {
+    if cuts.region().touches(place) { cuts.cells_at(place) == Region { low: place, high: place } }
+  }
+
+  claim every places: Region, side: Side {
+    if cuts.is_flat(places, side) { cuts.outer_layer(places, side) == places }
+  }
 }

@@ -1,6 +1,7 @@
 // The functions by which a user says what their cells mean.
 
-import ./coarse { InvalidStep, check_step, coarse_skin_of }
+import ./coarse { InvalidStep, check_step, coarse_skin_of, grid_of, skin_is_coarse }
+import ./cuts { Cuts }
 import ./meaning { is_skin }
 import ./rectangle { Rectangle }
 import ./scan { skin_of }
@@ -53,10 +54,29 @@ pub fn Rules.coarse_skin(
   step: Int,
   rank: fn(Cell) -> Int,
 ) -> List<Rectangle<Look>> fails InvalidStep {
+  claim succeeds == (step >= 1)
+  claim if succeeds and region.is_empty() { result.is_empty() }
+  claim if succeeds and not region.is_empty() {
+    any cells: Volume<Cell> {
+      cells.region == region.with_border()
+        and (every point: Point {
+          if cells.region.has(point) { identical(cells.item(point), cell_at(point)) }
+        })
+        and grid_of(self, cells, Cuts(region, step), rank).has_skin(result)
+        and (step > 1 or is_skin(result, self, cells))
+    }
+  }
+
   length = check_step(step)
-  if length == 1 or region.is_empty() { return @skin(region, cell_at) }
+  if region.is_empty() { return [] }
+
   around = region.with_border()
-  coarse_skin_of(self, region, Volume.new(around, around.map(cell_at)), length, rank)
+  (cells, cuts) = (Volume.new(around, around.map(cell_at)), Cuts(region, length))
+  if length > 1 { return coarse_skin_of(self, cells, cuts, rank) }
+
+  skin = skin_of(self, region, cells)
+  proof skin_is_coarse(skin, self, cells, cuts, rank)
+  skin
 }
 
 internal inline fn Rules.exposes(self, cell: Cell, neighbor: Cell, side: Side) -> Bool {

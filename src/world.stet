@@ -3,7 +3,11 @@
 part lemmas/world
 
 import ./chunks { ChunkId, ChunkSize }
-import ./coarse { InvalidStep, check_step, coarse_skin_of }
+import ./coarse {
+  Grid, InvalidStep, check_step, coarse_skin_of, grid_of, no_looks_need_no_rectangles,
+  skin_is_coarse,
+}
+import ./cuts { Cuts, Step }
 import ./layout { is_tiny }
 import ./meaning {
   could_be_one, exposes, is_part, is_skin, no_two_could_be_one, part_has_the_skin,
@@ -134,12 +138,53 @@ pub fn World.coarse_skin<Cell: Owned + Copy + Equal, Look: Owned + Copy + Equal>
   step: Int,
   rank: fn(Cell) -> Int,
 ) -> List<Rectangle<Look>> fails InvalidStep {
-  length = check_step(step)
-  if length == 1 or not @has_chunk(id) { return @skin(id, rules) }
+  claim succeeds == (step >= 1)
+  claim if succeeds { is_coarse_skin_of(result, self, id, rules, step, rank) }
+  claim if succeeds and step == 1 { is_skin_of(result, self, id, rules) }
 
-  region = @chunk_size.region_of(id)
-  if not any_has_look(rules, @chunks[id], region.low, region.high) { return [] }
-  coarse_skin_of(rules, region, @cells_in(region.with_border()), length, rank)
+  length = check_step(step)
+  chunk = @chunks.get(id) else return []
+  cuts = Cuts(chunk.region, length)
+  if length == 1 {
+    skin = @skin(id, rules)
+    proof skin_is_coarse(skin, rules, @cells_around(id), cuts, rank)
+    return skin
+  }
+
+  if not any_has_look(rules, chunk, chunk.region.low, chunk.region.high) {
+    proof no_looks_need_no_rectangles(rules, @cells_around(id), cuts, rank)
+    return []
+  }
+
+  cells = @cells_in(chunk.region.with_border())
+  proof same_cells_are_one_volume(cells, @cells_around(id))
+  coarse_skin_of(rules, cells, cuts, rank)
+}
+
+pub spec fn is_coarse_skin_of<Cell: Owned + Copy + Equal, Look: Owned + Copy + Equal>(
+  rectangles: [Rectangle<Look>],
+  world: World<Cell>,
+  id: ChunkId,
+  rules: Rules<Cell, Look>,
+  step: Step,
+  rank: fn(Cell) -> Int,
+) -> Bool {
+  if world.has_chunk(id) {
+    grid_of(rules, world.cells_around(id), world.cuts_of(id, step), rank).has_skin(rectangles)
+  } else {
+    rectangles.is_empty()
+  }
+}
+
+// How a stored chunk is cut, for claims.
+internal spec fn World.cuts_of(self, id: ChunkId, step: Step) -> Cuts {
+  require @has_chunk(id)
+  claim @chunk_size.is_region_of(id, result.region()) and result.has_step(step)
+  claim @cells_around(id).region == result.region().with_border()
+
+  proof chunk_has_room(@chunk_size, id, @chunks[id].region)
+
+  Cuts(@chunks[id].region, step)
 }
 
 // A stored chunk's cells and their border, for claims.

@@ -42,6 +42,44 @@ pub proof fn part_has_the_skin<Cell: Owned + Copy + Equal, Look: Owned + Copy + 
   }
 }
 
+// A skin depends only on which faces are exposed, and on their looks and shading.
+pub proof fn same_faces_have_the_skin<Cell: Owned + Copy + Equal, Other: Owned + Copy + Equal, Look: Owned + Copy + Equal>(
+  skin: [Rectangle<Look>],
+  rules: Rules<Cell, Look>,
+  cells: Volume<Cell>,
+  other_rules: Rules<Other, Look>,
+  others: Volume<Other>,
+) {
+  require is_skin(skin, rules, cells), others.region == cells.region
+  require every cell: Point, side: Side {
+    exposes(other_rules, others, cell, side) == exposes(rules, cells, cell, side)
+  }
+
+  require every cell: Point, side: Side {
+    if exposes(other_rules, others, cell, side) {
+      other_rules.look(others.item(cell), side) == rules.look(cells.item(cell), side)
+        and plain_shading(others, cell, side, other_rules.casts_shade)
+          == plain_shading(cells, cell, side, rules.casts_shade)
+    }
+  }
+
+  claim is_skin(skin, other_rules, others)
+
+  prove every at in 0..skin.size {
+    every cell: Point {
+      if skin[at].cells.has(cell) {
+        gives(other_rules, others, cell, skin[at].side, skin[at].look, skin[at].shading)
+      }
+    }
+  } by {
+    faces_match(skin, rules, cells, at, cell)
+  }
+
+  prove every rectangle in skin {
+    if could_grow(other_rules, others, rectangle) { could_grow(rules, cells, rectangle) }
+  }
+}
+
 pub spec fn is_part<Cell: Owned + Copy + Equal>(part: Volume<Cell>, whole: Volume<Cell>) -> Bool {
   whole.region.has(part.region.low) and whole.region.has(part.region.high) and every cell: Point {
     if part.region.has(cell) { part.item(cell) == whole.item(cell) }
@@ -217,7 +255,7 @@ spec fn start_alike<Look: Owned + Copy + Equal>(a: Rectangle<Look>, b: Rectangle
   a.side == b.side and a.cells.low == b.cells.low and a.look == b.look and a.shading == b.shading
 }
 
-proof fn faces_match<Cell: Owned + Copy + Equal, Look: Owned + Copy + Equal>(
+pub proof fn faces_match<Cell: Owned + Copy + Equal, Look: Owned + Copy + Equal>(
   skin: [Rectangle<Look>],
   rules: Rules<Cell, Look>,
   cells: Volume<Cell>,
