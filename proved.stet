@@ -6,9 +6,13 @@
 // again for its own types, and a float's `==` breaks such proofs.
 
 import ./skins { ChunkId, ChunkSize, Point, Rectangle, Region, Side, Tables, World }
+import ./src/coarse { lump_faces_are_covered }
+import ./src/cuts { Step }
 import ./src/meaning { could_be_one, is_skin, there_is_one_skin }
 import ./src/volume { Volume, same_cells_are_one_volume }
-import ./src/world { only_stale_skins_change, plain_skin, skin_is_merged }
+import ./src/world {
+  grid_in, only_stale_coarse_skins_change, only_stale_skins_change, plain_skin, skin_is_merged,
+}
 
 // Counts the rectangles over one face, in the skin of any chunk.
 pub fn times_covered(
@@ -190,6 +194,62 @@ pub fn rebuilding_the_near_is_enough(
   kept == rebuilt
 }
 
+pub fn coarse_skin(
+  grid: World<Int>,
+  tables: Tables,
+  rank: fn(Int) -> Int,
+  id: ChunkId,
+  step: Step,
+) -> List<Rectangle<Int>> {
+  spec rules = tables.rules()
+
+  claim succeeds and (grid.has_chunk(id) or result.is_empty())
+
+  // Each exposed face of a lump is covered once, with its look and shading, and nothing else is.
+  claim every cell: Point, side: Side {
+    if succeeds and grid.has_chunk(id) {
+      grid_in(grid, id, rules, step, rank).is_drawn_right(result, cell, side)
+    }
+  } by {
+    lump_faces_are_covered(result, grid_in(grid, id, rules, step, rank), cell, side)
+  }
+
+  grid.coarse_skin(id, tables.rules(), step, rank)
+}
+
+pub fn step_one_is_the_ordinary_skin(
+  grid: World<Int>,
+  tables: Tables,
+  rank: fn(Int) -> Int,
+  id: ChunkId,
+) -> Bool {
+  claim succeeds and result
+
+  rules = tables.rules()
+  (coarse, fine) = (grid.coarse_skin(id, rules, 1, rank), grid.skin(id, rules))
+  proof only_stale_skins_change(grid, coarse, grid, fine, id, rules)
+  coarse == fine
+}
+
+// A chunk that an edit doesn't name keeps its coarse skin, at any step.
+pub fn coarsening_the_named_is_enough(
+  edit grid: World<Int>,
+  change: Edit<Int>,
+  tables: Tables,
+  rank: fn(Int) -> Int,
+  id: ChunkId,
+  step: Step,
+) -> Bool {
+  claim succeeds and result
+
+  rules = tables.rules()
+  kept = grid.coarse_skin(id, rules, step, rank)
+  named = apply(edit grid, change) catch _ { List<ChunkId>() }
+  rebuilt = grid.coarse_skin(id, rules, step, rank)
+  proof only_stale_coarse_skins_change(old grid, kept, grid, rebuilt, id, rules, step, rank)
+  named.has(id) or kept == rebuilt
+}
+
 // Each call comes to an end, whatever the world and the rules.
 pub fn every_call_ends(
   edit grid: World<Int>,
@@ -203,4 +263,19 @@ pub fn every_call_ends(
   _ = apply(edit grid, change) catch _ { List<ChunkId>() }
   _ = grid.chunk_size.chunks_near(region)
   grid.skin(id, tables.rules()) == tables.rules().skin(region, point => grid.get(point))
+}
+
+pub fn every_coarse_skin_ends(
+  grid: World<Int>,
+  tables: Tables,
+  rank: fn(Int) -> Int,
+  id: ChunkId,
+  region: Region,
+  step: Int,
+) -> Bool {
+  claim terminates
+
+  rules = tables.rules()
+  grid.coarse_skin(id, rules, step, rank)
+    == rules.coarse_skin(region, point => grid.get(point), step, rank)
 }

@@ -3,7 +3,7 @@
 part coarse_meaning, lemmas/coarse
 
 import ./cuts { Cuts, Step, step_one_cuts_nothing }
-import ./meaning { exposes, faces_match, is_skin, same_faces_have_the_skin }
+import ./meaning { exposes, faces_match, is_skin, same_faces_have_the_skin, there_is_one_skin }
 import ./plain/corners { plain_shading }
 import ./rectangle { Rectangle }
 import ./rules { Rules }

@@ -113,3 +113,22 @@ pub spec fn are_stretched<Look: Owned + Copy + Equal>(
       == Rectangle { ..small[at], cells: cuts.outer_layer(small[at].cells, small[at].side) }
   }
 }
+
+// What that comes to for one face of one cell.
+pub spec fn Grid.is_drawn_right(self, skin: [Rectangle<Look>], cell: Point, side: Side) -> Bool {
+  place = @cuts.place_of(cell)
+  is_exposed = @cuts.is_outermost(cell, side) and @exposed_look(place, side) is not none
+  skin.count(rectangle => rectangle.covers(cell, side)) == Int(is_exposed)
+    and every rectangle in skin {
+      if rectangle.covers(cell, side) { @gives(place, rectangle) }
+    }
+}
+
+// Whether a rectangle is flat, and has the look and the shading of a lump's face.
+pub spec fn Grid.gives(self, place: Point, rectangle: Rectangle<Look>) -> Bool {
+  side = rectangle.side
+  @cuts.lumps().has(place)
+    and rectangle.cells.is_one_thick(side)
+    and @rules.look(@fillings.item(place), side) == rectangle.look
+    and plain_shading(@lumps(), place, side, lump_rules<Look>().casts_shade) == rectangle.shading
+}

@@ -5,7 +5,7 @@ part lemmas/world
 import ./chunks { ChunkId, ChunkSize }
 import ./coarse {
   Grid, InvalidStep, check_step, coarse_skin_of, grid_of, no_looks_need_no_rectangles,
-  skin_is_coarse,
+  skin_is_coarse, there_is_one_coarse_skin,
 }
 import ./cuts { Cuts, Step }
 import ./layout { is_tiny }
@@ -170,14 +170,27 @@ pub spec fn is_coarse_skin_of<Cell: Owned + Copy + Equal, Look: Owned + Copy + E
   rank: fn(Cell) -> Int,
 ) -> Bool {
   if world.has_chunk(id) {
-    grid_of(rules, world.cells_around(id), world.cuts_of(id, step), rank).has_skin(rectangles)
+    grid_in(world, id, rules, step, rank).has_skin(rectangles)
   } else {
     rectangles.is_empty()
   }
 }
 
+// A stored chunk's lumps and patches, for claims.
+pub spec fn grid_in<Cell: Owned + Copy + Equal, Look: Owned + Copy + Equal>(
+  world: World<Cell>,
+  id: ChunkId,
+  rules: Rules<Cell, Look>,
+  step: Step,
+  rank: fn(Cell) -> Int,
+) -> Grid<Cell, Look> {
+  require world.has_chunk(id)
+
+  grid_of(rules, world.cells_around(id), world.cuts_of(id, step), rank)
+}
+
 // How a stored chunk is cut, for claims.
-internal spec fn World.cuts_of(self, id: ChunkId, step: Step) -> Cuts {
+spec fn World.cuts_of(self, id: ChunkId, step: Step) -> Cuts {
   require @has_chunk(id)
   claim @chunk_size.is_region_of(id, result.region()) and result.has_step(step)
   claim @cells_around(id).region == result.region().with_border()

@@ -174,3 +174,73 @@ pub proof fn no_looks_need_no_rectangles<Cell: Owned + Copy + Equal, Look: Owned
   small = List<Rectangle<Look>>()
   prove is_skin(small, lump_rules<Look>(), grid.lumps()) and are_stretched([], small, cuts)
 }
+
+// A face is covered once if it's part of a lump's exposed face, and otherwise it isn't covered.
+pub proof fn lump_faces_are_covered<Cell: Owned + Copy + Equal, Look: Owned + Copy + Equal>(
+  skin: [Rectangle<Look>],
+  grid: Grid<Cell, Look>,
+  cell: Point,
+  side: Side,
+) {
+  require grid.has_skin(skin)
+  claim grid.is_drawn_right(skin, cell, side)
+
+  prove every small: List<Rectangle<Look>> {
+    if is_skin(small, lump_rules<Look>(), grid.lumps()) and are_stretched(skin, small, grid.cuts) {
+      grid.is_drawn_right(skin, cell, side)
+    }
+  } by {
+    stretching_covers_the_cells(skin, small, grid, cell, side)
+  }
+}
+
+proof fn stretching_covers_the_cells<Cell: Owned + Copy + Equal, Look: Owned + Copy + Equal>(
+  skin: [Rectangle<Look>],
+  small: [Rectangle<Look>],
+  grid: Grid<Cell, Look>,
+  cell: Point,
+  side: Side,
+) {
+  require is_skin(small, lump_rules<Look>(), grid.lumps()), are_stretched(skin, small, grid.cuts)
+  claim grid.is_drawn_right(skin, cell, side)
+
+  (rules, lumps, cuts) = (lump_rules<Look>(), grid.lumps(), grid.cuts)
+  place = cuts.place_of(cell)
+  prove every at in 0..small.size { cuts.is_flat(small[at].cells, small[at].side) } by {
+    faces_match(small, rules, lumps, at, small[at].cells.low)
+    faces_match(small, rules, lumps, at, small[at].cells.high)
+  }
+
+  is_outermost = cuts.is_outermost(cell, side)
+  prove every at in 0..small.size {
+    skin[at].covers(cell, side) == (is_outermost and small[at].covers(place, side))
+  }
+
+  prove exposes(rules, lumps, place, side) == (grid.exposed_look(place, side) is not none)
+  prove skin.count(rectangle => rectangle.covers(cell, side))
+    == if is_outermost { small.count(rectangle => rectangle.covers(place, side)) } else { 0 }
+
+  prove every at in 0..skin.size {
+    if skin[at].covers(cell, side) { grid.gives(place, skin[at]) }
+  } by {
+    faces_match(small, rules, lumps, at, place)
+  }
+}
+
+pub proof fn there_is_one_coarse_skin<Cell: Owned + Copy + Equal, Look: Owned + Copy + Equal>(
+  a: [Rectangle<Look>],
+  b: [Rectangle<Look>],
+  grid: Grid<Cell, Look>,
+) {
+  require grid.has_skin(a), grid.has_skin(b)
+  claim a == b
+
+  prove every small: List<Rectangle<Look>>, other: List<Rectangle<Look>> {
+    if is_skin(small, lump_rules<Look>(), grid.lumps())
+        and is_skin(other, lump_rules<Look>(), grid.lumps()) {
+      small == other
+    }
+  } by {
+    there_is_one_skin(small, other, lump_rules<Look>(), grid.lumps())
+  }
+}

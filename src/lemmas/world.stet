@@ -47,6 +47,27 @@ pub proof fn only_stale_skins_change<Cell: Owned + Copy + Equal, Look: Owned + C
   there_is_one_skin(kept, rebuilt, rules, after.cells_around(id))
 }
 
+pub proof fn only_stale_coarse_skins_change<Cell: Owned + Copy + Equal, Look: Owned + Copy + Equal>(
+  before: World<Cell>,
+  kept: [Rectangle<Look>],
+  after: World<Cell>,
+  rebuilt: [Rectangle<Look>],
+  id: ChunkId,
+  rules: Rules<Cell, Look>,
+  step: Step,
+  rank: fn(Cell) -> Int,
+) {
+  require after.chunk_size == before.chunk_size
+  require is_coarse_skin_of(kept, before, id, rules, step, rank)
+  require is_coarse_skin_of(rebuilt, after, id, rules, step, rank)
+  claim after.is_stale(before, id) or kept == rebuilt
+
+  if after.is_stale(before, id) or not after.has_chunk(id) { return }
+  same_cells_are_one_volume(before.cells_around(id), after.cells_around(id))
+  prove before.cuts_of(id, step) == after.cuts_of(id, step)
+  there_is_one_coarse_skin(kept, rebuilt, grid_in(after, id, rules, step, rank))
+}
+
 spec fn Paint.puts(self, point: Point, cell: Cell) -> Bool {
   match self {
     :cells(cells) => cells.region.has(point) and identical(cell, cells.item(point))
