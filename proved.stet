@@ -7,7 +7,8 @@
 
 import ./skins { ChunkId, ChunkSize, Point, Rectangle, Region, Side, Tables, World }
 import ./src/coarse { lump_faces_are_covered }
-import ./src/cuts { Step }
+import ./src/cracks { are_solid_or_empty, is_in_solid_lump, is_solid, surface_is_exposed }
+import ./src/cuts { Step, share_a_lump }
 import ./src/meaning { could_be_one, is_skin, there_is_one_skin }
 import ./src/volume { Volume, same_cells_are_one_volume }
 import ./src/world {
@@ -248,6 +249,43 @@ pub fn coarsening_the_named_is_enough(
   rebuilt = grid.coarse_skin(id, rules, step, rank)
   proof only_stale_coarse_skins_change(old grid, kept, grid, rebuilt, id, rules, step, rank)
   named.has(id) or kept == rebuilt
+}
+
+// There are no cracks. Whatever step each chunk has, a rectangle covers each face where a solid
+// lump meets an empty lump or an empty background.
+pub fn is_covered_coarsely(
+  grid: World<Int>,
+  tables: Tables,
+  rank: fn(Int) -> Int,
+  steps: Map<ChunkId, Step>,
+  cell: Point,
+  side: Side,
+) -> Bool {
+  spec next = cell.step(side)
+  spec own_step = steps.get(grid.chunk_size.chunk_of(cell)) else 1
+  spec next_step = steps.get(grid.chunk_size.chunk_of(next)) else 1
+  spec is_surface = are_solid_or_empty(grid, tables.rules(), rank)
+    and grid.has_chunk(grid.chunk_size.chunk_of(cell))
+    and is_in_solid_lump(cell, grid, own_step, tables.rules())
+    and not is_in_solid_lump(next, grid, next_step, tables.rules())
+
+  claim if is_surface { succeeds and result }
+
+  id = grid.chunk_size.chunk_of(cell)
+  step = steps.get(id) else 1
+  rules = tables.rules()
+  skin = grid.coarse_skin(id, rules, step, rank)
+  proof if is_surface {
+    prove share_a_lump(next, next, grid.chunk_size, next_step)
+    prove not is_solid(rules, grid.cell_at(next))
+    prove grid.chunk_size.chunk_of(next) != id or not is_in_solid_lump(next, grid, step, rules)
+    prove is_in_solid_lump(cell, grid, step, rules)
+    surface_is_exposed(grid, rules, rank, step, cell, side)
+    prove grid_in(grid, id, rules, step, rank).exposes(cell, side)
+    lump_faces_are_covered(skin, grid_in(grid, id, rules, step, rank), cell, side)
+  }
+
+  skin.any(rectangle => rectangle.covers(cell, side))
 }
 
 // Each call comes to an end, whatever the world and the rules.

@@ -156,9 +156,9 @@ inline fn top_cell<Cell: Owned + Copy + Equal>(
 // Some cells that have been cut up. `fillings` has the cell that each lump counts as filled with.
 pub type Grid<Cell: Owned + Copy + Equal, Look: Owned + Copy + Equal> {
   rules: read Rules<Cell, Look>,
-  cells: read Volume<Cell>,
-  cuts: Cuts,
-  fillings: Volume<Cell>,
+  pub readonly cells: read Volume<Cell>,
+  pub readonly cuts: Cuts,
+  pub readonly fillings: Volume<Cell>,
 }
   claim @cells.region == @cuts.region().with_border() and @fillings.region == @cuts.lumps()
 

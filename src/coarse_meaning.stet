@@ -117,11 +117,15 @@ pub spec fn are_stretched<Look: Owned + Copy + Equal>(
 // What that comes to for one face of one cell.
 pub spec fn Grid.is_drawn_right(self, skin: [Rectangle<Look>], cell: Point, side: Side) -> Bool {
   place = @cuts.place_of(cell)
-  is_exposed = @cuts.is_outermost(cell, side) and @exposed_look(place, side) is not none
-  skin.count(rectangle => rectangle.covers(cell, side)) == Int(is_exposed)
+  skin.count(rectangle => rectangle.covers(cell, side)) == Int(@exposes(cell, side))
     and every rectangle in skin {
       if rectangle.covers(cell, side) { @gives(place, rectangle) }
     }
+}
+
+// Whether a cell's face is part of an exposed face of its lump.
+pub spec fn Grid.exposes(self, cell: Point, side: Side) -> Bool {
+  @cuts.is_outermost(cell, side) and @exposed_look(@cuts.place_of(cell), side) is not none
 }
 
 // Whether a rectangle is flat, and has the look and the shading of a lump's face.

@@ -1,5 +1,8 @@
 // How a region is cut into lumps, and the layer of cells around it into patches.
 
+part lemmas/cuts
+
+import ./chunks { ChunkId, ChunkSize }
 import ./space { Point, Region, Side }
 
 // The number of cells along each edge of a whole lump.
@@ -49,6 +52,18 @@ pub spec fn Cuts.place_of(self, cell: Point) -> Point {
 // Whether a cell is in its lump's outermost layer on a side.
 pub spec fn Cuts.is_outermost(self, cell: Point, side: Side) -> Bool {
   @region().has(cell) and @place_of(cell.step(side)) != @place_of(cell)
+}
+
+// Whether two cells of a world are in the same lump of the same chunk.
+pub spec fn share_a_lump(a: Point, b: Point, size: ChunkSize, step: Step) -> Bool {
+  opaque
+
+  claim if a == b { result }
+
+  size.chunk_of(a) == size.chunk_of(b)
+    and a.x.floor_mod(size.x) / step == b.x.floor_mod(size.x) / step
+    and a.y.floor_mod(size.y) / step == b.y.floor_mod(size.y) / step
+    and a.z.floor_mod(size.z) / step == b.z.floor_mod(size.z) / step
 }
 
 // Whether some places are a single layer of lumps.
@@ -147,16 +162,4 @@ fn Axis.last_cell(self, place: Int) -> Int {
   if place < @low { return @low - 1 }
   if place > @last { return @high + 1 }
   if place == @last { @high } else { @first_cell(place + 1) - 1 }
-}
-
-pub proof fn step_one_cuts_nothing(cuts: Cuts) {
-  require cuts.has_step(1)
-  claim cuts.lumps() == cuts.region()
-  claim every place: Point {
-    if cuts.region().touches(place) { cuts.cells_at(place) == Region { low: place, high: place } }
-  }
-
-  claim every places: Region, side: Side {
-    if cuts.is_flat(places, side) { cuts.outer_layer(places, side) == places }
-  }
 }

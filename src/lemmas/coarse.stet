@@ -3,7 +3,7 @@
 part of coarse
 
 // The cell that beats all the others in a box.
-spec fn top_of<Cell: Owned + Copy>(
+pub spec fn top_of<Cell: Owned + Copy>(
   cells: Volume<Cell>,
   box: Region,
   rank: fn(Cell) -> Int,
