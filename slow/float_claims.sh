@@ -48,10 +48,18 @@ fn vertex_count(scan: World<F64>) -> Int {
   4 * scan.skin(home, Rules { look: gray, hides, casts_shade: is_dense }).size
 }
 
+fn coarse_vertex_count(scan: World<F64>, step: Int) -> Int {
+  claim if succeeds { result % 4 == 0 }
+
+  rules = Rules { look: gray, hides, casts_shade: is_dense }
+  4 * scan.coarse_skin(home, rules, step, value => Int(is_dense(value))).size
+}
+
 fn main() {
   var scan = World(ChunkSize(4, 4, 4), 0.0)
   load(edit scan, 0.25)
   Console.print("{paint(edit scan, Point(1, 1, 1), 0.75)} {vertex_count(scan)}")
+  Console.print("{coarse_vertex_count(scan, 2)}")
   unload(edit scan)
 }
 END

@@ -33,7 +33,7 @@ fn paint(name: Text, _side: Side) -> Text? {
 
 fn name_hides(neighbor: Text, _name: Text, _side: Side) -> Bool { is_named(neighbor) }
 
-// Makes each kind of edit, and prints the rectangles of a box from both ways of skinning it.
+// Makes each kind of edit, and prints the rectangles of a box from each way of skinning it.
 fn show<Cell: Owned + Copy + Equal>(rules: Rules<Cell, Cell>, empty: Cell, solid: Cell) {
   (size, home, east) = (ChunkSize(8, 8, 8), ChunkId(0, 0, 0), ChunkId(1, 0, 0))
   var world = World(size, empty)
@@ -44,7 +44,10 @@ fn show<Cell: Owned + Copy + Equal>(rules: Rules<Cell, Cell>, empty: Cell, solid
 
   skin = world.skin(home, rules)
   own = rules.skin(size.region_of(home), cell => world.get(cell))
-  Console.print("{skin.size} {own.size}")
+  coarse = world.coarse_skin(home, rules, 2, cell => Int(cell == solid))
+  own_coarse =
+    rules.coarse_skin(size.region_of(home), cell => world.get(cell), 3, cell => Int(cell == solid))
+  Console.print("{skin.size} {own.size} {coarse.size} {own_coarse.size}")
 }
 
 fn main() {
@@ -56,4 +59,4 @@ END
 stet prove
 stet build -o tmp/app
 found=$(tmp/app | paste -s -d ' ' -)
-[ "$found" = "6 6 6 6" ] || { echo "the program printed $found"; exit 1; }
+[ "$found" = "6 6 6 6 6 6 6 6" ] || { echo "the program printed $found"; exit 1; }
