@@ -276,12 +276,7 @@ pub fn is_covered_coarsely(
   rules = tables.rules()
   skin = grid.coarse_skin(id, rules, step, rank)
   proof if is_surface {
-    prove share_a_lump(next, next, grid.chunk_size, next_step)
-    prove not is_solid(rules, grid.cell_at(next))
-    prove grid.chunk_size.chunk_of(next) != id or not is_in_solid_lump(next, grid, step, rules)
-    prove is_in_solid_lump(cell, grid, step, rules)
     surface_is_exposed(grid, rules, rank, step, cell, side)
-    prove grid_in(grid, id, rules, step, rank).exposes(cell, side)
     lump_faces_are_covered(skin, grid_in(grid, id, rules, step, rank), cell, side)
   }
 

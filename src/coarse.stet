@@ -49,6 +49,7 @@ fn hides_nothing<Look: Owned + Copy + Equal>(
 
 fn is_shady<Look: Owned + Copy + Equal>(lump: Lump<Look>) -> Bool { lump.casts_shade }
 
+// `cells` are those of the region that was cut, and of its border.
 pub fn coarse_skin_of<Cell: Owned + Copy + Equal, Look: Owned + Copy + Equal>(
   rules: Rules<Cell, Look>,
   cells: Volume<Cell>,
@@ -110,7 +111,7 @@ fn fillings_of<Cell: Owned + Copy + Equal>(
   fillings
 }
 
-// Finds a box's highest-ranked cell. The loops go in the order that settles a tie.
+// Returns a box's highest-ranked cell. The loops go in the order that settles a tie.
 inline fn top_cell<Cell: Owned + Copy + Equal>(
   cells: Volume<Cell>,
   box: Region,
@@ -126,19 +127,13 @@ inline fn top_cell<Cell: Owned + Copy + Equal>(
   var top_rank = rank(top)
   spec var found = Point { ..low, y: high.y }
   for y in reverse low.y..high.y + 1 {
-    invariant top == cells.item(found) and top_rank == rank(top)
-    invariant leads(found, cells, box, low.x, y - 1, low.z, rank)
-
     for z in low.z..high.z + 1 {
-      invariant top == cells.item(found) and top_rank == rank(top)
       invariant leads(found, cells, box, low.x, y, z, rank)
 
       first = index_of(cells.region, Point { ..low, y, z })
       for at, cell in cells.items[first..first + (high.x - low.x + 1)] {
         invariant top == cells.item(found) and top_rank == rank(top)
         invariant leads(found, cells, box, low.x + at, y, z, rank)
-
-        prove cell == cells.item(Point(low.x + at, y, z))
 
         // Most cells are equal to the top one, and needn't be ranked.
         if cell != top and rank(cell) > top_rank {
@@ -149,7 +144,6 @@ inline fn top_cell<Cell: Owned + Copy + Equal>(
     }
   }
 
-  prove is_top(found, cells, box, rank)
   top
 }
 

@@ -62,11 +62,9 @@ pub proof fn surface_is_exposed<Cell: Owned + Copy + Equal, Look: Owned + Copy +
   lumps = grid_in(world, id, rules, step, rank)
   cuts = lumps.cuts
   places_are_lumps(world.chunk_size, id, cuts, step)
-  prove cuts.is_outermost(cell, side)
   steps_lead_to_the_next_place(cuts, cell, side)
   solid_lump_is_filled_solid(world, rules, rank, step, cell)
   block = lumps.fillings.item(cuts.place_of(cell))
-  prove rules.look(block, side) is not none
   if world.chunk_size.chunk_of(next) == id {
     solid_lump_is_filled_solid(world, rules, rank, step, next)
     prove not rules.hides(lumps.fillings.item(cuts.place_of(next)), block, side)

@@ -21,6 +21,7 @@ pub proof fn places_are_lumps(size: ChunkSize, id: ChunkId, cuts: Cuts, step: St
       share_a_lump(a, b, size, step) == (cuts.place_of(a) == cuts.place_of(b))
     }
   } by {
+    // Each axis is taken alone, since the divisions are slow to prove together.
     if cuts.region().has(b) {
       offset_gives_the_place(cuts.x, id.x, size.x, a.x)
       offset_gives_the_place(cuts.y, id.y, size.y, a.y)

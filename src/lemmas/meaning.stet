@@ -71,8 +71,6 @@ pub proof fn same_faces_have_the_skin<Cell: Owned + Copy + Equal, Other: Owned +
         gives(other_rules, others, cell, skin[at].side, skin[at].look, skin[at].shading)
       }
     }
-  } by {
-    faces_match(skin, rules, cells, at, cell)
   }
 
   prove every rectangle in skin {
