@@ -1,7 +1,7 @@
 // Coarse skins for a program that stores its own cells.
 
 import random
-import skins { InvalidStep, Point, Region }
+import skins { InvalidStep, Point, Rectangle, Region }
 import ./coarse_model { model_skin, rank }
 import ./model { Block, block_rules, cells_of }
 
@@ -66,6 +66,11 @@ fn any_blocks(region: Region, edit rng: random.Rng) -> Map<Point, Block> {
   blocks
 }
 
+fn order_of(rectangle: Rectangle<Block>) -> (Int, Int, Int, Int) {
+  low = rectangle.cells.low
+  (Int(rectangle.side), low.z, low.y, low.x)
+}
+
 // The second size has enough lumps for the fast mesher, and the third has over a word of them.
 test "a coarse skin is the model's, rectangle for rectangle" (seed: u32) {
   set_time_limit(120s)
@@ -80,6 +85,7 @@ test "a coarse skin is the model's, rectangle for rectangle" (seed: u32) {
   region = Region { low, high }
   blocks = any_blocks(region.with_border(), edit rng)
   step = [1, 2, 2, 2, 3, 3, 4, 5, 8, 100][rng.below(10)]
-  expect block_rules().coarse_skin(region, cell => blocks[cell], step, rank)
-    == model_skin(region, step, cell => blocks[cell])
+  skin = block_rules().coarse_skin(region, cell => blocks[cell], step, rank)
+  expect skin == model_skin(region, step, cell => blocks[cell])
+  expect skin.map(order_of).is_sorted()
 }
