@@ -1,5 +1,5 @@
 # skins
-Turns a three-dimensional grid of your own blocks into a few large rectangles. It hides buried faces, shades corners, merges matching faces greedily, and names the chunks to rebuild after an edit.
+Turns a three-dimensional grid of your own blocks into a few large rectangles. It hides buried faces, shades corners, merges matching faces greedily, and names the chunks to rebuild after an edit. Far chunks can be drawn coarsely, with no cracks.
 
 Add it to your program with `stet add PATH/TO/skins blocks/skins`.
 
@@ -39,6 +39,8 @@ demo/main.stet goes on to vertices and triangles. It builds an island, and print
 
     stet build demo/main.stet -o tmp/island && tmp/island > tmp/island.obj
 
+`tmp/island --coarse` draws it at steps 1, 2, 4 and 8, by distance from one corner.
+
 ## Using it
 Cells and looks can be of any types that own their data and can be copied and compared. Three functions say what they mean, and have to treat equal cells alike. To give one a palette or a threshold, bind it, as in `look: color(_, _, palette)`.
 
@@ -58,6 +60,7 @@ A `World` stores chunks. Everything outside them is its background cell, which i
 | `remove_chunk(id)` | Removes a chunk. It's named too, and its skin is then empty. |
 | `set(point, cell)`, `fill(region, cell)` | Change cells, and add the chunks that are needed to hold them. |
 | `skin(id, rules)` | Returns a chunk's rectangles. Pass other rules for another pass, such as the water. |
+| `coarse_skin(id, rules, step, rank)` | Returns fewer, larger rectangles for a chunk that's far away. See below. |
 | `get`, `cells_of`, `has_chunk`, `chunk_ids` | Read the world. |
 
 An edit fails, and changes nothing, if it's given the wrong number of cells or reaches over 2^46 chunks from the origin. There's no limit on its size, so one that needs too much memory ends the program.
@@ -65,6 +68,47 @@ An edit fails, and changes nothing, if it's given the wrong number of cells or r
 A `Rectangle` has a `look` and a `side`, whose `dx`, `dy` and `dz` are its normal. Its `corners()` are in world coordinates, counterclockwise from outside with right-handed axes, and `shading` gives each a darkness from 0 to 3. `triangles()` returns six indexes into them. `width()` and `height()` are the distances from corner 0 to corners 1 and 3.
 
 If you store the cells yourself, skip `World`. `rules.skin(region, point => …)` skins any box, and `size.chunks_near(region)` lists the chunks that an edit there could affect.
+
+## Drawing far chunks coarsely
+`world.coarse_skin(id, rules, step, rank)` skins a chunk as lumps that are `step` cells long. Its rectangles are of the same kind, in the same order and in world coordinates. Choose each chunk's step as the camera moves. Changing one needs no other chunk rebuilt, and after an edit you still rebuild just the chunks that it names.
+
+```stet
+// Solid blocks have to outrank empty ones, or there may be cracks.
+table rank(block: Block) -> Int {
+  :air   => 0
+  :glass => 1
+  :stone => 2
+}
+
+fn step_for(id: ChunkId, camera: ChunkId) -> Int {
+  distance = max((id.x - camera.x).abs(), (id.z - camera.z).abs())
+  if distance < 4 { 1 } else if distance < 8 { 2 } else if distance < 16 { 4 } else { 8 }
+}
+
+data Mesh { step: Int, rectangles: List<Rectangle<Block>> }
+
+// Rebuilds the chunks whose steps have changed, and any that have no mesh.
+fn follow(camera: ChunkId, world: World<Block>, edit meshes: Map<ChunkId, Mesh>) {
+  rules = Rules { look, hides, casts_shade }
+  for id in world.chunk_ids() {
+    step = step_for(id, camera)
+    if meshes.get(id)?.step == step { continue }
+    meshes[id] = Mesh { step, rectangles: world.coarse_skin(id, rules, step, rank) }
+  }
+}
+```
+
+- **Lumps.** The chunk is cut into cubes from its low corner, and they're cut short at its far walls. A lump counts as filled with its highest-ranked cell. A tie goes to the highest y, then the lowest z, then the lowest x.
+- **Patches.** The layer of cells around the chunk is cut along the same lines. A patch hides a lump's face only if every cell in it would, and casts shade only if every cell in it does.
+- **Faces.** Lumps are hidden, shaded and merged as cells are. A rectangle's `cells` are its lumps' outermost layer on that side.
+
+Step 1 gives the ordinary skin, and a step below 1 fails with `InvalidStep`. `rank` has to treat equal cells alike, and is only asked about cells that are now in the chunk. The rules are asked about the same cells as for any skin. Without a `World`, `rules.coarse_skin(region, point => …, step, rank)` does the same for any box.
+
+It has its limits:
+- Things swell. One block fills its whole lump, so ground rises, and can cover shallow water.
+- Small holes close, such as a tunnel that's narrower than a lump.
+- A chunk doesn't know its neighbors' steps. So its walls may have faces that end up buried in the next chunk's lumps, or that show through water.
+- Cracks are only ruled out where each block is solid (it has a look on every side and hides every face) or empty (it has no look and hides nothing), and solid outranks empty.
 
 ## Speed
 These are rough times on one core, for the calls into the package. Peak memory is the whole program's, and is mostly its cells and the rectangles that it keeps.
@@ -74,12 +118,23 @@ These are rough times on one core, for the calls into the package. Peak memory i
 | bench/game.stet | Puts in 2,048 chunks of 32 × 32 × 32 and makes 10,200 edits, which take 26,481 skins | 0.75 s | 140 MB |
 | bench/viewer.stet | Skins a noisy scan of 256 × 256 × 256 at four thresholds | 0.08 s | 58 MB |
 
+The game also skins all 2,048 chunks at each of four steps, once they're in. That isn't counted above.
+
+| Step | Rectangles | Time |
+|-|-|-|
+| 1 | 692,671 | 0.02 s |
+| 2 | 188,804 | 0.37 s |
+| 4 | 54,916 | 0.15 s |
+| 8 | 17,370 | 0.10 s |
+
+So a coarse skin is quicker to draw, but slower to build, since it reads every cell where an ordinary one reads a palette. Its time grows only with the chunk's cells, and step 2 is the slowest. A 32 × 32 × 32 chunk of hills takes 260 µs at step 2, and 50 µs at step 8 or 1,000,000.
+
 bench/main.stet skins a 32 × 32 × 32 chunk of hills in about 25 µs, one of air in under 1 µs, and a checkerboard, where nothing is hidden or merged, in 1 ms. A single 256 × 256 × 256 chunk of hills takes 30 ms, and a `set` takes 0.5 µs. bench/unusual.stet has tiny chunks and slow rules.
 
-Faces are found, shaded and merged as bits, 32 to a word, so chunks that are 32 cells along x are the fastest. A chunk that has had at most 32 kinds of cell in and around it keeps a palette, and the rules are then asked about each kind that's still there, and not each cell. A skin looks for those kinds first, which at 32 × 32 × 32 takes up to about 0.5 µs for each that's gone or only in the border. A palette takes up to about six bits a cell at 32 × 32 × 32, and more in narrower chunks, since each row takes a whole word. Other chunks are scanned, with vector instructions if your rules are simple enough. `skin` only reads the world, so you can use more cores with `parallel.map(ids, id => world.skin(id, rules))`.
+Faces are found, shaded and merged as bits, 32 to a word, so chunks that are 32 cells along x are the fastest. A chunk that has had at most 32 kinds of cell in and around it keeps a palette, and the rules are then asked about each kind that's still there, and not each cell. A skin looks for those kinds first, which at 32 × 32 × 32 takes up to about 0.5 µs for each that's gone or only in the border. A palette takes up to about six bits a cell at 32 × 32 × 32, and more in narrower chunks, since each row takes a whole word. Other chunks are scanned, with vector instructions if your rules are simple enough. `skin` and `coarse_skin` only read the world, so you can use more cores with `parallel.map(ids, id => world.skin(id, rules))`.
 
 ## What's proved
-These hold of the code that you call, for every world, chunk size and edit, in each call that returns. The proofs are checked for cells and looks that are integers, under rules that are arbitrary tables (proved.stet), and those under "For edits" for floats too. They take it that the rules give the same answer each time.
+These hold of the code that you call, for every world, chunk size and edit, in each call that returns. The proofs are checked for cells and looks that are integers, under rules that are arbitrary tables and any ranking (proved.stet), and those under "For edits" for floats too. They take it that the rules give the same answer each time.
 
 For `world.skin` and `rules.skin`:
 - Each exposed face of the chunk or the region is covered by exactly one rectangle. No other face is covered.
@@ -88,9 +143,14 @@ For `world.skin` and `rules.skin`:
 - Faces do merge. No rectangle could take the whole of its next row, and no two that are alike share a whole edge. The merging is greedy, so it doesn't always find the fewest rectangles.
 - The rectangles and their order depend only on the rules, and on the cells in and around the chunk. They're those of a slower, plain mesher (src/plain).
 
+For `world.coarse_skin` and `rules.coarse_skin`, at any step:
+- The rectangles are the ordinary skin of the lumps and patches described above, each stretched over its lumps' outermost cells. So each exposed face of a lump is covered by exactly one rectangle, which has its look and corner shades, and no other face is covered.
+- Step 1 gives the ordinary skin. A step is refused just if it's below 1.
+- A world has no cracks, whatever step each chunk has. If each block is solid or empty, and solid outranks empty, then a rectangle covers each face where a solid lump meets an empty lump or an empty background.
+
 So nothing goes stale:
-- A chunk that an edit doesn't name has the same rectangles as before, in the same order. That rests on a proof that every edit keeps each palette in agreement with the cells.
-- If you store the cells yourself, the same is true of a chunk that `chunks_near` leaves out. It lists only those that hold or touch the region.
+- A chunk that an edit doesn't name has the same rectangles as before, in the same order, at any step. That rests on a proof that every edit keeps each palette in agreement with the cells.
+- If you store the cells yourself, the same is true of the ordinary skin of a chunk that `chunks_near` leaves out. It lists only those that hold or touch the region.
 
 For edits:
 - An edit names just the chunks that it adds or removes, and the stored chunks that hold or touch a cell that changed. It may also name one that holds or touches a NaN.
@@ -98,18 +158,19 @@ For edits:
 - `put_chunk` puts its cells in the order given above. It and `remove_chunk` change no cell outside their chunk, and add or remove no other chunk.
 - An edit is refused only for the two reasons above, and then changes nothing.
 
-Every edit, skin and `chunks_near` comes to an end, if your rules do.
+Every edit, skin, coarse skin and `chunks_near` comes to an end, if your rules and ranking do.
 
-src/meaning.stet says what a skin is. src/scene.stet ties the fast mesher's bits to that, and src/lemmas has the reasons.
+src/meaning.stet says what a skin is, src/coarse_meaning.stet what a coarse one is, and src/cracks.stet why it has no cracks. src/scene.stet ties the fast mesher's bits to that, and src/lemmas has the reasons.
 
 ## What's only tested
 Most of these are compared with a model that handles one face at a time (tests/model.tests).
 - `triangles`, `width` and `height`, and that each shade belongs to the corner with its index.
 - That blending a rectangle's shades gives what its faces would have shown alone.
 - That no chunk is named twice.
-- Which cells the rules are asked about. A skin is proved to find just the kinds of a palette that are still there. That it asks about no others, with a palette or without, is tested by rules that know only the cells that are there (tests/asked_after_edits.tests).
-- Skins of float cells or looks, including NaN. tests/plain.tests compares them with the plain mesher. So a program's own proofs can't rely on the claims about those skins.
+- That stretching keeps a coarse skin's rectangles in the order of their lowest cells. tests/coarse_model.tests has a model of lumps and patches.
+- Which cells the rules and the ranking are asked about. A skin is proved to find just the kinds of a palette that are still there. That it asks about no others, with a palette or without, is tested by rules that know only the cells that are there (tests/asked_after_edits.tests).
+- Skins of float cells or looks, including NaN. tests/plain.tests compares them with the plain mesher, and tests/coarse_floats.tests tries coarse ones. So a program's own proofs can't rely on the claims about those skins.
 - That a separate program with float or text cells can add the package, build and prove (test/importer.sh), and that one with float cells can prove claims of its own about a `World` (slow/float_claims.sh, which the gate doesn't run).
 
 ## What's checked at run time
-**That nothing panics isn't proved.** About 250 indexes, sums and preconditions are checked as they run, and there's one call of `panic`, for an exposed face with no look. `stet add` reports them. So a call outside a `World` with coordinates near Int's limits panics, and doesn't wrap. The tests try the longest and the farthest chunks, long runs of edits on full-sized ones (tests/long_runs.tests), and both loads above (test/loads.sh).
+**That nothing panics isn't proved.** About 260 indexes, sums and preconditions are checked as they run, and there's one call of `panic`, for an exposed face with no look. `stet add` reports them. So a call outside a `World` with coordinates near Int's limits panics, and doesn't wrap. The tests try the longest and the farthest chunks, long runs of edits on full-sized ones (tests/long_runs.tests), and both loads above (test/loads.sh).
