@@ -112,6 +112,21 @@ pub fn Cuts.outer_layer(self, places: Region, side: Side) -> Region {
   }
 }
 
+// The layer on one side of the lump that has a cell. On a wall, that's a patch of the next chunk's.
+pub fn Cuts.layer_around(self, cell: Point, side: Side) -> Region {
+  require @region().has(cell)
+
+  place = Point(@x.lump_of(cell.x), @y.lump_of(cell.y), @z.lump_of(cell.z))
+  @outer_layer(Region { low: place, high: place }, side)
+}
+
+// Whether the lumps along one wall are a single cell thick.
+pub fn Cuts.is_thin_at(self, wall: Side) -> Bool {
+  places = @lumps()
+  place = if wall is :minus_x | :minus_y | :minus_z { places.low } else { places.high }
+  @cells_at(place).is_one_thick(wall)
+}
+
 fn Cuts.cells_in(self, places: Region) -> Region {
   Region { low, high } = places
   Region {
@@ -134,6 +149,12 @@ spec fn Axis.place_of(self, cell: Int) -> Int {
 
   if cell < @low { return @low - 1 }
   if cell > @high { return @last + 1 }
+  @low + (cell - @low) / @step
+}
+
+fn Axis.lump_of(self, cell: Int) -> Int {
+  require @low <= cell <= @high
+
   @low + (cell - @low) / @step
 }
 

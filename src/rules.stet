@@ -93,4 +93,6 @@ internal inline fn Rules.has_any_look(self, cell: Cell) -> Bool {
     | @has_look(cell, :plus_z)
 }
 
-inline fn Rules.has_look(self, cell: Cell, side: Side) -> Bool { @look(cell, side) is not none }
+internal inline fn Rules.has_look(self, cell: Cell, side: Side) -> Bool {
+  @look(cell, side) is not none
+}

@@ -29,6 +29,17 @@ pub table Side | dx: Int | dy: Int | dz: Int {
   plus_z       | 0       | 0       | 1
 }
 
+internal fn Side.opposite(self) -> Side {
+  match self {
+    :minus_x => :plus_x
+    :plus_x => :minus_x
+    :minus_y => :plus_y
+    :plus_y => :minus_y
+    :minus_z => :plus_z
+    :plus_z => :minus_z
+  }
+}
+
 // The two directions along a face, in the order that makes the second a counterclockwise turn from
 // the first for a viewer outside the cell, with right-handed axes.
 pub fn Side.tangents(self) -> (Side, Side) {
