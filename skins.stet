@@ -8,12 +8,14 @@ import ./src/rectangle
 import ./src/rules
 import ./src/shading
 import ./src/space
+import ./src/specks
 import ./src/tables
 import ./src/world
 
 pub type World<Cell: Owned + Copy + Equal> = world.World<Cell>
 pub type EditError = world.EditError
 pub type InvalidStep = coarse.InvalidStep
+pub type InvalidSpeckLimit = specks.InvalidSpeckLimit
 pub type Rules<Cell: Owned + Copy + Equal, Look: Owned + Copy + Equal> = rules.Rules<Cell, Look>
 
 pub type ChunkId = chunks.ChunkId

@@ -10,6 +10,7 @@ import ./rules { Rules }
 import ./scan { skin_of }
 import ./shading { Shading }
 import ./space { Point, Region, Side }
+import ./specks { SpeckLimit, has_stray_specks }
 import ./volume { Volume, exact_count, exact_index, index_of, same_cells_are_one_volume, volume_of }
 
 pub data InvalidStep { step: Int }
@@ -55,12 +56,13 @@ pub fn coarse_skin_of<Cell: Owned + Copy + Equal, Look: Owned + Copy + Equal>(
   cells: Volume<Cell>,
   cuts: Cuts,
   rank: fn(Cell) -> Int,
+  limit: SpeckLimit,
 ) -> List<Rectangle<Look>> {
   require cells.region == cuts.region().with_border()
-  claim grid_of(rules, cells, cuts, rank).has_skin(result)
+  claim grid_of(rules, cells, cuts, rank, limit).has_skin(result)
 
-  grid = Grid { rules, cells, cuts, fillings: fillings_of(cells, cuts, rank) }
-  proof same_cells_are_one_volume(grid.fillings, grid_of(rules, cells, cuts, rank).fillings)
+  grid = Grid { rules, cells, cuts, fillings: fillings_of(rules, cells, cuts, rank, limit) }
+  proof same_cells_are_one_volume(grid.fillings, grid_of(rules, cells, cuts, rank, limit).fillings)
 
   around = cuts.lumps().with_border()
   lumps = Volume.new(around, around.map(place => grid.lump_at(place)))
@@ -80,15 +82,17 @@ pub fn coarse_skin_of<Cell: Owned + Copy + Equal, Look: Owned + Copy + Equal>(
   skin
 }
 
-fn fillings_of<Cell: Owned + Copy + Equal>(
+fn fillings_of<Cell: Owned + Copy + Equal, Look: Owned + Copy + Equal>(
+  rules: Rules<Cell, Look>,
   cells: Volume<Cell>,
   cuts: Cuts,
   rank: fn(Cell) -> Int,
+  limit: SpeckLimit,
 ) -> Volume<Cell> {
   claim result.region == cuts.lumps()
   claim every place: Point {
     if result.region.has(place) {
-      result.item(place) == filling(cells, cuts.cells_at(place), rank)
+      result.item(place) == filling(rules, cells, cuts, place, rank, limit)
     }
   }
 
@@ -99,11 +103,18 @@ fn fillings_of<Cell: Owned + Copy + Equal>(
       for x in low.x..high.x + 1 {
         invariant fillings.region == cuts.lumps() and every place: Point {
           if fillings.region.has(place) and place.is_before(x, y, z) {
-            fillings.item(place) == filling(cells, cuts.cells_at(place), rank)
+            fillings.item(place) == filling(rules, cells, cuts, place, rank, limit)
           }
         }
 
-        fillings.set(Point(x, y, z), top_cell(cells, cuts.cells_at(Point(x, y, z)), rank))
+        lump = cuts.cells_at(Point(x, y, z))
+        top = if has_stray_specks(rules, cells, cuts.region(), lump, limit) {
+          top_cell(cells, lump, cell => (not rules.has_any_look(cell), rank(cell)))
+        } else {
+          top_cell(cells, lump, rank)
+        }
+
+        fillings.set(Point(x, y, z), top)
       }
     }
   }
@@ -112,10 +123,10 @@ fn fillings_of<Cell: Owned + Copy + Equal>(
 }
 
 // Returns a box's highest-ranked cell. The loops go in the order that settles a tie.
-inline fn top_cell<Cell: Owned + Copy + Equal>(
+inline fn top_cell<Cell: Owned + Copy + Equal, Rank: Plain + Ordered>(
   cells: Volume<Cell>,
   box: Region,
-  rank: fn(Cell) -> Int,
+  rank: fn(Cell) -> Rank,
 ) -> Cell {
   require not box.is_empty(), cells.region.surrounds(box.low), cells.region.surrounds(box.high)
   claim any point: Point {

@@ -3,17 +3,17 @@
 part of coarse
 
 // Whether one cell has a higher rank than another, or wins their tie.
-pub spec fn beats(a: Point, a_rank: Int, b: Point, b_rank: Int) -> Bool {
+pub spec fn beats<Rank: Plain + Ordered>(a: Point, a_rank: Rank, b: Point, b_rank: Rank) -> Bool {
   if a_rank != b_rank { return a_rank > b_rank }
   if a.y != b.y { a.y > b.y } else if a.z != b.z { a.z < b.z } else { a.x < b.x }
 }
 
 // Whether a cell beats all the others in a box.
-pub spec fn is_top<Cell: Owned + Copy>(
+pub spec fn is_top<Cell: Owned + Copy, Rank: Plain + Ordered>(
   top: Point,
   cells: Volume<Cell>,
   box: Region,
-  rank: fn(Cell) -> Int,
+  rank: fn(Cell) -> Rank,
 ) -> Bool {
   box.has(top) and cells.region.has(top) and every other: Point {
     if box.has(other) and cells.region.has(other) and other != top {
@@ -22,13 +22,22 @@ pub spec fn is_top<Cell: Owned + Copy>(
   }
 }
 
-// The cell that a box counts as filled with.
-pub spec fn filling<Cell: Owned + Copy>(
+// The cell that the lump at a place counts as filled with. Specks that are passed over rank below
+// all of its other cells.
+pub spec fn filling<Cell: Owned + Copy + Equal, Look: Owned + Copy + Equal>(
+  rules: Rules<Cell, Look>,
   cells: Volume<Cell>,
-  box: Region,
+  cuts: Cuts,
+  place: Point,
   rank: fn(Cell) -> Int,
+  limit: SpeckLimit,
 ) -> Cell {
-  cells.item(top_of(cells, box, rank))
+  lump = cuts.cells_at(place)
+  if has_stray_specks(rules, cells, cuts.region(), lump, limit) {
+    cells.item(top_of(cells, lump, cell => (not rules.has_any_look(cell), rank(cell))))
+  } else {
+    cells.item(top_of(cells, lump, rank))
+  }
 }
 
 pub spec fn grid_of<Cell: Owned + Copy + Equal, Look: Owned + Copy + Equal>(
@@ -36,12 +45,13 @@ pub spec fn grid_of<Cell: Owned + Copy + Equal, Look: Owned + Copy + Equal>(
   cells: Volume<Cell>,
   cuts: Cuts,
   rank: fn(Cell) -> Int,
+  limit: SpeckLimit,
 ) -> Grid<Cell, Look> {
   require cells.region == cuts.region().with_border()
 
   proof fewer_lumps_than_cells(cuts.lumps(), cells.region)
 
-  fillings = volume_of(cuts.lumps(), place => filling(cells, cuts.cells_at(place), rank))
+  fillings = volume_of(cuts.lumps(), place => filling(rules, cells, cuts, place, rank, limit))
   Grid { rules, cells, cuts, fillings }
 }
 

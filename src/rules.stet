@@ -1,11 +1,12 @@
 // The functions by which a user says what their cells mean.
 
 import ./coarse { InvalidStep, check_step, coarse_skin_of, grid_of, skin_is_coarse }
-import ./cuts { Cuts }
+import ./cuts { Cuts, Step }
 import ./meaning { is_skin }
 import ./rectangle { Rectangle }
 import ./scan { skin_of }
 import ./space { Point, Region, Side }
+import ./specks { InvalidSpeckLimit, SpeckLimit, check_speck_limit }
 import ./volume { Volume }
 
 // What the user's cells mean. Each function has to treat equal cells alike, since one call may
@@ -55,28 +56,68 @@ pub fn Rules.coarse_skin(
   rank: fn(Cell) -> Int,
 ) -> List<Rectangle<Look>> fails InvalidStep {
   claim succeeds == (step >= 1)
-  claim if succeeds and region.is_empty() { result.is_empty() }
-  claim if succeeds and not region.is_empty() {
-    any cells: Volume<Cell> {
-      cells.region == region.with_border()
-        and (every point: Point {
-          if cells.region.has(point) { identical(cells.item(point), cell_at(point)) }
-        })
-        and grid_of(self, cells, Cuts(region, step), rank).has_skin(result)
-        and (step > 1 or is_skin(result, self, cells))
-    }
+  claim if succeeds { @is_coarse_skin_of(result, region, cell_at, step, rank, 0) }
+
+  @skin_lumps(region, cell_at, check_step(step), rank, 0)
+}
+
+// Like `coarse_skin`, but passes over a lump's visible cells if it has no more than `speck_limit`,
+// unless it has no others or that could open a crack. This fails if the limit is below 0 too.
+pub fn Rules.coarse_skin_without_specks(
+  self,
+  region: Region,
+  cell_at: fn(Point) -> Cell,
+  step: Int,
+  rank: fn(Cell) -> Int,
+  speck_limit: Int,
+) -> List<Rectangle<Look>> fails InvalidStep | InvalidSpeckLimit {
+  claim succeeds == (step >= 1 and speck_limit >= 0)
+  claim if succeeds {
+    @is_coarse_skin_of(result, region, cell_at, step, rank, speck_limit)
   }
 
-  length = check_step(step)
+  @skin_lumps(region, cell_at, check_step(step), rank, check_speck_limit(speck_limit))
+}
+
+fn Rules.skin_lumps(
+  self,
+  region: Region,
+  cell_at: fn(Point) -> Cell,
+  step: Step,
+  rank: fn(Cell) -> Int,
+  limit: SpeckLimit,
+) -> List<Rectangle<Look>> {
+  claim @is_coarse_skin_of(result, region, cell_at, step, rank, limit)
+
   if region.is_empty() { return [] }
 
   around = region.with_border()
-  (cells, cuts) = (Volume.new(around, around.map(cell_at)), Cuts(region, length))
-  if length > 1 { return coarse_skin_of(self, cells, cuts, rank) }
+  (cells, cuts) = (Volume.new(around, around.map(cell_at)), Cuts(region, step))
+  if step > 1 { return coarse_skin_of(self, cells, cuts, rank, limit) }
 
   skin = skin_of(self, region, cells)
-  proof skin_is_coarse(skin, self, cells, cuts, rank)
+  proof skin_is_coarse(skin, self, cells, cuts, rank, limit)
   skin
+}
+
+spec fn Rules.is_coarse_skin_of(
+  self,
+  rectangles: [Rectangle<Look>],
+  region: Region,
+  cell_at: fn(Point) -> Cell,
+  step: Step,
+  rank: fn(Cell) -> Int,
+  limit: SpeckLimit,
+) -> Bool {
+  if region.is_empty() { return rectangles.is_empty() }
+  any cells: Volume<Cell> {
+    cells.region == region.with_border()
+      and (every point: Point {
+        if cells.region.has(point) { identical(cells.item(point), cell_at(point)) }
+      })
+      and grid_of(self, cells, Cuts(region, step), rank, limit).has_skin(rectangles)
+      and (step > 1 or is_skin(rectangles, self, cells))
+  }
 }
 
 internal inline fn Rules.exposes(self, cell: Cell, neighbor: Cell, side: Side) -> Bool {

@@ -147,18 +147,18 @@ pub fn World.coarse_skin<Cell: Owned + Copy + Equal, Look: Owned + Copy + Equal>
   cuts = Cuts(chunk.region, length)
   if length == 1 {
     skin = @skin(id, rules)
-    proof skin_is_coarse(skin, rules, @cells_around(id), cuts, rank)
+    proof skin_is_coarse(skin, rules, @cells_around(id), cuts, rank, 0)
     return skin
   }
 
   if not any_has_look(rules, chunk, chunk.region.low, chunk.region.high) {
-    proof no_looks_need_no_rectangles(rules, @cells_around(id), cuts, rank)
+    proof no_looks_need_no_rectangles(rules, @cells_around(id), cuts, rank, 0)
     return []
   }
 
   cells = @cells_in(chunk.region.with_border())
   proof same_cells_are_one_volume(cells, @cells_around(id))
-  coarse_skin_of(rules, cells, cuts, rank)
+  coarse_skin_of(rules, cells, cuts, rank, 0)
 }
 
 pub spec fn is_coarse_skin_of<Cell: Owned + Copy + Equal, Look: Owned + Copy + Equal>(
@@ -186,7 +186,7 @@ pub spec fn grid_in<Cell: Owned + Copy + Equal, Look: Owned + Copy + Equal>(
 ) -> Grid<Cell, Look> {
   require world.has_chunk(id)
 
-  grid_of(rules, world.cells_around(id), world.cuts_of(id, step), rank)
+  grid_of(rules, world.cells_around(id), world.cuts_of(id, step), rank, 0)
 }
 
 // How a stored chunk is cut, for claims.

@@ -23,7 +23,18 @@ fn pieces(low: Int, high: Int, step: Int) -> List<List<Int>> {
   found + [[high + 1]]
 }
 
-data Grid { x: List<List<Int>>, y: List<List<Int>>, z: List<List<Int>> }
+data Grid { region: Region, limit: Int, x: List<List<Int>>, y: List<List<Int>>, z: List<List<Int>> }
+
+fn Grid.new(region: Region, step: Int, limit: Int) -> Grid {
+  Region { low, high } = region
+  Grid {
+    region,
+    limit,
+    x: pieces(low.x, high.x, step),
+    y: pieces(low.y, high.y, step),
+    z: pieces(low.z, high.z, step),
+  }
+}
 
 fn Grid.lumps(self) -> Region {
   Region { low: Point(1, 1, 1), high: Point(@x.size - 2, @y.size - 2, @z.size - 2) }
@@ -34,14 +45,14 @@ fn Grid.points(self, place: Point) -> List<Point> {
 }
 
 fn Grid.stand_in(self, place: Point, block_at: fn(Point) -> Block) -> Block {
-  if @lumps().has(place) { return filling(@points(place), block_at) }
+  if @lumps().has(place) { return @filling(place, block_at) }
 
   rules = block_rules()
   blocks = @points(place).map(block_at)
   bright = blocks.first_where(block => not rules.casts_shade(block))
   for side in Side.all {
     if not @lumps().has(place.step(side, -1)) { continue }
-    behind = filling(@points(place.step(side, -1)), block_at)
+    behind = @filling(place.step(side, -1), block_at)
     if blocks.all(block => rules.hides(block, behind, side)) { return bright else blocks[0] }
   }
 
@@ -49,9 +60,55 @@ fn Grid.stand_in(self, place: Point, block_at: fn(Point) -> Block) -> Block {
   if bright is none { :leaves } else { :air }
 }
 
-fn filling(points: [Point], block_at: fn(Point) -> Block) -> Block {
-  top = points.max_by(point => (rank(block_at(point)), point.y, -point.z, -point.x))
+fn Grid.filling(self, place: Point, block_at: fn(Point) -> Block) -> Block {
+  points = @points(place)
+  visible = points.filter(point => is_visible(block_at(point)))
+  are_stray = visible.size <= @limit
+    and visible.size < points.size
+    and not visible.any(point => may_hide_a_face(@region, point, block_at))
+  top = points
+    .filter(point => not (are_stray and visible.has(point)))
+    .max_by(point => (rank(block_at(point)), point.y, -point.z, -point.x))
   block_at(top else panic("a lump has cells"))
+}
+
+fn is_visible(block: Block) -> Bool {
+  Side.all.any(side => block_rules().look(block, side) is not none)
+}
+
+// Cuts up the next region at every step, and tries the lump that would meet a cell. Where that lump
+// is all in the border, it needs a block that would hide the cell's face.
+fn may_hide_a_face(region: Region, cell: Point, block_at: fn(Point) -> Block) -> Bool {
+  (rules, block) = (block_rules(), block_at(cell))
+  lengths = Side.all.map(side => (depth(region.high, side) - depth(region.low, side)).abs() + 1)
+  for side in Side.all {
+    (beyond, length) = (cell.step(side), lengths[Int(side)])
+    if region.has(beyond) { continue }
+
+    back = Side.all.first_where(other => beyond.step(other) == cell) else panic("a side leads back")
+    next = Region { low: region.low.step(side, length), high: region.high.step(side, length) }
+    for step in 1..=lengths.sum() {
+      lump = lump_around(beyond, next, step)
+      patch = Region { low: lump.low.step(back), high: lump.high.step(back) }.overlap(region)
+      if cells_of(patch).all(point => rules.hides(block_at(point), block, back))
+          and cells_of(lump).any(point => {
+            not region.has(point.step(back)) or rules.hides(block_at(point), block, side)
+          }) {
+        return true
+      }
+    }
+  }
+
+  false
+}
+
+fn lump_around(cell: Point, region: Region, step: Int) -> Region {
+  low = Point(
+    cell.x - (cell.x - region.low.x) % step,
+    cell.y - (cell.y - region.low.y) % step,
+    cell.z - (cell.z - region.low.z) % step,
+  )
+  region.overlap(Region { low, high: Point(low.x + step - 1, low.y + step - 1, low.z + step - 1) })
 }
 
 fn Grid.stretch(self, rectangle: Rectangle<Block>) -> Rectangle<Block> {
@@ -73,14 +130,9 @@ pub fn model_skin(
   region: Region,
   step: Int,
   block_at: fn(Point) -> Block,
+  speck_limit: Int = 0,
 ) -> List<Rectangle<Block>> {
-  Region { low, high } = region
-  grid = Grid {
-    x: pieces(low.x, high.x, step),
-    y: pieces(low.y, high.y, step),
-    z: pieces(low.z, high.z, step),
-  }
-
+  grid = Grid(region, step, speck_limit)
   blocks =
     Map.of(cells_of(grid.lumps().with_border()), place => (place, grid.stand_in(place, block_at)))
   skin = block_rules().skin(grid.lumps(), place => blocks[place])

@@ -1,7 +1,7 @@
 // Coarse skins for a program that stores its own cells.
 
 import random
-import skins { InvalidStep, Point, Rectangle, Region }
+import skins { InvalidSpeckLimit, InvalidStep, Point, Rectangle, Region }
 import ./coarse_model { model_skin, rank }
 import ./model { Block, block_rules, cells_of }
 
@@ -88,4 +88,58 @@ test "a coarse skin is the model's, rectangle for rectangle" (seed: u32) {
   skin = block_rules().coarse_skin(region, cell => blocks[cell], step, rank)
   expect skin == model_skin(region, step, cell => blocks[cell])
   expect skin.map(order_of).is_sorted()
+}
+
+test "a region's lumps are each counted on their own" {
+  stones = [Point(2, 2, 2), Point(6, 6, 6), Point(7, 6, 6)]
+  (rules, region) = (block_rules(), Region.between(Point(1, 1, 1), Point(8, 8, 8)))
+  skin = rules.coarse_skin_without_specks(
+    region,
+    cell => if stones.has(cell) { :stone } else { :air },
+    4,
+    rank,
+    1,
+  )
+  lump = Region.between(Point(5, 5, 5), Point(8, 8, 8))
+  expect skin.size == 6
+  expect skin == rules.skin(region, cell => if lump.has(cell) { :stone } else { :air })
+}
+
+test "a speck limit below 0 is refused, even for an empty region" {
+  (rules, region) = (block_rules(), each(box, nowhere))
+  expect rules.coarse_skin_without_specks(
+    region,
+    one_stone,
+    each(1, 4),
+    rank,
+    -1,
+  ) fails InvalidSpeckLimit { limit: -1 }
+  expect rules.coarse_skin_without_specks(
+    region,
+    one_stone,
+    0,
+    rank,
+    each(-1, 1),
+  ) fails InvalidStep { step: 0 }
+}
+
+test "a coarse skin without specks is the model's too" (seed: u32) {
+  set_time_limit(120s)
+  var rng = random.new(seed)
+  low = Point(rng.between(-9, 9), rng.between(-9, 9), rng.between(-9, 9))
+  region = Region {
+    low,
+    high: Point(low.x + rng.below(9), low.y + rng.below(7), low.z + rng.below(7)),
+  }
+
+  var blocks = any_blocks(region.with_border(), edit rng)
+  thinning = [0.0, 0.3, 0.9][rng.below(3)]
+  for point in cells_of(region.with_border()) {
+    if rng.chance(thinning) { blocks[point] = :air }
+  }
+
+  step = [1, 2, 2, 2, 3, 3, 4, 5, 100][rng.below(9)]
+  limit = [0, 1, 1, 2, 3, 7, 20, Int.max_value()][rng.below(8)]
+  skin = block_rules().coarse_skin_without_specks(region, cell => blocks[cell], step, rank, limit)
+  expect skin == model_skin(region, step, cell => blocks[cell], limit)
 }

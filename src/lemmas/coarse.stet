@@ -3,10 +3,10 @@
 part of coarse
 
 // The cell that beats all the others in a box.
-pub spec fn top_of<Cell: Owned + Copy>(
+pub spec fn top_of<Cell: Owned + Copy, Rank: Plain + Ordered>(
   cells: Volume<Cell>,
   box: Region,
-  rank: fn(Cell) -> Int,
+  rank: fn(Cell) -> Rank,
 ) -> Point {
   opaque
 
@@ -21,11 +21,11 @@ pub spec fn top_of<Cell: Owned + Copy>(
   top_among(points, cells, box, rank)
 }
 
-spec fn top_among<Cell: Owned + Copy>(
+spec fn top_among<Cell: Owned + Copy, Rank: Plain + Ordered>(
   points: [Point],
   cells: Volume<Cell>,
   box: Region,
-  rank: fn(Cell) -> Int,
+  rank: fn(Cell) -> Rank,
 ) -> Point {
   claim cells.region.has(result)
   claim if box.has(box.low) and cells.region.has(box.low) {
@@ -47,14 +47,14 @@ spec fn top_among<Cell: Owned + Copy>(
 
 // Whether a cell beats those that the search of a box comes to before (x, y, z), and would win a
 // tie with the rest.
-spec fn leads<Cell: Owned + Copy>(
+spec fn leads<Cell: Owned + Copy, Rank: Plain + Ordered>(
   top: Point,
   cells: Volume<Cell>,
   box: Region,
   x: Int,
   y: Int,
   z: Int,
-  rank: fn(Cell) -> Int,
+  rank: fn(Cell) -> Rank,
 ) -> Bool {
   box.has(top) and cells.region.has(top) and every other: Point {
     if box.has(other) and cells.region.has(other) and other != top {
@@ -86,11 +86,12 @@ pub proof fn skin_is_coarse<Cell: Owned + Copy + Equal, Look: Owned + Copy + Equ
   cells: Volume<Cell>,
   cuts: Cuts,
   rank: fn(Cell) -> Int,
+  limit: SpeckLimit,
 ) {
   require cuts.has_step(1), cells.region == cuts.region().with_border(), is_skin(skin, rules, cells)
-  claim grid_of(rules, cells, cuts, rank).has_skin(skin)
+  claim grid_of(rules, cells, cuts, rank, limit).has_skin(skin)
 
-  grid = grid_of(rules, cells, cuts, rank)
+  grid = grid_of(rules, cells, cuts, rank, limit)
   step_one_cuts_nothing(cuts)
   prove every place: Point {
     if cuts.lumps().has(place) { grid.fillings.item(place) == cells.item(place) }
@@ -157,15 +158,16 @@ pub proof fn no_looks_need_no_rectangles<Cell: Owned + Copy + Equal, Look: Owned
   cells: Volume<Cell>,
   cuts: Cuts,
   rank: fn(Cell) -> Int,
+  limit: SpeckLimit,
 ) {
   require cells.region == cuts.region().with_border()
   require every cell: Point, side: Side {
     if cuts.region().has(cell) { rules.look(cells.item(cell), side) is none }
   }
 
-  claim grid_of(rules, cells, cuts, rank).has_skin([])
+  claim grid_of(rules, cells, cuts, rank, limit).has_skin([])
 
-  grid = grid_of(rules, cells, cuts, rank)
+  grid = grid_of(rules, cells, cuts, rank, limit)
   prove every place: Point, side: Side { grid.exposed_look(place, side) is none }
   prove every place: Point, side: Side {
     not exposes(lump_rules<Look>(), grid.lumps(), place, side)
