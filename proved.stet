@@ -209,10 +209,10 @@ pub fn coarse_skin(
   // Each exposed face of a lump is covered once, with its look and shading, and nothing else is.
   claim every cell: Point, side: Side {
     if succeeds and grid.has_chunk(id) {
-      grid_in(grid, id, rules, step, rank).is_drawn_right(result, cell, side)
+      grid_in(grid, id, rules, step, rank, 0).is_drawn_right(result, cell, side)
     }
   } by {
-    lump_faces_are_covered(result, grid_in(grid, id, rules, step, rank), cell, side)
+    lump_faces_are_covered(result, grid_in(grid, id, rules, step, rank, 0), cell, side)
   }
 
   grid.coarse_skin(id, tables.rules(), step, rank)
@@ -247,7 +247,7 @@ pub fn coarsening_the_named_is_enough(
   kept = grid.coarse_skin(id, rules, step, rank)
   named = apply(edit grid, change) catch _ { List<ChunkId>() }
   rebuilt = grid.coarse_skin(id, rules, step, rank)
-  proof only_stale_coarse_skins_change(old grid, kept, grid, rebuilt, id, rules, step, rank)
+  proof only_stale_coarse_skins_change(old grid, kept, grid, rebuilt, id, rules, step, rank, 0)
   named.has(id) or kept == rebuilt
 }
 
@@ -277,7 +277,7 @@ pub fn is_covered_coarsely(
   skin = grid.coarse_skin(id, rules, step, rank)
   proof if is_surface {
     surface_is_exposed(grid, rules, rank, step, cell, side)
-    lump_faces_are_covered(skin, grid_in(grid, id, rules, step, rank), cell, side)
+    lump_faces_are_covered(skin, grid_in(grid, id, rules, step, rank, 0), cell, side)
   }
 
   skin.any(rectangle => rectangle.covers(cell, side))

@@ -57,9 +57,9 @@ pub proof fn surface_is_exposed<Cell: Owned + Copy + Equal, Look: Owned + Copy +
   require is_in_solid_lump(cell, world, step, rules), not is_solid(rules, world.cell_at(next))
   require world.chunk_size.chunk_of(next) != id or not is_in_solid_lump(next, world, step, rules)
 
-  claim grid_in(world, id, rules, step, rank).exposes(cell, side)
+  claim grid_in(world, id, rules, step, rank, 0).exposes(cell, side)
 
-  lumps = grid_in(world, id, rules, step, rank)
+  lumps = grid_in(world, id, rules, step, rank, 0)
   cuts = lumps.cuts
   places_are_lumps(world.chunk_size, id, cuts, step)
   steps_lead_to_the_next_place(cuts, cell, side)
@@ -86,7 +86,7 @@ proof fn solid_lump_is_filled_solid<Cell: Owned + Copy + Equal, Look: Owned + Co
   cell: Point,
 ) {
   spec id = world.chunk_size.chunk_of(cell)
-  spec lumps = grid_in(world, id, rules, step, rank)
+  spec lumps = grid_in(world, id, rules, step, rank, 0)
 
   require are_solid_or_empty(world, rules, rank), world.has_chunk(id)
 

@@ -20,6 +20,7 @@ import ./rectangle { Rectangle }
 import ./rules { Rules }
 import ./scan { any_has_look, drawn_part, skin_of }
 import ./space { Point, Region, Side }
+import ./specks { InvalidSpeckLimit, SpeckLimit, check_speck_limit }
 import ./volume {
   Volume, cell_count, exact_count, exact_index, same_cells_are_one_volume, volume_of,
 }
@@ -139,26 +140,59 @@ pub fn World.coarse_skin<Cell: Owned + Copy + Equal, Look: Owned + Copy + Equal>
   rank: fn(Cell) -> Int,
 ) -> List<Rectangle<Look>> fails InvalidStep {
   claim succeeds == (step >= 1)
-  claim if succeeds { is_coarse_skin_of(result, self, id, rules, step, rank) }
+  claim if succeeds { is_coarse_skin_of(result, self, id, rules, step, rank, 0) }
   claim if succeeds and step == 1 { is_skin_of(result, self, id, rules) }
 
-  length = check_step(step)
+  @skin_lumps(id, rules, check_step(step), rank, 0)
+}
+
+// Like `coarse_skin`, but passes over a lump's visible cells if it has no more than `speck_limit`,
+// unless it has no others or that could open a crack. This fails if the limit is below 0 too.
+pub fn World.coarse_skin_without_specks<Cell: Owned + Copy + Equal, Look: Owned + Copy + Equal>(
+  self,
+  id: ChunkId,
+  rules: Rules<Cell, Look>,
+  step: Int,
+  rank: fn(Cell) -> Int,
+  speck_limit: Int,
+) -> List<Rectangle<Look>> fails InvalidStep | InvalidSpeckLimit {
+  claim succeeds == (step >= 1 and speck_limit >= 0)
+  claim if succeeds {
+    is_coarse_skin_of(result, self, id, rules, step, rank, speck_limit)
+  }
+
+  claim if succeeds and step == 1 { is_skin_of(result, self, id, rules) }
+
+  @skin_lumps(id, rules, check_step(step), rank, check_speck_limit(speck_limit))
+}
+
+fn World.skin_lumps<Cell: Owned + Copy + Equal, Look: Owned + Copy + Equal>(
+  self,
+  id: ChunkId,
+  rules: Rules<Cell, Look>,
+  step: Step,
+  rank: fn(Cell) -> Int,
+  limit: SpeckLimit,
+) -> List<Rectangle<Look>> {
+  claim is_coarse_skin_of(result, self, id, rules, step, rank, limit)
+  claim if step == 1 { is_skin_of(result, self, id, rules) }
+
   chunk = @chunks.get(id) else return []
-  cuts = Cuts(chunk.region, length)
-  if length == 1 {
+  cuts = Cuts(chunk.region, step)
+  if step == 1 {
     skin = @skin(id, rules)
-    proof skin_is_coarse(skin, rules, @cells_around(id), cuts, rank, 0)
+    proof skin_is_coarse(skin, rules, @cells_around(id), cuts, rank, limit)
     return skin
   }
 
   if not any_has_look(rules, chunk, chunk.region.low, chunk.region.high) {
-    proof no_looks_need_no_rectangles(rules, @cells_around(id), cuts, rank, 0)
+    proof no_looks_need_no_rectangles(rules, @cells_around(id), cuts, rank, limit)
     return []
   }
 
   cells = @cells_in(chunk.region.with_border())
   proof same_cells_are_one_volume(cells, @cells_around(id))
-  coarse_skin_of(rules, cells, cuts, rank, 0)
+  coarse_skin_of(rules, cells, cuts, rank, limit)
 }
 
 pub spec fn is_coarse_skin_of<Cell: Owned + Copy + Equal, Look: Owned + Copy + Equal>(
@@ -168,9 +202,10 @@ pub spec fn is_coarse_skin_of<Cell: Owned + Copy + Equal, Look: Owned + Copy + E
   rules: Rules<Cell, Look>,
   step: Step,
   rank: fn(Cell) -> Int,
+  limit: SpeckLimit,
 ) -> Bool {
   if world.has_chunk(id) {
-    grid_in(world, id, rules, step, rank).has_skin(rectangles)
+    grid_in(world, id, rules, step, rank, limit).has_skin(rectangles)
   } else {
     rectangles.is_empty()
   }
@@ -183,10 +218,11 @@ pub spec fn grid_in<Cell: Owned + Copy + Equal, Look: Owned + Copy + Equal>(
   rules: Rules<Cell, Look>,
   step: Step,
   rank: fn(Cell) -> Int,
+  limit: SpeckLimit,
 ) -> Grid<Cell, Look> {
   require world.has_chunk(id)
 
-  grid_of(rules, world.cells_around(id), world.cuts_of(id, step), rank, 0)
+  grid_of(rules, world.cells_around(id), world.cuts_of(id, step), rank, limit)
 }
 
 // How a stored chunk is cut, for claims.

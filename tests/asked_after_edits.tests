@@ -43,7 +43,7 @@ fn kinds_in(world: World<Int>, region: Region) -> Set<Int> {
 }
 
 // `step` is for the coarse skins, and is over 1.
-fn expect_no_other_questions(world: World<Int>, id: ChunkId, step: Int) {
+fn expect_no_other_questions(world: World<Int>, id: ChunkId, step: Int, speck_limit: Int) {
   region = world.chunk_size.region_of(id)
   (inside, near) = (kinds_in(world, region), kinds_in(world, region.with_border()))
   expected = plain_skin(world, id, rules_for(inside, near))
@@ -53,6 +53,14 @@ fn expect_no_other_questions(world: World<Int>, id: ChunkId, step: Int) {
   rules = rules_for(inside, near)
   expect world.coarse_skin(id, rules, step, cell => rank(cell, inside))
     == rules.coarse_skin(region, point => world.get(point), step, cell => rank(cell, inside))
+  expect world.coarse_skin_without_specks(id, rules, step, cell => rank(cell, inside), speck_limit)
+    == rules.coarse_skin_without_specks(
+      region,
+      point => world.get(point),
+      step,
+      cell => rank(cell, inside),
+      speck_limit,
+    )
 }
 
 // Most are next to a wall, on one side of it or the other.
@@ -102,7 +110,7 @@ test "a skin only asks about the cells that are now in and around its chunk" (se
     named = any_edit(edit world, point, kinds, edit rng)
     for id in [home, rng.choice(named) else home] {
       if world.has_chunk(id) {
-        expect_no_other_questions(world, id, [2, 3, 8, 100][turn % 4])
+        expect_no_other_questions(world, id, [2, 3, 8, 100][turn % 4], [1, 5, 1000][turn % 3])
       }
     }
   }

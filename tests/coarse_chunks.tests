@@ -1,6 +1,8 @@
 // Worked examples of a chunk's coarse skin.
 
-import skins { ChunkId, ChunkSize, InvalidStep, Point, Rectangle, Region, Rules, Side, World }
+import skins {
+  ChunkId, ChunkSize, InvalidSpeckLimit, InvalidStep, Point, Rectangle, Region, Rules, Side, World,
+}
 
 table Block | rank: Int {
   air       | 0
@@ -159,4 +161,94 @@ test "a step below 1 is refused, whether or not the chunk is stored" {
   id = each(home, east)
   expect skin_at(world, 0, id) fails InvalidStep { step: 0 }
   expect skin_at(world, Int.min_value(), id) fails InvalidStep { .. }
+}
+
+fn without_specks(
+  world: World<Block>,
+  limit: Int,
+  step: Int = 4,
+  id: ChunkId = home,
+) -> List<Rectangle<Block>> {
+  world.coarse_skin_without_specks(id, rules(), step, block => block.rank, limit)
+}
+
+const middle_lump = Region.between(Point(4, 4, 4), Point(7, 7, 7))
+
+test "a lone block is left out at a speck limit of 1" {
+  var world = empty_world()
+  _ = world.set(Point(5, 5, 5), :stone)
+  expect without_specks(world, 0) == around(middle_lump, :stone)
+  expect without_specks(world, 1) == []
+}
+
+test "specks of every kind count toward the limit" {
+  var world = empty_world()
+  _ = world.fill(box(Point(5, 5, 5), Point(6, 5, 5)), :stone)
+  _ = world.set(Point(5, 6, 5), :gold)
+  expect without_specks(world, 2) == around(middle_lump, :gold)
+  expect without_specks(world, 3) == []
+}
+
+test "each lump's specks are counted on their own" {
+  var world = empty_world()
+  _ = world.fill(box(Point(7, 5, 5), Point(9, 5, 5)), :stone)
+  expect without_specks(world, 1) == around(box(Point(8, 4, 4), Point(11, 7, 7)), :stone)
+}
+
+test "a speck that's left out neither hides nor shades the floor" {
+  var world = empty_world()
+  floor = box(origin, Point(15, 3, 15))
+  _ = world.fill(floor, :stone)
+  _ = world.set(Point(5, 4, 5), :gold)
+  expect without_specks(world, 1) == around(floor, :stone)
+}
+
+test "a lump whose cells are all visible stays, whatever the limit" {
+  var world = empty_world()
+  cube = box(Point(4, 4, 4), Point(5, 5, 5))
+  _ = world.fill(cube, :stone)
+  expect without_specks(world, 100, step: 2) == around(cube, :stone)
+
+  _ = world.set(Point(4, 4, 4), :air)
+  expect without_specks(world, 100, step: 2) == []
+  expect without_specks(world, 100, step: 1) == world.skin(home, rules())
+}
+
+test "a lump that's cut short has the same limit as the rest" {
+  var world = empty_world()
+  _ = world.fill(box(Point(15, 6, 6), Point(15, 7, 6)), :stone)
+  expect without_specks(world, 1, step: 5) == around(box(Point(15, 5, 5), Point(15, 9, 9)), :stone)
+  expect without_specks(world, 2, step: 5) == []
+}
+
+test "a speck limit below 0 is refused, whether or not the chunk is stored" {
+  var world = empty_world()
+  _ = world.set(origin, :stone)
+  (step, id) = (each(1, 4), each(home, east))
+  expect without_specks(world, -1, step, id) fails InvalidSpeckLimit { limit: -1 }
+  expect without_specks(world, Int.min_value(), step, id) fails InvalidSpeckLimit { .. }
+  expect without_specks(world, each(-1, 1), 0, id) fails InvalidStep { step: 0 }
+}
+
+test "a speck on a wall stays while it hides a fine neighbor's face" {
+  var world = empty_world()
+  _ = world.fill(box(Point(15, 5, 5), Point(16, 5, 5)), :stone)
+  expect facing(world.skin(home, rules()), :plus_x) == []
+  expect without_specks(world, 1, id: east) == around(box(Point(16, 4, 4), Point(19, 7, 7)), :stone)
+
+  expect world.set(Point(15, 5, 5), :air) == [home, east]
+  expect without_specks(world, 1, id: east) == []
+}
+
+// The block that fills the neighbor's lump is too deep for the specks' chunk to see.
+test "specks on a wall stay while they could hide a coarse neighbor's face" {
+  var world = empty_world()
+  _ = world.set(Point(14, 4, 4), :stone)
+  _ = world.fill(box(Point(16, 4, 4), Point(16, 5, 5)), :stone)
+  expect facing(skin_at(world, 2), :plus_x) == []
+  expect without_specks(world, 4, id: east) == around(box(Point(16, 4, 4), Point(19, 7, 7)), :stone)
+
+  _ = world.set(Point(16, 5, 5), :air)
+  expect facing(skin_at(world, 2), :plus_x).size == 1
+  expect without_specks(world, 4, id: east) == []
 }

@@ -34,3 +34,10 @@ test "a lump is filled with its very top cell, and not with one that's equal to 
   skin = world.coarse_skin(home, rules(), 4, rank)
   expect skin.size == 6 and skin.all(face => face.look.bits() == (-0.0).bits())
 }
+
+test "a NaN speck is left out like any other" {
+  var world = World(ChunkSize(4, 4, 4), -1.0)
+  _ = world.set(Point(0, 1, 1), 0.0 / 0.0)
+  expect world.coarse_skin_without_specks(home, rules(), 2, rank, 0).size == 6
+  expect world.coarse_skin_without_specks(home, rules(), 2, rank, 1).size == 0
+}

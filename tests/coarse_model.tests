@@ -111,6 +111,19 @@ fn lump_around(cell: Point, region: Region, step: Int) -> Region {
   region.overlap(Region { low, high: Point(low.x + step - 1, low.y + step - 1, low.z + step - 1) })
 }
 
+// The cells of the lumps that count as filled with something other than air.
+pub fn filled_cells(
+  region: Region,
+  step: Int,
+  block_at: fn(Point) -> Block,
+  speck_limit: Int,
+) -> List<Point> {
+  grid = Grid(region, step, speck_limit)
+  cells_of(grid.lumps())
+    .filter(place => grid.filling(place, block_at) != :air)
+    .flat_map(place => grid.points(place))
+}
+
 fn Grid.stretch(self, rectangle: Rectangle<Block>) -> Rectangle<Block> {
   side = rectangle.side
   points = cells_of(rectangle.cells).flat_map(place => @points(place))

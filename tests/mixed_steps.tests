@@ -1,8 +1,9 @@
-// Plays a game that edits its world and changes each chunk's step, and looks at what it has drawn.
+// Plays a game that edits its world and changes each chunk's step and speck limit, and looks at
+// what it has drawn.
 
 import random
 import skins { ChunkId, ChunkSize, Point, Rectangle, Region, Side, World }
-import ./coarse_model { model_skin, rank }
+import ./coarse_model { filled_cells, model_skin, rank }
 import ./model { Block, block_rules, cells_of }
 
 // `kinds` are the blocks that it places.
@@ -11,6 +12,7 @@ type Game {
   kinds: List<Block>,
   rng: random.Rng,
   steps: Map<ChunkId, Int> = Map(),
+  limits: Map<ChunkId, Int> = Map(),
   meshes: Map<ChunkId, List<Rectangle<Block>>> = Map(),
 }
 
@@ -23,7 +25,19 @@ fn Game.new(seed: u32, take kinds: List<Block>) -> Game {
 fn Game.step_of(self, id: ChunkId) -> Int { @steps.get(id) else 2 }
 
 fn Game.skin(self, id: ChunkId) -> List<Rectangle<Block>> {
-  @world.coarse_skin(id, block_rules(), @step_of(id), rank)
+  if @limits.get(id) is some(limit) {
+    @world.coarse_skin_without_specks(id, block_rules(), @step_of(id), rank, limit)
+  } else {
+    @world.coarse_skin(id, block_rules(), @step_of(id), rank)
+  }
+}
+
+// Gives one chunk a speck limit, and rebuilds just that.
+fn Game.change_a_limit(edit self) {
+  point = @any_point()
+  id = @world.chunk_size.chunk_of(point)
+  @limits[id] = [0, 1, 2, 4, 7, 1000][@rng.below(6)]
+  @meshes[id] = @skin(id)
 }
 
 // A cell in one of the eight chunks around the origin.
@@ -56,15 +70,18 @@ fn Game.play(edit self) {
 
 test "rebuilding the named chunks is the same as rebuilding all, at any steps" (seed: u32) {
   set_time_limit(120s)
+  has_limits = each(false, true)
   var game = Game(seed, copy Block.all)
   for _ in 0..20 {
     game.play()
+    if has_limits { game.change_a_limit() }
     for id, mesh in game.meshes { expect mesh == game.skin(id) }
   }
 
   for id in game.world.chunk_ids() {
     region = game.world.chunk_size.region_of(id)
-    expect game.meshes[id] == model_skin(region, game.step_of(id), point => game.world.get(point))
+    (step, limit) = (game.step_of(id), game.limits.get(id) else 0)
+    expect game.meshes[id] == model_skin(region, step, point => game.world.get(point), limit)
   }
 }
 
@@ -89,18 +106,37 @@ test "there are no cracks, whatever step each chunk has" (seed: u32) {
   var game = Game(seed, [:air, :air, :stone, :grass])
   for _ in 0..24 { game.play() }
 
+  game.expect_no_cracks(game.swollen_cells())
+}
+
+test "there are no cracks, whatever speck limit each chunk has too" (seed: u32) {
+  set_time_limit(120s)
+  var game = Game(seed, [:air, :air, :stone, :grass])
+  for _ in 0..24 {
+    game.play()
+    game.change_a_limit()
+  }
+
+  game.expect_no_cracks(Set.of(game.world.chunk_ids().flat_map(id => {
+    (region, limit) = (game.world.chunk_size.region_of(id), game.limits.get(id) else 0)
+    filled_cells(region, game.step_of(id), point => game.world.get(point), limit)
+  })))
+}
+
+// `solid` are the cells of the solid lumps.
+fn Game.expect_no_cracks(self, solid: Set<Point>) {
   var covered = Set<(Point, Side)>()
-  for _, mesh in game.meshes {
+  for _, mesh in @meshes {
     for rectangle in mesh {
       for cell in cells_of(rectangle.cells) { covered.add((cell, rectangle.side)) }
     }
   }
 
-  swollen = game.swollen_cells()
-  for cell in swollen {
+  for cell in solid {
     for side in Side.all {
       next = cell.step(side)
-      is_open = not swollen.has(next) and game.world.get(next) == :air
+      is_stored = @world.has_chunk(@world.chunk_size.chunk_of(next))
+      is_open = not solid.has(next) and (is_stored or @world.background == :air)
       if is_open { expect covered.has((cell, side)) }
     }
   }

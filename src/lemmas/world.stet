@@ -56,16 +56,17 @@ pub proof fn only_stale_coarse_skins_change<Cell: Owned + Copy + Equal, Look: Ow
   rules: Rules<Cell, Look>,
   step: Step,
   rank: fn(Cell) -> Int,
+  limit: SpeckLimit,
 ) {
   require after.chunk_size == before.chunk_size
-  require is_coarse_skin_of(kept, before, id, rules, step, rank)
-  require is_coarse_skin_of(rebuilt, after, id, rules, step, rank)
+  require is_coarse_skin_of(kept, before, id, rules, step, rank, limit)
+  require is_coarse_skin_of(rebuilt, after, id, rules, step, rank, limit)
   claim after.is_stale(before, id) or kept == rebuilt
 
   if after.is_stale(before, id) or not after.has_chunk(id) { return }
   same_cells_are_one_volume(before.cells_around(id), after.cells_around(id))
   prove before.cuts_of(id, step) == after.cuts_of(id, step)
-  there_is_one_coarse_skin(kept, rebuilt, grid_in(after, id, rules, step, rank))
+  there_is_one_coarse_skin(kept, rebuilt, grid_in(after, id, rules, step, rank, limit))
 }
 
 spec fn Paint.puts(self, point: Point, cell: Cell) -> Bool {
