@@ -38,15 +38,34 @@ fn Seam.is_ever_closed(self) -> Bool {
     return false
   }
 
-  // Any longer step makes the same cuts as the last of these.
   Region { low, high } = @region
   (along, across) = @side.tangents()
+  var row = Run {}, column = Run {}
+
+  // Any longer step makes the same cuts as the last of these.
   for step in 1..max(high.x - low.x, max(high.y - low.y, high.z - low.z)) + 2 {
-    if @is_between_gaps(along, step / 2) or @is_between_gaps(across, step / 2) { return false }
     if @is_closed(step) { return true }
+
+    // A run that's fallen behind the step has stopped, and no longer patch fits in it.
+    (row, column) = (@grown(row, along), @grown(column, across))
+    if min(row.length(), column.length()) <= step { return false }
   }
 
   false
+}
+
+// A line of cells on the wall that has no gap, by how far it goes each way from the seam's cell. It
+// may go on past the region's far edge, since a patch of any step may be cut short there.
+type Run { ahead: Int = 0, behind: Int = 0 }
+
+fn Run.length(self) -> Int { @behind + 1 + @ahead }
+
+// Adds a cell at each end of a run, if it can.
+fn Seam.grown(self, run: Run, direction: Side) -> Run {
+  (front, back) = (@cell.step(direction, run.ahead + 1), @cell.step(direction, -run.behind - 1))
+  goes_ahead = not @region.has(front) or not @is_gap(front)
+  goes_behind = @region.has(back) and not @is_gap(back)
+  Run { ahead: run.ahead + Int(goes_ahead), behind: run.behind + Int(goes_behind) }
 }
 
 // Whether the cell's patch has no gap at a step, and the lump beyond it could be solid.
@@ -60,13 +79,6 @@ fn Seam.is_closed(self, step: Step) -> Bool {
 
   // A thicker lump has cells that can't be seen from here.
   not cuts.is_thin_at(@side.opposite()) or patch.any(point => @is_backed(point))
-}
-
-// Whether the cell's patch has a gap at every step from twice a distance up. Such a patch reaches
-// that far one way or the other, and only the far wall can cut it short.
-fn Seam.is_between_gaps(self, direction: Side, distance: Int) -> Bool {
-  (ahead, behind) = (@cell.step(direction, distance), @cell.step(direction, -distance))
-  @region.has(ahead) and @is_gap(ahead) and (not @region.has(behind) or @is_gap(behind))
 }
 
 // Whether a cell of the wall would show a face that's turned toward it from outside.
