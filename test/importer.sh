@@ -15,7 +15,7 @@ stet add "$package" blocks/skins > "$folder/report" 2>&1 || { cat "$folder/repor
 if grep 'may not terminate' "$folder/report"; then exit 1; fi
 
 cat > src/main.stet <<'END'
-import blocks/skins { ChunkId, ChunkSize, Point, Region, Rules, Side, World }
+import blocks/skins { ChunkId, ChunkSize, InvalidStep, Point, Region, Rules, Side, World }
 
 fn is_dense(value: F64) -> Bool { value > 0.5 }
 
@@ -47,11 +47,19 @@ fn show<Cell: Owned + Copy + Equal>(rules: Rules<Cell, Cell>, empty: Cell, solid
   coarse = world.coarse_skin(home, rules, 2, cell => Int(cell == solid))
   own_coarse =
     rules.coarse_skin(size.region_of(home), cell => world.get(cell), 3, cell => Int(cell == solid))
-  Console.print("{skin.size} {own.size} {coarse.size} {own_coarse.size}")
+  sparse = world.coarse_skin_without_specks(home, rules, 2, cell => Int(cell == solid), 2)
+  Console.print("{skin.size} {own.size} {coarse.size} {own_coarse.size} {sparse.size}")
+}
+
+// A program that gives no speck limit has just one failure to name.
+fn coarse_count(world: World<F64>, rules: Rules<F64, F64>, step: Int) -> Int fails InvalidStep {
+  world.coarse_skin(ChunkId(0, 0, 0), rules, step, value => Int(is_dense(value))).size
 }
 
 fn main() {
-  show(Rules<F64, F64> { look: gray, hides: density_hides, casts_shade: is_dense }, 0.0, 0.75)
+  densities = Rules<F64, F64> { look: gray, hides: density_hides, casts_shade: is_dense }
+  Console.print("{coarse_count(World(ChunkSize(8, 8, 8), 0.0), densities, 0) catch e { e.step }}")
+  show(densities, 0.0, 0.75)
   show(Rules<Text, Text> { look: paint, hides: name_hides, casts_shade: is_named }, "", "RED")
 }
 END
@@ -59,4 +67,4 @@ END
 stet prove
 stet build -o tmp/app
 found=$(tmp/app | paste -s -d ' ' -)
-[ "$found" = "6 6 6 6 6 6 6 6" ] || { echo "the program printed $found"; exit 1; }
+[ "$found" = "0 6 6 6 6 0 6 6 6 6 0" ] || { echo "the program printed $found"; exit 1; }
