@@ -10,7 +10,7 @@ import ./rules { Rules }
 import ./scan { skin_of }
 import ./shading { Shading }
 import ./space { Point, Region, Side }
-import ./specks { SpeckLimit, has_stray_specks }
+import ./specks { SpeckLimit, are_stray, has_stray_specks, is_visible }
 import ./volume { Volume, exact_count, exact_index, index_of, same_cells_are_one_volume, volume_of }
 
 pub data InvalidStep { step: Int }
@@ -89,6 +89,7 @@ fn fillings_of<Cell: Owned + Copy + Equal, Look: Owned + Copy + Equal>(
   rank: fn(Cell) -> Int,
   limit: SpeckLimit,
 ) -> Volume<Cell> {
+  require cells.region == cuts.region().with_border()
   claim result.region == cuts.lumps()
   claim every place: Point {
     if result.region.has(place) {
@@ -107,19 +108,32 @@ fn fillings_of<Cell: Owned + Copy + Equal, Look: Owned + Copy + Equal>(
           }
         }
 
-        lump = cuts.cells_at(Point(x, y, z))
-        top = if has_stray_specks(rules, cells, cuts.region(), lump, limit) {
-          top_cell(cells, lump, cell => (not rules.has_any_look(cell), rank(cell)))
-        } else {
-          top_cell(cells, lump, rank)
-        }
-
-        fillings.set(Point(x, y, z), top)
+        fillings.set(Point(x, y, z), filling_at(rules, cells, cuts, Point(x, y, z), rank, limit))
       }
     }
   }
 
   fillings
+}
+
+inline fn filling_at<Cell: Owned + Copy + Equal, Look: Owned + Copy + Equal>(
+  rules: Rules<Cell, Look>,
+  cells: Volume<Cell>,
+  cuts: Cuts,
+  place: Point,
+  rank: fn(Cell) -> Int,
+  limit: SpeckLimit,
+) -> Cell {
+  require cells.region == cuts.region().with_border(), cuts.lumps().has(place)
+  claim result == filling(rules, cells, cuts, place, rank, limit)
+
+  lump = cuts.cells_at(place)
+  if not has_stray_specks(rules, cells, cuts.region(), lump, limit) {
+    return top_cell(cells, lump, rank)
+  }
+
+  prove every cell: Cell { rules.has_any_look(cell) == is_visible(rules, cell) }
+  top_cell(cells, lump, cell => (not rules.has_any_look(cell), rank(cell)))
 }
 
 // Returns a box's highest-ranked cell. The loops go in the order that settles a tie.

@@ -3,13 +3,13 @@
 part of coarse
 
 // Whether one cell has a higher rank than another, or wins their tie.
-pub spec fn beats<Rank: Plain + Ordered>(a: Point, a_rank: Rank, b: Point, b_rank: Rank) -> Bool {
+pub spec fn beats<Rank: Exact + Ordered>(a: Point, a_rank: Rank, b: Point, b_rank: Rank) -> Bool {
   if a_rank != b_rank { return a_rank > b_rank }
   if a.y != b.y { a.y > b.y } else if a.z != b.z { a.z < b.z } else { a.x < b.x }
 }
 
 // Whether a cell beats all the others in a box.
-pub spec fn is_top<Cell: Owned + Copy, Rank: Plain + Ordered>(
+pub spec fn is_top<Cell: Owned + Copy, Rank: Exact + Ordered>(
   top: Point,
   cells: Volume<Cell>,
   box: Region,
@@ -33,8 +33,8 @@ pub spec fn filling<Cell: Owned + Copy + Equal, Look: Owned + Copy + Equal>(
   limit: SpeckLimit,
 ) -> Cell {
   lump = cuts.cells_at(place)
-  if has_stray_specks(rules, cells, cuts.region(), lump, limit) {
-    cells.item(top_of(cells, lump, cell => (not rules.has_any_look(cell), rank(cell))))
+  if are_stray(rules, cells, cuts.region(), lump, limit) {
+    cells.item(top_of(cells, lump, cell => (not is_visible(rules, cell), rank(cell))))
   } else {
     cells.item(top_of(cells, lump, rank))
   }

@@ -26,6 +26,18 @@ pub fn Cuts.new(region: Region, step: Step) -> Cuts {
   Cuts { x: Axis(low.x, high.x, step), y: Axis(low.y, high.y, step), z: Axis(low.z, high.z, step) }
 }
 
+// What `Cuts.new` returns, for claims.
+pub spec fn exact_cuts(region: Region, step: Step) -> Cuts {
+  require can_be_cut(region)
+
+  Region { low, high } = region
+  Cuts {
+    x: Axis { low: low.x, high: high.x, last: low.x + (high.x - low.x) / step, step },
+    y: Axis { low: low.y, high: high.y, last: low.y + (high.y - low.y) / step, step },
+    z: Axis { low: low.z, high: high.z, last: low.z + (high.z - low.z) / step, step },
+  }
+}
+
 // Whether a region has cells, and its border and its lengths fit in an Int.
 pub fn can_be_cut(region: Region) -> Bool {
   Region { low, high } = region
@@ -52,6 +64,17 @@ pub spec fn Cuts.place_of(self, cell: Point) -> Point {
 // Whether a cell is in its lump's outermost layer on a side.
 pub spec fn Cuts.is_outermost(self, cell: Point, side: Side) -> Bool {
   @region().has(cell) and @place_of(cell.step(side)) != @place_of(cell)
+}
+
+// Whether a cell is in the outermost layer of another's lump.
+pub spec fn Cuts.is_in_layer(self, cell: Point, other: Point, side: Side) -> Bool {
+  @is_outermost(cell, side) and @place_of(cell) == @place_of(other)
+}
+
+// Whether the cells along a wall are in other lumps than those behind them.
+pub spec fn Cuts.has_a_cut_behind(self, wall: Side) -> Bool {
+  corner = if wall.dx + wall.dy + wall.dz < 0 { @region().low } else { @region().high }
+  @is_outermost(corner, wall.opposite())
 }
 
 // Whether two cells of a world are in the same lump of the same chunk.
@@ -115,6 +138,7 @@ pub fn Cuts.outer_layer(self, places: Region, side: Side) -> Region {
 // The layer on one side of the lump that has a cell. On a wall, that's a patch of the next chunk's.
 pub fn Cuts.layer_around(self, cell: Point, side: Side) -> Region {
   require @region().has(cell)
+  claim every other: Point { result.has(other) == @is_in_layer(other, cell, side) }
 
   place = Point(@x.lump_of(cell.x), @y.lump_of(cell.y), @z.lump_of(cell.z))
   @outer_layer(Region { low: place, high: place }, side)
@@ -122,6 +146,8 @@ pub fn Cuts.layer_around(self, cell: Point, side: Side) -> Region {
 
 // Whether the lumps along one wall are a single cell thick.
 pub fn Cuts.is_thin_at(self, wall: Side) -> Bool {
+  claim result == @has_a_cut_behind(wall)
+
   places = @lumps()
   place = if wall is :minus_x | :minus_y | :minus_z { places.low } else { places.high }
   @cells_at(place).is_one_thick(wall)
@@ -154,6 +180,7 @@ spec fn Axis.place_of(self, cell: Int) -> Int {
 
 fn Axis.lump_of(self, cell: Int) -> Int {
   require @low <= cell <= @high
+  claim result == @place_of(cell)
 
   @low + (cell - @low) / @step
 }

@@ -1,20 +1,55 @@
 // Finds the cells on a chunk's walls that the next chunk may hide its own faces behind. Leaving one
 // of those undrawn could open a crack.
 
-import ./cuts { Cuts, Step }
+part lemmas/seams
+
+import ./cuts { Cuts, Step, can_be_cut, exact_cuts, long_step_cuts_nothing, lumps_are_whole }
 import ./rules { Rules }
 import ./space { Point, Region, Side }
 import ./volume { Volume }
 
 // Whether a region of the same size, beyond one of this one's walls, could have a face hidden by a
-// patch that has this cell. `cells` are those of the region and its border, so that region's step
-// isn't known, and nor are its cells beyond the first layer.
+// patch that has a cell of this box. `cells` are those of the region and its border, so that
+// region's step isn't known, and nor are its cells beyond the first layer.
 pub fn is_relied_on<Cell: Owned + Copy + Equal, Look: Owned + Copy + Equal>(
+  rules: Rules<Cell, Look>,
+  cells: Volume<Cell>,
+  region: Region,
+  box: Region,
+) -> Bool {
+  require can_be_cut(region), cells.region == region.with_border()
+  require region.has(box.low), region.has(box.high)
+  claim result == any cell: Point {
+    box.has(cell) and may_hide_a_face(rules, cells, region, cell)
+  }
+
+  Region { low, high } = box
+  for z in low.z..high.z + 1 {
+    for y in low.y..high.y + 1 {
+      for x in low.x..high.x + 1 {
+        invariant every cell: Point {
+          if box.has(cell) and cell.is_before(x, y, z) {
+            not may_hide_a_face(rules, cells, region, cell)
+          }
+        }
+
+        if has_a_closed_seam(rules, cells, region, Point(x, y, z)) { return true }
+      }
+    }
+  }
+
+  false
+}
+
+fn has_a_closed_seam<Cell: Owned + Copy + Equal, Look: Owned + Copy + Equal>(
   rules: Rules<Cell, Look>,
   cells: Volume<Cell>,
   region: Region,
   cell: Point,
 ) -> Bool {
+  require can_be_cut(region), cells.region == region.with_border(), region.has(cell)
+  claim result == may_hide_a_face(rules, cells, region, cell)
+
   not region.surrounds(cell) and Side.all.any(side => {
     not region.has(cell.step(side)) and Seam { rules, cells, region, cell, side }.is_ever_closed()
   })
@@ -31,8 +66,12 @@ type Seam<Cell: Owned + Copy + Equal, Look: Owned + Copy + Equal> {
   cell: Point,
   side: Side,
 }
+  claim can_be_cut(@region) and @cells.region == @region.with_border()
+  claim @region.has(@cell) and not @region.has(@cell.step(@side))
 
 fn Seam.is_ever_closed(self) -> Bool {
+  claim result == can_close(@rules, @cells, @region, @cell, @side)
+
   block = @cells.at(@cell)
   if not (@rules.has_look(block, @side) and @rules.has_look(block, @side.opposite())) {
     return false
@@ -43,12 +82,36 @@ fn Seam.is_ever_closed(self) -> Bool {
   var row = Run {}, column = Run {}
 
   // Any longer step makes the same cuts as the last of these.
-  for step in 1..max(high.x - low.x, max(high.y - low.y, high.z - low.z)) + 2 {
+  longest = max(high.x - low.x, max(high.y - low.y, high.z - low.z)) + 1
+  for step in 1..longest + 1 {
+    invariant row.length() >= step and column.length() >= step
+    invariant every shorter: Step {
+      if shorter < step { not @closes_at(shorter) }
+    }
+
     if @is_closed(step) { return true }
 
     // A run that's fallen behind the step has stopped, and no longer patch fits in it.
     (row, column) = (@grown(row, along), @grown(column, across))
-    if min(row.length(), column.length()) <= step { return false }
+    if min(row.length(), column.length()) <= step {
+      prove every longer: Step {
+        if longer > step { not @closes_at(longer) }
+      } by {
+        if row.length() <= step {
+          no_longer_patch_fits(self, row, along, longer)
+        } else {
+          no_longer_patch_fits(self, column, across, longer)
+        }
+      }
+
+      return false
+    }
+  }
+
+  prove every longer: Step {
+    if longer > longest { not @closes_at(longer) }
+  } by {
+    long_steps_are_alike(self, longest, longer)
   }
 
   false
@@ -56,12 +119,14 @@ fn Seam.is_ever_closed(self) -> Bool {
 
 // A line of cells on the wall that has no gap, by how far it goes each way from the seam's cell. It
 // may go on past the region's far edge, since a patch of any step may be cut short there.
-type Run { ahead: Int = 0, behind: Int = 0 }
+type Run { ahead: Size = 0, behind: Size = 0 }
 
 fn Run.length(self) -> Int { @behind + 1 + @ahead }
 
 // Adds a cell at each end of a run, if it can.
 fn Seam.grown(self, run: Run, direction: Side) -> Run {
+  claim result.length() > run.length() or (result == run and @stops(run, direction))
+
   (front, back) = (@cell.step(direction, run.ahead + 1), @cell.step(direction, -run.behind - 1))
   goes_ahead = not @region.has(front) or not @is_gap(front)
   goes_behind = @region.has(back) and not @is_gap(back)
@@ -70,15 +135,31 @@ fn Seam.grown(self, run: Run, direction: Side) -> Run {
 
 // Whether the cell's patch has no gap at a step, and the lump beyond it could be solid.
 fn Seam.is_closed(self, step: Step) -> Bool {
+  claim result == @closes_at(step)
+
   cuts = Cuts(@region, step)
+  prove cuts == exact_cuts(@region, step)
   patch = cuts.layer_around(@cell, @side)
 
   // A large patch's gap is usually next to the cell, so that's searched first.
   near = patch.overlap((Region { low: @cell, high: @cell }).with_border())
   if near.any(point => @is_gap(point)) or patch.any(point => @is_gap(point)) { return false }
 
+  prove every point: Point {
+    if patch.has(point) { @cells.region.surrounds(point) }
+  }
+
   // A thicker lump has cells that can't be seen from here.
-  not cuts.is_thin_at(@side.opposite()) or patch.any(point => @is_backed(point))
+  if not cuts.is_thin_at(@side.opposite()) { return true }
+
+  is_backed = patch.any(point => @is_backed(point))
+  prove every point: Point {
+    if patch.has(point) and not is_backed {
+      not @rules.hides(@cells.item(point.step(@side)), @cells.item(@cell), @side)
+    }
+  }
+
+  is_backed
 }
 
 // Whether a cell of the wall would show a face that's turned toward it from outside.

@@ -15,7 +15,9 @@ const chunk = Region.between(Point(0, 0, 0), Point(15, 15, 15))
 fn relied_on(region: Region, solid: [Point]) -> List<Point> {
   around = region.with_border()
   cells = Volume.new(around, around.map(point => solid.has(point)))
-  solid.filter(cell => region.has(cell) and is_relied_on(rules(), cells, region, cell))
+  solid.filter(
+    cell => region.has(cell) and is_relied_on(rules(), cells, region, Region.between(cell, cell))
+  )
 }
 
 test "a lone cell is only relied on if it touches one across the wall" {

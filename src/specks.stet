@@ -1,8 +1,11 @@
 // Decides which lumps have so few visible cells that a coarse skin leaves those out.
 
+part specks_meaning
+
+import ./cuts { can_be_cut }
 import ./rules { Rules }
-import ./seams { is_relied_on }
-import ./space { Point, Region }
+import ./seams { is_relied_on, may_hide_a_face }
+import ./space { Point, Region, Side }
 import ./volume { Volume, index_of }
 
 // The most visible cells that a lump can have and still be left out.
@@ -27,10 +30,14 @@ pub inline fn has_stray_specks<Cell: Owned + Copy + Equal, Look: Owned + Copy + 
   lump: Region,
   limit: SpeckLimit,
 ) -> Bool {
+  require can_be_cut(region), cells.region == region.with_border()
+  require not lump.is_empty(), region.has(lump.low), region.has(lump.high)
+  claim result == are_stray(rules, cells, region, lump, limit)
+
   limit > 0
     and 1 <= count_visible(rules, cells, lump) <= limit
     and lump.any(cell => not rules.has_any_look(cells.at(cell)))
-    and not lump.any(cell => is_relied_on(rules, cells, region, cell))
+    and not is_relied_on(rules, cells, region, lump)
 }
 
 fn count_visible<Cell: Owned + Copy + Equal, Look: Owned + Copy + Equal>(
@@ -38,12 +45,22 @@ fn count_visible<Cell: Owned + Copy + Equal, Look: Owned + Copy + Equal>(
   cells: Volume<Cell>,
   box: Region,
 ) -> Int {
+  require not box.is_empty(), cells.region.surrounds(box.low), cells.region.surrounds(box.high)
+  claim result == visible_in(rules, cells, box)
+
   Region { low, high } = box
   var count = 0
   for z in low.z..high.z + 1 {
+    invariant count == range_list(low.z, z).sum(at => visible_in_layer(rules, cells, box, at))
+
+    spec before = count
     for y in low.y..high.y + 1 {
+      invariant count
+        == before + range_list(low.y, y).sum(at => visible_in_row(rules, cells, box, at, z))
+
       first = index_of(cells.region, Point { ..low, y, z })
       row = cells.items[first..first + (high.x - low.x + 1)]
+      proof row_is_counted(rules, cells, box, y, z, row)
       count += row.count(cell => rules.has_any_look(cell))
     }
   }

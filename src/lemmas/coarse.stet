@@ -3,7 +3,7 @@
 part of coarse
 
 // The cell that beats all the others in a box.
-pub spec fn top_of<Cell: Owned + Copy, Rank: Plain + Ordered>(
+pub spec fn top_of<Cell: Owned + Copy, Rank: Exact + Ordered>(
   cells: Volume<Cell>,
   box: Region,
   rank: fn(Cell) -> Rank,
@@ -21,7 +21,7 @@ pub spec fn top_of<Cell: Owned + Copy, Rank: Plain + Ordered>(
   top_among(points, cells, box, rank)
 }
 
-spec fn top_among<Cell: Owned + Copy, Rank: Plain + Ordered>(
+spec fn top_among<Cell: Owned + Copy, Rank: Exact + Ordered>(
   points: [Point],
   cells: Volume<Cell>,
   box: Region,
@@ -47,7 +47,7 @@ spec fn top_among<Cell: Owned + Copy, Rank: Plain + Ordered>(
 
 // Whether a cell beats those that the search of a box comes to before (x, y, z), and would win a
 // tie with the rest.
-spec fn leads<Cell: Owned + Copy, Rank: Plain + Ordered>(
+spec fn leads<Cell: Owned + Copy, Rank: Exact + Ordered>(
   top: Point,
   cells: Volume<Cell>,
   box: Region,

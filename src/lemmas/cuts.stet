@@ -44,3 +44,23 @@ pub proof fn steps_lead_to_the_next_place(cuts: Cuts, cell: Point, side: Side) {
   require cuts.is_outermost(cell, side)
   claim cuts.place_of(cell.step(side)) == cuts.place_of(cell).step(side) by { cases side }
 }
+
+// Only a far wall cuts a lump short.
+pub proof fn lumps_are_whole(cuts: Cuts, step: Step, cell: Point) {
+  spec lump = cuts.cells_at(cuts.place_of(cell))
+
+  require cuts.has_step(step), cuts.region().has(cell)
+
+  claim lump.high.x == cuts.region().high.x or lump.high.x - lump.low.x + 1 == step
+  claim lump.high.y == cuts.region().high.y or lump.high.y - lump.low.y + 1 == step
+  claim lump.high.z == cuts.region().high.z or lump.high.z - lump.low.z + 1 == step
+}
+
+pub proof fn long_step_cuts_nothing(cuts: Cuts, step: Step) {
+  spec low = cuts.region().low
+  spec high = cuts.region().high
+
+  require cuts.has_step(step), step > max(high.x - low.x, max(high.y - low.y, high.z - low.z))
+
+  claim cuts.lumps() == Region { low, high: low } and cuts.cells_at(low) == cuts.region()
+}
