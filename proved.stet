@@ -7,9 +7,13 @@
 
 import ./skins { ChunkId, ChunkSize, Point, Rectangle, Region, Side, Tables, World }
 import ./src/coarse { lump_faces_are_covered }
-import ./src/cracks { are_solid_or_empty, is_in_solid_lump, is_solid, surface_is_exposed }
+import ./src/cracks {
+  Detail, are_solid_or_empty, drawn_surface_is_exposed, is_drawn_solid, is_in_solid_lump, is_solid,
+  surface_is_exposed,
+}
 import ./src/cuts { Step, share_a_lump }
 import ./src/meaning { could_be_one, is_skin, there_is_one_skin }
+import ./src/specks { SpeckLimit }
 import ./src/volume { Volume, same_cells_are_one_volume }
 import ./src/world {
   grid_in, only_stale_coarse_skins_change, only_stale_skins_change, plain_skin, skin_is_merged,
@@ -283,6 +287,118 @@ pub fn is_covered_coarsely(
   skin.any(rectangle => rectangle.covers(cell, side))
 }
 
+pub fn coarse_skin_without_specks(
+  grid: World<Int>,
+  tables: Tables,
+  rank: fn(Int) -> Int,
+  id: ChunkId,
+  step: Step,
+  limit: SpeckLimit,
+) -> List<Rectangle<Int>> {
+  spec rules = tables.rules()
+
+  claim succeeds and (grid.has_chunk(id) or result.is_empty())
+
+  // Each exposed face of a lump is covered once, with its look and shading, and nothing else is.
+  claim every cell: Point, side: Side {
+    if succeeds and grid.has_chunk(id) {
+      grid_in(grid, id, rules, step, rank, limit).is_drawn_right(result, cell, side)
+    }
+  } by {
+    lump_faces_are_covered(result, grid_in(grid, id, rules, step, rank, limit), cell, side)
+  }
+
+  grid.coarse_skin_without_specks(id, tables.rules(), step, rank, limit)
+}
+
+pub fn limit_zero_is_no_limit(
+  grid: World<Int>,
+  tables: Tables,
+  rank: fn(Int) -> Int,
+  id: ChunkId,
+  step: Step,
+) -> Bool {
+  claim succeeds and result
+
+  rules = tables.rules()
+  limited = grid.coarse_skin_without_specks(id, rules, step, rank, 0)
+  whole = grid.coarse_skin(id, rules, step, rank)
+  proof only_stale_coarse_skins_change(grid, limited, grid, whole, id, rules, step, rank, 0)
+  limited == whole
+}
+
+pub fn step_one_ignores_the_limit(
+  grid: World<Int>,
+  tables: Tables,
+  rank: fn(Int) -> Int,
+  id: ChunkId,
+  limit: SpeckLimit,
+) -> Bool {
+  claim succeeds and result
+
+  rules = tables.rules()
+  (coarse, fine) =
+    (grid.coarse_skin_without_specks(id, rules, 1, rank, limit), grid.skin(id, rules))
+  proof only_stale_skins_change(grid, coarse, grid, fine, id, rules)
+  coarse == fine
+}
+
+// A chunk that an edit doesn't name keeps its coarse skin at any speck limit too.
+pub fn specks_never_go_stale(
+  edit grid: World<Int>,
+  change: Edit<Int>,
+  tables: Tables,
+  rank: fn(Int) -> Int,
+  id: ChunkId,
+  step: Step,
+  limit: SpeckLimit,
+) -> Bool {
+  claim succeeds and result
+
+  rules = tables.rules()
+  kept = grid.coarse_skin_without_specks(id, rules, step, rank, limit)
+  named = apply(edit grid, change) catch _ { List<ChunkId>() }
+  rebuilt = grid.coarse_skin_without_specks(id, rules, step, rank, limit)
+  proof only_stale_coarse_skins_change(old grid, kept, grid, rebuilt, id, rules, step, rank, limit)
+  named.has(id) or kept == rebuilt
+}
+
+// Leaving specks out opens no cracks. Whatever step and limit each chunk has, a rectangle covers
+// each face where a lump that's filled solid meets one that isn't, or meets an empty background.
+pub fn is_covered_without_specks(
+  grid: World<Int>,
+  tables: Tables,
+  rank: fn(Int) -> Int,
+  details: Map<ChunkId, Detail>,
+  cell: Point,
+  side: Side,
+) -> Bool {
+  spec next = cell.step(side)
+  spec own = detail_of(grid.chunk_size.chunk_of(cell), details)
+  spec other = detail_of(grid.chunk_size.chunk_of(next), details)
+  spec is_surface = are_solid_or_empty(grid, tables.rules(), rank)
+    and grid.has_chunk(grid.chunk_size.chunk_of(cell))
+    and is_drawn_solid(cell, grid, tables.rules(), rank, own)
+    and not is_drawn_solid(next, grid, tables.rules(), rank, other)
+
+  claim if is_surface { succeeds and result }
+
+  id = grid.chunk_size.chunk_of(cell)
+  Detail { step, speck_limit } = detail_of(id, details)
+  rules = tables.rules()
+  skin = grid.coarse_skin_without_specks(id, rules, step, rank, speck_limit)
+  proof if is_surface {
+    drawn_surface_is_exposed(grid, rules, rank, own, other, cell, side)
+    lump_faces_are_covered(skin, grid_in(grid, id, rules, step, rank, speck_limit), cell, side)
+  }
+
+  skin.any(rectangle => rectangle.covers(cell, side))
+}
+
+fn detail_of(id: ChunkId, details: Map<ChunkId, Detail>) -> Detail {
+  details.get(id) else Detail { step: 1, speck_limit: 0 }
+}
+
 // Each call comes to an end, whatever the world and the rules.
 pub fn every_call_ends(
   edit grid: World<Int>,
@@ -311,4 +427,20 @@ pub fn every_coarse_skin_ends(
   rules = tables.rules()
   grid.coarse_skin(id, rules, step, rank)
     == rules.coarse_skin(region, point => grid.get(point), step, rank)
+}
+
+pub fn every_skin_without_specks_ends(
+  grid: World<Int>,
+  tables: Tables,
+  rank: fn(Int) -> Int,
+  id: ChunkId,
+  region: Region,
+  step: Int,
+  limit: Int,
+) -> Bool {
+  claim terminates
+
+  rules = tables.rules()
+  grid.coarse_skin_without_specks(id, rules, step, rank, limit)
+    == rules.coarse_skin_without_specks(region, point => grid.get(point), step, rank, limit)
 }

@@ -1,10 +1,17 @@
 // Why coarse skins have no cracks: a lump with a solid block is filled with one, and a patch with
-// an empty block hides nothing. This is only for proofs.
+// an empty block hides nothing. A lump only loses its specks if each patch that they're in has an
+// empty block, or faces an empty lump. This
+// is only for proofs.
 
-import ./coarse { is_top, top_of }
-import ./cuts { Step, places_are_lumps, share_a_lump, steps_lead_to_the_next_place }
+import ./coarse { filling, is_top, top_of }
+import ./cuts {
+  Cuts, Step, exact_cuts, neighbors_line_up, places_are_lumps, share_a_lump,
+  steps_lead_to_the_next_place,
+}
 import ./rules { Rules }
+import ./seams { can_close, closes, may_hide_a_face }
 import ./space { Point, Side }
+import ./specks { SpeckLimit, are_stray }
 import ./world { World, grid_in }
 
 // Where each block is solid or empty, one side tells which.
@@ -112,4 +119,183 @@ proof fn solid_lump_is_filled_solid<Cell: Owned + Copy + Equal, Look: Owned + Co
   prove is_top(top, lumps.cells, box, rank)
     and lumps.fillings.item(lumps.cuts.place_of(cell)) == world.cell_at(top)
   prove is_solid(rules, world.cell_at(top)) == is_in_solid_lump(cell, world, step, rules)
+}
+
+// How coarsely one chunk is drawn.
+pub data Detail { step: Step, speck_limit: SpeckLimit }
+
+// Whether a cell's lump counts as filled with a solid block. Outside the stored chunks, that's
+// whether the background is solid.
+pub spec fn is_drawn_solid<Cell: Owned + Copy + Equal, Look: Owned + Copy + Equal>(
+  cell: Point,
+  world: World<Cell>,
+  rules: Rules<Cell, Look>,
+  rank: fn(Cell) -> Int,
+  detail: Detail,
+) -> Bool {
+  id = world.chunk_size.chunk_of(cell)
+  if not world.has_chunk(id) { return is_solid(rules, world.cell_at(cell)) }
+
+  lumps = grid_in(world, id, rules, detail.step, rank, detail.speck_limit)
+  is_solid(rules, lumps.fillings.item(lumps.cuts.place_of(cell)))
+}
+
+// `own` is for the cell's chunk, and `other` is for that of the next cell.
+pub proof fn drawn_surface_is_exposed<Cell: Owned + Copy + Equal, Look: Owned + Copy + Equal>(
+  world: World<Cell>,
+  rules: Rules<Cell, Look>,
+  rank: fn(Cell) -> Int,
+  own: Detail,
+  other: Detail,
+  cell: Point,
+  side: Side,
+) {
+  spec id = world.chunk_size.chunk_of(cell)
+  spec next = cell.step(side)
+
+  require are_solid_or_empty(world, rules, rank), world.has_chunk(id)
+  require world.chunk_size.chunk_of(next) != id or own == other
+  require is_drawn_solid(cell, world, rules, rank, own)
+  require not is_drawn_solid(next, world, rules, rank, other)
+
+  claim grid_in(world, id, rules, own.step, rank, own.speck_limit).exposes(cell, side)
+
+  lumps = grid_in(world, id, rules, own.step, rank, own.speck_limit)
+  cuts = lumps.cuts
+  steps_lead_to_the_next_place(cuts, cell, side)
+  lump_is_filled_from_inside(world, rules, rank, own, cell)
+  block = lumps.fillings.item(cuts.place_of(cell))
+  if world.chunk_size.chunk_of(next) == id {
+    lump_is_filled_from_inside(world, rules, rank, own, next)
+    prove not rules.hides(lumps.fillings.item(cuts.place_of(next)), block, side)
+  } else {
+    prove not cuts.lumps().has(cuts.place_of(next))
+    patch = cuts.cells_at(cuts.place_of(next))
+    prove patch.has(next)
+    prove every point: Point {
+      if patch.has(point) { lumps.cells.item(point) == world.cell_at(point) }
+    }
+
+    if world.has_chunk(world.chunk_size.chunk_of(next)) and every point: Point {
+      if patch.has(point) { is_solid(rules, world.cell_at(point)) }
+    } {
+      solid_patch_is_relied_on(world, rules, rank, cuts, own.step, other, cell, side)
+      relied_on_block_is_drawn(world, rules, rank, other, next)
+    }
+
+    prove any point: Point {
+      patch.has(point) and not is_solid(rules, world.cell_at(point))
+    }
+  }
+
+  prove not lumps.hides(cuts.place_of(next), block, side)
+}
+
+proof fn lump_is_filled_from_inside<Cell: Owned + Copy + Equal, Look: Owned + Copy + Equal>(
+  world: World<Cell>,
+  rules: Rules<Cell, Look>,
+  rank: fn(Cell) -> Int,
+  detail: Detail,
+  cell: Point,
+) {
+  spec id = world.chunk_size.chunk_of(cell)
+  spec lumps = grid_in(world, id, rules, detail.step, rank, detail.speck_limit)
+
+  require world.has_chunk(id)
+
+  claim lumps.cuts.lumps().has(lumps.cuts.place_of(cell))
+  claim any top: Point {
+    lumps.cuts.place_of(top) == lumps.cuts.place_of(cell)
+      and lumps.fillings.item(lumps.cuts.place_of(cell)) == world.cell_at(top)
+  }
+
+  box = lumps.cuts.cells_at(lumps.cuts.place_of(cell))
+  prove any top: Point {
+    box.has(top) and lumps.fillings.item(lumps.cuts.place_of(cell)) == lumps.cells.item(top)
+  }
+}
+
+// `cuts` are those of the cell's chunk. Its lump has a solid block, and the patch beyond is all
+// solid.
+proof fn solid_patch_is_relied_on<Cell: Owned + Copy + Equal, Look: Owned + Copy + Equal>(
+  world: World<Cell>,
+  rules: Rules<Cell, Look>,
+  rank: fn(Cell) -> Int,
+  cuts: Cuts,
+  step: Step,
+  other: Detail,
+  cell: Point,
+  side: Side,
+) {
+  spec next = cell.step(side)
+  spec id = world.chunk_size.chunk_of(next)
+  spec beyond = grid_in(world, id, rules, other.step, rank, other.speck_limit)
+
+  require are_solid_or_empty(world, rules, rank), world.has_chunk(id)
+  require id != world.chunk_size.chunk_of(cell), cuts.has_step(step)
+  require world.chunk_size.is_region_of(world.chunk_size.chunk_of(cell), cuts.region())
+  require any point: Point {
+    cuts.place_of(point) == cuts.place_of(cell) and is_solid(rules, world.cell_at(point))
+  }
+
+  require every point: Point {
+    if cuts.cells_at(cuts.place_of(next)).has(point) { is_solid(rules, world.cell_at(point)) }
+  }
+
+  claim may_hide_a_face(rules, beyond.cells, beyond.cuts.region(), next)
+
+  (cells, region, back) = (beyond.cells, beyond.cuts.region(), side.opposite())
+  facing = exact_cuts(region, step)
+  neighbors_line_up(world.chunk_size, cuts, facing, step, cell, side)
+  prove back.opposite() == side and next.step(back) == cell by { cases side }
+  prove cells.item(next) == world.cell_at(next) and is_solid(rules, world.cell_at(next))
+  prove every point: Point {
+    if facing.is_in_layer(point, next, back) {
+      cells.item(point) == world.cell_at(point) and is_solid(rules, world.cell_at(point))
+    }
+  }
+
+  prove every point: Point {
+    if facing.has_a_cut_behind(side)
+        and cuts.place_of(point) == cuts.place_of(cell)
+        and is_solid(rules, world.cell_at(point)) {
+      facing.is_in_layer(point.step(side), next, back)
+        and rules.hides(cells.item(point.step(side).step(back)), cells.item(next), back)
+    }
+  } by {
+    prove point.step(side).step(back) == point by { cases side }
+  }
+
+  prove closes(rules, cells, facing, next, back)
+  prove can_close(rules, cells, region, next, back)
+}
+
+proof fn relied_on_block_is_drawn<Cell: Owned + Copy + Equal, Look: Owned + Copy + Equal>(
+  world: World<Cell>,
+  rules: Rules<Cell, Look>,
+  rank: fn(Cell) -> Int,
+  detail: Detail,
+  cell: Point,
+) {
+  spec id = world.chunk_size.chunk_of(cell)
+  spec lumps = grid_in(world, id, rules, detail.step, rank, detail.speck_limit)
+
+  require are_solid_or_empty(world, rules, rank), world.has_chunk(id)
+  require is_solid(rules, world.cell_at(cell))
+  require may_hide_a_face(rules, lumps.cells, lumps.cuts.region(), cell)
+
+  claim is_drawn_solid(cell, world, rules, rank, detail)
+
+  box = lumps.cuts.cells_at(lumps.cuts.place_of(cell))
+  prove box.has(cell) and lumps.cuts.lumps().has(lumps.cuts.place_of(cell))
+  prove not are_stray(rules, lumps.cells, lumps.cuts.region(), box, detail.speck_limit)
+  top = top_of(lumps.cells, box, rank)
+  prove is_top(top, lumps.cells, box, rank)
+  prove lumps.cells.item(top) == world.cell_at(top)
+    and lumps.cells.item(cell) == world.cell_at(cell)
+  place = lumps.cuts.place_of(cell)
+  filled = filling(rules, lumps.cells, lumps.cuts, place, rank, detail.speck_limit)
+  prove lumps.fillings.item(place) == filled
+  prove filled == lumps.cells.item(top)
+  prove rank(world.cell_at(top)) >= rank(world.cell_at(cell))
 }
