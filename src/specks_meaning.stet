@@ -83,6 +83,4 @@ proof fn row_is_counted<Cell: Owned + Copy + Equal, Look: Owned + Copy + Equal>(
   }
 
   claim row.count(cell => rules.has_any_look(cell)) == visible_in_row(rules, cells, box, y, z)
-
-  prove every at in 0..row.size { rules.has_any_look(row[at]) == is_visible(rules, row[at]) }
 }
