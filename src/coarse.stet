@@ -61,7 +61,18 @@ pub fn coarse_skin_of<Cell: Owned + Copy + Equal, Look: Owned + Copy + Equal>(
   require cells.region == cuts.region().with_border()
   claim grid_of(rules, cells, cuts, rank, limit).has_skin(result)
 
-  grid = Grid { rules, cells, cuts, fillings: fillings_of(rules, cells, cuts, rank, limit) }
+  var fillings = fillings_of(cells, cuts, rank)
+  if limit > 0 {
+    pass_over_specks(edit fillings, rules, cells, cuts, rank, limit)
+  }
+
+  prove every place: Point {
+    if cuts.lumps().has(place) {
+      fillings.item(place) == filling(rules, cells, cuts, place, rank, limit)
+    }
+  }
+
+  grid = Grid { rules, cells, cuts, fillings }
   proof same_cells_are_one_volume(grid.fillings, grid_of(rules, cells, cuts, rank, limit).fillings)
 
   around = cuts.lumps().with_border()
@@ -82,18 +93,15 @@ pub fn coarse_skin_of<Cell: Owned + Copy + Equal, Look: Owned + Copy + Equal>(
   skin
 }
 
-fn fillings_of<Cell: Owned + Copy + Equal, Look: Owned + Copy + Equal>(
-  rules: Rules<Cell, Look>,
+fn fillings_of<Cell: Owned + Copy + Equal>(
   cells: Volume<Cell>,
   cuts: Cuts,
   rank: fn(Cell) -> Int,
-  limit: SpeckLimit,
 ) -> Volume<Cell> {
-  require cells.region == cuts.region().with_border()
   claim result.region == cuts.lumps()
   claim every place: Point {
     if result.region.has(place) {
-      result.item(place) == filling(rules, cells, cuts, place, rank, limit)
+      result.item(place) == cells.item(top_of(cells, cuts.cells_at(place), rank))
     }
   }
 
@@ -104,11 +112,11 @@ fn fillings_of<Cell: Owned + Copy + Equal, Look: Owned + Copy + Equal>(
       for x in low.x..high.x + 1 {
         invariant fillings.region == cuts.lumps() and every place: Point {
           if fillings.region.has(place) and place.is_before(x, y, z) {
-            fillings.item(place) == filling(rules, cells, cuts, place, rank, limit)
+            fillings.item(place) == cells.item(top_of(cells, cuts.cells_at(place), rank))
           }
         }
 
-        fillings.set(Point(x, y, z), filling_at(rules, cells, cuts, Point(x, y, z), rank, limit))
+        fillings.set(Point(x, y, z), top_cell(cells, cuts.cells_at(Point(x, y, z)), rank))
       }
     }
   }
@@ -116,24 +124,66 @@ fn fillings_of<Cell: Owned + Copy + Equal, Look: Owned + Copy + Equal>(
   fillings
 }
 
-inline fn filling_at<Cell: Owned + Copy + Equal, Look: Owned + Copy + Equal>(
+// Refills each lump that has stray specks. This is a pass of its own, so that a skin with no limit
+// doesn't pay for it.
+fn pass_over_specks<Cell: Owned + Copy + Equal, Look: Owned + Copy + Equal>(
+  edit fillings: Volume<Cell>,
   rules: Rules<Cell, Look>,
   cells: Volume<Cell>,
   cuts: Cuts,
-  place: Point,
   rank: fn(Cell) -> Int,
   limit: SpeckLimit,
-) -> Cell {
-  require cells.region == cuts.region().with_border(), cuts.lumps().has(place)
-  claim result == filling(rules, cells, cuts, place, rank, limit)
-
-  lump = cuts.cells_at(place)
-  if not has_stray_specks(rules, cells, cuts.region(), lump, limit) {
-    return top_cell(cells, lump, rank)
+) {
+  require cells.region == cuts.region().with_border(), fillings.region == cuts.lumps()
+  claim fillings.region == cuts.lumps()
+  claim every place: Point {
+    if fillings.region.has(place) {
+      fillings.item(place)
+        == if are_stray(rules, cells, cuts.region(), cuts.cells_at(place), limit) {
+          unseen_filling(rules, cells, cuts.cells_at(place), rank)
+        } else {
+          (old fillings).item(place)
+        }
+    }
   }
 
+  Region { low, high } = cuts.lumps()
+  for z in low.z..high.z + 1 {
+    for y in low.y..high.y + 1 {
+      for x in low.x..high.x + 1 {
+        invariant fillings.region == cuts.lumps() and every place: Point {
+          if fillings.region.has(place) {
+            fillings.item(place)
+              == if place.is_before(x, y, z)
+                  and are_stray(rules, cells, cuts.region(), cuts.cells_at(place), limit) {
+                    unseen_filling(rules, cells, cuts.cells_at(place), rank)
+                  } else {
+                    (old fillings).item(place)
+                  }
+          }
+        }
+
+        lump = cuts.cells_at(Point(x, y, z))
+        if has_stray_specks(rules, cells, cuts.region(), lump, limit) {
+          fillings.set(Point(x, y, z), top_unseen_cell(rules, cells, lump, rank))
+        }
+      }
+    }
+  }
+}
+
+// Returns the highest-ranked of a box's cells that aren't visible, if it has any.
+fn top_unseen_cell<Cell: Owned + Copy + Equal, Look: Owned + Copy + Equal>(
+  rules: Rules<Cell, Look>,
+  cells: Volume<Cell>,
+  box: Region,
+  rank: fn(Cell) -> Int,
+) -> Cell {
+  require not box.is_empty(), cells.region.surrounds(box.low), cells.region.surrounds(box.high)
+  claim result == unseen_filling(rules, cells, box, rank)
+
   prove every cell: Cell { rules.has_any_look(cell) == is_visible(rules, cell) }
-  top_cell(cells, lump, cell => (not rules.has_any_look(cell), rank(cell)))
+  top_cell(cells, box, cell => (not rules.has_any_look(cell), rank(cell)))
 }
 
 // Returns a box's highest-ranked cell. The loops go in the order that settles a tie.

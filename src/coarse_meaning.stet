@@ -22,8 +22,7 @@ pub spec fn is_top<Cell: Owned + Copy, Rank: Exact + Ordered>(
   }
 }
 
-// The cell that the lump at a place counts as filled with. Specks that are passed over rank below
-// all of its other cells.
+// The cell that the lump at a place counts as filled with.
 pub spec fn filling<Cell: Owned + Copy + Equal, Look: Owned + Copy + Equal>(
   rules: Rules<Cell, Look>,
   cells: Volume<Cell>,
@@ -34,10 +33,20 @@ pub spec fn filling<Cell: Owned + Copy + Equal, Look: Owned + Copy + Equal>(
 ) -> Cell {
   lump = cuts.cells_at(place)
   if are_stray(rules, cells, cuts.region(), lump, limit) {
-    cells.item(top_of(cells, lump, cell => (not is_visible(rules, cell), rank(cell))))
+    unseen_filling(rules, cells, lump, rank)
   } else {
     cells.item(top_of(cells, lump, rank))
   }
+}
+
+// A box's top cell, when the visible ones rank below all the others.
+spec fn unseen_filling<Cell: Owned + Copy + Equal, Look: Owned + Copy + Equal>(
+  rules: Rules<Cell, Look>,
+  cells: Volume<Cell>,
+  box: Region,
+  rank: fn(Cell) -> Int,
+) -> Cell {
+  cells.item(top_of(cells, box, cell => (not is_visible(rules, cell), rank(cell))))
 }
 
 pub spec fn grid_of<Cell: Owned + Copy + Equal, Look: Owned + Copy + Equal>(

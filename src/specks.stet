@@ -34,8 +34,7 @@ pub inline fn has_stray_specks<Cell: Owned + Copy + Equal, Look: Owned + Copy + 
   require not lump.is_empty(), region.has(lump.low), region.has(lump.high)
   claim result == are_stray(rules, cells, region, lump, limit)
 
-  limit > 0
-    and 1 <= count_visible(rules, cells, lump) <= limit
+  1 <= count_visible(rules, cells, lump) <= limit
     and lump.any(cell => not rules.has_any_look(cells.at(cell)))
     and not is_relied_on(rules, cells, region, lump)
 }
