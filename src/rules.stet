@@ -56,7 +56,10 @@ pub fn Rules.coarse_skin(
   rank: fn(Cell) -> Int,
 ) -> List<Rectangle<Look>> fails InvalidStep {
   claim succeeds == (step >= 1)
-  claim if succeeds { @is_coarse_skin_of(result, region, cell_at, step, rank, 0) }
+  claim if succeeds and region.is_empty() { result.is_empty() }
+  claim if succeeds and not region.is_empty() {
+    @is_coarse_skin_of(result, region, cell_at, step, rank, 0)
+  }
 
   @skin_lumps(region, cell_at, check_step(step), rank, 0)
 }
