@@ -61,6 +61,7 @@ A `World` stores chunks. Everything outside them is its background cell, which i
 | `set(point, cell)`, `fill(region, cell)` | Change cells, and add the chunks that are needed to hold them. |
 | `skin(id, rules)` | Returns a chunk's rectangles. Pass other rules for another pass, such as the water. |
 | `coarse_skin(id, rules, step, rank)` | Returns fewer, larger rectangles for a chunk that's far away. See below. |
+| `coarse_skin_without_specks(id, rules, step, rank, speck_limit)` | Does the same, but leaves out stray cells. |
 | `get`, `cells_of`, `has_chunk`, `chunk_ids` | Read the world. |
 
 An edit fails, and changes nothing, if it's given the wrong number of cells or reaches over 2^46 chunks from the origin. There's no limit on its size, so one that needs too much memory ends the program.
@@ -105,10 +106,33 @@ fn follow(camera: ChunkId, world: World<Block>, edit meshes: Map<ChunkId, Mesh>)
 Step 1 gives the ordinary skin, and a step below 1 fails with `InvalidStep`. `rank` has to treat equal cells alike, and is only asked about cells that are now in the chunk. The rules are asked about the same cells as for any skin. Without a `World`, `rules.coarse_skin(region, point => …, step, rank)` does the same for any box.
 
 It has its limits:
-- Things swell. One block fills its whole lump, so ground rises, and can cover shallow water.
+- Things swell. One block fills its whole lump, so ground rises, and can cover shallow water. A speck limit helps with stray blocks.
 - Small holes close, such as a tunnel that's narrower than a lump.
 - A chunk doesn't know its neighbors' steps. So its walls may have faces that end up buried in the next chunk's lumps, or that show through water.
 - Cracks are only ruled out where each block is solid (it has a look on every side and hides every face) or empty (it has no look and hides nothing), and solid outranks empty.
+
+## Leaving out stray specks
+A little noise can bury a coarse skin, since one cell fills a whole lump. `coarse_skin_without_specks` takes a speck limit with each call, and is otherwise the same as `coarse_skin`. `Rules` has it too, for a region of your own cells.
+
+```stet
+var sky = World(ChunkSize(16, 16, 16), Block.air)
+_ = sky.set(Point(5, 5, 5), :stone)
+
+id = ChunkId(0, 0, 0)
+swollen = sky.coarse_skin(id, rules, 4, rank)
+clear = sky.coarse_skin_without_specks(id, rules, 4, rank, speck_limit: 1)
+Console.print("{swollen.size} and {clear.size} rectangles")  // 6 and 0 rectangles
+```
+
+A cell is visible if it has a look on any side. If a lump has no more visible cells than the limit, they're passed over, and it counts as filled with the highest-ranked of its other cells. A lump whose cells are all visible stays as it is. Each lump is counted on its own, with the same limit even if it's cut short, so a limit also thins the edges of real things.
+
+A limit of 0 gives the same as `coarse_skin`, and step 1 gives the ordinary skin at any limit. A limit below 0 fails with `InvalidSpeckLimit`. Each chunk can have its own limit, and changing one needs no other chunk rebuilt.
+
+**A few specks on a chunk's walls stay, so that there are no cracks.** The next chunk hides its faces behind your cells, and doesn't know what you've left out. So a lump stays as it is if one of its specks could hide such a face, at any step that the next chunk might have. That's so if:
+- it touches a block across the wall, or
+- it's part of a patch with no gap, such as the 2 × 2 cells of one at step 2. Some steps cut a patch short to a single cell, as step 3 does at (15, 15, 15) in the chunk above. A patch doesn't count if the lump beyond it is only one cell thick, and is empty.
+
+Any other speck on a wall is left out. Every wall is taken to have a chunk or a region of the same size beyond it. Your rules aren't asked about that one's faces, so a block is something that would hide the speck's own. As before, cracks are only ruled out between solid and empty blocks: a stone that's left out can show a gap in the water across a wall.
 
 ## Speed
 These are rough times on one core, for the calls into the package. Peak memory is the whole program's, and is mostly its cells and the rectangles that it keeps.
@@ -129,9 +153,11 @@ The game also skins all 2,048 chunks at each of four steps, once they're in. Tha
 
 So a coarse skin is quicker to draw, but slower to build, since it reads every cell where an ordinary one reads a palette. Its time grows only with the chunk's cells, and step 2 is the slowest. A 32 × 32 × 32 chunk of hills takes 260 µs at step 2, and 50 µs at step 8 or 1,000,000.
 
+bench/specks.stet skins a ball in a cube of 128 cells, where one cell in a thousand is noise. At step 4 that takes 11,299 rectangles with no speck limit, 2,329 at a limit of 1 and 2,098 at 2, in about 8 ms each. A small limit usually adds up to half to a coarse skin's time, and dense noise can triple it. The worst case is a wide chunk that's one cell thick, with a limit that lets nearly full lumps go: a disc in 1,024 × 1 × 1,024 cells takes 30 s at step 16 and a limit of 255, and far longer at larger ones.
+
 bench/main.stet skins a 32 × 32 × 32 chunk of hills in about 25 µs, one of air in under 1 µs, and a checkerboard, where nothing is hidden or merged, in 1 ms. A single 256 × 256 × 256 chunk of hills takes 30 ms, and a `set` takes 0.5 µs. bench/unusual.stet has tiny chunks and slow rules.
 
-Faces are found, shaded and merged as bits, 32 to a word, so chunks that are 32 cells along x are the fastest. A chunk that has had at most 32 kinds of cell in and around it keeps a palette, and the rules are then asked about each kind that's still there, and not each cell. A skin looks for those kinds first, which at 32 × 32 × 32 takes up to about 0.5 µs for each that's gone or only in the border. A palette takes up to about six bits a cell at 32 × 32 × 32, and more in narrower chunks, since each row takes a whole word. Other chunks are scanned, with vector instructions if your rules are simple enough. `skin` and `coarse_skin` only read the world, so you can use more cores with `parallel.map(ids, id => world.skin(id, rules))`.
+Faces are found, shaded and merged as bits, 32 to a word, so chunks that are 32 cells along x are the fastest. A chunk that has had at most 32 kinds of cell in and around it keeps a palette, and the rules are then asked about each kind that's still there, and not each cell. A skin looks for those kinds first, which at 32 × 32 × 32 takes up to about 0.5 µs for each that's gone or only in the border. A palette takes up to about six bits a cell at 32 × 32 × 32, and more in narrower chunks, since each row takes a whole word. Other chunks are scanned, with vector instructions if your rules are simple enough. Skins of every kind only read the world, so you can use more cores with `parallel.map(ids, id => world.skin(id, rules))`.
 
 ## What's proved
 These hold of the code that you call, for every world, chunk size and edit, in each call that returns. The proofs are checked for cells and looks that are integers, under rules that are arbitrary tables and any ranking (proved.stet), and those under "For edits" for floats too. They take it that the rules give the same answer each time.
@@ -148,8 +174,13 @@ For `world.coarse_skin` and `rules.coarse_skin`, at any step:
 - Step 1 gives the ordinary skin. A step is refused just if it's below 1.
 - A world has no cracks, whatever step each chunk has. If each block is solid or empty, and solid outranks empty, then a rectangle covers each face where a solid lump meets an empty lump or an empty background.
 
+For `coarse_skin_without_specks`, at any step and limit:
+- The rectangles are those of the lumps and patches in the same way, with specks passed over in just the lumps described above. A call is refused just if its step is below 1 or its limit is below 0.
+- Step 1 gives the ordinary skin, and in a world a limit of 0 gives what `coarse_skin` does.
+- A world of solid and empty blocks has no cracks, whatever step and limit each chunk has. A lump is solid or empty by the cell that it counts as filled with.
+
 So nothing goes stale:
-- A chunk that an edit doesn't name has the same rectangles as before, in the same order, at any step. That rests on a proof that every edit keeps each palette in agreement with the cells.
+- A chunk that an edit doesn't name has the same rectangles as before, in the same order, at any step and speck limit. That rests on a proof that every edit keeps each palette in agreement with the cells.
 - If you store the cells yourself, the same is true of the ordinary skin of a chunk that `chunks_near` leaves out. It lists only those that hold or touch the region.
 
 For edits:
@@ -160,7 +191,7 @@ For edits:
 
 Every edit, skin, coarse skin and `chunks_near` comes to an end, if your rules and ranking do.
 
-src/meaning.stet says what a skin is, src/coarse_meaning.stet what a coarse one is, and src/cracks.stet why it has no cracks. src/scene.stet ties the fast mesher's bits to that, and src/lemmas has the reasons.
+src/meaning.stet says what a skin is, src/coarse_meaning.stet what a coarse one is, src/specks_meaning.stet which specks it leaves out, and src/cracks.stet why it has no cracks. src/scene.stet ties the fast mesher's bits to that, and src/lemmas has the reasons.
 
 ## What's only tested
 Most of these are compared with a model that handles one face at a time (tests/model.tests).
@@ -168,9 +199,10 @@ Most of these are compared with a model that handles one face at a time (tests/m
 - That blending a rectangle's shades gives what its faces would have shown alone.
 - That no chunk is named twice.
 - That stretching keeps a coarse skin's rectangles in the order of their lowest cells. tests/coarse_model.tests has a model of lumps and patches.
+- That a speck only stays on a wall if some neighbor really would hide a face behind it (src/seams.tests).
 - Which cells the rules and the ranking are asked about. A skin is proved to find just the kinds of a palette that are still there. That it asks about no others, with a palette or without, is tested by rules that know only the cells that are there (tests/asked_after_edits.tests).
 - Skins of float cells or looks, including NaN. tests/plain.tests compares them with the plain mesher, and tests/coarse_floats.tests tries coarse ones. So a program's own proofs can't rely on the claims about those skins.
 - That a separate program with float or text cells can add the package, build and prove (test/importer.sh), and that one with float cells can prove claims of its own about a `World` (slow/float_claims.sh, which the gate doesn't run).
 
 ## What's checked at run time
-**That nothing panics isn't proved.** About 260 indexes, sums and preconditions are checked as they run, and there's one call of `panic`, for an exposed face with no look. `stet add` reports them. So a call outside a `World` with coordinates near Int's limits panics, and doesn't wrap. The tests try the longest and the farthest chunks, long runs of edits on full-sized ones (tests/long_runs.tests), and both loads above (test/loads.sh).
+**That nothing panics isn't proved.** About 280 indexes, sums and preconditions are checked as they run, and there's one call of `panic`, for an exposed face with no look. `stet add` reports them. So a call outside a `World` with coordinates near Int's limits panics, and doesn't wrap. The tests try the longest and the farthest chunks, long runs of edits on full-sized ones (tests/long_runs.tests), and the game, the viewer and the noisy ball above (test/loads.sh).
