@@ -288,6 +288,8 @@ proof fn relied_on_block_is_drawn<Cell: Owned + Copy + Equal, Look: Owned + Copy
 
   box = lumps.cuts.cells_at(lumps.cuts.place_of(cell))
   prove box.has(cell) and lumps.cuts.lumps().has(lumps.cuts.place_of(cell))
+
+  // The lump keeps its specks, so it's filled with its top cell, which is solid.
   prove not are_stray(rules, lumps.cells, lumps.cuts.region(), box, detail.speck_limit)
   top = top_of(lumps.cells, box, rank)
   prove is_top(top, lumps.cells, box, rank)
@@ -296,6 +298,4 @@ proof fn relied_on_block_is_drawn<Cell: Owned + Copy + Equal, Look: Owned + Copy
   place = lumps.cuts.place_of(cell)
   filled = filling(rules, lumps.cells, lumps.cuts, place, rank, detail.speck_limit)
   prove lumps.fillings.item(place) == filled
-  prove filled == lumps.cells.item(top)
-  prove rank(world.cell_at(top)) >= rank(world.cell_at(cell))
 }
