@@ -160,7 +160,7 @@ bench/main.stet skins a 32 × 32 × 32 chunk of hills in about 25 µs, one of ai
 Faces are found, shaded and merged as bits, 32 to a word, so chunks that are 32 cells along x are the fastest. A chunk that has had at most 32 kinds of cell in and around it keeps a palette, and the rules are then asked about each kind that's still there, and not each cell. A skin looks for those kinds first, which at 32 × 32 × 32 takes up to about 0.5 µs for each that's gone or only in the border. A palette takes up to about six bits a cell at 32 × 32 × 32, and more in narrower chunks, since each row takes a whole word. Other chunks are scanned, with vector instructions if your rules are simple enough. Skins of every kind only read the world, so you can use more cores with `parallel.map(ids, id => world.skin(id, rules))`.
 
 ## What's proved
-These hold of the code that you call, for every world, chunk size and edit, in each call that returns. The proofs are checked for cells and looks that are integers, under rules that are arbitrary tables and any ranking (proved.stet), and those under "For edits" for floats too. They take it that the rules give the same answer each time.
+These hold of the code that you call, for every world, chunk size and edit, in each call that returns. The proofs are for cells and looks that are integers, with any ranking and any table of rules (proved.stet). Those under "For edits" are for floats too. They all assume that your rules give the same answer each time.
 
 For `world.skin` and `rules.skin`:
 - Each exposed face of the chunk or the region is covered by exactly one rectangle. No other face is covered.
@@ -172,12 +172,18 @@ For `world.skin` and `rules.skin`:
 For `world.coarse_skin` and `rules.coarse_skin`, at any step:
 - The rectangles are the ordinary skin of the lumps and patches described above, each stretched over its lumps' outermost cells. So each exposed face of a lump is covered by exactly one rectangle, which has its look and corner shades, and no other face is covered.
 - Step 1 gives the ordinary skin. A step is refused just if it's below 1.
-- A world has no cracks, whatever step each chunk has. If each block is solid or empty, and solid outranks empty, then a rectangle covers each face where a solid lump meets an empty lump or an empty background.
 
 For `coarse_skin_without_specks`, at any step and limit:
-- The rectangles are those of the lumps and patches in the same way, with specks passed over in just the lumps described above. A call is refused just if its step is below 1 or its limit is below 0.
+- The rectangles are those of the lumps and patches in the same way, once specks are passed over.
+- Away from the walls, just the lumps described above lose their specks.
+- A speck on a wall stays if the next chunk could hide a face behind it. That's only proved where every block is solid or empty. With glass, or blocks that have no look on some side, such a speck can be left out and leave a hole (REVIEWS.md).
 - Step 1 gives the ordinary skin, and in a world a limit of 0 gives what `coarse_skin` does.
-- A world of solid and empty blocks has no cracks, whatever step and limit each chunk has. A lump is solid or empty by the cell that it counts as filled with.
+- A call is refused just if its step is below 1 or its limit is below 0.
+
+So there are no cracks:
+- Whatever step and speck limit each chunk has, a rectangle covers each face where a solid lump meets an empty lump or an empty background. A lump is solid or empty by the cell that it counts as filled with.
+- That's proved for a `World` in which every block is solid or empty, and solid outranks empty. A solid block has a look on every side and hides every face. An empty one has no look and hides nothing, not even another empty one.
+- So the proof doesn't cover regions of your own cells, or a world with any glass or water in it. Nor does it cover this page's example rules, where air hides air. That alone changes no skin, since `hides` isn't asked about a face with no look, but that's only tested.
 
 So nothing goes stale:
 - A chunk that an edit doesn't name has the same rectangles as before, in the same order, at any step and speck limit. That rests on a proof that every edit keeps each palette in agreement with the cells.
@@ -199,7 +205,7 @@ Most of these are compared with a model that handles one face at a time (tests/m
 - That blending a rectangle's shades gives what its faces would have shown alone.
 - That no chunk is named twice.
 - That stretching keeps a coarse skin's rectangles in the order of their lowest cells. tests/coarse_model.tests has a model of lumps and patches.
-- That a speck only stays on a wall if some neighbor really would hide a face behind it (src/seams.tests).
+- That a speck only stays on a wall if some neighbor really would hide a face behind it (src/seams.tests). That's only tested for solid and empty blocks, and other rules can keep more specks (REVIEWS.md).
 - Which cells the rules and the ranking are asked about. A skin is proved to find just the kinds of a palette that are still there. That it asks about no others, with a palette or without, is tested by rules that know only the cells that are there (tests/asked_after_edits.tests).
 - Skins of float cells or looks, including NaN. tests/plain.tests compares them with the plain mesher, and tests/coarse_floats.tests tries coarse ones. So a program's own proofs can't rely on the claims about those skins.
 - That a separate program with float or text cells can add the package, build and prove (test/importer.sh), and that one with float cells can prove claims of its own about a `World` (slow/float_claims.sh, which the gate doesn't run).
