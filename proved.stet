@@ -6,14 +6,14 @@
 // again for its own types, and a float's `==` breaks such proofs.
 
 import ./skins { ChunkId, ChunkSize, Point, Rectangle, Region, Side, Tables, World }
-import ./src/coarse { lump_faces_are_covered }
+import ./src/coarse { filling, lump_faces_are_covered }
 import ./src/cracks {
   Detail, are_solid_or_empty, drawn_surface_is_exposed, is_drawn_solid, is_in_solid_lump, is_solid,
   surface_is_exposed,
 }
-import ./src/cuts { Step, share_a_lump }
+import ./src/cuts { Cuts, Step, share_a_lump }
 import ./src/meaning { could_be_one, is_skin, there_is_one_skin }
-import ./src/specks { SpeckLimit }
+import ./src/specks { SpeckLimit, is_visible }
 import ./src/volume { Volume, same_cells_are_one_volume }
 import ./src/world {
   grid_in, only_stale_coarse_skins_change, only_stale_skins_change, plain_skin, skin_is_merged,
@@ -397,6 +397,30 @@ pub fn is_covered_without_specks(
 
 fn detail_of(id: ChunkId, details: Map<ChunkId, Detail>) -> Detail {
   details.get(id) else Detail { step: 1, speck_limit: 0 }
+}
+
+// Whatever the blocks, a lump keeps its specks if one hides a face of the cell across a wall.
+// `cells` are those of a chunk or a region and of its border, and `cell` is in that border.
+pub proof fn speck_that_hides_a_face_stays(
+  cells: Volume<Int>,
+  cuts: Cuts,
+  tables: Tables,
+  rank: fn(Int) -> Int,
+  limit: SpeckLimit,
+  cell: Point,
+  side: Side,
+) {
+  spec speck = cell.step(side)
+  spec rules = tables.rules()
+
+  require cells.region == cuts.region().with_border()
+  require cells.region.has(cell), not cuts.region().has(cell), cuts.region().has(speck)
+  require is_visible(rules, cells.item(speck))
+  require tables.looks.has((cells.item(cell), side))
+  require tables.hidden.has((cells.item(speck), cells.item(cell), side))
+
+  claim filling(rules, cells, cuts, cuts.place_of(speck), rank, limit)
+    == filling(rules, cells, cuts, cuts.place_of(speck), rank, 0)
 }
 
 // Each call comes to an end, whatever the world and the rules.
