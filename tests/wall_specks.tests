@@ -10,20 +10,20 @@ table Block | rank: Int {
 }
 
 // What the rules do with the undersides of blocks.
-type Undersides = drawn | lookless
+type Undersides = drawn | lookless | hidden
 
 fn look(block: Block, side: Side, undersides: Undersides) -> Block? {
   if block == :air or (undersides == :lookless and side == :minus_y) { none } else { block }
 }
 
-fn hides(neighbor: Block, block: Block, _side: Side) -> Bool {
-  neighbor == :stone or neighbor == block
+fn hides(neighbor: Block, block: Block, side: Side, undersides: Undersides) -> Bool {
+  neighbor == :stone or neighbor == block or (undersides == :hidden and side == :minus_y)
 }
 
 fn casts_shade(block: Block) -> Bool { block == :stone }
 
 fn rules(undersides: Undersides = :drawn) -> Rules<Block, Block> {
-  Rules { look: look(_, _, undersides), hides, casts_shade }
+  Rules { look: look(_, _, undersides), hides: hides(_, _, _, undersides), casts_shade }
 }
 
 const size = ChunkSize(16, 16, 16)
@@ -89,4 +89,23 @@ test "a stone stays while it hides one side of a glass block" {
   _ = world.set(Point(15, 5, 5), :glass)
   _ = world.set(Point(16, 5, 5), :stone)
   expect is_around(skin_of(world, east, 4, 1), box(Point(16, 4, 4), Point(19, 7, 7)))
+}
+
+fn lone_stone_stays(cell: Point, undersides: Undersides) -> Bool {
+  var world = World(size, Block.air)
+  _ = world.set(cell, :stone)
+  not skin_of(world, home, 4, 1, undersides).is_empty()
+}
+
+test "a lone stone on the floor or the ceiling is left out, even if every underside is hidden" {
+  expect not lone_stone_stays(Point(5, each(0, 15), 5), :hidden)
+}
+
+test "a lone stone only stays in a corner of its chunk" {
+  set_time_limit(120s)
+  undersides = each(Undersides.all)
+  for cell in cells_of(size.region_of(home)) {
+    is_corner = [cell.x, cell.y, cell.z].all(at => at is 0 | 15)
+    expect is_corner or not lone_stone_stays(cell, undersides)
+  }
 }
