@@ -423,6 +423,34 @@ pub proof fn speck_that_hides_a_face_stays(
     == filling(rules, cells, cuts, cuts.place_of(speck), rank, 0)
 }
 
+// Whatever the rules, a speck that's alone in its lump and has nothing visible next to it is left
+// out, unless it's in a corner.
+pub proof fn lone_speck_goes(
+  cells: Volume<Int>,
+  cuts: Cuts,
+  tables: Tables,
+  rank: fn(Int) -> Int,
+  step: Step,
+  limit: SpeckLimit,
+  speck: Point,
+) {
+  spec rules = tables.rules()
+  spec low = cuts.region().low
+  spec high = cuts.region().high
+
+  require cells.region == cuts.region().with_border(), cuts.region().has(speck)
+  require cuts.has_step(step), step > 1, limit > 0
+  require low.x < speck.x < high.x or low.y < speck.y < high.y or low.z < speck.z < high.z
+  require every side: Side { not is_visible(rules, cells.item(speck.step(side))) }
+  require every other: Point {
+    if cuts.cells_at(cuts.place_of(speck)).has(other) {
+      is_visible(rules, cells.item(other)) == (other == speck)
+    }
+  }
+
+  claim not is_visible(rules, filling(rules, cells, cuts, cuts.place_of(speck), rank, limit))
+}
+
 // Each call comes to an end, whatever the world and the rules.
 pub fn every_call_ends(
   edit grid: World<Int>,
