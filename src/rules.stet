@@ -14,7 +14,8 @@ import ./volume { Volume }
 // next to the chunk or the region that's being skinned.
 pub data Rules<Cell: Owned + Copy + Equal, Look: Owned + Copy + Equal> {
   // How one side of a cell looks, or none if there's nothing to draw, as for air. Two faces look
-  // alike if their looks are equal. It's only asked about a cell that's inside.
+  // alike if their looks are equal. It's only asked about a cell that's inside, except that a skin
+  // with a speck limit above 0 may ask about the border too.
   look: fn(cell: Cell, side: Side) -> Look?,
 
   // Whether a cell's face on a side is hidden by the neighbor on that side. It's only asked about a

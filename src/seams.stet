@@ -6,6 +6,7 @@ part lemmas/seams
 import ./cuts { Cuts, Step, can_be_cut, exact_cuts, long_step_cuts_nothing, lumps_are_whole }
 import ./rules { Rules }
 import ./space { Point, Region, Side }
+import ./specks { is_visible }
 import ./volume { Volume }
 
 // Whether a region of the same size, beyond one of this one's walls, could have a face hidden by a
@@ -56,9 +57,6 @@ fn has_a_closed_seam<Cell: Owned + Copy + Equal, Look: Owned + Copy + Equal>(
 }
 
 // A cell on a region's wall, and the side that the wall faces.
-//
-// The rules can't be asked about the faces of cells in the border. So they're asked about this
-// cell's, which gives the same answers where each block is solid or empty.
 type Seam<Cell: Owned + Copy + Equal, Look: Owned + Copy + Equal> {
   rules: read Rules<Cell, Look>,
   cells: read Volume<Cell>,
@@ -72,10 +70,7 @@ type Seam<Cell: Owned + Copy + Equal, Look: Owned + Copy + Equal> {
 fn Seam.is_ever_closed(self) -> Bool {
   claim result == can_close(@rules, @cells, @region, @cell, @side)
 
-  block = @cells.at(@cell)
-  if not (@rules.has_look(block, @side) and @rules.has_look(block, @side.opposite())) {
-    return false
-  }
+  if @is_gap(@cell) { return false }
 
   Region { low, high } = @region
   (along, across) = @side.tangents()
@@ -154,20 +149,13 @@ fn Seam.is_closed(self, step: Step) -> Bool {
 
   is_backed = patch.any(point => @is_backed(point))
   prove every point: Point {
-    if patch.has(point) and not is_backed {
-      not @rules.hides(@cells.item(point.step(@side)), @cells.item(@cell), @side)
-    }
+    if patch.has(point) and not is_backed { not is_visible(@rules, @cells.item(point.step(@side))) }
   }
 
   is_backed
 }
 
-// Whether a cell of the wall would show a face that's turned toward it from outside.
-fn Seam.is_gap(self, point: Point) -> Bool {
-  not @rules.hides(@cells.at(point), @cells.at(@cell), @side.opposite())
-}
+fn Seam.is_gap(self, point: Point) -> Bool { not @rules.has_any_look(@cells.at(point)) }
 
-// Whether a cell of the wall has a solid one just outside it.
-fn Seam.is_backed(self, point: Point) -> Bool {
-  @rules.hides(@cells.at(point.step(@side)), @cells.at(@cell), @side)
-}
+// Whether a cell of the wall has a visible one just outside it.
+fn Seam.is_backed(self, point: Point) -> Bool { @rules.has_any_look(@cells.at(point.step(@side))) }

@@ -8,8 +8,8 @@ import ./model { cells_of }
 // Some kinds have no look, and some have one on just one side.
 fn has_look(cell: Int, side: Side) -> Bool { cell % 4 > 1 or (cell % 4 == 1 and side == :plus_y) }
 
-fn look(cell: Int, side: Side, inside: Set<Int>) -> Int? {
-  if not inside.has(cell) { panic("look was asked about a cell that isn't inside") }
+fn look(cell: Int, side: Side, known: Set<Int>) -> Int? {
+  if not known.has(cell) { panic("look was asked about a cell that it needn't know") }
   if has_look(cell, side) { cell % 3 } else { none }
 }
 
@@ -53,14 +53,19 @@ fn expect_no_other_questions(world: World<Int>, id: ChunkId, step: Int, speck_li
   rules = rules_for(inside, near)
   expect world.coarse_skin(id, rules, step, cell => rank(cell, inside))
     == rules.coarse_skin(region, point => world.get(point), step, cell => rank(cell, inside))
-  expect world.coarse_skin_without_specks(id, rules, step, cell => rank(cell, inside), speck_limit)
-    == rules.coarse_skin_without_specks(
-      region,
-      point => world.get(point),
-      step,
-      cell => rank(cell, inside),
-      speck_limit,
-    )
+
+  // Only a limit above 0 lets a skin ask for the looks of the border.
+  for (limit, known) in [(0, inside), (speck_limit, near)] {
+    limited = Rules { ..rules, look: look(_, _, known) }
+    expect world.coarse_skin_without_specks(id, limited, step, cell => rank(cell, inside), limit)
+      == limited.coarse_skin_without_specks(
+        region,
+        point => world.get(point),
+        step,
+        cell => rank(cell, inside),
+        limit,
+      )
+  }
 }
 
 // Most are next to a wall, on one side of it or the other.

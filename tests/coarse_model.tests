@@ -77,9 +77,8 @@ fn is_visible(block: Block) -> Bool {
 }
 
 // Cuts up the next region at every step, and tries the lump that would meet a cell. Where that lump
-// is all in the border, it needs a block that would hide the cell's face.
+// is all in the border, it needs a visible block.
 fn may_hide_a_face(region: Region, cell: Point, block_at: fn(Point) -> Block) -> Bool {
-  (rules, block) = (block_rules(), block_at(cell))
   lengths = Side.all.map(side => (depth(region.high, side) - depth(region.low, side)).abs() + 1)
   for side in Side.all {
     (beyond, length) = (cell.step(side), lengths[Int(side)])
@@ -90,10 +89,9 @@ fn may_hide_a_face(region: Region, cell: Point, block_at: fn(Point) -> Block) ->
     for step in 1..=lengths.sum() {
       lump = lump_around(beyond, next, step)
       patch = Region { low: lump.low.step(back), high: lump.high.step(back) }.overlap(region)
-      if cells_of(patch).all(point => rules.hides(block_at(point), block, back))
-          and cells_of(lump).any(point => {
-            not region.has(point.step(back)) or rules.hides(block_at(point), block, side)
-          }) {
+      if cells_of(patch).all(point => is_visible(block_at(point))) and cells_of(lump).any(point => {
+        not region.has(point.step(back)) or is_visible(block_at(point))
+      }) {
         return true
       }
     }

@@ -91,6 +91,27 @@ test "a stone stays while it hides one side of a glass block" {
   expect is_around(skin_of(world, east, 4, 1), box(Point(16, 4, 4), Point(19, 7, 7)))
 }
 
+test "specks with no undersides stay while they could hide a lump of ground that they can't see" {
+  var world = World(size, Block.air)
+  specks = box(Point(4, 16, 4), Point(5, 16, 5))
+  _ = world.set(Point(4, 14, 4), :stone)
+  _ = world.fill(specks, :stone)
+  expect top_faces(skin_of(world, home, 2, 0, :lookless)) == 0
+  expect is_around(
+    skin_of(world, above, 2, 4, :lookless),
+    box(specks.low, Point(5, 17, 5)),
+    :lookless,
+  )
+}
+
+test "a solid background keeps a speck that touches it, even one that doesn't hide it" {
+  var world = World(size, Block.stone)
+  _ = world.fill(size.region_of(home), :air)
+  _ = world.set(Point(0, 5, 5), each(Block.stone, :glass))
+  skin = skin_of(world, home, 4, 1)
+  expect skin.size > 0 and skin == skin_of(world, home, 4, 0)
+}
+
 fn lone_stone_stays(cell: Point, undersides: Undersides) -> Bool {
   var world = World(size, Block.air)
   _ = world.set(cell, :stone)

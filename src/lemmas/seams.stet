@@ -30,8 +30,7 @@ pub spec fn can_close<Cell: Owned + Copy + Equal, Look: Owned + Copy + Equal>(
 
   require can_be_cut(region), cells.region == region.with_border(), region.has(cell)
 
-  rules.look(cells.item(cell), side) is not none
-    and rules.look(cells.item(cell), side.opposite()) is not none
+  is_visible(rules, cells.item(cell))
     and any step: Step { closes(rules, cells, exact_cuts(region, step), cell, side) }
 }
 
@@ -47,14 +46,11 @@ pub spec fn closes<Cell: Owned + Copy + Equal, Look: Owned + Copy + Equal>(
 
   require cells.region == cuts.region().with_border(), cuts.region().has(cell)
 
-  block = cells.item(cell)
   (every point: Point {
-    if cuts.is_in_layer(point, cell, side) {
-      rules.hides(cells.item(point), block, side.opposite())
-    }
+    if cuts.is_in_layer(point, cell, side) { is_visible(rules, cells.item(point)) }
   })
     and (not cuts.has_a_cut_behind(side.opposite()) or any point: Point {
-      cuts.is_in_layer(point, cell, side) and rules.hides(cells.item(point.step(side)), block, side)
+      cuts.is_in_layer(point, cell, side) and is_visible(rules, cells.item(point.step(side)))
     })
 }
 
@@ -66,9 +62,8 @@ spec fn Seam.closes_at(self, step: Step) -> Bool {
 spec fn Seam.stops(self, run: Run, direction: Side) -> Bool {
   (front, back) = (@cell.step(direction, run.ahead + 1), @cell.step(direction, -run.behind - 1))
   @region.has(front)
-    and not @rules.hides(@cells.item(front), @cells.item(@cell), @side.opposite())
-    and not (@region.has(back)
-      and @rules.hides(@cells.item(back), @cells.item(@cell), @side.opposite()))
+    and not is_visible(@rules, @cells.item(front))
+    and not (@region.has(back) and is_visible(@rules, @cells.item(back)))
 }
 
 proof fn no_longer_patch_fits<Cell: Owned + Copy + Equal, Look: Owned + Copy + Equal>(
