@@ -130,3 +130,24 @@ test "a lone stone only stays in a corner of its chunk" {
     expect is_corner or not lone_stone_stays(cell, undersides)
   }
 }
+
+test "specks stay in a region that's thinner than the one that hides a face behind them" {
+  stones = [box(Point(14, 4, 4), Point(14, 5, 5)), box(Point(16, 4, 4), Point(16, 5, 5))]
+  blocks = Set.of(stones.flat_map(cells_of))
+  thick = rules().coarse_skin(
+    size.region_of(home),
+    cell => if blocks.has(cell) { :stone } else { :air },
+    2,
+    block => block.rank,
+  )
+  expect thick.size == 5 and thick.all(rectangle => rectangle.side != :plus_x)
+
+  thin = rules().coarse_skin_without_specks(
+    box(Point(16, 0, 0), Point(16, 15, 15)),
+    cell => if blocks.has(cell) { :stone } else { :air },
+    4,
+    block => block.rank,
+    4,
+  )
+  expect is_around(thin, box(Point(16, 4, 4), Point(16, 7, 7)))
+}
