@@ -8,10 +8,10 @@
 import ./skins { ChunkId, ChunkSize, Point, Rectangle, Region, Side, Tables, World }
 import ./src/coarse { filling, lump_faces_are_covered }
 import ./src/cracks {
-  Detail, are_solid_or_empty, drawn_surface_is_exposed, is_drawn_solid, is_in_solid_lump, is_solid,
-  surface_is_exposed,
+  Detail, are_solid_or_empty, drawn_surface_is_exposed, has_only_solid_or_empty, is_drawn_solid,
+  is_filled_solid, is_in_solid_lump, is_solid, surface_is_exposed,
 }
-import ./src/cuts { Cuts, Step, share_a_lump }
+import ./src/cuts { Cuts, Step, can_be_cut, share_a_lump }
 import ./src/meaning { could_be_one, is_skin, there_is_one_skin }
 import ./src/specks { SpeckLimit, is_visible }
 import ./src/volume { Volume, same_cells_are_one_volume }
@@ -397,6 +397,42 @@ pub fn is_covered_without_specks(
 
 fn detail_of(id: ChunkId, details: Map<ChunkId, Detail>) -> Detail {
   details.get(id) else Detail { step: 1, speck_limit: 0 }
+}
+
+// Nor is there a crack between two regions of a program's own cells that share a whole wall,
+// however thick each is. `near` has the cells in and around `region`, and `far` those of `beyond`.
+pub fn is_covered_between_regions(
+  own: OwnCells,
+  tables: Tables,
+  rank: fn(Int) -> Int,
+  region: Region,
+  near: Volume<Int>,
+  detail: Detail,
+  beyond: Region,
+  far: Volume<Int>,
+  other: Detail,
+  cell: Point,
+  side: Side,
+) -> Bool {
+  spec next = cell.step(side)
+  spec is_surface = can_be_cut(region)
+    and can_be_cut(beyond)
+    and region.shares_a_wall(beyond, side)
+    and region.has(cell)
+    and beyond.has(next)
+    and own.are_in(near, region)
+    and own.are_in(far, beyond)
+    and has_only_solid_or_empty(near, tables.rules(), rank)
+    and has_only_solid_or_empty(far, tables.rules(), rank)
+    and is_filled_solid(cell, region, near, tables.rules(), rank, detail)
+    and not is_filled_solid(next, beyond, far, tables.rules(), rank, other)
+
+  claim if is_surface { succeeds and result }
+
+  Detail { step, speck_limit } = detail
+  rules = tables.rules()
+  skin = rules.coarse_skin_without_specks(region, point => own.get(point), step, rank, speck_limit)
+  skin.any(rectangle => rectangle.covers(cell, side))
 }
 
 // Whatever the blocks, a lump keeps its specks if one hides a face of the cell across a wall.

@@ -5,13 +5,14 @@
 
 import ./coarse { filling, is_top, top_of }
 import ./cuts {
-  Cuts, Step, exact_cuts, neighbors_line_up, places_are_lumps, share_a_lump,
+  Cuts, Step, can_be_cut, exact_cuts, neighbors_line_up, places_are_lumps, share_a_lump,
   steps_lead_to_the_next_place,
 }
 import ./rules { Rules }
 import ./seams { can_close, closes, may_hide_a_face }
-import ./space { Point, Side }
+import ./space { Point, Region, Side }
 import ./specks { SpeckLimit, are_stray }
+import ./volume { Volume }
 import ./world { World, grid_in }
 
 // Where each block is solid or empty, one side tells which.
@@ -121,8 +122,39 @@ proof fn solid_lump_is_filled_solid<Cell: Owned + Copy + Equal, Look: Owned + Co
   prove is_solid(rules, world.cell_at(top)) == is_in_solid_lump(cell, world, step, rules)
 }
 
-// How coarsely one chunk is drawn.
+// The same as `are_solid_or_empty`, for the cells of a region and its border.
+pub spec fn has_only_solid_or_empty<Cell: Owned + Copy + Equal, Look: Owned + Copy + Equal>(
+  cells: Volume<Cell>,
+  rules: Rules<Cell, Look>,
+  rank: fn(Cell) -> Int,
+) -> Bool {
+  every a: Point, b: Point, side: Side {
+    if cells.region.has(a) and cells.region.has(b) {
+      (block, other) = (cells.item(a), cells.item(b))
+      (rules.look(block, side) is not none) == is_solid(rules, block)
+        and rules.hides(block, other, side) == is_solid(rules, block)
+        and (is_solid(rules, other) or not is_solid(rules, block) or rank(block) > rank(other))
+    }
+  }
+}
+
+// How coarsely one chunk or region is drawn.
 pub data Detail { step: Step, speck_limit: SpeckLimit }
+
+// Whether a cell of a region is in a lump that counts as filled with a solid block.
+pub spec fn is_filled_solid<Cell: Owned + Copy + Equal, Look: Owned + Copy + Equal>(
+  cell: Point,
+  region: Region,
+  cells: Volume<Cell>,
+  rules: Rules<Cell, Look>,
+  rank: fn(Cell) -> Int,
+  detail: Detail,
+) -> Bool {
+  require can_be_cut(region)
+
+  cuts = exact_cuts(region, detail.step)
+  is_solid(rules, filling(rules, cells, cuts, cuts.place_of(cell), rank, detail.speck_limit))
+}
 
 // Whether a cell's lump counts as filled with a solid block. Outside the stored chunks, that's
 // whether the background is solid.

@@ -100,6 +100,20 @@ pub spec fn Region.touches(self, cell: Point) -> Bool {
     and @low.z - 1 <= cell.z <= @high.z + 1
 }
 
+// Whether another region starts just beyond one side of this one, and has all of that wall and no
+// more. Each can be of any thickness.
+pub spec fn Region.shares_a_wall(self, other: Region, side: Side) -> Bool {
+  Region { low, high } = other
+  lines_up(@low.x, @high.x, low.x, high.x, side.dx)
+    and lines_up(@low.y, @high.y, low.y, high.y, side.dy)
+    and lines_up(@low.z, @high.z, low.z, high.z, side.dz)
+}
+
+spec fn lines_up(low: Int, high: Int, other_low: Int, other_high: Int, direction: Int) -> Bool {
+  if direction == 0 { return other_low == low and other_high == high }
+  if direction > 0 { other_low == high + 1 } else { other_high == low - 1 }
+}
+
 // The cells that are in both regions.
 pub fn Region.overlap(self, other: Region) -> Region {
   claim every cell: Point { result.has(cell) == (@has(cell) and other.has(cell)) }
