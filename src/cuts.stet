@@ -144,15 +144,6 @@ pub fn Cuts.layer_around(self, cell: Point, side: Side) -> Region {
   @outer_layer(Region { low: place, high: place }, side)
 }
 
-// Whether the lumps along one wall are a single cell thick.
-pub fn Cuts.is_thin_at(self, wall: Side) -> Bool {
-  claim result == @has_a_cut_behind(wall)
-
-  places = @lumps()
-  place = if wall is :minus_x | :minus_y | :minus_z { places.low } else { places.high }
-  @cells_at(place).is_one_thick(wall)
-}
-
 fn Cuts.cells_in(self, places: Region) -> Region {
   Region { low, high } = places
   Region {

@@ -9,7 +9,7 @@ import ./space { Point, Region, Side }
 import ./specks { is_visible }
 import ./volume { Volume }
 
-// Whether a region of the same size, beyond one of this one's walls, could have a face hidden by a
+// Whether a region of any thickness, beyond one of this one's walls, could have a face hidden by a
 // patch that has a cell of this box. `cells` are those of the region and its border, so that
 // region's step isn't known, and nor are its cells beyond the first layer.
 pub fn is_relied_on<Cell: Owned + Copy + Equal, Look: Owned + Copy + Equal>(
@@ -140,22 +140,8 @@ fn Seam.is_closed(self, step: Step) -> Bool {
   near = patch.overlap((Region { low: @cell, high: @cell }).with_border())
   if near.any(point => @is_gap(point)) or patch.any(point => @is_gap(point)) { return false }
 
-  prove every point: Point {
-    if patch.has(point) { @cells.region.surrounds(point) }
-  }
-
-  // A thicker lump has cells that can't be seen from here.
-  if not cuts.is_thin_at(@side.opposite()) { return true }
-
-  is_backed = patch.any(point => @is_backed(point))
-  prove every point: Point {
-    if patch.has(point) and not is_backed { not is_visible(@rules, @cells.item(point.step(@side))) }
-  }
-
-  is_backed
+  // At a longer step, the lump may have cells that can't be seen from here.
+  step > 1 or @rules.has_any_look(@cells.at(@cell.step(@side)))
 }
 
 fn Seam.is_gap(self, point: Point) -> Bool { not @rules.has_any_look(@cells.at(point)) }
-
-// Whether a cell of the wall has a visible one just outside it.
-fn Seam.is_backed(self, point: Point) -> Bool { @rules.has_any_look(@cells.at(point.step(@side))) }

@@ -1,4 +1,5 @@
 import random
+import ../tests/model { region_beyond }
 
 fn look(is_solid: Bool, _side: Side) -> Int? {
   if is_solid { 1 } else { none }
@@ -34,17 +35,16 @@ test "a square on a wall is relied on if some step makes it a patch" {
   expect relied_on(chunk, Region.between(Point(14, 4, 4), Point(14, 5, 5)).points()) == []
 }
 
-// At step 3, each is a whole patch, but only the first has a lump beyond it that's over one thick.
+// At step 3, each is a whole patch.
 test "a patch that's cut short can be a single cell" {
-  expect relied_on(chunk, [Point(15, 15, 15), Point(0, 15, 15)]) == [Point(15, 15, 15)]
+  corners = [Point(15, 15, 15), Point(0, 15, 15)]
+  expect relied_on(chunk, corners) == corners
 }
 
-// Makes the next chunk as solid as the border allows, and looks for a step at which it draws a lump
-// against the cell, but not the face between them.
+// Makes a thick next region as solid as the border allows, and looks for a step at which it draws a
+// lump against the cell, but not the face between them.
 fn is_ever_hidden_behind(region: Region, solid: [Point], cell: Point, side: Side) -> Bool {
-  Region { low, high } = region
-  length = (high.x - low.x) * side.dx + (high.y - low.y) * side.dy + (high.z - low.z) * side.dz
-  next = Region { low: low.step(side, length.abs() + 1), high: high.step(side, length.abs() + 1) }
+  next = region_beyond(region, side, 2)
   if not next.has(cell.step(side)) { return false }
 
   around = region.with_border()

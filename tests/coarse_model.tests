@@ -2,7 +2,7 @@
 // those as ordinary cells, and stretches the rectangles.
 
 import skins { Point, Rectangle, Region, Side }
-import ./model { Block, block_rules, cells_of, expect_skin }
+import ./model { Block, block_rules, cells_of, expect_skin, region_beyond }
 
 // Several kinds tie, and a slab ranks as low as a whole number can.
 pub table rank(block: Block) -> Int {
@@ -76,16 +76,16 @@ fn is_visible(block: Block) -> Bool {
   Side.all.any(side => block_rules().look(block, side) is not none)
 }
 
-// Cuts up the next region at every step, and tries the lump that would meet a cell. Where that lump
-// is all in the border, it needs a visible block.
+// Cuts up a thick region beyond each wall at every step, and tries the lump that would meet a cell.
+// Where that lump is all in the border, it needs a visible block.
 fn may_hide_a_face(region: Region, cell: Point, block_at: fn(Point) -> Block) -> Bool {
   lengths = Side.all.map(side => (depth(region.high, side) - depth(region.low, side)).abs() + 1)
   for side in Side.all {
-    (beyond, length) = (cell.step(side), lengths[Int(side)])
+    beyond = cell.step(side)
     if region.has(beyond) { continue }
 
     back = Side.all.first_where(other => beyond.step(other) == cell) else panic("a side leads back")
-    next = Region { low: region.low.step(side, length), high: region.high.step(side, length) }
+    next = region_beyond(region, side, 2)
     for step in 1..=lengths.sum() {
       lump = lump_around(beyond, next, step)
       patch = Region { low: lump.low.step(back), high: lump.high.step(back) }.overlap(region)

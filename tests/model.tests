@@ -37,6 +37,25 @@ pub fn cells_of(region: Region) -> List<Point> {
   cells
 }
 
+// The region of some thickness that shares one whole wall with another.
+pub fn region_beyond(region: Region, side: Side, thickness: Int) -> Region {
+  Region { low, high } = region
+  wall = match side {
+    :minus_x => Region { low, high: Point { ..high, x: low.x } }
+    :plus_x => Region { low: Point { ..low, x: high.x }, high }
+    :minus_y => Region { low, high: Point { ..high, y: low.y } }
+    :plus_y => Region { low: Point { ..low, y: high.y }, high }
+    :minus_z => Region { low, high: Point { ..high, z: low.z } }
+    :plus_z => Region { low: Point { ..low, z: high.z }, high }
+  }
+
+  if side is :plus_x | :plus_y | :plus_z {
+    Region { low: wall.low.step(side), high: wall.high.step(side, thickness) }
+  } else {
+    Region { low: wall.low.step(side, thickness), high: wall.high.step(side) }
+  }
+}
+
 fn in_front(cell: Point, side: Side) -> Point {
   match side {
     :minus_x => Point { ..cell, x: cell.x - 1 }

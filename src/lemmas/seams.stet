@@ -34,7 +34,7 @@ pub spec fn can_close<Cell: Owned + Copy + Equal, Look: Owned + Copy + Equal>(
     and any step: Step { closes(rules, cells, exact_cuts(region, step), cell, side) }
 }
 
-// Whether a cell's patch has no gap, and the lump beyond it is over one cell thick or is solid.
+// Whether a cell's patch has no gap, and the lump beyond it could be solid.
 pub spec fn closes<Cell: Owned + Copy + Equal, Look: Owned + Copy + Equal>(
   rules: Rules<Cell, Look>,
   cells: Volume<Cell>,
@@ -48,10 +48,7 @@ pub spec fn closes<Cell: Owned + Copy + Equal, Look: Owned + Copy + Equal>(
 
   (every point: Point {
     if cuts.is_in_layer(point, cell, side) { is_visible(rules, cells.item(point)) }
-  })
-    and (not cuts.has_a_cut_behind(side.opposite()) or any point: Point {
-      cuts.is_in_layer(point, cell, side) and is_visible(rules, cells.item(point.step(side)))
-    })
+  }) and (not cuts.has_step(1) or is_visible(rules, cells.item(cell.step(side))))
 }
 
 spec fn Seam.closes_at(self, step: Step) -> Bool {
