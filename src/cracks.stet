@@ -5,11 +5,10 @@
 
 import ./coarse { filling, is_top, top_of }
 import ./cuts {
-  Cuts, Step, can_be_cut, exact_cuts, neighbors_line_up, places_are_lumps, share_a_lump,
-  steps_lead_to_the_next_place,
+  Cuts, Step, can_be_cut, exact_cuts, places_are_lumps, share_a_lump, steps_lead_to_the_next_place,
 }
 import ./rules { Rules }
-import ./seams { can_close, closes, may_hide_a_face }
+import ./seams { may_hide_a_face }
 import ./space { Point, Region, Side }
 import ./specks { SpeckLimit, are_stray }
 import ./volume { Volume }
@@ -275,31 +274,6 @@ proof fn solid_patch_is_relied_on<Cell: Owned + Copy + Equal, Look: Owned + Copy
   }
 
   claim may_hide_a_face(rules, beyond.cells, beyond.cuts.region(), next)
-
-  (cells, region, back) = (beyond.cells, beyond.cuts.region(), side.opposite())
-  facing = exact_cuts(region, step)
-  neighbors_line_up(world.chunk_size, cuts, facing, step, cell, side)
-  prove back.opposite() == side and next.step(back) == cell by { cases side }
-  prove cells.item(next) == world.cell_at(next) and is_solid(rules, world.cell_at(next))
-  prove every point: Point {
-    if facing.is_in_layer(point, next, back) {
-      cells.item(point) == world.cell_at(point) and is_solid(rules, world.cell_at(point))
-    }
-  }
-
-  prove every point: Point {
-    if facing.has_a_cut_behind(side)
-        and cuts.place_of(point) == cuts.place_of(cell)
-        and is_solid(rules, world.cell_at(point)) {
-      facing.is_in_layer(point.step(side), next, back)
-        and rules.hides(cells.item(point.step(side).step(back)), cells.item(next), back)
-    }
-  } by {
-    prove point.step(side).step(back) == point by { cases side }
-  }
-
-  prove closes(rules, cells, facing, next, back)
-  prove can_close(rules, cells, region, next, back)
 }
 
 proof fn relied_on_block_is_drawn<Cell: Owned + Copy + Equal, Look: Owned + Copy + Equal>(

@@ -66,17 +66,6 @@ pub spec fn Cuts.is_outermost(self, cell: Point, side: Side) -> Bool {
   @region().has(cell) and @place_of(cell.step(side)) != @place_of(cell)
 }
 
-// Whether a cell is in the outermost layer of another's lump.
-pub spec fn Cuts.is_in_layer(self, cell: Point, other: Point, side: Side) -> Bool {
-  @is_outermost(cell, side) and @place_of(cell) == @place_of(other)
-}
-
-// Whether the cells along a wall are in other lumps than those behind them.
-pub spec fn Cuts.has_a_cut_behind(self, wall: Side) -> Bool {
-  corner = if wall.dx + wall.dy + wall.dz < 0 { @region().low } else { @region().high }
-  @is_outermost(corner, wall.opposite())
-}
-
 // Whether two cells of a world are in the same lump of the same chunk.
 pub spec fn share_a_lump(a: Point, b: Point, size: ChunkSize, step: Step) -> Bool {
   opaque
@@ -135,15 +124,6 @@ pub fn Cuts.outer_layer(self, places: Region, side: Side) -> Region {
   }
 }
 
-// The layer on one side of the lump that has a cell. On a wall, that's a patch of the next chunk's.
-pub fn Cuts.layer_around(self, cell: Point, side: Side) -> Region {
-  require @region().has(cell)
-  claim every other: Point { result.has(other) == @is_in_layer(other, cell, side) }
-
-  place = Point(@x.lump_of(cell.x), @y.lump_of(cell.y), @z.lump_of(cell.z))
-  @outer_layer(Region { low: place, high: place }, side)
-}
-
 fn Cuts.cells_in(self, places: Region) -> Region {
   Region { low, high } = places
   Region {
@@ -166,13 +146,6 @@ spec fn Axis.place_of(self, cell: Int) -> Int {
 
   if cell < @low { return @low - 1 }
   if cell > @high { return @last + 1 }
-  @low + (cell - @low) / @step
-}
-
-fn Axis.lump_of(self, cell: Int) -> Int {
-  require @low <= cell <= @high
-  claim result == @place_of(cell)
-
   @low + (cell - @low) / @step
 }
 

@@ -1,17 +1,17 @@
 // Finds the cells on a chunk's walls that the next chunk may hide its own faces behind. Leaving one
 // of those undrawn could open a crack.
 
-part lemmas/seams
+part seams_meaning
 
-import ./cuts { Cuts, Step, can_be_cut, exact_cuts, long_step_cuts_nothing, lumps_are_whole }
+import ./cuts { can_be_cut }
 import ./rules { Rules }
 import ./space { Point, Region, Side }
 import ./specks { is_visible }
 import ./volume { Volume }
 
-// Whether a region of any thickness, beyond one of this one's walls, could have a face hidden by a
-// patch that has a cell of this box. `cells` are those of the region and its border, so that
-// region's step isn't known, and nor are its cells beyond the first layer.
+// Whether the region beyond one of this one's walls may have a face hidden behind a cell of this
+// box. `cells` are those of the region and its border, so that region's step and thickness aren't
+// known, and nor are its cells beyond the first layer.
 pub fn is_relied_on<Cell: Owned + Copy + Equal, Look: Owned + Copy + Equal>(
   rules: Rules<Cell, Look>,
   cells: Volume<Cell>,
@@ -42,6 +42,8 @@ pub fn is_relied_on<Cell: Owned + Copy + Equal, Look: Owned + Copy + Equal>(
   false
 }
 
+// At step 1, a cell can only hide the one across the wall. At any other, it takes a patch with no
+// gap, and each cell of that is in a square with none.
 fn has_a_closed_seam<Cell: Owned + Copy + Equal, Look: Owned + Copy + Equal>(
   rules: Rules<Cell, Look>,
   cells: Volume<Cell>,
@@ -51,97 +53,31 @@ fn has_a_closed_seam<Cell: Owned + Copy + Equal, Look: Owned + Copy + Equal>(
   require can_be_cut(region), cells.region == region.with_border(), region.has(cell)
   claim result == may_hide_a_face(rules, cells, region, cell)
 
-  not region.surrounds(cell) and Side.all.any(side => {
-    not region.has(cell.step(side)) and Seam { rules, cells, region, cell, side }.is_ever_closed()
+  if region.surrounds(cell) or not rules.has_any_look(cells.at(cell)) { return false }
+
+  Side.all.any(side => {
+    beyond = cell.step(side)
+    not region.has(beyond)
+      and (rules.has_any_look(cells.at(beyond)) or has_a_square(rules, cells, region, cell, side))
   })
 }
 
-// A cell on a region's wall, and the side that the wall faces.
-type Seam<Cell: Owned + Copy + Equal, Look: Owned + Copy + Equal> {
-  rules: read Rules<Cell, Look>,
-  cells: read Volume<Cell>,
+// Whether a cell is one of 2 × 2 visible ones on a wall. The region's far edges may cut the square
+// short, as they may a patch.
+fn has_a_square<Cell: Owned + Copy + Equal, Look: Owned + Copy + Equal>(
+  rules: Rules<Cell, Look>,
+  cells: Volume<Cell>,
   region: Region,
   cell: Point,
-  side: Side,
+  wall: Side,
+) -> Bool {
+  require can_be_cut(region), cells.region == region.with_border(), region.has(cell)
+  claim result == is_in_a_square(rules, cells, region, cell, wall)
+
+  (along, across) = wall.growth_directions()
+  corners = Region { low: cell.step(along, -1).step(across, -1), high: cell }
+  corners.overlap(region).any(low => {
+    square = Region { low, high: low.step(along).step(across) }
+    not square.overlap(region).any(point => not rules.has_any_look(cells.at(point)))
+  })
 }
-  claim can_be_cut(@region) and @cells.region == @region.with_border()
-  claim @region.has(@cell) and not @region.has(@cell.step(@side))
-
-fn Seam.is_ever_closed(self) -> Bool {
-  claim result == can_close(@rules, @cells, @region, @cell, @side)
-
-  if @is_gap(@cell) { return false }
-
-  Region { low, high } = @region
-  (along, across) = @side.tangents()
-  var row = Run {}, column = Run {}
-
-  // Any longer step makes the same cuts as the last of these.
-  longest = max(high.x - low.x, max(high.y - low.y, high.z - low.z)) + 1
-  for step in 1..longest + 1 {
-    invariant row.length() >= step and column.length() >= step
-    invariant every shorter: Step {
-      if shorter < step { not @closes_at(shorter) }
-    }
-
-    if @is_closed(step) { return true }
-
-    // A run that's fallen behind the step has stopped, and no longer patch fits in it.
-    (row, column) = (@grown(row, along), @grown(column, across))
-    if min(row.length(), column.length()) <= step {
-      prove every longer: Step {
-        if longer > step { not @closes_at(longer) }
-      } by {
-        if row.length() <= step {
-          no_longer_patch_fits(self, row, along, longer)
-        } else {
-          no_longer_patch_fits(self, column, across, longer)
-        }
-      }
-
-      return false
-    }
-  }
-
-  prove every longer: Step {
-    if longer > longest { not @closes_at(longer) }
-  } by {
-    long_steps_are_alike(self, longest, longer)
-  }
-
-  false
-}
-
-// A line of cells on the wall that has no gap, by how far it goes each way from the seam's cell. It
-// may go on past the region's far edge, since a patch of any step may be cut short there.
-type Run { ahead: Size = 0, behind: Size = 0 }
-
-fn Run.length(self) -> Int { @behind + 1 + @ahead }
-
-// Adds a cell at each end of a run, if it can.
-fn Seam.grown(self, run: Run, direction: Side) -> Run {
-  claim result.length() > run.length() or (result == run and @stops(run, direction))
-
-  (front, back) = (@cell.step(direction, run.ahead + 1), @cell.step(direction, -run.behind - 1))
-  goes_ahead = not @region.has(front) or not @is_gap(front)
-  goes_behind = @region.has(back) and not @is_gap(back)
-  Run { ahead: run.ahead + Int(goes_ahead), behind: run.behind + Int(goes_behind) }
-}
-
-// Whether the cell's patch has no gap at a step, and the lump beyond it could be solid.
-fn Seam.is_closed(self, step: Step) -> Bool {
-  claim result == @closes_at(step)
-
-  cuts = Cuts(@region, step)
-  prove cuts == exact_cuts(@region, step)
-  patch = cuts.layer_around(@cell, @side)
-
-  // A large patch's gap is usually next to the cell, so that's searched first.
-  near = patch.overlap((Region { low: @cell, high: @cell }).with_border())
-  if near.any(point => @is_gap(point)) or patch.any(point => @is_gap(point)) { return false }
-
-  // At a longer step, the lump may have cells that can't be seen from here.
-  step > 1 or @rules.has_any_look(@cells.at(@cell.step(@side)))
-}
-
-fn Seam.is_gap(self, point: Point) -> Bool { not @rules.has_any_look(@cells.at(point)) }

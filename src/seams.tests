@@ -28,17 +28,21 @@ test "a lone cell is only relied on if it touches one across the wall" {
   expect relied_on(chunk, [cell, Point(-1, 5, 5)]) == [cell]
 }
 
-test "a square on a wall is relied on if some step makes it a patch" {
-  patch = Region.between(Point(15, 4, 4), Point(15, 5, 5)).points()
-  expect relied_on(chunk, patch) == patch
-  expect relied_on(chunk, Region.between(Point(15, 5, 5), Point(15, 6, 6)).points()) == []
+test "a square is relied on if it's on a wall" {
+  low = each(4, 5)
+  square = Region.between(Point(15, low, low), Point(15, low + 1, low + 1)).points()
+  expect relied_on(chunk, square) == square
+  expect relied_on(chunk, square[1..]) == []
   expect relied_on(chunk, Region.between(Point(14, 4, 4), Point(14, 5, 5)).points()) == []
 }
 
-// At step 3, each is a whole patch.
-test "a patch that's cut short can be a single cell" {
+test "a square that's cut short by a far edge can be two cells, or one" {
+  pair = [Point(0, 15, 5), Point(0, 15, 6)]
+  expect relied_on(chunk, pair) == pair
+  expect relied_on(chunk, [Point(0, 0, 5), Point(0, 0, 6)]) == []
+
   corners = [Point(15, 15, 15), Point(0, 15, 15)]
-  expect relied_on(chunk, corners) == corners
+  expect relied_on(chunk, corners + [Point(0, 0, 15), Point(0, 0, 0)]) == corners
 }
 
 // Makes a thick next region as solid as the border allows, and looks for a step at which it draws a
@@ -66,7 +70,7 @@ fn is_ever_hidden_behind(region: Region, solid: [Point], cell: Point, side: Side
   false
 }
 
-test "a cell is relied on just if some neighbor would hide a face behind it" (seed: u32) {
+test "a cell is relied on if some neighbor would hide a face behind it" (seed: u32) {
   set_time_limit(120s)
   var rng = random.new(seed)
   low = Point(rng.between(-9, 9), rng.between(-9, 9), rng.between(-9, 9))
@@ -79,6 +83,7 @@ test "a cell is relied on just if some neighbor would hide a face behind it" (se
   found = relied_on(region, solid)
   for _ in 0..6 {
     cell = rng.choice(solid.filter(point => region.has(point))) else return
-    expect found.has(cell) == Side.all.any(side => is_ever_hidden_behind(region, solid, cell, side))
+    expect found.has(cell)
+      or not Side.all.any(side => is_ever_hidden_behind(region, solid, cell, side))
   }
 }

@@ -5,7 +5,8 @@
 set -eu
 seeds=300
 
-stet eval tests/workloads.tests --cost --json --for 10m "skin_a_chunk(each(0..$seeds), each(1, 6))" |
+stet eval tests/workloads.tests --cost --json --for 10m \
+  "skin_a_chunk(each(0..$seeds), each(3, 18))" |
   grep -o '"ending":"finished","work":[0-9]*' | cut -d : -f 3 | paste - - |
   awk -v seeds=$seeds '
     $2 > 2 * 36 * $1 { printf "seed %d took %d times the work\n", NR - 1, $2 / $1; failed = 1 }

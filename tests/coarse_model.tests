@@ -2,7 +2,7 @@
 // those as ordinary cells, and stretches the rectangles.
 
 import skins { Point, Rectangle, Region, Side }
-import ./model { Block, block_rules, cells_of, expect_skin, region_beyond }
+import ./model { Block, block_rules, cells_of, expect_skin }
 
 // Several kinds tie, and a slab ranks as low as a whole number can.
 pub table rank(block: Block) -> Int {
@@ -76,37 +76,20 @@ fn is_visible(block: Block) -> Bool {
   Side.all.any(side => block_rules().look(block, side) is not none)
 }
 
-// Cuts up a thick region beyond each wall at every step, and tries the lump that would meet a cell.
-// Where that lump is all in the border, it needs a visible block.
+// Whether a speck is on a wall, and has a visible cell across it or is in a square of them on it.
 fn may_hide_a_face(region: Region, cell: Point, block_at: fn(Point) -> Block) -> Bool {
-  lengths = Side.all.map(side => (depth(region.high, side) - depth(region.low, side)).abs() + 1)
-  for side in Side.all {
-    beyond = cell.step(side)
-    if region.has(beyond) { continue }
+  Side.all.filter(side => not region.has(cell.step(side))).any(side => {
+    wall = cells_of(region).filter(point => depth(point, side) == depth(cell, side))
+    squares = wall.map(low => {
+      cube = Region { low, high: Point(low.x + 1, low.y + 1, low.z + 1) }
+      wall.filter(point => cube.has(point))
+    })
 
-    back = Side.all.first_where(other => beyond.step(other) == cell) else panic("a side leads back")
-    next = region_beyond(region, side, 2)
-    for step in 1..=lengths.sum() {
-      lump = lump_around(beyond, next, step)
-      patch = Region { low: lump.low.step(back), high: lump.high.step(back) }.overlap(region)
-      if cells_of(patch).all(point => is_visible(block_at(point))) and cells_of(lump).any(point => {
-        not region.has(point.step(back)) or is_visible(block_at(point))
-      }) {
-        return true
-      }
-    }
-  }
-
-  false
-}
-
-fn lump_around(cell: Point, region: Region, step: Int) -> Region {
-  low = Point(
-    cell.x - (cell.x - region.low.x) % step,
-    cell.y - (cell.y - region.low.y) % step,
-    cell.z - (cell.z - region.low.z) % step,
-  )
-  region.overlap(Region { low, high: Point(low.x + step - 1, low.y + step - 1, low.z + step - 1) })
+    is_visible(block_at(cell.step(side)))
+      or squares.any(
+        square => square.has(cell) and square.all(point => is_visible(block_at(point)))
+      )
+  })
 }
 
 // The cells of the lumps that count as filled with something other than air.
