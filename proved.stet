@@ -6,14 +6,15 @@
 // again for its own types, and a float's `==` breaks such proofs.
 
 import ./skins { ChunkId, ChunkSize, Point, Rectangle, Region, Side, Tables, World }
-import ./src/coarse { filling, lump_faces_are_covered }
+import ./src/coarse { filling, grid_of, lump_faces_are_covered }
 import ./src/cracks {
   Detail, are_solid_or_empty, drawn_surface_is_exposed, has_only_solid_or_empty, is_drawn_solid,
-  is_filled_solid, is_in_solid_lump, is_solid, surface_is_exposed,
+  is_filled_solid, is_in_solid_lump, is_solid, surface_is_exposed, wall_is_exposed,
 }
-import ./src/cuts { Cuts, Step, can_be_cut, share_a_lump }
+import ./src/cuts { Cuts, Step, can_be_cut, exact_cuts, lumps_are_whole, share_a_lump }
 import ./src/meaning { could_be_one, is_skin, there_is_one_skin }
-import ./src/specks { SpeckLimit, is_visible }
+import ./src/seams { may_hide_a_face }
+import ./src/specks { SpeckLimit, are_stray, is_visible, lone_speck_is_stray }
 import ./src/volume { Volume, same_cells_are_one_volume }
 import ./src/world {
   grid_in, only_stale_coarse_skins_change, only_stale_skins_change, plain_skin, skin_is_merged,
@@ -432,6 +433,20 @@ pub fn is_covered_between_regions(
   Detail { step, speck_limit } = detail
   rules = tables.rules()
   skin = rules.coarse_skin_without_specks(region, point => own.get(point), step, rank, speck_limit)
+  proof if is_surface {
+    prove near.region == region.with_border() and far.region == beyond.with_border()
+    grid = grid_of(rules, near, exact_cuts(region, step), rank, speck_limit)
+    prove every cells: Volume<Int> {
+      if own.are_in(cells, region) { cells == near }
+    } by {
+      same_cells_are_one_volume(cells, near)
+    }
+
+    prove grid.has_skin(skin)
+    wall_is_exposed(rules, rank, region, near, detail, beyond, far, other, cell, side)
+    lump_faces_are_covered(skin, grid, cell, side)
+  }
+
   skin.any(rectangle => rectangle.covers(cell, side))
 }
 
@@ -457,6 +472,12 @@ pub proof fn speck_that_hides_a_face_stays(
 
   claim filling(rules, cells, cuts, cuts.place_of(speck), rank, limit)
     == filling(rules, cells, cuts, cuts.place_of(speck), rank, 0)
+
+  prove any back: Side { speck.step(back) == cell } by { cases side }
+  prove is_visible(rules, cells.item(cell))
+  prove may_hide_a_face(rules, cells, cuts.region(), speck)
+  prove cuts.cells_at(cuts.place_of(speck)).has(speck)
+  prove not are_stray(rules, cells, cuts.region(), cuts.cells_at(cuts.place_of(speck)), limit)
 }
 
 // Whatever the rules, a speck that's alone in its lump and has nothing visible next to it is left
@@ -485,6 +506,12 @@ pub proof fn lone_speck_goes(
   }
 
   claim not is_visible(rules, filling(rules, cells, cuts, cuts.place_of(speck), rank, limit))
+
+  lump = cuts.cells_at(cuts.place_of(speck))
+  lumps_are_whole(cuts, step, speck)
+  prove lump.has(speck) and lump.has(lump.low) and lump.has(lump.high) and lump.low != lump.high
+  lone_speck_is_stray(rules, cells, cuts.region(), lump, limit, speck)
+  prove not is_visible(rules, cells.item(lump.low)) or not is_visible(rules, cells.item(lump.high))
 }
 
 // Each call comes to an end, whatever the world and the rules.

@@ -1,16 +1,17 @@
 // Why coarse skins have no cracks: a lump with a solid block is filled with one, and a patch with
 // an empty block hides nothing. A lump only loses its specks if each patch that they're in has an
-// empty block, or faces an empty lump. This
-// is only for proofs.
+// empty block, or faces an empty lump. This is only for proofs.
 
-import ./coarse { filling, is_top, top_of }
+import ./chunks { ChunkSize }
+import ./coarse { filling, grid_of, is_top, top_of }
 import ./cuts {
-  Cuts, Step, can_be_cut, exact_cuts, places_are_lumps, share_a_lump, steps_lead_to_the_next_place,
+  Cuts, Step, can_be_cut, exact_cuts, lumps_are_whole, places_are_lumps, share_a_lump,
+  step_one_cuts_nothing, steps_lead_to_the_next_place,
 }
 import ./rules { Rules }
-import ./seams { may_hide_a_face }
+import ./seams { is_in_a_square, may_hide_a_face, square_has }
 import ./space { Point, Region, Side }
-import ./specks { SpeckLimit, are_stray }
+import ./specks { SpeckLimit, are_stray, is_visible }
 import ./volume { Volume }
 import ./world { World, grid_in }
 
@@ -196,27 +197,22 @@ pub proof fn drawn_surface_is_exposed<Cell: Owned + Copy + Equal, Look: Owned + 
   steps_lead_to_the_next_place(cuts, cell, side)
   lump_is_filled_from_inside(world, rules, rank, own, cell)
   block = lumps.fillings.item(cuts.place_of(cell))
-  if world.chunk_size.chunk_of(next) == id {
+  next_id = world.chunk_size.chunk_of(next)
+  if next_id == id {
     lump_is_filled_from_inside(world, rules, rank, own, next)
     prove not rules.hides(lumps.fillings.item(cuts.place_of(next)), block, side)
+  } else if world.has_chunk(next_id) {
+    far = grid_in(world, next_id, rules, other.step, rank, other.speck_limit)
+    (region, beyond) = (cuts.region(), far.cuts.region())
+    chunks_share_a_wall(world.chunk_size, region, beyond, cell, side)
+    chunk_is_a_region(world, rules, rank, own, cell)
+    chunk_is_a_region(world, rules, rank, other, next)
+    wall_is_exposed(rules, rank, region, lumps.cells, own, beyond, far.cells, other, cell, side)
   } else {
     prove not cuts.lumps().has(cuts.place_of(next))
-    patch = cuts.cells_at(cuts.place_of(next))
-    prove patch.has(next)
-    prove every point: Point {
-      if patch.has(point) { lumps.cells.item(point) == world.cell_at(point) }
-    }
-
-    if world.has_chunk(world.chunk_size.chunk_of(next)) and every point: Point {
-      if patch.has(point) { is_solid(rules, world.cell_at(point)) }
-    } {
-      solid_patch_is_relied_on(world, rules, rank, cuts, own.step, other, cell, side)
-      relied_on_block_is_drawn(world, rules, rank, other, next)
-    }
-
-    prove any point: Point {
-      patch.has(point) and not is_solid(rules, world.cell_at(point))
-    }
+    prove not rules.hides(world.cell_at(next), block, side)
+    prove cuts.cells_at(cuts.place_of(next)).has(next)
+      and lumps.cells.item(next) == world.cell_at(next)
   }
 
   prove not lumps.hides(cuts.place_of(next), block, side)
@@ -246,37 +242,7 @@ proof fn lump_is_filled_from_inside<Cell: Owned + Copy + Equal, Look: Owned + Co
   }
 }
 
-// `cuts` are those of the cell's chunk. Its lump has a solid block, and the patch beyond is all
-// solid.
-proof fn solid_patch_is_relied_on<Cell: Owned + Copy + Equal, Look: Owned + Copy + Equal>(
-  world: World<Cell>,
-  rules: Rules<Cell, Look>,
-  rank: fn(Cell) -> Int,
-  cuts: Cuts,
-  step: Step,
-  other: Detail,
-  cell: Point,
-  side: Side,
-) {
-  spec next = cell.step(side)
-  spec id = world.chunk_size.chunk_of(next)
-  spec beyond = grid_in(world, id, rules, other.step, rank, other.speck_limit)
-
-  require are_solid_or_empty(world, rules, rank), world.has_chunk(id)
-  require id != world.chunk_size.chunk_of(cell), cuts.has_step(step)
-  require world.chunk_size.is_region_of(world.chunk_size.chunk_of(cell), cuts.region())
-  require any point: Point {
-    cuts.place_of(point) == cuts.place_of(cell) and is_solid(rules, world.cell_at(point))
-  }
-
-  require every point: Point {
-    if cuts.cells_at(cuts.place_of(next)).has(point) { is_solid(rules, world.cell_at(point)) }
-  }
-
-  claim may_hide_a_face(rules, beyond.cells, beyond.cuts.region(), next)
-}
-
-proof fn relied_on_block_is_drawn<Cell: Owned + Copy + Equal, Look: Owned + Copy + Equal>(
+proof fn chunk_is_a_region<Cell: Owned + Copy + Equal, Look: Owned + Copy + Equal>(
   world: World<Cell>,
   rules: Rules<Cell, Look>,
   rank: fn(Cell) -> Int,
@@ -285,23 +251,164 @@ proof fn relied_on_block_is_drawn<Cell: Owned + Copy + Equal, Look: Owned + Copy
 ) {
   spec id = world.chunk_size.chunk_of(cell)
   spec lumps = grid_in(world, id, rules, detail.step, rank, detail.speck_limit)
+  spec region = lumps.cuts.region()
 
   require are_solid_or_empty(world, rules, rank), world.has_chunk(id)
-  require is_solid(rules, world.cell_at(cell))
-  require may_hide_a_face(rules, lumps.cells, lumps.cuts.region(), cell)
 
+  claim can_be_cut(region) and lumps.cuts == exact_cuts(region, detail.step)
+  claim has_only_solid_or_empty(lumps.cells, rules, rank)
   claim is_drawn_solid(cell, world, rules, rank, detail)
+    == is_filled_solid(cell, region, lumps.cells, rules, rank, detail)
 
-  box = lumps.cuts.cells_at(lumps.cuts.place_of(cell))
-  prove box.has(cell) and lumps.cuts.lumps().has(lumps.cuts.place_of(cell))
+  place = lumps.cuts.place_of(cell)
+  prove lumps.cuts == exact_cuts(region, detail.step)
+  prove lumps.cuts.lumps().has(place)
+  prove lumps.fillings.item(place)
+    == filling(rules, lumps.cells, lumps.cuts, place, rank, detail.speck_limit)
+}
+
+proof fn chunks_share_a_wall(
+  size: ChunkSize,
+  region: Region,
+  beyond: Region,
+  cell: Point,
+  side: Side,
+) {
+  spec next = cell.step(side)
+
+  require size.is_region_of(size.chunk_of(cell), region),
+    size.is_region_of(size.chunk_of(next), beyond)
+  require size.chunk_of(next) != size.chunk_of(cell)
+
+  claim region.shares_a_wall(beyond, side) by { cases side }
+}
+
+// A solid lump's face is exposed where it meets an empty lump across a wall. `near` has the cells
+// in and around `region`, and `far` those of `beyond`.
+pub proof fn wall_is_exposed<Cell: Owned + Copy + Equal, Look: Owned + Copy + Equal>(
+  rules: Rules<Cell, Look>,
+  rank: fn(Cell) -> Int,
+  region: Region,
+  near: Volume<Cell>,
+  own: Detail,
+  beyond: Region,
+  far: Volume<Cell>,
+  other: Detail,
+  cell: Point,
+  side: Side,
+) {
+  spec next = cell.step(side)
+
+  require can_be_cut(region), can_be_cut(beyond), region.shares_a_wall(beyond, side)
+  require region.has(cell), beyond.has(next)
+  require near.region == region.with_border(), far.region == beyond.with_border()
+  require every point: Point {
+    if near.region.has(point) and far.region.has(point) { near.item(point) == far.item(point) }
+  }
+
+  require has_only_solid_or_empty(near, rules, rank), has_only_solid_or_empty(far, rules, rank)
+  require is_filled_solid(cell, region, near, rules, rank, own)
+  require not is_filled_solid(next, beyond, far, rules, rank, other)
+
+  claim grid_of(rules, near, exact_cuts(region, own.step), rank, own.speck_limit)
+    .exposes(cell, side)
+
+  cuts = exact_cuts(region, own.step)
+  lumps = grid_of(rules, near, cuts, rank, own.speck_limit)
+  back = side.opposite()
+  prove not region.has(next) and not beyond.has(cell) and next.step(back) == cell by { cases side }
+  steps_lead_to_the_next_place(cuts, cell, side)
+  (lump, patch) = (cuts.cells_at(cuts.place_of(cell)), cuts.cells_at(cuts.place_of(next)))
+  block = lumps.fillings.item(cuts.place_of(cell))
+  prove is_solid(rules, block)
+  prove any top: Point { lump.has(top) and block == near.item(top) }
+  prove patch.has(next) and not cuts.lumps().has(cuts.place_of(next))
+
+  // If the patch had no gap, the next lump would have kept its specks.
+  if every point: Point {
+    if patch.has(point) { is_solid(rules, near.item(point)) }
+  } {
+    if own.step == 1 {
+      step_one_cuts_nothing(cuts)
+      prove block == near.item(cell)
+      prove is_visible(rules, far.item(cell))
+    } else {
+      low = Point(
+        max(patch.low.x, next.x - 1),
+        max(patch.low.y, next.y - 1),
+        max(patch.low.z, next.z - 1),
+      )
+      patch_has_a_square(cuts, own.step, beyond, cell, side, low)
+      prove every point: Point {
+        if beyond.has(point) and square_has(low, back, point) { is_visible(rules, far.item(point)) }
+      } by {
+        prove patch.has(point) and is_solid(rules, near.item(point))
+      }
+
+      prove is_in_a_square(rules, far, beyond, next, back)
+    }
+
+    prove is_solid(rules, far.item(next)) and is_visible(rules, far.item(next))
+    prove may_hide_a_face(rules, far, beyond, next)
+    relied_on_block_is_drawn(rules, rank, beyond, far, other, next)
+  }
+
+  prove any point: Point { patch.has(point) and not is_solid(rules, near.item(point)) }
+  prove not lumps.hides(cuts.place_of(next), block, side)
+}
+
+// Above step 1, each cell of a patch is in a square that the patch has all of. It starts at `low`.
+proof fn patch_has_a_square(
+  cuts: Cuts,
+  step: Step,
+  beyond: Region,
+  cell: Point,
+  side: Side,
+  low: Point,
+) {
+  spec next = cell.step(side)
+  spec patch = cuts.cells_at(cuts.place_of(next))
+
+  require cuts.has_step(step), step > 1, cuts.region().shares_a_wall(beyond, side)
+  require cuts.region().has(cell), beyond.has(next)
+  require low == Point(
+    max(patch.low.x, next.x - 1),
+    max(patch.low.y, next.y - 1),
+    max(patch.low.z, next.z - 1),
+  )
+
+  claim beyond.has(low) and square_has(low, side.opposite(), next) by { cases side }
+  claim every point: Point {
+    if beyond.has(point) and square_has(low, side.opposite(), point) { patch.has(point) }
+  } by {
+    cases side
+  }
+
+  lumps_are_whole(cuts, step, cell)
+  prove patch.has(next)
+}
+
+proof fn relied_on_block_is_drawn<Cell: Owned + Copy + Equal, Look: Owned + Copy + Equal>(
+  rules: Rules<Cell, Look>,
+  rank: fn(Cell) -> Int,
+  region: Region,
+  cells: Volume<Cell>,
+  detail: Detail,
+  cell: Point,
+) {
+  require can_be_cut(region), cells.region == region.with_border(), region.has(cell)
+  require has_only_solid_or_empty(cells, rules, rank), is_solid(rules, cells.item(cell))
+  require may_hide_a_face(rules, cells, region, cell)
+
+  claim is_filled_solid(cell, region, cells, rules, rank, detail)
+
+  cuts = exact_cuts(region, detail.step)
+  box = cuts.cells_at(cuts.place_of(cell))
+  prove box.has(cell) and cuts.lumps().has(cuts.place_of(cell))
 
   // The lump keeps its specks, so it's filled with its top cell, which is solid.
-  prove not are_stray(rules, lumps.cells, lumps.cuts.region(), box, detail.speck_limit)
-  top = top_of(lumps.cells, box, rank)
-  prove is_top(top, lumps.cells, box, rank)
-  prove lumps.cells.item(top) == world.cell_at(top)
-    and lumps.cells.item(cell) == world.cell_at(cell)
-  place = lumps.cuts.place_of(cell)
-  filled = filling(rules, lumps.cells, lumps.cuts, place, rank, detail.speck_limit)
-  prove lumps.fillings.item(place) == filled
+  prove not are_stray(rules, cells, region, box, detail.speck_limit)
+  top = top_of(cells, box, rank)
+  prove is_top(top, cells, box, rank)
+  prove is_solid(rules, cells.item(top))
 }

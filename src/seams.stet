@@ -75,9 +75,26 @@ fn has_a_square<Cell: Owned + Copy + Equal, Look: Owned + Copy + Equal>(
   claim result == is_in_a_square(rules, cells, region, cell, wall)
 
   (along, across) = wall.growth_directions()
-  corners = Region { low: cell.step(along, -1).step(across, -1), high: cell }
-  corners.overlap(region).any(low => {
-    square = Region { low, high: low.step(along).step(across) }
-    not square.overlap(region).any(point => not rules.has_any_look(cells.at(point)))
-  })
+  behind = cell.step(along, -1)
+  corners = [cell, behind, cell.step(across, -1), behind.step(across, -1)]
+  prove every low: Point { corners.has(low) == square_has(low, wall, cell) } by { cases wall }
+  corners.any(low => region.has(low) and is_a_square(rules, cells, region, low, wall))
+}
+
+fn is_a_square<Cell: Owned + Copy + Equal, Look: Owned + Copy + Equal>(
+  rules: Rules<Cell, Look>,
+  cells: Volume<Cell>,
+  region: Region,
+  low: Point,
+  wall: Side,
+) -> Bool {
+  require can_be_cut(region), cells.region == region.with_border()
+  claim result == every point: Point {
+    if region.has(point) and square_has(low, wall, point) { is_visible(rules, cells.item(point)) }
+  }
+
+  (along, across) = wall.growth_directions()
+  square = Region { low, high: low.step(along).step(across) }
+  prove every point: Point { square.has(point) == square_has(low, wall, point) } by { cases wall }
+  not square.overlap(region).any(point => not rules.has_any_look(cells.at(point)))
 }

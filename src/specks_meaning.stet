@@ -84,3 +84,101 @@ proof fn row_is_counted<Cell: Owned + Copy + Equal, Look: Owned + Copy + Equal>(
 
   claim row.count(cell => rules.has_any_look(cell)) == visible_in_row(rules, cells, box, y, z)
 }
+
+// A lump that has other cells loses its one speck, if nothing next to that is visible and it isn't
+// in a corner.
+pub proof fn lone_speck_is_stray<Cell: Owned + Copy + Equal, Look: Owned + Copy + Equal>(
+  rules: Rules<Cell, Look>,
+  cells: Volume<Cell>,
+  region: Region,
+  lump: Region,
+  limit: SpeckLimit,
+  speck: Point,
+) {
+  spec low = region.low
+  spec high = region.high
+
+  require can_be_cut(region), cells.region == region.with_border(), limit > 0
+  require region.has(lump.low), region.has(lump.high), lump.has(speck), lump.low != lump.high
+  require low.x < speck.x < high.x or low.y < speck.y < high.y or low.z < speck.z < high.z
+  require every side: Side { not is_visible(rules, cells.item(speck.step(side))) }
+  require every cell: Point {
+    if lump.has(cell) { is_visible(rules, cells.item(cell)) == (cell == speck) }
+  }
+
+  claim are_stray(rules, cells, region, lump, limit)
+
+  prove every y in lump.low.y..=lump.high.y {
+    every z in lump.low.z..=lump.high.z {
+      visible_in_row(rules, cells, lump, y, z) == Int(y == speck.y and z == speck.z)
+    }
+  } by {
+    one_is_counted(
+      lump.low.x,
+      lump.high.x + 1,
+      speck.x,
+      Int(y == speck.y and z == speck.z),
+      x => Int(x == speck.x and y == speck.y and z == speck.z),
+    )
+  }
+
+  prove every z in lump.low.z..=lump.high.z {
+    visible_in_layer(rules, cells, lump, z) == Int(z == speck.z)
+  } by {
+    one_is_counted(
+      lump.low.y,
+      lump.high.y + 1,
+      speck.y,
+      Int(z == speck.z),
+      y => visible_in_row(rules, cells, lump, y, z),
+    )
+  }
+
+  one_is_counted(
+    lump.low.z,
+    lump.high.z + 1,
+    speck.z,
+    1,
+    z => visible_in_layer(rules, cells, lump, z),
+  )
+  prove visible_in(rules, cells, lump) == 1
+  prove lump.has(lump.low) and lump.has(lump.high)
+
+  // Each square that the speck is in has its neighbor along this direction, or the opposite one.
+  inward: Side = if low.x < speck.x < high.x {
+    :plus_x
+  } else if low.y < speck.y < high.y {
+    :plus_y
+  } else {
+    :plus_z
+  }
+
+  (ahead, behind) = (speck.step(inward), speck.step(inward.opposite()))
+  prove region.has(ahead) and region.has(behind)
+  prove not is_visible(rules, cells.item(ahead)) and not is_visible(rules, cells.item(behind))
+  prove every wall: Side, corner: Point {
+    if not region.has(speck.step(wall)) and square_has(corner, wall, speck) {
+      square_has(corner, wall, ahead) or square_has(corner, wall, behind)
+    }
+  } by {
+    cases wall
+  }
+
+  prove every wall: Side {
+    region.has(speck.step(wall)) or not is_in_a_square(rules, cells, region, speck, wall)
+  }
+
+  prove not may_hide_a_face(rules, cells, region, speck)
+}
+
+// A sum whose terms are all 0 but one comes to that one.
+proof fn one_is_counted(start: Int, end: Int, only: Int, amount: Int, count: fn(Int) -> Int) {
+  require every at in start..end {
+    count(at) == if at == only { amount } else { 0 }
+  }
+
+  claim range_list(start, end).sum(count) == if start <= only < end { amount } else { 0 }
+  decreases max(end - start, 0)
+
+  if start < end { one_is_counted(start, end - 1, only, amount, count) }
+}
