@@ -1,6 +1,6 @@
 // The package's claims are proved for the types and rules that it's given here. Each cell and each
 // look is an integer, and the rules are arbitrary tables, so they stand for any that a user could
-// write. The edits are proved for floats as well.
+// write. The edits are proved for floats, maps and sets as well.
 //
 // The package has no `proved require`, since each program that imports it would have to prove that
 // again for its own types, and a float's `==` breaks such proofs.
@@ -98,6 +98,18 @@ pub fn edit_floats(edit grid: World<F64>, change: Edit<F64>) -> List<ChunkId> {
   claim every point: Point {
     (before, after) = ((old grid).cell_at(point), grid.cell_at(point))
     result.has(grid.chunk_size.chunk_of(point)) or after == before or identical(after, before)
+  }
+
+  apply(edit grid, change) catch _ { List<ChunkId>() }
+}
+
+pub data BlockState { properties: Map<Text, Text>, tags: Set<Text> }
+
+// They also have to hold for maps and sets, which can be equal and yet be in different orders.
+pub fn edit_block_states(edit grid: World<BlockState>, change: Edit<BlockState>) -> List<ChunkId> {
+  // No cell changes in a chunk that isn't named.
+  claim every point: Point {
+    result.has(grid.chunk_size.chunk_of(point)) or grid.cell_at(point) == (old grid).cell_at(point)
   }
 
   apply(edit grid, change) catch _ { List<ChunkId>() }
