@@ -103,7 +103,7 @@ pub fn edit_floats(edit grid: World<F64>, change: Edit<F64>) -> List<ChunkId> {
   apply(edit grid, change) catch _ { List<ChunkId>() }
 }
 
-pub data BlockState { properties: Map<Text, Text>, tags: Set<Text> }
+pub type BlockState = air | block(properties: Map<Text, Text>, tags: Set<Text>)
 
 // They also have to hold for maps and sets, which can be equal and yet be in different orders.
 pub fn edit_block_states(edit grid: World<BlockState>, change: Edit<BlockState>) -> List<ChunkId> {

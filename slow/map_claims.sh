@@ -1,6 +1,6 @@
 #!/bin/sh
-# Proves separate programs whose cells and looks hold maps or sets, and that have a claim of their own
-# about each edit and each skin. They have to prove the package's claims again for those types,
+# Proves separate programs whose cells and looks hold maps or sets, and that have a claim of their
+# own about each edit and each skin. They have to prove the package's claims again for those types,
 # without our saved proofs.
 set -eu
 package=$PWD
@@ -12,18 +12,14 @@ cd "$folder/app"
 rm -f src/*.tests
 stet add "$package" blocks/skins > /dev/null
 
-# Takes the type of a block's state, and an empty one.
+# Takes the definitions of Block, `named` and `is_solid`.
 prove_for() {
   cat > src/main.stet <<END
 import blocks/skins { ChunkId, ChunkSize, Point, Region, Rules, Side, World }
 
-data Block { name: Text, state: $1 }
+$1
 
 const home = ChunkId(0, 0, 0)
-
-fn named(take name: Text) -> Block { Block { name, state: $2 } }
-
-fn is_solid(block: Block) -> Bool { block.name != "air" and not block.state.has("open") }
 
 fn look(block: Block, _side: Side) -> Block? {
   if is_solid(block) { block } else { none }
@@ -35,7 +31,7 @@ fn hides(neighbor: Block, block: Block, _side: Side) -> Bool {
 
 fn rules() -> Rules<Block, Block> { Rules { look, hides, casts_shade: is_solid } }
 
-fn rank(block: Block) -> Int { Int(is_solid(block)) + block.state.size }
+fn rank(block: Block) -> Int { Int(is_solid(block)) }
 
 fn load(edit world: World<Block>, id: ChunkId, block: Block) {
   claim if succeeds { world.has_chunk(id) }
@@ -118,6 +114,16 @@ END
   stet prove
 }
 
-prove_for 'Map<Text, Text>' 'Map()'
-prove_for 'Set<Text>' 'Set()'
-prove_for 'Frozen<Map<Text, Text>>' 'Frozen.of(Map<Text, Text>())'
+for state in 'Map<Text, Text>' 'Set<Text>'; do
+  prove_for "
+data Block { name: Text, state: $state }
+fn named(take name: Text) -> Block { Block { name, state: $state() } }
+fn is_solid(block: Block) -> Bool { block.name != \"air\" and not block.state.has(\"open\") }"
+done
+
+prove_for '
+type Block = air | placed(Text, Frozen<Map<Text, Set<Int>>>)
+fn named(take name: Text) -> Block {
+  if name == "air" { :air } else { :placed(name, Frozen.of(Map<Text, Set<Int>>())) }
+}
+fn is_solid(block: Block) -> Bool { block is :placed(_, state) and not state.has("open") }'

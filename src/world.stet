@@ -13,7 +13,9 @@ import ./meaning {
   could_be_one, exposes, is_part, is_skin, no_two_could_be_one, part_has_the_skin,
   there_is_one_skin,
 }
-import ./palette { Palette, equal_cells_show_alike, is_same }
+import ./palette {
+  Palette, equal_cells_show_alike, equality_is_symmetric, equality_is_transitive, is_same,
+}
 import ./palette_skin { palette_skin }
 import ./plain/mesher { plain_skin_of }
 import ./rectangle { Rectangle }
@@ -76,11 +78,7 @@ pub fn World.get(self, point: Point) -> read Cell {
 
 // What `get` returns, for claims.
 pub spec fn World.cell_at(self, point: Point) -> Cell {
-  if @chunks.get(@chunk_size.chunk_of(point)) is some(chunk) and chunk.region.has(point) {
-    chunk.item(point)
-  } else {
-    @background
-  }
+  cell_in(@chunk_size, @background, @chunks, point)
 }
 
 pub fn World.has_chunk(self, id: ChunkId) -> Bool { @chunks.has(id) }
@@ -402,23 +400,10 @@ pub fn World.put_chunk(edit self, id: ChunkId, take cells: List<Cell>) -> List<C
       }
   }
 
-  @palettes.swap_remove(id)
-  repaint(edit @palettes, stale, region, :cells(chunk))
-  prove every other, palette in @palettes {
-    every point: Point {
-      if @chunk_size.touches(other, point) {
-        palette.shows(
-          point,
-          if region.has(point) { added.item(point) } else { (old self).cell_at(point) },
-        )
-      }
-    }
-  } by {
-    if region.has(point) {
-      equal_cells_show_alike(palette, point, (old self).cell_at(point), added.item(point))
-    }
-  }
-
+  var palettes = replace(edit @palettes, Map())  // They're set aside while they're out of date.
+  palettes.swap_remove(id)
+  spec kept = palettes
+  repaint(edit palettes, stale, region, :cells(chunk))
   @chunks[id] = chunk
   prove every point: Point {
     identical(
@@ -433,6 +418,21 @@ pub fn World.put_chunk(edit self, id: ChunkId, take cells: List<Cell>) -> List<C
     positions_are_indexes(@chunk_size, id, region, point)
   }
 
+  prove every point: Point {
+    if region.has(point) {
+      @differs_at(old self, point) == (added.item(point) != (old self).cell_at(point))
+    }
+  } by {
+    change_is_seen(old self, self, point, added.item(point))
+  }
+
+  prove every other: ChunkId {
+    if (old self).has_chunk(other) { stale.has(other) == @differs_near(old self, other, region) }
+  }
+
+  proof changed_chunks_are_stale(old self, self, region, stale)
+  proof repainted_palettes_agree(old self, self, kept, palettes, stale, region, :cells(added))
+  @palettes = palettes
   @start_palette(id)
   stale
 }
@@ -462,15 +462,27 @@ pub fn World.remove_chunk(edit self, id: ChunkId) -> List<ChunkId> {
 
   neighbors = @chunks_affected(chunk.region, point => chunk.at(point) != @background)
   palettes.swap_remove(id)
+  spec kept = palettes
   repaint(edit palettes, neighbors, chunk.region, :all(@background))
-  prove every other, palette in palettes {
-    every point: Point {
-      if @chunk_size.touches(other, point) { palette.shows(point, @cell_at(point)) }
-    }
-  } by {
-    equal_cells_show_alike(palette, point, (old self).cell_at(point), @background)
+  prove every other: ChunkId {
+    neighbors.has(other)
+      == (@has_chunk(other) and any point: Point {
+        @chunk_size.touches(other, point)
+          and chunk.region.has(point)
+          and (old self).cell_at(point) != @background
+      })
   }
 
+  proof filled_chunks_are_stale(old self, self, chunk.region, @background, neighbors + [id])
+  proof repainted_palettes_agree(
+    old self,
+    self,
+    kept,
+    palettes,
+    neighbors,
+    chunk.region,
+    :all(@background),
+  )
   @palettes = palettes
   neighbors + [id]
 }
@@ -541,19 +553,20 @@ pub fn World.fill(edit self, region: Region, cell: Cell) -> List<ChunkId> fails 
 
   if cell != @background { @add_missing_chunks(@chunk_size.chunks_in(region)) }
   stale = @chunks_affected(region, point => @get(point) != cell)
+  spec unfilled = self
   var palettes = replace(edit @palettes, Map())  // They're set aside while they're out of date.
   @fill_chunks(region, cell)
+  spec kept = palettes
   repaint(edit palettes, stale, region, :all(cell))
-  prove every id, palette in palettes {
-    every point: Point {
-      if @chunk_size.touches(id, point) { palette.shows(point, @cell_at(point)) }
-    }
+  prove every point: Point {
+    if region.has(point) { @has_stored(point, cell) }
   } by {
-    equal_cells_show_alike(palette, point, (old self).cell_at(point), cell)
-    equal_cells_show_alike(palette, point, cell, @background)
+    if not @has_chunk(@chunk_size.chunk_of(point)) {
+      prove cell == @background
+      prove identical(@cell_at(point), @background)
+      equality_is_symmetric(cell, @background)
+    }
   }
-
-  @palettes = palettes
 
   prove every id: ChunkId {
     stale.has(id)
@@ -564,8 +577,17 @@ pub fn World.fill(edit self, region: Region, cell: Cell) -> List<ChunkId> fails 
 
   prove every id: ChunkId {
     if @has_chunk(id) != (old self).has_chunk(id) { stale.has(id) }
+  } by {
+    added_chunk_changes(old self, region, cell, id)
   }
 
+  proof filled_chunks_are_stale(old self, self, region, cell, stale)
+  prove every point: Point {
+    identical(unfilled.cell_at(point), (old self).cell_at(point))
+  }
+
+  proof repainted_palettes_agree(unfilled, self, kept, palettes, stale, region, :all(cell))
+  @palettes = palettes
   stale
 }
 
@@ -665,14 +687,7 @@ fn repaint<Cell: Owned + Copy + Equal>(
   region: Region,
   paint: Paint<Cell>,
 ) {
-  claim every id, palette in palettes {
-    (old palettes).get(id) is some(before)
-      and if ids.has(id) {
-        is_repainted(palette, before, region, paint)
-      } else {
-        identical(palette, before)
-      }
-  }
+  claim are_repainted(palettes, old palettes, ids, region, paint)
 
   for at, id in ids {
     invariant every other, palette in palettes {

@@ -1,6 +1,6 @@
 #!/bin/sh
-# Releases a separate program whose cells hold a map, and then a set, and that has a claim of its own
-# about removing a chunk. It has to prove the package's claims again for those cells.
+# Releases a separate program whose cells hold a map, and then a set, and that has a claim of its
+# own about removing a chunk. It has to prove the package's claims again for those cells.
 set -eu
 package=$PWD
 folder=$(mktemp -d)

@@ -20,7 +20,24 @@ pub proof fn equal_cells_show_alike<Cell: Owned + Copy + Equal>(
   before: Cell,
   after: Cell,
 ) {
-  claim if palette.shows(point, before) and before == after { palette.shows(point, after) }
+  claim if palette.shows(point, before) and (before == after or after == before) {
+    palette.shows(point, after)
+  }
+
+  equality_is_symmetric(before, after)
+  prove every kind: Cell {
+    if is_same(kind, before) and before == after { is_same(kind, after) }
+  } by {
+    equality_is_transitive(kind, before, after)
+  }
+}
+
+pub proof fn equality_is_symmetric<Cell: Owned + Copy + Equal>(a: Cell, b: Cell) {
+  claim (a == b) == (b == a)
+}
+
+pub proof fn equality_is_transitive<Cell: Owned + Copy + Equal>(a: Cell, b: Cell, c: Cell) {
+  claim if a == b and b == c { a == c }
 }
 
 pub proof fn padding_has_code_zero<Cell: Owned + Copy + Equal>(palette: Palette<Cell>) {
