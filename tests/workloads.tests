@@ -41,7 +41,7 @@ pub fn skin_a_chunk(seed: Size, scale: Int) -> Int {
   var world = World(size, Block.air)
   _ = world.put_chunk(home, size.region_of(home).map(cell => pattern.at(cell, size)))
 
-  step = [2, 2, 3, 4, 12, 12 * scale, Int.max_value()][rng.below(7)]
+  step = [1, 2, 2, 3, 4, 12, 12 * scale, Int.max_value()][rng.below(8)]
   limit = [0, 2, 7, Int.max_value(), Int.max_value()][rng.below(5)]
   world.coarse_skin_without_specks(home, block_rules(), step, rank, limit).size
 }
