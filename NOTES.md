@@ -1,7 +1,7 @@
 # Notes
 
 ## Open questions
-- **May a speck on a chunk's wall stay, where leaving it out could open a crack?** The ticket on specks leaves out every one, but the next chunk still hides its own faces behind that cell, and at step 1 it has to. With stone at (15, 5, 5) and (16, 5, 5), leaving out the second would show a hole in the first. Rule 7 outranks the ticket, so just those lumps stay as they are with no limit. The only other ways are to allow cracks, or to tell each chunk its neighbors' steps and limits.
+None.
 
 ## Rules that must always hold
 1. There are no holes and no overlaps: every exposed face is covered by exactly one rectangle.
@@ -10,8 +10,12 @@
 4. Nothing goes stale: rebuilding just the chunks that an edit names gives the same rectangles as rebuilding everything, at any steps and speck limits.
 5. An edit changes the cells that I asked for and no others, and doesn't make me rebuild a chunk that it didn't touch.
 6. Once a kind of block is gone from a chunk and its border, skinning that chunk never asks my rules about it, unless it's the background. My ranking is asked only about cells that are now inside the chunk or the region.
-7. There are no cracks, whatever step and speck limit each chunk has. If each block is solid or empty, and solid outranks empty, then a rectangle covers every place where a solid lump meets an empty lump or an empty background.
+7. There are no cracks, whatever step and speck limit each chunk has. If each block is solid or empty, and solid outranks empty, then a rectangle covers every place where a solid lump meets an empty lump or an empty background. That goes for regions that share a whole wall too, however thick each is.
 8. A speck limit of 0 gives the same coarse skin as no limit, and step 1 gives the ordinary skin at any limit.
+9. A lump keeps its specks whenever one hides a face of the cell across a wall, whatever kinds of block they are.
+10. A lone speck with only air around it, on both sides of a wall, is left out unless it's in a corner of its chunk or region.
+11. A skin's time grows only in proportion to its cells, whatever the shape, step and limit.
+12. Only a skin with a speck limit above 0 may ask my rules about the faces of cells in its border.
 
 In a coarse skin, the faces of rules 1 to 3 are those of lumps, and their neighbors are lumps and patches. So a wall's face that its patch doesn't hide is drawn, even if the next chunk's lumps bury it. A lump whose specks are left out is solid or empty by the cell that it then counts as filled with.
 
@@ -33,4 +37,4 @@ In a coarse skin, the faces of rules 1 to 3 are those of lumps, and their neighb
 - A step below 1 or a speck limit below 0 is refused with a failure that the caller can catch, even for a chunk that isn't stored or a region that's empty. If both are bad, the failure is the step's.
 - A coarse skin depends on no other chunk's step or speck limit, and the world remembers neither.
 - A cell is visible if it has a look on any side. If a lump has no more visible cells than the speck limit, and has some other cell, it counts as filled with the highest-ranked of those others. A lump that's cut short has the same limit, and patches have none.
-- But a lump keeps its specks if one is on a wall, and the next chunk could hide a face behind it at some step. That chunk is taken to be of the same size, and to be there even if it isn't stored, since adding it may name no other. The same goes for a region.
+- Whether a speck stays on a wall depends only on which cells are visible, and never on `hides`. Every wall is taken to have a chunk beyond it, even if none is stored, since adding one may name no other.
