@@ -485,11 +485,8 @@ pub proof fn speck_that_hides_a_face_stays(
   claim filling(rules, cells, cuts, cuts.place_of(speck), rank, limit)
     == filling(rules, cells, cuts, cuts.place_of(speck), rank, 0)
 
-  prove any back: Side { speck.step(back) == cell } by { cases side }
   prove is_visible(rules, cells.item(cell))
   prove may_hide_a_face(rules, cells, cuts.region(), speck)
-  prove cuts.cells_at(cuts.place_of(speck)).has(speck)
-  prove not are_stray(rules, cells, cuts.region(), cuts.cells_at(cuts.place_of(speck)), limit)
 }
 
 // Whatever the rules, a speck that's alone in its lump and has nothing visible next to it is left
@@ -520,10 +517,7 @@ pub proof fn lone_speck_goes(
   claim not is_visible(rules, filling(rules, cells, cuts, cuts.place_of(speck), rank, limit))
 
   lump = cuts.cells_at(cuts.place_of(speck))
-  lumps_are_whole(cuts, step, speck)
-  prove lump.has(speck) and lump.has(lump.low) and lump.has(lump.high) and lump.low != lump.high
   lone_speck_is_stray(rules, cells, cuts.region(), lump, limit, speck)
-  prove not is_visible(rules, cells.item(lump.low)) or not is_visible(rules, cells.item(lump.high))
 }
 
 // Each call comes to an end, whatever the world and the rules.

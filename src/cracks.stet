@@ -78,7 +78,6 @@ pub proof fn surface_is_exposed<Cell: Owned + Copy + Equal, Look: Owned + Copy +
     prove not rules.hides(lumps.fillings.item(cuts.place_of(next)), block, side)
   } else {
     prove not cuts.lumps().has(cuts.place_of(next))
-    prove not rules.hides(world.cell_at(next), block, side)
     prove cuts.cells_at(cuts.place_of(next)).has(next)
       and lumps.cells.item(next) == world.cell_at(next)
   }
@@ -209,13 +208,10 @@ pub proof fn drawn_surface_is_exposed<Cell: Owned + Copy + Equal, Look: Owned + 
     chunk_is_a_region(world, rules, rank, other, next)
     wall_is_exposed(rules, rank, region, lumps.cells, own, beyond, far.cells, other, cell, side)
   } else {
-    prove not cuts.lumps().has(cuts.place_of(next))
     prove not rules.hides(world.cell_at(next), block, side)
     prove cuts.cells_at(cuts.place_of(next)).has(next)
       and lumps.cells.item(next) == world.cell_at(next)
   }
-
-  prove not lumps.hides(cuts.place_of(next), block, side)
 }
 
 proof fn lump_is_filled_from_inside<Cell: Owned + Copy + Equal, Look: Owned + Copy + Equal>(
@@ -280,7 +276,7 @@ proof fn chunks_share_a_wall(
     size.is_region_of(size.chunk_of(next), beyond)
   require size.chunk_of(next) != size.chunk_of(cell)
 
-  claim region.shares_a_wall(beyond, side) by { cases side }
+  claim region.shares_a_wall(beyond, side)
 }
 
 // A solid lump's face is exposed where it meets an empty lump across a wall. `near` has the cells
@@ -316,7 +312,7 @@ pub proof fn wall_is_exposed<Cell: Owned + Copy + Equal, Look: Owned + Copy + Eq
   cuts = exact_cuts(region, own.step)
   lumps = grid_of(rules, near, cuts, rank, own.speck_limit)
   back = side.opposite()
-  prove not region.has(next) and not beyond.has(cell) and next.step(back) == cell by { cases side }
+  prove not region.has(next) and not beyond.has(cell) and next.step(back) == cell
   steps_lead_to_the_next_place(cuts, cell, side)
   (lump, patch) = (cuts.cells_at(cuts.place_of(cell)), cuts.cells_at(cuts.place_of(next)))
   block = lumps.fillings.item(cuts.place_of(cell))
@@ -404,11 +400,7 @@ proof fn relied_on_block_is_drawn<Cell: Owned + Copy + Equal, Look: Owned + Copy
 
   cuts = exact_cuts(region, detail.step)
   box = cuts.cells_at(cuts.place_of(cell))
-  prove box.has(cell) and cuts.lumps().has(cuts.place_of(cell))
 
   // The lump keeps its specks, so it's filled with its top cell, which is solid.
   prove not are_stray(rules, cells, region, box, detail.speck_limit)
-  top = top_of(cells, box, rank)
-  prove is_top(top, cells, box, rank)
-  prove is_solid(rules, cells.item(top))
 }

@@ -77,6 +77,8 @@ fn has_a_square<Cell: Owned + Copy + Equal, Look: Owned + Copy + Equal>(
   (along, across) = wall.growth_directions()
   behind = cell.step(along, -1)
   corners = [cell, behind, cell.step(across, -1), behind.step(across, -1)]
+
+  // These are the low corners of the four squares that the cell is in.
   prove every low: Point { corners.has(low) == square_has(low, wall, cell) } by { cases wall }
   corners.any(low => region.has(low) and is_a_square(rules, cells, region, low, wall))
 }

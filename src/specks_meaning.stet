@@ -141,34 +141,11 @@ pub proof fn lone_speck_is_stray<Cell: Owned + Copy + Equal, Look: Owned + Copy 
     1,
     z => visible_in_layer(rules, cells, lump, z),
   )
-  prove visible_in(rules, cells, lump) == 1
-  prove lump.has(lump.low) and lump.has(lump.high)
 
-  // Each square that the speck is in has its neighbor along this direction, or the opposite one.
-  inward: Side = if low.x < speck.x < high.x {
-    :plus_x
-  } else if low.y < speck.y < high.y {
-    :plus_y
-  } else {
-    :plus_z
-  }
-
-  (ahead, behind) = (speck.step(inward), speck.step(inward.opposite()))
-  prove region.has(ahead) and region.has(behind)
-  prove not is_visible(rules, cells.item(ahead)) and not is_visible(rules, cells.item(behind))
-  prove every wall: Side, corner: Point {
-    if not region.has(speck.step(wall)) and square_has(corner, wall, speck) {
-      square_has(corner, wall, ahead) or square_has(corner, wall, behind)
-    }
-  } by {
-    cases wall
-  }
-
+  // Away from a corner, each square that the speck is in has one of its neighbors too.
   prove every wall: Side {
     region.has(speck.step(wall)) or not is_in_a_square(rules, cells, region, speck, wall)
   }
-
-  prove not may_hide_a_face(rules, cells, region, speck)
 }
 
 // A sum whose terms are all 0 but one comes to that one.

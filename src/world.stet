@@ -558,6 +558,8 @@ pub fn World.fill(edit self, region: Region, cell: Cell) -> List<ChunkId> fails 
   @fill_chunks(region, cell)
   spec kept = palettes
   repaint(edit palettes, stale, region, :all(cell))
+
+  // A chunk is only missing if the cell is equal to the background.
   prove every point: Point {
     if region.has(point) { @has_stored(point, cell) }
   } by {
@@ -582,6 +584,8 @@ pub fn World.fill(edit self, region: Region, cell: Cell) -> List<ChunkId> fails 
   }
 
   proof filled_chunks_are_stale(old self, self, region, cell, stale)
+
+  // Adding the missing chunks changed no cell.
   prove every point: Point {
     identical(unfilled.cell_at(point), (old self).cell_at(point))
   }

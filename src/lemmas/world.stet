@@ -36,7 +36,8 @@ spec fn cell_in<Cell: Owned + Copy + Equal>(
 }
 
 // A program proves the edits' claims again for its own cells, whose `==` may take a long search, as
-// a map's does. So the next few definitions and lemmas keep that out of the larger proofs.
+// a map's does. So the next few definitions and lemmas keep that out of the larger proofs. Their
+// steps and the edits' are for importers too, so run slow/map_claims.sh before you prune any.
 spec fn World.differs_at(self, before: World<Cell>, point: Point) -> Bool {
   opaque
   @cell_at(point) != before.cell_at(point)
@@ -82,6 +83,7 @@ proof fn added_chunk_changes<Cell: Owned + Copy + Equal>(
     before.chunk_size.touches(id, point) and region.has(point) and before.cell_at(point) != cell
   }
 
+  // The chunk was all background.
   equality_is_symmetric(before.background, cell)
   prove every point: Point {
     if before.chunk_size.chunk_of(point) == id { before.cell_at(point) != cell }
@@ -150,11 +152,13 @@ proof fn changed_chunks_are_stale<Cell: Owned + Copy + Equal>(
 
   claim after.are_the_stale(before, named)
 
+  // A cell that changed isn't equal to what it was.
   prove every point: Point {
     is_same(after.cell_at(point), before.cell_at(point))
       or (region.has(point) and after.differs_at(before, point))
   }
 
+  // Only a NaN differs without changing.
   prove every point: Point {
     if after.differs_at(before, point) and is_same(after.cell_at(point), before.cell_at(point)) {
       after.cell_at(point) != after.cell_at(point)
