@@ -11,10 +11,10 @@ import ./src/cracks {
   Detail, are_solid_or_empty, drawn_surface_is_exposed, has_only_solid_or_empty, is_drawn_solid,
   is_filled_solid, is_in_solid_lump, is_solid, surface_is_exposed, wall_is_exposed,
 }
-import ./src/cuts { Cuts, Step, can_be_cut, exact_cuts, lumps_are_whole, share_a_lump }
+import ./src/cuts { Cuts, Step, can_be_cut, exact_cuts, share_a_lump }
 import ./src/meaning { could_be_one, is_skin, there_is_one_skin }
 import ./src/seams { may_hide_a_face }
-import ./src/specks { SpeckLimit, are_stray, is_visible, lone_speck_is_stray }
+import ./src/specks { SpeckLimit, is_visible, lone_speck_is_stray }
 import ./src/volume { Volume, same_cells_are_one_volume }
 import ./src/world {
   grid_in, only_stale_coarse_skins_change, only_stale_skins_change, plain_skin, skin_is_merged,

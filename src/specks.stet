@@ -4,7 +4,7 @@ part specks_meaning
 
 import ./cuts { can_be_cut }
 import ./rules { Rules }
-import ./seams { is_in_a_square, is_relied_on, may_hide_a_face, square_has }
+import ./seams { is_in_a_square, is_relied_on, may_hide_a_face }
 import ./space { Point, Region, Side }
 import ./volume { Volume, index_of }
 
