@@ -220,4 +220,4 @@ Most of these are compared with a model that handles one face at a time (tests/m
 - That a program whose cells hold maps or sets can be released with a claim of its own (test/map_cells.sh), and can prove one about each edit and each skin (slow/map_claims.sh). Such a program proves the package's claims again for its own type. That fails if the type holds itself inside a map, as a bag of blocks might, since the prover can't show that its `==` is transitive.
 
 ## What's checked at run time
-**That nothing panics isn't proved.** About 280 indexes, sums and preconditions are checked as they run, and there's one call of `panic`, for an exposed face with no look. `stet add` reports them. So a call outside a `World` with coordinates near Int's limits panics, and doesn't wrap. The tests try the longest and the farthest chunks, long runs of edits on full-sized ones (tests/long_runs.tests), and the game, the viewer and the noisy ball above (test/loads.sh).
+**That nothing panics isn't proved.** About 260 indexes, sums and preconditions are checked as they run, and there's one call of `panic`, for an exposed face with no look. `stet add` reports them. So a call outside a `World` with coordinates near Int's limits panics, and doesn't wrap. The tests try the longest and the farthest chunks, long runs of edits on full-sized ones (tests/long_runs.tests), and the game, the viewer and the noisy ball above (test/loads.sh).
