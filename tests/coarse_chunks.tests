@@ -1,47 +1,9 @@
-// Worked examples of a chunk's coarse skin.
+// Worked examples of a chunk's coarse skin. Those of the specks that stay on a wall are in
+// wall_specks.tests.
 
-import skins {
-  ChunkId, ChunkSize, InvalidSpeckLimit, InvalidStep, Point, Rectangle, Region, Rules, Side, World,
-}
-
-table Block | rank: Int {
-  air       | 0
-  stone     | 1
-  grass     | 1
-  gold      | 2
-}
-
-fn is_solid(block: Block) -> Bool { block != :air }
-
-fn look(block: Block, _side: Side) -> Block? {
-  if is_solid(block) { block } else { none }
-}
-
-fn hides(neighbor: Block, _block: Block, _side: Side) -> Bool { is_solid(neighbor) }
-
-fn rules() -> Rules<Block, Block> { Rules { look, hides, casts_shade: is_solid } }
-
-const home = ChunkId(0, 0, 0)
-const east = ChunkId(1, 0, 0)
-const origin = Point(0, 0, 0)
-
-fn empty_world() -> World<Block> { World(ChunkSize(16, 16, 16), Block.air) }
-
-fn box(low: Point, high: Point) -> Region { Region { low, high } }
-
-fn skin_at(world: World<Block>, step: Int, id: ChunkId = home) -> List<Rectangle<Block>> {
-  world.coarse_skin(id, rules(), step, block => block.rank)
-}
-
-fn facing(skin: [Rectangle<Block>], side: Side) -> List<Rectangle<Block>> {
-  skin.filter(rectangle => rectangle.side == side)
-}
-
-// The six unshaded sides of a box.
-fn around(cells: Region, block: Block) -> List<Rectangle<Block>> {
-  skin = rules().skin(cells, cell => if cells.has(cell) { block } else { :air })
-  expect skin.size == 6 and skin.all(rectangle => rectangle.shading == [0; 4])
-  skin
+import skins { ChunkId, InvalidSpeckLimit, InvalidStep, Point, Rectangle, Region, Side, World }
+import ./examples {
+  Block, around, box, east, empty_world, facing, home, origin, rules, size, skin_at, without_specks,
 }
 
 test "one block swells to fill its lump" {
@@ -145,13 +107,13 @@ test "a coarse chunk's wall closes its seam with a fine one" {
 }
 
 test "a solid background hides a lump's face, and isn't drawn" {
-  var world = World(ChunkSize(16, 16, 16), Block.gold)
+  var world = World(size, Block.gold)
   _ = world.fill(world.chunk_size.region_of(home), :stone)
   expect skin_at(world, 4) == []
 }
 
 test "a chunk that isn't stored has no coarse skin, however far out it is" {
-  world = World(ChunkSize(16, 16, 16), each(Block.air, :stone))
+  world = World(size, each(Block.air, :stone))
   expect skin_at(world, each(1, 4), ChunkId(each(0, Int.max_value(), Int.min_value()), 0, 0)) == []
 }
 
@@ -161,15 +123,6 @@ test "a step below 1 is refused, whether or not the chunk is stored" {
   id = each(home, east)
   expect skin_at(world, 0, id) fails InvalidStep { step: 0 }
   expect skin_at(world, Int.min_value(), id) fails InvalidStep { .. }
-}
-
-fn without_specks(
-  world: World<Block>,
-  limit: Int,
-  step: Int = 4,
-  id: ChunkId = home,
-) -> List<Rectangle<Block>> {
-  world.coarse_skin_without_specks(id, rules(), step, block => block.rank, limit)
 }
 
 const middle_lump = Region.between(Point(4, 4, 4), Point(7, 7, 7))
@@ -228,27 +181,4 @@ test "a speck limit below 0 is refused, whether or not the chunk is stored" {
   expect without_specks(world, -1, step, id) fails InvalidSpeckLimit { limit: -1 }
   expect without_specks(world, Int.min_value(), step, id) fails InvalidSpeckLimit { .. }
   expect without_specks(world, each(-1, 1), 0, id) fails InvalidStep { step: 0 }
-}
-
-test "a speck on a wall stays while it hides a fine neighbor's face" {
-  var world = empty_world()
-  _ = world.fill(box(Point(15, 5, 5), Point(16, 5, 5)), :stone)
-  expect facing(world.skin(home, rules()), :plus_x) == []
-  expect without_specks(world, 1, id: east) == around(box(Point(16, 4, 4), Point(19, 7, 7)), :stone)
-
-  expect world.set(Point(15, 5, 5), :air) == [home, east]
-  expect without_specks(world, 1, id: east) == []
-}
-
-// The block that fills the neighbor's lump is too deep for the specks' chunk to see.
-test "specks on a wall stay while they could hide a coarse neighbor's face" {
-  var world = empty_world()
-  _ = world.set(Point(14, 4, 4), :stone)
-  _ = world.fill(box(Point(16, 4, 4), Point(16, 5, 5)), :stone)
-  expect facing(skin_at(world, 2), :plus_x) == []
-  expect without_specks(world, 4, id: east) == around(box(Point(16, 4, 4), Point(19, 7, 7)), :stone)
-
-  _ = world.set(Point(16, 5, 5), :air)
-  expect facing(skin_at(world, 2), :plus_x).size == 1
-  expect without_specks(world, 4, id: east) == []
 }
