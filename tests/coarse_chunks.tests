@@ -1,9 +1,12 @@
 // Worked examples of a chunk's coarse skin. Those of the specks that stay on a wall are in
 // wall_specks.tests.
 
-import skins { ChunkId, InvalidSpeckLimit, InvalidStep, Point, Rectangle, Region, Side, World }
+import skins {
+  ChunkId, InvalidSpeckLimit, InvalidStep, Point, Rectangle, Region, Rules, Side, World,
+}
 import ./examples {
-  Block, around, box, east, empty_world, facing, home, origin, rules, size, skin_at, without_specks,
+  Block, around, box, east, empty_world, facing, home, origin, rules, size, skin_at, top_faces,
+  without_specks,
 }
 
 test "one block swells to fill its lump" {
@@ -181,4 +184,22 @@ test "a speck limit below 0 is refused, whether or not the chunk is stored" {
   expect without_specks(world, -1, step, id) fails InvalidSpeckLimit { limit: -1 }
   expect without_specks(world, Int.min_value(), step, id) fails InvalidSpeckLimit { .. }
   expect without_specks(world, each(-1, 1), 0, id) fails InvalidStep { step: 0 }
+}
+
+fn look_of_only(block: Block, _side: Side, only: Block) -> Block? {
+  if block == only { block } else { none }
+}
+
+fn pass_for(only: Block, world: World<Block>) -> List<Rectangle<Block>> {
+  pass = Rules { ..rules(), look: look_of_only(_, _, only) }
+  world.coarse_skin_without_specks(home, pass, 4, block => block.rank, 1)
+}
+
+test "separate passes for ground and water leave the pit that README.md warns of" {
+  var world = empty_world()
+  _ = world.fill(box(origin, Point(15, 7, 15)), :glass)
+  _ = world.set(Point(5, 5, 5), :stone)
+  expect top_faces(without_specks(world, 1).filter(face => face.cells.high.y == 7)) == 256
+  expect top_faces(pass_for(:glass, world).filter(face => face.cells.high.y == 7)) == 240
+  expect pass_for(:stone, world) == []
 }

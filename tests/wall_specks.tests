@@ -112,6 +112,24 @@ test "a lone stone only stays in a corner of its chunk" {
   }
 }
 
+test "a lone stone stays in the four corners where two far edges meet" {
+  corner = Point(each(0, 15), each(0, 15), each(0, 15))
+  var world = empty_world()
+  _ = world.set(corner, :stone)
+  stays = [Point(0, 15, 15), Point(15, 0, 15), Point(15, 15, 0), Point(15, 15, 15)].has(corner)
+  expect without_specks(world, 1).size == if stays { 6 } else { 0 }
+}
+
+test "a lump that stays for one speck keeps its others" {
+  var world = empty_world()
+  _ = world.fill(box(Point(15, 5, 5), Point(16, 5, 5)), :glass)
+  _ = world.set(Point(18, 6, 6), :stone)
+  expect without_specks(world, 2, id: east) == around(box(Point(16, 4, 4), Point(19, 7, 7)), :stone)
+
+  expect world.set(Point(15, 5, 5), :air) == [home, east]
+  expect without_specks(world, 2, id: east) == []
+}
+
 test "specks stay in a region that's thinner than the one that hides a face behind them" {
   stones = [box(Point(14, 4, 4), Point(14, 5, 5)), box(Point(16, 4, 4), Point(16, 5, 5))]
   blocks = Set.of(stones.flat_map(cells_of))
