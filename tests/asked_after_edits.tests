@@ -3,6 +3,7 @@
 import random
 import skins { ChunkId, ChunkSize, Point, Region, Rules, Side, World }
 import ../src/world { plain_skin }
+import ./draws { Editor }
 import ./model { cells_of }
 
 // Some kinds have no look, and some have one on just one side.
@@ -68,35 +69,12 @@ fn expect_no_other_questions(world: World<Int>, id: ChunkId, step: Int, speck_li
   }
 }
 
-// Most are next to a wall, on one side of it or the other.
-fn any_coordinate(edge: Int, edit rng: random.Rng) -> Int {
-  [-2, -1, 0, edge - 1, edge, rng.below(edge)][rng.below(6)]
-}
-
-fn any_point(size: ChunkSize, edit rng: random.Rng) -> Point {
-  x = any_coordinate(size.x, edit rng)
-  y = any_coordinate(size.y, edit rng)
-  Point(x, y, any_coordinate(size.z, edit rng))
-}
-
-// Makes one edit at or near a point, and returns the chunks that it names.
-fn any_edit(
-  edit world: World<Int>,
-  point: Point,
-  kinds: Int,
-  edit rng: random.Rng,
-) -> List<ChunkId> {
-  size = world.chunk_size
-  (id, kind) = (size.chunk_of(point), rng.below(kinds))
-  match rng.below(8) {
-    0 => world.remove_chunk(id)
-    1 => {
-      noise = [0.0, 0.05, 1.0][rng.below(3)]
-      world.put_chunk(id, size.region_of(id)
-        .map(_ => if rng.chance(noise) { rng.below(kinds) } else { kind }))
-    }
-    2 | 3 => world.fill(Region.between(point, any_point(size, edit rng)), kind)
-    else => world.set(point, kind)
+fn editor_of(kinds: Int) -> Editor<Int> {
+  Editor {
+    aim: :near_the_walls,
+    edits: [:remove_chunk, :put_noise, :fill, :fill, :set, :set, :set, :set],
+    kinds: List.filled_by(kinds, kind => kind),
+    noises: [0.0, 0.05, 1.0],
   }
 }
 
@@ -106,13 +84,13 @@ test "a skin only asks about the cells that are now in and around its chunk" (se
   var rng = random.new(seed)
   size = ChunkSize([1, 4, 8, 16, 31, 32, 33, 64, 65][rng.below(9)], 3, 3)
   kinds = [4, 12, 30, 200][rng.below(4)]
-  home = ChunkId(0, 0, 0)
+  (home, editor) = (ChunkId(0, 0, 0), editor_of(kinds))
   var world = World(size, rng.below(4)), point = Point(0, 0, 0)
   _ = world.fill(size.region_of(home), rng.below(kinds))
   for turn in 0..16 {
     // An edit in the same place often takes away the last block of a kind.
-    if rng.chance(0.5) { point = any_point(size, edit rng) }
-    named = any_edit(edit world, point, kinds, edit rng)
+    if rng.chance(0.5) { point = editor.aim.any_target(size, edit rng) }
+    named = editor.any_edit(edit world, point, edit rng)
     for id in [home, rng.choice(named) else home] {
       if world.has_chunk(id) {
         expect_no_other_questions(world, id, [2, 3, 8, 100][turn % 4], [1, 5, 1000][turn % 3])

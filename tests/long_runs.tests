@@ -2,8 +2,9 @@
 // large enough for the fast mesher, and most edits are near where they meet.
 
 import random
-import skins { ChunkId, ChunkSize, Point, Rectangle, Region, Rules, Side, World }
+import skins { ChunkId, ChunkSize, Rectangle, Rules, Side, World }
 import ../src/world { plain_skin }
+import ./draws { Editor }
 
 // 0 is air, and 1 is glass.
 fn look(cell: u8, side: Side) -> u8? {
@@ -16,42 +17,35 @@ fn casts_shade(cell: u8) -> Bool { cell > 1 }
 
 fn rules() -> Rules<u8, u8> { Rules { look, hides, casts_shade } }
 
-// A coordinate in one of the two chunks that meet at 0.
-fn any_coordinate(edge: Int, edit rng: random.Rng) -> Int {
-  if rng.chance(0.7) { rng.between(-2, 1) } else { rng.between(-edge, edge - 1) }
-}
-
-fn any_point(size: ChunkSize, edit rng: random.Rng) -> Point {
-  x = any_coordinate(size.x, edit rng)
-  y = any_coordinate(size.y, edit rng)
-  Point(x, y, any_coordinate(size.z, edit rng))
-}
-
-// Makes one edit, and returns the chunks that it names.
-fn any_edit(edit world: World<u8>, kinds: Int, edit rng: random.Rng) -> List<ChunkId> {
-  size = world.chunk_size
-  point = any_point(size, edit rng)
-  (id, kind) = (size.chunk_of(point), u8(if rng.chance(0.3) { 0 } else { rng.below(kinds) }))
-  match rng.below(12) {
-    0 => world.remove_chunk(id)
-    1 => world.put_chunk(id, size.region_of(id)
-      .map(cell => if cell.y < point.y { kind } else { 0 }))
-    2 => {
-      // The same cells again, but for a few. Those may be nowhere near a neighbor.
-      var cells = size.region_of(id).map(cell => world.get(cell))
-      for _ in 0..[0, 1, 60][rng.below(3)] { cells[rng.below(cells.size)] = u8(rng.below(kinds)) }
-      world.put_chunk(id, cells)
-    }
-    3..=6 => world.fill(Region.between(point, any_point(size, edit rng)), kind)
-    else => world.set(point, kind)
+fn editor_of(kinds: Int) -> Editor<u8> {
+  Editor {
+    aim: :near_the_origin,
+    edits: [
+      :remove_chunk,
+      :put_ground,
+      :put_again,
+      :fill,
+      :fill,
+      :fill,
+      :fill,
+      :set,
+      :set,
+      :set,
+      :set,
+      :set,
+    ],
+    kinds: List.filled_by(kinds, kind => u8(kind)),
+    extra_air: 0.3,
   }
 }
 
 fn play(size: ChunkSize, kinds: Int, edits: Int, seed: u32) {
   var world = World(size, u8(seed % 3)), rng = random.new(seed)
   var kept = Map<ChunkId, List<Rectangle<u8>>>()
+  editor = editor_of(kinds)
   for _ in 0..edits {
-    for id in any_edit(edit world, kinds, edit rng) {
+    point = editor.aim.any_target(size, edit rng)
+    for id in editor.any_edit(edit world, point, edit rng) {
       kept[id] = world.skin(id, rules())
       expect kept[id] == plain_skin(world, id, rules())
     }

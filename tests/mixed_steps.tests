@@ -2,24 +2,27 @@
 // what it has drawn.
 
 import random
-import skins { ChunkId, ChunkSize, Point, Rectangle, Region, Side, World }
+import skins { ChunkId, ChunkSize, Point, Rectangle, Side, World }
 import ./coarse_model { filled_cells, model_skin, rank }
+import ./draws { Edit, Editor }
 import ./model { Block, block_rules, cells_of }
 
-// `kinds` are the blocks that it places.
 type Game {
   world: World<Block>,
-  kinds: List<Block>,
+  editor: Editor<Block>,
   rng: random.Rng,
   steps: Map<ChunkId, Int> = Map(),
   limits: Map<ChunkId, Int> = Map(),
   meshes: Map<ChunkId, List<Rectangle<Block>>> = Map(),
 }
 
+// `kinds` are the blocks that it places.
 fn Game.new(seed: u32, take kinds: List<Block>) -> Game {
   var rng = random.new(seed)
   size = ChunkSize(rng.between(1, 7), rng.between(2, 5), rng.between(2, 5))
-  Game { world: World(size, kinds[rng.below(kinds.size)]), kinds, rng }
+  world = World(size, kinds[rng.below(kinds.size)])
+  edits: List<Edit> = [:remove_chunk, :put_noise, :fill, :fill, :set, :set]
+  Game { world, editor: Editor { aim: :anywhere, edits, kinds }, rng }
 }
 
 fn Game.step_of(self, id: ChunkId) -> Int { @steps.get(id) else 2 }
@@ -34,35 +37,22 @@ fn Game.skin(self, id: ChunkId) -> List<Rectangle<Block>> {
 
 // Gives one chunk a speck limit, and rebuilds just that.
 fn Game.change_a_limit(edit self) {
-  point = @any_point()
+  point = @editor.aim.any_target(@world.chunk_size, edit @rng)
   id = @world.chunk_size.chunk_of(point)
   @limits[id] = [0, 1, 2, 4, 7, 1000][@rng.below(6)]
   @meshes[id] = @skin(id)
 }
 
-// A cell in one of the eight chunks around the origin.
-fn Game.any_point(edit self) -> Point {
-  ChunkSize { x, y, z } = @world.chunk_size
-  Point(@rng.between(-x, x - 1), @rng.between(-y, y - 1), @rng.between(-z, z - 1))
-}
-
 // Makes an edit and rebuilds the chunks that it names, or changes one chunk's step and rebuilds
 // that.
 fn Game.play(edit self) {
-  (point, other) = (@any_point(), @any_point())
-  (id, block) = (@world.chunk_size.chunk_of(point), @kinds[@rng.below(@kinds.size)])
-  named = match @rng.below(10) {
-    0 => @world.remove_chunk(id)
-    1 => {
-      cells = @world.chunk_size.region_of(id).map(_ => @kinds[@rng.below(@kinds.size)])
-      @world.put_chunk(id, cells)
-    }
-    2 | 3 => @world.fill(Region.between(point, other), block)
-    4 | 5 => @world.set(point, block)
-    else => {
-      @steps[id] = [1, 1, 2, 3, 4, 5, 100][@rng.below(7)]
-      [id]
-    }
+  point = @editor.aim.any_target(@world.chunk_size, edit @rng)
+  named: List<ChunkId> = if @rng.chance(0.6) {
+    @editor.any_edit(edit @world, point, edit @rng)
+  } else {
+    id = @world.chunk_size.chunk_of(point)
+    @steps[id] = [1, 1, 2, 3, 4, 5, 100][@rng.below(7)]
+    [id]
   }
 
   for stale in named { @meshes[stale] = @skin(stale) }

@@ -2,6 +2,7 @@
 
 import random
 import skins { ChunkId, ChunkSize, Point, Rectangle, Region }
+import ./draws { any_point }
 import ./model { Block, block_rules, cells_of, expect_skin }
 
 test "a region of one cell has that cell's faces" (blocks: [Block; 27]) {
@@ -16,10 +17,6 @@ test "a box of any shape takes six rectangles" {
   expect skin.size == 6
 }
 
-fn any_point(edit rng: random.Rng) -> Point {
-  Point(rng.between(-3, 2), rng.between(-3, 2), rng.between(-3, 2))
-}
-
 fn skin_of(blocks: Map<Point, Block>, region: Region) -> List<Rectangle<Block>> {
   block_rules().skin(region, cell => blocks.get(cell) else :air)
 }
@@ -31,9 +28,11 @@ test "rebuilding the chunks near an edit is the same as rebuilding all" (seed: u
     .map(at => ChunkId(at.x, at.y, at.z))
   var rng = random.new(seed), blocks = Map<Point, Block>()
   var kept = Map.of(ids, id => (id, List<Rectangle<Block>>()))
+  reach = Region.between(Point(-3, -3, -3), Point(2, 2, 2))
   for _ in 0..8 {
-    corner = any_point(edit rng)
-    edited = Region.between(corner, if rng.chance(0.5) { corner } else { any_point(edit rng) })
+    corner = any_point(reach, edit rng)
+    edited =
+      Region.between(corner, if rng.chance(0.5) { corner } else { any_point(reach, edit rng) })
     block = Block.all[rng.below(Block.all.size)]
     for cell in cells_of(edited) { blocks[cell] = block }
 

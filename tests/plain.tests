@@ -3,6 +3,7 @@
 import random
 import skins { ChunkId, ChunkSize, Point, Rectangle, Region, Rules, Side, World }
 import ../src/world { plain_skin }
+import ./draws { any_box, any_point }
 
 // The answer to some question, from 0 up to `choices`, which is always the same for one seed.
 fn answer(seed: Int, question: Int, choices: Int) -> Int {
@@ -35,11 +36,6 @@ fn rules_in(style: Style) -> Rules<u8, Int> {
   }
 }
 
-fn any_cell_of(region: Region, edit rng: random.Rng) -> Point {
-  Region { low, high } = region
-  Point(rng.between(low.x, high.x), rng.between(low.y, high.y), rng.between(low.z, high.z))
-}
-
 // A word has 32 cells, so these are on both sides of one and two words, and of half a word.
 const widths = [1, 2, 15, 16, 17, 31, 32, 33, 63, 64, 65, 100]
 
@@ -55,7 +51,7 @@ test "edited worlds have the plain mesher's skins" (seed: u32, is_orderly: Bool)
 
   var world = World(size, u8(rng.below(3)))
   for _ in 0..6 {
-    (cell, kind) = (any_cell_of(around, edit rng), u8(rng.below(kinds)))
+    (cell, kind) = (any_point(around, edit rng), u8(rng.below(kinds)))
     id = if rng.chance(0.5) { home } else { size.chunk_of(cell) }
     noise = [0.0, 0.02, 1.0][rng.below(3)]
     named = match rng.below(7) {
@@ -63,7 +59,7 @@ test "edited worlds have the plain mesher's skins" (seed: u32, is_orderly: Bool)
       1 => world.set(cell, kind)
       2 | 3 => world.put_chunk(id, size.region_of(id)
         .map(_ => if rng.chance(noise) { u8(rng.below(kinds)) } else { kind }))
-      else => world.fill(Region.between(cell, any_cell_of(around, edit rng)), kind)
+      else => world.fill(Region.between(cell, any_point(around, edit rng)), kind)
     }
 
     checked = rng.choice(named) else home
@@ -161,10 +157,7 @@ test "worlds with NaN cells and looks have the plain mesher's skins" (seed: u32)
   around = size.region_of(ChunkId(0, 0, 0)).with_border()
   var world = World(size, values[rng.below(6)])
   for _ in 0..6 {
-    _ = world.fill(
-      Region.between(any_cell_of(around, edit rng), any_cell_of(around, edit rng)),
-      values[rng.below(6)],
-    )
+    _ = world.fill(any_box(around, edit rng), values[rng.below(6)])
     id = rng.choice(world.chunk_ids()) else continue
     expected = plain_skin(world, id, rules).map(with_look_as_bits)
     expect world.skin(id, rules).map(with_look_as_bits) == expected

@@ -1,5 +1,6 @@
 import random
 import skins { Point, Rectangle, Region, Rules, Side }
+import ./draws { any_box }
 import ./model { Block, block_rules, cells_of, expect_skin }
 
 const origin = Point(0, 0, 0)
@@ -79,36 +80,24 @@ test "noise matches the model" (blocks: [Block; 120]) {
 
 // Noise seldom has two faces that can merge, and boxes have many.
 test "overlapping boxes match the model" (seed: u32) {
+  reach = Region.between(Point(-3, -3, -3), Point(3, 3, 3))
   var rng = random.new(seed), blocks = Map<Point, Block>()
   for _ in 0..rng.between(1, 8) {
     block = Block.all[rng.below(Block.all.size)]
-    for cell in cells_of(any_box(edit rng)) { blocks[cell] = block }
+    for cell in cells_of(any_box(reach, edit rng)) { blocks[cell] = block }
   }
 
-  _ = checked_skin(any_box(edit rng).with_border(), cell => blocks.get(cell) else :air)
+  _ = checked_skin(any_box(reach, edit rng).with_border(), cell => blocks.get(cell) else :air)
 }
 
 // These cross the words of 32 cells in which faces are merged.
 test "long boxes match the model" (seed: u32) {
+  reach = Region.between(Point(-1, -1, -1), Point(70, 2, 2))
   var rng = random.new(seed), blocks = Map<Point, Block>()
   for _ in 0..rng.between(1, 8) {
     block = Block.all[rng.below(Block.all.size)]
-    for cell in cells_of(Region.between(any_long_point(edit rng), any_long_point(edit rng))) {
-      blocks[cell] = block
-    }
+    for cell in cells_of(any_box(reach, edit rng)) { blocks[cell] = block }
   }
 
   _ = checked_skin(Region.between(origin, Point(69, 1, 1)), cell => blocks.get(cell) else :air)
-}
-
-fn any_long_point(edit rng: random.Rng) -> Point {
-  Point(rng.between(-1, 70), rng.between(-1, 2), rng.between(-1, 2))
-}
-
-fn any_box(edit rng: random.Rng) -> Region {
-  Region.between(any_point(edit rng), any_point(edit rng))
-}
-
-fn any_point(edit rng: random.Rng) -> Point {
-  Point(rng.between(-3, 3), rng.between(-3, 3), rng.between(-3, 3))
 }
