@@ -2,14 +2,7 @@
 # Proves a separate program that has float cells, and claims of its own about each call on a World.
 # It has to prove the package's claims again for floats, so this fails if NaN makes one false.
 set -eu
-package=$PWD
-folder=$(mktemp -d)
-trap 'rm -rf "$folder"' EXIT
-
-stet new "$folder/app" tool empty > /dev/null
-cd "$folder/app"
-rm -f src/*.tests
-stet add "$package" blocks/skins > /dev/null
+. test/support/new_app.sh
 
 cat > src/main.stet <<'END'
 import blocks/skins { ChunkId, ChunkSize, Point, Region, Rules, Side, World }

@@ -3,14 +3,7 @@
 # own about each edit and each skin. They have to prove the package's claims again for those types,
 # without our saved proofs.
 set -eu
-package=$PWD
-folder=$(mktemp -d)
-trap 'rm -rf "$folder"' EXIT
-
-stet new "$folder/app" tool empty > /dev/null
-cd "$folder/app"
-rm -f src/*.tests
-stet add "$package" blocks/skins > /dev/null
+. test/support/new_app.sh
 
 # Takes the definitions of Block, `named` and `is_solid`.
 prove_for() {

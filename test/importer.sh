@@ -4,15 +4,8 @@
 # asks its importers to prove something about `==`. It also fails if they're told that a loop may
 # not end.
 set -eu
-package=$PWD
-folder=$(mktemp -d)
-trap 'rm -rf "$folder"' EXIT
-
-stet new "$folder/app" tool empty > /dev/null
-cd "$folder/app"
-rm -f src/*.tests
-stet add "$package" blocks/skins > "$folder/report" 2>&1 || { cat "$folder/report"; exit 1; }
-if grep 'may not terminate' "$folder/report"; then exit 1; fi
+. test/support/new_app.sh
+if grep 'may not terminate' "$report"; then exit 1; fi
 
 cat > src/main.stet <<'END'
 import blocks/skins { ChunkId, ChunkSize, InvalidStep, Point, Region, Rules, Side, World }

@@ -2,14 +2,7 @@
 # Releases a separate program whose cells hold a map, and then a set, and that has a claim of its
 # own about removing a chunk. It has to prove the package's claims again for those cells.
 set -eu
-package=$PWD
-folder=$(mktemp -d)
-trap 'rm -rf "$folder"' EXIT
-
-stet new "$folder/app" tool empty > /dev/null
-cd "$folder/app"
-rm -f src/*.tests
-stet add "$package" blocks/skins > /dev/null
+. test/support/new_app.sh
 
 for state in 'Map<Text, Text>' 'Set<Text>'; do
   cat > src/main.stet <<END
