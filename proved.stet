@@ -13,11 +13,12 @@ import ./src/cracks {
 }
 import ./src/cuts { Cuts, Step, can_be_cut, exact_cuts, share_a_lump }
 import ./src/meaning { could_be_one, is_skin, there_is_one_skin }
+import ./src/plain/chunk { plain_skin }
 import ./src/seams { may_hide_a_face }
 import ./src/specks { SpeckLimit, is_visible, lone_speck_is_stray }
 import ./src/volume { Volume, same_cells_are_one_volume }
 import ./src/world {
-  grid_in, only_stale_coarse_skins_change, only_stale_skins_change, plain_skin, skin_is_merged,
+  grid_in, only_stale_coarse_skins_change, only_stale_skins_change, skin_is_merged,
 }
 
 // Counts the rectangles over one face, in the skin of any chunk.

@@ -106,12 +106,13 @@ pub fn Volume.part(self, box: Region) -> Volume<Item> {
   }
 
   var part = Volume.filled(box, @at(box.low))
-  part.paste_quickly(self)
+  part.paste(self)
   part
 }
 
-// Does what `paste` does, but only works out an index for each layer and not for each row.
-pub simd fn Volume.paste_quickly(edit self, source: Volume<Item>) {
+// Copies in the cells that this volume shares with another. It only works out an index for each
+// layer, and not for each row.
+pub simd fn Volume.paste(edit self, source: Volume<Item>) {
   claim @region == old @region
   claim every cell: Point {
     if @region.has(cell) {
@@ -164,50 +165,6 @@ inline fn copy_span<Item: Owned + Copy>(
     32 => copy_row(edit target[to..to + 32], source[from..from + 32])
     else => copy_row(edit target[to..to + length], source[from..from + length])
   }
-}
-
-// Copies in the cells that this volume shares with another, a row at a time.
-pub fn Volume.paste(edit self, source: Volume<Item>) {
-  claim @region == old @region
-  claim every cell: Point {
-    if @region.has(cell) {
-      identical(
-        @item(cell),
-        if source.region.has(cell) { source.item(cell) } else { (old self).item(cell) },
-      )
-    }
-  }
-
-  common = @region.overlap(source.region)
-  if common.is_empty() { return }
-
-  for z in common.low.z..common.high.z + 1 {
-    for y in common.low.y..common.high.y + 1 {
-      invariant @is_pasted_to(common.low.x, y, z, old self, source)
-
-      @paste_row(source, Point(common.low.x, y, z), Point(common.high.x, y, z))
-    }
-  }
-}
-
-fn Volume.paste_row(edit self, source: Volume<Item>, first: Point, last: Point) {
-  spec row = Region { low: first, high: last }
-
-  require first.x <= last.x and first.y == last.y and first.z == last.z
-  require @region.has(first) and @region.has(last)
-  require source.region.has(first) and source.region.has(last)
-  claim @region == old @region
-  claim every cell: Point {
-    if @region.has(cell) {
-      identical(@item(cell), if row.has(cell) { source.item(cell) } else { (old self).item(cell) })
-    }
-  }
-
-  length = last.x - first.x + 1
-  from = index_of(source.region, first)
-  to = index_of(@region, first)
-  prove exact_index(@region, last) == to + length - 1
-  copy_row(edit @items[to..to + length], source.items[from..from + length])
 }
 
 fn copy_row<Item: Owned + Copy>(edit target: [Item], source: [Item]) {

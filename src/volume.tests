@@ -23,10 +23,6 @@ test "fill and paste change only the shared cells" (a: [Near; 3], b: [Near; 3]) 
   var pasted = Volume.filled(box, blank)
   pasted.paste(Volume.new(other, other.points()))
   expect pasted.items == box.points().map(cell => if other.has(cell) { cell } else { blank })
-
-  var quick = Volume.filled(box, blank)
-  quick.paste_quickly(Volume.new(other, other.points()))
-  expect quick.items == pasted.items
 }
 
 test "a part has the items of its own cells" {

@@ -17,7 +17,6 @@ import ./palette {
   Palette, equal_cells_show_alike, equality_is_symmetric, equality_is_transitive, is_same,
 }
 import ./palette_skin { palette_skin }
-import ./plain/mesher { plain_skin_of }
 import ./rectangle { Rectangle }
 import ./rules { Rules }
 import ./scan { any_has_look, drawn_part, skin_of }
@@ -267,44 +266,6 @@ fn World.cells_in(self, region: Region) -> Volume<Cell> {
     if region.has(point) { result.item(point) == @cell_at(point) }
   }
 
-  ids = @chunk_size.chunks_in(region)
-  var cells = Volume.filled(region, @background)
-  for at, nearby in ids {
-    invariant every point: Point {
-      if region.has(point) {
-        cells.item(point)
-          == if ids[..at].has(@chunk_size.chunk_of(point)) { @cell_at(point) } else { @background }
-      }
-    }
-
-    if @chunks.get(nearby) is some(chunk) { cells.paste_quickly(chunk) }
-  }
-
-  cells
-}
-
-// What `skin` returns, from the plain mesher.
-pub fn plain_skin<Cell: Owned + Copy + Equal, Look: Owned + Copy + Equal>(
-  world: World<Cell>,
-  id: ChunkId,
-  rules: Rules<Cell, Look>,
-) -> List<Rectangle<Look>> {
-  claim is_skin_of(result, world, id, rules)
-
-  if not world.has_chunk(id) { return [] }
-  cells = world.surroundings(id)
-  proof same_cells_are_one_volume(cells, world.cells_around(id))
-  plain_skin_of(rules, world.chunk_size.region_of(id), cells)
-}
-
-// Copies a chunk's cells and their border.
-fn World.surroundings(self, id: ChunkId) -> Volume<Cell> {
-  claim result.region == @chunk_size.region_of(id).with_border()
-  claim every point: Point {
-    if result.region.has(point) { result.item(point) == @cell_at(point) }
-  }
-
-  region = @chunk_size.region_of(id).with_border()
   ids = @chunk_size.chunks_in(region)
   var cells = Volume.filled(region, @background)
   for at, nearby in ids {

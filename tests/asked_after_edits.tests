@@ -2,7 +2,7 @@
 
 import random
 import skins { ChunkId, ChunkSize, Point, Region, Rules, Side, World }
-import ../src/world { plain_skin }
+import ../src/plain/chunk { plain_skin }
 import ./draws { Editor }
 import ./model { cells_of }
 

@@ -1,7 +1,7 @@
 // Plays generated edits on a World and on a plain map of cells, and rebuilds skins as a game would.
 
 import skins { ChunkId, ChunkSize, Point, Rectangle, Region, World }
-import ../src/world { plain_skin }
+import ../src/plain/chunk { plain_skin }
 import ./model { Block, block_rules, cells_of, expect_skin }
 
 // These ranges are small, so that edits often overlap and cross borders.

@@ -3,7 +3,7 @@
 
 import random
 import skins { ChunkId, ChunkSize, Rectangle, Rules, Side, World }
-import ../src/world { plain_skin }
+import ../src/plain/chunk { plain_skin }
 import ./draws { Editor }
 
 // 0 is air, and 1 is glass.

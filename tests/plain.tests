@@ -2,7 +2,7 @@
 
 import random
 import skins { ChunkId, ChunkSize, Point, Rectangle, Region, Rules, Side, World }
-import ../src/world { plain_skin }
+import ../src/plain/chunk { plain_skin }
 import ./draws { any_box, any_point }
 
 // The answer to some question, from 0 up to `choices`, which is always the same for one seed.
