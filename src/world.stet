@@ -30,6 +30,9 @@ import ./volume {
 // This far from the origin, the corners of the largest chunks still fit in an Int.
 const farthest_chunk = 1 << 46
 
+type Chunks<Cell: Owned + Copy + Equal> = Map<ChunkId, Volume<Cell>>
+type Palettes<Cell: Owned + Copy + Equal> = Map<ChunkId, Palette<Cell>>
+
 // A grid of cells. Those that aren't in a stored chunk are all `background`, and aren't drawn.
 //
 // Each edit returns the chunks to rebuild: any that it added or removed, and each stored chunk that
@@ -37,11 +40,11 @@ const farthest_chunk = 1 << 46
 pub type World<Cell: Owned + Copy + Equal> {
   pub readonly chunk_size: ChunkSize,
   pub readonly background: Cell,
-  chunks: Map<ChunkId, Volume<Cell>>,
+  chunks: Chunks<Cell>,
 
   // Each edit keeps these up to date. A chunk has none if it's tiny, or has had too many kinds of
   // cell since it was put in.
-  palettes: Map<ChunkId, Palette<Cell>>,
+  palettes: Palettes<Cell>,
 }
   claim every id, chunk in @chunks {
     is_in_range(id) and @chunk_size.is_region_of(id, chunk.region)
@@ -72,7 +75,7 @@ pub spec fn World.cell_at(self, point: Point) -> Cell {
 spec fn cell_in<Cell: Owned + Copy + Equal>(
   size: ChunkSize,
   background: Cell,
-  chunks: Map<ChunkId, Volume<Cell>>,
+  chunks: Chunks<Cell>,
   point: Point,
 ) -> Cell {
   if chunks.get(size.chunk_of(point)) is some(chunk) and chunk.region.has(point) {

@@ -1,4 +1,7 @@
 // Changes a world's cells, and says which chunks that has made stale.
+//
+// Each edit finds the stale chunks, writes the cells, and repaints those chunks' palettes. A World
+// isn't valid between the last two, so their helpers take its fields.
 
 part of world
 
@@ -34,6 +37,16 @@ pub spec fn World.are_the_stale(self, before: World<Cell>, named: [ChunkId]) -> 
   }
 }
 
+// Whether a point has this very cell. Outside the chunks, one that's equal to the background will
+// do.
+pub spec fn World.has_stored(self, point: Point, cell: Cell) -> Bool {
+  if @has_chunk(@chunk_size.chunk_of(point)) {
+    identical(@cell_at(point), cell)
+  } else {
+    @cell_at(point) == cell
+  }
+}
+
 // Adds or replaces a chunk. Its cells are in the order of Region.map, with x changing fastest.
 pub fn World.put_chunk(edit self, id: ChunkId, take cells: List<Cell>) -> List<ChunkId>
     fails EditError {
@@ -66,66 +79,12 @@ pub fn World.put_chunk(edit self, id: ChunkId, take cells: List<Cell>) -> List<C
   if cells.size != cell_count(region) { fail :wrong_cell_count(cell_count(region), cells.size) }
 
   chunk = Volume.new(region, cells)
-  stale = if @chunks.get(id) is some(previous) {
-    prove every point: Point {
-      if region.has(point) {
-        previous.region.has(point) and identical(previous.at(point), @cell_at(point))
-      }
-    }
-
-    @chunks_affected(region, point => chunk.at(point) != previous.at(point))
-  } else {
-    @chunks_affected(region, point => chunk.at(point) != @background) + [id]
-  }
-
-  // In both cases, a stored chunk is named if it touches a cell that's about to change.
-  spec added = chunk
-  prove every other: ChunkId {
-    stale.has(other)
-      == if @has_chunk(other) {
-        any point: Point {
-          @chunk_size.touches(other, point)
-            and region.has(point)
-            and added.item(point) != @cell_at(point)
-        }
-      } else {
-        other == id
-      }
-  }
-
-  var palettes = replace(edit @palettes, Map())  // They're set aside while they're out of date.
-  palettes.swap_remove(id)
-  spec kept = palettes
-  repaint(edit palettes, stale, region, :cells(chunk))
+  stale = @chunks_affected_by_put(id, chunk)
+  @palettes.swap_remove(id)
+  repaint(edit @palettes, stale, region, :cells(chunk))
   @chunks[id] = chunk
-  prove every point: Point {
-    identical(
-      @cell_at(point),
-      if region.has(point) { added.item(point) } else { (old self).cell_at(point) },
-    )
-  }
 
-  prove every point: Point {
-    if region.has(point) { exact_index(region, point) == @chunk_size.position_of(point) }
-  } by {
-    positions_are_indexes(@chunk_size, id, region, point)
-  }
-
-  prove every point: Point {
-    if region.has(point) {
-      @differs_at(old self, point) == (added.item(point) != (old self).cell_at(point))
-    }
-  } by {
-    change_is_seen(old self, self, point, added.item(point))
-  }
-
-  prove every other: ChunkId {
-    if (old self).has_chunk(other) { stale.has(other) == @differs_near(old self, other, region) }
-  }
-
-  proof changed_chunks_are_stale(old self, self, region, stale)
-  proof repainted_palettes_agree(old self, self, kept, palettes, stale, region, :cells(added))
-  @palettes = palettes
+  proof putting_is_right(old self, @chunks, @palettes, id, stale)
   @start_palette(id)
   stale
 }
@@ -143,51 +102,13 @@ pub fn World.remove_chunk(edit self, id: ChunkId) -> List<ChunkId> {
   claim @are_the_stale(old self, result)
 
   chunk = @chunks.swap_remove(id) else return []
-  var palettes = replace(edit @palettes, Map())  // They're set aside while they're out of date.
-  prove every point: Point {
-    if chunk.region.has(point) {
-      identical(@cell_at(point), @background)
-        and identical((old self).cell_at(point), chunk.at(point))
-    } else {
-      identical(@cell_at(point), (old self).cell_at(point))
-    }
-  }
+  neighbors =
+    chunks_affected(@chunks, @chunk_size, chunk.region, point => chunk.at(point) != @background)
+  @palettes.swap_remove(id)
+  repaint(edit @palettes, neighbors, chunk.region, :all(@background))
 
-  neighbors = @chunks_affected(chunk.region, point => chunk.at(point) != @background)
-  palettes.swap_remove(id)
-  spec kept = palettes
-  repaint(edit palettes, neighbors, chunk.region, :all(@background))
-  prove every other: ChunkId {
-    neighbors.has(other)
-      == (@has_chunk(other) and any point: Point {
-        @chunk_size.touches(other, point)
-          and chunk.region.has(point)
-          and (old self).cell_at(point) != @background
-      })
-  }
-
-  proof filled_chunks_are_stale(old self, self, chunk.region, @background, neighbors + [id])
-  proof repainted_palettes_agree(
-    old self,
-    self,
-    kept,
-    palettes,
-    neighbors,
-    chunk.region,
-    :all(@background),
-  )
-  @palettes = palettes
+  proof removing_is_right(old self, @chunks, @palettes, id, neighbors)
   neighbors + [id]
-}
-
-// Whether a point has this very cell. Outside the chunks, one that's equal to the background will
-// do.
-pub spec fn World.has_stored(self, point: Point, cell: Cell) -> Bool {
-  if @has_chunk(@chunk_size.chunk_of(point)) {
-    identical(@cell_at(point), cell)
-  } else {
-    @cell_at(point) == cell
-  }
 }
 
 // Changes one cell, as fill does.
@@ -245,68 +166,36 @@ pub fn World.fill(edit self, region: Region, cell: Cell) -> List<ChunkId> fails 
   check_range(@chunk_size.chunk_of(region.high))
 
   if cell != @background { @add_missing_chunks(@chunk_size.chunks_in(region)) }
-  stale = @chunks_affected(region, point => @get(point) != cell)
   spec unfilled = self
-  var palettes = replace(edit @palettes, Map())  // They're set aside while they're out of date.
-  @fill_chunks(region, cell)
-  spec kept = palettes
-  repaint(edit palettes, stale, region, :all(cell))
+  stale = chunks_affected(@chunks, @chunk_size, region, point => @get(point) != cell)
+  fill_chunks(edit @chunks, @chunk_size, region, cell)
+  repaint(edit @palettes, stale, region, :all(cell))
 
-  // A chunk is only missing if the cell is equal to the background.
-  prove every point: Point {
-    if region.has(point) { @has_stored(point, cell) }
-  } by {
-    if not @has_chunk(@chunk_size.chunk_of(point)) {
-      prove cell == @background
-      prove identical(@cell_at(point), @background)
-      equality_is_symmetric(cell, @background)
-    }
-  }
-
-  prove every id: ChunkId {
-    stale.has(id)
-      == (@has_chunk(id) and any point: Point {
-        @chunk_size.touches(id, point) and region.has(point) and (old self).cell_at(point) != cell
-      })
-  }
-
-  prove every id: ChunkId {
-    if @has_chunk(id) != (old self).has_chunk(id) { stale.has(id) }
-  } by {
-    added_chunk_changes(old self, region, cell, id)
-  }
-
-  proof filled_chunks_are_stale(old self, self, region, cell, stale)
-
-  // Adding the missing chunks changed no cell.
-  prove every point: Point {
-    identical(unfilled.cell_at(point), (old self).cell_at(point))
-  }
-
-  proof repainted_palettes_agree(unfilled, self, kept, palettes, stale, region, :all(cell))
-  @palettes = palettes
+  proof filling_is_right(old self, unfilled, @chunks, @palettes, region, cell, stale)
   stale
 }
 
 // Writes to every stored chunk, stale or not, since a cell may differ from one that's equal to it.
-fn World.fill_chunks(edit self, region: Region, cell: Cell) {
-  require @palettes.is_empty()
-  claim every id: ChunkId { @has_chunk(id) == (old self).has_chunk(id) }
-  claim every point: Point {
-    is_filled = region.has(point) and @has_chunk(@chunk_size.chunk_of(point))
-    identical(@cell_at(point), if is_filled { cell } else { (old self).cell_at(point) })
-  }
+fn fill_chunks<Cell: Owned + Copy + Equal>(
+  edit chunks: Chunks<Cell>,
+  size: ChunkSize,
+  region: Region,
+  cell: Cell,
+) {
+  claim are_filled(chunks, old chunks, size, region, cell)
 
-  ids = if @is_vast(region) { @chunk_ids() } else { @chunk_size.chunks_in(region) }
+  ids = if is_vast(region, size, chunks.size) { chunks.keys() } else { size.chunks_in(region) }
   for at, id in ids {
-    invariant every other: ChunkId { @has_chunk(other) == (old self).has_chunk(other) }
-    invariant every point: Point {
-      home = @chunk_size.chunk_of(point)
-      is_filled = region.has(point) and @has_chunk(home) and ids[..at].has(home)
-      identical(@cell_at(point), if is_filled { cell } else { (old self).cell_at(point) })
+    invariant every other: ChunkId { chunks.has(other) == (old chunks).has(other) }
+    invariant every other, chunk in chunks {
+      if ids[..at].has(other) {
+        is_filled(chunk, (old chunks)[other], region, cell)
+      } else {
+        identical(chunk, (old chunks)[other])
+      }
     }
 
-    if edit @chunks.get(id) is some(chunk) { chunk.fill(region, cell) }
+    if edit chunks.get(id) is some(chunk) { chunk.fill(region, cell) }
   }
 }
 
@@ -325,24 +214,63 @@ fn World.add_missing_chunks(edit self, ids: [ChunkId]) {
   }
 }
 
+// Lists the chunks that would be stale if this one were put in.
+fn World.chunks_affected_by_put(self, id: ChunkId, chunk: Volume<Cell>) -> List<ChunkId> {
+  claim if @chunk_size.is_region_of(id, chunk.region) { @are_affected_by_put(result, id, chunk) }
+
+  region = chunk.region
+  if @chunks.get(id) is some(previous) {
+    prove every point: Point {
+      if @chunk_size.is_region_of(id, region) and region.has(point) {
+        previous.region.has(point) and identical(previous.at(point), @cell_at(point))
+      }
+    }
+
+    chunks_affected(@chunks, @chunk_size, region, point => chunk.at(point) != previous.at(point))
+  } else {
+    chunks_affected(@chunks, @chunk_size, region, point => chunk.at(point) != @background) + [id]
+  }
+}
+
 // Lists the stored chunks that hold or touch a changed cell, given a region that has all of those.
-fn World.chunks_affected(self, region: Region, is_changed: fn(Point) -> Bool) -> List<ChunkId> {
+fn chunks_affected<Cell: Owned + Copy + Equal>(
+  chunks: Chunks<Cell>,
+  size: ChunkSize,
+  region: Region,
+  is_changed: fn(Point) -> Bool,
+) -> List<ChunkId> {
   claim every id: ChunkId {
     result.has(id)
-      == (@has_chunk(id) and any point: Point {
-        @chunk_size.touches(id, point) and region.has(point) and is_changed(point)
+      == (chunks.has(id) and any point: Point {
+        size.touches(id, point) and region.has(point) and is_changed(point)
       })
   }
 
-  candidates = if @is_vast(region) { @chunk_ids() } else { @chunk_size.chunks_near(region) }
-  candidates.filter(
-    id => @has_chunk(id) and @chunk_size.region_of(id).with_border().overlap(region).any(is_changed)
-  )
+  ids = if is_vast(region, size, chunks.size) { chunks.keys() } else { size.chunks_near(region) }
+  ids.filter(id => chunks.has(id) and touches_a_change(id, size, region, is_changed))
+}
+
+inline fn touches_a_change(
+  id: ChunkId,
+  size: ChunkSize,
+  region: Region,
+  is_changed: fn(Point) -> Bool,
+) -> Bool {
+  claim result == any point: Point {
+    size.touches(id, point) and region.has(point) and is_changed(point)
+  }
+
+  near = size.region_of(id).with_border().overlap(region)
+  prove every point: Point {
+    near.has(point) == (size.touches(id, point) and region.has(point))
+  }
+
+  near.any(is_changed)
 }
 
 // A region that's being cleared may be vastly larger than all that's stored.
-fn World.is_vast(self, region: Region) -> Bool {
-  @chunk_size.rough_chunk_count(region) > F64(@chunks.size)
+fn is_vast(region: Region, size: ChunkSize, stored_chunks: Int) -> Bool {
+  size.rough_chunk_count(region) > F64(stored_chunks)
 }
 
 fn check_range(id: ChunkId) fails EditError {

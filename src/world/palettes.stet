@@ -56,7 +56,7 @@ fn Paint.part(self, box: Region) -> Volume<Cell> {
 
 // Tells the palettes of some chunks about an edit in a region, and drops any that run out of codes.
 fn repaint<Cell: Owned + Copy + Equal>(
-  edit palettes: Map<ChunkId, Palette<Cell>>,
+  edit palettes: Palettes<Cell>,
   ids: [ChunkId],
   region: Region,
   paint: Paint<Cell>,

@@ -6,11 +6,11 @@ spec fn World.agrees_with(self, id: ChunkId, palette: Palette<Cell>) -> Bool {
   agrees(@chunk_size, @background, @chunks, id, palette)
 }
 
-// This takes fields and not a World, so that it plainly still holds when the palettes are put back.
+// This takes fields and not a World, so that it plainly doesn't depend on the other palettes.
 spec fn agrees<Cell: Owned + Copy + Equal>(
   size: ChunkSize,
   background: Cell,
-  chunks: Map<ChunkId, Volume<Cell>>,
+  chunks: Chunks<Cell>,
   id: ChunkId,
   palette: Palette<Cell>,
 ) -> Bool {
@@ -46,8 +46,8 @@ spec fn is_repainted<Cell: Owned + Copy + Equal>(
 
 // Whether just the listed palettes have been repainted. Some may have been dropped.
 spec fn are_repainted<Cell: Owned + Copy + Equal>(
-  palettes: Map<ChunkId, Palette<Cell>>,
-  kept: Map<ChunkId, Palette<Cell>>,
+  palettes: Palettes<Cell>,
+  kept: Palettes<Cell>,
   ids: [ChunkId],
   region: Region,
   paint: Paint<Cell>,
@@ -63,20 +63,21 @@ spec fn are_repainted<Cell: Owned + Copy + Equal>(
   }
 }
 
-// It's enough to repaint the palettes of the stale chunks. `kept` are those from before the edit.
+// It's enough to repaint the palettes of the stale chunks.
 proof fn repainted_palettes_agree<Cell: Owned + Copy + Equal>(
   before: World<Cell>,
   after: World<Cell>,
-  kept: Map<ChunkId, Palette<Cell>>,
-  palettes: Map<ChunkId, Palette<Cell>>,
+  palettes: Palettes<Cell>,
   ids: [ChunkId],
   region: Region,
   paint: Paint<Cell>,
 ) {
-  require after.chunk_size == before.chunk_size, are_repainted(palettes, kept, ids, region, paint)
-  require every id, palette in kept { after.has_chunk(id) and before.agrees_with(id, palette) }
+  require after.chunk_size == before.chunk_size
+  require are_repainted(palettes, before.palettes, ids, region, paint)
   require every id: ChunkId {
-    if kept.has(id) and after.is_stale(before, id) { ids.has(id) }
+    if palettes.has(id) {
+      after.has_chunk(id) and (ids.has(id) or not after.is_stale(before, id))
+    }
   }
 
   require every point: Point {
@@ -91,8 +92,8 @@ proof fn repainted_palettes_agree<Cell: Owned + Copy + Equal>(
   claim every id, palette in palettes {
     after.has_chunk(id) and after.agrees_with(id, palette)
   } by {
-    prove kept.has(id)
-    earlier = kept[id]
+    prove before.palettes.has(id)
+    earlier = before.palettes[id]
     prove before.agrees_with(id, earlier) and palette.layout == earlier.layout
     prove after.chunk_size.is_region_of(id, palette.layout.region)
     prove every point: Point {
