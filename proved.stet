@@ -8,8 +8,9 @@
 import ./skins { ChunkId, ChunkSize, Point, Rectangle, Region, Side, Tables, World }
 import ./src/coarse { filling, grid_of, lump_faces_are_covered }
 import ./src/cracks {
-  Detail, are_solid_or_empty, drawn_surface_is_exposed, has_only_solid_or_empty, is_drawn_solid,
-  is_filled_solid, is_in_solid_lump, is_solid, surface_is_exposed, wall_is_exposed,
+  Detail, is_world_solid_or_empty, any_solid_block_fills_its_lump, is_region_solid_or_empty,
+  is_solid_lump_of_world, is_solid_lump_of_region, lump_has_a_solid_block, is_solid,
+  surface_is_exposed, wall_is_exposed,
 }
 import ./src/cuts { Cuts, Step, can_be_cut, exact_cuts, share_a_lump }
 import ./src/meaning { could_be_one, is_skin, there_is_one_skin }
@@ -282,10 +283,10 @@ pub fn is_covered_coarsely(
   spec next = cell.step(side)
   spec own_step = steps.get(grid.chunk_size.chunk_of(cell)) else 1
   spec next_step = steps.get(grid.chunk_size.chunk_of(next)) else 1
-  spec is_surface = are_solid_or_empty(grid, tables.rules(), rank)
+  spec is_surface = is_world_solid_or_empty(grid, tables.rules(), rank)
     and grid.has_chunk(grid.chunk_size.chunk_of(cell))
-    and is_in_solid_lump(cell, grid, own_step, tables.rules())
-    and not is_in_solid_lump(next, grid, next_step, tables.rules())
+    and lump_has_a_solid_block(cell, grid, own_step, tables.rules())
+    and not lump_has_a_solid_block(next, grid, next_step, tables.rules())
 
   claim if is_surface { succeeds and result }
 
@@ -294,7 +295,10 @@ pub fn is_covered_coarsely(
   rules = tables.rules()
   skin = grid.coarse_skin(id, rules, step, rank)
   proof if is_surface {
-    surface_is_exposed(grid, rules, rank, step, cell, side)
+    (own, other) = (Detail { step, speck_limit: 0 }, Detail { step: next_step, speck_limit: 0 })
+    any_solid_block_fills_its_lump(grid, rules, rank, step, cell)
+    any_solid_block_fills_its_lump(grid, rules, rank, next_step, next)
+    surface_is_exposed(grid, rules, rank, own, other, cell, side)
     lump_faces_are_covered(skin, grid_in(grid, id, rules, step, rank, 0), cell, side)
   }
 
@@ -390,10 +394,10 @@ pub fn is_covered_without_specks(
   spec next = cell.step(side)
   spec own = detail_of(grid.chunk_size.chunk_of(cell), details)
   spec other = detail_of(grid.chunk_size.chunk_of(next), details)
-  spec is_surface = are_solid_or_empty(grid, tables.rules(), rank)
+  spec is_surface = is_world_solid_or_empty(grid, tables.rules(), rank)
     and grid.has_chunk(grid.chunk_size.chunk_of(cell))
-    and is_drawn_solid(cell, grid, tables.rules(), rank, own)
-    and not is_drawn_solid(next, grid, tables.rules(), rank, other)
+    and is_solid_lump_of_world(cell, grid, tables.rules(), rank, own)
+    and not is_solid_lump_of_world(next, grid, tables.rules(), rank, other)
 
   claim if is_surface { succeeds and result }
 
@@ -402,7 +406,7 @@ pub fn is_covered_without_specks(
   rules = tables.rules()
   skin = grid.coarse_skin_without_specks(id, rules, step, rank, speck_limit)
   proof if is_surface {
-    drawn_surface_is_exposed(grid, rules, rank, own, other, cell, side)
+    surface_is_exposed(grid, rules, rank, own, other, cell, side)
     lump_faces_are_covered(skin, grid_in(grid, id, rules, step, rank, speck_limit), cell, side)
   }
 
@@ -436,10 +440,10 @@ pub fn is_covered_between_regions(
     and beyond.has(next)
     and own.are_in(near, region)
     and own.are_in(far, beyond)
-    and has_only_solid_or_empty(near, tables.rules(), rank)
-    and has_only_solid_or_empty(far, tables.rules(), rank)
-    and is_filled_solid(cell, region, near, tables.rules(), rank, detail)
-    and not is_filled_solid(next, beyond, far, tables.rules(), rank, other)
+    and is_region_solid_or_empty(near, tables.rules(), rank)
+    and is_region_solid_or_empty(far, tables.rules(), rank)
+    and is_solid_lump_of_region(cell, region, near, tables.rules(), rank, detail)
+    and not is_solid_lump_of_region(next, beyond, far, tables.rules(), rank, other)
 
   claim if is_surface { succeeds and result }
 
