@@ -20,10 +20,10 @@ import ./src/cracks {
   surface_is_exposed, wall_is_exposed,
 }
 import ./src/cuts { Cuts, Step, can_be_cut, exact_cuts, share_a_lump }
-import ./src/meaning { could_be_one, is_skin, there_is_one_skin }
+import ./src/meaning { could_be_one, is_skin, is_visible, there_is_one_skin }
 import ./src/plain/chunk { plain_skin }
-import ./src/seams { may_hide_a_face }
-import ./src/specks { SpeckLimit, is_visible, lone_speck_is_stray }
+import ./src/walls { stays_on_a_wall }
+import ./src/specks { SpeckLimit, lone_speck_is_stray }
 import ./src/volume { Volume, same_cells_are_one_volume }
 import ./src/world {
   grid_in, only_stale_coarse_skins_change, only_stale_skins_change, skin_is_merged,

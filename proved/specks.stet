@@ -26,7 +26,7 @@ pub proof fn speck_that_hides_a_face_stays(
     == filling(rules, cells, cuts, cuts.place_of(speck), rank, 0)
 
   prove is_visible(rules, cells.item(cell))
-  prove may_hide_a_face(rules, cells, cuts.region(), speck)
+  prove stays_on_a_wall(rules, cells, cuts.region(), speck)
 }
 
 // Whatever the rules, a speck that's alone in its lump and has nothing visible next to it is left

@@ -8,14 +8,16 @@ import ./palette { Code, Kinds, Palette, padding_has_code_zero }
 // background.
 pub data Census { inside: Kinds, near: Kinds }
 
-pub spec fn is_inside<Cell: Owned + Copy + Equal>(palette: Palette<Cell>, code: Int) -> Bool {
+// Whether a kind has a cell in the palette's region.
+pub spec fn is_kind_inside<Cell: Owned + Copy + Equal>(palette: Palette<Cell>, code: Int) -> Bool {
   opaque
   0 <= code < palette.kinds.size and any word: Int, bit: Int {
     palette.layout.has(word, bit) and palette.code_at(word, bit) == code
   }
 }
 
-pub spec fn is_near<Cell: Owned + Copy + Equal>(palette: Palette<Cell>, code: Int) -> Bool {
+// Whether a kind has a cell in the palette's region or its border.
+pub spec fn is_kind_near<Cell: Owned + Copy + Equal>(palette: Palette<Cell>, code: Int) -> Bool {
   opaque
   0 <= code < palette.kinds.size and any word: Int, bit: Int {
     palette.layout.touches(word, bit) and palette.code_at(word, bit) == code
@@ -24,8 +26,8 @@ pub spec fn is_near<Cell: Owned + Copy + Equal>(palette: Palette<Cell>, code: In
 
 pub spec fn Census.is_of<Cell: Owned + Copy + Equal>(self, palette: Palette<Cell>) -> Bool {
   every code: Code {
-    has_bit32(@inside, code) == is_inside(palette, code)
-      and has_bit32(@near, code) == (code == 0 or is_near(palette, code))
+    has_bit32(@inside, code) == is_kind_inside(palette, code)
+      and has_bit32(@near, code) == (code == 0 or is_kind_near(palette, code))
   }
 }
 
@@ -39,11 +41,11 @@ pub fn Census.new<Cell: Owned + Copy + Equal>(palette: Palette<Cell>) -> Census 
   interior = palette.layout.interior()
   for code in 0..palette.kinds.size {
     invariant every other: Code {
-      has_bit32(inside, other) == (other < code and is_inside(palette, other))
+      has_bit32(inside, other) == (other < code and is_kind_inside(palette, other))
     }
 
     invariant every other: Code {
-      has_bit32(near, other) == (other < code and (other == 0 or is_near(palette, other)))
+      has_bit32(near, other) == (other < code and (other == 0 or is_kind_near(palette, other)))
     }
 
     if not find_near(palette, code) { continue }
@@ -63,7 +65,7 @@ fn find_inside<Cell: Owned + Copy + Equal>(
 
   require code < palette.kinds.size
   claim if every word: Int, bit: Bit { is_set(interior, word, bit) == layout.has(word, bit) } {
-    result == is_inside(palette, code)
+    result == is_kind_inside(palette, code)
   }
 
   proof planes_spell_the_code(palette, code)
@@ -73,7 +75,7 @@ fn find_inside<Cell: Owned + Copy + Equal>(
 // The background has code 0. So does the padding, where a search for it would be misled.
 fn find_near<Cell: Owned + Copy + Equal>(palette: Palette<Cell>, code: Code) -> Bool {
   require code < palette.kinds.size
-  claim result == (code == 0 or is_near(palette, code))
+  claim result == (code == 0 or is_kind_near(palette, code))
 
   proof planes_spell_the_code(palette, code)
   proof padding_has_code_zero(palette)

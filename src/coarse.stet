@@ -3,14 +3,16 @@
 part coarse_meaning, lemmas/coarse
 
 import ./cuts { Cuts, Step, step_one_cuts_nothing }
-import ./meaning { exposes, faces_match, is_skin, same_faces_have_the_skin, there_is_one_skin }
+import ./meaning {
+  exposes, faces_match, is_skin, is_visible, same_faces_have_the_skin, there_is_one_skin,
+}
 import ./plain/corners { plain_shading }
 import ./rectangle { Rectangle }
 import ./rules { Rules }
 import ./scan { skin_of }
 import ./shading { Shading }
 import ./space { Point, Region, Side }
-import ./specks { SpeckLimit, are_stray, has_stray_specks, is_visible }
+import ./specks { SpeckLimit, are_stray, has_stray_specks }
 import ./volume { Volume, exact_count, exact_index, index_of, same_cells_are_one_volume, volume_of }
 
 pub data InvalidStep { step: Int }
@@ -140,7 +142,7 @@ fn pass_over_specks<Cell: Owned + Copy + Equal, Look: Owned + Copy + Equal>(
     if fillings.region.has(place) {
       fillings.item(place)
         == if are_stray(rules, cells, cuts.region(), cuts.cells_at(place), limit) {
-          unseen_filling(rules, cells, cuts.cells_at(place), rank)
+          invisible_filling(rules, cells, cuts.cells_at(place), rank)
         } else {
           (old fillings).item(place)
         }
@@ -156,7 +158,7 @@ fn pass_over_specks<Cell: Owned + Copy + Equal, Look: Owned + Copy + Equal>(
             fillings.item(place)
               == if place.is_before(x, y, z)
                   and are_stray(rules, cells, cuts.region(), cuts.cells_at(place), limit) {
-                    unseen_filling(rules, cells, cuts.cells_at(place), rank)
+                    invisible_filling(rules, cells, cuts.cells_at(place), rank)
                   } else {
                     (old fillings).item(place)
                   }
@@ -165,7 +167,7 @@ fn pass_over_specks<Cell: Owned + Copy + Equal, Look: Owned + Copy + Equal>(
 
         lump = cuts.cells_at(Point(x, y, z))
         if has_stray_specks(rules, cells, cuts.region(), lump, limit) {
-          fillings.set(Point(x, y, z), top_unseen_cell(rules, cells, lump, rank))
+          fillings.set(Point(x, y, z), top_invisible_cell(rules, cells, lump, rank))
         }
       }
     }
@@ -173,17 +175,17 @@ fn pass_over_specks<Cell: Owned + Copy + Equal, Look: Owned + Copy + Equal>(
 }
 
 // Returns the highest-ranked of a box's cells that aren't visible, if it has any.
-fn top_unseen_cell<Cell: Owned + Copy + Equal, Look: Owned + Copy + Equal>(
+fn top_invisible_cell<Cell: Owned + Copy + Equal, Look: Owned + Copy + Equal>(
   rules: Rules<Cell, Look>,
   cells: Volume<Cell>,
   box: Region,
   rank: fn(Cell) -> Int,
 ) -> Cell {
   require not box.is_empty(), cells.region.surrounds(box.low), cells.region.surrounds(box.high)
-  claim result == unseen_filling(rules, cells, box, rank)
+  claim result == invisible_filling(rules, cells, box, rank)
 
-  prove every cell: Cell { rules.has_any_look(cell) == is_visible(rules, cell) }
-  top_cell(cells, box, cell => (not rules.has_any_look(cell), rank(cell)))
+  prove every cell: Cell { rules.is_visible(cell) == is_visible(rules, cell) }
+  top_cell(cells, box, cell => (not rules.is_visible(cell), rank(cell)))
 }
 
 // Returns a box's highest-ranked cell. The loops go in the order that settles a tie.

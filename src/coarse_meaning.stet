@@ -33,14 +33,14 @@ pub spec fn filling<Cell: Owned + Copy + Equal, Look: Owned + Copy + Equal>(
 ) -> Cell {
   lump = cuts.cells_at(place)
   if are_stray(rules, cells, cuts.region(), lump, limit) {
-    unseen_filling(rules, cells, lump, rank)
+    invisible_filling(rules, cells, lump, rank)
   } else {
     cells.item(top_of(cells, lump, rank))
   }
 }
 
 // A box's top cell, when the visible ones rank below all the others.
-spec fn unseen_filling<Cell: Owned + Copy + Equal, Look: Owned + Copy + Equal>(
+spec fn invisible_filling<Cell: Owned + Copy + Equal, Look: Owned + Copy + Equal>(
   rules: Rules<Cell, Look>,
   cells: Volume<Cell>,
   box: Region,

@@ -12,10 +12,11 @@ import ./cuts {
   Cuts, Step, can_be_cut, exact_cuts, lumps_are_whole, places_are_lumps, share_a_lump,
   step_one_cuts_nothing, steps_lead_to_the_next_place,
 }
+import ./meaning { is_visible }
 import ./rules { Rules }
-import ./seams { is_in_a_square, may_hide_a_face, square_has }
+import ./walls { is_in_a_square, stays_on_a_wall, square_has }
 import ./space { Point, Region, Side }
-import ./specks { SpeckLimit, are_stray, is_visible }
+import ./specks { SpeckLimit, are_stray }
 import ./volume { Volume }
 import ./world { World, grid_in }
 

@@ -2,7 +2,7 @@
 
 part lemmas/exposer
 
-import ./census { Census, is_inside, is_near }
+import ./census { Census, is_kind_inside, is_kind_near }
 import ./layout { Bit, block_at, block_words, is_set, step_back }
 import ./mask { Views }
 import ./palette { Code, Kinds, Palette }
@@ -141,7 +141,7 @@ pub spec fn Exposer.is_for<Cell: Owned + Copy + Equal>(self, palette: Palette<Ce
   (every word: Int, bit: Bit {
     is_set(@interior, word, bit) == palette.layout.has(word, bit)
   })
-    and (every code: Code { has_bit32(@inside, code) == is_inside(palette, code) })
+    and (every code: Code { has_bit32(@inside, code) == is_kind_inside(palette, code) })
     and are_views_of(@caster_views, palette, @casters)
     and @selected.size == @views.size
     and every at in 0..@views.size { are_views_of(@views[at], palette, @selected[at]) }

@@ -36,7 +36,7 @@ pub simd fn Mask.paint<Item>(
   items: [Item],
   passes: fn(Item) -> Bool,
 ) {
-  require is_near(box, layout)
+  require can_be_painted(box, layout)
   claim @words.size == old @words.size
   claim if (old self).has_clear_padding(layout) { @has_clear_padding(layout) }
   claim every word: Int, bit: Int {
@@ -74,7 +74,7 @@ pub simd fn Mask.paint<Item>(
 }
 
 // Whether a box has some cells, and only those of the layout's region and its border.
-pub fn is_near(box: Region, layout: Layout) -> Bool {
+pub fn can_be_painted(box: Region, layout: Layout) -> Bool {
   around = layout.region.with_border()
   not box.is_empty() and around.has(box.low) and around.has(box.high)
 }
@@ -91,7 +91,7 @@ inline fn Mask.paint_column<Item>(
   items: [Item],
   passes: fn(Item) -> Bool,
 ) {
-  require is_near(box, layout), 0 <= column < layout.y_step
+  require can_be_painted(box, layout), 0 <= column < layout.y_step
   claim @words.size == old @words.size
   claim if (old self).has_clear_padding(layout) { @has_clear_padding(layout) }
   claim every word: Int, bit: Int {
@@ -136,7 +136,7 @@ inline fn paint_ends<Item>(
   items: [Item],
   passes: fn(Item) -> Bool,
 ) {
-  require is_near(box, layout), 0 <= column < layout.y_step
+  require can_be_painted(box, layout), 0 <= column < layout.y_step
   claim every word: Int {
     has_end(ends, margin(layout) + word)
       == if is_in(layout, word, column, box) {
@@ -206,7 +206,7 @@ inline fn paint_words<Item>(
   items: [Item],
   passes: fn(Item) -> Bool,
 ) {
-  require is_near(box, layout), 0 <= column < layout.y_step
+  require can_be_painted(box, layout), 0 <= column < layout.y_step
   claim every word: Int, bit: Bit {
     is_set(words, margin(layout) + word, bit)
       == if is_in(layout, word, column, box) and from <= bit < from + count {

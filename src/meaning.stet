@@ -50,6 +50,14 @@ pub spec fn skins_sides<Cell: Owned + Copy + Equal, Look: Owned + Copy + Equal>(
     and are_in_order(rectangles)
 }
 
+// Whether a cell has a look on any side. `Rules.is_visible` is the code for this.
+pub spec fn is_visible<Cell: Owned + Copy + Equal, Look: Owned + Copy + Equal>(
+  rules: Rules<Cell, Look>,
+  cell: Cell,
+) -> Bool {
+  any side: Side { rules.look(cell, side) is not none }
+}
+
 // Whether a face has a look, and isn't hidden by its neighbor. The outer layer of `cells` is only a
 // border, which has no faces of its own.
 pub spec fn exposes<Cell: Owned + Copy + Equal, Look: Owned + Copy + Equal>(

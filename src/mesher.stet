@@ -1,5 +1,4 @@
 // Turns the bits of exposed faces into the same rectangles as the plain mesher's, in its order.
-
 //
 // For each side in turn, its user writes the bits of the exposed faces, calls `join_exposed`,
 // clears the joins between faces whose looks aren't equal, and calls `Pieces.add`.

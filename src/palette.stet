@@ -4,7 +4,7 @@
 part lemmas/palette
 
 import ./layout { Bit, Layout, block_words }
-import ./mask { Mask, is_near, low_bits }
+import ./mask { Mask, can_be_painted, low_bits }
 import ./space { Point, Region }
 import ./volume { Volume, exact_index }
 
@@ -82,7 +82,7 @@ pub fn Palette.new(region: Region, background: Cell) -> Palette<Cell> {
 // Records a box of cells. Returns false if that makes too many kinds, and the palette is then out
 // of date.
 pub simd fn Palette.paint(edit self, cells: Volume<Cell>) -> Bool {
-  require is_near(cells.region, @layout)
+  require can_be_painted(cells.region, @layout)
   claim @layout == old @layout
   claim every point: Point {
     if result and cells.region.has(point) { @shows(point, cells.item(point)) }

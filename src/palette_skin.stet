@@ -2,7 +2,7 @@
 
 part lemmas/palette_skin
 
-import ./census { Census, is_near }
+import ./census { Census, is_kind_near }
 import ./codes { Codes }
 import ./exposer { Exposer, face_has_a_group, groups_of, has_looks, has_side_looks, is_of }
 import ./greedy { Faces, Job }
@@ -53,7 +53,7 @@ pub fn palette_skin<Cell: Owned + Copy + Equal, Look: Owned + Copy + Equal>(
   shadows = Shadows(layout, palette.select(casters))
   prove every word: Int, bit: Int {
     if is_ready and layout.touches(word, bit) {
-      is_near(palette, palette.code_at(word, bit))
+      is_kind_near(palette, palette.code_at(word, bit))
         and palette.holds(word, bit, scene.cell(word, bit))
     }
   }

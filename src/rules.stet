@@ -1,6 +1,6 @@
 // The functions by which a user says what their cells mean.
 
-import ./coarse { InvalidStep, check_step, coarse_skin_of, grid_of, skin_is_coarse }
+import ./coarse { InvalidStep, check_step, coarse_skin_of, grid_of, skin_is_coarse_at_step_one }
 import ./cuts { Cuts, Step }
 import ./meaning { is_skin }
 import ./rectangle { Rectangle }
@@ -100,7 +100,7 @@ fn Rules.skin_lumps(
   if step > 1 { return coarse_skin_of(self, cells, cuts, rank, limit) }
 
   skin = skin_of(self, region, cells)
-  proof skin_is_coarse(skin, self, cells, cuts, rank, limit)
+  proof skin_is_coarse_at_step_one(skin, self, cells, cuts, rank, limit)
   skin
 }
 
@@ -128,8 +128,9 @@ internal inline fn Rules.exposes(self, cell: Cell, neighbor: Cell, side: Side) -
   @has_look(cell, side) and not @hides(neighbor, cell, side)
 }
 
-// This is written out so that it becomes one test, if `look` ignores the side.
-internal inline fn Rules.has_any_look(self, cell: Cell) -> Bool {
+// Whether a cell has a look on any side. This is written out so that it becomes one test, if `look`
+// ignores the side.
+internal inline fn Rules.is_visible(self, cell: Cell) -> Bool {
   @has_look(cell, :minus_x)
     | @has_look(cell, :plus_x)
     | @has_look(cell, :minus_y)

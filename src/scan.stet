@@ -9,7 +9,7 @@ import ./layout {
   step_back, take_lowest, word_bits,
 }
 import ./mask { Mask, Views, low_bits, word_of }
-import ./meaning { exposes, is_skin }
+import ./meaning { exposes, is_skin, is_visible }
 import ./mesher { Pieces, join_exposed }
 import ./occupied { Occupied, is_in_blocks, lists_blocks }
 import ./plain/mesher as plain { plain_skin_of }

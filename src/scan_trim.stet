@@ -2,9 +2,9 @@
 
 part of scan
 
-// A box of whole rows that has every cell with a look. Only noise is trimmed, since it's quicker to
+// A box of whole rows that has every visible cell. Only noise is trimmed, since it's quicker to
 // pass over long runs as they're scanned.
-pub fn drawn_part<Cell: Owned + Copy + Equal, Look: Owned + Copy + Equal>(
+pub fn visible_part<Cell: Owned + Copy + Equal, Look: Owned + Copy + Equal>(
   rules: Rules<Cell, Look>,
   cells: Volume<Cell>,
 ) -> Region {
@@ -18,48 +18,48 @@ pub fn drawn_part<Cell: Owned + Copy + Equal, Look: Owned + Copy + Equal>(
   var low = cells.region.low, high = cells.region.high
   if not is_noisy(cells.items) { return cells.region }
 
-  while not any_has_look(rules, cells, low, Point { ..high, z: low.z }) {
+  while not any_is_visible(rules, cells, low, Point { ..high, z: low.z }) {
     decreases high.z - low.z
 
     low.z += 1
     if low.z > high.z { return Region { low, high } }
   }
 
-  while high.z > low.z and not any_has_look(rules, cells, Point { ..low, z: high.z }, high) {
+  while high.z > low.z and not any_is_visible(rules, cells, Point { ..low, z: high.z }, high) {
     high.z -= 1
   }
 
-  while low.y < high.y and not any_has_look(rules, cells, low, Point { ..high, y: low.y }) {
+  while low.y < high.y and not any_is_visible(rules, cells, low, Point { ..high, y: low.y }) {
     low.y += 1
   }
 
-  while high.y > low.y and not any_has_look(rules, cells, Point { ..low, y: high.y }, high) {
+  while high.y > low.y and not any_is_visible(rules, cells, Point { ..low, y: high.y }, high) {
     high.y -= 1
   }
 
   Region { low, high }
 }
 
-// Whether there's anything to draw in the whole rows from one cell to another.
-pub simd fn any_has_look<Cell: Owned + Copy + Equal, Look: Owned + Copy + Equal>(
+// Whether there's a visible cell in the whole rows from one cell to another.
+pub simd fn any_is_visible<Cell: Owned + Copy + Equal, Look: Owned + Copy + Equal>(
   rules: Rules<Cell, Look>,
   cells: Volume<Cell>,
   low: Point,
   high: Point,
 ) -> Bool {
   claim result or every cell: Point {
-    not ((Region { low, high }).has(cell) and is_drawn(rules, cells, cell))
+    not ((Region { low, high }).has(cell) and is_visible_at(rules, cells, cell))
   }
 
   for z in low.z..high.z + 1 {
     invariant every cell: Point {
-      not ((Region { low, high }).has(cell) and cell.z < z and is_drawn(rules, cells, cell))
+      not ((Region { low, high }).has(cell) and cell.z < z and is_visible_at(rules, cells, cell))
     }
 
     (first, last) =
       (index_of(cells.region, Point { ..low, z }), index_of(cells.region, Point { ..high, z }))
-    if cells.items[first..=last].any(cell => rules.has_any_look(cell)) { return true }
-    prove every at in first..=last { not rules.has_any_look(cells.items[at]) }
+    if cells.items[first..=last].any(cell => rules.is_visible(cell)) { return true }
+    prove every at in first..=last { not rules.is_visible(cells.items[at]) }
     prove every cell: Point {
       if (Region { low, high }).has(cell) and cell.z == z and cells.region.has(cell) {
         first <= exact_index(cells.region, cell) <= last

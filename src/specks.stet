@@ -3,8 +3,9 @@
 part specks_meaning
 
 import ./cuts { can_be_cut }
+import ./meaning { is_visible }
 import ./rules { Rules }
-import ./seams { is_in_a_square, is_relied_on, may_hide_a_face }
+import ./walls { is_in_a_square, any_speck_stays, stays_on_a_wall }
 import ./space { Point, Region, Side }
 import ./volume { Volume, index_of }
 
@@ -35,8 +36,8 @@ pub inline fn has_stray_specks<Cell: Owned + Copy + Equal, Look: Owned + Copy + 
   claim result == are_stray(rules, cells, region, lump, limit)
 
   1 <= count_visible(rules, cells, lump) <= limit
-    and lump.any(cell => not rules.has_any_look(cells.at(cell)))
-    and not is_relied_on(rules, cells, region, lump)
+    and lump.any(cell => not rules.is_visible(cells.at(cell)))
+    and not any_speck_stays(rules, cells, region, lump)
 }
 
 fn count_visible<Cell: Owned + Copy + Equal, Look: Owned + Copy + Equal>(
@@ -60,7 +61,7 @@ fn count_visible<Cell: Owned + Copy + Equal, Look: Owned + Copy + Equal>(
       first = index_of(cells.region, Point { ..low, y, z })
       row = cells.items[first..first + (high.x - low.x + 1)]
       proof row_is_counted(rules, cells, box, y, z, row)
-      count += row.count(cell => rules.has_any_look(cell))
+      count += row.count(cell => rules.is_visible(cell))
     }
   }
 

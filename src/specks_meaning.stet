@@ -2,15 +2,8 @@
 
 part of specks
 
-pub spec fn is_visible<Cell: Owned + Copy + Equal, Look: Owned + Copy + Equal>(
-  rules: Rules<Cell, Look>,
-  cell: Cell,
-) -> Bool {
-  any side: Side { rules.look(cell, side) is not none }
-}
-
-// Whether a lump has visible cells, but no more than the limit, and has others too, and the next
-// chunk relies on none of them.
+// Whether a lump has visible cells, but no more than the limit, and has others too, and none of
+// them stays on a wall.
 pub spec fn are_stray<Cell: Owned + Copy + Equal, Look: Owned + Copy + Equal>(
   rules: Rules<Cell, Look>,
   cells: Volume<Cell>,
@@ -27,7 +20,7 @@ pub spec fn are_stray<Cell: Owned + Copy + Equal, Look: Owned + Copy + Equal>(
       lump.has(cell) and cells.region.has(cell) and not is_visible(rules, cells.item(cell))
     })
     and every cell: Point {
-      if lump.has(cell) { not may_hide_a_face(rules, cells, region, cell) }
+      if lump.has(cell) { not stays_on_a_wall(rules, cells, region, cell) }
     }
 }
 
@@ -82,7 +75,7 @@ proof fn row_is_counted<Cell: Owned + Copy + Equal, Look: Owned + Copy + Equal>(
     identical(row[at], cells.item(Point { x: box.low.x + at, y, z }))
   }
 
-  claim row.count(cell => rules.has_any_look(cell)) == visible_in_row(rules, cells, box, y, z)
+  claim row.count(cell => rules.is_visible(cell)) == visible_in_row(rules, cells, box, y, z)
 }
 
 // A lump that has other cells loses its one speck, if nothing next to that is visible and it isn't

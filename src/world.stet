@@ -6,7 +6,7 @@ part world/lemmas/edits, world/lemmas/palettes, world/lemmas/skinning
 import ./chunks { ChunkId, ChunkSize }
 import ./coarse {
   Grid, InvalidStep, check_step, coarse_skin_of, grid_of, no_looks_need_no_rectangles,
-  skin_is_coarse, there_is_one_coarse_skin,
+  skin_is_coarse_at_step_one, there_is_one_coarse_skin,
 }
 import ./cuts { Cuts, Step }
 import ./layout { is_tiny }
@@ -20,7 +20,7 @@ import ./palette {
 import ./palette_skin { palette_skin }
 import ./rectangle { Rectangle }
 import ./rules { Rules }
-import ./scan { any_has_look, drawn_part, skin_of }
+import ./scan { any_is_visible, visible_part, skin_of }
 import ./space { Point, Region, Side }
 import ./specks { InvalidSpeckLimit, SpeckLimit, check_speck_limit }
 import ./volume {

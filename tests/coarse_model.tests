@@ -65,7 +65,7 @@ fn Grid.filling(self, place: Point, block_at: fn(Point) -> Block) -> Block {
   visible = points.filter(point => is_visible(block_at(point)))
   are_stray = visible.size <= @limit
     and visible.size < points.size
-    and not visible.any(point => may_hide_a_face(@region, point, block_at))
+    and not visible.any(point => stays_on_a_wall(@region, point, block_at))
   top = points
     .filter(point => not (are_stray and visible.has(point)))
     .max_by(point => (rank(block_at(point)), point.y, -point.z, -point.x))
@@ -77,7 +77,7 @@ fn is_visible(block: Block) -> Bool {
 }
 
 // Whether a speck is on a wall, and has a visible cell across it or is in a square of them on it.
-fn may_hide_a_face(region: Region, cell: Point, block_at: fn(Point) -> Block) -> Bool {
+fn stays_on_a_wall(region: Region, cell: Point, block_at: fn(Point) -> Block) -> Bool {
   Side.all.filter(side => not region.has(cell.step(side))).any(side => {
     wall = cells_of(region).filter(point => depth(point, side) == depth(cell, side))
     squares = wall.map(low => {

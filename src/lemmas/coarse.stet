@@ -80,7 +80,7 @@ proof fn fewer_lumps_than_cells(lumps: Region, cells: Region) {
 }
 
 // At step 1, each lump and each patch is one cell.
-pub proof fn skin_is_coarse<Cell: Owned + Copy + Equal, Look: Owned + Copy + Equal>(
+pub proof fn skin_is_coarse_at_step_one<Cell: Owned + Copy + Equal, Look: Owned + Copy + Equal>(
   skin: List<Rectangle<Look>>,
   rules: Rules<Cell, Look>,
   cells: Volume<Cell>,

@@ -69,8 +69,8 @@ pub proof fn wall_is_exposed<Cell: Owned + Copy + Equal, Look: Owned + Copy + Eq
     }
 
     prove is_solid(rules, far.item(next)) and is_visible(rules, far.item(next))
-    prove may_hide_a_face(rules, far, beyond, next)
-    relied_on_block_is_drawn(rules, rank, beyond, far, other, next)
+    prove stays_on_a_wall(rules, far, beyond, next)
+    speck_that_stays_is_drawn(rules, rank, beyond, far, other, next)
   }
 
   prove any point: Point { patch.has(point) and not is_solid(rules, near.item(point)) }
@@ -108,7 +108,7 @@ proof fn patch_has_a_square(
   prove patch.has(next)
 }
 
-proof fn relied_on_block_is_drawn<Cell: Owned + Copy + Equal, Look: Owned + Copy + Equal>(
+proof fn speck_that_stays_is_drawn<Cell: Owned + Copy + Equal, Look: Owned + Copy + Equal>(
   rules: Rules<Cell, Look>,
   rank: fn(Cell) -> Int,
   region: Region,
@@ -118,7 +118,7 @@ proof fn relied_on_block_is_drawn<Cell: Owned + Copy + Equal, Look: Owned + Copy
 ) {
   require can_be_cut(region), cells.region == region.with_border(), region.has(cell)
   require is_region_solid_or_empty(cells, rules, rank), is_solid(rules, cells.item(cell))
-  require may_hide_a_face(rules, cells, region, cell)
+  require stays_on_a_wall(rules, cells, region, cell)
 
   claim is_solid_lump_of_region(cell, region, cells, rules, rank, detail)
 

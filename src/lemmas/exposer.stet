@@ -9,7 +9,7 @@ spec fn look_of<Cell: Owned + Copy + Equal, Look: Owned + Copy + Equal>(
   code: Int,
   side: Side,
 ) -> Look? {
-  if 0 <= code < palette.kinds.size and is_inside(palette, code) {
+  if 0 <= code < palette.kinds.size and is_kind_inside(palette, code) {
     rules.look(palette.kinds[code], side)
   } else {
     none
@@ -37,7 +37,7 @@ spec fn is_group<Cell: Owned + Copy + Equal, Look: Owned + Copy + Equal>(
   every code: Code {
     if has_bit32(group.members, code) {
       look_of(rules, palette, code, group.side) is not none and every neighbor: Code {
-        if is_near(palette, neighbor) {
+        if is_kind_near(palette, neighbor) {
           has_bit32(group.hidden_by, neighbor)
             == is_hidden(rules, palette, neighbor, code, group.side)
         }
@@ -58,7 +58,7 @@ spec fn is_never_seen<Cell: Owned + Copy + Equal, Look: Owned + Copy + Equal>(
 ) -> Bool {
   opaque
   look_of(rules, palette, code, side) is none or every neighbor: Code {
-    if is_near(palette, neighbor) { is_hidden(rules, palette, neighbor, code, side) }
+    if is_kind_near(palette, neighbor) { is_hidden(rules, palette, neighbor, code, side) }
   }
 }
 
@@ -110,8 +110,8 @@ proof fn codes_decide<Cell: Owned + Copy + Equal, Look: Owned + Copy + Equal>(
 
   claim palette.layout.touches(next_word, next_bit)
     and max(code, neighbor) < palette.kinds.size
-    and is_inside(palette, code)
-    and is_near(palette, neighbor)
+    and is_kind_inside(palette, code)
+    and is_kind_near(palette, neighbor)
   claim scene.exposes(side, word, bit)
     == (look_of(scene.rules, palette, code, side) is not none
       and not is_hidden(scene.rules, palette, neighbor, code, side))

@@ -2,12 +2,12 @@
 
 part of scan
 
-spec fn is_drawn<Cell: Owned + Copy + Equal, Look: Owned + Copy + Equal>(
+spec fn is_visible_at<Cell: Owned + Copy + Equal, Look: Owned + Copy + Equal>(
   rules: Rules<Cell, Look>,
   cells: Volume<Cell>,
   cell: Point,
 ) -> Bool {
-  cells.region.has(cell) and any side: Side { rules.look(cells.item(cell), side) is not none }
+  cells.region.has(cell) and is_visible(rules, cells.item(cell))
 }
 
 // Whether a mask has each cell that differs from its neighbor at x - 1.

@@ -1,7 +1,8 @@
 // Finds the exposed faces of a region by the user's rules, and has them shaded and merged.
 //
-// This folder has the plain mesher, which is proved. It defines the rectangles of a skin, and their
-// order.
+// This folder has the plain mesher, which handles one face at a time. It skins tiny regions, and
+// tests compare the fast mesher with it, so keep the two apart. Both are proved to return the skin
+// that src/meaning.stet defines.
 
 import ../meaning { could_grow, exposes, fits, gives, is_skin, sides_add_up, skins_sides }
 import ../rectangle { Rectangle }

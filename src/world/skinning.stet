@@ -14,7 +14,7 @@ pub fn World.skin<Cell: Owned + Copy + Equal, Look: Owned + Copy + Equal>(
     return palette_skin(rules, palette, proof_only(@cells_around(id)))
   }
 
-  region = drawn_part(rules, @chunks.get(id) else return [])
+  region = visible_part(rules, @chunks.get(id) else return [])
   prove every point: Point, side: Side {
     if exposes(rules, @cells_around(id), point, side) { region.has(point) }
   }
@@ -93,11 +93,11 @@ fn World.skin_lumps<Cell: Owned + Copy + Equal, Look: Owned + Copy + Equal>(
   cuts = Cuts(chunk.region, step)
   if step == 1 {
     skin = @skin(id, rules)
-    proof skin_is_coarse(skin, rules, @cells_around(id), cuts, rank, limit)
+    proof skin_is_coarse_at_step_one(skin, rules, @cells_around(id), cuts, rank, limit)
     return skin
   }
 
-  if not any_has_look(rules, chunk, chunk.region.low, chunk.region.high) {
+  if not any_is_visible(rules, chunk, chunk.region.low, chunk.region.high) {
     proof no_looks_need_no_rectangles(rules, @cells_around(id), cuts, rank, limit)
     return []
   }

@@ -1,18 +1,17 @@
-// Finds the cells on a chunk's walls that the next chunk may hide its own faces behind. Leaving one
-// of those undrawn could open a crack.
+// Finds the specks that stay on a chunk's walls. The next chunk may hide its own faces behind one
+// of those, so leaving it undrawn could open a crack.
 
-part seams_meaning
+part walls_meaning
 
 import ./cuts { can_be_cut }
+import ./meaning { is_visible }
 import ./rules { Rules }
 import ./space { Point, Region, Side }
-import ./specks { is_visible }
 import ./volume { Volume }
 
-// Whether the region beyond one of this one's walls may have a face hidden behind a cell of this
-// box. `cells` are those of the region and its border, so that region's step and thickness aren't
-// known, and nor are its cells beyond the first layer.
-pub fn is_relied_on<Cell: Owned + Copy + Equal, Look: Owned + Copy + Equal>(
+// Whether any cell of a box stays on a wall. `cells` are those of the region and its border, so the
+// next region's step and thickness aren't known, and nor are its cells beyond the first layer.
+pub fn any_speck_stays<Cell: Owned + Copy + Equal, Look: Owned + Copy + Equal>(
   rules: Rules<Cell, Look>,
   cells: Volume<Cell>,
   region: Region,
@@ -21,7 +20,7 @@ pub fn is_relied_on<Cell: Owned + Copy + Equal, Look: Owned + Copy + Equal>(
   require can_be_cut(region), cells.region == region.with_border()
   require region.has(box.low), region.has(box.high)
   claim result == any cell: Point {
-    box.has(cell) and may_hide_a_face(rules, cells, region, cell)
+    box.has(cell) and stays_on_a_wall(rules, cells, region, cell)
   }
 
   Region { low, high } = box
@@ -30,11 +29,11 @@ pub fn is_relied_on<Cell: Owned + Copy + Equal, Look: Owned + Copy + Equal>(
       for x in low.x..high.x + 1 {
         invariant every cell: Point {
           if box.has(cell) and cell.is_before(x, y, z) {
-            not may_hide_a_face(rules, cells, region, cell)
+            not stays_on_a_wall(rules, cells, region, cell)
           }
         }
 
-        if has_a_closed_seam(rules, cells, region, Point(x, y, z)) { return true }
+        if speck_stays(rules, cells, region, Point(x, y, z)) { return true }
       }
     }
   }
@@ -44,21 +43,21 @@ pub fn is_relied_on<Cell: Owned + Copy + Equal, Look: Owned + Copy + Equal>(
 
 // At step 1, a cell can only hide the one across the wall. At any other, it takes a patch with no
 // gap, and each cell of that is in a square with none.
-fn has_a_closed_seam<Cell: Owned + Copy + Equal, Look: Owned + Copy + Equal>(
+fn speck_stays<Cell: Owned + Copy + Equal, Look: Owned + Copy + Equal>(
   rules: Rules<Cell, Look>,
   cells: Volume<Cell>,
   region: Region,
   cell: Point,
 ) -> Bool {
   require can_be_cut(region), cells.region == region.with_border(), region.has(cell)
-  claim result == may_hide_a_face(rules, cells, region, cell)
+  claim result == stays_on_a_wall(rules, cells, region, cell)
 
-  if region.surrounds(cell) or not rules.has_any_look(cells.at(cell)) { return false }
+  if region.surrounds(cell) or not rules.is_visible(cells.at(cell)) { return false }
 
   Side.all.any(side => {
     beyond = cell.step(side)
     not region.has(beyond)
-      and (rules.has_any_look(cells.at(beyond)) or has_a_square(rules, cells, region, cell, side))
+      and (rules.is_visible(cells.at(beyond)) or has_a_square(rules, cells, region, cell, side))
   })
 }
 
@@ -98,5 +97,5 @@ fn is_a_square<Cell: Owned + Copy + Equal, Look: Owned + Copy + Equal>(
   (along, across) = wall.growth_directions()
   square = Region { low, high: low.step(along).step(across) }
   prove every point: Point { square.has(point) == square_has(low, wall, point) } by { cases wall }
-  not square.overlap(region).any(point => not rules.has_any_look(cells.at(point)))
+  not square.overlap(region).any(point => not rules.is_visible(cells.at(point)))
 }

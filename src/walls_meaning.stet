@@ -1,10 +1,10 @@
-// Which cells on a wall the next chunk is taken to rely on. This is only for proofs.
+// Which specks stay on a wall. This is only for proofs.
 
-part of seams
+part of walls
 
 // Whether a cell is visible and on a wall, and either the one across the wall is visible too, or
 // it's in a square of visible cells on that wall.
-pub spec fn may_hide_a_face<Cell: Owned + Copy + Equal, Look: Owned + Copy + Equal>(
+pub spec fn stays_on_a_wall<Cell: Owned + Copy + Equal, Look: Owned + Copy + Equal>(
   rules: Rules<Cell, Look>,
   cells: Volume<Cell>,
   region: Region,

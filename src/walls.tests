@@ -13,36 +13,36 @@ fn rules() -> Rules<Bool, Int> { Rules { look, hides, casts_shade } }
 
 const chunk = Region.between(Point(0, 0, 0), Point(15, 15, 15))
 
-fn relied_on(region: Region, solid: [Point]) -> List<Point> {
+fn staying(region: Region, solid: [Point]) -> List<Point> {
   around = region.with_border()
   cells = Volume.new(around, around.map(point => solid.has(point)))
   solid.filter(
-    cell => region.has(cell) and is_relied_on(rules(), cells, region, Region.between(cell, cell))
+    cell => region.has(cell) and any_speck_stays(rules(), cells, region, Region.between(cell, cell))
   )
 }
 
-test "a lone cell is only relied on if it touches one across the wall" {
+test "a lone cell only stays if it touches one across the wall" {
   cell = Point(0, 5, 5)
-  expect relied_on(chunk, [cell]) == []
-  expect relied_on(chunk, [cell, Point(-1, 6, 5)]) == []
-  expect relied_on(chunk, [cell, Point(-1, 5, 5)]) == [cell]
+  expect staying(chunk, [cell]) == []
+  expect staying(chunk, [cell, Point(-1, 6, 5)]) == []
+  expect staying(chunk, [cell, Point(-1, 5, 5)]) == [cell]
 }
 
-test "a square is relied on if it's on a wall" {
+test "a square stays if it's on a wall" {
   low = each(4, 5)
   square = Region.between(Point(15, low, low), Point(15, low + 1, low + 1)).points()
-  expect relied_on(chunk, square) == square
-  expect relied_on(chunk, square[1..]) == []
-  expect relied_on(chunk, Region.between(Point(14, 4, 4), Point(14, 5, 5)).points()) == []
+  expect staying(chunk, square) == square
+  expect staying(chunk, square[1..]) == []
+  expect staying(chunk, Region.between(Point(14, 4, 4), Point(14, 5, 5)).points()) == []
 }
 
 test "a square that's cut short by a far edge can be two cells, or one" {
   pair = [Point(0, 15, 5), Point(0, 15, 6)]
-  expect relied_on(chunk, pair) == pair
-  expect relied_on(chunk, [Point(0, 0, 5), Point(0, 0, 6)]) == []
+  expect staying(chunk, pair) == pair
+  expect staying(chunk, [Point(0, 0, 5), Point(0, 0, 6)]) == []
 
   corners = [Point(15, 15, 15), Point(0, 15, 15)]
-  expect relied_on(chunk, corners + [Point(0, 0, 15), Point(0, 0, 0)]) == corners
+  expect staying(chunk, corners + [Point(0, 0, 15), Point(0, 0, 0)]) == corners
 }
 
 // Makes a thick next region as solid as the border allows, and looks for a step at which it draws a
@@ -70,7 +70,7 @@ fn is_ever_hidden_behind(region: Region, solid: [Point], cell: Point, side: Side
   false
 }
 
-test "a cell is relied on if some neighbor would hide a face behind it" (seed: u32) {
+test "a cell stays if some neighbor would hide a face behind it" (seed: u32) {
   set_time_limit(120s)
   var rng = random.new(seed)
   low = Point(rng.between(-9, 9), rng.between(-9, 9), rng.between(-9, 9))
@@ -80,7 +80,7 @@ test "a cell is relied on if some neighbor would hide a face behind it" (seed: u
   solid = region.with_border()
     .points()
     .filter(point => rng.chance(if region.has(point) { inside } else { outside }))
-  found = relied_on(region, solid)
+  found = staying(region, solid)
   for _ in 0..6 {
     cell = rng.choice(solid.filter(point => region.has(point))) else return
     expect found.has(cell)
