@@ -15,11 +15,11 @@ part proved/ending
 import ./skins { ChunkId, ChunkSize, Point, Rectangle, Region, Side, Tables, World }
 import ./src/coarse { filling, grid_of, lump_faces_are_covered }
 import ./src/cracks {
-  Detail, is_world_solid_or_empty, any_solid_block_fills_its_lump, is_region_solid_or_empty,
-  is_solid_lump_of_world, is_solid_lump_of_region, lump_has_a_solid_block, is_solid,
-  surface_is_exposed, wall_is_exposed,
+  Detail, any_solid_block_fills_its_lump, is_region_solid_or_empty, is_solid_lump_of_region,
+  is_solid_lump_of_world, is_world_solid_or_empty, lump_has_a_solid_block, surface_is_exposed,
+  wall_is_exposed,
 }
-import ./src/cuts { Cuts, Step, can_be_cut, exact_cuts, share_a_lump }
+import ./src/cuts { Cuts, Step, can_be_cut, exact_cuts }
 import ./src/meaning { could_be_one, is_skin, is_visible, there_is_one_skin }
 import ./src/plain/chunk { plain_skin }
 import ./src/walls { stays_on_a_wall }

@@ -10,10 +10,9 @@ import ./plain/corners { plain_shading }
 import ./rectangle { Rectangle }
 import ./rules { Rules }
 import ./scan { skin_of }
-import ./shading { Shading }
 import ./space { Point, Region, Side }
 import ./specks { SpeckLimit, are_stray, has_stray_specks }
-import ./volume { Volume, exact_count, exact_index, index_of, same_cells_are_one_volume, volume_of }
+import ./volume { Volume, exact_count, index_of, same_cells_are_one_volume, volume_of }
 
 pub data InvalidStep { step: Int }
 

@@ -14,7 +14,7 @@ import ./cuts {
 }
 import ./meaning { is_visible }
 import ./rules { Rules }
-import ./walls { is_in_a_square, stays_on_a_wall, square_has }
+import ./walls { is_in_a_square, square_has, stays_on_a_wall }
 import ./space { Point, Region, Side }
 import ./specks { SpeckLimit, are_stray }
 import ./volume { Volume }

@@ -2,7 +2,7 @@
 
 part lemmas/greedy, lemmas/greedy_growth, greedy_columns
 
-import ./layout { Bit, Layout, Place, each_place_has_a_word, is_set, step_back }
+import ./layout { Bit, Layout, Place, each_place_has_a_word, is_set }
 import ./meaning { Spot, spot_at, spot_of }
 import ./occupied { lists_words }
 import ./space { Side }

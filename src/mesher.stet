@@ -6,7 +6,7 @@
 import ./codes { Codes }
 import ./greedy { Faces, Job, Piece }
 import ./joins { join_by_shading }
-import ./layout { Bit, Layout, is_set }
+import ./layout { Bit, Layout }
 import ./meaning { is_skin, sides_add_up, skins_sides }
 import ./occupied { Occupied }
 import ./rectangle { Rectangle }

@@ -3,7 +3,7 @@
 
 part lemmas/palette
 
-import ./layout { Bit, Layout, block_words }
+import ./layout { Layout, block_words }
 import ./mask { Mask, can_be_painted, low_bits }
 import ./space { Point, Region }
 import ./volume { Volume, exact_index }

@@ -6,8 +6,8 @@ import ./greedy { Faces, Job, Piece }
 import ./joins { is_joined_by_shading }
 import ./layout { Bit, Layout, each_place_has_a_word, is_set, step_back }
 import ./meaning {
-  Spot, are_in_order, could_grow, exposes, fits, gives, is_after_first_row, is_in_next_row, is_skin,
-  precedes, skins_sides, spot_of,
+  Spot, could_grow, exposes, fits, gives, is_after_first_row, is_in_next_row, is_skin, precedes,
+  skins_sides, spot_of,
 }
 import ./plain/corners { plain_shading }
 import ./rectangle { Rectangle }

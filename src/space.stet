@@ -1,7 +1,5 @@
 // Points, directions and boxes on the grid. No axis is assumed to be "up".
-import ./volume {
-  cells_follow_their_rows, exact_count, exact_index, row_index, rows_follow_each_other,
-}
+import ./volume { exact_count, exact_index, row_index, rows_follow_each_other }
 
 // The position of a cell or of a corner. The cell at (x, y, z) is the unit cube that reaches from
 // that corner to (x + 1, y + 1, z + 1).

@@ -5,7 +5,7 @@ part specks_meaning
 import ./cuts { can_be_cut }
 import ./meaning { is_visible }
 import ./rules { Rules }
-import ./walls { is_in_a_square, any_speck_stays, stays_on_a_wall }
+import ./walls { any_speck_stays, is_in_a_square, stays_on_a_wall }
 import ./space { Point, Region, Side }
 import ./volume { Volume, index_of }
 

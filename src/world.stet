@@ -20,7 +20,7 @@ import ./palette {
 import ./palette_skin { palette_skin }
 import ./rectangle { Rectangle }
 import ./rules { Rules }
-import ./scan { any_is_visible, visible_part, skin_of }
+import ./scan { any_is_visible, skin_of, visible_part }
 import ./space { Point, Region, Side }
 import ./specks { InvalidSpeckLimit, SpeckLimit, check_speck_limit }
 import ./volume {

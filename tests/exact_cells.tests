@@ -1,6 +1,6 @@
 // Plays generated edits with floats, some of which `==` can't tell apart, and compares their bits.
 
-import skins { ChunkId, ChunkSize, Point, Region, World }
+import skins { ChunkSize, Point, Region, World }
 import ./model { cells_of }
 
 table Value | number: F64 {

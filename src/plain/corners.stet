@@ -2,7 +2,7 @@
 
 import ../shading { Shade, Shading }
 import ../space { Point, Side }
-import ../volume { Volume, steps_add_the_stride, index_of, stride }
+import ../volume { Volume, index_of, steps_add_the_stride, stride }
 
 // What shading_of returns, worked out from positions and not from indexes.
 pub spec fn plain_shading<Cell: Owned + Copy>(

@@ -2,7 +2,7 @@
 
 part merge_lemmas
 
-import ../meaning { are_in_order, is_after_first_row, is_in_next_row, precedes, spot_of }
+import ../meaning { are_in_order, is_after_first_row, is_in_next_row }
 import ../rectangle { Rectangle }
 import ../shading { Shading }
 import ../space { Point, Region, Side }
