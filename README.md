@@ -205,7 +205,7 @@ For edits:
 
 Every edit, skin, coarse skin and `chunks_near` comes to an end, if your rules and ranking do.
 
-src/meaning.stet says what a skin is, src/coarse_meaning.stet what a coarse one is, src/specks_meaning.stet which specks it leaves out, src/walls_meaning.stet which stay on a wall, and src/cracks.stet why it has no cracks. src/scene.stet ties the fast mesher's bits to that, and src/lemmas has the reasons.
+src/specs/meaning.stet says what a skin is, src/coarse/specs/coarse.stet what a coarse one is, src/coarse/specs/specks.stet which specks it leaves out, src/coarse/specs/walls.stet which stay on a wall, and src/specs/cracks.stet why it has no cracks. src/specs/scene.stet ties the fast mesher's bits to that, and the lemmas folders have the reasons.
 
 ## What's only tested
 Most of these are compared with a model that handles one face at a time (tests/model.tests).

@@ -13,17 +13,17 @@ part proved/faces, proved/staleness, proved/no_cracks, proved/specks, proved/sam
 part proved/ending
 
 import ./skins { ChunkId, ChunkSize, Point, Rectangle, Region, Side, Tables, World }
-import ./src/coarse { filling, grid_of, lump_faces_are_covered }
-import ./src/cracks {
+import ./src/coarse/coarse { filling, grid_of, lump_faces_are_covered }
+import ./src/coarse/cuts { Cuts, Step, can_be_cut, exact_cuts }
+import ./src/coarse/specks { SpeckLimit, lone_speck_is_stray }
+import ./src/coarse/walls { stays_on_a_wall }
+import ./src/plain/chunk { plain_skin }
+import ./src/specs/cracks {
   Detail, any_solid_block_fills_its_lump, is_region_solid_or_empty, is_solid_lump_of_region,
   is_solid_lump_of_world, is_world_solid_or_empty, lump_has_a_solid_block, surface_is_exposed,
   wall_is_exposed,
 }
-import ./src/cuts { Cuts, Step, can_be_cut, exact_cuts }
-import ./src/meaning { could_be_one, is_skin, is_visible, there_is_one_skin }
-import ./src/plain/chunk { plain_skin }
-import ./src/walls { stays_on_a_wall }
-import ./src/specks { SpeckLimit, lone_speck_is_stray }
+import ./src/specs/meaning { could_be_one, is_skin, is_visible, there_is_one_skin }
 import ./src/volume { Volume, same_cells_are_one_volume }
 import ./src/world {
   grid_in, only_stale_coarse_skins_change, only_stale_skins_change, skin_is_merged,

@@ -3,13 +3,12 @@
 pub module
 
 import ./src/chunks
-import ./src/coarse
+import ./src/coarse/coarse
+import ./src/coarse/specks
 import ./src/rectangle
 import ./src/rules
-import ./src/shading
 import ./src/space
-import ./src/specks
-import ./src/tables
+import ./src/specs/tables
 import ./src/world
 
 pub type World<Cell: Owned + Copy + Equal> = world.World<Cell>
@@ -27,8 +26,8 @@ pub type Region = space.Region
 pub type Side = space.Side
 
 pub type Rectangle<Look: Owned> = rectangle.Rectangle<Look>
-pub type Shade = shading.Shade
-pub type Shading = shading.Shading
+pub type Shade = rectangle.Shade
+pub type Shading = rectangle.Shading
 
 // The claims of a function that a program never calls are proved for integers, which takes some
 // rules of that type.

@@ -1,4 +1,4 @@
-// There are no cracks, where each block is solid or empty. src/cracks.stet defines the terms.
+// There are no cracks, where each block is solid or empty. src/specs/cracks.stet defines the terms.
 
 part of proved
 

@@ -1,7 +1,12 @@
 // The rectangles that make up a skin, and what a renderer needs to draw one.
 
-import ./shading { Shading }
 import ./space { Point, Region, Side }
+
+// How dark a corner is, from 0 in the open to 3 in a nook.
+pub type Shade = u8 where it <= 3
+
+// The shades of a face's corners, counterclockwise from its lowest corner, as seen from outside.
+pub type Shading = [Shade; 4]
 
 // One side of a flat box of cells, whose faces on that side all have this look and shading.
 pub data Rectangle<Look: Owned> { side: Side, cells: Region, look: Look, shading: Shading }

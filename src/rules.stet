@@ -1,12 +1,14 @@
 // The functions by which a user says what their cells mean.
 
-import ./coarse { InvalidStep, check_step, coarse_skin_of, grid_of, skin_is_coarse_at_step_one }
-import ./cuts { Cuts, Step }
-import ./meaning { is_skin }
+import ./bits/scan { skin_of }
+import ./coarse/coarse {
+  InvalidStep, check_step, coarse_skin_of, grid_of, skin_is_coarse_at_step_one,
+}
+import ./coarse/cuts { Cuts, Step }
+import ./coarse/specks { InvalidSpeckLimit, SpeckLimit, check_speck_limit }
 import ./rectangle { Rectangle }
-import ./scan { skin_of }
 import ./space { Point, Region, Side }
-import ./specks { InvalidSpeckLimit, SpeckLimit, check_speck_limit }
+import ./specs/meaning { is_skin }
 import ./volume { Volume }
 
 // What the user's cells mean. Each function has to treat equal cells alike, since one call may

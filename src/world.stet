@@ -3,26 +3,26 @@
 part world/edits, world/palettes, world/skinning
 part world/lemmas/edits, world/lemmas/palettes, world/lemmas/skinning
 
+import ./bits/layout { is_tiny }
+import ./bits/palette {
+  Palette, equal_cells_show_alike, equality_is_symmetric, equality_is_transitive, is_same,
+}
+import ./bits/palette_skin { palette_skin }
+import ./bits/scan { any_is_visible, skin_of, visible_part }
 import ./chunks { ChunkId, ChunkSize }
-import ./coarse {
+import ./coarse/coarse {
   Grid, InvalidStep, check_step, coarse_skin_of, grid_of, no_looks_need_no_rectangles,
   skin_is_coarse_at_step_one, there_is_one_coarse_skin,
 }
-import ./cuts { Cuts, Step }
-import ./layout { is_tiny }
-import ./meaning {
+import ./coarse/cuts { Cuts, Step }
+import ./coarse/specks { InvalidSpeckLimit, SpeckLimit, check_speck_limit }
+import ./rectangle { Rectangle }
+import ./rules { Rules }
+import ./space { Point, Region, Side }
+import ./specs/meaning {
   could_be_one, exposes, is_part, is_skin, no_two_could_be_one, part_has_the_skin,
   there_is_one_skin,
 }
-import ./palette {
-  Palette, equal_cells_show_alike, equality_is_symmetric, equality_is_transitive, is_same,
-}
-import ./palette_skin { palette_skin }
-import ./rectangle { Rectangle }
-import ./rules { Rules }
-import ./scan { any_is_visible, skin_of, visible_part }
-import ./space { Point, Region, Side }
-import ./specks { InvalidSpeckLimit, SpeckLimit, check_speck_limit }
 import ./volume {
   Volume, cell_count, exact_count, exact_index, same_cells_are_one_volume, volume_of,
 }

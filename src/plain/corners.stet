@@ -1,6 +1,6 @@
 // Shades one face at a time.
 
-import ../shading { Shade, Shading }
+import ../rectangle { Shade, Shading }
 import ../space { Point, Side }
 import ../volume { Volume, index_of, steps_add_the_stride, stride }
 

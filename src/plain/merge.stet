@@ -1,11 +1,10 @@
 // Greedy merging of equal faces into rectangles.
 
-part merge_lemmas
+part lemmas/merge
 
-import ../meaning { are_in_order, is_after_first_row, is_in_next_row }
-import ../rectangle { Rectangle }
-import ../shading { Shading }
+import ../rectangle { Rectangle, Shading }
 import ../space { Point, Region, Side }
+import ../specs/meaning { are_in_order, is_after_first_row, is_in_next_row }
 import ../volume { Volume }
 
 // What two faces have to agree on in order to merge.

@@ -2,12 +2,12 @@
 //
 // This folder has the plain mesher, which handles one face at a time. It skins tiny regions, and
 // tests compare the fast mesher with it, so keep the two apart. Both are proved to return the skin
-// that src/meaning.stet defines.
+// that src/specs/meaning.stet defines.
 
-import ../meaning { could_grow, exposes, fits, gives, is_skin, sides_add_up, skins_sides }
 import ../rectangle { Rectangle }
 import ../rules { Rules }
 import ../space { Point, Region, Side }
+import ../specs/meaning { could_grow, exposes, fits, gives, is_skin, sides_add_up, skins_sides }
 import ../volume { Volume, exact_index, index_of, steps_add_the_stride, stride }
 import ./corners { shading_of }
 import ./merge { Face, are_sorted, has_face, is_clear, merge_side }

@@ -2,12 +2,11 @@
 
 part lemmas/meaning
 
-import ./plain/corners { plain_shading }
-import ./rectangle { Rectangle }
-import ./rules { Rules }
-import ./shading { Shading }
-import ./space { Point, Region, Side }
-import ./volume { Volume }
+import ../plain/corners { plain_shading }
+import ../rectangle { Rectangle, Shading }
+import ../rules { Rules }
+import ../space { Point, Region, Side }
+import ../volume { Volume }
 
 // Whether some rectangles are the skin of all but the outer layer of `cells`.
 pub spec fn is_skin<Cell: Owned + Copy + Equal, Look: Owned + Copy + Equal>(

@@ -2,21 +2,21 @@
 
 part lemmas/scene_shading, lemmas/scene_pieces
 
-import ./greedy { Faces, Job, Piece }
-import ./joins { is_joined_by_shading }
-import ./layout { Bit, Layout, each_place_has_a_word, is_set, step_back }
+import ../bits/greedy { Faces, Job, Piece }
+import ../bits/joins { is_joined_by_shading }
+import ../bits/layout { Bit, Layout, each_place_has_a_word, is_set, step_back }
+import ../bits/shading {
+  Front, Shadows, is_even_across, is_even_along, offset_in_front, shading_by,
+}
+import ../plain/corners { plain_shading }
+import ../rectangle { Rectangle, Shading }
+import ../rules { Rules }
+import ../space { Point, Side }
+import ../volume { Volume }
 import ./meaning {
   Spot, could_grow, exposes, fits, gives, is_after_first_row, is_in_next_row, is_skin, precedes,
   skins_sides, spot_of,
 }
-import ./plain/corners { plain_shading }
-import ./rectangle { Rectangle }
-import ./rules { Rules }
-import ./shading {
-  Front, Shading, Shadows, is_even_across, is_even_along, offset_in_front, shading_by,
-}
-import ./space { Point, Side }
-import ./volume { Volume }
 
 pub spec data Scene<Cell: Owned + Copy + Equal, Look: Owned + Copy + Equal> {
   rules: Rules<Cell, Look>,

@@ -2,10 +2,10 @@
 
 part lemmas/greedy, lemmas/greedy_growth, greedy_columns
 
+import ../space { Side }
+import ../specs/meaning { Spot, spot_at, spot_of }
 import ./layout { Bit, Layout, Place, each_place_has_a_word, is_set }
-import ./meaning { Spot, spot_at, spot_of }
 import ./occupied { lists_words }
-import ./space { Side }
 
 // The faces on one side that no piece covers yet, and which of them match the next face in each of
 // the side's growth directions. Each has a bit for each cell, as the layout says.

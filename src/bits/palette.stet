@@ -3,10 +3,10 @@
 
 part lemmas/palette
 
+import ../space { Point, Region }
+import ../volume { Volume, exact_index }
 import ./layout { Layout, block_words }
 import ./mask { Mask, can_be_painted, low_bits }
-import ./space { Point, Region }
-import ./volume { Volume, exact_index }
 
 // The rules are asked about every pair of kinds, so many more would cost what they save.
 const max_kinds = 32

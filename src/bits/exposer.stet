@@ -2,13 +2,13 @@
 
 part lemmas/exposer
 
+import ../rules { Rules }
+import ../space { Side }
+import ../specs/scene { Scene }
 import ./census { Census, is_kind_inside, is_kind_near }
 import ./layout { Bit, block_at, block_words, is_set, step_back }
 import ./mask { Views }
 import ./palette { Code, Kinds, Palette }
-import ./rules { Rules }
-import ./scene { Scene }
-import ./space { Side }
 
 // Some kinds that have a look on a side, and are hidden there by the same kinds.
 pub data Group { side: Side, members: Kinds, hidden_by: Kinds }

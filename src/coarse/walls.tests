@@ -1,5 +1,5 @@
 import random
-import ../tests/model { region_beyond }
+import ../../tests/model { region_beyond }
 
 fn look(is_solid: Bool, _side: Side) -> Int? {
   if is_solid { 1 } else { none }

@@ -1,13 +1,13 @@
 // Decides which lumps have so few visible cells that a coarse skin leaves those out.
 
-part specks_meaning
+part specs/specks
 
+import ../rules { Rules }
+import ../space { Point, Region, Side }
+import ../specs/meaning { is_visible }
+import ../volume { Volume, index_of }
 import ./cuts { can_be_cut }
-import ./meaning { is_visible }
-import ./rules { Rules }
 import ./walls { any_speck_stays, is_in_a_square, stays_on_a_wall }
-import ./space { Point, Region, Side }
-import ./volume { Volume, index_of }
 
 // The most visible cells that a lump can have and still be left out.
 pub type SpeckLimit = Int where it >= 0

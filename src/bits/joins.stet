@@ -2,11 +2,11 @@
 
 part lemmas/joins
 
+import ../space { Side }
 import ./greedy { Faces, Job }
 import ./layout { Bit, Layout, block_at, block_words, is_set, rows_end_regularly }
 import ./occupied { are_apart, is_in_blocks, lists_blocks }
 import ./shading { Shadows, is_even_across, is_even_along }
-import ./space { Side }
 
 // Whether each face is joined to just those of its neighbors that have the same shading. That's
 // where the shading of both is even in that direction.

@@ -1,18 +1,18 @@
 // Skins a region coarsely, by giving the mesher one cell for each lump and each patch.
 
-part coarse_meaning, lemmas/coarse
+part specs/coarse, lemmas/coarse
 
-import ./cuts { Cuts, Step, step_one_cuts_nothing }
-import ./meaning {
+import ../bits/scan { skin_of }
+import ../plain/corners { plain_shading }
+import ../rectangle { Rectangle }
+import ../rules { Rules }
+import ../space { Point, Region, Side }
+import ../specs/meaning {
   exposes, faces_match, is_skin, is_visible, same_faces_have_the_skin, there_is_one_skin,
 }
-import ./plain/corners { plain_shading }
-import ./rectangle { Rectangle }
-import ./rules { Rules }
-import ./scan { skin_of }
-import ./space { Point, Region, Side }
+import ../volume { Volume, exact_count, index_of, same_cells_are_one_volume, volume_of }
+import ./cuts { Cuts, Step, step_one_cuts_nothing }
 import ./specks { SpeckLimit, are_stray, has_stray_specks }
-import ./volume { Volume, exact_count, index_of, same_cells_are_one_volume, volume_of }
 
 pub data InvalidStep { step: Int }
 

@@ -1,7 +1,7 @@
 // Rules that are arbitrary tables, and so stand for any that a user could write.
 
-import ./rules { Rules }
-import ./space { Side }
+import ../rules { Rules }
+import ../space { Side }
 
 pub data Tables { looks: Map<(Int, Side), Int>, hidden: Set<(Int, Int, Side)>, shady: Set<Int> }
 

@@ -2,23 +2,23 @@
 // an empty block hides nothing. A lump only loses its specks if each patch that they're in has an
 // empty block, or faces an empty lump. This is only for proofs.
 //
-// The terms come first, and src/lemmas/cracks.stet has the argument.
+// The terms come first, and lemmas/cracks.stet has the argument.
 
 part lemmas/cracks
 
-import ./chunks { ChunkSize }
-import ./coarse { filling, grid_of, is_top, top_of }
-import ./cuts {
+import ../chunks { ChunkSize }
+import ../coarse/coarse { filling, grid_of, is_top, top_of }
+import ../coarse/cuts {
   Cuts, Step, can_be_cut, exact_cuts, lumps_are_whole, places_are_lumps, share_a_lump,
   step_one_cuts_nothing, steps_lead_to_the_next_place,
 }
+import ../coarse/specks { SpeckLimit, are_stray }
+import ../coarse/walls { is_in_a_square, square_has, stays_on_a_wall }
+import ../rules { Rules }
+import ../space { Point, Region, Side }
+import ../volume { Volume }
+import ../world { World, grid_in }
 import ./meaning { is_visible }
-import ./rules { Rules }
-import ./walls { is_in_a_square, square_has, stays_on_a_wall }
-import ./space { Point, Region, Side }
-import ./specks { SpeckLimit, are_stray }
-import ./volume { Volume }
-import ./world { World, grid_in }
 
 // How coarsely one chunk or region is drawn.
 pub data Detail { step: Step, speck_limit: SpeckLimit }

@@ -3,11 +3,11 @@
 part lemmas/mask, mask_paint, mask_search
 
 import masks
+import ../space { Point, Region, Side }
+import ../volume { cells_follow_their_rows, exact_index, row_index }
 import ./layout {
   Bit, Layout, block_at, block_words, each_place_has_a_word, is_set, occupied_words, word_bits,
 }
-import ./space { Point, Region, Side }
-import ./volume { cells_follow_their_rows, exact_index, row_index }
 
 // `words` has the layout's words, with a margin at each end for the border. The cells just before
 // and after each word along x have their bits in `before` and `after`, one for each word.

@@ -1,5 +1,5 @@
+import ../space { Point }
 import ./mask { Views, low_bits, word_of }
-import ./space { Point }
 
 const row = Region.between(Point(0, 0, 0), Point(31, 0, 0))
 

@@ -1,13 +1,13 @@
 // Finds the specks that stay on a chunk's walls. The next chunk may hide its own faces behind one
 // of those, so leaving it undrawn could open a crack.
 
-part walls_meaning
+part specs/walls
 
+import ../rules { Rules }
+import ../space { Point, Region, Side }
+import ../specs/meaning { is_visible }
+import ../volume { Volume }
 import ./cuts { can_be_cut }
-import ./meaning { is_visible }
-import ./rules { Rules }
-import ./space { Point, Region, Side }
-import ./volume { Volume }
 
 // Whether any cell of a box stays on a wall. `cells` are those of the region and its border, so the
 // next region's step and thickness aren't known, and nor are its cells beyond the first layer.

@@ -1,7 +1,7 @@
 import random
-import ./plain/corners { shading_of }
-import ./space { Point, Region }
-import ./volume { Volume }
+import ../plain/corners { shading_of }
+import ../space { Point, Region }
+import ../volume { Volume }
 
 test "a word's faces are shaded as they are one at a time" (seed: u32, side: Side) {
   var rng = random.new(seed)

@@ -3,22 +3,22 @@
 
 part lemmas/scan, scan_trim, scan_faces
 
+import ../plain/mesher as plain { plain_skin_of }
+import ../rectangle { Rectangle }
+import ../rules { Rules }
+import ../space { Point, Region, Side }
+import ../specs/meaning { exposes, is_skin, is_visible }
+import ../specs/scene { Scene }
+import ../volume { Volume, exact_index, exact_stride, index_of, steps_add_the_stride, stride }
 import ./greedy { Faces, Job }
 import ./layout {
   Bit, Layout, block_at, block_words, each_place_has_a_word, is_set, is_tiny, occupied_words,
   step_back, take_lowest, word_bits,
 }
 import ./mask { Mask, Views, low_bits, word_of }
-import ./meaning { exposes, is_skin, is_visible }
 import ./mesher { Pieces, join_exposed }
 import ./occupied { Occupied, is_in_blocks, lists_blocks }
-import ./plain/mesher as plain { plain_skin_of }
-import ./rectangle { Rectangle }
-import ./rules { Rules }
-import ./scene { Scene }
 import ./shading { Shadows }
-import ./space { Point, Region, Side }
-import ./volume { Volume, exact_index, exact_stride, index_of, steps_add_the_stride, stride }
 
 pub fn skin_of<Cell: Owned + Copy + Equal, Look: Owned + Copy + Equal>(
   rules: Rules<Cell, Look>,

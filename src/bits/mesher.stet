@@ -3,20 +3,20 @@
 // For each side in turn, its user writes the bits of the exposed faces, calls `join_exposed`,
 // clears the joins between faces whose looks aren't equal, and calls `Pieces.add`.
 
+import ../rectangle { Rectangle }
+import ../rules { Rules }
+import ../space { Point, Region, Side }
+import ../specs/meaning { is_skin, sides_add_up, skins_sides }
+import ../specs/scene {
+  Scene, joins_follow_shading, pieces_make_a_skin, shading_agrees, starts_are_exposed,
+}
+import ../volume { Volume }
 import ./codes { Codes }
 import ./greedy { Faces, Job, Piece }
 import ./joins { join_by_shading }
 import ./layout { Bit, Layout }
-import ./meaning { is_skin, sides_add_up, skins_sides }
 import ./occupied { Occupied }
-import ./rectangle { Rectangle }
-import ./rules { Rules }
-import ./scene {
-  Scene, joins_follow_shading, pieces_make_a_skin, shading_agrees, starts_are_exposed,
-}
 import ./shading { Shadows }
-import ./space { Point, Region, Side }
-import ./volume { Volume }
 
 // Finds the words that have exposed faces, and joins the faces that have the same shading.
 pub fn join_exposed<Cell: Owned + Copy + Equal, Look: Owned + Copy + Equal>(

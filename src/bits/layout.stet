@@ -3,8 +3,8 @@
 part lemmas/layout
 
 import masks
-import ./space { Point, Region, Side }
-import ./volume { cell_count }
+import ../space { Point, Region, Side }
+import ../volume { cell_count }
 
 pub const word_bits = 32
 

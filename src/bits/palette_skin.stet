@@ -2,22 +2,22 @@
 
 part lemmas/palette_skin
 
+import ../rectangle { Rectangle }
+import ../rules { Rules }
+import ../space { Point, Side }
+import ../specs/meaning { is_skin }
+import ../specs/scene { Scene, no_faces_need_no_rectangles }
+import ../volume { Volume }
 import ./census { Census, is_kind_near }
 import ./codes { Codes }
 import ./exposer { Exposer, face_has_a_group, groups_of, has_looks, has_side_looks, is_of }
 import ./greedy { Faces, Job }
 import ./layout { Bit, Layout, block_at, block_words, is_set, occupied_words, take_lowest }
 import ./mask { Mask }
-import ./meaning { is_skin }
 import ./mesher { Pieces, are_looks, join_exposed }
 import ./occupied { Occupied, is_in_blocks, lists_blocks }
 import ./palette { Palette }
-import ./rectangle { Rectangle }
-import ./rules { Rules }
-import ./scene { Scene, no_faces_need_no_rectangles }
 import ./shading { Shadows }
-import ./space { Point, Side }
-import ./volume { Volume }
 
 // `cells` are those that the palette stands for.
 pub fn palette_skin<Cell: Owned + Copy + Equal, Look: Owned + Copy + Equal>(

@@ -2,8 +2,8 @@
 
 part lemmas/cuts
 
-import ./chunks { ChunkId, ChunkSize }
-import ./space { Point, Region, Side }
+import ../chunks { ChunkId, ChunkSize }
+import ../space { Point, Region, Side }
 
 // The number of cells along each edge of a whole lump.
 pub type Step = Int where it >= 1

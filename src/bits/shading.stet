@@ -2,15 +2,10 @@
 
 part lemmas/shading
 
+import ../rectangle { Shade, Shading }
+import ../space { Side }
 import ./layout { Bit, Block, Layout, block_at, block_words, is_set }
 import ./mask { Mask, Views, margin }
-import ./space { Side }
-
-// How dark a corner is, from 0 in the open to 3 in a nook.
-pub type Shade = u8 where it <= 3
-
-// The shades of a face's corners, counterclockwise from its lowest corner, as seen from outside.
-pub type Shading = [Shade; 4]
 
 // The cells that cast shade. `wide` has each of their words with one more cell at both ends.
 pub type Shadows { pub readonly layout: Layout, pub readonly casters: Views, wide: List<u64> }

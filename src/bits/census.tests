@@ -1,5 +1,5 @@
-import ./space { Point, Region }
-import ./volume { Volume }
+import ../space { Point, Region }
+import ../volume { Volume }
 
 // The last kind takes one to five planes, and a row takes part of a word, or up to three words.
 test "one cell is counted wherever it is, and only until it's replaced" {
