@@ -27,9 +27,10 @@ pub fn coarse_skin_has_no_cracks(
   rules = tables.rules()
   skin = world.coarse_skin(id, rules, step, rank)
   proof if is_surface {
-    (own, other) = (Detail { step, speck_limit: 0 }, Detail { step: next_step, speck_limit: 0 })
+    // With no limit, the lumps that have a solid block are just the solid ones.
     any_solid_block_fills_its_lump(world, rules, rank, step, cell)
     any_solid_block_fills_its_lump(world, rules, rank, next_step, next)
+    (own, other) = (Detail { step, speck_limit: 0 }, Detail { step: next_step, speck_limit: 0 })
     surface_is_exposed(world, rules, rank, own, other, cell, side)
     lump_faces_are_covered(skin, grid_in(world, id, rules, step, rank, 0), cell, side)
   }

@@ -106,6 +106,7 @@ pub simd fn Palette.paint(edit self, cells: Volume<Cell>) -> Bool {
   if not @encode(cells.items, edit codes) { return false }
   paint_planes(edit @planes, @layout, cells.region, codes)
 
+  // The cells outside the box keep their codes.
   prove every word: Int, bit: Int, cell: Cell {
     if @layout.touches(word, bit)
         and not cells.region.has(@layout.cell(word, bit))

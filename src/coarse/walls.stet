@@ -96,6 +96,8 @@ fn is_a_square<Cell: Owned + Copy + Equal, Look: Owned + Copy + Equal>(
 
   (along, across) = wall.growth_directions()
   square = Region { low, high: low.step(along).step(across) }
+
+  // This is the square that the spec describes.
   prove every point: Point { square.has(point) == square_has(low, wall, point) } by { cases wall }
   not square.overlap(region).any(point => not rules.is_visible(cells.at(point)))
 }

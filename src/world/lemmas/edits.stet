@@ -68,6 +68,7 @@ proof fn putting_is_right<Cell: Owned + Copy + Equal>(
     change_is_seen(before, after, point, added.item(point))
   }
 
+  // So a stored chunk is named just if it touches a cell that changed.
   prove every other: ChunkId {
     if before.has_chunk(other) {
       stale.has(other) == after.differs_near(before, other, region)
@@ -373,6 +374,7 @@ proof fn changed_chunks_are_stale<Cell: Owned + Copy + Equal>(
     }
   }
 
+  // So no stale chunk is missed.
   prove every id: ChunkId {
     if after.is_stale(before, id) { named.has(id) }
   }
